@@ -1,0 +1,22 @@
+# Notes
+
+## Open questions about the spec
+- **Is the order of a machine's settings part of them?** Taken as no. Settings come back sorted by
+  name, and so do machines. A name that one machine lists twice is refused, since only its order
+  could say which value counts.
+- **What does a snapshot look like?** The spec gives no format, so it's `[machine]` lines and
+  `name=value` lines. There are no escapes, so a value that has several lines has to be escaped by
+  whatever takes the snapshot.
+
+## Rules that must always hold
+1. Every machine gets back exactly its own settings.
+2. A setting that's absent never comes back as empty, nor an empty one as absent.
+3. For the tree that was chosen, no setting could be stored with fewer overrides.
+4. Every group has an override of its own.
+5. Restoring one machine takes a short walk from the root, and not the whole archive.
+6. A damaged archive is reported. It never restores wrong settings, or crashes the program.
+7. A pack that fails leaves the earlier archive, and the snapshot, as they were.
+
+## Other rules
+- Above the root, every setting is absent. So the root's defaults count as overrides, and a root
+  that has none is removed like any other group, which leaves several trees side by side.
