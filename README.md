@@ -1,0 +1,2 @@
+# fleettree
+Compresses the settings of a fleet of machines into a tree of shared defaults.

@@ -1,0 +1,41 @@
+// Generated fleets for the tests, and the snapshots that a plain writer makes of them.
+import ./fleet { Fleet }
+import ./snapshot
+
+// There are few values, so that machines often agree. They include the ones that are easy to mix
+// up.
+pub table Value | text: Str? {
+  missing       | none
+  empty         | ""
+  one           | "1"
+  awkward       | " [x]=\r"
+}
+
+// One machine's values for the settings in `setting_names`.
+pub type Row = [Value; 4]
+
+pub const setting_names: List<Text> = ["a", "a.b", "ab", "z"]
+
+pub fn machine_name(number: Int) -> Text { "m{number.zero_pad(4)}" }
+
+pub fn settings_text(row: Row) -> Text {
+  var text = ""
+  for at, value in row {
+    if value.text is some(shown) { text.add("{setting_names[at]}={shown}\n") }
+  }
+
+  text
+}
+
+// Returns a snapshot whose machines and settings are already sorted.
+pub fn snapshot_text(rows: [Row]) -> Text {
+  var text = ""
+  for number, row in rows { text.add("[{machine_name(number)}]\n{settings_text(row)}") }
+  text
+}
+
+pub fn parse(text: [u8]) -> Fleet {
+  var parser = snapshot.Parser.new()
+  parser.add(snapshot.Piece.of(text))
+  parser.finish()
+}
