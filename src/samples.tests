@@ -1,5 +1,6 @@
 // Generated fleets for the tests, and the snapshots that a plain writer makes of them.
 import ./fleet { Fleet }
+import ./shape { Merge }
 import ./snapshot
 
 // There are few values, so that machines often agree. They include the ones that are easy to mix
@@ -38,4 +39,17 @@ pub fn parse(text: [u8]) -> Fleet {
   var parser = snapshot.Parser.new()
   parser.add(snapshot.Piece.of(text))
   parser.finish()
+}
+
+// Makes any tree over the machines, by letting the picks choose which two clusters merge next.
+pub fn merges_from(picks: [u8], machine_count: Int) -> List<Merge> {
+  var clusters = List.filled_by(machine_count, machine => u32(machine)), merges = List<Merge>()
+  while clusters.size > 1 {
+    left = clusters.remove(Int(picks.get(2 * merges.size) else 0) % clusters.size)
+    right = clusters.remove(Int(picks.get(2 * merges.size + 1) else 0) % clusters.size)
+    clusters.push(u32(machine_count + merges.size))
+    merges.push(Merge { left, right })
+  }
+
+  merges
 }
