@@ -1,0 +1,82 @@
+// Describes machines, and clusters of them, by just what can tell them apart.
+//
+// A trait is a value, or the absence of one, that's not its setting's commonest and that at least
+// two machines have. Traits are numbered from the commonest to the rarest.
+import parallel
+import ./fleet { Entry, Fleet, absent }
+
+// A sorted list of marks. A mark is twice a trait's number, plus 1 if it's in doubt, which means
+// that only one half of the cluster has the trait.
+pub type Profile = List<u32>
+
+pub fn trait_of(mark: u32) -> u32 { mark >> 1 }
+
+// Returns each machine's profile, and the number of traits.
+pub fn profiles(fleet: Fleet) -> (List<Profile>, Int) {
+  ranked = rank_traits(count_values(fleet))
+  var marks = fleet.dictionary.map(setting => List<u32?>.filled(setting.values.size + 1, none))
+  for number, entry in ranked { marks[entry.setting][entry.value] = u32(2 * number) }
+
+  // An absence is only a trait if some value is commoner, so there can't be too many to look for.
+  expected = ranked.filter(entry => entry.value == absent).map(entry => entry.setting).sorted()
+  found = parallel.map(fleet.machines, machine => {
+    var profile = machine.entries.filter_map(entry => marks[entry.setting][entry.value]), at = 0
+    for setting in expected {
+      while at < machine.entries.size and machine.entries[at].setting < setting { at += 1 }
+      is_absent = machine.entries.get(at)?.setting != setting
+      if is_absent and marks[setting][absent] is some(mark) { profile.push(mark) }
+    }
+
+    profile.sort()
+    profile
+  })
+
+  (found, ranked.size)
+}
+
+// Returns how many machines have each value of each setting, starting with `absent`.
+fn count_values(fleet: Fleet) -> List<List<Int>> {
+  var counts = fleet.dictionary.map(setting => List.filled(setting.values.size + 1, 0))
+  for machine in fleet.machines {
+    for entry in machine.entries { counts[entry.setting][entry.value] += 1 }
+  }
+
+  for edit row in counts { row[absent] = fleet.machines.size - row.sum() }
+  counts
+}
+
+fn rank_traits(counts: [List<Int>]) -> List<Entry> {
+  var ranked = List<Entry>()
+  for setting, row in counts {
+    commonest = row.find_max_by(count => count)
+    for value, count in row {
+      if count >= 2 and value != commonest {
+        ranked.push(Entry { setting: u32(setting), value: u32(value) })
+      }
+    }
+  }
+
+  ranked.sort_by_int(entry => -counts[entry.setting][entry.value])
+  ranked
+}
+
+// Returns the profile of two clusters together. This is Fitch's rule for a trait that's either
+// there or not: one that only one side has is in doubt, and is dropped if it was in doubt already.
+// So one machine's oddity, whether it's an extra trait or a missing one, is soon outvoted.
+pub fn combine(left: [u32], right: [u32]) -> Profile {
+  var marks = List<u32>(), i = 0, j = 0
+  marks.reserve(max(left.size, right.size))
+  while i < left.size or j < right.size {
+    (a, b) = (left.get(i) else u32.max_value(), right.get(j) else u32.max_value())
+    if trait_of(a) == trait_of(b) {
+      marks.push(min(a, b))
+      i += 1
+      j += 1
+    } else {
+      if min(a, b) & 1 == 0 { marks.push(min(a, b) | 1) }
+      if a < b { i += 1 } else { j += 1 }
+    }
+  }
+
+  marks
+}
