@@ -1,6 +1,7 @@
 // Generated fleets for the tests, and the snapshots that a plain writer makes of them.
+import ./family { Family }
 import ./fleet { Fleet }
-import ./shape { Merge }
+import ./shape { Merge, Shape }
 import ./snapshot
 
 // There are few values, so that machines often agree. They include the ones that are easy to mix
@@ -52,4 +53,9 @@ pub fn merges_from(picks: [u8], machine_count: Int) -> List<Merge> {
   }
 
   merges
+}
+
+pub fn family_from(rows: [Row], picks: [u8]) -> Family {
+  if rows.is_empty() { return Family { dictionary: [], groups: [], leaves: [] } }
+  Family.of(parse(snapshot_text(rows)), Shape.of(merges_from(picks, rows.size)))
 }
