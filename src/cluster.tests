@@ -8,11 +8,6 @@ fn family_of(text: Str) -> Family {
   Family.of(fleet, Shape.of(choose_merges(fleet)))
 }
 
-fn override_count(family: Family) -> Int {
-  in_groups = family.groups.sum(group => group.overrides.size)
-  in_groups + family.leaves.sum(leaf => leaf.node.overrides.size)
-}
-
 fn height(merges: [Merge]) -> Int {
   var heights = List.filled(merges.size + 1, 0)
   for merge in merges {
@@ -38,7 +33,7 @@ test "a hierarchy is found, whatever the machines are called" (seed: u32) {
   }
 
   family = family_of(text)
-  expect override_count(family) == 1 + 3 * 2 + 12 * 2 + 60
+  expect family.override_count() == 1 + 3 * 2 + 12 * 2 + 60
   expect family.leaves.all(leaf => leaf.node.overrides.size == 1)
 }
 
@@ -50,7 +45,7 @@ test "when two things vary independently, the one with more settings goes higher
   }
 
   // Each role is stored once. One site is the default, and each role has the other two below it.
-  expect override_count(family_of(text)) == 4 * 5 + 1 + 4 * 2
+  expect family_of(text).override_count() == 4 * 5 + 1 + 4 * 2
 }
 
 test "the tree stays shallow, even if each machine is the one before with a setting added" {

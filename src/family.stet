@@ -46,6 +46,20 @@ pub fn Family.of(fleet: Fleet, shape: Shape) -> Family {
   Family { dictionary: fleet.dictionary, groups, leaves }
 }
 
+pub fn Family.override_count(self) -> Int {
+  @groups.sum(group => group.overrides.size) + @leaves.sum(leaf => leaf.node.overrides.size)
+}
+
+// Returns the most groups that are above any one machine.
+pub fn Family.depth(self) -> Int {
+  var depths = List<Int>()
+  for group in @groups {
+    depths.push(if group.parent is some(at) { depths[at] + 1 } else { 1 })
+  }
+
+  depths.max() else 0
+}
+
 // Returns a machine's settings.
 pub fn Family.restore(self, leaf: Leaf) -> List<Entry> {
   var path: List<[Entry]> = [leaf.node.overrides], above = leaf.node.parent

@@ -2,15 +2,33 @@
 import cli
 import cores
 import io
+import parallel
 import streams
 import system
+import ./archive
+import ./compress
+import ./family { Family, Leaf }
 import ./fleet { Fleet }
+import ./records
 import ./snapshot
 
-// Prints a snapshot in sorted order.
-data Options { snapshot: cli.FileOrDash }
+// Stores the settings of many machines as a tree of shared defaults.
+type Command =
+  | pack(snapshot: cli.FileOrDash, PackOptions)  // compress a snapshot, or standard input for -
+  | unpack(archive: cli.File)                    // print every machine's settings
 
-Options is cli.Cli { snapshot as "SNAPSHOT" }
+data PackOptions {
+  out: cli.File,  // where to save the archive
+}
+
+Command is cli.Cli
+PackOptions is cli.Cli { out as "-o --out ARCHIVE" }
+
+type Refusal = would_replace_snapshot
+
+// Output is made on all cores, in jobs of this many machines, and written after each round of jobs.
+const machines_per_job = 64
+const jobs_per_round = 16
 
 type Input { reader: io.Reader, lines: streams.LineReader }
 
@@ -34,14 +52,45 @@ fn read_snapshot(path: Path?) -> Fleet {
   parser.finish()
 }
 
-fn run(options: Options) {
-  fleet = read_snapshot(options.snapshot.path())
-  var out = List<u8>()
-  for machine in fleet.machines {
-    snapshot.write_machine(machine.name, machine.entries, fleet.dictionary, edit out)
+fn pack(from: Path?, to: Path) {
+  if from is some(path) and io.is_same_file(path, to) { fail Refusal.would_replace_snapshot }
+
+  fleet = read_snapshot(from)
+  packed = compress.pack(fleet)
+  io.save(to, packed.bytes)
+
+  Console.print("machines   {fleet.machines.size}")
+  Console.print("settings   {fleet.machines.sum(machine => machine.entries.size)}")
+  Console.print("groups     {packed.family.groups.size}")
+  Console.print("depth      {packed.family.depth()}")
+  Console.print("overrides  {packed.family.override_count()}")
+  Console.print("bytes      {packed.bytes.size}")
+}
+
+fn unpack(path: Path) {
+  family = archive.decode(io.read(path))
+  for round in family.leaves.chunks(machines_per_job * jobs_per_round) {
+    jobs = round.chunks(machines_per_job).list()
+    for text in parallel.map(jobs, leaves => restored_text(family, leaves)) {
+      io.write_stdout(text)
+    }
+  }
+}
+
+fn restored_text(family: Family, leaves: [Leaf]) -> List<u8> {
+  var text = List<u8>()
+  for leaf in leaves {
+    snapshot.write_machine(leaf.name, family.restore(leaf), family.dictionary, edit text)
   }
 
-  io.write_stdout(out)
+  text
+}
+
+fn run(command: Command) {
+  match command {
+    :pack(from, options) => pack(from.path(), options.out.path())
+    :unpack(file) => unpack(file.path())
+  }
 }
 
 fn report(exit_code: u8, message: Str) -> u8 {
@@ -49,11 +98,13 @@ fn report(exit_code: u8, message: Str) -> u8 {
 }
 
 fn main() -> u8 {
-  options = cli.read<Options>("fleettree") catch e { return cli.report(e) }
-  run(options) catch e {
+  command = cli.read<Command>("fleettree") catch e { return cli.report(e) }
+  run(command) catch e {
     return match e {
       snapshot.Invalid(invalid) =>
         report(1, "line {invalid.line_number}: {invalid.problem.message}")
+      records.Damage(damage) => report(1, damage.message)
+      Refusal(:would_replace_snapshot) => report(2, "the archive would replace the snapshot")
       streams.LineTooLong(_) => panic("lines have no limit")
       io.Error(error) => report(2, "{error}")
     }

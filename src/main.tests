@@ -1,28 +1,115 @@
 // These tests run the real main on a simulated machine.
-import server/scenarios { CommandResult, run_command }
-
-const sample = "[web-2]\nrole=web\nmotd=\n\n[web-1]\nrole=web\n"
-
-fn with_tool(scene: fn()) {
-  scenarios.run(main, autostart: false, files: [("fleet.txt", sample)], scene)
+import random
+import server/scenarios {
+  CommandResult, check_all_or_nothing, check_concurrent, read_file, read_file_bytes, run_command,
+  write_file,
 }
+import ./samples { Row, machine_name, settings_text, snapshot_text }
 
-test "a snapshot is printed in sorted order" with scenarios {
-  with_tool(() => {
-    sorted = CommandResult { stdout: "[web-1]\nrole=web\n[web-2]\nmotd=\nrole=web\n" }
-    expect run_command("fleet.txt") == sorted
-    expect run_command("-", input: sample) == sorted
+const sample = """
+  [web-1]
+  os=linux
+  role=web
+  motd=
+  [web-2]
+  os=linux
+  role=web
+  [db-1]
+  os=linux
+  role=db
+  port=5432
+  [db-2]
+  os=linux
+  role=db
+  port=5432
+  """
+
+// Runs a test's commands on a machine that has the sample, and its archive.
+fn with_tool(scene: fn()) {
+  scenarios.run(main, autostart: false, files: [("fleet.txt", sample)], () => {
+    expect run_command("pack fleet.txt -o fleet.tree").exit_code == 0
+    scene()
   })
 }
 
-test "a mistake in a snapshot exits with 1, and a missing file with 2" with scenarios {
-  with_tool(() => {
-    expect run_command("-", input: "[a]\nx\n") == CommandResult {
-      exit_code: 1,
-      stderr: "fleettree: line 2: expected NAME=VALUE or [MACHINE]\n",
-    }
+fn refused(exit_code: Int, message: Str) -> CommandResult {
+  CommandResult { exit_code, stderr: "fleettree: {message}\n" }
+}
 
-    expect run_command("x")
-      == CommandResult { exit_code: 2, stderr: "fleettree: \"x\": no such file or folder\n" }
+test "pack says what it made" with scenarios {
+  with_tool(() => {
+    result = run_command("pack - -o other.tree", input: sample)
+    size = read_file_bytes("other.tree")?.size else 0
+
+    // The groups are the whole fleet, the web servers and the databases.
+    counts = "machines   4\nsettings   11\ngroups     3\ndepth      2\noverrides  5\n"
+    expect result == CommandResult { stdout: "{counts}bytes      {size}\n" }
+  })
+}
+
+test "every machine gets back exactly its own settings" (rows: List<Row>) with scenarios {
+  with_tool(() => {
+    expect run_command("pack - -o a", input: snapshot_text(rows)).exit_code == 0
+    expect run_command("unpack a") == CommandResult { stdout: snapshot_text(rows) }
+  })
+}
+
+test "the snapshot's order doesn't change the archive" (rows: List<Row>, seed: u32) with scenarios {
+  var rng = random.new(seed), machines = List<Text>()
+  for at, row in rows {
+    var lines = settings_text(row).split('\n').map(line => "{line}\n")
+    rng.shuffle(edit lines)
+    machines.push("[{machine_name(at)}]\n{lines.join("")}")
+  }
+
+  rng.shuffle(edit machines)
+  with_tool(() => {
+    expect run_command("pack - -o a", input: snapshot_text(rows)).exit_code == 0
+    expect run_command("pack - -o b", input: machines.join("")).exit_code == 0
+    expect read_file_bytes("a") == read_file_bytes("b")
+  })
+}
+
+test "a pack that's refused changes nothing" with scenarios {
+  with_tool(() => {
+    before = read_file_bytes("fleet.tree")
+    expect run_command("pack - -o fleet.tree", input: "[a]\nx\n")
+      == refused(1, "line 2: expected NAME=VALUE or [MACHINE]")
+    expect run_command("pack x -o fleet.tree") == refused(2, "\"x\": no such file or folder")
+    expect run_command("pack fleet.txt -o ./fleet.txt")
+      == refused(2, "the archive would replace the snapshot")
+    expect read_file_bytes("fleet.tree") == before and read_file("fleet.txt") == sample
+  })
+}
+
+test "whatever fails, the archive is the old one or the new one" with scenarios {
+  with_tool(() => {
+    check_all_or_nothing("pack - -o fleet.tree", input: "[a]\nx=1\n", reads: ["unpack fleet.tree"])
+  })
+}
+
+table Concurrent | arguments: Str {
+  pack           | "pack small.txt -o fleet.tree"
+  pack_again     | "pack fleet.txt -o fleet.tree"
+  unpack         | "unpack fleet.tree"
+}
+
+test "two commands at once act as if one ran after the other" with scenarios {
+  (first, second) = (each(Concurrent.all), each(Concurrent.all))
+  with_tool(() => {
+    write_file("small.txt", "[web-1]\nos=bsd\n")
+    check_concurrent(first.arguments, second.arguments)
+  })
+}
+
+test "a damaged archive prints no settings" with scenarios {
+  with_tool(() => {
+    var bytes = read_file_bytes("fleet.tree") else []
+    write_file("short", bytes[..bytes.size - 1])
+    bytes[bytes.size - 9] ^= 1
+    write_file("flipped", bytes)
+    expect run_command("unpack fleet.txt") == refused(1, "it isn't an archive")
+    expect run_command("unpack short") == refused(1, "the archive has been cut short or added to")
+    expect run_command("unpack flipped") == refused(1, "the archive is damaged")
   })
 }

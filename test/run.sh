@@ -20,10 +20,18 @@ expect_text() {
 
 printf '[b]\ny=\nx=1\n[a]\n' > in
 printf '[a]\n[b]\nx=1\ny=\n' > expected
-expect_exit 0 "$PROGRAM" in
+expect_exit 0 "$PROGRAM" pack in -o archive
+expect_exit 0 "$PROGRAM" unpack archive
 diff expected out
 
-expect_exit 2 "$PROGRAM" missing
+cat in | expect_exit 0 "$PROGRAM" pack - -o piped
+cmp archive piped
+
+ln -s in link
+expect_exit 2 "$PROGRAM" pack in -o link
+expect_text err 'would replace the snapshot'
+
+expect_exit 2 "$PROGRAM" unpack missing
 expect_text err 'no such file or folder'
 
 expect_exit 0 "$PROGRAM" --help
