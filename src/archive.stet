@@ -14,7 +14,7 @@
 // possible value needs, so a setting with one value spends one bit on it.
 import leb128
 import cursor/low_bits
-import ./family { Family, Leaf, Node }
+import ./family { Family, Leaf, Node, resolve }
 import ./fleet { Entry, Setting }
 import ./records { Damage }
 
@@ -86,6 +86,51 @@ pub fn decode(bytes: [u8]) -> Family {
   }
 
   Family { dictionary, groups, leaves }
+}
+
+pub data NamedValue { name: List<u8>, value: List<u8> }
+
+// Returns one machine's settings, or none if there's no such machine. `fetch` gets a record by its
+// position, and is only asked for the machine's path and what that names, after a search for it.
+pub fn look_up<E>(
+  name: [u8],
+  record_count: Size,
+  fetch: fn(Size) -> List<u8> fails E,
+) -> List<NamedValue>? {
+  layout = parse_layout(fetch(0), record_count)
+  machine = try find_machine(name, layout, fetch)
+
+  var path = List<List<Entry>>(), position = layout.leaf(machine), earlier_groups = layout.groups
+  loop {
+    node = unpack_node(fetch(position), layout, earlier_groups, setting => {
+      parse_range(fetch(layout.value_range(setting)), layout).count
+    })
+
+    path.push(node.overrides)
+    earlier_groups = node.parent else break
+    position = layout.group(earlier_groups)
+  }
+
+  var settings = List<NamedValue>()
+  for entry in resolve(path.map(overrides => overrides[..])) {
+    range = parse_range(fetch(layout.value_range(entry.setting)), layout)
+    value = fetch(layout.value(range.first + entry.value - 1))
+    settings.push(NamedValue { name: fetch(layout.setting_name(entry.setting)), value })
+  }
+
+  settings
+}
+
+fn find_machine<E>(name: [u8], layout: Layout, fetch: fn(Size) -> List<u8> fails E) -> u32? {
+  var low = u32(0), high = layout.machines
+  while low < high {
+    middle = low + (high - low) / 2
+    found = fetch(layout.machine_name(middle))
+    if found == name { return middle }
+    if found.less(name) { low = middle + 1 } else { high = middle }
+  }
+
+  none
 }
 
 fn varints(numbers: [u32]) -> List<u8> {

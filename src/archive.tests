@@ -1,4 +1,5 @@
-import ./samples { Row, family_from }
+import ./compress
+import ./samples { Row, family_from, machine_name, parse }
 
 // The records of a fleet in which a has x=1, and b has that and an empty y.
 fn small_archive() -> List<List<u8>> {
@@ -60,5 +61,43 @@ test "whatever a record holds, an archive that's accepted can be restored" (at: 
     for entry in family.restore(leaf) {
       expect 1 <= entry.value <= family.dictionary[entry.setting].values.size
     }
+  }
+}
+
+test "whatever a record holds, a lookup finds what a whole read does" (at: u8, record: [u8]) {
+  bytes = with_record(Int(at) % small_archive().size, record)
+  all = records.decode(bytes)
+  found = look_up("b", all.size, position => copy all[position]) catch _ {
+    expect decode(bytes) fails :corrupt
+    return
+  }
+
+  family = decode(bytes) catch _ { return }
+  if found is some(settings) {
+    expect settings == family.restore(family.leaves[1]).map(entry => {
+      setting = family.dictionary[entry.setting]
+      NamedValue { name: setting.name, value: setting.values[entry.value - 1] }
+    })
+  }
+}
+
+test "a lookup reads only a few of the records" {
+  var text = ""
+  for at in 0..1000 {
+    text.add("[{machine_name(at)}]\nos=linux\nrack={at / 10}\nhost={at}\n")
+  }
+
+  all = records.decode(compress.pack(parse(text)).bytes)
+  for at in 0..1000 {
+    var fetched = Set<Int>()
+    found = look_up(machine_name(at), all.size, position => {
+      fetched.add(position)
+      copy all[position]
+    })
+
+    expect found?.map(setting => setting.value.utf8_lossy()) == ["{at}", "linux", "{at / 10}"]
+
+    // The counts, 10 names to search, 3 nodes, and 3 records for each of 3 settings.
+    expect fetched.size <= 1 + 10 + 3 + 9
   }
 }

@@ -15,6 +15,7 @@ import ./snapshot
 // Stores the settings of many machines as a tree of shared defaults.
 type Command =
   | pack(snapshot: cli.FileOrDash, PackOptions)  // compress a snapshot, or standard input for -
+  | get(archive: cli.File, machine: Text)        // print one machine's settings
   | unpack(archive: cli.File)                    // print every machine's settings
 
 data PackOptions {
@@ -24,7 +25,7 @@ data PackOptions {
 Command is cli.Cli
 PackOptions is cli.Cli { out as "-o --out ARCHIVE" }
 
-type Refusal = would_replace_snapshot
+type Refusal = would_replace_snapshot | unknown_machine(Text)
 
 // Output is made on all cores, in jobs of this many machines, and written after each round of jobs.
 const machines_per_job = 64
@@ -67,6 +68,18 @@ fn pack(from: Path?, to: Path) {
   Console.print("bytes      {packed.bytes.size}")
 }
 
+fn get(path: Path, machine: Str) {
+  var reader = records.Reader.open(path), text = List<u8>()
+  name = system.raw_name_bytes(machine)
+  found = archive.look_up(name, reader.record_count(), position => reader.get(position))
+  settings = found else fail Refusal.unknown_machine(machine)
+  for setting in settings {
+    snapshot.write_setting(setting.name, setting.value, edit text)
+  }
+
+  io.write_stdout(text)
+}
+
 fn unpack(path: Path) {
   family = archive.decode(io.read(path))
   for round in family.leaves.chunks(machines_per_job * jobs_per_round) {
@@ -89,6 +102,7 @@ fn restored_text(family: Family, leaves: [Leaf]) -> List<u8> {
 fn run(command: Command) {
   match command {
     :pack(from, options) => pack(from.path(), options.out.path())
+    :get(file, machine) => get(file.path(), machine)
     :unpack(file) => unpack(file.path())
   }
 }
@@ -105,6 +119,7 @@ fn main() -> u8 {
         report(1, "line {invalid.line_number}: {invalid.problem.message}")
       records.Damage(damage) => report(1, damage.message)
       Refusal(:would_replace_snapshot) => report(2, "the archive would replace the snapshot")
+      Refusal(:unknown_machine(name)) => report(3, "there's no machine named {name}")
       streams.LineTooLong(_) => panic("lines have no limit")
       io.Error(error) => report(2, "{error}")
     }

@@ -51,6 +51,23 @@ test "every machine gets back exactly its own settings" (rows: List<Row>) with s
   with_tool(() => {
     expect run_command("pack - -o a", input: snapshot_text(rows)).exit_code == 0
     expect run_command("unpack a") == CommandResult { stdout: snapshot_text(rows) }
+    for at, row in rows {
+      expect run_command("get a {machine_name(at)}") == CommandResult { stdout: settings_text(row) }
+    }
+  })
+}
+
+test "an empty setting is printed, and an absent one isn't" with scenarios {
+  with_tool(() => {
+    expect run_command("get fleet.tree web-1").stdout == "motd=\nos=linux\nrole=web\n"
+    expect run_command("get fleet.tree web-2").stdout == "os=linux\nrole=web\n"
+  })
+}
+
+test "a machine that isn't there exits with 3" with scenarios {
+  name = each("a", "db-", "db-11", "web-3")
+  with_tool(() => {
+    expect run_command("get fleet.tree {name}") == refused(3, "there's no machine named {name}")
   })
 }
 
@@ -92,6 +109,7 @@ table Concurrent | arguments: Str {
   pack           | "pack small.txt -o fleet.tree"
   pack_again     | "pack fleet.txt -o fleet.tree"
   unpack         | "unpack fleet.tree"
+  get            | "get fleet.tree web-1"
 }
 
 test "two commands at once act as if one ran after the other" with scenarios {
@@ -108,8 +126,13 @@ test "a damaged archive prints no settings" with scenarios {
     write_file("short", bytes[..bytes.size - 1])
     bytes[bytes.size - 9] ^= 1
     write_file("flipped", bytes)
-    expect run_command("unpack fleet.txt") == refused(1, "it isn't an archive")
-    expect run_command("unpack short") == refused(1, "the archive has been cut short or added to")
-    expect run_command("unpack flipped") == refused(1, "the archive is damaged")
+    for (file, message) in [
+      ("fleet.txt", "it isn't an archive"),
+      ("short", "the archive has been cut short or added to"),
+      ("flipped", "the archive is damaged"),
+    ] {
+      expect run_command("unpack {file}") == refused(1, message)
+      expect run_command("get {file} web-1") == refused(1, message)
+    }
   })
 }

@@ -12,6 +12,7 @@
 // Numbers are little-endian. A block's CRC starts from the stamp and the block's number, so a sound
 // block from another place or another archive is refused too.
 import crc
+import io
 import ./blocks
 
 const magic = "fleetree"
@@ -19,8 +20,7 @@ const version = 1
 const records_per_block = 64
 const checksum_size = 4
 const offset_size = 8
-
-pub const header_size = 36
+const header_size = 36
 
 pub table Damage | message: Str {
   not_archive    | "it isn't an archive"
@@ -58,10 +58,10 @@ fn block_checksum(stamp: u32, number: Int, content: [u8]) -> u32 {
   crc.crc32c(stamp ^ u32.wrap(number), content)
 }
 
-pub type Header { stamp: u32, pub readonly record_count: Size, file_size: Size }
+type Header { stamp: u32, record_count: Size, file_size: Size }
 
 // Takes the start of a file, or all of it.
-pub fn Header.parse(bytes: [u8], file_size: Size) -> Header {
+fn Header.parse(bytes: [u8], file_size: Size) -> Header {
   if not bytes.starts_with(magic) { fail Damage.not_archive }
   if bytes.size < header_size { fail Damage.wrong_size }
   if bytes.load_le32(8) != version { fail Damage.other_version }
@@ -104,4 +104,25 @@ pub fn decode(bytes: [u8]) -> List<List<u8>> {
   }
 
   records
+}
+
+// Reads a file's records as they're asked for, and each block only once.
+pub type Reader { file: io.File, header: Header, blocks: Map<Size, List<List<u8>>> = Map() }
+
+pub fn Reader.open(path: Path) -> Reader {
+  file = io.open(path)
+  size = file.size()
+  start = file.read_exact(0, min(size, header_size)) else fail Damage.wrong_size
+  Reader { file, header: Header.parse(start, size) }
+}
+
+pub fn Reader.record_count(self) -> Size { @header.record_count }
+
+pub fn Reader.get(edit self, position: Size) -> List<u8> {
+  number = position / records_per_block
+  if not @blocks.has(number) {
+    @blocks[number] = @header.read_block(number, (at, size) => @file.read_exact(at, size))
+  }
+
+  copy @blocks[number].get(position % records_per_block) else fail Damage.corrupt
 }

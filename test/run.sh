@@ -27,6 +27,13 @@ diff expected out
 cat in | expect_exit 0 "$PROGRAM" pack - -o piped
 cmp archive piped
 
+# Names and values needn't be text.
+printf '[\377]\n\376=\000\r\n' > raw
+expect_exit 0 "$PROGRAM" pack raw -o archive
+expect_exit 0 "$PROGRAM" get archive "$(printf '\377')"
+printf '\376=\000\r\n' | cmp - out
+expect_exit 3 "$PROGRAM" get archive a
+
 ln -s in link
 expect_exit 2 "$PROGRAM" pack in -o link
 expect_text err 'would replace the snapshot'
