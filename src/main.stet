@@ -9,6 +9,7 @@ import ./archive
 import ./compress
 import ./family { Family, Leaf }
 import ./fleet { Fleet }
+import ./outline
 import ./records
 import ./snapshot
 
@@ -17,6 +18,7 @@ type Command =
   | pack(snapshot: cli.FileOrDash, PackOptions)  // compress a snapshot, or standard input for -
   | get(archive: cli.File, machine: Text)        // print one machine's settings
   | unpack(archive: cli.File)                    // print every machine's settings
+  | tree(archive: cli.File)                      // print the groups and their overrides
 
 data PackOptions {
   out: cli.File,  // where to save the archive
@@ -99,11 +101,17 @@ fn restored_text(family: Family, leaves: [Leaf]) -> List<u8> {
   text
 }
 
+fn print_tree(path: Path) {
+  family = archive.decode(io.read(path))
+  io.with_stdout(add => outline.write(family, add))
+}
+
 fn run(command: Command) {
   match command {
     :pack(from, options) => pack(from.path(), options.out.path())
     :get(file, machine) => get(file.path(), machine)
     :unpack(file) => unpack(file.path())
+    :tree(file) => print_tree(file.path())
   }
 }
 

@@ -64,6 +64,31 @@ test "an empty setting is printed, and an absent one isn't" with scenarios {
   })
 }
 
+test "tree shows where each setting is set or removed" with scenarios {
+  with_tool(() => {
+    snapshot = "{sample}\n[db-3]\nos=linux\nrole=db\nport=5432\n[db-4]\nrole=db\nport=5432\n"
+    expect run_command("pack - -o a", input: snapshot).exit_code == 0
+    expect run_command("tree a").stdout == """
+      group 1
+        + os=linux
+        group 2
+          + port=5432
+          + role=db
+          [db-1]
+          [db-2]
+          [db-3]
+          [db-4]
+            - os
+        group 3
+          + role=web
+          [web-1]
+            + motd=
+          [web-2]
+
+      """
+  })
+}
+
 test "a machine that isn't there exits with 3" with scenarios {
   name = each("a", "db-", "db-11", "web-3")
   with_tool(() => {
@@ -132,6 +157,7 @@ test "a damaged archive prints no settings" with scenarios {
       ("flipped", "the archive is damaged"),
     ] {
       expect run_command("unpack {file}") == refused(1, message)
+      expect run_command("tree {file}") == refused(1, message)
       expect run_command("get {file} web-1") == refused(1, message)
     }
   })

@@ -1,0 +1,57 @@
+// Shows a family tree as an indented list, with each node's overrides below its name.
+import ./family { Family, Node }
+import ./fleet { Setting, absent }
+import ./snapshot
+
+type Member = group(Int) | machine(Int)
+
+// Passes the outline to `add`, a node at a time. A group's machines come before its subgroups.
+pub fn write<E>(family: Family, add: fn([u8]) fails E) {
+  (roots, members) = members_by_group(family)
+  var pending = roots.reversed().map(root => (root, 0))
+  while pending.pop() is some((member, depth)) {
+    indent = "  ".repeat(depth)
+    var text = copy indent.bytes
+    match member {
+      :machine(at) => {
+        snapshot.write_header(family.leaves[at].name, edit text)
+        write_overrides(family.leaves[at].node, family.dictionary, indent, edit text)
+      }
+      :group(at) => {
+        text.extend("group {at + 1}\n")
+        write_overrides(family.groups[at], family.dictionary, indent, edit text)
+        for child in reverse members[at] { pending.push((child, depth + 1)) }
+      }
+    }
+
+    add(text)
+  }
+}
+
+// Returns the nodes that have no parent, and each group's children.
+fn members_by_group(family: Family) -> (List<Member>, List<List<Member>>) {
+  var roots = List<Member>(), members = List.filled(family.groups.size, List<Member>())
+  for at, leaf in family.leaves {
+    edit siblings = if leaf.node.parent is some(parent) { members[parent] } else { roots }
+    siblings.push(:machine(at))
+  }
+
+  for at, group in family.groups {
+    edit siblings = if group.parent is some(parent) { members[parent] } else { roots }
+    siblings.push(:group(at))
+  }
+
+  (roots, members)
+}
+
+fn write_overrides(node: Node, dictionary: [Setting], indent: Str, edit text: List<u8>) {
+  for entry in node.overrides {
+    setting = dictionary[entry.setting]
+    if entry.value == absent {
+      text.extend(concat([indent, "  - ", setting.name, "\n"]))
+    } else {
+      text.extend("{indent}  + ")
+      snapshot.write_setting(setting.name, setting.values[entry.value - 1], edit text)
+    }
+  }
+}
