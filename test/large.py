@@ -1,0 +1,136 @@
+#!/usr/bin/env python3
+# Runs $PROGRAM on 100,000 machines of about 290 settings each, which is some 550 MB of text.
+#
+# The fleet is made from a known hierarchy (role, system, site, hardware and rack), with a few
+# settings drifting on each machine, so there's a count of overrides to compare the result with.
+import hashlib
+import os
+import random
+import subprocess
+import time
+
+PROGRAM = os.environ["PROGRAM"]
+RACKS, SLOTS = 2500, 40
+rng = random.Random(1)
+defaults = {f"sys.option{i:03}": str(rng.randrange(1000)) for i in range(200)}
+
+
+def layer(prefix, name, changed, added, removed=0):
+    overrides = {key: f"{name}-{rng.randrange(100)}" for key in rng.sample(list(defaults), changed)}
+    overrides.update({f"{prefix}.key{i:02}": f"{name}.{i}" for i in range(added)})
+    overrides.update({key: None for key in rng.sample(list(defaults), removed)})
+    return overrides
+
+
+def lines_of(settings):
+    return {key: "" if value is None else f"{key}={value}\n" for key, value in settings.items()}
+
+
+def make_racks():
+    """Returns each rack's lines by name, and the overrides that the hierarchy needs for them."""
+    levels = [
+        [layer(f"role{i}", f"role{i}", 25, 40, 3) for i in range(40)],
+        [layer("os", f"os{i}", 8, 20) for i in range(4)],
+        [layer("site", f"site{i}", 5, 15) for i in range(8)],
+        [layer("hw", f"hw{i}", 2, 10) for i in range(6)],
+    ]
+    racks, groups, planted = [], set(), len(defaults)
+    for rack in range(RACKS):
+        settings, path = dict(defaults), ()
+        for level in levels:
+            path += (rng.randrange(len(level)),)
+            overrides = level[path[-1]]
+            if path not in groups:
+                groups.add(path)
+                planted += sum(settings.get(key) != value for key, value in overrides.items())
+            settings.update(overrides)
+        settings.update({"net.rack": f"r{rack}", "net.gateway": f"10.{rack >> 8}.{rack & 255}.1"})
+        planted += 2
+        racks.append(lines_of(settings))
+    return racks, planted
+
+
+def digest(text):
+    return hashlib.sha1(text).digest()
+
+
+def write_snapshot(out):
+    """Returns a digest of each machine's sorted settings, and the overrides that were planted."""
+    racks, planted = make_racks()
+    places = [(rack, slot) for rack in range(RACKS) for slot in range(SLOTS)]
+    rng.shuffle(places)
+    digests, options = {}, list(defaults)
+    for rack, slot in places:
+        name = f"r{rack:04}-{slot:02}.example.net"
+        own = {
+            "net.hostname": name,
+            "net.address": f"10.{rack >> 8}.{rack & 255}.{slot + 2}",
+            "hw.serial": f"{rng.getrandbits(40):010X}",
+        }
+        for key in rng.sample(options, rng.randrange(4)):
+            own[key] = rng.choice([None, "", "0", "1"])
+        planted += sum(racks[rack].get(key) != line for key, line in lines_of(own).items())
+        lines = {**racks[rack], **lines_of(own)}
+        out.write(f"[{name}]\n{''.join(lines.values())}".encode())
+        digests[name] = digest("".join(map(lines.get, sorted(lines))).encode())
+    return digests, planted
+
+
+def run(*arguments):
+    return subprocess.run([PROGRAM, *arguments], capture_output=True, timeout=120)
+
+
+def check_pack():
+    command = [PROGRAM, "pack", "-", "-o", "fleet.tree"]
+    with subprocess.Popen(command, stdin=subprocess.PIPE, stdout=subprocess.PIPE) as pack:
+        digests, planted = write_snapshot(pack.stdin)
+        pack.stdin.close()
+        counts = {key.decode(): int(count) for key, count in map(bytes.split, pack.stdout)}
+    print(counts, "planted:", planted)
+    assert pack.returncode == 0 and counts["machines"] == RACKS * SLOTS
+    assert counts["overrides"] <= planted * 1.02
+    assert counts["depth"] <= 56
+    assert counts["bytes"] < 4_000_000
+    return digests
+
+
+def check_unpack(digests):
+    result = run("unpack", "fleet.tree")
+    assert result.returncode == 0 and result.stdout.startswith(b"[")
+    restored = []
+    for machine in result.stdout[1:].split(b"["):
+        name, settings = machine.split(b"]\n")
+        restored.append((name.decode(), digest(settings)))
+    assert restored == sorted(digests.items())
+
+
+def check_groups():
+    lines = [line.strip() for line in run("tree", "fleet.tree").stdout.splitlines()]
+    after_groups = [after for line, after in zip(lines, lines[1:]) if line.startswith(b"group")]
+    assert after_groups and all(line[:2] in (b"+ ", b"- ") for line in after_groups)
+
+
+def check_get(digests):
+    names = rng.sample(list(digests), 100)
+    start = time.monotonic()
+    for name in names:
+        result = run("get", "fleet.tree", name)
+        assert result.returncode == 0 and digest(result.stdout) == digests[name]
+    print(f"get takes {(time.monotonic() - start) * 1000 / len(names):.1f} ms")
+
+    # The last tenth of the archive has only leaves. With that wiped, the machines whose leaves were
+    # there are refused, and the rest don't notice, since get never reads that far.
+    size = os.path.getsize("fleet.tree")
+    with open("fleet.tree", "r+b") as archive:
+        archive.seek(size - size // 10)
+        archive.write(bytes(size // 10))
+    first, last = min(names), max(names)
+    assert digest(run("get", "fleet.tree", first).stdout) == digests[first]
+    refused = run("get", "fleet.tree", last)
+    assert (refused.returncode, refused.stdout) == (1, b"")
+
+
+expected = check_pack()
+check_unpack(expected)
+check_groups()
+check_get(expected)
