@@ -60,14 +60,17 @@ pub fn encode(family: Family) -> List<u8> {
 
 // Reads and checks a whole archive.
 pub fn decode(bytes: [u8]) -> Family {
+  claim never panics
+
   all = records.decode(bytes)
   layout = parse_layout(all.first() else fail Damage.corrupt, all.size)
 
-  var dictionary = List<Setting>(), values_read = 0
+  var dictionary = List<Setting>(), value_counts = List<u32>(), values_read = 0
   for setting in 0..layout.settings {
     range = parse_range(all[layout.value_range(setting)], layout)
     if range.first != values_read { fail Damage.corrupt }
     values_read += range.count
+    value_counts.push(range.count)
     start = layout.value(range.first)
     values = copy all[start..start + range.count]
     dictionary.push(Setting { name: all[layout.setting_name(setting)], values })
@@ -76,12 +79,12 @@ pub fn decode(bytes: [u8]) -> Family {
   var groups = List<Node>(), leaves = List<Leaf>()
   for group in 0..layout.groups {
     record = all[layout.group(group)]
-    groups.push(unpack_node(record, layout, group, at => u32(dictionary[at].values.size)))
+    groups.push(unpack_node(record, layout, group, at => value_counts[at]))
   }
 
   for machine in 0..layout.machines {
     record = all[layout.leaf(machine)]
-    node = unpack_node(record, layout, layout.groups, at => u32(dictionary[at].values.size))
+    node = unpack_node(record, layout, layout.groups, at => value_counts[at])
     leaves.push(Leaf { name: all[layout.machine_name(machine)], node })
   }
 
@@ -97,6 +100,8 @@ pub fn look_up<E>(
   record_count: Size,
   fetch: fn(Size) -> List<u8> fails E,
 ) -> List<NamedValue>? {
+  claim never panics
+
   layout = parse_layout(fetch(0), record_count)
   machine = try find_machine(name, layout, fetch)
 
@@ -114,6 +119,7 @@ pub fn look_up<E>(
   var settings = List<NamedValue>()
   for entry in resolve(path.map(overrides => overrides[..])) {
     range = parse_range(fetch(layout.value_range(entry.setting)), layout)
+    if not (1 <= entry.value <= range.count) { fail Damage.corrupt }
     value = fetch(layout.value(range.first + entry.value - 1))
     settings.push(NamedValue { name: fetch(layout.setting_name(entry.setting)), value })
   }

@@ -13,6 +13,13 @@ import ./outline
 import ./records
 import ./snapshot
 
+// Files are only ever changed by one atomic save, of an archive that has passed its check.
+claim before io.save(_, bytes, _) {
+  any compress.pack(_) returned packed { bytes == packed.bytes }
+}
+
+claim never uses files except [io.save, io.read, io.is_same_file, read_snapshot, get]
+
 // Stores the settings of many machines as a tree of shared defaults.
 type Command =
   | pack(snapshot: cli.FileOrDash, PackOptions)  // compress a snapshot, or standard input for -

@@ -110,6 +110,8 @@ pub fn decode(bytes: [u8]) -> List<List<u8>> {
 pub type Reader { file: io.File, header: Header, blocks: Map<Size, List<List<u8>>> = Map() }
 
 pub fn Reader.open(path: Path) -> Reader {
+  claim never panics
+
   file = io.open(path)
   size = file.size()
   start = file.read_exact(0, min(size, header_size)) else fail Damage.wrong_size
@@ -119,6 +121,8 @@ pub fn Reader.open(path: Path) -> Reader {
 pub fn Reader.record_count(self) -> Size { @header.record_count }
 
 pub fn Reader.get(edit self, position: Size) -> List<u8> {
+  claim never panics
+
   number = position / records_per_block
   if not @blocks.has(number) {
     @blocks[number] = @header.read_block(number, (at, size) => @file.read_exact(at, size))
