@@ -74,19 +74,43 @@ pub fn Family.restore(self, leaf: Leaf) -> List<Entry> {
 // Returns the settings that the overrides on a path add up to. The path goes from a leaf to its
 // root.
 pub fn resolve(path: [[Entry]]) -> List<Entry> {
+  // Each setting is decided by the override that's nearest the leaf, and no removal is left in.
+  claim if every overrides in path { in_order(overrides) } {
+    in_order(result) and every entry: Entry {
+      result.has(entry) == (entry.value != absent and is_nearest(entry, path, path.size))
+    }
+  }
+
   // Starting at the leaf keeps the list short until the root's many defaults are reached.
   var entries = List<Entry>()
-  for defaults in path { entries = overlay(defaults, entries) }
+  for done, defaults in path {
+    invariant if every overrides in path { in_order(overrides) } {
+      in_order(entries)
+        and (every entry: Entry { entries.has(entry) == is_nearest(entry, path, done) })
+        and (every setting: u32 {
+          mentions(entries, setting) == any i in 0..done { mentions(path[i], setting) }
+        })
+    }
+
+    entries = overlay(defaults, entries)
+  }
+
   entries.retain(entry => entry.value != absent)
   entries
 }
 
 // Merges two sorted lists. Where both have a setting, the override wins.
 fn overlay(defaults: [Entry], overrides: [Entry]) -> List<Entry> {
+  claim if in_order(defaults) and in_order(overrides) { is_overlay(result, defaults, overrides) }
+
   var merged = List<Entry>(), at = 0
   merged.reserve(defaults.size + overrides.size)
-  for entry in overrides {
+  for done, entry in overrides {
+    invariant 0 <= at <= defaults.size and is_partly_merged(merged, defaults, at, overrides, done)
+
     while at < defaults.size and defaults[at].setting < entry.setting {
+      invariant 0 <= at <= defaults.size and is_partly_merged(merged, defaults, at, overrides, done)
+
       merged.push(defaults[at])
       at += 1
     }
@@ -97,4 +121,54 @@ fn overlay(defaults: [Entry], overrides: [Entry]) -> List<Entry> {
 
   merged.extend(defaults[at..])
   merged
+}
+
+spec fn in_order(entries: [Entry]) -> Bool {
+  every i in 0..entries.size {
+    every j in i + 1..entries.size { entries[i].setting < entries[j].setting }
+  }
+}
+
+spec fn precedes(first: [Entry], second: [Entry]) -> Bool {
+  every a in first {
+    every b in second { a.setting < b.setting }
+  }
+}
+
+spec fn mentions(entries: [Entry], setting: Int) -> Bool {
+  any entry in entries { entry.setting == setting }
+}
+
+spec fn is_overlay(merged: [Entry], defaults: [Entry], overrides: [Entry]) -> Bool {
+  in_order(merged)
+    and (every entry in overrides { merged.has(entry) })
+    and (every entry in defaults { merged.has(entry) or mentions(overrides, entry.setting) })
+    and (every entry in merged {
+      overrides.has(entry) or (defaults.has(entry) and not mentions(overrides, entry.setting))
+    })
+}
+
+// If both lists are sorted, their first `at` and `done` entries are merged, and the rest come
+// later.
+spec fn is_partly_merged(
+  merged: [Entry],
+  defaults: [Entry],
+  at: Int,
+  overrides: [Entry],
+  done: Int,
+) -> Bool {
+  if not (in_order(defaults) and in_order(overrides)) { return true }
+  0 <= at <= defaults.size
+    and 0 <= done <= overrides.size
+    and is_overlay(merged, defaults[..at], overrides[..done])
+    and precedes(merged, defaults[at..])
+    and precedes(merged, overrides[done..])
+    and precedes(defaults[..at], overrides[done..])
+}
+
+// Whether one of the path's first `count` nodes has this entry, and none before it has its setting.
+spec fn is_nearest(entry: Entry, path: [[Entry]], count: Int) -> Bool {
+  any i in 0..min(count, path.size) {
+    path[i].has(entry) and every j in 0..i { not mentions(path[j], entry.setting) }
+  }
 }
