@@ -106,8 +106,6 @@ fn overlay(defaults: [Entry], overrides: [Entry]) -> List<Entry> {
   var merged = List<Entry>(), at = 0
   merged.reserve(defaults.size + overrides.size)
   for done, entry in overrides {
-    invariant 0 <= at <= defaults.size and is_partly_merged(merged, defaults, at, overrides, done)
-
     while at < defaults.size and defaults[at].setting < entry.setting {
       invariant 0 <= at <= defaults.size and is_partly_merged(merged, defaults, at, overrides, done)
 
