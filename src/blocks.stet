@@ -2,7 +2,7 @@
 //
 // A record keeps a prefix and a suffix of the previous one, and has new bytes between them:
 //
-//   varint  4 times the prefix's size, plus 1 if the record's size follows and 2 if the suffix's does
+//   varint  4 times the prefix's size, plus 1 if the next field is there, and 2 if the third is
 //   varint  the record's size, unless it's the same as the previous record's
 //   varint  the suffix's size, unless it's the same as the previous record's
 //   bytes   the middle

@@ -1,4 +1,4 @@
-// The command line, and all of the program's reading and writing.
+// The command line: each command's files, output and exit code.
 import cli
 import cores
 import io
@@ -18,7 +18,16 @@ claim before io.save(_, bytes, _) {
   any compress.pack(_) returned packed { bytes == packed.bytes }
 }
 
-claim never uses files except [io.save, io.read, io.is_same_file, read_snapshot, get]
+claim never uses files except [
+  io.save,
+  io.read,
+  io.is_same_file,
+  io.reader_or_stdin,
+  io.Reader.next,
+  io.open,
+  io.File.size,
+  io.File.read_exact,
+]
 
 // Stores the settings of many machines as a tree of shared defaults.
 type Command =

@@ -34,6 +34,16 @@ expect_exit 0 "$PROGRAM" get archive "$(printf '\377')"
 printf '\376=\000\r\n' | cmp - out
 expect_exit 3 "$PROGRAM" get archive a
 
+# A snapshot is read in pieces of a few megabytes. No byte may be lost where two of them meet, not
+# even a byte-order mark or a carriage return, which readers of lines often drop.
+awk 'BEGIN {
+  print "[a]"
+  for (i = 0; i < 600000; i++) printf "\357\273\277x%06d=%d\r\n", i, i % 7
+}' > long
+expect_exit 0 "$PROGRAM" pack long -o archive
+expect_exit 0 "$PROGRAM" unpack archive
+cmp long out
+
 ln -s in link
 expect_exit 2 "$PROGRAM" pack in -o link
 expect_text err 'would replace the snapshot'
