@@ -101,3 +101,11 @@ test "a lookup reads only a few of the records" {
     expect fetched.size <= 1 + 10 + 3 + 9
   }
 }
+
+test "a number that fits its bits, but isn't in the dictionary, is refused" {
+  // There are three settings of two values each, so both kinds of number take two bits.
+  layout = Layout { settings: 3, values: 6, groups: 0, machines: 1 }
+  expect unpack_node([0b10_10_1], layout, 0, _ => 2).overrides == [Entry { setting: 2, value: 2 }]
+  expect unpack_node([0b10_11_1], layout, 0, _ => 2) fails :corrupt
+  expect unpack_node([0b11_10_1], layout, 0, _ => 2) fails :corrupt
+}

@@ -36,3 +36,10 @@ test "a block from another archive is reported" {
   theirs = encode([['b']])
   expect decode(ours[..header_size] + theirs[header_size..]) fails :corrupt
 }
+
+test "a wrong count of records is refused, even with the right checksum" {
+  var bytes = encode(sample(3))
+  bytes.store_le64(16, each(2, 4, 65, 1 << 40))
+  bytes.store_le32(32, crc.crc32c(0, bytes[..32]))
+  expect decode(bytes) fails :corrupt
+}
