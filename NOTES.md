@@ -20,3 +20,16 @@
 ## Other rules
 - Above the root, every setting is absent. So the root's defaults count as overrides, and a root
   that has none is removed like any other group, which leaves several trees side by side.
+- Where a value could be set in a group or below it at the same cost, it's set below.
+- The same machines and settings make the same archive, whatever their order in the snapshot.
+- A snapshot may have empty lines, machines with no settings, or no machines, and needn't end with a
+  line feed.
+- Names can't be empty. A machine's can't contain `=`, and a setting's can't start with `[`, so that
+  no line can be read both ways. Two machines can't have the same name.
+- A carriage return is part of a value. After a `]` it's a mistake, so a snapshot with Windows line
+  endings is refused, as is one that starts with a byte-order mark.
+- A snapshot is refused if it has over 2^30 machines, or over 2^30 different `name=value` lines,
+  since their numbers are 32 bits wide.
+- `pack` replaces an existing file, unless that's the snapshot it was told to read.
+- `unpack` and `tree` check the whole archive before they print anything.
+- `get` needs an archive in a file, and not a pipe.
