@@ -14,9 +14,10 @@
 // possible value needs, so a setting with one value spends one bit on it.
 import leb128
 import cursor/low_bits
+import ./blockfile { Damage }
 import ./family { Family, Leaf, Node, resolve }
 import ./fleet { Entry, Setting }
-import ./records { Damage }
+import ./records
 
 // Which records are which.
 data Layout { settings: u32, values: u32, groups: u32, machines: u32 }

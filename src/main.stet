@@ -6,6 +6,7 @@ import parallel
 import streams
 import system
 import ./archive
+import ./blockfile
 import ./compress
 import ./family { Family, Leaf }
 import ./fleet { Fleet }
@@ -26,6 +27,7 @@ claim never uses files except [
   io.Reader.next,
   io.open,
   io.File.size,
+  io.File.read_at,
   io.File.read_exact,
 ]
 
@@ -87,7 +89,7 @@ fn pack(from: Path?, to: Path) {
 }
 
 fn get(path: Path, machine: Str) {
-  var reader = records.Reader.open(path), text = List<u8>()
+  var reader = records.Reader.new(blockfile.Reader.open(path)), text = List<u8>()
   name = system.raw_name_bytes(machine)
   found = archive.look_up(name, reader.record_count(), position => reader.get(position))
   settings = found else fail Refusal.unknown_machine(machine)
@@ -141,7 +143,7 @@ fn main() -> u8 {
     return match e {
       snapshot.Invalid(invalid) =>
         report(1, "line {invalid.line_number}: {invalid.problem.message}")
-      records.Damage(damage) => report(1, damage.message)
+      blockfile.Damage(damage) => report(1, damage.message)
       Refusal(:would_replace_snapshot) => report(2, "the archive would replace the snapshot")
       Refusal(:unknown_machine(name)) => report(3, "there's no machine named {name}")
       streams.LineTooLong(_) => panic("lines have no limit")

@@ -1,4 +1,5 @@
 // These tests run the real main on a simulated machine.
+import codec
 import random
 import server/scenarios {
   CommandResult, check_all_or_nothing, check_concurrent, read_file, read_file_bytes, run_command,
@@ -86,6 +87,20 @@ test "tree shows where each setting is set or removed" with scenarios {
           [web-2]
 
       """
+  })
+}
+
+test "an archive from the first release still opens" with scenarios {
+  saved = "666c65657472656501000000282f27a019000000000000009900000000000000a922621834000000"
+    + "000000009900000000000000010404050304006d6f746401026f730104706f727400726f6c650102"
+    + "0001000101000201000302010001056c696e7578010435343332010264620103776562010464622d"
+    + "310c3201057765622d31103201012c0102f50301015d00020400270003207272e5"
+  with_tool(() => {
+    write_file("old.tree", codec.from_hex(saved) else [])
+    for (command, rest) in [("unpack", ""), ("tree", ""), ("get", " web-1"), ("get", " db-2")] {
+      result = run_command("{command} old.tree{rest}")
+      expect result.exit_code == 0 and result == run_command("{command} fleet.tree{rest}")
+    }
   })
 }
 

@@ -1,12 +1,12 @@
+import ./records { decode, encode }
+
 fn sample(count: Int) -> List<List<u8>> { List.filled_by(count, at => copy "host-{at}".bytes) }
 
-test "decoding undoes encoding" (records: List<List<u8>>) {
-  expect decode(encode(records)) == records
-}
+test "decoding undoes encoding" (all: List<List<u8>>) { expect decode(encode(all)) == all }
 
 test "the last block may be full, or nearly empty" {
-  records = sample(each(0, 1, 63, 64, 65, 128, 129))
-  expect decode(encode(records)) == records
+  all = sample(each(0, 1, 63, 64, 65, 128, 129))
+  expect decode(encode(all)) == all
 }
 
 test "a flipped bit is reported, wherever it is" {

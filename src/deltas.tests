@@ -11,12 +11,12 @@ test "decoding undoes encoding" (patterns: List<List<Bool>>) {
 
 test "a block with too few or too many bytes is refused" {
   bytes = encode([copy "abcdef".bytes, copy "aXcdef".bytes])
-  for size in 0..bytes.size { expect decode(bytes[..size], 2) is none }
-  expect decode(bytes + [0], 2) is none
+  for size in 0..bytes.size { expect decode(bytes[..size], 2) fails :corrupt }
+  expect decode(bytes + [0], 2) fails :corrupt
 }
 
 test "a record can't keep more than the one before it has" {
-  expect decode([1, 1, 'a', 4], 2) is not none
-  expect decode([1, 1, 'a', 9, 2], 2) is none
-  expect decode([1, 1, 'a', 7, 2, 1], 2) is none
+  expect decode([1, 1, 'a', 4], 2) == [['a'], ['a']]
+  expect decode([1, 1, 'a', 9, 2], 2) fails :corrupt
+  expect decode([1, 1, 'a', 7, 2, 1], 2) fails :corrupt
 }

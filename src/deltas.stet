@@ -1,0 +1,86 @@
+// Codes a short list of byte strings, each by how it differs from the one before.
+//
+// A record keeps a prefix and a suffix of the previous one, and has new bytes between them:
+//
+//   varint  4 times the prefix's size, plus 1 if the next field is there, and 2 if the third is
+//   varint  the record's size, unless it's the same as the previous record's
+//   varint  the suffix's size, unless it's the same as the previous record's
+//   bytes   the middle
+//
+// The first record is compared with an empty one.
+import ./blockfile { Damage }
+import ./fields { put_number }
+
+const size_follows = 1
+const suffix_follows = 2
+
+// A shorter suffix would save no more than it costs to mention.
+const shortest_suffix = 3
+
+pub data Encoder { previous: [u8] = [], suffix: Size = 0 }
+
+// Writes the record, and returns the encoder for the next one.
+pub inline fn Encoder.put(self, record: [u8], edit out: List<u8>) -> Encoder {
+  from record
+
+  prefix = record.common_prefix(@previous).size
+  common = record[prefix..].common_suffix(@previous[prefix..]).size
+  suffix = if common < shortest_suffix { 0 } else { common }
+
+  var head = 4 * prefix
+  if record.size != @previous.size { head += size_follows }
+  if suffix != @suffix { head += suffix_follows }
+  put_number(edit out, head)
+  if record.size != @previous.size { put_number(edit out, record.size) }
+  if suffix != @suffix { put_number(edit out, suffix) }
+  out.extend(record[prefix..record.size - suffix])
+  Encoder { previous: record, suffix }
+}
+
+pub fn encode(records: [List<u8>]) -> List<u8> {
+  var out = List<u8>(), encoder = Encoder {}
+  for record in records { encoder = encoder.put(record, edit out) }
+  out
+}
+
+// Turns each record into the next in place.
+pub type Decoder { buffer: List<u8> = [], size: Size = 0, suffix: Size = 0 }
+  where size <= buffer.size
+
+pub fn Decoder.new() -> Decoder { Decoder {} }
+
+// Gets ready for another list.
+pub fn Decoder.restart(edit self) {
+  @size = 0
+  @suffix = 0
+}
+
+// Returns the record that was read last.
+pub inline fn Decoder.record(self) -> [u8] { @buffer[..@size] }
+
+pub inline fn Decoder.advance(edit self, edit input: fields.Reader) {
+  head = input.number()
+  size = if head & size_follows != 0 { input.number() } else { @size }
+  if head & suffix_follows != 0 { @suffix = input.number() }
+
+  // The two ends can't overlap, so a record is never longer than the block that it's in.
+  prefix = head / 4
+  if prefix + @suffix > min(size, @size) { fail Damage.corrupt }
+  middle = input.bytes(size - prefix - @suffix)
+  if size > @buffer.size { @buffer.grow_to(size, 0) }
+  if @suffix > 0 and size != @size { @buffer.copy_items(@size - @suffix, size - @suffix, @suffix) }
+  @buffer[prefix..prefix + middle.size].copy_from(middle)
+  @size = size
+}
+
+// Fails unless the bytes are exactly `count` records.
+pub fn decode(bytes: [u8], count: Size) -> List<List<u8>> {
+  var input = fields.Reader { rest: bytes }, decoder = Decoder.new(), records = List<List<u8>>()
+  for _ in 0..count {
+    decoder.advance(edit input)
+    records.push(copy decoder.record())
+  }
+
+  input.expect_end()
+  records
+}

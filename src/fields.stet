@@ -1,0 +1,55 @@
+// Reads and writes the fields that an archive's blocks are made of. Numbers are varints.
+import leb128
+import ./blockfile { Damage }
+
+pub inline fn put_number(edit out: List<u8>, number: Int) {
+  if 0 <= number < 128 { out.push(u8(number)) } else { leb128.put(edit out, u64(number)) }
+}
+
+// Writes some bytes, after their size.
+pub inline fn put_sized(edit out: List<u8>, bytes: [u8]) {
+  put_number(edit out, bytes.size)
+  out.extend(bytes)
+}
+
+// A field that isn't all there, or is out of range, is reported as damage.
+pub data Reader { rest: [u8] }
+
+pub inline fn Reader.is_at_end(self) -> Bool { @rest.is_empty() }
+
+pub fn Reader.expect_end(self) {
+  if not @is_at_end() { fail Damage.corrupt }
+}
+
+pub inline fn Reader.number(edit self) -> Size {
+  if @rest.first() is some(byte) and byte < 128 {
+    @rest = @rest[1..]
+    return Int(byte)
+  }
+
+  var at = 0
+  number = leb128.read(@rest, edit at) else fail Damage.corrupt
+  @rest = @rest[at..]
+  Size.of(number) else fail Damage.corrupt
+}
+
+pub inline fn Reader.u32(edit self) -> u32 { u32.of(@number()) else fail Damage.corrupt }
+
+pub inline fn Reader.bytes(edit self, size: Size) -> [u8] {
+  if size > @rest.size { fail Damage.corrupt }
+  bytes = @rest[..size]
+  @rest = @rest[size..]
+  bytes
+}
+
+pub inline fn Reader.sized(edit self) -> [u8] { @bytes(@number()) }
+
+test "what was written is read back" (number: Size, bytes: [u8]) {
+  var out = List<u8>()
+  put_number(edit out, number)
+  put_sized(edit out, bytes)
+
+  var input = Reader { rest: out }
+  expect input.number() == number and input.sized() == bytes and input.is_at_end()
+  expect input.number() fails :corrupt
+}
