@@ -1,111 +1,178 @@
 import ./compress
-import ./samples { Row, family_from, machine_name, parse }
+import ./encoding
+import ./family { Family, restore }
+import ./fleet { Entry, Machine }
+import ./lookup { look_up }
+import ./samples { Row, blocks_of, family_from, file_of, machine_name, parse, snapshot_text }
+import ./snapshot
 
-// The records of a fleet in which a has x=1, and b has that and an empty y.
+// The blocks of a fleet in which a has x=1, and b has that and an empty y, which is a rare value.
 fn small_archive() -> List<List<u8>> {
-  counts: List<List<u8>> = [[2, 2, 1, 2]]
-  dictionary: List<List<u8>> = [['x'], ['y'], [0, 1], [1, 1], ['1'], []]
-  counts + dictionary + [['a'], ['b'], [0b1_0_1_0], [0b1], [0b1_1_1_1]]
+  [
+    [2, 1, 1, 2],
+    [1, 1],
+    [1, 1, 'x', 4, 2, 1, 1, '1', 0, 'y', 3, 1, 1, 0],
+    [0],
+    [1, 1, 'a'],
+    [1, 0b1_0_1_0],
+    [1, 1, 'a', 1, 0b1, 0, 'b', 1, 0b1_1_1_1],
+  ]
 }
 
-fn with_record(at: Int, record: [u8]) -> List<u8> {
+fn with_block(at: Int, block: [u8]) -> List<List<u8>> {
   var all = small_archive()
-  all[at] = copy record
-  records.encode(all)
+  all[at] = copy block
+  all
+}
+
+// Returns each machine's name, and its settings as a plain walk restores them.
+fn restored(blocks: [List<u8>]) -> List<(List<u8>, List<u8>)> {
+  file = file_of(blocks)
+  archive = Archive.open(file)
+  archive.leaves().map(leaf => {
+    var text = List<u8>()
+    for entry in restore(archive.groups, leaf.node) {
+      setting = archive.dictionary[entry.setting]
+      snapshot.write_setting(setting.name, setting.values[entry.value - 1], edit text)
+    }
+
+    (copy leaf.name, text)
+  })
+}
+
+fn found(name: [u8], blocks: [List<u8>]) -> List<u8>? {
+  look_up(name, blocks.size, (number, edit content) => { content = copy blocks[number] })
 }
 
 test "the format, worked by hand" {
-  family = decode(records.encode(small_archive()))
-  expect family.dictionary
+  file = file_of(small_archive())
+  archive = Archive.open(file)
+  expect archive.dictionary
     == [Setting { name: ['x'], values: [['1']] }, Setting { name: ['y'], values: [[]] }]
-  expect family.groups == [Node { parent: none, overrides: [Entry { setting: 0, value: 1 }] }]
-  expect family.leaves == [
+  expect archive.groups == [Node { parent: none, overrides: [Entry { setting: 0, value: 1 }] }]
+  leaves = archive.leaves()
+  expect leaves == [
     Leaf { name: ['a'], node: Node { parent: 0, overrides: [] } },
     Leaf { name: ['b'], node: Node { parent: 0, overrides: [Entry { setting: 1, value: 1 }] } },
   ]
 
-  expect records.decode(encode(family)) == small_archive()
+  machines = leaves.map(leaf => Machine { name: leaf.name, entries: [] })
+  family = Family { groups: archive.groups, leaves: leaves.map(leaf => leaf.node) }
+  expect encoding.encode(archive.dictionary, machines, family, entry => entry.setting == 0) == file
 }
 
-test "decoding undoes encoding" (rows: List<Row>, picks: [u8]) {
-  family = family_from(rows, picks)
-  expect decode(encode(family)) == family
+test "whichever values are common, each machine is restored and found" (
+  rows: List<Row>,
+  picks: [u8],
+  common: u16,
+) {
+  fleet = parse(snapshot_text(rows))
+  blocks = blocks_of(
+    encoding.encode(fleet.dictionary, fleet.machines, family_from(fleet, picks), entry => {
+      (common >> (4 * entry.setting + entry.value)) & 1 == 1
+    })
+  )
+
+  machines = restored(blocks)
+  expect machines.flat_map(((name, text)) => concat(["[", name, "]\n", text]))
+    == snapshot_text(rows).bytes
+  for (name, text) in machines {
+    expect found(name, blocks) == text and found(name + ['x'], blocks) is none
+  }
 }
 
 test "the largest number of each kind fits, on either side of a power of two" {
-  count = each(1, 2, 3, 4, 5, 127, 128, 129, 255, 256, 257)
+  count = each(1, 2, 3, 4, 5, 31, 32, 33, 63, 64, 65, 127, 128, 129, 255, 256, 257)
+  is_common = each(true, false)
   names = List.filled_by(count, at => copy "{at.zero_pad(3)}".bytes)
   overrides: List<Entry> = [Entry { setting: u32(count - 1), value: u32(count) }]
   family = Family {
-    dictionary: names.map(name => Setting { name, values: names }),
     groups: List.filled(count, Node { parent: none, overrides }),
-    leaves: [Leaf { name: ['a'], node: Node { parent: u32(count - 1), overrides } }],
+    leaves: List.filled(count, Node { parent: u32(count - 1), overrides }),
   }
 
-  expect decode(encode(family)) == family
+  dictionary = names.map(name => Setting { name, values: names })
+  machines = names.map(name => Machine { name, entries: [] })
+  file = encoding.encode(dictionary, machines, family, _ => is_common)
+  archive = Archive.open(file)
+  expect archive.dictionary == dictionary and archive.groups == family.groups
+  expect archive.leaves() == names.map(name => Leaf { name, node: family.leaves[0] })
+
+  last = names[count - 1]
+  expect found(last, blocks_of(file)) == concat([last, "=", last, "\n"])
 }
 
-test "records that make no sense are refused, even with the right checksums" {
-  expect decode(records.encode([])) fails :corrupt
-  expect decode(with_record(0, [2, 2, 1, 3])) fails :corrupt        // more machines than records
-  expect decode(with_record(4, [1, 2])) fails :corrupt              // more values than there are
-  expect decode(with_record(4, [0, 1])) fails :corrupt              // another setting's values
-  expect decode(with_record(9, [0b1_0_1_1])) fails :corrupt         // a group that's its own parent
-  expect decode(with_record(11, [0b1_0_1_1_1_1_1])) fails :corrupt  // overrides out of order
-  expect decode(with_record(11, [])) fails :corrupt                 // no parent
-}
-
-test "whatever a record holds, an archive that's accepted can be restored" (at: u8, record: [u8]) {
-  family = decode(with_record(Int(at) % small_archive().size, record)) catch _ { return }
-  for leaf in family.leaves {
-    for entry in family.restore(leaf) {
-      expect 1 <= entry.value <= family.dictionary[entry.setting].values.size
-    }
-  }
-}
-
-test "whatever a record holds, a lookup finds what a whole read does" (at: u8, record: [u8]) {
-  bytes = with_record(Int(at) % small_archive().size, record)
-  all = records.decode(bytes)
-  found = look_up("b", all.size, position => copy all[position]) catch _ {
-    expect decode(bytes) fails :corrupt
-    return
-  }
-
-  family = decode(bytes) catch _ { return }
-  if found is some(settings) {
-    expect settings == family.restore(family.leaves[1]).map(entry => {
-      setting = family.dictionary[entry.setting]
-      NamedValue { name: setting.name, value: setting.values[entry.value - 1] }
-    })
-  }
-}
-
-test "a lookup reads only a few of the records" {
-  var text = ""
-  for at in 0..1000 {
-    text.add("[{machine_name(at)}]\nos=linux\nrack={at / 10}\nhost={at}\n")
-  }
-
-  all = records.decode(compress.pack(parse(text)).bytes)
-  for at in 0..1000 {
-    var fetched = Set<Int>()
-    found = look_up(machine_name(at), all.size, position => {
-      fetched.add(position)
-      copy all[position]
-    })
-
-    expect found?.map(setting => setting.value.utf8_lossy()) == ["{at}", "linux", "{at / 10}"]
-
-    // The counts, 10 names to search, 3 nodes, and 3 records for each of 3 settings.
-    expect fetched.size <= 1 + 10 + 3 + 9
+test "blocks that make no sense are refused, even with the right checksums" {
+  expect restored([]) fails :corrupt
+  for (at, block) in [
+    (0, copy [u8(2), 1, 1, 3][..]),                         // more machines than the batch has
+    (0, [2, 1, 1, 33]),                                     // more batches than there are blocks
+    (1, [1, 2]),                                            // a wrong width
+    (2, [1, 1, 'x', 4, 2, 1, 1, '1', 0, 'y', 3, 1, 2, 0]),  // more rare values than there are
+    (2, [1, 1, 'x', 3, 1, 1, 0, 0, 'y', 3, 1, 1, 0]),       // another setting's rare values
+    (4, [1, 1, 'b']),                                       // an index that would mislead a lookup
+    (5, [1, 0b1_0_1_1]),                                    // a group that's its own parent
+    (6, [1, 1, 'a', 1, 0b1, 0, 'b', 1, 0b1_0_1_1_1_1_1]),   // overrides out of order
+    (6, [1, 1, 'a', 1, 0b1, 0, 'b', 0]),                    // no parent
+  ] {
+    expect restored(with_block(at, block)) fails :corrupt
   }
 }
 
 test "a number that fits its bits, but isn't in the dictionary, is refused" {
   // There are three settings of two values each, so both kinds of number take two bits.
-  layout = Layout { settings: 3, values: 6, groups: 0, machines: 1 }
-  expect unpack_node([0b10_10_1], layout, 0, _ => 2).overrides == [Entry { setting: 2, value: 2 }]
-  expect unpack_node([0b10_11_1], layout, 0, _ => 2) fails :corrupt
-  expect unpack_node([0b11_10_1], layout, 0, _ => 2) fails :corrupt
+  layout = Layout { settings: 3, rare_values: 0, groups: 0, machines: 1 }
+  expect checked_node([0b10_10_1], layout, 0, [2, 2, 2]).overrides
+    == [Entry { setting: 2, value: 2 }]
+  expect checked_node([0b10_11_1], layout, 0, [2, 2, 2]) fails :corrupt
+  expect checked_node([0b11_10_1], layout, 0, [2, 2, 2]) fails :corrupt
+}
+
+fn expect_lookup_agrees(blocks: [List<u8>]) {
+  text = found("b", blocks) catch _ {
+    expect restored(blocks) fails :corrupt
+    return
+  }
+
+  machines = restored(blocks) catch _ { return }
+  if text is some(settings) { expect machines.has((copy "b".bytes, settings)) }
+}
+
+test "whatever a block holds, a lookup finds what a whole read does" (at: u8, block: [u8]) {
+  expect_lookup_agrees(with_block(Int(at) % small_archive().size, block))
+}
+
+test "whatever one byte is, a lookup finds what a whole read does" {
+  for at, block in small_archive() {
+    for position in 0..block.size {
+      var changed = copy block
+      for byte in 0..256 {
+        changed[position] = u8(byte)
+        expect_lookup_agrees(with_block(at, changed))
+      }
+    }
+  }
+}
+
+test "a lookup reads only a few of the blocks" {
+  set_time_limit(120s)
+  var text = ""
+  for at in 0..5000 {
+    text.add("[{machine_name(at)}]\nos=linux\nrack={at / 10}\nhost={at}\nport{at / 2}=open\n")
+  }
+
+  blocks = blocks_of(compress.pack(parse(text)).bytes)
+  for at in 0..5000 by 7 {
+    var fetched = 0
+    settings = look_up(machine_name(at), blocks.size, (number, edit content) => {
+      fetched += 1
+      content = copy blocks[number]
+    })
+
+    expect settings?.utf8_lossy() == "host={at}\nos=linux\nport{at / 2}=open\nrack={at / 10}\n"
+
+    // The counts, 2 blocks of the index, a batch, the widths, 3 groups, 3 blocks of columns and 3
+    // rare values.
+    expect fetched <= 1 + 2 + 1 + 1 + 3 + 3 + 3
+  }
 }

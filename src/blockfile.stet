@@ -15,7 +15,7 @@ import crc
 import io
 
 const magic = "fleetree"
-const latest_version = 1
+const latest_version = 2
 const checksum_size = 4
 const offset_size = 8
 const header_size = 36

@@ -1,16 +1,11 @@
-import ./records { decode, encode }
+import ./samples { blocks_of, file_of }
 
 fn sample(count: Int) -> List<List<u8>> { List.filled_by(count, at => copy "host-{at}".bytes) }
 
-test "decoding undoes encoding" (all: List<List<u8>>) { expect decode(encode(all)) == all }
-
-test "the last block may be full, or nearly empty" {
-  all = sample(each(0, 1, 63, 64, 65, 128, 129))
-  expect decode(encode(all)) == all
-}
+test "decoding undoes encoding" (all: List<List<u8>>) { expect blocks_of(file_of(all)) == all }
 
 test "a flipped bit is reported, wherever it is" {
-  var bytes = encode(sample(70))
+  var bytes = file_of(sample(12))
   for bit in 0..8 * bytes.size {
     bytes[bit / 8] ^= u8(1) << (bit % 8)
     expected: Damage = match bit / 8 {
@@ -19,27 +14,20 @@ test "a flipped bit is reported, wherever it is" {
       else => :corrupt
     }
 
-    expect decode(bytes) fails expected
+    expect blocks_of(bytes) fails expected
     bytes[bit / 8] ^= u8(1) << (bit % 8)
   }
 }
 
 test "a file of the wrong size is reported" {
-  bytes = encode(sample(70))
-  for size in 0..magic.size { expect decode(bytes[..size]) fails :not_archive }
-  for size in magic.size..bytes.size { expect decode(bytes[..size]) fails :wrong_size }
-  expect decode(bytes + [0]) fails :wrong_size
+  bytes = file_of(sample(12))
+  for size in 0..magic.size { expect blocks_of(bytes[..size]) fails :not_archive }
+  for size in magic.size..bytes.size { expect blocks_of(bytes[..size]) fails :wrong_size }
+  expect blocks_of(bytes + [0]) fails :wrong_size
 }
 
 test "a block from another archive is reported" {
-  ours = encode([['a']])
-  theirs = encode([['b']])
-  expect decode(ours[..header_size] + theirs[header_size..]) fails :corrupt
-}
-
-test "a wrong count of records is refused, even with the right checksum" {
-  var bytes = encode(sample(3))
-  bytes.store_le64(16, each(2, 4, 65, 1 << 40))
-  bytes.store_le32(32, crc.crc32c(0, bytes[..32]))
-  expect decode(bytes) fails :corrupt
+  ours = file_of([['a']])
+  theirs = file_of([['b']])
+  expect blocks_of(ours[..header_size] + theirs[header_size..]) fails :corrupt
 }

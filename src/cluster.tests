@@ -34,7 +34,7 @@ test "a hierarchy is found, whatever the machines are called" (seed: u32) {
 
   family = family_of(text)
   expect family.override_count() == 1 + 3 * 2 + 12 * 2 + 60
-  expect family.leaves.all(leaf => leaf.node.overrides.size == 1)
+  expect family.leaves.all(leaf => leaf.overrides.size == 1)
 }
 
 test "when two things vary independently, the one with more settings goes higher" {

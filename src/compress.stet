@@ -1,10 +1,14 @@
 // Turns a fleet into an archive, and checks the archive before anyone relies on it.
 import parallel
-import ./archive
+import ./archive { Archive }
 import ./cluster
-import ./family { Family }
-import ./fleet { Fleet }
+import ./encoding
+import ./family { Family, restore }
+import ./fleet { Entry, Fleet, absent }
 import ./shape { Shape }
+
+// A value is common if one machine in this many has it.
+const common_odds = 256
 
 pub data Packed { bytes: List<u8>, family: Family }
 
@@ -12,26 +16,57 @@ pub fn pack(fleet: Fleet) -> Packed {
   claim restores_exactly(result.bytes, fleet)
 
   family = infer_family(fleet)
-  bytes = archive.encode(family)
+  bytes = encode(fleet, family)
   if not restores_exactly(bytes, fleet) { panic("the archive would restore the wrong settings") }
   Packed { bytes, family }
 }
 
 fn infer_family(fleet: Fleet) -> Family {
-  if fleet.machines.is_empty() { return Family { dictionary: [], groups: [], leaves: [] } }
+  if fleet.machines.is_empty() { return Family { groups: [], leaves: [] } }
   Family.of(fleet, Shape.of(cluster.choose_merges(fleet)))
+}
+
+pub fn encode(fleet: Fleet, family: Family) -> List<u8> {
+  encoding.encode(fleet.dictionary, fleet.machines, family, entry => {
+    fleet.holders[entry.setting][entry.value] * common_odds >= fleet.machines.size
+  })
 }
 
 // Whether the archive has just this fleet's machines, and gives each of them its own settings.
 pub fn restores_exactly(bytes: [u8], fleet: Fleet) -> Bool {
-  family = archive.decode(bytes) catch _ { return false }
-  if family.dictionary != fleet.dictionary { return false }
-  if family.leaves.size != fleet.machines.size { return false }
+  archive = Archive.open(bytes) catch _ { return false }
+  leaves = archive.leaves() catch _ { return false }
+  numbers = fleet_numbers(archive, fleet) else return false
+  if leaves.size != fleet.machines.size { return false }
 
   matches = parallel.filled_by(fleet.machines.size, at => {
-    (leaf, machine) = (family.leaves[at], fleet.machines[at])
-    leaf.name == machine.name and family.restore(leaf) == machine.entries
+    (leaf, machine) = (leaves[at], fleet.machines[at])
+    entries = restore(archive.groups, leaf.node).map(entry => {
+      Entry { setting: entry.setting, value: numbers[entry.setting][entry.value] }
+    })
+
+    leaf.name == machine.name and entries == machine.entries
   })
 
   not matches.has(false)
+}
+
+// Returns the fleet's number for each of the archive's values, or none if one isn't the fleet's.
+fn fleet_numbers(archive: Archive, fleet: Fleet) -> List<List<u32>>? {
+  if archive.dictionary.size != fleet.dictionary.size { return none }
+
+  var numbers = List<List<u32>>()
+  for at, setting in fleet.dictionary {
+    if archive.dictionary[at].name != setting.name { return none }
+    var row: List<u32> = [absent]
+    for value in archive.dictionary[at].values {
+      position = setting.values.partition_point(other => other < value)
+      if setting.values.get(position) != value { return none }
+      row.push(u32(position + 1))
+    }
+
+    numbers.push(row)
+  }
+
+  numbers
 }

@@ -1,5 +1,5 @@
 // The family tree: groups that hold shared defaults, with a machine at each leaf.
-import ./fleet { Entry, Fleet, Setting, absent }
+import ./fleet { Entry, Fleet, absent }
 import ./parsimony
 import ./shape { Shape, Span }
 
@@ -9,8 +9,8 @@ pub data Node { parent: u32?, overrides: List<Entry> }
 
 pub data Leaf { name: List<u8>, node: Node }
 
-// A group comes after its parent. The dictionary and the leaves are sorted by name.
-pub data Family { dictionary: List<Setting>, groups: List<Node>, leaves: List<Leaf> }
+// A group comes after its parent. There's a leaf for each machine, in the fleet's order.
+pub data Family { groups: List<Node>, leaves: List<Node> }
 
 // Places the fleet's settings in a tree of this shape, and leaves out each group that gets none.
 //
@@ -21,15 +21,12 @@ pub fn Family.of(fleet: Fleet, shape: Shape) -> Family {
 
   var placed = parsimony.place_overrides(fleet, shape)
   var groups = List<Node>()
-  var leaves = fleet.machines.map(machine => {
-    Leaf { name: machine.name, node: Node { parent: none, overrides: [] } }
-  })
-
+  var leaves = List.filled(fleet.machines.size, Node { parent: none, overrides: [] })
   var pending: List<(Span, u32?)> = [(shape.root(), none)]
   while pending.pop() is some((span, parent)) {
     node = Node { parent, overrides: replace(edit placed[span.node], []) }
     if span.is_leaf() {
-      leaves[shape.leaves[span.from]].node = node
+      leaves[shape.leaves[span.from]] = node
       continue
     }
 
@@ -43,11 +40,11 @@ pub fn Family.of(fleet: Fleet, shape: Shape) -> Family {
     pending.extend([(right, nearest_group), (left, nearest_group)])
   }
 
-  Family { dictionary: fleet.dictionary, groups, leaves }
+  Family { groups, leaves }
 }
 
 pub fn Family.override_count(self) -> Int {
-  @groups.sum(group => group.overrides.size) + @leaves.sum(leaf => leaf.node.overrides.size)
+  @groups.sum(group => group.overrides.size) + @leaves.sum(leaf => leaf.overrides.size)
 }
 
 // Returns the most groups that are above any one machine.
@@ -61,11 +58,11 @@ pub fn Family.depth(self) -> Int {
 }
 
 // Returns a machine's settings.
-pub fn Family.restore(self, leaf: Leaf) -> List<Entry> {
-  var path: List<[Entry]> = [leaf.node.overrides], above = leaf.node.parent
+pub fn restore(groups: [Node], leaf: Node) -> List<Entry> {
+  var path: List<[Entry]> = [leaf.overrides], above = leaf.parent
   while above is some(group) {
-    path.push(@groups[group].overrides)
-    above = @groups[group].parent
+    path.push(groups[group].overrides)
+    above = groups[group].parent
   }
 
   resolve(path)

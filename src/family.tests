@@ -8,7 +8,7 @@ test "groups with nothing of their own are removed, even the root" {
   // The shape is ((a, b), (c, d)), and only a and b have anything in common.
   family = family_of(parse("[a]\nx=1\n[b]\nx=1\ny=\n[c]\nx=2\n[d]\n"), [])
   expect family.groups == [Node { parent: none, overrides: [Entry { setting: 0, value: 1 }] }]
-  expect family.leaves.map(leaf => leaf.node) == [
+  expect family.leaves == [
     Node { parent: 0, overrides: [] },
     Node { parent: 0, overrides: [Entry { setting: 1, value: 1 }] },
     Node { parent: none, overrides: [Entry { setting: 0, value: 2 }] },
@@ -19,8 +19,10 @@ test "groups with nothing of their own are removed, even the root" {
 test "in any tree, each machine gets its own settings" (first: Row, rows: List<Row>, picks: [u8]) {
   fleet = parse(snapshot_text([first] + rows))
   family = family_of(fleet, picks)
-  expect family.leaves.map(leaf => leaf.name) == fleet.machines.map(machine => machine.name)
-  for at, leaf in family.leaves { expect family.restore(leaf) == fleet.machines[at].entries }
+  expect family.leaves.size == fleet.machines.size
+  for at, leaf in family.leaves {
+    expect restore(family.groups, leaf) == fleet.machines[at].entries
+  }
 }
 
 // The plain version, for a node with any number of children. For each value that the node could
@@ -29,7 +31,7 @@ test "in any tree, each machine gets its own settings" (first: Row, rows: List<R
 fn plain_costs(family: Family, fleet: Fleet, setting: Int, node: u32?) -> List<Int> {
   var costs = List.filled(fleet.dictionary[setting].values.size + 1, 0)
   for at, leaf in family.leaves {
-    if leaf.node.parent != node { continue }
+    if leaf.parent != node { continue }
     own = fleet.machines[at].entries.first_where(entry => entry.setting == setting)?.value else 0
     for value in 0..costs.size { costs[value] += Int(value != own) }
   }
@@ -46,7 +48,7 @@ fn plain_costs(family: Family, fleet: Fleet, setting: Int, node: u32?) -> List<I
 test "the tree that's left has the fewest overrides" (first: Row, rows: List<Row>, picks: [u8]) {
   fleet = parse(snapshot_text([first] + rows))
   family = family_of(fleet, picks)
-  nodes = family.groups + family.leaves.map(leaf => leaf.node)
+  nodes = family.groups + family.leaves
   expect family.groups.all(group => group.overrides.size > 0)
   for setting in 0..fleet.dictionary.size {
     used = nodes.sum(node => node.overrides.count(entry => entry.setting == setting))

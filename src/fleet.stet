@@ -13,5 +13,6 @@ pub data Entry { setting: u32, value: u32 }
 // The entries are sorted by setting, with at most one for each, and none is absent.
 pub data Machine { name: List<u8>, entries: List<Entry> }
 
-// Both lists are sorted by name, so a fleet doesn't depend on the order of its snapshot.
-pub data Fleet { dictionary: List<Setting>, machines: List<Machine> }
+// Settings and machines are sorted by name, so a fleet doesn't depend on the order of its snapshot.
+// `holders` has how many machines have each value of each setting, starting with `absent`.
+pub data Fleet { dictionary: List<Setting>, machines: List<Machine>, holders: List<List<Int>> }

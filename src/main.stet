@@ -5,13 +5,14 @@ import io
 import parallel
 import streams
 import system
-import ./archive
+import ./archive { Archive }
 import ./blockfile
 import ./compress
-import ./family { Family, Leaf }
+import ./family { Leaf, restore }
 import ./fleet { Fleet }
+import ./lookup
+import ./old_archive
 import ./outline
-import ./records
 import ./snapshot
 
 // Files are only ever changed by one atomic save, of an archive that has passed its check.
@@ -89,39 +90,58 @@ fn pack(from: Path?, to: Path) {
 }
 
 fn get(path: Path, machine: Str) {
-  var reader = records.Reader.new(blockfile.Reader.open(path)), text = List<u8>()
+  file = blockfile.Reader.open(path)
   name = system.raw_name_bytes(machine)
-  found = archive.look_up(name, reader.record_count(), position => reader.get(position))
-  settings = found else fail Refusal.unknown_machine(machine)
-  for setting in settings {
-    snapshot.write_setting(setting.name, setting.value, edit text)
+  found = if file.header.version == old_archive.version {
+    old_archive.look_up(name, file)
+  } else {
+    lookup.look_up(
+      name,
+      file.header.count,
+      (number, edit content) => file.read(number, edit content),
+    )
   }
 
-  io.write_stdout(text)
+  io.write_stdout(found else fail Refusal.unknown_machine(machine))
+}
+
+// Returns an archive's bytes, in today's format.
+fn read_archive(path: Path) -> List<u8> {
+  bytes = io.read(path)
+  is_old = blockfile.Header.parse(bytes, bytes.size).version == old_archive.version
+  if is_old { old_archive.upgrade(bytes) } else { bytes }
 }
 
 fn unpack(path: Path) {
-  family = archive.decode(io.read(path))
-  for round in family.leaves.chunks(machines_per_job * jobs_per_round) {
+  bytes = read_archive(path)
+  archive = Archive.open(bytes)
+  for round in archive.leaves().chunks(machines_per_job * jobs_per_round) {
     jobs = round.chunks(machines_per_job).list()
-    for text in parallel.map(jobs, leaves => restored_text(family, leaves)) {
+    for text in parallel.map(jobs, leaves => restored_text(archive, leaves)) {
       io.write_stdout(text)
     }
   }
 }
 
-fn restored_text(family: Family, leaves: [Leaf]) -> List<u8> {
+fn restored_text(archive: Archive, leaves: [Leaf]) -> List<u8> {
   var text = List<u8>()
   for leaf in leaves {
-    snapshot.write_machine(leaf.name, family.restore(leaf), family.dictionary, edit text)
+    snapshot.write_machine(
+      leaf.name,
+      restore(archive.groups, leaf.node),
+      archive.dictionary,
+      edit text,
+    )
   }
 
   text
 }
 
 fn print_tree(path: Path) {
-  family = archive.decode(io.read(path))
-  io.with_stdout(add => outline.write(family, add))
+  bytes = read_archive(path)
+  archive = Archive.open(bytes)
+  leaves = archive.leaves()
+  io.with_stdout(add => outline.write(archive, leaves, add))
 }
 
 fn run(command: Command) {

@@ -1,25 +1,26 @@
 // Shows a family tree as an indented list, with each node's overrides below its name.
-import ./family { Family, Node }
+import ./archive { Archive }
+import ./family { Leaf, Node }
 import ./fleet { Setting, absent }
 import ./snapshot
 
 type Member = group(Int) | machine(Int)
 
 // Passes the outline to `add`, a node at a time. A group's machines come before its subgroups.
-pub fn write<E>(family: Family, add: fn([u8]) fails E) {
-  (roots, members) = members_by_group(family)
+pub fn write<E>(archive: Archive, leaves: [Leaf], add: fn([u8]) fails E) {
+  (roots, members) = members_by_group(archive.groups, leaves)
   var pending = roots.reversed().map(root => (root, 0))
   while pending.pop() is some((member, depth)) {
     indent = "  ".repeat(depth)
     var text = copy indent.bytes
     match member {
       :machine(at) => {
-        snapshot.write_header(family.leaves[at].name, edit text)
-        write_overrides(family.leaves[at].node, family.dictionary, indent, edit text)
+        snapshot.write_header(leaves[at].name, edit text)
+        write_overrides(leaves[at].node, archive.dictionary, indent, edit text)
       }
       :group(at) => {
         text.extend("group {at + 1}\n")
-        write_overrides(family.groups[at], family.dictionary, indent, edit text)
+        write_overrides(archive.groups[at], archive.dictionary, indent, edit text)
         for child in reverse members[at] { pending.push((child, depth + 1)) }
       }
     }
@@ -29,14 +30,14 @@ pub fn write<E>(family: Family, add: fn([u8]) fails E) {
 }
 
 // Returns the nodes that have no parent, and each group's children.
-fn members_by_group(family: Family) -> (List<Member>, List<List<Member>>) {
-  var roots = List<Member>(), members = List.filled(family.groups.size, List<Member>())
-  for at, leaf in family.leaves {
+fn members_by_group(groups: [Node], leaves: [Leaf]) -> (List<Member>, List<List<Member>>) {
+  var roots = List<Member>(), members = List.filled(groups.size, List<Member>())
+  for at, leaf in leaves {
     edit siblings = if leaf.node.parent is some(parent) { members[parent] } else { roots }
     siblings.push(:machine(at))
   }
 
-  for at, group in family.groups {
+  for at, group in groups {
     edit siblings = if group.parent is some(parent) { members[parent] } else { roots }
     siblings.push(:group(at))
   }

@@ -1,4 +1,5 @@
 // Generated fleets for the tests, and the snapshots that a plain writer makes of them.
+import ./blockfile
 import ./family { Family }
 import ./fleet { Fleet }
 import ./shape { Merge, Shape }
@@ -55,7 +56,19 @@ pub fn merges_from(picks: [u8], machine_count: Int) -> List<Merge> {
   merges
 }
 
-pub fn family_from(rows: [Row], picks: [u8]) -> Family {
-  if rows.is_empty() { return Family { dictionary: [], groups: [], leaves: [] } }
-  Family.of(parse(snapshot_text(rows)), Shape.of(merges_from(picks, rows.size)))
+pub fn family_from(fleet: Fleet, picks: [u8]) -> Family {
+  if fleet.machines.is_empty() { return Family { groups: [], leaves: [] } }
+  Family.of(fleet, Shape.of(merges_from(picks, fleet.machines.size)))
+}
+
+// Returns a file of version 2 with these blocks.
+pub fn file_of(blocks: [List<u8>]) -> List<u8> {
+  var file = blockfile.Writer.new(blocks.size)
+  for block in blocks { file.add(block) }
+  file.finish(2, blocks.size)
+}
+
+pub fn blocks_of(file: [u8]) -> List<List<u8>> {
+  header = blockfile.Header.parse(file, file.size)
+  List.filled_by(header.count, number => copy header.block(file, number))
 }

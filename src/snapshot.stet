@@ -4,7 +4,7 @@
 // Most of a snapshot's lines are repeats. So each piece of it is first boiled down to its distinct
 // lines, which any core can do, and only those are parsed and looked up in the dictionary.
 import parallel
-import ./fleet { Entry, Fleet, Machine, Setting }
+import ./fleet { Entry, Fleet, Machine, Setting, absent }
 
 // Leaves room in a u32 for the numbers of groups, and of absent values.
 const max_numbered = 1 << 30
@@ -160,7 +160,17 @@ pub fn Parser.finish(take self) -> Fleet {
     machine.entries.sort_by_int(entry => Int(entry.setting))
   })
 
-  Fleet { dictionary, machines }
+  Fleet { holders: count_holders(dictionary, machines), dictionary, machines }
+}
+
+fn count_holders(dictionary: [Setting], machines: [Machine]) -> List<List<Int>> {
+  var counts = dictionary.map(setting => List.filled(setting.values.size + 1, 0))
+  for machine in machines {
+    for entry in machine.entries { counts[entry.setting][entry.value] += 1 }
+  }
+
+  for edit row in counts { row[absent] = machines.size - row.sum() }
+  counts
 }
 
 // Returns the texts in order, and the position that each one moved to.

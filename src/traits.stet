@@ -13,7 +13,7 @@ pub fn trait_of(mark: u32) -> u32 { mark >> 1 }
 
 // Returns each machine's profile, and the number of traits.
 pub fn profiles(fleet: Fleet) -> (List<Profile>, Int) {
-  ranked = rank_traits(count_values(fleet))
+  ranked = rank_traits(fleet.holders)
   var marks = fleet.dictionary.map(setting => List<u32?>.filled(setting.values.size + 1, none))
   for number, entry in ranked { marks[entry.setting][entry.value] = u32(2 * number) }
 
@@ -32,17 +32,6 @@ pub fn profiles(fleet: Fleet) -> (List<Profile>, Int) {
   })
 
   (found, ranked.size)
-}
-
-// Returns how many machines have each value of each setting, starting with `absent`.
-fn count_values(fleet: Fleet) -> List<List<Int>> {
-  var counts = fleet.dictionary.map(setting => List.filled(setting.values.size + 1, 0))
-  for machine in fleet.machines {
-    for entry in machine.entries { counts[entry.setting][entry.value] += 1 }
-  }
-
-  for edit row in counts { row[absent] = fleet.machines.size - row.sum() }
-  counts
 }
 
 fn rank_traits(counts: [List<Int>]) -> List<Entry> {

@@ -1,0 +1,68 @@
+// How a group or a leaf is written with packed dictionary numbers.
+//
+// A node is packed bits, lowest first, and padded with zeros. It starts with its parent's number,
+// counting from 1, or 0 if it has none. Each override is then a 1 bit, the setting's number, and
+// the value's number or 0 to remove the setting. Each number takes just the bits that its largest
+// possible value needs, so a setting with one value spends one bit on it.
+import cursor/low_bits
+import ./blockfile { Damage }
+import ./family { Node }
+import ./fleet { Entry }
+
+pub type Width = Int where 0 <= it <= 32
+
+// Returns the bits needed for the numbers from 0 to `largest`.
+pub fn width(largest: u32) -> Width { largest.bit_width() }
+
+// How many settings and groups an archive has.
+pub data Counts { settings: u32, groups: u32 }
+
+fn Counts.setting_width(self) -> Width { width(@settings.saturating_sub(1)) }
+
+// `value_bits` returns an override's value as the archive numbers it, and the width of that.
+pub inline fn pack(
+  node: Node,
+  counts: Counts,
+  edit out: List<u8>,
+  value_bits: fn(Entry) -> (u32, Width),
+) {
+  var bits = low_bits.Writer.append_to(out.take())
+  bits.put(if node.parent is some(group) { Int(group) + 1 } else { 0 }, width(counts.groups))
+  setting_width = counts.setting_width()
+  for entry in node.overrides {
+    (value, value_width) = value_bits(entry)
+    bits.put(1, 1)
+    bits.put(entry.setting, setting_width)
+    bits.put(value, value_width)
+  }
+
+  out = bits.finish()
+}
+
+// The parent has to be one of the first `earlier_groups`, so that no path can go in a circle. It's
+// for the caller to check that each value is in the dictionary.
+pub inline fn unpack<E>(
+  record: [u8],
+  counts: Counts,
+  earlier_groups: u32,
+  value_width: fn(u32) -> Width fails E,
+) -> Node {
+  var bits = low_bits.reader(record), overrides = List<Entry>(), least_setting = 0
+  parent = read_number(edit bits, width(counts.groups))
+  if parent > earlier_groups { fail Damage.corrupt }
+
+  setting_width = counts.setting_width()
+  overrides.reserve(bits.remaining() / (setting_width + 4))
+  while bits.remaining() > 0 and read_number(edit bits, 1) == 1 {
+    setting = read_number(edit bits, setting_width)
+    if not (least_setting <= setting < counts.settings) { fail Damage.corrupt }
+    least_setting = Int(setting) + 1
+    overrides.push(Entry { setting, value: read_number(edit bits, value_width(setting)) })
+  }
+
+  Node { parent: if parent == 0 { none } else { parent - 1 }, overrides }
+}
+
+inline fn read_number(edit bits: low_bits.Reader, bit_count: Width) -> u32 {
+  u32(bits.unsigned(bit_count) catch _ { fail Damage.corrupt })
+}
