@@ -79,7 +79,7 @@ pub fn resolve(path: [[Entry]]) -> List<Entry> {
   }
 
   // Starting at the leaf keeps the list short until the root's many defaults are reached.
-  var entries = List<Entry>()
+  var entries = List<Entry>(), merged = List<Entry>()
   for done, defaults in path {
     invariant if every overrides in path { in_order(overrides) } {
       in_order(entries)
@@ -89,7 +89,8 @@ pub fn resolve(path: [[Entry]]) -> List<Entry> {
         })
     }
 
-    entries = overlay(defaults, entries)
+    overlay_into(defaults, entries, edit merged)
+    swap(edit entries, edit merged)
   }
 
   entries.retain(entry => entry.value != absent)
@@ -97,10 +98,11 @@ pub fn resolve(path: [[Entry]]) -> List<Entry> {
 }
 
 // Merges two sorted lists. Where both have a setting, the override wins.
-fn overlay(defaults: [Entry], overrides: [Entry]) -> List<Entry> {
-  claim if in_order(defaults) and in_order(overrides) { is_overlay(result, defaults, overrides) }
+pub fn overlay_into(defaults: [Entry], overrides: [Entry], edit merged: List<Entry>) {
+  claim if in_order(defaults) and in_order(overrides) { is_overlay(merged, defaults, overrides) }
 
-  var merged = List<Entry>(), at = 0
+  var at = 0
+  merged.clear()
   merged.reserve(defaults.size + overrides.size)
   for done, entry in overrides {
     while at < defaults.size and defaults[at].setting < entry.setting {
@@ -115,7 +117,6 @@ fn overlay(defaults: [Entry], overrides: [Entry]) -> List<Entry> {
   }
 
   merged.extend(defaults[at..])
-  merged
 }
 
 spec fn in_order(entries: [Entry]) -> Bool {

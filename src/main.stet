@@ -2,18 +2,17 @@
 import cli
 import cores
 import io
-import parallel
 import streams
 import system
 import ./archive { Archive }
 import ./blockfile
 import ./compress
-import ./family { Leaf, restore }
 import ./fleet { Fleet }
 import ./lookup
 import ./old_archive
 import ./outline
 import ./snapshot
+import ./unpacking
 
 // Files are only ever changed by one atomic save, of an archive that has passed its check.
 claim before io.save(_, bytes, _) {
@@ -47,10 +46,6 @@ Command is cli.Cli
 PackOptions is cli.Cli { out as "-o --out ARCHIVE" }
 
 type Refusal = would_replace_snapshot | unknown_machine(Text)
-
-// Output is made on all cores, in jobs of this many machines, and written after each round of jobs.
-const machines_per_job = 64
-const jobs_per_round = 16
 
 type Input { reader: io.Reader, lines: streams.LineReader }
 
@@ -115,26 +110,14 @@ fn read_archive(path: Path) -> List<u8> {
 fn unpack(path: Path) {
   bytes = read_archive(path)
   archive = Archive.open(bytes)
-  for round in archive.leaves().chunks(machines_per_job * jobs_per_round) {
-    jobs = round.chunks(machines_per_job).list()
-    for text in parallel.map(jobs, leaves => restored_text(archive, leaves)) {
-      io.write_stdout(text)
-    }
-  }
-}
-
-fn restored_text(archive: Archive, leaves: [Leaf]) -> List<u8> {
-  var text = List<u8>()
-  for leaf in leaves {
-    snapshot.write_machine(
-      leaf.name,
-      restore(archive.groups, leaf.node),
-      archive.dictionary,
-      edit text,
-    )
-  }
-
-  text
+  printer = unpacking.Printer.of(archive)
+  _ = cores.fold(
+    List.filled_by(archive.batch_count(), number => number),
+    :in_order,
+    0,
+    number => printer.batch_text(number),
+    (edit _, take text) => io.write_stdout(text),
+  )
 }
 
 fn print_tree(path: Path) {

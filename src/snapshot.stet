@@ -195,11 +195,3 @@ pub inline fn write_setting(name: [u8], value: [u8], edit out: List<u8>) {
   out.extend(value)
   out.push('\n')
 }
-
-pub fn write_machine(name: [u8], entries: [Entry], dictionary: [Setting], edit out: List<u8>) {
-  write_header(name, edit out)
-  for entry in entries {
-    setting = dictionary[entry.setting]
-    write_setting(setting.name, setting.values[entry.value - 1], edit out)
-  }
-}

@@ -3,7 +3,11 @@ import ./samples { Row, parse, snapshot_text }
 fn written(fleet: Fleet) -> List<u8> {
   var out = List<u8>()
   for machine in fleet.machines {
-    write_machine(machine.name, machine.entries, fleet.dictionary, edit out)
+    write_header(machine.name, edit out)
+    for entry in machine.entries {
+      setting = fleet.dictionary[entry.setting]
+      write_setting(setting.name, setting.values[entry.value - 1], edit out)
+    }
   }
 
   out
