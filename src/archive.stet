@@ -8,6 +8,7 @@ import ./fields
 import ./fleet { Setting }
 import ./layout { Column, Layout, Section, version }
 import ./nodes
+import ./own_values
 
 data Blocks { file: [u8], header: Header, layout: Layout }
 
@@ -53,13 +54,19 @@ pub fn Archive.batch(self, number: Size) -> List<Leaf> {
   layout = @blocks.layout
   (first, end) = layout.items(:batches, u32(number))
   var input = @blocks.reader(:batches, u32(number)), names = deltas.Decoder.new()
-  leaves = List.filled_by(end - first, _ => {
+  var leaves = List.filled_by(end - first, _ => {
     names.advance(edit input)
     node = checked_node(input.sized(), layout, layout.groups, @value_counts)
-    Leaf { name: copy names.record(), node }
+    Leaf { name: copy names.record(), node, own: [] }
   })
 
-  input.expect_end()
+  // The machines probably have about the same amount, and it grows as it's decoded.
+  share = input.rest.size / leaves.size
+  for edit leaf in leaves { leaf.own.reserve_exact(share + share / 2) }
+  own_values.read_batch(edit input, leaves.size, layout.settings, (at, value) => {
+    own_values.put(edit leaves[at].own, value.setting, value.bytes)
+  })
+
   if leaves[0].name != @first_names[number] { fail Damage.corrupt }
   leaves
 }

@@ -3,10 +3,12 @@ import ./encoding
 import ./family { Family, restore }
 import ./fleet { Entry, Machine }
 import ./lookup { look_up }
-import ./samples { Row, blocks_of, family_from, file_of, machine_name, parse, snapshot_text }
-import ./snapshot
+import ./samples {
+  Row, blocks_of, family_from, file_of, lines_of, machine_name, parse, snapshot_text,
+}
 
-// The blocks of a fleet in which a has x=1, and b has that and an empty y, which is a rare value.
+// The blocks of a fleet in which a group has x=1, a has its own x=2, and b has an empty y, which is
+// a rare value.
 fn small_archive() -> List<List<u8>> {
   [
     [2, 1, 1, 2],
@@ -15,7 +17,7 @@ fn small_archive() -> List<List<u8>> {
     [0],
     [1, 1, 'a'],
     [1, 0b1_0_1_0],
-    [1, 1, 'a', 1, 0b1, 0, 'b', 1, 0b1_1_1_1],
+    [1, 1, 'a', 1, 0b1, 0, 'b', 1, 0b1_1_1_1, 1, 0, 1, 1, '2'],
   ]
 }
 
@@ -30,13 +32,9 @@ fn restored(blocks: [List<u8>]) -> List<(List<u8>, List<u8>)> {
   file = file_of(blocks)
   archive = Archive.open(file)
   archive.leaves().map(leaf => {
-    var text = List<u8>()
-    for entry in restore(archive.groups, leaf.node) {
-      setting = archive.dictionary[entry.setting]
-      snapshot.write_setting(setting.name, setting.values[entry.value - 1], edit text)
-    }
-
-    (copy leaf.name, text)
+    entries =
+      restore(archive.groups, Node { parent: leaf.node.parent, overrides: leaf.overrides() })
+    (copy leaf.name, lines_of(entries, leaf.own, archive.dictionary))
   })
 }
 
@@ -52,11 +50,15 @@ test "the format, worked by hand" {
   expect archive.groups == [Node { parent: none, overrides: [Entry { setting: 0, value: 1 }] }]
   leaves = archive.leaves()
   expect leaves == [
-    Leaf { name: ['a'], node: Node { parent: 0, overrides: [] } },
-    Leaf { name: ['b'], node: Node { parent: 0, overrides: [Entry { setting: 1, value: 1 }] } },
+    Leaf { own: [0, 1, '2'], name: ['a'], node: Node { parent: 0, overrides: [] } },
+    Leaf {
+      own: [],
+      name: ['b'],
+      node: Node { parent: 0, overrides: [Entry { setting: 1, value: 1 }] },
+    },
   ]
 
-  machines = leaves.map(leaf => Machine { name: leaf.name, entries: [] })
+  machines = leaves.map(leaf => Machine { name: leaf.name, own: leaf.own, entries: [] })
   family = Family { groups: archive.groups, leaves: leaves.map(leaf => leaf.node) }
   expect encoding.encode(archive.dictionary, machines, family, entry => entry.setting == 0) == file
 }
@@ -92,11 +94,11 @@ test "the largest number of each kind fits, on either side of a power of two" {
   }
 
   dictionary = names.map(name => Setting { name, values: names })
-  machines = names.map(name => Machine { name, entries: [] })
+  machines = names.map(name => Machine { name, own: [], entries: [] })
   file = encoding.encode(dictionary, machines, family, _ => is_common)
   archive = Archive.open(file)
   expect archive.dictionary == dictionary and archive.groups == family.groups
-  expect archive.leaves() == names.map(name => Leaf { name, node: family.leaves[0] })
+  expect archive.leaves() == names.map(name => Leaf { name, own: [], node: family.leaves[0] })
 
   last = names[count - 1]
   expect found(last, blocks_of(file)) == concat([last, "=", last, "\n"])
@@ -171,8 +173,8 @@ test "a lookup reads only a few of the blocks" {
 
     expect settings?.utf8_lossy() == "host={at}\nos=linux\nport{at / 2}=open\nrack={at / 10}\n"
 
-    // The counts, 2 blocks of the index, a batch, the widths, 3 groups, 3 blocks of columns and 3
+    // The counts, 2 blocks of the index, a batch, the widths, 3 groups, 3 blocks of columns and 2
     // rare values.
-    expect fetched <= 1 + 2 + 1 + 1 + 3 + 3 + 3
+    expect fetched <= 1 + 2 + 1 + 1 + 3 + 3 + 2
   }
 }

@@ -33,8 +33,10 @@ test "a hierarchy is found, whatever the machines are called" (seed: u32) {
   }
 
   family = family_of(text)
-  expect family.override_count() == 1 + 3 * 2 + 12 * 2 + 60
-  expect family.leaves.all(leaf => leaf.overrides.size == 1)
+
+  // That leaves each machine with just its own value.
+  expect family.override_count() == 1 + 3 * 2 + 12 * 2
+  expect family.leaves.all(leaf => leaf.overrides.is_empty())
 }
 
 test "when two things vary independently, the one with more settings goes higher" {

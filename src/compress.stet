@@ -3,8 +3,8 @@ import parallel
 import ./archive { Archive }
 import ./cluster
 import ./encoding
-import ./family { Family, restore }
-import ./fleet { Entry, Fleet, absent }
+import ./family { Family, Node, restore }
+import ./fleet { Entry, Fleet, absent, own }
 import ./shape { Shape }
 
 // A value is common if one machine in this many has it.
@@ -41,11 +41,17 @@ pub fn restores_exactly(bytes: [u8], fleet: Fleet) -> Bool {
 
   matches = parallel.filled_by(fleet.machines.size, at => {
     (leaf, machine) = (leaves[at], fleet.machines[at])
-    entries = restore(archive.groups, leaf.node).map(entry => {
-      Entry { setting: entry.setting, value: numbers[entry.setting][entry.value] }
+    node = Node { parent: leaf.node.parent, overrides: leaf.overrides() }
+    entries = restore(archive.groups, node).filter_map(entry => {
+      row = numbers[entry.setting]
+      if row.size == 1 { return none }
+      some(Entry {
+        setting: entry.setting,
+        value: if entry.value == own { own } else { row[entry.value] },
+      })
     })
 
-    leaf.name == machine.name and entries == machine.entries
+    leaf.name == machine.name and leaf.own == machine.own and entries == machine.entries
   })
 
   not matches.has(false)

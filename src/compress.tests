@@ -9,6 +9,7 @@ test "the check refuses an archive of any other fleet" {
     "[a]\nx=1\ny=\n[b]\nx=1\ny=\n",
     "[a]\nx=1\n[b]\nx=1\ny=\n",
     "[a]\nx=2\ny=\n[b]\nx=2\n",
+    "[a]\nx=1\ny=1\n[b]\nx=1\n",
     "[a]\nx=1\ny=\n[c]\nx=1\n",
     "[a]\nx=1\ny=\n",
     "[a]\nx=1\ny=\n[b]\nx=1\n[c]\n",

@@ -7,6 +7,7 @@ import ./fields { put_sized }
 import ./fleet { Entry, Machine, Setting }
 import ./layout { Column, Layout, Section, version }
 import ./nodes { Width }
+import ./own_values
 
 // Blocks are made on all cores, this many at a time.
 const blocks_per_round = 256
@@ -102,6 +103,7 @@ fn Encoder.block(self, section: Section, number: u32) -> List<u8> {
     }
   }
 
+  if section == :batches { own_values.put_batch(@machines[first..end], edit out) }
   out
 }
 

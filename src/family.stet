@@ -1,5 +1,6 @@
 // The family tree: groups that hold shared defaults, with a machine at each leaf.
 import ./fleet { Entry, Fleet, absent }
+import ./own_values
 import ./parsimony
 import ./shape { Shape, Span }
 
@@ -7,7 +8,15 @@ import ./shape { Shape, Span }
 // absent removes its setting.
 pub data Node { parent: u32?, overrides: List<Entry> }
 
-pub data Leaf { name: List<u8>, node: Node }
+// A machine as an archive holds it. Its own values override what its node says.
+pub data Leaf { name: List<u8>, node: Node, own: List<u8> }
+
+// Returns all the leaf's overrides, with an entry that stands for each of its own values.
+pub fn Leaf.overrides(self) -> List<Entry> {
+  var merged = List<Entry>()
+  overlay_into(@node.overrides, own_values.entries(@own), edit merged)
+  merged
+}
 
 // A group comes after its parent. There's a leaf for each machine, in the fleet's order.
 pub data Family { groups: List<Node>, leaves: List<Node> }
@@ -43,6 +52,7 @@ pub fn Family.of(fleet: Fleet, shape: Shape) -> Family {
   Family { groups, leaves }
 }
 
+// This leaves out the machines' own values.
 pub fn Family.override_count(self) -> Int {
   @groups.sum(group => group.overrides.size) + @leaves.sum(leaf => leaf.overrides.size)
 }

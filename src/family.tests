@@ -1,4 +1,4 @@
-import ./samples { Row, merges_from, parse, snapshot_text }
+import ./samples { Row, all_entries, column, merges_from, parse, snapshot_text }
 
 fn family_of(fleet: Fleet, picks: [u8]) -> Family {
   Family.of(fleet, Shape.of(merges_from(picks, fleet.machines.size)))
@@ -8,12 +8,8 @@ test "groups with nothing of their own are removed, even the root" {
   // The shape is ((a, b), (c, d)), and only a and b have anything in common.
   family = family_of(parse("[a]\nx=1\n[b]\nx=1\ny=\n[c]\nx=2\n[d]\n"), [])
   expect family.groups == [Node { parent: none, overrides: [Entry { setting: 0, value: 1 }] }]
-  expect family.leaves == [
-    Node { parent: 0, overrides: [] },
-    Node { parent: 0, overrides: [Entry { setting: 1, value: 1 }] },
-    Node { parent: none, overrides: [Entry { setting: 0, value: 2 }] },
-    Node { parent: none, overrides: [] },
-  ]
+  expect family.leaves.map(leaf => leaf.parent) == [0, 0, none, none]
+  expect family.leaves.all(leaf => leaf.overrides.is_empty())
 }
 
 test "in any tree, each machine gets its own settings" (first: Row, rows: List<Row>, picks: [u8]) {
@@ -21,24 +17,24 @@ test "in any tree, each machine gets its own settings" (first: Row, rows: List<R
   family = family_of(fleet, picks)
   expect family.leaves.size == fleet.machines.size
   for at, leaf in family.leaves {
-    expect restore(family.groups, leaf) == fleet.machines[at].entries
+    overrides = Leaf { name: [], node: leaf, own: fleet.machines[at].own }.overrides()
+    expect restore(family.groups, Node { parent: leaf.parent, overrides }) == all_entries(fleet, at)
   }
 }
 
 // The plain version, for a node with any number of children. For each value that the node could
 // inherit, it returns the fewest overrides needed below it. `none` stands for what's above the
 // roots.
-fn plain_costs(family: Family, fleet: Fleet, setting: Int, node: u32?) -> List<Int> {
-  var costs = List.filled(fleet.dictionary[setting].values.size + 1, 0)
+fn plain_costs(family: Family, values: [u32], node: u32?) -> List<Int> {
+  var costs = List.filled(Int(values.max() else 0) + 1, 0)
   for at, leaf in family.leaves {
     if leaf.parent != node { continue }
-    own = fleet.machines[at].entries.first_where(entry => entry.setting == setting)?.value else 0
-    for value in 0..costs.size { costs[value] += Int(value != own) }
+    for value in 0..costs.size { costs[value] += Int(value != values[at]) }
   }
 
   for at, group in family.groups {
     if group.parent != node { continue }
-    below = plain_costs(family, fleet, setting, u32(at))
+    below = plain_costs(family, values, u32(at))
     for value in 0..costs.size { costs[value] += min(below[value], (below.min() else 0) + 1) }
   }
 
@@ -52,6 +48,8 @@ test "the tree that's left has the fewest overrides" (first: Row, rows: List<Row
   expect family.groups.all(group => group.overrides.size > 0)
   for setting in 0..fleet.dictionary.size {
     used = nodes.sum(node => node.overrides.count(entry => entry.setting == setting))
-    expect used == plain_costs(family, fleet, setting, none)[absent]
+    values = column(fleet, setting)
+    own_count = values.count(value => value > fleet.dictionary[setting].values.size)
+    expect used + own_count == plain_costs(family, values, none)[absent]
   }
 }

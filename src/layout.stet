@@ -7,7 +7,8 @@
 //   rare values  those that aren't in their setting's column
 //   index        the name of each batch's first machine
 //   groups       for each group, its node's size and its node (see nodes.stet)
-//   batches      for each machine, its name, its node's size and its node
+//   batches      for each machine, its name, its node's size and its node, and then all their own
+//                values (see own_values.stet)
 //
 // Numbers are varints. The names in a block are one list of deltas (see deltas.stet), and so are
 // the values in a column or a block.

@@ -6,9 +6,10 @@ import ./blockfile { Damage }
 import ./deltas
 import ./family { resolve }
 import ./fields
-import ./fleet { Entry, absent }
+import ./fleet { Entry, own }
 import ./layout { Column, Layout, Section }
 import ./nodes { Width }
+import ./own_values
 import ./snapshot
 
 // The block that was fetched last.
@@ -44,9 +45,10 @@ pub fn look_up<E>(
   fetch(0, edit counts)
   var buffer = Buffer { layout: Layout.parse(counts, block_count) }
   batch = try find_batch(name, edit buffer, fetch)
-  leaf = try find_leaf(name, batch, edit buffer, fetch)
-  path = read_path(leaf, edit buffer, fetch)
-  settings_text(resolve(path.map(overrides => overrides[..])), edit buffer, fetch)
+  (leaf, own_list) = try find_leaf(name, batch, edit buffer, fetch)
+  var path = read_path(leaf, edit buffer, fetch)
+  path.insert(0, own_values.entries(own_list))
+  settings_text(resolve(path.map(overrides => overrides[..])), own_list, edit buffer, fetch)
 }
 
 // Returns the last batch whose first machine doesn't come after this one.
@@ -72,23 +74,30 @@ fn find_batch<E>(name: [u8], edit buffer: Buffer, fetch: fn(Size, edit List<u8>)
   found
 }
 
-// Returns the machine's packed node, if it's in this batch.
+// Returns the machine's packed node and its own values, if it's in this batch.
 fn find_leaf<E>(
   name: [u8],
   batch: u32,
   edit buffer: Buffer,
   fetch: fn(Size, edit List<u8>) fails E,
-) -> List<u8>? {
+) -> (List<u8>, List<u8>)? {
   buffer.load(:batches, batch, fetch)
   (first, end) = buffer.layout.items(:batches, batch)
   var input = buffer.reader(), names = deltas.Decoder.new()
-  for _ in first..end {
+  var found: (Size, [u8])? = none
+  for at in 0..end - first {
     names.advance(edit input)
     record = input.sized()
-    if names.record() == name { return copy record }
+    if names.record() == name { found = (at, record) }
   }
 
-  none
+  (machine, leaf) = try found
+  var own_list = List<u8>()
+  own_values.read_batch(edit input, end - first, buffer.layout.settings, (at, value) => {
+    if at == machine { own_values.put(edit own_list, value.setting, value.bytes) }
+  })
+
+  (copy leaf, own_list)
 }
 
 // Returns the overrides of each node from a leaf up to its root.
@@ -121,12 +130,13 @@ fn read_path<E>(
 // The entries are sorted, so each block of columns is read once, from its start.
 fn settings_text<E>(
   entries: [Entry],
+  own_list: [u8],
   edit buffer: Buffer,
   fetch: fn(Size, edit List<u8>) fails E,
 ) -> List<u8> {
   layout = buffer.layout
   var text = List<u8>(), names = deltas.Decoder.new(), values = deltas.Decoder.new()
-  var rare_buffer = Buffer { layout }
+  var rare_buffer = Buffer { layout }, own_left = own_values.values(own_list)
   text.reserve(entries.size * 64)
   for wanted in entries.chunks_by(entry => place(:columns, entry.setting).0) {
     number = place(:columns, wanted[0].setting).0
@@ -140,8 +150,13 @@ fn settings_text<E>(
         next += 1
       }
 
-      read_value(column, entry.value, edit values, edit rare_buffer, fetch)
-      snapshot.write_setting(names.record(), values.record(), edit text)
+      if entry.value == own {
+        value = own_left.next() else fail Damage.corrupt
+        snapshot.write_setting(names.record(), value.bytes, edit text)
+      } else {
+        read_value(column, entry.value, edit values, edit rare_buffer, fetch)
+        snapshot.write_setting(names.record(), values.record(), edit text)
+      }
     }
   }
 

@@ -77,10 +77,10 @@ fn pack(from: Path?, to: Path) {
   io.save(to, packed.bytes)
 
   Console.print("machines   {fleet.machines.size}")
-  Console.print("settings   {fleet.machines.sum(machine => machine.entries.size)}")
+  Console.print("settings   {fleet.line_count()}")
   Console.print("groups     {packed.family.groups.size}")
   Console.print("depth      {packed.family.depth()}")
-  Console.print("overrides  {packed.family.override_count()}")
+  Console.print("overrides  {packed.family.override_count() + fleet.own_count}")
   Console.print("bytes      {packed.bytes.size}")
 }
 

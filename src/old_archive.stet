@@ -41,7 +41,7 @@ data Contents { dictionary: List<Setting>, groups: List<Node>, leaves: List<Leaf
 // Returns the same archive in today's format.
 pub fn upgrade(bytes: [u8]) -> List<u8> {
   Contents { dictionary, groups, leaves } = decode(bytes)
-  machines = leaves.map(leaf => Machine { name: leaf.name, entries: [] })
+  machines = leaves.map(leaf => Machine { name: leaf.name, own: [], entries: [] })
   family = Family { groups, leaves: leaves.map(leaf => leaf.node) }
   encoding.encode(dictionary, machines, family, _ => true)
 }
@@ -89,7 +89,7 @@ fn decode(bytes: [u8]) -> Contents {
   for machine in 0..layout.machines {
     record = all[layout.leaf(machine)]
     node = unpack_node(record, layout, layout.groups, at => value_counts[at])
-    leaves.push(Leaf { name: all[layout.machine_name(machine)], node })
+    leaves.push(Leaf { name: all[layout.machine_name(machine)], node, own: [] })
   }
 
   Contents { dictionary, groups, leaves }

@@ -2,6 +2,7 @@ import ./archive { Archive }
 import ./cluster
 import ./family { restore }
 import ./fleet { Fleet }
+import ./own_values
 import ./samples { Row, family_from, machine_name, parse, snapshot_text }
 import ./shape { Shape }
 
@@ -58,13 +59,24 @@ fn pack_node(node: Node, layout: Layout, dictionary: [Setting]) -> List<u8> {
   out
 }
 
+// In this format, a machine's own values are in the dictionary with the rest.
 fn contents_of(fleet: Fleet, family: Family) -> Contents {
-  leaves = List.filled_by(fleet.machines.size, at => Leaf {
-    name: fleet.machines[at].name,
-    node: family.leaves[at],
-  })
+  var dictionary = copy fleet.dictionary, leaves = List<Leaf>()
+  for at, machine in fleet.machines {
+    var node = copy family.leaves[at]
+    for value in own_values.values(machine.own) {
+      dictionary[value.setting].values.push(copy value.bytes)
+      node.overrides.push(Entry {
+        setting: value.setting,
+        value: u32(dictionary[value.setting].values.size),
+      })
+    }
 
-  Contents { dictionary: fleet.dictionary, groups: family.groups, leaves }
+    node.overrides.sort_by(entry => entry.setting)
+    leaves.push(Leaf { name: machine.name, node, own: [] })
+  }
+
+  Contents { dictionary, groups: family.groups, leaves }
 }
 
 test "records are read back as they were written" (all: List<List<u8>>) {
@@ -113,8 +125,12 @@ test "the format, worked by hand" {
     == [Setting { name: ['x'], values: [['1']] }, Setting { name: ['y'], values: [[]] }]
   expect family.groups == [Node { parent: none, overrides: [Entry { setting: 0, value: 1 }] }]
   expect family.leaves == [
-    Leaf { name: ['a'], node: Node { parent: 0, overrides: [] } },
-    Leaf { name: ['b'], node: Node { parent: 0, overrides: [Entry { setting: 1, value: 1 }] } },
+    Leaf { own: [], name: ['a'], node: Node { parent: 0, overrides: [] } },
+    Leaf {
+      own: [],
+      name: ['b'],
+      node: Node { parent: 0, overrides: [Entry { setting: 1, value: 1 }] },
+    },
   ]
 
   expect decode_records(encode(family)) == small_archive()
@@ -133,7 +149,7 @@ test "the largest number of each kind fits, on either side of a power of two" {
   family = Contents {
     dictionary: names.map(name => Setting { name, values: names }),
     groups: List.filled(count, Node { parent: none, overrides }),
-    leaves: [Leaf { name: ['a'], node: Node { parent: u32(count - 1), overrides } }],
+    leaves: [Leaf { own: [], name: ['a'], node: Node { parent: u32(count - 1), overrides } }],
   }
 
   expect decode(encode(family)) == family

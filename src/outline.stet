@@ -1,7 +1,8 @@
 // Shows a family tree as an indented list, with each node's overrides below its name.
 import ./archive { Archive }
 import ./family { Leaf, Node }
-import ./fleet { Setting, absent }
+import ./fleet { Entry, Setting, absent }
+import ./own_values
 import ./snapshot
 
 type Member = group(Int) | machine(Int)
@@ -16,11 +17,17 @@ pub fn write<E>(archive: Archive, leaves: [Leaf], add: fn([u8]) fails E) {
     match member {
       :machine(at) => {
         snapshot.write_header(leaves[at].name, edit text)
-        write_overrides(leaves[at].node, archive.dictionary, indent, edit text)
+        write_overrides(
+          leaves[at].overrides(),
+          leaves[at].own,
+          archive.dictionary,
+          indent,
+          edit text,
+        )
       }
       :group(at) => {
         text.extend("group {at + 1}\n")
-        write_overrides(archive.groups[at], archive.dictionary, indent, edit text)
+        write_overrides(archive.groups[at].overrides, [], archive.dictionary, indent, edit text)
         for child in reverse members[at] { pending.push((child, depth + 1)) }
       }
     }
@@ -45,14 +52,21 @@ fn members_by_group(groups: [Node], leaves: [Leaf]) -> (List<Member>, List<List<
   (roots, members)
 }
 
-fn write_overrides(node: Node, dictionary: [Setting], indent: Str, edit text: List<u8>) {
-  for entry in node.overrides {
+fn write_overrides(
+  overrides: [Entry],
+  own_list: [u8],
+  dictionary: [Setting],
+  indent: Str,
+  edit text: List<u8>,
+) {
+  var own_left = own_values.values(own_list)
+  for entry in overrides {
     setting = dictionary[entry.setting]
     if entry.value == absent {
       text.extend(concat([indent, "  - ", setting.name, "\n"]))
     } else {
       text.extend("{indent}  + ")
-      snapshot.write_setting(setting.name, setting.values[entry.value - 1], edit text)
+      snapshot.write_setting(setting.name, own_left.value_of(entry, setting), edit text)
     }
   }
 }

@@ -2,8 +2,11 @@
 //
 // A setting is given as runs of neighboring leaves that have the same value. Nothing inside a run
 // needs a visit, so the work depends on how often the value changes, and not on the fleet's size.
+//
+// A machine's own value takes one override at its leaf, whatever the leaf inherits. So it's left
+// out here, as a leaf that has no best value.
 import parallel
-import ./fleet { Entry, Fleet, absent }
+import ./fleet { Entry, Fleet, absent, own }
 import ./shape { Shape, Span }
 
 // The leaves from `start` until the next run have this value.
@@ -66,8 +69,7 @@ inline fn for_each_difference(before: [Entry], after: [Entry], visit: fn(Entry))
 
 // Returns the fewest changes that give each leaf its value, if the root inherits `absent`.
 fn fewest_changes(shape: Shape, runs: [Run]) -> List<Change> {
-  require runs.size > 0, runs[0].start == 0
-
+  if runs.is_empty() { return [] }
   var solver = Solver {}
   root = solver.summarize(shape, shape.root(), runs)
   solver.assign(root, absent)
@@ -89,8 +91,9 @@ type Solver { summaries: List<Summary> = [], values: List<u32> = [], changes: Li
 // the span's summary.
 fn Solver.summarize(edit self, shape: Shape, span: Span, runs: [Run]) -> u32 {
   if runs.size == 1 {
-    @values.push(runs[0].value)
-    return @add_summary(span, @values.size - 1, :uniform)
+    from = @values.size
+    if runs[0].value != own { @values.push(runs[0].value) }
+    return @add_summary(span, from, :uniform)
   }
 
   (left_span, right_span) = shape.children(span)
@@ -147,6 +150,7 @@ fn best_values(left: [u32], right: [u32], edit out: [u32]) -> Int {
 // tie. That leaves more groups empty, and keeps a value such as a host name out of the defaults.
 fn Solver.assign(edit self, at: u32, inherited: u32) {
   summary = @summaries[at]
+  if summary.from == summary.to { return }
   best = @values[summary.from]
   match summary.below {
     :uniform => if best != inherited { @changes.push(Change { node: summary.node, value: best }) }

@@ -1,5 +1,5 @@
 import random
-import ./samples { Row, merges_from, parse, snapshot_text }
+import ./samples { Row, column, merges_from, parse, snapshot_text }
 import ./shape { Merge }
 
 const impossible = 1 << 30
@@ -41,6 +41,28 @@ fn expect_exact_and_fewest(shape: Shape, leaves: [u32], changes: [Change]) {
   expect inherited_values(shape, shape.root(), changes, absent) == leaves
   value_count = Int(leaves.max() else 0) + 1
   expect changes.size == plain_costs(shape, shape.root(), leaves, value_count)[absent]
+}
+
+// Returns a change at each leaf whose value is its own, which is any above `last_shared`.
+fn own_changes(shape: Shape, span: Span, leaves: [u32], last_shared: Int) -> List<Change> {
+  if span.is_leaf() {
+    value = leaves[span.from]
+    return if value > last_shared { [Change { node: u32(span.node), value }] } else { [] }
+  }
+
+  (left, right) = shape.children(span)
+  own_changes(shape, left, leaves, last_shared) + own_changes(shape, right, leaves, last_shared)
+}
+
+test "leaving own values out changes nothing else" (seed: u32, size: u8) {
+  var rng = random.new(seed)
+  leaves =
+    List.filled_by(Int(size) + 1, at => u32(if rng.below(3) == 0 { 4 + at } else { rng.below(4) }))
+  shape =
+    Shape.of(merges_from(List.filled_by(2 * leaves.size, _ => u8(rng.below(256))), leaves.size))
+  changes = fewest_changes(shape, runs_of(leaves.map(value => if value > 3 { own } else { value })))
+  expect changes == fewest_changes(shape, runs_of(leaves)).filter(change => change.value <= 3)
+  expect_exact_and_fewest(shape, leaves, changes + own_changes(shape, shape.root(), leaves, 3))
 }
 
 test "a value is set once above the machines that share it, and removed below" {
@@ -108,11 +130,9 @@ test "each of a fleet's settings is placed on its own" (first: Row, rows: List<R
       }
     }
 
-    leaves = shape.leaves.map(machine => {
-      entries = fleet.machines[machine].entries
-      entries.first_where(entry => entry.setting == setting)?.value else absent
-    })
-
+    values = column(fleet, setting)
+    leaves = shape.leaves.map(machine => values[machine])
+    changes += own_changes(shape, shape.root(), leaves, fleet.dictionary[setting].values.size)
     expect_exact_and_fewest(shape, leaves, changes)
   }
 }

@@ -1,7 +1,8 @@
 // Generated fleets for the tests, and the snapshots that a plain writer makes of them.
 import ./blockfile
-import ./family { Family }
-import ./fleet { Fleet }
+import ./family { Family, overlay_into }
+import ./fleet { Entry, Fleet, Setting, absent, own }
+import ./own_values
 import ./shape { Merge, Shape }
 import ./snapshot
 
@@ -41,6 +42,39 @@ pub fn parse(text: [u8]) -> Fleet {
   var parser = snapshot.Parser.new()
   parser.add(snapshot.Piece.of(text))
   parser.finish()
+}
+
+// Returns a machine's entries, with one that stands for each of its own values.
+pub fn all_entries(fleet: Fleet, machine: Int) -> List<Entry> {
+  var merged = List<Entry>()
+  overlay_into(
+    fleet.machines[machine].entries,
+    own_values.entries(fleet.machines[machine].own),
+    edit merged,
+  )
+  merged
+}
+
+// Returns each machine's value of a setting, where an own value has a number that no other has.
+pub fn column(fleet: Fleet, setting: Int) -> List<u32> {
+  var last = u32(fleet.dictionary[setting].values.size)
+  List.filled_by(fleet.machines.size, machine => {
+    value =
+      all_entries(fleet, machine).first_where(entry => entry.setting == setting)?.value else absent
+    if value == own { last += 1 }
+    if value == own { last } else { value }
+  })
+}
+
+// Returns the machine's lines, given entries for all of them and the list of its own values.
+pub fn lines_of(entries: [Entry], own_list: [u8], dictionary: [Setting]) -> List<u8> {
+  var text = List<u8>(), own_left = own_values.values(own_list)
+  for entry in entries {
+    setting = dictionary[entry.setting]
+    snapshot.write_setting(setting.name, own_left.value_of(entry, setting), edit text)
+  }
+
+  text
 }
 
 // Makes any tree over the machines, by letting the picks choose which two clusters merge next.

@@ -4,7 +4,8 @@
 // Most of a snapshot's lines are repeats. So each piece of it is first boiled down to its distinct
 // lines, which any core can do, and only those are parsed and looked up in the dictionary.
 import parallel
-import ./fleet { Entry, Fleet, Machine, Setting, absent }
+import ./fleet { Entry, Fleet, Machine, Setting, absent, own }
+import ./own_values
 
 // Leaves room in a u32 for the numbers of groups, and of absent values.
 const max_numbered = 1 << 30
@@ -149,7 +150,10 @@ pub fn Parser.finish(take self) -> Fleet {
   }
 
   var machines = List<Machine>()
-  for (name, entries) in (take @machines).into_list() { machines.push(Machine { name, entries }) }
+  for (name, entries) in (take @machines).into_list() {
+    machines.push(Machine { name, own: [], entries })
+  }
+
   machines.sort_by(machine => machine.name[..])
   machines.parallel_each((_, edit machine) => {
     for edit entry in machine.entries {
@@ -160,7 +164,45 @@ pub fn Parser.finish(take self) -> Fleet {
     machine.entries.sort_by_int(entry => Int(entry.setting))
   })
 
-  Fleet { holders: count_holders(dictionary, machines), dictionary, machines }
+  without_own_values(dictionary, machines)
+}
+
+// Takes the values that only one machine has out of the dictionary, and gives them to that machine.
+fn without_own_values(take all: List<Setting>, take machines: List<Machine>) -> Fleet {
+  counts = count_holders(all, machines)
+  var dictionary = List<Setting>(), numbers = List<List<u32>>()
+  for at, setting in all {
+    var values = List<List<u8>>(), row: List<u32> = [absent]
+    for index, value in setting.values {
+      is_shared = counts[at][index + 1] > 1
+      if is_shared { values.push(value) }
+      row.push(if is_shared { u32(values.size) } else { own })
+    }
+
+    dictionary.push(Setting { name: setting.name, values })
+    numbers.push(row)
+  }
+
+  machines.parallel_each((_, edit machine) => {
+    for edit entry in machine.entries {
+      number = numbers[entry.setting][entry.value]
+      if number == own {
+        own_values.put(edit machine.own, entry.setting, all[entry.setting].values[entry.value - 1])
+      }
+
+      entry.value = number
+    }
+
+    machine.entries.retain(entry => not dictionary[entry.setting].values.is_empty())
+  })
+
+  holders = counts.map(row => row[..1] + row[1..].filter(count => count > 1))
+  Fleet {
+    dictionary,
+    machines,
+    holders,
+    own_count: numbers.sum(row => row.count(number => number == own)),
+  }
 }
 
 fn count_holders(dictionary: [Setting], machines: [Machine]) -> List<List<Int>> {

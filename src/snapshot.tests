@@ -1,30 +1,33 @@
-import ./samples { Row, parse, snapshot_text }
+import ./samples { Row, all_entries, lines_of, parse, snapshot_text }
 
 fn written(fleet: Fleet) -> List<u8> {
   var out = List<u8>()
-  for machine in fleet.machines {
+  for at, machine in fleet.machines {
     write_header(machine.name, edit out)
-    for entry in machine.entries {
-      setting = fleet.dictionary[entry.setting]
-      write_setting(setting.name, setting.values[entry.value - 1], edit out)
-    }
+    out.extend(lines_of(all_entries(fleet, at), machine.own, fleet.dictionary))
   }
 
   out
 }
 
-test "names and values are numbered in sorted order, and an empty value has a number" {
-  fleet = parse("[b]\ny=2\nx=\n\n[a]\ny=1\n[c]")
+test "names and shared values are numbered in sorted order, and an empty value has a number" {
+  fleet = parse("[d]\ny=2\nx=\n\n[a]\ny=1\n[e]\n[b]\ny=2\nz=1\n[f]\nx=\ny=3\n[c]\ny=1")
   expect fleet.dictionary == [
-    Setting { name: copy "x".bytes, values: [[]] },
-    Setting { name: copy "y".bytes, values: [['1'], ['2']] },
+    Setting { name: ['x'], values: [[]] },
+    Setting { name: ['y'], values: [['1'], ['2']] },
+    Setting { name: ['z'], values: [] },
   ]
 
-  expect fleet.machines.map(machine => machine.entries) == [
+  expect List.filled_by(6, at => all_entries(fleet, at)) == [
+    [Entry { setting: 1, value: 1 }],
+    [Entry { setting: 1, value: 2 }, Entry { setting: 2, value: own }],
     [Entry { setting: 1, value: 1 }],
     [Entry { setting: 0, value: 1 }, Entry { setting: 1, value: 2 }],
     [],
+    [Entry { setting: 0, value: 1 }, Entry { setting: 1, value: own }],
   ]
+
+  expect fleet.holders[..2] == [[4, 2], [1, 2, 2]] and fleet.own_count == 2
 }
 
 test "a sorted snapshot is written back as it was" (rows: List<Row>) {

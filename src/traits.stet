@@ -20,7 +20,8 @@ pub fn profiles(fleet: Fleet) -> (List<Profile>, Int) {
   // An absence is only a trait if some value is commoner, so there can't be too many to look for.
   expected = ranked.filter(entry => entry.value == absent).map(entry => entry.setting).sorted()
   found = parallel.map(fleet.machines, machine => {
-    var profile = machine.entries.filter_map(entry => marks[entry.setting][entry.value]), at = 0
+    var profile = machine.entries.filter_map(entry => try marks[entry.setting].get(entry.value))
+    var at = 0
     for setting in expected {
       while at < machine.entries.size and machine.entries[at].setting < setting { at += 1 }
       is_absent = machine.entries.get(at)?.setting != setting

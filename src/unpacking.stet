@@ -4,8 +4,9 @@
 // base, and each machine is printed as the nearest base with a few overrides merged in.
 import parallel
 import ./archive { Archive }
-import ./family { Node, overlay_into, restore }
-import ./fleet { Entry, absent }
+import ./family { Leaf, overlay_into, restore }
+import ./fleet { Entry, absent, own }
+import ./own_values
 import ./snapshot
 
 // A group gets a base if this many machines would use it.
@@ -86,8 +87,8 @@ pub fn Printer.batch_text(self, number: Size) -> List<u8> {
   leaves = @archive.batch(number)
   for at, leaf in leaves {
     snapshot.write_header(leaf.name, edit out)
-    base = @overrides_on_base(leaf.node, edit overrides, edit scratch)
-    write_merged(@lines, base, overrides, edit out)
+    base = @overrides_on_base(leaf, edit overrides, edit scratch)
+    @write_merged(base, overrides, leaf.own, edit out)
 
     // The others are likely to be about as long as the first.
     if at == 0 { out.reserve(min(out.size, 1 << 20) * (leaves.size + 2)) }
@@ -99,15 +100,19 @@ pub fn Printer.batch_text(self, number: Size) -> List<u8> {
 // Returns the nearest base above a leaf, and gathers the overrides between the two.
 fn Printer.overrides_on_base(
   self,
-  leaf: Node,
+  leaf: Leaf,
   edit overrides: List<Entry>,
   edit scratch: List<Entry>,
 ) -> [u32] {
   from self
 
-  overrides.clear()
-  overrides.extend(leaf.overrides)
-  var above = leaf.parent
+  scratch.clear()
+  for value in own_values.values(leaf.own) {
+    scratch.push(Entry { setting: value.setting, value: own })
+  }
+
+  overlay_into(leaf.node.overrides, scratch, edit overrides)
+  var above = leaf.node.parent
   while above is some(group) {
     if @bases[group] is some(base) { return base }
     overlay_into(@archive.groups[group].overrides, overrides, edit scratch)
@@ -118,8 +123,15 @@ fn Printer.overrides_on_base(
   []
 }
 
-simd fn write_merged(lines: Lines, base: [u32], overrides: [Entry], edit out: List<u8>) {
-  var at = 0
+simd fn Printer.write_merged(
+  self,
+  base: [u32],
+  overrides: [Entry],
+  own_list: [u8],
+  edit out: List<u8>,
+) {
+  lines = @lines
+  var at = 0, own_left = own_values.values(own_list)
   for entry in overrides {
     first = lines.firsts[entry.setting]
     while at < base.size and base[at] < first {
@@ -128,7 +140,12 @@ simd fn write_merged(lines: Lines, base: [u32], overrides: [Entry], edit out: Li
     }
 
     if at < base.size and base[at] < lines.firsts[Int(entry.setting) + 1] { at += 1 }
-    if entry.value != absent { lines.write(lines.number(entry), edit out) }
+    if entry.value == own {
+      value = own_left.next() else panic("the entry stands for a value")
+      snapshot.write_setting(@archive.dictionary[entry.setting].name, value.bytes, edit out)
+    } else if entry.value != absent {
+      lines.write(lines.number(entry), edit out)
+    }
   }
 
   for line in base[at..] { lines.write(line, edit out) }
