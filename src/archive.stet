@@ -44,6 +44,9 @@ pub fn Archive.open(file: [u8]) -> Archive {
 
 pub fn Archive.machine_count(self) -> Size { @blocks.layout.machines }
 
+// Returns how many machines are in each batch but the last.
+pub fn Archive.batch_size(self) -> Size { Section.batches.per_block }
+
 pub fn Archive.batch_count(self) -> Size { @first_names.size }
 
 // Reads and checks one batch of machines.

@@ -58,7 +58,7 @@ test "the format, worked by hand" {
     },
   ]
 
-  machines = leaves.map(leaf => Machine { name: leaf.name, own: leaf.own, entries: [] })
+  machines = leaves.map(leaf => Machine { name: leaf.name, own: leaf.own, bundles: [] })
   family = Family { groups: archive.groups, leaves: leaves.map(leaf => leaf.node) }
   expect encoding.encode(archive.dictionary, machines, family, entry => entry.setting == 0) == file
 }
@@ -94,7 +94,7 @@ test "the largest number of each kind fits, on either side of a power of two" {
   }
 
   dictionary = names.map(name => Setting { name, values: names })
-  machines = names.map(name => Machine { name, own: [], entries: [] })
+  machines = names.map(name => Machine { name, own: [], bundles: [] })
   file = encoding.encode(dictionary, machines, family, _ => is_common)
   archive = Archive.open(file)
   expect archive.dictionary == dictionary and archive.groups == family.groups

@@ -44,6 +44,30 @@ pub inline fn Reader.bytes(edit self, size: Size) -> [u8] {
 
 pub inline fn Reader.sized(edit self) -> [u8] { @bytes(@number()) }
 
+// Reads what this run of the program wrote, so a mistake is a bug and not damage.
+pub data TrustedReader { rest: [u8] }
+
+pub inline fn TrustedReader.number(edit self) -> Size {
+  (first, second) = (Int(@rest[0]), Int(@rest.get(1) else 0))
+  if first & second < 128 {
+    is_long = first >> 7
+    @rest = @rest[1 + is_long..]
+    return (first & 127) + is_long * (second << 7)
+  }
+
+  var at = 0
+  number = leb128.read(@rest, edit at) else panic("a number was written here")
+  @rest = @rest[at..]
+  Int(number)
+}
+
+pub inline fn TrustedReader.sized(edit self) -> [u8] {
+  size = @number()
+  bytes = @rest[..size]
+  @rest = @rest[size..]
+  bytes
+}
+
 test "what was written is read back" (number: Size, bytes: [u8]) {
   var out = List<u8>()
   put_number(edit out, number)
@@ -52,4 +76,7 @@ test "what was written is read back" (number: Size, bytes: [u8]) {
   var input = Reader { rest: out }
   expect input.number() == number and input.sized() == bytes and input.is_at_end()
   expect input.number() fails :corrupt
+
+  var trusted = TrustedReader { rest: out }
+  expect trusted.number() == number and trusted.sized() == bytes and trusted.rest.is_empty()
 }

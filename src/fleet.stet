@@ -1,4 +1,4 @@
-// A fleet's machines and their settings, with every name and value replaced by a number.
+// A fleet's machines and their settings, with every name and shared value replaced by a number.
 
 // The value number of a setting that isn't there. An empty value has a number like any other.
 pub const absent: u32 = 0
@@ -13,18 +13,48 @@ pub data Setting { name: List<u8>, values: List<List<u8>> }
 // A setting's position in the dictionary, and the number of one of its values.
 pub data Entry { setting: u32, value: u32 }
 
-// The entries are sorted by setting, with at most one for each, and none is absent. An own value
-// only has an entry if its setting has shared values too.
-pub data Machine { name: List<u8>, own: List<u8>, entries: List<Entry> }
+// One word of a set of lines. Bit n stands for line `64 * word + n`.
+pub data Bundle { word: u32, bits: u64 }
 
-// Settings and machines are sorted by name, so a fleet doesn't depend on the order of its snapshot.
-// `holders` has how many machines have each value of each setting, starting with `absent`.
+pub fn Bundle.of_line(line: u32) -> Bundle {
+  Bundle { word: line / 64, bits: u64(1) << (line % 64) }
+}
+
+// Visits the lines of one word of a set.
+pub inline fn each_line(word: u32, bits: u64, visit: fn(Size)) {
+  var left = bits
+  while left != 0 {
+    visit(64 * Int(word) + left.trailing_zeros())
+    left &= left - 1
+  }
+}
+
+// `bundles` has the numbers of bundles that don't overlap, and that together hold a line for each
+// of the machine's shared values. An own value has a line too, if its setting has shared values.
+pub data Machine { name: List<u8>, own: List<u8>, bundles: List<u32> }
+
+// The first four fields don't depend on the order of the snapshot, apart from each machine's
+// bundles. Lines and bundles are numbered as they're read, so that lines which are listed together
+// share a word. No choice may depend on those numbers.
 pub data Fleet {
-  dictionary: List<Setting>,
-  machines: List<Machine>,
-  holders: List<List<Int>>,
+  dictionary: List<Setting>,  // sorted by name
+  holders: List<List<Int>>,   // how many machines have each value, starting with `absent`
   own_count: Int,
+  machines: List<Machine>,  // sorted by name
+  lines: List<Entry>,       // one whose value is `absent` is on no machine
+  bundles: List<Bundle>,
 }
 
 // Returns the number of `name=value` lines in the snapshot.
 pub fn Fleet.line_count(self) -> Int { @own_count + @holders.sum(counts => counts[1..].sum()) }
+
+// Returns a set that has room for every line, and one more.
+pub fn Fleet.empty_set(self) -> List<u64> { List.filled(@lines.size / 64 + 1, u64(0)) }
+
+// Asks for the bundles of machines that will soon be needed, if they're visited in this order.
+pub inline fn Fleet.prefetch(self, order: [u32], at: Size) {
+  if order.get(at + 8) is some(machine) { @machines.prefetch(machine) }
+  if order.get(at + 4) is some(machine) {
+    for item in 0..64 by 16 { @machines[machine].bundles.prefetch(item) }
+  }
+}

@@ -78,9 +78,9 @@ fn pack(from: Path?, to: Path) {
 
   Console.print("machines   {fleet.machines.size}")
   Console.print("settings   {fleet.line_count()}")
-  Console.print("groups     {packed.family.groups.size}")
-  Console.print("depth      {packed.family.depth()}")
-  Console.print("overrides  {packed.family.override_count() + fleet.own_count}")
+  Console.print("groups     {packed.group_count}")
+  Console.print("depth      {packed.depth}")
+  Console.print("overrides  {packed.override_count}")
   Console.print("bytes      {packed.bytes.size}")
 }
 

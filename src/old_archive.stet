@@ -41,7 +41,7 @@ data Contents { dictionary: List<Setting>, groups: List<Node>, leaves: List<Leaf
 // Returns the same archive in today's format.
 pub fn upgrade(bytes: [u8]) -> List<u8> {
   Contents { dictionary, groups, leaves } = decode(bytes)
-  machines = leaves.map(leaf => Machine { name: leaf.name, own: [], entries: [] })
+  machines = leaves.map(leaf => Machine { name: leaf.name, own: [], bundles: [] })
   family = Family { groups, leaves: leaves.map(leaf => leaf.node) }
   encoding.encode(dictionary, machines, family, _ => true)
 }

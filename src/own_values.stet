@@ -7,11 +7,10 @@
 //   varint  twice the number of settings skipped, plus 1 if only one machine has a value
 //   varint  that machine's position in the batch, or else a bit for each machine that has one
 //   deltas  the values
-import leb128
 import masks
 import ./blockfile { Damage }
 import ./deltas
-import ./fields { put_number, put_sized }
+import ./fields { TrustedReader, put_number, put_sized }
 import ./fleet { Entry, Machine, Setting, own }
 
 pub data Value { setting: u32, bytes: [u8] }
@@ -22,30 +21,12 @@ pub inline fn put(edit list: List<u8>, setting: u32, bytes: [u8]) {
 }
 
 // Goes through a list that `put` made.
-pub data Values { rest: [u8] }
-
-inline fn Values.number(edit self) -> Size {
-  (first, second) = (Int(@rest[0]), Int(@rest.get(1) else 0))
-  if first & second < 128 {
-    is_long = first >> 7
-    @rest = @rest[1 + is_long..]
-    return (first & 127) + is_long * (second << 7)
-  }
-
-  var at = 0
-  number = leb128.read(@rest, edit at) else panic("put wrote a number")
-  @rest = @rest[at..]
-  Int(number)
-}
+pub type Values { input: TrustedReader }
 
 pub Values is Iterator {
   inline fn next(edit self) -> Value? {
-    if @rest.is_empty() { return none }
-    setting = u32(@number())
-    size = @number()
-    bytes = @rest[..size]
-    @rest = @rest[size..]
-    Value { setting, bytes }
+    if @input.rest.is_empty() { return none }
+    Value { setting: u32(@input.number()), bytes: @input.sized() }
   }
 }
 
@@ -55,7 +36,7 @@ pub fn Values.value_of(edit self, entry: Entry, setting: Setting) -> [u8] {
   (@next() else panic("the entry stands for a value")).bytes
 }
 
-pub fn values(list: [u8]) -> Values { Values { rest: list } }
+pub fn values(list: [u8]) -> Values { Values { input: TrustedReader { rest: list } } }
 
 // Returns overrides that stand for the values.
 pub fn entries(list: [u8]) -> List<Entry> {

@@ -20,7 +20,7 @@ test "a list gives back what was put in it" {
 test "the format, worked by hand" {
   lists: List<List<u8>> = [[1, 2, 'a', 'b'], [], [1, 2, 'a', 'c', 4, 0]]
   var out = List<u8>()
-  put_batch(lists.map(list => Machine { name: [], own: list, entries: [] }), edit out)
+  put_batch(lists.map(list => Machine { name: [], own: list, bundles: [] }), edit out)
   expect out == [2, 0b101, 1, 2, 'a', 'b', 4, 'c', 5, 2, 0]
   expect read_back(out, 3, 5) == lists
   expect read_back(out, 2, 5) fails :corrupt
@@ -41,6 +41,6 @@ test "a batch is read back as it was written" (size: u8) {
   })
 
   var out = List<u8>()
-  put_batch(lists.map(list => Machine { name: [], own: list, entries: [] }), edit out)
+  put_batch(lists.map(list => Machine { name: [], own: list, bundles: [] }), edit out)
   expect read_back(out, lists.size, 70_001) == lists
 }

@@ -7,64 +7,46 @@
 // out here, as a leaf that has no best value.
 import parallel
 import ./fleet { Entry, Fleet, absent, own }
+import ./runs { Run, Runs }
 import ./shape { Shape, Span }
 
-// The leaves from `start` until the next run have this value.
-data Run { start: u32, value: u32 }
+const job_count = 16
 
 // The setting takes this value at the node, and keeps it below until another change.
 data Change { node: u32, value: u32 }
 
 // Returns each node's overrides, sorted by setting.
 pub fn place_overrides(fleet: Fleet, shape: Shape) -> List<List<Entry>> {
-  placed = parallel.map(runs_by_setting(fleet, shape), runs => fewest_changes(shape, runs))
-
+  placed = changes_by_setting(fleet, shape)
   var overrides = List.filled(shape.node_count(), List<Entry>())
-  for setting, changes in placed {
-    for change in changes {
-      overrides[change.node].push(Entry { setting: u32(setting), value: change.value })
-    }
-  }
+  overrides.parallel_chunks(overrides.size / job_count + 1, (first, edit nodes) => {
+    gather(placed, first, edit nodes)
+  })
 
   overrides
 }
 
-// Finds each setting's runs by comparing each leaf with the one before it.
-fn runs_by_setting(fleet: Fleet, shape: Shape) -> List<List<Run>> {
-  var columns = List.filled(fleet.dictionary.size, List<Run>())
-  var before: [Entry] = []
-  for position, machine in shape.leaves {
-    entries = fleet.machines[machine].entries[..]
-    for_each_difference(before, entries, entry => {
-      edit runs = columns[entry.setting]
-      if runs.is_empty() and position > 0 { runs.push(Run { start: 0, value: absent }) }
-      runs.push(Run { start: u32(position), value: entry.value })
-    })
-
-    before = entries
-  }
-
-  columns
+fn changes_by_setting(fleet: Fleet, shape: Shape) -> List<List<Change>> {
+  runs = Runs.of(fleet, shape.leaves)
+  parallel.filled_by(fleet.dictionary.size, at => fewest_changes(shape, runs.of_setting(at)))
 }
 
-// Visits the overrides that would turn one machine's entries into another's.
-inline fn for_each_difference(before: [Entry], after: [Entry], visit: fn(Entry)) {
-  var at = 0
-  for entry in after {
-    while at < before.size and before[at].setting < entry.setting {
-      visit(Entry { setting: before[at].setting, value: absent })
-      at += 1
-    }
-
-    if at < before.size and before[at].setting == entry.setting {
-      if before[at].value != entry.value { visit(entry) }
-      at += 1
-    } else {
-      visit(entry)
-    }
+// Gives the nodes from `first` onward their overrides. Each setting's changes are sorted by node.
+fn gather(placed: [List<Change>], first: Size, edit nodes: [List<Entry>]) {
+  var counts = List.filled(nodes.size, u32(0)), parts = List<(u32, [Change])>()
+  for setting, changes in placed {
+    from = changes.partition_point(change => change.node < first)
+    to = changes.partition_point(change => change.node < first + nodes.size)
+    for change in changes[from..to] { counts[change.node - first] += 1 }
+    if from < to { parts.push((u32(setting), changes[from..to])) }
   }
 
-  for gone in before[at..] { visit(Entry { setting: gone.setting, value: absent }) }
+  for at, count in counts { nodes[at].reserve_exact(count) }
+  for (setting, changes) in parts {
+    for change in changes {
+      nodes[change.node - first].push(Entry { setting, value: change.value })
+    }
+  }
 }
 
 // Returns the fewest changes that give each leaf its value, if the root inherits `absent`.

@@ -1,7 +1,7 @@
 // Generated fleets for the tests, and the snapshots that a plain writer makes of them.
 import ./blockfile
 import ./family { Family, overlay_into }
-import ./fleet { Entry, Fleet, Setting, absent, own }
+import ./fleet { Entry, Fleet, Setting, absent, each_line, own }
 import ./own_values
 import ./shape { Merge, Shape }
 import ./snapshot
@@ -46,9 +46,17 @@ pub fn parse(text: [u8]) -> Fleet {
 
 // Returns a machine's entries, with one that stands for each of its own values.
 pub fn all_entries(fleet: Fleet, machine: Int) -> List<Entry> {
-  var merged = List<Entry>()
+  var entries = List<Entry>(), merged = List<Entry>()
+  for number in fleet.machines[machine].bundles {
+    each_line(
+      fleet.bundles[number].word,
+      fleet.bundles[number].bits,
+      line => entries.push(fleet.lines[line]),
+    )
+  }
+
   overlay_into(
-    fleet.machines[machine].entries,
+    entries.sorted_by(entry => entry.setting),
     own_values.entries(fleet.machines[machine].own),
     edit merged,
   )

@@ -4,7 +4,7 @@
 // Most of a snapshot's lines are repeats. So each piece of it is first boiled down to its distinct
 // lines, which any core can do, and only those are parsed and looked up in the dictionary.
 import parallel
-import ./fleet { Entry, Fleet, Machine, Setting, absent, own }
+import ./fleet { Bundle, Entry, Fleet, Machine, Setting, absent, own }
 import ./own_values
 
 // Leaves room in a u32 for the numbers of groups, and of absent values.
@@ -136,6 +136,9 @@ inline fn Parser.add_entry(edit self, entry: Entry) {
   @machines.value_at(machine).push(entry)
 }
 
+// A machine with an entry for each of its lines.
+data Listed { name: List<u8>, entries: List<Entry> }
+
 // Sorts the machines, settings and values, and numbers them in that order.
 pub fn Parser.finish(take self) -> Fleet {
   (names, setting_numbers) = sort_and_number(@columns.keys())
@@ -149,10 +152,8 @@ pub fn Parser.finish(take self) -> Fleet {
     value_numbers.push(numbers)
   }
 
-  var machines = List<Machine>()
-  for (name, entries) in (take @machines).into_list() {
-    machines.push(Machine { name, own: [], entries })
-  }
+  var machines = List<Listed>()
+  for (name, entries) in (take @machines).into_list() { machines.push(Listed { name, entries }) }
 
   machines.sort_by(machine => machine.name[..])
   machines.parallel_each((_, edit machine) => {
@@ -168,8 +169,8 @@ pub fn Parser.finish(take self) -> Fleet {
 }
 
 // Takes the values that only one machine has out of the dictionary, and gives them to that machine.
-fn without_own_values(take all: List<Setting>, take machines: List<Machine>) -> Fleet {
-  counts = count_holders(all, machines)
+fn without_own_values(take all: List<Setting>, listed: [Listed]) -> Fleet {
+  counts = count_holders(all, listed)
   var dictionary = List<Setting>(), numbers = List<List<u32>>()
   for at, setting in all {
     var values = List<List<u8>>(), row: List<u32> = [absent]
@@ -183,29 +184,38 @@ fn without_own_values(take all: List<Setting>, take machines: List<Machine>) -> 
     numbers.push(row)
   }
 
-  machines.parallel_each((_, edit machine) => {
-    for edit entry in machine.entries {
-      number = numbers[entry.setting][entry.value]
-      if number == own {
-        own_values.put(edit machine.own, entry.setting, all[entry.setting].values[entry.value - 1])
+  var lines = Map<Entry, Bool>(), bundles = Map<Bundle, Bool>(), machines = List<Machine>()
+  for machine in listed {
+    var own_list = List<u8>(), words = Map<u32, u64>()
+    for entry in machine.entries {
+      value = numbers[entry.setting][entry.value]
+      if value == own {
+        own_values.put(edit own_list, entry.setting, all[entry.setting].values[entry.value - 1])
       }
 
-      entry.value = number
+      if dictionary[entry.setting].values.is_empty() { continue }
+      line =
+        Bundle.of_line(u32(lines.position_or_insert(Entry { setting: entry.setting, value }, true)))
+      words.get_or_insert(line.word, 0) |= line.bits
     }
 
-    machine.entries.retain(entry => not dictionary[entry.setting].values.is_empty())
-  })
+    numbered =
+      words.map((word, bits) => u32(bundles.position_or_insert(Bundle { word, bits }, true)))
+    machines.push(Machine { name: machine.name, own: own_list, bundles: numbered })
+  }
 
   holders = counts.map(row => row[..1] + row[1..].filter(count => count > 1))
   Fleet {
     dictionary,
     machines,
     holders,
+    lines: lines.keys(),
+    bundles: bundles.keys(),
     own_count: numbers.sum(row => row.count(number => number == own)),
   }
 }
 
-fn count_holders(dictionary: [Setting], machines: [Machine]) -> List<List<Int>> {
+fn count_holders(dictionary: [Setting], machines: [Listed]) -> List<List<Int>> {
   var counts = dictionary.map(setting => List.filled(setting.values.size + 1, 0))
   for machine in machines {
     for entry in machine.entries { counts[entry.setting][entry.value] += 1 }

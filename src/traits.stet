@@ -3,7 +3,7 @@
 // A trait is a value, or the absence of one, that's not its setting's commonest and that at least
 // two machines have. Traits are numbered from the commonest to the rarest.
 import parallel
-import ./fleet { Entry, Fleet, absent }
+import ./fleet { Entry, Fleet, absent, each_line, own }
 
 // A sorted list of marks. A mark is twice a trait's number, plus 1 if it's in doubt, which means
 // that only one half of the cluster has the trait.
@@ -18,14 +18,25 @@ pub fn profiles(fleet: Fleet) -> (List<Profile>, Int) {
   for number, entry in ranked { marks[entry.setting][entry.value] = u32(2 * number) }
 
   // An absence is only a trait if some value is commoner, so there can't be too many to look for.
-  expected = ranked.filter(entry => entry.value == absent).map(entry => entry.setting).sorted()
+  expected = ranked.filter(entry => entry.value == absent).map(entry => entry.setting)
+  var places = List<u32?>.filled(fleet.dictionary.size, none)
+  for at, setting in expected { places[setting] = u32(at) }
+
   found = parallel.map(fleet.machines, machine => {
-    var profile = machine.entries.filter_map(entry => try marks[entry.setting].get(entry.value))
-    var at = 0
-    for setting in expected {
-      while at < machine.entries.size and machine.entries[at].setting < setting { at += 1 }
-      is_absent = machine.entries.get(at)?.setting != setting
-      if is_absent and marks[setting][absent] is some(mark) { profile.push(mark) }
+    var profile = List<u32>(), is_present = List.filled(expected.size, false)
+    for number in machine.bundles {
+      each_line(fleet.bundles[number].word, fleet.bundles[number].bits, line => {
+        entry = fleet.lines[line]
+        if entry.value != own and marks[entry.setting][entry.value] is some(mark) {
+          profile.push(mark)
+        }
+
+        if places[entry.setting] is some(at) { is_present[at] = true }
+      })
+    }
+
+    for at, setting in expected {
+      if not is_present[at] and marks[setting][absent] is some(mark) { profile.push(mark) }
     }
 
     profile.sort()
