@@ -81,11 +81,9 @@ fn FleetLines.of(archive: Archive, fleet: Fleet) -> FleetLines? {
 
   var lines = copy by_fleet.lines
   for at, setting in archive.dictionary {
-    values = fleet.dictionary[at].values
     for index, value in setting.values {
-      rank = values.partition_point(other => other < value)
-      if values.get(rank) != value { return none }
-      lines[by_fleet.starts[at] + 1 + index] = by_fleet.lines[by_fleet.starts[at] + 1 + rank]
+      number = try fleet.dictionary[at].number_of(value)
+      lines[by_fleet.starts[at] + 1 + index] = by_fleet.lines[by_fleet.starts[at] + number]
     }
   }
 

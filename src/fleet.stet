@@ -10,6 +10,12 @@ pub const own: u32 = u32.max_value()
 // `values[n - 1]`.
 pub data Setting { name: List<u8>, values: List<List<u8>> }
 
+// Returns the number of a value, if it's a shared one.
+pub fn Setting.number_of(self, value: [u8]) -> u32? {
+  index = @values.partition_point(other => other.less(value))
+  if @values.get(index) is some(found) and found == value { u32(index + 1) } else { none }
+}
+
 // A setting's position in the dictionary, and the number of one of its values.
 pub data Entry { setting: u32, value: u32 }
 

@@ -2,15 +2,14 @@
 import cli
 import cores
 import io
-import streams
 import system
 import ./archive { Archive }
 import ./blockfile
 import ./compress
-import ./fleet { Fleet }
 import ./lookup
 import ./old_archive
 import ./outline
+import ./reading
 import ./snapshot
 import ./unpacking
 
@@ -47,32 +46,10 @@ PackOptions is cli.Cli { out as "-o --out ARCHIVE" }
 
 type Refusal = would_replace_snapshot | unknown_machine(Text)
 
-type Input { reader: io.Reader, lines: streams.LineReader }
-
-// Returns a few megabytes of whole lines, or none at the end of the input.
-fn Input.next(edit self) -> List<u8>? {
-  if @lines.next(() => @reader.next()) { @lines.take_line_with_ending() } else { none }
-}
-
-// Reads standard input if there's no path.
-fn read_snapshot(path: Path?) -> Fleet {
-  lines = streams.LineReader.new_batching(system.no_limit, batch_bytes: 4 << 20)
-  (parser, _) = cores.fold_stream(
-    Input { reader: io.reader_or_stdin(path), lines },
-    Input.next,
-    :in_order,
-    snapshot.Parser.new(),
-    text => snapshot.Piece.of(text),
-    (edit parser, take piece) => parser.add(piece),
-  )
-
-  parser.finish()
-}
-
 fn pack(from: Path?, to: Path) {
   if from is some(path) and io.is_same_file(path, to) { fail Refusal.would_replace_snapshot }
 
-  fleet = read_snapshot(from)
+  fleet = reading.read_snapshot(from)
   packed = compress.pack(fleet)
   io.save(to, packed.bytes)
 
@@ -149,7 +126,6 @@ fn main() -> u8 {
       blockfile.Damage(damage) => report(1, damage.message)
       Refusal(:would_replace_snapshot) => report(2, "the archive would replace the snapshot")
       Refusal(:unknown_machine(name)) => report(3, "there's no machine named {name}")
-      streams.LineTooLong(_) => panic("lines have no limit")
       io.Error(error) => report(2, "{error}")
     }
   }

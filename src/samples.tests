@@ -2,7 +2,10 @@
 import ./blockfile
 import ./family { Family, overlay_into }
 import ./fleet { Entry, Fleet, Setting, absent, each_line, own }
+import ./known_lines { Hasher, slack }
+import ./merging
 import ./own_values
+import ./scanner { LineNumbers, Piece, Scanner, Tables }
 import ./shape { Merge, Shape }
 import ./snapshot
 
@@ -38,10 +41,42 @@ pub fn snapshot_text(rows: [Row]) -> Text {
   text
 }
 
-pub fn parse(text: [u8]) -> Fleet {
-  var parser = snapshot.Parser.new()
-  parser.add(snapshot.Piece.of(text))
-  parser.finish()
+// The scanner is given a line at a time, so that it numbers each as soon as it can.
+pub fn parse(text: [u8]) -> Fleet { parse_in_turns(text, 1, 1, Int.max_value()) }
+
+// Reads a snapshot as several cores would. A scanner is given this many lines between chances to
+// learn, and the next one takes over at the first machine after `lines_per_turn`.
+pub fn parse_in_turns(
+  text: [u8],
+  scanner_count: Int,
+  lines_per_scan: Int,
+  lines_per_turn: Int,
+) -> Fleet {
+  hasher = Hasher.new(u64(text.size))
+  var scanners = List.filled_by(scanner_count, number => Scanner.new(number, hasher))
+  var numbers = LineNumbers.new(), pieces = List<Piece>(), turns: List<List<[u8]>> = [[]]
+  for line in text.split('\n') {
+    if line.starts_with("[") and turns[turns.size - 1].size >= lines_per_turn { turns.push([]) }
+    turns[turns.size - 1].push(line)
+  }
+
+  for at, turn in turns {
+    edit scanner = scanners[at % scanner_count]
+    for lines in turn.chunks(lines_per_scan) {
+      var padded = lines.flat_map(line => concat([line, "\n"]))
+      padded.grow_by(slack, '\n')
+      scanner.scan(padded, padded.size - slack)
+      scanner.learn(repeated => numbers.number(repeated))
+      if scanner.has_problem() { break }
+    }
+
+    scanner.end_machine()
+    pieces.push(scanner.take_piece())
+  }
+
+  var tables = List<Tables>()
+  for scanner in take scanners { tables.push(scanner.into_tables()) }
+  merging.merge(merging.Scanned { pieces, tables, numbered: numbers.all(), hasher })
 }
 
 // Returns a machine's entries, with one that stands for each of its own values.

@@ -1,9 +1,11 @@
-import ./samples { Row, all_entries, lines_of, parse, snapshot_text }
+import sim
+import ./plain
+import ./samples { Row, all_entries, lines_of, parse, parse_in_turns, snapshot_text }
 
 fn written(fleet: Fleet) -> List<u8> {
   var out = List<u8>()
   for at, machine in fleet.machines {
-    write_header(machine.name, edit out)
+    snapshot.write_header(machine.name, edit out)
     out.extend(lines_of(all_entries(fleet, at), machine.own, fleet.dictionary))
   }
 
@@ -40,14 +42,51 @@ test "bytes that aren't text are kept" {
   expect written(parse(text)) == text
 }
 
-test "it doesn't matter where the pieces end" (rows: List<Row>, lines_in_piece: u8) {
-  text = snapshot_text(rows)
-  var parser = Parser.new()
-  for lines in text.bytes.split_inclusive('\n').chunks(Int(lines_in_piece) % 7 + 1) {
-    parser.add(Piece.of(concat(lines)))
+// Expects the same settings and counts as the plain reader finds, or the same mistake.
+fn expect_plain_result(text: [u8], scanner_count: Int, lines_per_scan: Int, lines_per_turn: Int) {
+  listing = plain.read(text) catch invalid {
+    expect parse_in_turns(text, scanner_count, lines_per_scan, lines_per_turn) fails invalid
+    return
   }
 
-  expect parser.finish() == parse(text)
+  fleet = parse_in_turns(text, scanner_count, lines_per_scan, lines_per_turn)
+  expect written(fleet) == plain.sorted_text(listing)
+  expect fleet.line_count() == listing.values().sum(settings => settings.size)
+
+  counts = plain.holders(listing)
+  expect fleet.dictionary.map(setting => setting.name) == counts.keys().sorted()
+  for at, setting in fleet.dictionary {
+    values = counts[setting.name]
+    expect setting.values == values.filter((_, count) => count > 1).keys().sorted()
+    expect fleet.holders[at]
+      == [listing.size - values.values().sum()] + setting.values.map(value => values[value])
+  }
+}
+
+test "it doesn't matter where the pieces end" (rows: List<Row>, scanners: u8, scan: u8, turn: u8) {
+  expect_plain_result(snapshot_text(rows), Int(scanners) % 3 + 1, Int(scan) % 7 + 1, Int(turn) % 20)
+}
+
+test "any lines are read as the plain reader reads them" (size: u8, scanners: u8, turn: u8) {
+  var text: Text = sim.one_of(["[first]\n", "[first]\n", "\n", ""])
+  for machine in 0..Int(size) % 12 {
+    for name in [
+      "a", "b", "c", "a.rather.long.name.that.takes.more.than.one.step.to.hash.or.compare",
+    ] {
+      if Sim.below(4) > 0 {
+        text.add("{name}={sim.one_of(["", "1", "1", "=", "{machine}"])}\n")
+      }
+
+      if Sim.below(60) == 0 {
+        text.add(sim.one_of(["\n", "a=1\n", "b=9\n", "x\n", "[\n", "[0]\n"]))
+      }
+    }
+
+    text.add("[{machine}]\n")
+  }
+
+  trace(text)
+  expect_plain_result(text, Int(scanners) % 3 + 1, Sim.below(9) + 1, Int(turn) % 9)
 }
 
 test "a mistake is refused, with its line" {

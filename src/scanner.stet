@@ -1,0 +1,163 @@
+// Reads a snapshot's lines into machines. Each core has its own scanner, and merging.stet puts
+// their results together.
+//
+// Most lines are repeats. So a line that a scanner sees twice is given a number, and after that is
+// just a bit in its machine's set. Any other line is loose: it's kept as it is, until merging finds
+// out whether another machine has it.
+import hint
+import ./fleet { Bundle, Machine }
+import ./known_lines { Hasher, KnownLines, Sightings, line_size, slack }
+import ./marks { Marks }
+import ./own_values
+import ./snapshot { Problem }
+
+// Some whole machines. Each has its loose lines in `own`, in the order they were listed, and the
+// scanner's own numbers for settings and bundles.
+pub data Piece {
+  scanner: Size,
+  machines: List<Machine> = [],
+  header_lines: List<Int> = [],  // counted from the piece's start, so the first may be before it
+  hashes: List<u32> = [],        // of all the loose lines
+  line_count: Int = 0,
+  problem: Problem? = none,  // what's wrong with the last line
+}
+
+// What a scanner's numbers mean. Each number is a position in one of these.
+pub data Tables {
+  settings: Map<List<u8>, Int> = Map(),  // with how many loose lines each has
+  bundles: Map<Bundle, Int> = Map(),     // with how many machines have each
+}
+
+// Numbers lines for all the scanners, so that a bit means the same line to each.
+pub type LineNumbers { lines: Map<List<u8>, Bool> = Map() }
+
+pub fn LineNumbers.new() -> LineNumbers { LineNumbers {} }
+
+pub fn LineNumbers.number(edit self, lines: [List<u8>]) -> List<u32> {
+  lines.map(line => u32(@lines.position_or_insert(line, true)))
+}
+
+// Returns the lines in the order of their numbers.
+pub fn LineNumbers.all(self) -> List<List<u8>> { @lines.keys() }
+
+data Repeated { hash: u32, setting: u32 }
+
+// The machine that's being read.
+type Draft {
+  name: List<u8>? = none,
+  header_line: Int = 0,
+  lines: Marks = Marks.new(),
+  settings: Marks = Marks.new(),
+  loose: List<u8> = [],
+  hashes: List<u32> = [],
+}
+
+pub type Scanner {
+  hasher: Hasher,
+  known: KnownLines = KnownLines.new(),
+  sightings: Sightings = Sightings.new(),
+  repeated: Map<List<u8>, Repeated> = Map(),
+  tables: Tables = Tables {},
+  draft: Draft = Draft {},
+  piece: Piece,
+}
+
+// All the scanners need the same hasher.
+pub fn Scanner.new(number: Size, hasher: Hasher) -> Scanner {
+  Scanner { hasher, piece: Piece { scanner: number } }
+}
+
+pub fn Scanner.has_problem(self) -> Bool { @piece.problem is not none }
+
+// Reads the first `size` bytes of the text, which are whole lines. It stops at a line that has a
+// problem.
+pub fn Scanner.scan(edit self, text: [u8], size: Size) {
+  require size + slack <= text.size, size == 0 or text[size - 1] == '\n', not @has_problem()
+
+  @scan_lines(text[..size + slack]) catch problem { @piece.problem = problem }
+}
+
+simd fn Scanner.scan_lines(edit self, text: [u8]) {
+  var rest = text
+  while rest.size > slack {
+    size = line_size(rest)
+    hash = @hasher.hash(rest, size)
+    @piece.line_count += 1
+    if @known.find(rest, size, hash) is some(known) and @draft.name is not none {
+      @add_setting(known.setting)
+      @draft.lines.add(Bundle.of_line(known.line))
+    } else {
+      @add_unknown(rest[..size], hash)
+    }
+
+    rest = rest[size..]
+  }
+}
+
+inline fn Scanner.add_setting(edit self, setting: u32) {
+  if @draft.settings.add(Bundle.of_line(setting)) != 0 { fail Problem.repeated_setting }
+}
+
+fn Scanner.add_unknown(edit self, line: [u8], hash: u32) {
+  hint.no_inline()
+  match snapshot.parse_line(line[..line.size - 1]) {
+    :blank => {}
+    :header(name) => {
+      @end_machine()
+      @draft.name = copy name
+      @draft.header_line = @piece.line_count
+    }
+    :setting(name, value) => {
+      if @draft.name is none { fail Problem.no_machine }
+      setting = u32(@tables.settings.position_or_insert(name, 0))
+      @draft.settings.make_room(setting)
+      @add_setting(setting)
+      @tables.settings.value_at(setting) += 1
+      own_values.put(edit @draft.loose, setting, value)
+      @draft.hashes.push(hash)
+      if @sightings.note(hash) and @known.has_room() {
+        _ = @repeated.position_or_insert(line, Repeated { hash, setting })
+      }
+    }
+  }
+}
+
+// Asks `number` about the lines that have been repeated since the last call, if there are any.
+pub fn Scanner.learn<E>(edit self, number: fn([List<u8>]) -> List<u32> fails E) {
+  if @repeated.is_empty() { return }
+  for at, line in number(@repeated.keys()) {
+    if not @known.has_room() { break }
+    repeated = @repeated.value_at(at)
+    @known.add(@repeated.key_at(at), repeated.hash, line, repeated.setting)
+    @draft.lines.make_room(line)
+  }
+
+  @repeated.clear()
+}
+
+// Says that the machine being read has no more lines.
+pub fn Scanner.end_machine(edit self) {
+  name = @draft.name.take() else return
+  var bundles = List<u32>()
+  bundles.reserve_exact(@draft.lines.word_count())
+  @draft.lines.drain(bundle => {
+    number = @tables.bundles.position_or_insert(bundle, 0)
+    @tables.bundles.value_at(number) += 1
+    bundles.push(u32(number))
+  })
+
+  @draft.settings.drain(_ => {})
+  @piece.machines.push(Machine { name, own: copy @draft.loose, bundles })
+  @piece.header_lines.push(@draft.header_line)
+  @piece.hashes.extend(@draft.hashes)
+  @draft.loose.clear()
+  @draft.hashes.clear()
+}
+
+// Returns the machines that have ended since the last call.
+pub fn Scanner.take_piece(edit self) -> Piece {
+  @draft.header_line -= @piece.line_count
+  replace(edit @piece, Piece { scanner: @piece.scanner })
+}
+
+pub fn Scanner.into_tables(take self) -> Tables { take @tables }
