@@ -22,9 +22,12 @@ claim never uses files except [
   io.save,
   io.read,
   io.is_same_file,
-  io.reader_or_stdin,
-  io.Reader.next,
+  io.reader,
+  io.stdin,
+  io.open_stdin,
+  io.Reader.fill,
   io.open,
+  io.File.into_reader,
   io.File.size,
   io.File.read_at,
   io.File.read_exact,

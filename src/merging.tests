@@ -1,16 +1,6 @@
 import sim
 import ./plain
-import ./samples { Row, all_entries, lines_of, parse, parse_in_turns, snapshot_text }
-
-fn written(fleet: Fleet) -> List<u8> {
-  var out = List<u8>()
-  for at, machine in fleet.machines {
-    snapshot.write_header(machine.name, edit out)
-    out.extend(lines_of(all_entries(fleet, at), machine.own, fleet.dictionary))
-  }
-
-  out
-}
+import ./samples { Row, all_entries, parse, parse_in_turns, snapshot_text, written }
 
 test "names and shared values are numbered in sorted order, and an empty value has a number" {
   fleet = parse("[d]\ny=2\nx=\n\n[a]\ny=1\n[e]\n[b]\ny=2\nz=1\n[f]\nx=\ny=3\n[c]\ny=1")

@@ -1,47 +1,187 @@
-// Reads a snapshot from a file or standard input.
+// Reads a snapshot from a file or standard input. A large file is read in parts, on all cores.
+import cores
 import io
 import ./fleet { Fleet }
 import ./known_lines { Hasher, slack }
 import ./merging { Scanned }
-import ./scanner { LineNumbers, Piece, Scanner }
+import ./scanner { LineNumbers, Piece, Scanner, Tables }
 
-// Merging works on a piece at a time on each core, so the input is cut about this often.
-const piece_bytes = 8 << 20
+// The size of a file's parts, and about how often a stream is cut into pieces for merging.
+const part_bytes = 8 << 20
+
+// What's read at once should still be in the core's cache when it's scanned.
+const read_bytes = 128 << 10
+const search_bytes = 16 << 10
 
 // Reads standard input if there's no path.
 pub fn read_snapshot(path: Path?) -> Fleet {
   hasher = Hasher.new(u64(Random.below(Int.max_value())))
-  merging.merge(scan_stream(io.reader_or_stdin(path), hasher))
+  merging.merge(scan_input(path, hasher))
+}
+
+fn scan_input(path: Path?, hasher: Hasher) -> Scanned {
+  if path is some(name) {
+    reader = io.reader(name)
+    is_large = (reader.size() else 0) > part_bytes
+    return if is_large {
+      scan_file(io.open(name), part_bytes, hasher)
+    } else {
+      scan_stream(reader, hasher)
+    }
+  }
+
+  file = io.open_stdin() else return scan_stream(io.stdin(), hasher)
+  if file.size() > part_bytes {
+    scan_file(file, part_bytes, hasher)
+  } else {
+    scan_stream(file.into_reader(), hasher)
+  }
 }
 
 fn scan_stream(take reader: io.Reader, hasher: Hasher) -> Scanned {
   var input = reader, scanner = Scanner.new(0, hasher), numbers = LineNumbers.new()
-  var pieces = List<Piece>(), text = List<u8>(), unsaved = 0
-  while not scanner.has_problem() {
-    chunk = input.next()
-    if chunk is none and text.is_empty() { break }
+  var buffer = List<u8>()
+  pieces = scan_all(
+    edit scanner,
+    edit buffer,
+    lines => numbers.number(lines),
+    (edit room) => {
+      size = min(input.fill(1), room.size)
+      room[..size].copy_from(input.buffered()[..size])
+      input.skip(size)
+      size
+    },
+  )
 
-    // The last line needn't end with a line feed.
-    bytes = chunk else ['\n']
-    text.extend(bytes)
-    size = text.size - bytes.size + 1 + (bytes.find_last('\n') else continue)
-    filled = text.size
-    text.grow_by(slack, 0)
-    scanner.scan(text, size)
-    scanner.learn(lines => numbers.number(lines))
-    text.truncate(filled)
-    text.remove_range(0, size)
+  Scanned { pieces, tables: [scanner.into_tables()], numbered: numbers.all(), hasher }
+}
 
-    unsaved += size
-    if unsaved >= piece_bytes and not scanner.has_problem() {
-      pieces.push(scanner.take_piece())
-      unsaved = 0
+// What the cores share as they read a file.
+type Progress { next_part: Size = 0, part_count: Size, numbers: LineNumbers = LineNumbers.new() }
+
+fn Progress.take_part(edit self) -> Size? {
+  if @next_part >= @part_count { return none }
+  @next_part += 1
+  @next_part - 1
+}
+
+// Parts are taken in order, so all those before a problem have already been taken.
+fn Progress.stop(edit self) { @part_count = 0 }
+
+fn Progress.number(edit self, lines: [List<u8>]) -> List<u32> { @numbers.number(lines) }
+
+fn Progress.numbered(self) -> List<List<u8>> { @numbers.all() }
+
+locked port Reading = Progress { take_part, stop, number, numbered }
+
+// What one core read, with the part that each piece came from.
+data Share { pieces: List<(Size, Piece)>, tables: Tables }
+
+fn scan_file(file: io.File, part_size: Size, hasher: Hasher) -> Scanned {
+  require part_size > 0
+
+  size = file.size()
+  part_count = size.ceil_div(part_size)
+  with Reading = Progress { part_count } {
+    scanners = List.filled_by(min(cores.count(), part_count), number => number)
+    shares =
+      cores.map(scanners, number => scan_share(Source { file, size }, part_size, number, hasher))
+
+    var all = List<(Size, Piece)>(), tables = List<Tables>(), pieces = List<Piece>()
+    for share in take shares {
+      all.append(take share.pieces)
+      tables.push(take share.tables)
     }
 
-    if chunk is none { break }
+    all.sort_by_int(((part, _)) => part)
+    for (_, piece) in take all { pieces.push(piece) }
+    Scanned { pieces, tables, numbered: Reading.numbered(), hasher }
+  }
+}
+
+// A part has the machines whose headers start in it.
+fn scan_share(source: Source, part_size: Size, number: Size, hasher: Hasher) -> Share {
+  var scanner = Scanner.new(number, hasher), buffer = List<u8>(), pieces = List<(Size, Piece)>()
+  while Reading.take_part() is some(part) {
+    (from, to) = (part * part_size, min((part + 1) * part_size, source.size))
+    var at = if part == 0 { 0 } else { source.find_header(from, to) else continue }
+    end = source.find_header(to, source.size) else source.size
+    scanned = scan_all(
+      edit scanner,
+      edit buffer,
+      lines => Reading.number(lines),
+      (edit room) => {
+        size = min(room.size, end - at)
+        source.read(at, edit room[..size])
+        at += size
+        size
+      },
+    )
+
+    for piece in take scanned {
+      if piece.problem is not none { Reading.stop() }
+      pieces.push((part, piece))
+    }
+  }
+
+  Share { pieces, tables: scanner.into_tables() }
+}
+
+// A file, as far as the size that it had at first.
+data Source { file: read io.File, size: Size }
+
+fn Source.read(self, at: Size, edit into: [u8]) {
+  if into.size > 0 and @file.read_at(at, edit into) < into.size { fail @file.error(:busy) }
+}
+
+// Returns the start of the first line that begins with [, if that's in this range.
+fn Source.find_header(self, from: Size, to: Size) -> Size? {
+  require from > 0
+
+  var buffer = [u8(0); search_bytes + 1]
+  for start in from..to by search_bytes {
+    edit window = buffer[..min(search_bytes, to - start) + 1]
+    @read(start - 1, edit window)
+    if window.find_bytes("\n[") is some(at) { return start + at }
+  }
+
+  none
+}
+
+// Scans whole machines, until there's a problem or `fill` returns 0. `fill` puts more bytes at the
+// start of some room, and returns how many. `number` numbers lines for the scanner.
+inline fn scan_all<E>(
+  edit scanner: Scanner,
+  edit buffer: List<u8>,
+  number: fn([List<u8>]) -> List<u32>,
+  fill: fn(edit [u8]) -> Size fails E,
+) -> List<Piece> {
+  var pieces = List<Piece>(), kept = 0, piece_size = 0, is_last = false
+  while not is_last and not scanner.has_problem() {
+    if piece_size > 2 * part_bytes {
+      pieces.push(scanner.take_piece())
+      piece_size = 0
+    }
+
+    buffer.grow_to(kept + read_bytes + slack, 0)
+    var added = fill(edit buffer[kept..kept + read_bytes])
+    is_last = added == 0
+
+    // The last line needn't end with a line feed.
+    if is_last and kept > 0 {
+      buffer[kept] = '\n'
+      added = 1
+    }
+
+    size = if buffer[kept..kept + added].find_last('\n') is some(at) { kept + at + 1 } else { 0 }
+    scanner.scan(buffer, size)
+    scanner.learn(number)
+    kept += added - size
+    if size > 0 { buffer.copy_items(size, 0, kept) }
+    piece_size += size
   }
 
   scanner.end_machine()
   pieces.push(scanner.take_piece())
-  Scanned { pieces, tables: [scanner.into_tables()], numbered: numbers.all(), hasher }
+  pieces
 }

@@ -120,6 +120,17 @@ pub fn lines_of(entries: [Entry], own_list: [u8], dictionary: [Setting]) -> List
   text
 }
 
+// Returns the fleet as a sorted snapshot.
+pub fn written(fleet: Fleet) -> List<u8> {
+  var out = List<u8>()
+  for at, machine in fleet.machines {
+    snapshot.write_header(machine.name, edit out)
+    out.extend(lines_of(all_entries(fleet, at), machine.own, fleet.dictionary))
+  }
+
+  out
+}
+
 // Makes any tree over the machines, by letting the picks choose which two clusters merge next.
 pub fn merges_from(picks: [u8], machine_count: Int) -> List<Merge> {
   var clusters = List.filled_by(machine_count, machine => u32(machine)), merges = List<Merge>()
