@@ -70,6 +70,17 @@ pub fn KnownLines.new() -> KnownLines {
   KnownLines { slots: List.filled(64, free_slot), text: List.filled(1 + slack, u8(0)) }
 }
 
+// Asks for what `find` will read first, and once that has come, for what it will read next.
+pub inline fn KnownLines.prefetch(self, hash: u32) {
+  @slots.prefetch(Int(hash) & (@slots.size - 1))
+}
+
+pub inline fn KnownLines.prefetch_text(self, hash: u32) {
+  start = Int(@slots[Int(hash) & (@slots.size - 1)].start)
+  @text.prefetch(start)
+  @text.prefetch(start + slack - 1)
+}
+
 // Looks for the line that the text starts with.
 pub inline fn KnownLines.find(self, text: [u8], size: Size, hash: u32) -> Known? {
   var at = Int(hash) & (@slots.size - 1)

@@ -91,3 +91,26 @@ test "a mistake is refused, with its line" {
     problem: :bad_header,
   }
 }
+
+test "stretches that repeat are read as the plain reader reads them" (scanners: u8, scan: u8) {
+  var text = ""
+  for machine in 0..30 {
+    text.add("[{machine}]\n")
+    (system, is_mistaken) = (Sim.below(2), Sim.below(50) == 0)
+    for line in 0..70 {
+      if Sim.below(200) > 0 {
+        text.add("option{line}={if line % 20 == 0 { system } else { 0 }}\n")
+      }
+
+      if Sim.below(200) == 0 { text.add(sim.one_of(["\n", "extra{line}=\n"])) }
+    }
+
+    // A mistake that's inside a phrase.
+    if is_mistaken {
+      for line in Sim.below(70)..70 { text.add("option{line}=0\n") }
+    }
+  }
+
+  trace(text)
+  expect_plain_result(text, Int(scanners) % 2 + 1, Int(scan) + 1, 200)
+}

@@ -6,10 +6,15 @@
 // out whether another machine has it.
 import hint
 import ./fleet { Bundle, Machine }
-import ./known_lines { Hasher, KnownLines, Sightings, line_size, slack }
+import ./known_lines { Hasher, Known, KnownLines, Sightings, line_size, mix, slack }
 import ./marks { Marks }
 import ./own_values
+import ./phrases { Guesser, Phrases, no_phrase }
 import ./snapshot { Problem }
+
+// A stretch of lines ends with one whose hash is below this, which is one in 16.
+const stretch_end_hashes = 1 << 28
+const longest_stretch = 32
 
 // Some whole machines. Each has its loose lines in `own`, in the order they were listed, and the
 // scanner's own numbers for settings and bundles.
@@ -57,6 +62,9 @@ pub type Scanner {
   known: KnownLines = KnownLines.new(),
   sightings: Sightings = Sightings.new(),
   repeated: Map<List<u8>, Repeated> = Map(),
+  phrases: Phrases = Phrases.new(),
+  guesser: Guesser = Guesser.new(),
+  stretch: List<Known> = [],
   tables: Tables = Tables {},
   draft: Draft = Draft {},
   piece: Piece,
@@ -78,19 +86,100 @@ pub fn Scanner.scan(edit self, text: [u8], size: Size) {
 }
 
 simd fn Scanner.scan_lines(edit self, text: [u8]) {
-  var rest = text
+  var rest = text, sizes = [Size(0); longest_stretch], hashes = [u32(0); longest_stretch]
   while rest.size > slack {
-    size = line_size(rest)
-    hash = @hasher.hash(rest, size)
+    guess = @guesser.first_guess()
+    if @add_phrase(guess, rest) is some(size) {
+      @guesser.advance(guess)
+      rest = rest[size..]
+      continue
+    }
+
+    other_guess = @guesser.second_guess()
+    if other_guess != guess and @add_phrase(other_guess, rest) is some(size) {
+      @guesser.correct(other_guess)
+      rest = rest[size..]
+      continue
+    }
+
+    // The lines' own hashes say where a stretch ends, so machines are cut in the same places.
+    var count = 0, ahead = rest, stretch_hash = u64(0)
+    loop {
+      size = line_size(ahead)
+      hash = @hasher.hash(ahead, size)
+      @known.prefetch(hash)
+      (sizes[count], hashes[count]) = (size, hash)
+      count += 1
+      stretch_hash = mix(stretch_hash ^ u64(hash), 0x9e37_79b9_7f4a_7c15)
+      ahead = ahead[size..]
+      is_end = hash < stretch_end_hashes or count == longest_stretch
+      if is_end or ahead.size <= slack or ahead[0] == '[' or rest[0] == '[' { break }
+    }
+
+    phrase = @phrases.with_hash(stretch_hash)
+    if @add_phrase(phrase, rest) is not none {
+      @guesser.correct(phrase)
+    } else {
+      @add_stretch(rest, sizes[..count], hashes[..count], stretch_hash)
+    }
+
+    rest = ahead
+  }
+}
+
+// Adds a phrase's lines and returns their size, if the text starts with them. If one of them is a
+// mistake, that's left to be found a line at a time.
+inline fn Scanner.add_phrase(edit self, number: u32, text: [u8]) -> Size? {
+  phrase = try @phrases.matching(number, text)
+  if @draft.name is none or @draft.settings.has_any(@phrases.settings(phrase)) { return none }
+
+  for bundle in @phrases.settings(phrase) { @draft.settings.add(bundle) }
+  for bundle in @phrases.lines(phrase) { @draft.lines.add(bundle) }
+  @piece.line_count += phrase.line_count
+  Int(phrase.size)
+}
+
+// Adds lines one at a time.
+simd fn Scanner.add_stretch(
+  edit self,
+  text: [u8],
+  sizes: [Size],
+  hashes: [u32],
+  stretch_hash: u64,
+) {
+  require sizes.size == hashes.size
+
+  for hash in hashes { @known.prefetch_text(hash) }
+  var rest = text
+  @stretch.clear()
+  for at, size in sizes {
     @piece.line_count += 1
-    if @known.find(rest, size, hash) is some(known) and @draft.name is not none {
+    if @known.find(rest, size, hashes[at]) is some(known) and @draft.name is not none {
       @add_setting(known.setting)
       @draft.lines.add(Bundle.of_line(known.line))
+      @stretch.push(known)
     } else {
-      @add_unknown(rest[..size], hash)
+      @add_unknown(rest[..size], hashes[at])
     }
 
     rest = rest[size..]
+  }
+
+  // A stretch that the text ends in may have been cut short.
+  is_phrase = @stretch.size == sizes.size and rest.size > slack
+  phrase = if is_phrase {
+    @phrases.offer(stretch_hash, text[..text.size - rest.size], @stretch)
+  } else {
+    no_phrase
+  }
+
+  if phrase != no_phrase {
+    @guesser.correct(phrase)
+  } else if text[0] == '[' {
+    @guesser.restart()
+  } else {
+    // It's probably the usual stretch with a line changed, so the next is the usual one too.
+    @guesser.advance(@guesser.first_guess())
   }
 }
 
