@@ -1,11 +1,112 @@
 import random
 import ./family { Family }
-import ./samples { Row, machine_name, parse, snapshot_text }
+import ./samples { Row, machine_name, parse, parse_in_turns, snapshot_text }
 import ./shape { Shape }
+
+// Tries a fleet as it is, and then as if it were large.
+fn merges_of(fleet: Fleet) -> List<Merge> {
+  if each(false, true) { choose_merges(fleet, 30, 0) } else { choose_merges(fleet) }
+}
 
 fn family_of(text: Str) -> Family {
   fleet = parse(text)
-  Family.of(fleet, Shape.of(choose_merges(fleet)))
+  Family.of(fleet, Shape.of(merges_of(fleet)))
+}
+
+// The plain version of the rounds, for traits that all weigh the same.
+fn plain_merges(profiles: [Profile]) -> List<Merge> {
+  var clusters =
+    List.filled_by(profiles.size, at => Cluster { number: u32(at), profile: profiles[at] })
+  var merges = List<Merge>()
+  while clusters.size > 1 {
+    clusters.sort_by(cluster => cluster.profile[..])
+    chosen = choose_pairs(plain_pairs(clusters), clusters.size)
+    var next = List<Cluster>()
+    for pair in chosen {
+      (first, second) = (clusters[pair.first], clusters[pair.second])
+      next.push(Cluster {
+        number: u32(profiles.size + merges.size),
+        profile: traits.combine(first.profile, second.profile),
+      })
+
+      merges.push(Merge { left: first.number, right: second.number })
+    }
+
+    for at, cluster in clusters {
+      if not chosen.any(pair => pair.first == at or pair.second == at) { next.push(cluster) }
+    }
+
+    clusters = next
+  }
+
+  merges
+}
+
+fn plain_pairs(clusters: [Cluster]) -> List<Pair> {
+  held = clusters.map(cluster => cluster.profile.map(traits.trait_of))
+  var pairs = List<Pair>()
+  for at in 1..clusters.size {
+    var others: List<Int> = [at - 1]
+    for one in reverse held[at] {
+      if held[..at].find_last_where(earlier => earlier.has(one)) is some(other) {
+        others.push_unique(other)
+      }
+    }
+
+    for other in others.first_items(candidate_limit) {
+      shared = held[other].count(one => held[at].has(one))
+      score = (shared << 32) - (held[other].size + held[at].size - 2 * shared)
+      pairs.push(Pair { first: u32(other), second: u32(at), score })
+    }
+  }
+
+  pairs
+}
+
+test "a small fleet gets the plain version's tree" (seed: u32, size: u8) {
+  var rng = random.new(seed), text = ""
+  for at in 0..=size % 50 {
+    text.add("[{machine_name(at)}]\n")
+    for option in 0..20 {
+      if rng.below(5) > 0 { text.add("option{option}={rng.below(option + 1)}\n") }
+    }
+  }
+
+  fleet = parse(text)
+  expect choose_merges(fleet) == plain_merges(traits.traits_of(fleet).profiles)
+}
+
+// Returns machines whose settings follow a system, a role and a site, with a little drift.
+fn layered_machines(seed: u32, count: Int) -> List<Text> {
+  var rng = random.new(seed)
+  List.filled_by(count, at => {
+    var text = "[{machine_name(at)}]\n"
+    for (layer, size, choices) in [("system", 8, 3), ("role", 5, 7), ("site", 2, 4)] {
+      choice = rng.below(choices)
+      for option in 0..size {
+        text.add("{layer}{option}={if rng.below(200) == 0 { 9 } else { choice }}\n")
+      }
+    }
+
+    text
+  })
+}
+
+test "slabs make one tree, whatever order the fleet was read in" (seed: u32, size: u8, slab: u8) {
+  var machines = layered_machines(seed, Int(size) + 1), rng = random.new(seed)
+  most_together = Int(slab) % 30 + 3
+  merges = choose_merges(parse(machines.join("")), most_together, 0)
+  expect Shape.of(merges).leaves.sorted() == List.filled_by(machines.size, at => u32(at))
+
+  rng.shuffle(edit machines)
+  expect choose_merges(parse_in_turns(machines.join(""), 3, 5, 40), most_together, 0) == merges
+}
+
+test "factors and slabs need no more overrides than plain rounds" {
+  fleet = parse(layered_machines(1, 1500).join(""))
+  in_slabs = Family.of(fleet, Shape.of(choose_merges(fleet, 500, 0)))
+  expect in_slabs.override_count()
+    <= Family.of(fleet, Shape.of(choose_merges(fleet))).override_count()
 }
 
 fn height(merges: [Merge]) -> Int {
@@ -18,7 +119,7 @@ fn height(merges: [Merge]) -> Int {
 }
 
 test "every machine is in the tree once" (first: Row, rows: List<Row>) {
-  merges = choose_merges(parse(snapshot_text([first] + rows)))
+  merges = merges_of(parse(snapshot_text([first] + rows)))
   expect Shape.of(merges).leaves.sorted() == List.filled_by(rows.size + 1, at => u32(at))
 }
 
@@ -58,7 +159,7 @@ test "the tree stays shallow, even if each machine is the one before with a sett
   }
 
   // Taking away a sixth each time, 300 clusters become one in 24 rounds.
-  expect height(choose_merges(parse(text))) <= 24
+  expect height(merges_of(parse(text))) <= 24
 }
 
 test "machines that are all alike make a balanced tree" {

@@ -11,8 +11,10 @@ pub type Profile = List<u32>
 
 pub fn trait_of(mark: u32) -> u32 { mark >> 1 }
 
-// Returns each machine's profile, and the number of traits.
-pub fn profiles(fleet: Fleet) -> (List<Profile>, Int) {
+// Each machine's profile, and how many settings each trait stands for.
+pub data Traits { profiles: List<Profile>, weights: List<u32> }
+
+pub fn traits_of(fleet: Fleet) -> Traits {
   ranked = rank_traits(fleet.holders)
   var marks = fleet.dictionary.map(setting => List<u32?>.filled(setting.values.size + 1, none))
   for number, entry in ranked { marks[entry.setting][entry.value] = u32(2 * number) }
@@ -43,7 +45,19 @@ pub fn profiles(fleet: Fleet) -> (List<Profile>, Int) {
     profile
   })
 
-  (found, ranked.size)
+  Traits { profiles: found, weights: List.filled(ranked.size, u32(1)) }
+}
+
+// Returns the total size of the profiles.
+pub fn mark_count(fleet: Fleet) -> Int {
+  fleet.holders.sum(row => {
+    commonest = row.max() else 0
+    if commonest < 2 {
+      0
+    } else {
+      row.sum(count => if count >= 2 { count } else { 0 }) - commonest
+    }
+  })
 }
 
 fn rank_traits(counts: [List<Int>]) -> List<Entry> {

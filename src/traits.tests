@@ -4,7 +4,7 @@ test "a trait is shared, and isn't its setting's commonest value" {
   fleet = parse("[a]\nx=1\ny=1\n[b]\nx=1\ny=2\n[c]\nx=1\ny=2\n[d]\nz=1\n[e]\nz=1\ny=2\n")
 
   // The traits are that x is absent, and that z is 1.
-  expect profiles(fleet) == ([[], [], [], [0, 2], [0, 2]], 2)
+  expect traits_of(fleet) == Traits { profiles: [[], [], [], [0, 2], [0, 2]], weights: [1, 1] }
 }
 
 test combine {

@@ -1,0 +1,47 @@
+import ./samples { machine_name, parse }
+
+test "a pack is one factor, even on a machine that has lost one of its lines" {
+  var text = ""
+  for at in 0..600 {
+    text.add("[{machine_name(at)}]\nos=linux\nsite={at % 2}\n")
+    for option in 0..5 {
+      if at != 7 * option { text.add("role.{option}={at % 3}\n") }
+    }
+  }
+
+  // Linux is a default, so it's no factor. The roles are heavier than the sites, so they're first.
+  found = try traits_of(parse(text))
+  expect found.weights == [5, 5, 5, 1, 1]
+  for at, profile in found.profiles {
+    expect profile == found.profiles[at % 6] and profile.size == 2
+  }
+
+  expect Set.of(found.profiles).size == 6
+}
+
+test "a pack that most machines have is a factor, if the others just lack it" {
+  var text = ""
+  for at in 0..100 {
+    text.add("[{machine_name(at)}]\n{if at % 10 > 0 { "a=1\nb=1\n" } else { "" }}")
+  }
+
+  expect traits_of(parse(text))?.weights == [2]
+}
+
+test "a fleet whose settings vary independently has no factors" {
+  var text = ""
+  for at in 0..256 {
+    text.add("[{machine_name(at)}]\n")
+    for bit in 0..8 { text.add("flag{bit}={(at >> bit) & 1}\n") }
+  }
+
+  expect traits_of(parse(text)) is none
+}
+
+test "thinning keeps heavy and rare factors, and the weight of the rest" {
+  var factors: List<Factor> = [Factor { holders: 1000, weight: 9 }]
+  factors.grow_by(3 * most_marks - 3, Factor { holders: 1000, weight: 1 })
+  factors.push(Factor { holders: 2, weight: 1 })
+  thin_out(edit factors, 1000)
+  expect factors.map(factor => factor.weight) == [9] + List.filled(most_marks - 1, 3) + [1]
+}
