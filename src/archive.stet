@@ -108,7 +108,9 @@ fn Blocks.dictionary(self) -> List<Setting> {
       names.advance(edit input)
       var body = fields.Reader { rest: input.sized() }
       column = Column.parse(edit body, @layout)
-      var values = deltas.decode(body.rest, column.common_count)
+      var values = List<List<u8>>()
+      for _ in 0..column.common_count { values.push(copy body.sized()) }
+      body.expect_end()
       if column.rare_count > 0 and column.first_rare != rare_taken { fail Damage.corrupt }
       for edit value in rare_values[rare_taken..rare_taken + column.rare_count] {
         values.push(value.take())

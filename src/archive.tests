@@ -13,7 +13,7 @@ fn small_archive() -> List<List<u8>> {
   [
     [2, 1, 1, 2],
     [1, 1],
-    [1, 1, 'x', 4, 2, 1, 1, '1', 0, 'y', 3, 1, 1, 0],
+    [1, 1, 'x', 3, 2, 1, '1', 0, 'y', 3, 1, 1, 0],
     [0],
     [1, 1, 'a'],
     [1, 0b1_0_1_0],
@@ -107,15 +107,15 @@ test "the largest number of each kind fits, on either side of a power of two" {
 test "blocks that make no sense are refused, even with the right checksums" {
   expect restored([]) fails :corrupt
   for (at, block) in [
-    (0, copy [u8(2), 1, 1, 3][..]),                         // more machines than the batch has
-    (0, [2, 1, 1, 33]),                                     // more batches than there are blocks
-    (1, [1, 2]),                                            // a wrong width
-    (2, [1, 1, 'x', 4, 2, 1, 1, '1', 0, 'y', 3, 1, 2, 0]),  // more rare values than there are
-    (2, [1, 1, 'x', 3, 1, 1, 0, 0, 'y', 3, 1, 1, 0]),       // another setting's rare values
-    (4, [1, 1, 'b']),                                       // an index that would mislead a lookup
-    (5, [1, 0b1_0_1_1]),                                    // a group that's its own parent
-    (6, [1, 1, 'a', 1, 0b1, 0, 'b', 1, 0b1_0_1_1_1_1_1]),   // overrides out of order
-    (6, [1, 1, 'a', 1, 0b1, 0, 'b', 0]),                    // no parent
+    (0, copy [u8(2), 1, 1, 3][..]),                        // more machines than the batch has
+    (0, [2, 1, 1, 33]),                                    // more batches than there are blocks
+    (1, [1, 2]),                                           // a wrong width
+    (2, [1, 1, 'x', 3, 2, 1, '1', 0, 'y', 3, 1, 2, 0]),    // more rare values than there are
+    (2, [1, 1, 'x', 3, 1, 1, 0, 0, 'y', 3, 1, 1, 0]),      // another setting's rare values
+    (4, [1, 1, 'b']),                                      // an index that would mislead a lookup
+    (5, [1, 0b1_0_1_1]),                                   // a group that's its own parent
+    (6, [1, 1, 'a', 1, 0b1, 0, 'b', 1, 0b1_0_1_1_1_1_1]),  // overrides out of order
+    (6, [1, 1, 'a', 1, 0b1, 0, 'b', 0]),                   // no parent
   ] {
     expect restored(with_block(at, block)) fails :corrupt
   }

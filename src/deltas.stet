@@ -9,7 +9,7 @@
 //
 // The first record is compared with an empty one.
 import ./blockfile { Damage }
-import ./fields { put_number }
+import ./fields { piece_size, put_first, put_number }
 
 const size_follows = 1
 const suffix_follows = 2
@@ -58,6 +58,8 @@ pub fn Decoder.restart(edit self) {
 // Returns the record that was read last.
 pub inline fn Decoder.record(self) -> [u8] { @buffer[..@size] }
 
+pub inline fn Decoder.put_record(self, edit out: List<u8>) { put_first(edit out, @buffer, @size) }
+
 pub inline fn Decoder.advance(edit self, edit input: fields.Reader) {
   head = input.number()
   size = if head & size_follows != 0 { input.number() } else { @size }
@@ -66,10 +68,16 @@ pub inline fn Decoder.advance(edit self, edit input: fields.Reader) {
   // The two ends can't overlap, so a record is never longer than the block that it's in.
   prefix = head / 4
   if prefix + @suffix > min(size, @size) { fail Damage.corrupt }
+  onward = input.rest
   middle = input.bytes(size - prefix - @suffix)
-  if size > @buffer.size { @buffer.grow_to(size, 0) }
-  if @suffix > 0 and size != @size { @buffer.copy_items(@size - @suffix, size - @suffix, @suffix) }
-  @buffer[prefix..prefix + middle.size].copy_from(middle)
+  if size + piece_size > @buffer.size { @buffer.grow_to(2 * size + piece_size, 0) }
+  if @suffix == 0 and middle.size <= piece_size <= onward.size {
+    @buffer[prefix..prefix + piece_size].copy_from(onward[..piece_size])
+  } else {
+    if size != @size { @buffer.copy_items(@size - @suffix, size - @suffix, @suffix) }
+    @buffer[prefix..prefix + middle.size].copy_from(middle)
+  }
+
   @size = size
 }
 

@@ -111,10 +111,9 @@ fn Encoder.put_column(self, setting: Size, edit scratch: List<u8>, edit out: Lis
   numbering = @numberings[setting]
   scratch.clear()
   numbering.column.put(edit scratch)
-  var strings = deltas.Encoder {}
   for index, value in @dictionary[setting].values {
     is_common = numbering.numbers[index + 1] <= numbering.column.common_count
-    if is_common { strings = strings.put(value, edit scratch) }
+    if is_common { put_sized(edit scratch, value) }
   }
 
   put_sized(edit out, scratch)

@@ -2,6 +2,8 @@
 import leb128
 import ./blockfile { Damage }
 
+pub const piece_size = 32
+
 pub inline fn put_number(edit out: List<u8>, number: Int) {
   if 0 <= number < 128 { out.push(u8(number)) } else { leb128.put(edit out, u64(number)) }
 }
@@ -10,6 +12,20 @@ pub inline fn put_number(edit out: List<u8>, number: Int) {
 pub inline fn put_sized(edit out: List<u8>, bytes: [u8]) {
   put_number(edit out, bytes.size)
   out.extend(bytes)
+}
+
+// Appends the first `size` bytes of `source`. It's quicker to copy a fixed number of bytes and drop
+// the extra ones than to copy just a few, so pass whatever follows them too.
+pub inline fn put_first(edit out: List<u8>, source: [u8], size: Size) {
+  require size <= source.size
+
+  if size <= piece_size <= source.size {
+    end = out.size + size
+    out.extend(source[..piece_size])
+    out.truncate(end)
+  } else {
+    out.extend(source[..size])
+  }
 }
 
 // A field that isn't all there, or is out of range, is reported as damage.

@@ -11,7 +11,7 @@
 //                values (see own_values.stet)
 //
 // Numbers are varints. The names in a block are one list of deltas (see deltas.stet), and so are
-// the values in a column or a block.
+// the rare values in one.
 import ./blockfile { Damage }
 import ./fields { put_number }
 import ./nodes
@@ -79,7 +79,8 @@ pub fn Layout.parse(block: [u8], total_blocks: Size) -> Layout {
 }
 
 // A setting's values are numbered from 1. The common ones come first, and follow this in the
-// column. The others are `rare_count` of the rare values, starting at `first_rare`.
+// column, each after its size. The others are `rare_count` of the rare values, starting at
+// `first_rare`.
 pub data Column { common_count: u32, rare_count: u32, first_rare: u32 }
 
 pub fn Column.put(self, edit out: List<u8>) {

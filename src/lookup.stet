@@ -4,13 +4,15 @@
 // so short that touching new memory is much of its cost, so the buffers are used again.
 import ./blockfile { Damage }
 import ./deltas
-import ./family { resolve }
-import ./fields
-import ./fleet { Entry, own }
+import ./fields { put_first }
+import ./fleet { Entry, absent, own }
 import ./layout { Column, Layout, Section }
 import ./nodes { Width }
 import ./own_values
-import ./snapshot
+
+// Room is made at once for this much. Memory that's never touched costs nothing.
+const expected_text = 128 << 10
+const expected_block = 32 << 10
 
 // The block that was fetched last.
 type Buffer { layout: Layout, position: Size = 0, content: List<u8> = [] }
@@ -41,14 +43,34 @@ pub fn look_up<E>(
 ) -> List<u8>? {
   tested claim never panics
 
-  var counts = List<u8>()
-  fetch(0, edit counts)
-  var buffer = Buffer { layout: Layout.parse(counts, block_count) }
+  var content = List<u8>()
+  content.reserve(expected_block)
+  fetch(0, edit content)
+  var buffer = Buffer { layout: Layout.parse(content, block_count), content }
   batch = try find_batch(name, edit buffer, fetch)
   (leaf, own_list) = try find_leaf(name, batch, edit buffer, fetch)
-  var path = read_path(leaf, edit buffer, fetch)
-  path.insert(0, own_values.entries(own_list))
-  settings_text(resolve(path.map(overrides => overrides[..])), own_list, edit buffer, fetch)
+  var choices = Choices { blocks: List.filled(buffer.layout.block_count(:columns), List<u32>()) }
+  for value in own_values.values(own_list) {
+    choices.offer(Entry { setting: value.setting, value: own })
+  }
+
+  walk_path(leaf, edit choices, edit buffer, fetch)
+  settings_text(choices, own_list, edit buffer, fetch)
+}
+
+// The value number that's been chosen for each setting so far, by blocks of columns. A block has no
+// list until it's needed.
+type Choices { blocks: List<List<u32>> }
+
+// No setting has enough values for this to be one of them.
+const unchosen: u32 = own - 1
+
+// Overrides are offered from the leaf upward, so the first for a setting is the one that counts.
+inline fn Choices.offer(edit self, entry: Entry) {
+  (number, skipped) = place(:columns, entry.setting)
+  edit block = @blocks[number]
+  if block.is_empty() { block = List.filled(Section.columns.per_block, unchosen) }
+  block[skipped] = if block[skipped] == unchosen { entry.value } else { block[skipped] }
 }
 
 // Returns the last batch whose first machine doesn't come after this one.
@@ -100,89 +122,117 @@ fn find_leaf<E>(
   (copy leaf, own_list)
 }
 
-// Returns the overrides of each node from a leaf up to its root.
-fn read_path<E>(
+// Offers the overrides of each node from a leaf up to its root.
+fn walk_path<E>(
   leaf: [u8],
+  edit choices: Choices,
   edit buffer: Buffer,
   fetch: fn(Size, edit List<u8>) fails E,
-) -> List<List<Entry>> {
+) {
   layout = buffer.layout
   var widths = List.filled(layout.block_count(:widths), List<u8>())
-  var path = List<List<Entry>>(), record = copy leaf, earlier_groups = layout.groups
-  loop {
-    node = nodes.unpack(record, layout.node_counts(), earlier_groups, setting => {
-      (number, skipped) = place(:widths, setting)
-      if widths[number].is_empty() { fetch(layout.position(:widths, number), edit widths[number]) }
-      Width.of(widths[number].get(skipped) else fail Damage.corrupt) else fail Damage.corrupt
-    })
-
-    path.push(node.overrides)
-    earlier_groups = node.parent else return path
-    (number, skipped) = place(:groups, earlier_groups)
+  var above = read_node(leaf, layout.groups, layout, edit widths, edit choices, fetch)
+  while above is some(group) {
+    (number, skipped) = place(:groups, group)
     buffer.load(:groups, number, fetch)
     var input = buffer.reader()
     for _ in 0..skipped { _ = input.sized() }
-    record.clear()
-    record.extend(input.sized())
+    above = read_node(input.sized(), group, layout, edit widths, edit choices, fetch)
   }
 }
 
-// The entries are sorted, so each block of columns is read once, from its start.
+// Offers a node's overrides, and returns its parent. `widths` has the blocks of them read so far.
+fn read_node<E>(
+  record: [u8],
+  earlier_groups: u32,
+  layout: Layout,
+  edit widths: [List<u8>],
+  edit choices: Choices,
+  fetch: fn(Size, edit List<u8>) fails E,
+) -> u32? {
+  nodes.read(
+    record,
+    layout.node_counts(),
+    earlier_groups,
+    setting => {
+      (number, skipped) = place(:widths, setting)
+      if widths[number].is_empty() { fetch(layout.position(:widths, number), edit widths[number]) }
+      Width.of(widths[number].get(skipped) else fail Damage.corrupt) else fail Damage.corrupt
+    },
+    entry => choices.offer(entry),
+  )
+}
+
 fn settings_text<E>(
-  entries: [Entry],
+  choices: Choices,
   own_list: [u8],
   edit buffer: Buffer,
   fetch: fn(Size, edit List<u8>) fails E,
 ) -> List<u8> {
   layout = buffer.layout
-  var text = List<u8>(), names = deltas.Decoder.new(), values = deltas.Decoder.new()
-  var rare_buffer = Buffer { layout }, own_left = own_values.values(own_list)
-  text.reserve(entries.size * 64)
-  for wanted in entries.chunks_by(entry => place(:columns, entry.setting).0) {
-    number = place(:columns, wanted[0].setting).0
-    buffer.load(:columns, number, fetch)
-    var input = buffer.reader(), next = layout.items(:columns, number).0, column: [u8] = []
+  var text = List<u8>(), names = deltas.Decoder.new(), rare_buffer = Buffer { layout }
+  var own_left = own_values.values(own_list)
+  text.reserve(expected_text)
+  for number, values in choices.blocks {
+    last = values.find_last_where(value => value != absent and value != unchosen) else continue
+    buffer.load(:columns, u32(number), fetch)
+    var input = buffer.reader()
     names.restart()
-    for entry in wanted {
-      while next <= entry.setting {
-        names.advance(edit input)
-        column = input.sized()
-        next += 1
+    for value in values[..last + 1] {
+      names.advance(edit input)
+      size = input.number()
+      var column = copy input
+      _ = input.bytes(size)
+      if value == absent or value == unchosen { continue }
+
+      names.put_record(edit text)
+      text.push('=')
+      if value == own {
+        text.extend((own_left.next() else fail Damage.corrupt).bytes)
+      } else {
+        put_value(edit column, size, value, edit text, edit rare_buffer, fetch)
       }
 
-      if entry.value == own {
-        value = own_left.next() else fail Damage.corrupt
-        snapshot.write_setting(names.record(), value.bytes, edit text)
-      } else {
-        read_value(column, entry.value, edit values, edit rare_buffer, fetch)
-        snapshot.write_setting(names.record(), values.record(), edit text)
-      }
+      text.push('\n')
     }
   }
 
   text
 }
 
-// Leaves one of a column's values in the decoder.
-inline fn read_value<E>(
-  bytes: [u8],
+// Appends one of the values of the column that's the next `size` bytes of the input.
+inline fn put_value<E>(
+  edit input: fields.Reader,
+  size: Size,
   value: u32,
-  edit values: deltas.Decoder,
+  edit text: List<u8>,
   edit buffer: Buffer,
   fetch: fn(Size, edit List<u8>) fails E,
 ) {
-  var input = fields.Reader { rest: bytes }
+  after = input.rest.size - size
   column = Column.parse(edit input, buffer.layout)
-  values.restart()
-  if value <= column.common_count {
-    for _ in 0..value { values.advance(edit input) }
+  if value > column.common_count {
+    put_rare_value(column, value - column.common_count - 1, edit text, edit buffer, fetch)
     return
   }
 
-  rare = value - column.common_count - 1
-  if rare >= column.rare_count { fail Damage.corrupt }
-  (number, skipped) = place(:rare_values, column.first_rare + rare)
+  for _ in 1..value { _ = input.sized() }
+  value_size = input.number()
+  if value_size > input.rest.size or input.rest.size - value_size < after { fail Damage.corrupt }
+  put_first(edit text, input.rest, value_size)
+}
+
+fn put_rare_value<E>(
+  column: Column,
+  index: u32,
+  edit text: List<u8>,
+  edit buffer: Buffer,
+  fetch: fn(Size, edit List<u8>) fails E,
+) {
+  if index >= column.rare_count { fail Damage.corrupt }
+  (number, skipped) = place(:rare_values, column.first_rare + index)
   buffer.load(:rare_values, number, fetch)
-  var rare_input = buffer.reader()
-  for _ in 0..=skipped { values.advance(edit rare_input) }
+  var input = buffer.reader(), values = deltas.Decoder.new()
+  for _ in 0..=skipped { values.advance(edit input) }
+  text.extend(values.record())
 }

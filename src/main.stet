@@ -107,8 +107,17 @@ fn print_tree(path: Path) {
   io.with_stdout(add => outline.write(archive, leaves, add))
 }
 
-fn run(command: Command) {
-  match command {
+fn run() {
+  // A get is so quick that reading its command line in full would be a good part of it.
+  if Env.args() is [command, file, machine]
+      and command == "get"
+      and is_operand(file)
+      and is_operand(machine) {
+    get("{file}", machine)
+    return
+  }
+
+  match cli.read<Command>("fleettree") {
     :pack(from, options) => pack(from.path(), options.out.path())
     :get(file, machine) => get(file.path(), machine)
     :unpack(file) => unpack(file.path())
@@ -116,14 +125,16 @@ fn run(command: Command) {
   }
 }
 
+fn is_operand(argument: Str) -> Bool { not argument.is_empty() and not argument.starts_with("-") }
+
 fn report(exit_code: u8, message: Str) -> u8 {
   io.report(exit_code, "fleettree: {system.unquoted_line(message)}")
 }
 
 fn main() -> u8 {
-  command = cli.read<Command>("fleettree") catch e { return cli.report(e) }
-  run(command) catch e {
+  run() catch e {
     return match e {
+      cli.Error(error) => cli.report(error)
       snapshot.Invalid(invalid) =>
         report(1, "line {invalid.line_number}: {invalid.problem.message}")
       blockfile.Damage(damage) => report(1, damage.message)

@@ -111,6 +111,15 @@ test "a machine that isn't there exits with 3" with scenarios {
   })
 }
 
+test "get takes options and unusual operands like any other command" with scenarios {
+  with_tool(() => {
+    expect run_command("pack - -o a", input: "[-b]\nx=1\n").exit_code == 0
+    expect run_command("get a -- -b") == CommandResult { stdout: "x=1\n" }
+    expect run_command("get a -b").exit_code == 2
+    expect run_command("get a --help").stdout.contains("usage")
+  })
+}
+
 test "the snapshot's order doesn't change the archive" (rows: List<Row>, seed: u32) with scenarios {
   var rng = random.new(seed), machines = List<Text>()
   for at, row in rows {

@@ -39,28 +39,41 @@ pub inline fn pack(
   out = bits.finish()
 }
 
-// The parent has to be one of the first `earlier_groups`, so that no path can go in a circle. It's
-// for the caller to check that each value is in the dictionary.
+// Visits a node's overrides in order, and returns its parent. That has to be one of the first
+// `earlier_groups`, so that no path can go in a circle. It's for the caller to check that each
+// value is in the dictionary.
+pub inline fn read<E>(
+  record: [u8],
+  counts: Counts,
+  earlier_groups: u32,
+  value_width: fn(u32) -> Width fails E,
+  visit: fn(Entry),
+) -> u32? {
+  var bits = low_bits.reader(record), least_setting = 0
+  parent = read_number(edit bits, width(counts.groups))
+  if parent > earlier_groups { fail Damage.corrupt }
+
+  setting_width = counts.setting_width()
+  while bits.peek() & 1 == 1 {
+    setting = u32((bits.unsigned(setting_width + 1) catch _ { fail Damage.corrupt }) >> 1)
+    if not (least_setting <= setting < counts.settings) { fail Damage.corrupt }
+    least_setting = Int(setting) + 1
+    visit(Entry { setting, value: read_number(edit bits, value_width(setting)) })
+  }
+
+  if parent == 0 { none } else { parent - 1 }
+}
+
 pub inline fn unpack<E>(
   record: [u8],
   counts: Counts,
   earlier_groups: u32,
   value_width: fn(u32) -> Width fails E,
 ) -> Node {
-  var bits = low_bits.reader(record), overrides = List<Entry>(), least_setting = 0
-  parent = read_number(edit bits, width(counts.groups))
-  if parent > earlier_groups { fail Damage.corrupt }
-
-  setting_width = counts.setting_width()
-  overrides.reserve(bits.remaining() / (setting_width + 4))
-  while bits.remaining() > 0 and read_number(edit bits, 1) == 1 {
-    setting = read_number(edit bits, setting_width)
-    if not (least_setting <= setting < counts.settings) { fail Damage.corrupt }
-    least_setting = Int(setting) + 1
-    overrides.push(Entry { setting, value: read_number(edit bits, value_width(setting)) })
-  }
-
-  Node { parent: if parent == 0 { none } else { parent - 1 }, overrides }
+  var overrides = List<Entry>()
+  overrides.reserve_exact(8 * record.size / (counts.setting_width() + 4))
+  parent = read(record, counts, earlier_groups, value_width, entry => overrides.push(entry))
+  Node { parent, overrides }
 }
 
 inline fn read_number(edit bits: low_bits.Reader, bit_count: Width) -> u32 {
