@@ -70,15 +70,17 @@ pub fn KnownLines.new() -> KnownLines {
   KnownLines { slots: List.filled(64, free_slot), text: List.filled(1 + slack, u8(0)) }
 }
 
-// Asks for what `find` will read first, and once that has come, for what it will read next.
+// Asks for what `find` will read first.
 pub inline fn KnownLines.prefetch(self, hash: u32) {
   @slots.prefetch(Int(hash) & (@slots.size - 1))
 }
 
-pub inline fn KnownLines.prefetch_text(self, hash: u32) {
-  start = Int(@slots[Int(hash) & (@slots.size - 1)].start)
-  @text.prefetch(start)
-  @text.prefetch(start + slack - 1)
+// Asks for what `find` will read next, and returns whether it's likely to find the line.
+pub inline fn KnownLines.prefetch_text(self, hash: u32) -> Bool {
+  known = @slots[Int(hash) & (@slots.size - 1)]
+  @text.prefetch(known.start)
+  @text.prefetch(Int(known.start) + slack - 1)
+  known.hash == hash
 }
 
 // Looks for the line that the text starts with.
@@ -127,6 +129,8 @@ fn KnownLines.place(edit self, known: Known) {
 pub type Sightings { tags: List<u16> = List.filled(1024, u16(0)), count: Int = 0 }
 
 pub fn Sightings.new() -> Sightings { Sightings {} }
+
+pub inline fn Sightings.prefetch(self, hash: u32) { @tags.prefetch(Int(hash) & (@tags.size - 1)) }
 
 // Notes a hash, and returns whether it was probably seen before.
 pub inline fn Sightings.note(edit self, hash: u32) -> Bool {

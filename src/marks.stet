@@ -23,13 +23,7 @@ pub inline fn Marks.add(edit self, bundle: Bundle) -> ignorable u64 {
   earlier & bundle.bits
 }
 
-pub inline fn Marks.has_any(self, bundles: [Bundle]) -> Bool {
-  var found = u64(0)
-  for bundle in bundles { found |= @words[bundle.word] & bundle.bits }
-  found != 0
-}
-
-pub fn Marks.word_count(self) -> Size { @count }
+pub inline fn Marks.overlap(self, bundle: Bundle) -> u64 { @words[bundle.word] & bundle.bits }
 
 // Visits the set's words, and empties it.
 pub inline fn Marks.drain(edit self, visit: fn(Bundle)) {

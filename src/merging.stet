@@ -33,7 +33,7 @@ pub fn merge(take scanned: Scanned) -> Fleet {
   var first_bundles = List<u32>()
   for scanner in tables {
     first_bundles.push(u32(bundles.size))
-    for bundle, _ in scanner.bundles { bundles.push(bundle) }
+    bundles.extend(scanner.bundles)
   }
 
   pieces.parallel_each((_, edit piece) => {
@@ -164,8 +164,8 @@ fn Shared.of(
   var totals = List.filled(settings.names.size, 0), uses = List.filled(numbered.size, 0)
   for scanner, its in tables {
     for at, setting in settings.numbers[scanner] { totals[setting] += its.settings.value_at(at) }
-    for bundle, count in its.bundles {
-      each_line(bundle.word, bundle.bits, line => { uses[line] += count })
+    for at, bundle in its.bundles {
+      each_line(bundle.word, bundle.bits, line => { uses[line] += its.uses[at] })
     }
   }
 

@@ -6,127 +6,160 @@ import masks
 import ./fleet { Bundle }
 import ./known_lines { Known, slack }
 
-// It starts again when its text reaches this size.
-const most_text = 8 << 20
+// It starts again when it has this many bytes or phrases.
+const most_bytes = 8 << 20
+const most_phrases = 1 << 13
 
 // A stretch that isn't seen again before about this many others is forgotten.
-const recent_count = 8192
+const recent_count = 1024
 
-// The phrase's lines are `bundles[first..middle]`, and their settings are `bundles[middle..end]`.
-pub data Phrase { start: u32, size: u32, line_count: u32, first: u32, middle: u32, end: u32 }
+const guess_bits = 14
 
-// Phrases are numbered from 1.
-pub const no_phrase: u32 = 0
+// A phrase's parts are kept together, so that one prefetch brings them all. It has the size of its
+// text in 4 bytes, then a byte each for its numbers of lines, of their bundles and of their
+// settings' bundles. Those bundles follow, and then the text.
+const head_size = 7
+const bundle_size = 12
 
-pub type Phrases {
-  phrases: List<Phrase>,
-  text: List<u8>,
-  bundles: List<Bundle> = [],
-  numbers: Map<u64, u32> = Map(),  // by the hash of a phrase's lines
-  recent: List<u32>,
-}
+pub data Phrase { size: Size, line_count: Size, lines: [u8], settings: [u8] }
 
-pub fn Phrases.new() -> Phrases {
-  Phrases {
-    phrases: [Phrase { start: 0, size: 0, line_count: 0, first: 0, middle: 0, end: 0 }],
-    text: List.filled(slack, u8(0)),
-    recent: List.filled(recent_count, u32(0)),
+pub inline fn each_bundle(bytes: [u8], visit: fn(Bundle)) {
+  var rest = bytes
+  while rest.size >= bundle_size {
+    visit(Bundle { word: rest.load_le32(0), bits: rest.load_le64(4) })
+    rest = rest[bundle_size..]
   }
 }
 
-// Returns the phrase, if the text starts with it. The text ends with `slack` bytes that don't
-// count.
-pub inline fn Phrases.matching(self, number: u32, text: [u8]) -> Phrase? {
-  phrase = try @phrases.get(number)
-  if number == no_phrase or phrase.size > text.size - slack { return none }
+// A phrase is named by where it starts, which is never 0.
+pub const no_phrase: u32 = 0
 
-  (ours, theirs) =
-    (@text[phrase.start..][..Int(phrase.size) + slack], text[..Int(phrase.size) + slack])
+data Slot { tag: u32, phrase: u32 }
+
+pub type Phrases {
+  bytes: List<u8> = List.filled(1 + slack, u8(0)),
+  count: Size = 0,
+  slots: List<Slot> = List.filled(2 * most_phrases, Slot { tag: 0, phrase: no_phrase }),
+  recent: List<u32> = List.filled(recent_count, u32(0)),
+  guesses: List<u32> = List.filled(1 << guess_bits, no_phrase),
+  history: u64 = 0,  // 16 bits from each of the last four phrases
+}
+
+pub fn Phrases.new() -> Phrases { Phrases {} }
+
+// Returns the phrase, if the text starts with it. The text's last `slack` bytes don't count.
+pub inline fn Phrases.matching(self, phrase: u32, text: [u8]) -> Phrase? {
+  from self
+
+  if phrase == no_phrase { return none }
+  record = @bytes[phrase..]
+  size = Int(record.load_le32(0))
+  if size > text.size - slack { return none }
+
+  middle = head_size + bundle_size * Int(record[5])
+  end = middle + bundle_size * Int(record[6])
+  if not starts_alike(record[end..end + size + slack], text[..size + slack], size) { return none }
+  Phrase {
+    size,
+    line_count: record[4],
+    lines: record[head_size..middle],
+    settings: record[middle..end],
+  }
+}
+
+inline fn starts_alike(a: [u8], b: [u8], size: Size) -> Bool {
+  require a.size == size + slack, b.size == size + slack
+
   var at = 0
-  while at < phrase.size {
-    (left, right) = (ours[at..at + slack], theirs[at..at + slack])
+  while at < size {
+    (left, right) = (a[at..at + slack], b[at..at + slack])
     different = ~masks.bitmask_x64(k => left[k] == right[k])
-    if different != 0 {
-      return if at + different.trailing_zeros() < phrase.size { none } else { phrase }
-    }
-
+    if different != 0 { return at + different.trailing_zeros() >= size }
     at += slack
   }
 
+  true
+}
+
+// Returns the slot for the hash of a stretch's lines, or the free one where it would go.
+inline fn Phrases.slot(self, hash: u64) -> Size {
+  var at = Int(hash % (2 * most_phrases))
+  while @slots[at].phrase != no_phrase and @slots[at].tag != u32(hash >> 32) {
+    at = (at + 1) % (2 * most_phrases)
+  }
+
+  at
+}
+
+pub inline fn Phrases.with_hash(self, hash: u64) -> u32 { @slots[@slot(hash)].phrase }
+
+// Offers a stretch of lines with different settings. Returns its phrase, if it's kept.
+pub fn Phrases.offer(edit self, hash: u64, text: [u8], lines: [Known]) -> u32 {
+  require 0 < lines.size < 256
+
+  tag = u32(hash >> 32)
+  is_repeat = replace(edit @recent[Int(hash % recent_count)], tag) == tag
+  if not is_repeat or text.size > most_bytes { return no_phrase }
+  if @bytes.size > most_bytes or @count == most_phrases { self = Phrases.new() }
+
+  line_bundles = bundles_of(lines.map(known => known.line))
+  setting_bundles = bundles_of(lines.map(known => known.setting))
+  @bytes.truncate(@bytes.size - slack)
+  phrase = u32(@bytes.size)
+  @bytes.put_le32(u32(text.size))
+  @bytes.extend([u8(lines.size), u8(line_bundles.size), u8(setting_bundles.size)])
+  for bundle in line_bundles + setting_bundles {
+    @bytes.put_le32(bundle.word)
+    @bytes.put_le64(bundle.bits)
+  }
+
+  @bytes.extend(text)
+  @bytes.grow_by(slack, 0)
+  at = @slot(hash)
+  @slots[at] = Slot { tag, phrase }
+  @count += 1
   phrase
 }
 
-pub inline fn Phrases.lines(self, phrase: Phrase) -> [Bundle] {
-  @bundles[phrase.first..phrase.middle]
-}
-
-pub inline fn Phrases.settings(self, phrase: Phrase) -> [Bundle] {
-  @bundles[phrase.middle..phrase.end]
-}
-
-pub fn Phrases.with_hash(self, hash: u64) -> u32 { @numbers.get(hash) else no_phrase }
-
-// Offers a stretch of lines with different settings. Returns its number, if it's kept.
-pub fn Phrases.offer(edit self, hash: u64, text: [u8], lines: [Known]) -> u32 {
-  tag = u32(hash >> 32)
-  is_repeat = replace(edit @recent[Int(hash % recent_count)], tag) == tag
-  if not is_repeat or text.size > most_text { return no_phrase }
-  if @text.size > most_text { self = Phrases.new() }
-
-  first = @bundles.size
-  for known in lines { @add_bit(first, known.line) }
-  middle = @bundles.size
-  for known in lines { @add_bit(middle, known.setting) }
-
-  @text.truncate(@text.size - slack)
-  @phrases.push(Phrase {
-    start: u32(@text.size),
-    size: u32(text.size),
-    line_count: u32(lines.size),
-    first: u32(first),
-    middle: u32(middle),
-    end: u32(@bundles.size),
-  })
-
-  @text.extend(text)
-  @text.grow_by(slack, 0)
-  @numbers[hash] = u32(@phrases.size - 1)
-  u32(@phrases.size - 1)
-}
-
-// Adds a number to the set that starts at `bundles[first]`.
-fn Phrases.add_bit(edit self, first: Size, number: u32) {
-  bit = Bundle.of_line(number)
-  if edit @bundles[first..].first_where(bundle => bundle.word == bit.word) is some(bundle) {
-    bundle.bits |= bit.bits
-  } else {
-    @bundles.push(bit)
+fn bundles_of(numbers: [u32]) -> List<Bundle> {
+  var bundles = List<Bundle>()
+  for number in numbers {
+    bit = Bundle.of_line(number)
+    if edit bundles.first_where(bundle => bundle.word == bit.word) is some(bundle) {
+      bundle.bits |= bit.bits
+    } else {
+      bundles.push(bit)
+    }
   }
+
+  bundles
 }
 
-const guess_bits = 16
+// The next phrase is guessed first from the last four, and then from just the last.
+pub inline fn Phrases.first_guess(self) -> u32 { @guesses[guess_slot(@history)] }
 
-// Guesses the next phrase from those before it: first from the last four, and then from the last.
-pub type Guesser { guesses: List<u32>, history: u64 = 0 }
+pub inline fn Phrases.second_guess(self) -> u32 { @guesses[guess_slot(@history & 0xffff)] }
 
-pub fn Guesser.new() -> Guesser { Guesser { guesses: List.filled(1 << guess_bits, no_phrase) } }
+inline fn guess_slot(context: u64) -> Size {
+  Int((context *% 0x9e37_79b9_7f4a_7c15) >> (64 - guess_bits))
+}
 
-inline fn slot(context: u64) -> Int { Int((context *% 0x9e37_79b9_7f4a_7c15) >> (64 - guess_bits)) }
+inline fn extended(history: u64, phrase: u32) -> u64 { (history <<% 16) | u64(u16.wrap(phrase)) }
 
-pub inline fn Guesser.first_guess(self) -> u32 { @guesses[slot(@history)] }
-
-pub inline fn Guesser.second_guess(self) -> u32 { @guesses[slot(@history & 0xffff)] }
+// Asks for the phrase that's likely to come after this one.
+pub inline fn Phrases.prefetch_after(self, phrase: u32) {
+  next = Int(@guesses[guess_slot(extended(@history, phrase))])
+  for at in 0..512 by 64 { @bytes.prefetch(next + at) }
+}
 
 // Moves past a phrase that was the first guess.
-pub inline fn Guesser.advance(edit self, phrase: u32) {
-  @history = (@history <<% 16) | u64(u16.wrap(phrase))
-}
+pub inline fn Phrases.advance(edit self, phrase: u32) { @history = extended(@history, phrase) }
 
 // Moves past a phrase that wasn't.
-pub inline fn Guesser.correct(edit self, phrase: u32) {
-  @guesses[slot(@history)] = phrase
-  @guesses[slot(@history & 0xffff)] = phrase
+pub inline fn Phrases.correct(edit self, phrase: u32) {
+  @guesses[guess_slot(@history)] = phrase
+  @guesses[guess_slot(@history & 0xffff)] = phrase
   @advance(phrase)
 }
 
-pub fn Guesser.restart(edit self) { @history = 0 }
+pub fn Phrases.start_machine(edit self) { @history = 0 }

@@ -1,5 +1,11 @@
 fn padded(text: Str) -> List<u8> { concat([text, "\n".repeat(slack)]) }
 
+fn listed(bytes: [u8]) -> List<Bundle> {
+  var bundles = List<Bundle>()
+  each_bundle(bytes, bundle => bundles.push(bundle))
+  bundles
+}
+
 const lines: List<Known> = [
   Known { hash: 0, start: 1, line: 1, setting: 64 },
   Known { hash: 0, start: 1, line: 65, setting: 0 },
@@ -14,8 +20,8 @@ test "a stretch is kept the second time, and matches only its own text" {
   expect phrases.with_hash(7 << 32) == number and phrases.with_hash(8 << 32) == no_phrase
 
   phrase = try phrases.matching(number, padded("{text}d=1\n"))
-  expect phrases.lines(phrase) == [Bundle { word: 0, bits: 0b110 }, Bundle { word: 1, bits: 0b10 }]
-  expect phrases.settings(phrase) == [Bundle { word: 1, bits: 1 }, Bundle { word: 0, bits: 0b11 }]
+  expect listed(phrase.lines) == [Bundle { word: 0, bits: 0b110 }, Bundle { word: 1, bits: 0b10 }]
+  expect listed(phrase.settings) == [Bundle { word: 1, bits: 1 }, Bundle { word: 0, bits: 0b11 }]
 
   // The padding has the line feed that's missing here.
   expect phrases.matching(number, padded(text[..text.size - 1])) is none
@@ -26,12 +32,17 @@ test "a stretch is kept the second time, and matches only its own text" {
   }
 }
 
-test "once it has started again, an old number matches nothing" {
+test "when it's full, it starts again with no guesses" {
+  (count, text) = each((1, "a".repeat(most_bytes)), (most_phrases, "a=1\n"))
   var phrases = Phrases.new()
-  for hash, text in ["a".repeat(most_text), "b=1\n"] {
-    for _ in 0..2 { _ = phrases.offer(u64(hash + 1) << 32, text, lines) }
+  for at in 1..=count {
+    hash = (u64(at) << 32) | u64(at)
+    _ = phrases.offer(hash, text, lines)
+    phrases.correct(phrases.offer(hash, text, lines))
   }
 
-  expect phrases.with_hash(1 << 32) == no_phrase and phrases.with_hash(2 << 32) == 1
-  expect phrases.matching(2, padded("b=1\n")) is none
+  expect phrases.guesses.any(guess => guess != no_phrase) and phrases.with_hash((1 << 32) | 1) == 1
+  for _ in 0..2 { _ = phrases.offer(1 << 60, "b=1\n", lines) }
+  expect phrases.with_hash((1 << 32) | 1) == no_phrase and phrases.with_hash(1 << 60) == 1
+  expect phrases.guesses.all(guess => guess == no_phrase)
 }

@@ -10,7 +10,7 @@ import ./scanner { LineNumbers, Piece, Scanner, Tables }
 const part_bytes = 8 << 20
 
 // What's read at once should still be in the core's cache when it's scanned.
-const read_bytes = 128 << 10
+const read_bytes = 64 << 10
 const search_bytes = 16 << 10
 
 // Reads standard input if there's no path.

@@ -5,11 +5,12 @@
 // just a bit in its machine's set. Any other line is loose: it's kept as it is, until merging finds
 // out whether another machine has it.
 import hint
+import ./bundle_numbers { BundleNumbers }
 import ./fleet { Bundle, Machine }
 import ./known_lines { Hasher, Known, KnownLines, Sightings, line_size, mix, slack }
 import ./marks { Marks }
 import ./own_values
-import ./phrases { Guesser, Phrases, no_phrase }
+import ./phrases { Phrases, each_bundle, no_phrase }
 import ./snapshot { Problem }
 
 // A stretch of lines ends with one whose hash is below this, which is one in 16.
@@ -29,8 +30,9 @@ pub data Piece {
 
 // What a scanner's numbers mean. Each number is a position in one of these.
 pub data Tables {
-  settings: Map<List<u8>, Int> = Map(),  // with how many loose lines each has
-  bundles: Map<Bundle, Int> = Map(),     // with how many machines have each
+  settings: Map<List<u8>, Int>,  // with how many loose lines each has
+  bundles: List<Bundle>,
+  uses: List<u32>,  // how many machines have each bundle
 }
 
 // Numbers lines for all the scanners, so that a bit means the same line to each.
@@ -53,6 +55,7 @@ type Draft {
   header_line: Int = 0,
   lines: Marks = Marks.new(),
   settings: Marks = Marks.new(),
+  bundles: List<Bundle> = [],
   loose: List<u8> = [],
   hashes: List<u32> = [],
 }
@@ -63,16 +66,16 @@ pub type Scanner {
   sightings: Sightings = Sightings.new(),
   repeated: Map<List<u8>, Repeated> = Map(),
   phrases: Phrases = Phrases.new(),
-  guesser: Guesser = Guesser.new(),
   stretch: List<Known> = [],
-  tables: Tables = Tables {},
+  settings: Map<List<u8>, Int> = Map(),
+  bundles: BundleNumbers,
   draft: Draft = Draft {},
   piece: Piece,
 }
 
 // All the scanners need the same hasher.
 pub fn Scanner.new(number: Size, hasher: Hasher) -> Scanner {
-  Scanner { hasher, piece: Piece { scanner: number } }
+  Scanner { hasher, bundles: BundleNumbers.new(hasher.keys[0]), piece: Piece { scanner: number } }
 }
 
 pub fn Scanner.has_problem(self) -> Bool { @piece.problem is not none }
@@ -88,16 +91,17 @@ pub fn Scanner.scan(edit self, text: [u8], size: Size) {
 simd fn Scanner.scan_lines(edit self, text: [u8]) {
   var rest = text, sizes = [Size(0); longest_stretch], hashes = [u32(0); longest_stretch]
   while rest.size > slack {
-    guess = @guesser.first_guess()
+    guess = @phrases.first_guess()
+    @phrases.prefetch_after(guess)
     if @add_phrase(guess, rest) is some(size) {
-      @guesser.advance(guess)
+      @phrases.advance(guess)
       rest = rest[size..]
       continue
     }
 
-    other_guess = @guesser.second_guess()
+    other_guess = @phrases.second_guess()
     if other_guess != guess and @add_phrase(other_guess, rest) is some(size) {
-      @guesser.correct(other_guess)
+      @phrases.correct(other_guess)
       rest = rest[size..]
       continue
     }
@@ -118,7 +122,7 @@ simd fn Scanner.scan_lines(edit self, text: [u8]) {
 
     phrase = @phrases.with_hash(stretch_hash)
     if @add_phrase(phrase, rest) is not none {
-      @guesser.correct(phrase)
+      @phrases.correct(phrase)
     } else {
       @add_stretch(rest, sizes[..count], hashes[..count], stretch_hash)
     }
@@ -131,12 +135,14 @@ simd fn Scanner.scan_lines(edit self, text: [u8]) {
 // mistake, that's left to be found a line at a time.
 inline fn Scanner.add_phrase(edit self, number: u32, text: [u8]) -> Size? {
   phrase = try @phrases.matching(number, text)
-  if @draft.name is none or @draft.settings.has_any(@phrases.settings(phrase)) { return none }
+  var repeats = u64(0)
+  each_bundle(phrase.settings, bundle => { repeats |= @draft.settings.overlap(bundle) })
+  if repeats != 0 or @draft.name is none { return none }
 
-  for bundle in @phrases.settings(phrase) { @draft.settings.add(bundle) }
-  for bundle in @phrases.lines(phrase) { @draft.lines.add(bundle) }
+  each_bundle(phrase.settings, bundle => { @draft.settings.add(bundle) })
+  each_bundle(phrase.lines, bundle => { @draft.lines.add(bundle) })
   @piece.line_count += phrase.line_count
-  Int(phrase.size)
+  phrase.size
 }
 
 // Adds lines one at a time.
@@ -149,7 +155,10 @@ simd fn Scanner.add_stretch(
 ) {
   require sizes.size == hashes.size
 
-  for hash in hashes { @known.prefetch_text(hash) }
+  for hash in hashes {
+    if not @known.prefetch_text(hash) { @sightings.prefetch(hash) }
+  }
+
   var rest = text
   @stretch.clear()
   for at, size in sizes {
@@ -174,12 +183,12 @@ simd fn Scanner.add_stretch(
   }
 
   if phrase != no_phrase {
-    @guesser.correct(phrase)
+    @phrases.correct(phrase)
   } else if text[0] == '[' {
-    @guesser.restart()
+    @phrases.start_machine()
   } else {
     // It's probably the usual stretch with a line changed, so the next is the usual one too.
-    @guesser.advance(@guesser.first_guess())
+    @phrases.advance(@phrases.first_guess())
   }
 }
 
@@ -198,10 +207,10 @@ fn Scanner.add_unknown(edit self, line: [u8], hash: u32) {
     }
     :setting(name, value) => {
       if @draft.name is none { fail Problem.no_machine }
-      setting = u32(@tables.settings.position_or_insert(name, 0))
+      setting = u32(@settings.position_or_insert(name, 0))
       @draft.settings.make_room(setting)
       @add_setting(setting)
-      @tables.settings.value_at(setting) += 1
+      @settings.value_at(setting) += 1
       own_values.put(edit @draft.loose, setting, value)
       @draft.hashes.push(hash)
       if @sightings.note(hash) and @known.has_room() {
@@ -227,14 +236,9 @@ pub fn Scanner.learn<E>(edit self, number: fn([List<u8>]) -> List<u32> fails E) 
 // Says that the machine being read has no more lines.
 pub fn Scanner.end_machine(edit self) {
   name = @draft.name.take() else return
-  var bundles = List<u32>()
-  bundles.reserve_exact(@draft.lines.word_count())
-  @draft.lines.drain(bundle => {
-    number = @tables.bundles.position_or_insert(bundle, 0)
-    @tables.bundles.value_at(number) += 1
-    bundles.push(u32(number))
-  })
-
+  @draft.bundles.clear()
+  @draft.lines.drain(bundle => @draft.bundles.push(bundle))
+  bundles = @bundles.number(@draft.bundles)
   @draft.settings.drain(_ => {})
   @piece.machines.push(Machine { name, own: copy @draft.loose, bundles })
   @piece.header_lines.push(@draft.header_line)
@@ -249,4 +253,6 @@ pub fn Scanner.take_piece(edit self) -> Piece {
   replace(edit @piece, Piece { scanner: @piece.scanner })
 }
 
-pub fn Scanner.into_tables(take self) -> Tables { take @tables }
+pub fn Scanner.into_tables(take self) -> Tables {
+  Tables { bundles: @bundles.all(), uses: @bundles.uses, settings: take @settings }
+}
