@@ -1,5 +1,5 @@
 import random
-import ./samples { Row, column, merges_from, parse, snapshot_text }
+import ./samples { Row, column, machine_name, merges_from, parse, snapshot_text }
 import ./shape { Merge }
 
 const impossible = 1 << 30
@@ -37,6 +37,12 @@ fn runs_of(leaves: [u32]) -> List<Run> {
   runs
 }
 
+fn changes_both_ways(shape: Shape, runs: [Run]) -> List<Change> {
+  changes = fewest_changes(shape, runs)
+  expect fewest_changes_by_bits(shape, runs) == changes
+  changes
+}
+
 fn expect_exact_and_fewest(shape: Shape, leaves: [u32], changes: [Change]) {
   expect inherited_values(shape, shape.root(), changes, absent) == leaves
   value_count = Int(leaves.max() else 0) + 1
@@ -60,21 +66,22 @@ test "leaving own values out changes nothing else" (seed: u32, size: u8) {
     List.filled_by(Int(size) + 1, at => u32(if rng.below(3) == 0 { 4 + at } else { rng.below(4) }))
   shape =
     Shape.of(merges_from(List.filled_by(2 * leaves.size, _ => u8(rng.below(256))), leaves.size))
-  changes = fewest_changes(shape, runs_of(leaves.map(value => if value > 3 { own } else { value })))
+  changes =
+    changes_both_ways(shape, runs_of(leaves.map(value => if value > 3 { own } else { value })))
   expect changes == fewest_changes(shape, runs_of(leaves)).filter(change => change.value <= 3)
   expect_exact_and_fewest(shape, leaves, changes + own_changes(shape, shape.root(), leaves, 3))
 }
 
 test "a value is set once above the machines that share it, and removed below" {
   shape = Shape.of(merges_from([], 4))
-  expect fewest_changes(shape, runs_of([7, 7, 7, 7])) == [Change { node: 0, value: 7 }]
-  expect fewest_changes(shape, runs_of([0, 0, 7, 7])) == [Change { node: 4, value: 7 }]
-  expect fewest_changes(Shape.of(merges_from([], 8)), runs_of([7, 0, 7, 7, 7, 7, 7, 7]))
+  expect changes_both_ways(shape, runs_of([7, 7, 7, 7])) == [Change { node: 0, value: 7 }]
+  expect changes_both_ways(shape, runs_of([0, 0, 7, 7])) == [Change { node: 4, value: 7 }]
+  expect changes_both_ways(Shape.of(merges_from([], 8)), runs_of([7, 0, 7, 7, 7, 7, 7, 7]))
     == [Change { node: 0, value: 7 }, Change { node: 4, value: absent }]
 }
 
 test "values that nobody shares stay at the leaves" {
-  changes = fewest_changes(Shape.of(merges_from([], 4)), runs_of([1, 2, 3, 4]))
+  changes = changes_both_ways(Shape.of(merges_from([], 4)), runs_of([1, 2, 3, 4]))
   expect changes.map(change => change.node) == [2, 3, 5, 6]
 }
 
@@ -104,7 +111,7 @@ test "every tree of up to six leaves, with every choice among three values and n
     for shape in shapes {
       for digits in 0..1 << (2 * size) {
         leaves = List.filled_by(size, at => u32((digits >> (2 * at)) & 3))
-        expect_exact_and_fewest(shape, leaves, fewest_changes(shape, runs_of(leaves)))
+        expect_exact_and_fewest(shape, leaves, changes_both_ways(shape, runs_of(leaves)))
       }
     }
   }
@@ -112,10 +119,10 @@ test "every tree of up to six leaves, with every choice among three values and n
 
 test "larger trees, with more values" (seed: u32, size: u8, value_count: u8) {
   var rng = random.new(seed)
-  leaves = List.filled_by(Int(size) + 1, _ => u32(rng.below(Int(value_count) % 20 + 1)))
+  leaves = List.filled_by(Int(size) + 1, _ => u32(rng.below(Int(value_count) % 64 + 1)))
   picks = List.filled_by(2 * leaves.size, _ => u8(rng.below(256)))
   shape = Shape.of(merges_from(picks, leaves.size))
-  expect_exact_and_fewest(shape, leaves, fewest_changes(shape, runs_of(leaves)))
+  expect_exact_and_fewest(shape, leaves, changes_both_ways(shape, runs_of(leaves)))
 }
 
 test "each of a fleet's settings is placed on its own" (first: Row, rows: List<Row>, picks: [u8]) {
@@ -135,4 +142,12 @@ test "each of a fleet's settings is placed on its own" (first: Row, rows: List<R
     changes += own_changes(shape, shape.root(), leaves, fleet.dictionary[setting].values.size)
     expect_exact_and_fewest(shape, leaves, changes)
   }
+}
+
+test "a setting may have just too many values for a word" {
+  count = each(62, 63, 64, 65)
+  var text = ""
+  for at in 0..2 * count { text.add("[{machine_name(at)}]\nx={at / 2}\n") }
+  overrides = place_overrides(parse(text), Shape.of(merges_from([], 2 * count)))
+  expect overrides.sum(entries => entries.size) == count
 }

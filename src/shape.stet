@@ -12,14 +12,18 @@ pub fn Span.is_leaf(self) -> Bool { @to - @from == 1 }
 // Nodes are numbered in preorder, so a node's children follow from where its leaves are divided.
 pub type Shape {
   pub readonly leaves: List<u32>,  // the machines, from left to right
+  pub readonly height: Int,        // the most merges above any leaf
   middles: List<u32>,              // for each node, the first leaf of its right child
 }
 
 // Lays out the tree that the merges make. They have to end with a single cluster.
 pub fn Shape.of(merges: [Merge]) -> Shape {
   machine_count = merges.size + 1
-  var sizes = List.filled(machine_count, u32(1))
-  for merge in merges { sizes.push(sizes[merge.left] + sizes[merge.right]) }
+  var sizes = List.filled(machine_count, u32(1)), heights = List.filled(machine_count, u32(0))
+  for merge in merges {
+    sizes.push(sizes[merge.left] + sizes[merge.right])
+    heights.push(max(heights[merge.left], heights[merge.right]) + 1)
+  }
 
   var leaves = List<u32>(), middles = List<u32>()
   var pending: List<u32> = [u32(sizes.size - 1)]
@@ -34,7 +38,7 @@ pub fn Shape.of(merges: [Merge]) -> Shape {
     }
   }
 
-  Shape { leaves, middles }
+  Shape { leaves, height: heights[heights.size - 1], middles }
 }
 
 pub fn Shape.node_count(self) -> Int { @middles.size }
@@ -51,7 +55,7 @@ pub fn Shape.children(self, span: Span) -> (Span, Span) {
 
 test "nodes are numbered in preorder" {
   shape = Shape.of([Merge { left: 2, right: 0 }, Merge { left: 3, right: 1 }])
-  expect shape.leaves == [2, 0, 1] and shape.node_count() == 5
+  expect shape.leaves == [2, 0, 1] and shape.node_count() == 5 and shape.height == 2
 
   (left, right) = shape.children(shape.root())
   expect left == Span { node: 1, from: 0, to: 2 } and right == Span { node: 4, from: 2, to: 3 }
