@@ -5,42 +5,58 @@
 import parallel
 import ./archive { Archive }
 import ./family { Leaf, overlay_into, restore }
-import ./fleet { Entry, absent, own }
+import ./fleet { Entry, Setting, absent, own }
 import ./own_values
 import ./snapshot
 
 // A group gets a base if this many machines would use it.
-const machines_per_base = 64
+const machines_per_base = 32
 
-// Lines are copied in pieces of this size, which is quicker than copying just their own bytes.
-const piece_size = 48
+// A few lines are copied as a piece of this size, which is quicker than copying just their bytes.
+const piece_size = 64
 
-// Every `name=value` line in the dictionary. They're numbered in order of their settings.
+// The lines at these positions, whose settings are in order and end with `last_setting`.
+data Run { from: u32, to: u32, last_setting: u32 }
+
+// The dictionary's `name=value` lines. They're put in the order that the bases need them, so that a
+// base is a few long runs of them.
 type Lines {
-  text: List<u8>,     // with room at the end for a whole piece
-  starts: List<Int>,  // where each line starts, and then where the last one ends
-  firsts: List<Int>,  // each setting's first line, and then the number of lines
+  text: List<u8> = [],          // with room at the end for a whole piece
+  starts: List<Size> = [0],     // where each line starts, and then where the last one ends
+  settings: List<u32> = [],     // each line's setting
+  positions: List<List<u32?>>,  // by setting and value
 }
 
-fn Lines.of(archive: Archive) -> Lines {
-  var text = List<u8>(), starts: List<Int> = [0], firsts: List<Int> = [0]
-  for setting in archive.dictionary {
-    for value in setting.values {
-      snapshot.write_setting(setting.name, value, edit text)
-      starts.push(text.size)
-    }
+// Adds an entry's line, if it's new.
+inline fn Lines.place(edit self, entry: Entry, dictionary: [Setting]) {
+  if @positions[entry.setting][entry.value - 1] is not none { return }
 
-    firsts.push(starts.size - 1)
+  setting = dictionary[entry.setting]
+  snapshot.write_setting(setting.name, setting.values[entry.value - 1], edit @text)
+  @starts.push(@text.size)
+  @settings.push(entry.setting)
+  @positions[entry.setting][entry.value - 1] = u32(@settings.size - 1)
+}
+
+inline fn Lines.position(self, entry: Entry) -> u32 {
+  @positions[entry.setting][entry.value - 1] else panic("every line has been placed")
+}
+
+fn Lines.runs(self, entries: [Entry]) -> List<Run> {
+  var runs = List<Run>()
+  for entry in entries {
+    position = @position(entry)
+    if runs.last()?.to != position { runs.push(Run { from: position, to: 0, last_setting: 0 }) }
+    edit run = runs[runs.size - 1]
+    (run.to, run.last_setting) = (position + 1, entry.setting)
   }
 
-  text.grow_by(piece_size, 0)
-  Lines { text, starts, firsts }
+  runs.shrink_to_fit()
+  runs
 }
 
-inline fn Lines.number(self, entry: Entry) -> u32 { u32(@firsts[entry.setting] + entry.value - 1) }
-
-inline fn Lines.write(self, line: u32, edit out: List<u8>) {
-  (start, end) = (@starts[line], @starts[Int(line) + 1])
+inline fn Lines.write(self, from: u32, to: u32, edit out: List<u8>) {
+  (start, end) = (@starts[from], @starts[to])
   if end - start > piece_size {
     out.extend(@text[start..end])
   } else {
@@ -53,7 +69,7 @@ inline fn Lines.write(self, line: u32, edit out: List<u8>) {
 pub type Printer {
   archive: read Archive,
   lines: Lines,
-  bases: List<List<u32>?>,  // for each group that has a base, the numbers of its lines
+  bases: List<List<Run>?>,  // for each group
 }
 
 // Checks all the batches, so that nothing is printed from a damaged archive.
@@ -68,14 +84,37 @@ pub fn Printer.of(archive: Archive, least_users: Int = machines_per_base) -> Pri
   }
 
   // The machines of a group that's too small for a base will use one further up.
+  var is_above_base = List.filled(users.size, false)
   for group, node in reverse archive.groups {
-    if users[group] < least_users and node.parent is some(parent) { users[parent] += users[group] }
+    if users[group] >= least_users { is_above_base[group] = true }
+    parent = node.parent else continue
+    if users[group] < least_users { users[parent] += users[group] }
+    if is_above_base[group] { is_above_base[parent] = true }
   }
 
-  lines = Lines.of(archive)
+  // The groups are in preorder, so this puts a group's lines after those that it inherits.
+  dictionary = archive.dictionary[..]
+  var lines = Lines {
+    positions: dictionary.map(setting => List<u32?>.filled(setting.values.size, none)),
+  }
+
+  for group, node in archive.groups {
+    if not is_above_base[group] { continue }
+    for entry in node.overrides {
+      if entry.value != absent { lines.place(entry, dictionary) }
+    }
+  }
+
+  for at, setting in dictionary {
+    for value in 1..=setting.values.size {
+      lines.place(Entry { setting: u32(at), value: u32(value) }, dictionary)
+    }
+  }
+
+  lines.text.grow_by(piece_size, 0)
   bases = parallel.filled_by(users.size, group => {
     if users[group] < least_users { return none }
-    some(restore(archive.groups, archive.groups[group]).map(entry => lines.number(entry)))
+    some(lines.runs(restore(archive.groups, archive.groups[group])))
   })
 
   Printer { archive, lines, bases }
@@ -85,6 +124,7 @@ pub fn Printer.of(archive: Archive, least_users: Int = machines_per_base) -> Pri
 pub fn Printer.batch_text(self, number: Size) -> List<u8> {
   var out = List<u8>(), overrides = List<Entry>(), scratch = List<Entry>()
   leaves = @archive.batch(number)
+  @prefetch_paths(leaves)
   for at, leaf in leaves {
     snapshot.write_header(leaf.name, edit out)
     base = @overrides_on_base(leaf, edit overrides, edit scratch)
@@ -97,13 +137,31 @@ pub fn Printer.batch_text(self, number: Size) -> List<u8> {
   out
 }
 
+// Climbs all the paths in step, so that their waits for memory overlap.
+fn Printer.prefetch_paths(self, leaves: [Leaf]) {
+  var groups = leaves.filter_map(leaf => leaf.node.parent)
+  while not groups.is_empty() {
+    for group in groups {
+      @bases.prefetch(group)
+      @archive.groups.prefetch(group)
+    }
+
+    groups.retain(group => @bases[group] is none)
+    for group in groups {
+      for at in 0..32 by 8 { @archive.groups[group].overrides.prefetch(at) }
+    }
+
+    groups = groups.filter_map(group => @archive.groups[group].parent)
+  }
+}
+
 // Returns the nearest base above a leaf, and gathers the overrides between the two.
 fn Printer.overrides_on_base(
   self,
   leaf: Leaf,
   edit overrides: List<Entry>,
   edit scratch: List<Entry>,
-) -> [u32] {
+) -> [Run] {
   from self
 
   scratch.clear()
@@ -125,28 +183,46 @@ fn Printer.overrides_on_base(
 
 simd fn Printer.write_merged(
   self,
-  base: [u32],
+  base: [Run],
   overrides: [Entry],
   own_list: [u8],
   edit out: List<u8>,
 ) {
   lines = @lines
-  var at = 0, own_left = own_values.values(own_list)
+  for at in 0..base.size by 5 { base.prefetch(at) }
+
+  // The base's lines are written up to position `next`, which is in the first of `rest`.
+  var rest = base, next = (base.first()?.from else 0), own_left = own_values.values(own_list)
   for entry in overrides {
-    first = lines.firsts[entry.setting]
-    while at < base.size and base[at] < first {
-      lines.write(base[at], edit out)
-      at += 1
+    while rest.first() is some(run) and run.last_setting < entry.setting {
+      lines.write(next, run.to, edit out)
+      rest = rest[1..]
+      next = rest.first()?.from else 0
     }
 
-    if at < base.size and base[at] < lines.firsts[Int(entry.setting) + 1] { at += 1 }
+    if rest.first() is some(run) and lines.settings[next] <= entry.setting {
+      ahead = lines.settings[next..run.to]
+      end = next + u32(
+        if ahead[0] == entry.setting {
+          0
+        } else {
+          ahead.partition_point(setting => setting < entry.setting)
+        }
+      )
+      if next < end { lines.write(next, end, edit out) }
+      next = end + u32(Int(lines.settings[end] == entry.setting))
+    }
+
     if entry.value == own {
-      value = own_left.next() else panic("the entry stands for a value")
-      snapshot.write_setting(@archive.dictionary[entry.setting].name, value.bytes, edit out)
+      setting = @archive.dictionary[entry.setting]
+      snapshot.write_setting(setting.name, own_left.value_of(entry, setting), edit out)
     } else if entry.value != absent {
-      lines.write(lines.number(entry), edit out)
+      position = lines.position(entry)
+      lines.write(position, position + 1, edit out)
     }
   }
 
-  for line in base[at..] { lines.write(line, edit out) }
+  for at, run in rest {
+    lines.write(if at == 0 { next } else { run.from }, run.to, edit out)
+  }
 }
