@@ -5,10 +5,12 @@ import ./blockfile { Damage, Header }
 import ./deltas
 import ./family { Leaf, Node }
 import ./fields
-import ./fleet { Setting }
+import ./fleet { Entry, Setting }
 import ./layout { Column, Layout, Section, version }
 import ./nodes
 import ./own_values
+
+const expected_own_bytes = 320
 
 data Blocks { file: [u8], header: Header, layout: Layout }
 
@@ -49,29 +51,60 @@ pub fn Archive.batch_size(self) -> Size { Section.batches.per_block }
 
 pub fn Archive.batch_count(self) -> Size { @first_names.size }
 
+// Reads and checks one batch, apart from its nodes, which it returns still packed. `name` and `own`
+// get each machine's position in the batch, with its name or one of its own values.
+pub inline fn Archive.packed_batch<E>(
+  self,
+  number: Size,
+  name: fn(Size, [u8]) fails E,
+  own: fn(Size, own_values.Value) fails E,
+) -> List<[u8]> {
+  from self
+  require number < @batch_count()
+
+  (first, end) = @blocks.layout.items(:batches, u32(number))
+  var input = @blocks.reader(:batches, u32(number)), names = deltas.Decoder.new()
+  var records = List<[u8]>()
+  records.reserve_exact(end - first)
+  for at in 0..end - first {
+    names.advance(edit input)
+    if at == 0 and names.record() != @first_names[number] { fail Damage.corrupt }
+    name(at, names.record())
+    records.push(input.sized())
+  }
+
+  own_values.read_batch(edit input, records.size, @blocks.layout.settings, own)
+  records
+}
+
+// Checks a machine's packed node, visits its overrides, and returns its parent.
+pub inline fn Archive.read_leaf(self, record: [u8], visit: fn(Entry)) -> u32? {
+  read_node(record, @blocks.layout, @blocks.layout.groups, @value_counts, visit)
+}
+
+pub fn Archive.parent_of(self, record: [u8]) -> u32? {
+  nodes.parent(record, @blocks.layout.node_counts(), @blocks.layout.groups)
+}
+
 // Reads and checks one batch of machines.
 pub fn Archive.batch(self, number: Size) -> List<Leaf> {
   require number < @batch_count()
   tested claim never panics
 
-  layout = @blocks.layout
-  (first, end) = layout.items(:batches, u32(number))
-  var input = @blocks.reader(:batches, u32(number)), names = deltas.Decoder.new()
-  var leaves = List.filled_by(end - first, _ => {
-    names.advance(edit input)
-    node = checked_node(input.sized(), layout, layout.groups, @value_counts)
-    Leaf { name: copy names.record(), node, own: [] }
-  })
+  var names = List<List<u8>>(), lists = List.filled(@batch_size(), List<u8>())
+  records = @packed_batch(
+    number,
+    (_, name) => names.push(copy name),
+    (at, value) => {
+      if lists[at].is_empty() { lists[at].reserve(expected_own_bytes) }
+      own_values.put(edit lists[at], value.setting, value.bytes)
+    },
+  )
 
-  // The machines probably have about the same amount, and it grows as it's decoded.
-  share = input.rest.size / leaves.size
-  for edit leaf in leaves { leaf.own.reserve_exact(share + share / 2) }
-  own_values.read_batch(edit input, leaves.size, layout.settings, (at, value) => {
-    own_values.put(edit leaves[at].own, value.setting, value.bytes)
+  List.filled_by(records.size, at => {
+    node = checked_node(records[at], @blocks.layout, @blocks.layout.groups, @value_counts)
+    Leaf { name: names[at].take(), node, own: lists[at].take() }
   })
-
-  if leaves[0].name != @first_names[number] { fail Damage.corrupt }
-  leaves
 }
 
 // Reads and checks all the batches.
@@ -147,10 +180,27 @@ fn Blocks.groups(self, number: u32, value_counts: [u32]) -> List<Node> {
 }
 
 fn checked_node(record: [u8], layout: Layout, earlier_groups: u32, value_counts: [u32]) -> Node {
-  node = nodes.unpack(record, layout.node_counts(), earlier_groups, setting => {
-    nodes.width(value_counts[setting])
-  })
+  var overrides = List<Entry>()
+  overrides.reserve_exact(layout.node_counts().expected_overrides(record))
+  parent = read_node(record, layout, earlier_groups, value_counts, entry => overrides.push(entry))
+  Node { parent, overrides }
+}
 
-  if node.overrides.any(entry => entry.value > value_counts[entry.setting]) { fail Damage.corrupt }
-  node
+inline fn read_node(
+  record: [u8],
+  layout: Layout,
+  earlier_groups: u32,
+  value_counts: [u32],
+  visit: fn(Entry),
+) -> u32? {
+  nodes.read(
+    record,
+    layout.node_counts(),
+    earlier_groups,
+    setting => nodes.width(value_counts[setting]),
+    entry => {
+      if entry.value > value_counts[entry.setting] { fail Damage.corrupt }
+      visit(entry)
+    },
+  )
 }

@@ -4,53 +4,66 @@
 // have to be applied.
 import parallel
 import ./archive { Archive }
-import ./family { Node }
-import ./fleet { Entry, Fleet, Machine, absent, own }
+import ./fleet { Entry, Fleet, absent, own }
 import ./own_values
 
 const job_count = 16
 
 // Whether the archive has just this fleet's machines, and gives each of them its own settings.
 pub fn restores_exactly(bytes: [u8], fleet: Fleet) -> Bool {
-  archive = Archive.open(bytes) catch _ { return false }
-  if archive.machine_count() != fleet.machines.size { return false }
-  lines = FleetLines.of(archive, fleet) else return false
-  leaves = matching_leaves(archive, fleet) catch _ { return false }
-
-  var order = List.filled_by(leaves.size, machine => u32(machine))
-  order.sort_by_int(machine => Int(leaves[machine].parent else 0))
-  matches = parallel.map(order.chunks(order.size / job_count + 1).list(), machines => {
-    var walk = Walk.new(archive.groups, lines, fleet)
-    for at, machine in machines {
-      fleet.prefetch(machines, at)
-      if not walk.restores(leaves[machine], fleet.machines[machine], fleet) { return false }
-    }
-
-    true
-  })
-
-  not matches.has(false)
+  check(bytes, fleet) catch _ { return false }
+  true
 }
 
 type Mismatch {}
 
-// Returns the archive's leaves, and fails unless their names and own values are the fleet's. Each
-// gets one more override for any own value that could hide a shared one.
-fn matching_leaves(archive: Archive, fleet: Fleet) -> List<Node> {
-  var nodes = List.filled(fleet.machines.size, Node { parent: none, overrides: [] })
-  nodes.parallel_chunks(archive.batch_size(), (first, edit batch) => {
-    for at, leaf in take archive.batch(first / archive.batch_size()) {
-      machine = fleet.machines[first + at]
-      if leaf.name != machine.name or leaf.own != machine.own { fail Mismatch {} }
-      batch[at] = take leaf.node
-      for value in own_values.values(machine.own) {
-        if fleet.dictionary[value.setting].values.is_empty() { continue }
-        batch[at].overrides.push(Entry { setting: value.setting, value: own })
+// A machine's packed node.
+data Leaf { machine: u32, parent: u32?, record: [u8] }
+
+fn check(bytes: [u8], fleet: Fleet) {
+  archive = Archive.open(bytes)
+  if archive.machine_count() != fleet.machines.size { fail Mismatch {} }
+  lines = FleetLines.of(archive, fleet) else fail Mismatch {}
+
+  var leaves = parallel
+    .filled_by(archive.batch_count(), number => checked_leaves(archive, number, fleet))
+    .flatten()
+  leaves.sort_by_int(leaf => Int(leaf.parent else 0))
+  _ = parallel.map(leaves.chunks(leaves.size / job_count + 1).list(), part => {
+    var walk = Walk.new(archive, lines, fleet)
+    order = part.map(leaf => leaf.machine)
+    for at, leaf in part {
+      fleet.prefetch(order, at)
+      if part.get(at + 4) is some(later) {
+        later.record.prefetch(0)
+        for offset in 0..320 by 64 { fleet.machines[later.machine].own.prefetch(offset) }
       }
+
+      if not walk.restores(leaf, fleet) { fail Mismatch {} }
     }
   })
+}
 
-  nodes
+// Returns a batch's leaves, and fails unless their names and own values are the fleet's.
+fn checked_leaves(archive: Archive, number: Size, fleet: Fleet) -> List<Leaf> {
+  from archive
+
+  first = number * archive.batch_size()
+  machines = fleet.machines[first..].first_items(archive.batch_size())
+  var expected = machines.map(machine => own_values.values(machine.own))
+  records = archive.packed_batch(
+    number,
+    (at, name) => if name != machines[at].name { fail Mismatch {} },
+    (at, value) => if expected[at].next() != value { fail Mismatch {} },
+  )
+
+  for edit left in expected {
+    if left.next() is not none { fail Mismatch {} }
+  }
+
+  List.filled_by(records.size, at => {
+    Leaf { machine: u32(first + at), parent: archive.parent_of(records[at]), record: records[at] }
+  })
 }
 
 // The fleet's line for each of the archive's entries. A setting has one for a removal, which is
@@ -99,7 +112,7 @@ data Replaced { setting: u32, line: u32 }
 
 // The settings at one place in the tree.
 type Walk {
-  groups: [Node],
+  archive: read Archive,
   lines: read FleetLines,
   current: List<u32>,  // each setting's line
   held: List<u64>,     // the same lines as a set, whose bit for `missing` means nothing
@@ -110,20 +123,25 @@ type Walk {
   pending: List<u32> = [],
 }
 
-fn Walk.new(groups: [Node], lines: FleetLines, fleet: Fleet) -> Walk {
+fn Walk.new(archive: Archive, lines: FleetLines, fleet: Fleet) -> Walk {
   Walk {
-    groups,
+    archive,
     lines,
     current: List.filled(fleet.dictionary.size, lines.missing),
     held: fleet.empty_set(),
-    is_on_path: List.filled(groups.size, false),
+    is_on_path: List.filled(archive.groups.size, false),
   }
 }
 
-simd fn Walk.restores(edit self, leaf: Node, machine: Machine, fleet: Fleet) -> Bool {
+simd fn Walk.restores(edit self, leaf: Leaf, fleet: Fleet) -> Bool {
   @go_to(leaf.parent)
   inherited = @replaced.size
-  @apply(leaf.overrides)
+  archive = @archive
+  _ = archive.read_leaf(leaf.record, entry => @apply(entry))
+  machine = fleet.machines[leaf.machine]
+  for value in own_values.values(machine.own) {
+    @apply(Entry { setting: value.setting, value: own })
+  }
 
   var lacking = u64(0), count = 0
   for number in machine.bundles {
@@ -138,10 +156,11 @@ simd fn Walk.restores(edit self, leaf: Node, machine: Machine, fleet: Fleet) -> 
 }
 
 fn Walk.go_to(edit self, group: u32?) {
+  archive = @archive
   var above = group
   while above is some(at) and not @is_on_path[at] {
     @pending.push(at)
-    above = @groups[at].parent
+    above = @archive.groups[at].parent
   }
 
   while @path.last() is some((last, before)) and above != last {
@@ -153,15 +172,14 @@ fn Walk.go_to(edit self, group: u32?) {
   while @pending.pop() is some(at) {
     @path.push((at, @replaced.size))
     @is_on_path[at] = true
-    @apply(@groups[at].overrides)
+    for entry in archive.groups[at].overrides { @apply(entry) }
   }
 }
 
-fn Walk.apply(edit self, overrides: [Entry]) {
-  for entry in overrides {
-    line = @set(entry.setting, @lines.lines[@lines.position(entry)])
-    @replaced.push(Replaced { setting: entry.setting, line })
-  }
+inline fn Walk.apply(edit self, entry: Entry) {
+  line = @lines.lines[@lines.position(entry)]
+  if line == @current[entry.setting] { return }
+  @replaced.push(Replaced { setting: entry.setting, line: @set(entry.setting, line) })
 }
 
 fn Walk.undo_to(edit self, size: Size) {

@@ -43,3 +43,8 @@ test "the check refuses a tree in which one override is another" (
   entry.value = u32((entry.value + 1 + Int(value) % (choices - 1)) % choices)
   expect not restores_exactly(compress.encode(fleet, family), fleet)
 }
+
+test "the check refuses an archive that lacks one of a machine's own values" {
+  fleet = parse("[a]\nx=1\ny=1\n[b]\ny=2\n")
+  expect not restores_exactly(pack(parse("[a]\nx=1\n[b]\ny=2\n")).bytes, fleet)
+}

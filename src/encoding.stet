@@ -9,7 +9,7 @@ import ./layout { Column, Layout, Section, version }
 import ./nodes { Width }
 import ./own_values
 
-// Blocks are made on all cores, this many at a time.
+// Blocks are made on all cores, this many at a time, while the last ones are added to the file.
 const blocks_per_round = 256
 
 // How one setting's values are stored. `numbers` has the archive's number for each of the fleet's.
@@ -67,19 +67,22 @@ fn Numbering.of(is_common: [Bool], first_rare: u32) -> Numbering {
 }
 
 fn Encoder.file(self) -> List<u8> {
-  var file = blockfile.Writer.new(@layout.total_blocks()), counts = List<u8>()
-  @layout.put(edit counts)
-  file.add(counts)
+  var file = blockfile.Writer.new(@layout.total_blocks()), made: List<List<u8>> = [[]]
+  @layout.put(edit made[0])
   for section in Section.all {
     block_count = Int(@layout.block_count(section))
     for first in 0..block_count by blocks_per_round {
       size = min(blocks_per_round, block_count - first)
-      for block in parallel.filled_by(size, at => @block(section, u32(first + at))) {
-        file.add(block)
-      }
+      (next, _) = parallel.both_complete(
+        () => parallel.filled_by(size, at => @block(section, u32(first + at))),
+        () => for block in made { file.add(block) },
+      )
+
+      made = next
     }
   }
 
+  for block in made { file.add(block) }
   file.finish(version, @layout.total_blocks())
 }
 

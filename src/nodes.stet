@@ -19,6 +19,11 @@ pub data Counts { settings: u32, groups: u32 }
 
 fn Counts.setting_width(self) -> Width { width(@settings.saturating_sub(1)) }
 
+// Returns about how many overrides a node of this size has.
+pub fn Counts.expected_overrides(self, record: [u8]) -> Size {
+  8 * record.size / (@setting_width() + 4)
+}
+
 // `value_bits` returns an override's value as the archive numbers it, and the width of that.
 pub inline fn pack(
   node: Node,
@@ -47,12 +52,10 @@ pub inline fn read<E>(
   counts: Counts,
   earlier_groups: u32,
   value_width: fn(u32) -> Width fails E,
-  visit: fn(Entry),
+  visit: fn(Entry) fails E,
 ) -> u32? {
   var bits = low_bits.reader(record), least_setting = 0
-  parent = read_number(edit bits, width(counts.groups))
-  if parent > earlier_groups { fail Damage.corrupt }
-
+  group = read_parent(edit bits, counts, earlier_groups)
   setting_width = counts.setting_width()
   while bits.peek() & 1 == 1 {
     setting = u32((bits.unsigned(setting_width + 1) catch _ { fail Damage.corrupt }) >> 1)
@@ -61,19 +64,19 @@ pub inline fn read<E>(
     visit(Entry { setting, value: read_number(edit bits, value_width(setting)) })
   }
 
-  if parent == 0 { none } else { parent - 1 }
+  group
 }
 
-pub inline fn unpack<E>(
-  record: [u8],
-  counts: Counts,
-  earlier_groups: u32,
-  value_width: fn(u32) -> Width fails E,
-) -> Node {
-  var overrides = List<Entry>()
-  overrides.reserve_exact(8 * record.size / (counts.setting_width() + 4))
-  parent = read(record, counts, earlier_groups, value_width, entry => overrides.push(entry))
-  Node { parent, overrides }
+// Returns just a node's parent.
+pub fn parent(record: [u8], counts: Counts, earlier_groups: u32) -> u32? {
+  var bits = low_bits.reader(record)
+  read_parent(edit bits, counts, earlier_groups)
+}
+
+inline fn read_parent(edit bits: low_bits.Reader, counts: Counts, earlier_groups: u32) -> u32? {
+  number = read_number(edit bits, width(counts.groups))
+  if number > earlier_groups { fail Damage.corrupt }
+  if number == 0 { none } else { number - 1 }
 }
 
 inline fn read_number(edit bits: low_bits.Reader, bit_count: Width) -> u32 {

@@ -187,7 +187,14 @@ inline fn unpack_node<E>(
   value_count: fn(u32) -> u32 fails E,
 ) -> Node {
   counts = nodes.Counts { settings: layout.settings, groups: layout.groups }
-  node = nodes.unpack(record, counts, earlier_groups, setting => nodes.width(value_count(setting)))
-  if node.overrides.any(entry => entry.value > value_count(entry.setting)) { fail Damage.corrupt }
-  node
+  var overrides = List<Entry>()
+  parent = nodes.read(
+    record,
+    counts,
+    earlier_groups,
+    setting => nodes.width(value_count(setting)),
+    entry => overrides.push(entry),
+  )
+  if overrides.any(entry => entry.value > value_count(entry.setting)) { fail Damage.corrupt }
+  Node { parent, overrides }
 }

@@ -76,11 +76,11 @@ inline fn next_or_last(edit list: Values) -> (u32, [u8]) {
 }
 
 // Reads the rest of a batch, and passes each value to `visit` with its machine's position.
-pub inline fn read_batch(
+pub inline fn read_batch<E>(
   edit input: fields.Reader,
   machine_count: Size,
   setting_count: u32,
-  visit: fn(Size, Value),
+  visit: fn(Size, Value) fails E,
 ) {
   require machine_count <= 32
 
