@@ -2,6 +2,9 @@
 import ./fleet { Bundle }
 import ./known_lines { mix }
 
+// Merging usually adds a few bundles to a machine, so its list has room for this many more.
+const spare = 4
+
 // A slot is free if it has no bits.
 data Slot { bits: u64 = 0, word: u32 = 0, number: u32 = 0 }
 
@@ -34,15 +37,16 @@ pub simd fn BundleNumbers.number(edit self, bundles: [Bundle]) -> List<u32> {
   while 2 * (@uses.size + bundles.size) > @slots.size { @grow() }
   for bundle in bundles { @slots.prefetch(@home(bundle)) }
 
-  var numbers = List.filled(bundles.size, u32(0))
-  for index, bundle in bundles {
+  var numbers = List<u32>()
+  numbers.reserve_exact(bundles.size + spare)
+  for bundle in bundles {
     at = @find(bundle)
     if @slots[at].bits == 0 {
       @slots[at] = Slot { bits: bundle.bits, word: bundle.word, number: u32(@uses.size) }
       @uses.push(0)
     }
 
-    numbers[index] = @slots[at].number
+    numbers.push(@slots[at].number)
   }
 
   for number in numbers { @uses[number] += 1 }

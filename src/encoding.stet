@@ -10,7 +10,7 @@ import ./nodes { Width }
 import ./own_values
 
 // Blocks are made on all cores, this many at a time, while the last ones are added to the file.
-const blocks_per_round = 256
+const blocks_per_round = 128
 
 // How one setting's values are stored. `numbers` has the archive's number for each of the fleet's.
 data Numbering { column: Column, width: Width, numbers: List<u32> }

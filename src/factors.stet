@@ -4,6 +4,7 @@
 // Each pack is found, and becomes one trait, a factor, that weighs as much as its lines. This only
 // guides the clustering, so a mistake here costs space and nothing else.
 import parallel
+import sorted/numbers
 import ./fleet { Entry, Fleet, absent, each_line, own }
 import ./known_lines { mix }
 import ./traits { Profile, Traits }
@@ -179,7 +180,7 @@ fn profiles(fleet: Fleet, factors: [Factor]) -> List<Profile> {
       }
 
       for factor in voted { votes[factor] = 0 }
-      marks[..count].sort()
+      numbers.sort_u32s(edit marks[..count])
       part[at] = copy marks[..count]
     }
   })

@@ -3,6 +3,7 @@ import cli
 import cores
 import io
 import system
+import tasks
 import ./archive { Archive }
 import ./blockfile
 import ./compress
@@ -62,6 +63,9 @@ fn pack(from: Path?, to: Path) {
   Console.print("depth      {packed.depth}")
   Console.print("overrides  {packed.override_count}")
   Console.print("bytes      {packed.bytes.size}")
+
+  // Freeing every machine would take a few percent of the time.
+  tasks.quit(0)
 }
 
 fn get(path: Path, machine: Str) {

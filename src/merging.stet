@@ -19,11 +19,15 @@ pub data Scanned {
 pub fn merge(take scanned: Scanned) -> Fleet {
   Scanned { pieces: listed, tables, numbered, hasher } = take scanned
   var pieces = listed
-  (ranks, repeats) =
-    parallel.both_complete(() => rank_machines(pieces), () => Repeats.of(pieces, numbered, hasher))
+  (ranks, may_repeat) = parallel.both_complete(
+    () => rank_machines(pieces),
+    () => find_repeats(pieces, numbered, hasher),
+  )
+
+  for edit piece in pieces { piece.hashes = [] }
 
   settings = Settings.of(tables)
-  shared = Shared.of(pieces, tables, numbered, settings, repeats)
+  shared = Shared.of(pieces, tables, numbered, settings, may_repeat)
   if shared.own_count + shared.lines.count(entry => absent < entry.value < own) > max_numbered {
     fail Invalid { line_number: pieces.sum(piece => piece.line_count), problem: :too_many }
   }
@@ -36,13 +40,13 @@ pub fn merge(take scanned: Scanned) -> Fleet {
     bundles.extend(scanner.bundles)
   }
 
-  pieces.parallel_each((_, edit piece) => {
+  pieces.parallel_each((at, edit piece) => {
     renumber(
       edit piece,
       settings.numbers[piece.scanner],
       first_bundles[piece.scanner],
       shared,
-      repeats,
+      may_repeat[at],
     )
   })
 
@@ -93,7 +97,8 @@ fn rank_machines(pieces: [Piece]) -> List<u32> {
 // For each of many cells, whether one loose line's hash falls there, and whether two do.
 type Repeats { words: List<u64> }
 
-fn Repeats.of(pieces: [Piece], numbered: [List<u8>], hasher: Hasher) -> Repeats {
+// Returns, for each piece's loose lines, whether another machine may have the same line.
+fn find_repeats(pieces: [Piece], numbered: [List<u8>], hasher: Hasher) -> List<List<Bool>> {
   count = pieces.sum(piece => piece.hashes.size)
   var repeats = Repeats { words: List.filled(1 << (count / 4).bit_width(), u64(0)) }
   for piece in pieces {
@@ -109,7 +114,7 @@ fn Repeats.of(pieces: [Piece], numbered: [List<u8>], hasher: Hasher) -> Repeats 
     repeats.add(hasher.hash(padded, line.size))
   }
 
-  repeats
+  parallel.map(pieces, piece => piece.hashes.map(hash => repeats.may_repeat(hash)))
 }
 
 inline fn Repeats.add(edit self, hash: u32) {
@@ -159,7 +164,7 @@ fn Shared.of(
   tables: [Tables],
   numbered: [List<u8>],
   settings: Settings,
-  repeats: Repeats,
+  may_repeat: [List<Bool>],
 ) -> Shared {
   var totals = List.filled(settings.names.size, 0), uses = List.filled(numbered.size, 0)
   for scanner, its in tables {
@@ -177,10 +182,11 @@ fn Shared.of(
     columns[setting].push(Held { value, holders: u32(uses[line]), line: u32(line) })
   }
 
-  for values in take parallel.map(
-    pieces,
-    piece => suspects(piece, settings.numbers[piece.scanner], repeats),
-  ) {
+  found = parallel.filled_by(
+    pieces.size,
+    at => suspects(pieces[at], settings.numbers[pieces[at].scanner], may_repeat[at]),
+  )
+  for values in take found {
     for value in values {
       columns[value.setting].push(Held { value: value.bytes, holders: 1, line: none })
     }
@@ -199,13 +205,13 @@ fn Shared.of(
 }
 
 // Returns the loose lines that another machine may have too.
-fn suspects(piece: Piece, setting_numbers: [u32], repeats: Repeats) -> List<Value> {
+fn suspects(piece: Piece, setting_numbers: [u32], may_repeat: [Bool]) -> List<Value> {
   from piece
 
   var found = List<Value>(), at = 0
   for machine in piece.machines {
     for value in own_values.values(machine.own) {
-      if repeats.may_repeat(piece.hashes[at]) {
+      if may_repeat[at] {
         found.push(Value { setting: setting_numbers[value.setting], bytes: value.bytes })
       }
 
@@ -262,9 +268,8 @@ fn renumber(
   setting_numbers: [u32],
   first_bundle: u32,
   shared: Shared,
-  repeats: Repeats,
+  may_repeat: [Bool],
 ) {
-  hashes = piece.hashes.take()
   var at = 0, lines = List<u32>(), list = List<u8>()
   for edit machine in piece.machines {
     var kept = List<Value>()
@@ -272,11 +277,7 @@ fn renumber(
     lines.clear()
     for value in own_values.values(machine.own) {
       setting = setting_numbers[value.setting]
-      number = if repeats.may_repeat(hashes[at]) {
-        shared.dictionary[setting].number_of(value.bytes)
-      } else {
-        none
-      }
+      number = if may_repeat[at] { shared.dictionary[setting].number_of(value.bytes) } else { none }
 
       if number is none { kept.push(Value { setting, bytes: value.bytes }) }
       if shared.line_numbers[setting].get(number else 0) is some(line) { lines.push(line) }
@@ -286,7 +287,10 @@ fn renumber(
     kept.sort_by(value => value.setting)
     list.clear()
     for value in kept { own_values.put(edit list, value.setting, value.bytes) }
-    machine.own = copy list
+    machine.own.clear()
+    machine.own.reserve_exact(list.size)
+    machine.own.extend(list)
+    if lines.size > 8 { machine.own.shrink_to_fit() }
 
     for edit bundle in machine.bundles { bundle += first_bundle }
     machine.bundles.reserve_exact(lines.size)

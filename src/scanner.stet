@@ -250,6 +250,8 @@ pub fn Scanner.end_machine(edit self) {
 // Returns the machines that have ended since the last call.
 pub fn Scanner.take_piece(edit self) -> Piece {
   @draft.header_line -= @piece.line_count
+  @piece.machines.shrink_to_fit()
+  @piece.hashes.shrink_to_fit()
   replace(edit @piece, Piece { scanner: @piece.scanner })
 }
 
