@@ -94,8 +94,11 @@ fn FleetLines.of(archive: Archive, fleet: Fleet) -> FleetLines? {
 
   var lines = copy by_fleet.lines
   for at, setting in archive.dictionary {
+    var number = absent
     for index, value in setting.values {
-      number = try fleet.dictionary[at].number_of(value)
+      // The values are mostly in the same order.
+      is_next = fleet.dictionary[at].values.get(number) == value
+      number = if is_next { number + 1 } else { try fleet.dictionary[at].number_of(value) }
       lines[by_fleet.starts[at] + 1 + index] = by_fleet.lines[by_fleet.starts[at] + number]
     }
   }

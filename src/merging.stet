@@ -47,6 +47,7 @@ pub fn merge(take scanned: Scanned) -> Fleet {
       first_bundles[piece.scanner],
       shared,
       may_repeat[at],
+      shared.first_sources[at],
     )
   })
 
@@ -146,17 +147,27 @@ fn Settings.of(tables: [Tables]) -> Settings {
   Settings { names, numbers }
 }
 
-// A value that this many machines have. If the scanners numbered its line, that's `line`.
-data Held { value: [u8], holders: u32, line: u32? }
+// Takes a line that a scanner numbered.
+fn Settings.parse(self, line: [u8]) -> Value {
+  from line
 
-// The values that machines share. `line_numbers` has the line for each of a setting's values, after
-// the one that stands for an own value.
+  (name, some(bytes)) = line[..line.size - 1].cut('=') else panic("only settings are numbered")
+  Value { setting: u32(@names.partition_point(other => other.less(name))), bytes }
+}
+
+// A value that may be shared. The numbered lines are the first sources, and the suspects of each
+// piece follow.
+data Candidate { value: [u8], source: Size, is_repeat: Bool = false }
+
+// The values that machines share.
 data Shared {
   dictionary: List<Setting> = [],
   holders: List<List<Int>> = [],
   own_count: Int = 0,
   lines: List<Entry>,
-  line_numbers: List<List<u32>> = [],
+  own_lines: List<u32?> = [],  // for each setting, the line that stands for an own value
+  source_lines: List<u32?>,    // each source's line, if it's shared
+  first_sources: List<Size>,   // for each piece
 }
 
 fn Shared.of(
@@ -174,37 +185,37 @@ fn Shared.of(
     }
   }
 
-  var columns = List.filled(settings.names.size, List<Held>())
-  for line, text in numbered {
-    (name, some(value)) = text[..text.size - 1].cut('=') else panic("only settings are numbered")
-    setting = settings.names.partition_point(other => other.less(name))
-    totals[setting] += uses[line]
-    columns[setting].push(Held { value, holders: u32(uses[line]), line: u32(line) })
-  }
-
-  found = parallel.filled_by(
+  var sources = parallel.filled_by(
     pieces.size,
     at => suspects(pieces[at], settings.numbers[pieces[at].scanner], may_repeat[at]),
   )
-  for values in take found {
-    for value in values {
-      columns[value.setting].push(Held { value: value.bytes, holders: 1, line: none })
-    }
+  sources.insert(0, parallel.map(numbered, text => settings.parse(text)))
+  for line, value in sources[0] { totals[value.setting] += uses[line] }
+
+  var first_sources = List<Size>(), source_count = 0
+  for values in sources {
+    source_count += values.size
+    first_sources.push(source_count)
   }
 
-  columns.parallel_each((_, edit column) => keep_shared(edit column))
+  (candidates, bounds) = sorted_candidates(sources, settings.names.size)
+  var shared = Shared {
+    lines: List.filled(numbered.size, Entry { setting: 0, value: absent }),
+    source_lines: List<u32?>.filled(source_count, none),
+    first_sources,
+  }
 
   machine_count = pieces.sum(piece => piece.machines.size)
-  var shared = Shared { lines: List.filled(numbered.size, Entry { setting: 0, value: absent }) }
-  for setting, column in columns {
-    shared.add_setting(settings.names[setting], column, machine_count - totals[setting])
-    shared.own_count += totals[setting] - column.sum(held => Int(held.holders))
+  for setting, name in settings.names {
+    shared.add_setting(name, candidates[bounds[setting]..bounds[setting + 1]], uses)
+    shared.own_count += totals[setting] - shared.holders[setting].sum()
+    shared.holders[setting][absent] = machine_count - totals[setting]
   }
 
   shared
 }
 
-// Returns the loose lines that another machine may have too.
+// Returns the suspects, which are the loose lines that another machine may have too.
 fn suspects(piece: Piece, setting_numbers: [u32], may_repeat: [Bool]) -> List<Value> {
   from piece
 
@@ -222,44 +233,69 @@ fn suspects(piece: Piece, setting_numbers: [u32], may_repeat: [Bool]) -> List<Va
   found
 }
 
-// Leaves one item for each value that several machines have, in order.
-fn keep_shared(edit column: List<Held>) {
-  column.sort_by(held => held.value)
-  var kept = List<Held>(), at = 0
-  while at < column.size {
-    var total = column[at]
-    at += 1
-    while at < column.size and column[at].value == total.value {
-      total.holders += column[at].holders
-      total.line = total.line else column[at].line
-      at += 1
+// Returns the sources in order of setting and then of value, and where each setting's start.
+fn sorted_candidates(
+  take sources: List<List<Value>>,
+  setting_count: Size,
+) -> (List<Candidate>, List<Int>) {
+  var bounds = List.filled(setting_count + 1, 0)
+  for values in sources {
+    for value in values { bounds[Int(value.setting) + 1] += 1 }
+  }
+
+  for setting in 0..setting_count { bounds[setting + 1] += bounds[setting] }
+
+  var candidates = List.filled(bounds[setting_count], Candidate { value: [], source: 0 })
+  var places = copy bounds, source = 0
+  for values in take sources {
+    for value in values {
+      candidates[places[value.setting]] = Candidate { value: value.bytes, source }
+      places[value.setting] += 1
+      source += 1
     }
-
-    if total.holders > 1 { kept.push(total) }
   }
 
-  column = kept
+  parallel.parts(edit candidates, bounds, (_, edit column) => {
+    column.sort_by(candidate => candidate.value)
+    for at in 1..column.size {
+      column[at].is_repeat = column[at].value == column[at - 1].value
+    }
+  })
+
+  (candidates, bounds)
 }
 
-fn Shared.add_setting(edit self, name: [u8], column: [Held], absences: Int) {
+// `uses` has how many machines have each numbered line as a bit.
+fn Shared.add_setting(edit self, name: [u8], candidates: [Candidate], uses: [Int]) {
   setting = u32(@dictionary.size)
-  @dictionary.push(Setting { name: copy name, values: column.map(held => copy held.value) })
-  @holders.push([absences] + column.map(held => Int(held.holders)))
+  var values = List<List<u8>>(), holders: List<Int> = [0], rest = candidates
+  while not rest.is_empty() {
+    equal = rest[..1 + (rest[1..].find_where(other => not other.is_repeat) else rest.size - 1)]
+    rest = rest[equal.size..]
 
-  var numbers = List<u32>()
-  if not column.is_empty() { numbers.push(@add_line(Entry { setting, value: own }, none)) }
-  for index, held in column {
-    numbers.push(@add_line(Entry { setting, value: u32(index + 1) }, held.line))
+    // The sort was stable, so a numbered line is first.
+    is_numbered = equal[0].source < uses.size
+    count = if is_numbered { uses[equal[0].source] + equal.size - 1 } else { equal.size }
+    if count < 2 { continue }
+
+    values.push(copy equal[0].value)
+    holders.push(count)
+    line = if is_numbered { u32(equal[0].source) } else { @new_line() }
+    @lines[line] = Entry { setting, value: u32(values.size) }
+    for candidate in equal { @source_lines[candidate.source] = line }
   }
 
-  @line_numbers.push(numbers)
+  own_line = if values.is_empty() { none } else { some(@new_line()) }
+  if own_line is some(line) { @lines[line] = Entry { setting, value: own } }
+  @own_lines.push(own_line)
+  values.shrink_to_fit()
+  @dictionary.push(Setting { name: copy name, values })
+  @holders.push(holders)
 }
 
-// Says what a line means, and returns its number.
-fn Shared.add_line(edit self, entry: Entry, number: u32?) -> u32 {
-  line = number else u32(@lines.size)
-  if number is none { @lines.push(entry) } else { @lines[line] = entry }
-  line
+fn Shared.new_line(edit self) -> u32 {
+  @lines.push(Entry { setting: 0, value: absent })
+  u32(@lines.size - 1)
 }
 
 // Gives the piece's machines the fleet's numbers, and leaves just their own values loose.
@@ -269,28 +305,30 @@ fn renumber(
   first_bundle: u32,
   shared: Shared,
   may_repeat: [Bool],
+  first_source: Size,
 ) {
-  var at = 0, lines = List<u32>(), list = List<u8>()
+  var at = 0, source = first_source, lines = List<u32>(), list = List<u8>()
   for edit machine in piece.machines {
     var kept = List<Value>()
     kept.reserve(16)
     lines.clear()
     for value in own_values.values(machine.own) {
       setting = setting_numbers[value.setting]
-      number = if may_repeat[at] { shared.dictionary[setting].number_of(value.bytes) } else { none }
-
-      if number is none { kept.push(Value { setting, bytes: value.bytes }) }
-      if shared.line_numbers[setting].get(number else 0) is some(line) { lines.push(line) }
+      shared_line = if may_repeat[at] { shared.source_lines[source] } else { none }
+      if shared_line is none { kept.push(Value { setting, bytes: value.bytes }) }
+      if (shared_line else shared.own_lines[setting]) is some(line) { lines.push(line) }
+      source += Int(may_repeat[at])
       at += 1
     }
 
     kept.sort_by(value => value.setting)
     list.clear()
     for value in kept { own_values.put(edit list, value.setting, value.bytes) }
+    loose_size = machine.own.size
     machine.own.clear()
     machine.own.reserve_exact(list.size)
     machine.own.extend(list)
-    if lines.size > 8 { machine.own.shrink_to_fit() }
+    if 2 * list.size < loose_size { machine.own.shrink_to_fit() }
 
     for edit bundle in machine.bundles { bundle += first_bundle }
     machine.bundles.reserve_exact(lines.size)
