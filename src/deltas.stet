@@ -37,12 +37,6 @@ pub inline fn Encoder.put(self, record: [u8], edit out: List<u8>) -> Encoder {
   Encoder { previous: record, suffix }
 }
 
-pub fn encode(records: [List<u8>]) -> List<u8> {
-  var out = List<u8>(), encoder = Encoder {}
-  for record in records { encoder = encoder.put(record, edit out) }
-  out
-}
-
 // Turns each record into the next in place.
 pub type Decoder { buffer: List<u8> = [], size: Size = 0, suffix: Size = 0 }
   where size <= buffer.size

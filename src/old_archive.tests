@@ -3,7 +3,7 @@ import ./cluster
 import ./family { restore }
 import ./fleet { Fleet }
 import ./own_values
-import ./samples { Row, family_from, machine_name, parse, snapshot_text }
+import ./samples { Row, as_deltas, family_from, machine_name, parse, snapshot_text }
 import ./shape { Shape }
 
 // The first release's writer.
@@ -35,7 +35,7 @@ fn encode(family: Contents) -> List<u8> {
 
 fn encode_records(records: [List<u8>]) -> List<u8> {
   var file = blockfile.Writer.new(records.size.ceil_div(records_per_block))
-  for block in records.chunks(records_per_block) { file.add(deltas.encode(block)) }
+  for block in records.chunks(records_per_block) { file.add(as_deltas(block)) }
   file.finish(version, records.size)
 }
 
@@ -90,7 +90,7 @@ test "the last block may be full, or nearly empty" {
 
 test "a wrong count of records is refused, even with the right checksum" {
   var file = blockfile.Writer.new(1)
-  file.add(deltas.encode([['a'], ['b'], ['c']]))
+  file.add(as_deltas([['a'], ['b'], ['c']]))
   expect decode_records(file.finish(version, each(2, 4, 65, 1 << 40))) fails :corrupt
 }
 

@@ -1,5 +1,6 @@
 // Generated fleets for the tests, and the snapshots that a plain writer makes of them.
 import ./blockfile
+import ./deltas
 import ./family { Family, overlay_into }
 import ./fleet { Entry, Fleet, Setting, absent, each_line, own }
 import ./known_lines { Hasher, slack }
@@ -147,6 +148,12 @@ pub fn merges_from(picks: [u8], machine_count: Int) -> List<Merge> {
 pub fn family_from(fleet: Fleet, picks: [u8]) -> Family {
   if fleet.machines.is_empty() { return Family { groups: [], leaves: [] } }
   Family.of(fleet, Shape.of(merges_from(picks, fleet.machines.size)))
+}
+
+pub fn as_deltas(records: [List<u8>]) -> List<u8> {
+  var out = List<u8>(), encoder = deltas.Encoder {}
+  for record in records { encoder = encoder.put(record, edit out) }
+  out
 }
 
 // Returns a file of version 2 with these blocks.

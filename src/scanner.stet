@@ -4,7 +4,6 @@
 // Most lines are repeats. So a line that a scanner sees twice is given a number, and after that is
 // just a bit in its machine's set. Any other line is loose: it's kept as it is, until merging finds
 // out whether another machine has it.
-import hint
 import ./bundle_numbers { BundleNumbers }
 import ./fleet { Bundle, Machine }
 import ./known_lines { Hasher, Known, KnownLines, Sightings, line_size, mix, slack }
@@ -197,7 +196,6 @@ inline fn Scanner.add_setting(edit self, setting: u32) {
 }
 
 fn Scanner.add_unknown(edit self, line: [u8], hash: u32) {
-  hint.no_inline()
   match snapshot.parse_line(line[..line.size - 1]) {
     :blank => {}
     :header(name) => {

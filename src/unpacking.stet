@@ -27,6 +27,30 @@ type Lines {
   positions: List<List<u32?>>,  // by setting and value
 }
 
+fn Lines.of(archive: Archive, is_above_base: [Bool]) -> Lines {
+  dictionary = archive.dictionary[..]
+  var lines = Lines {
+    positions: dictionary.map(setting => List<u32?>.filled(setting.values.size, none)),
+  }
+
+  // The groups are in preorder, so this puts a group's lines after those that it inherits.
+  for group, node in archive.groups {
+    if not is_above_base[group] { continue }
+    for entry in node.overrides {
+      if entry.value != absent { lines.place(entry, dictionary) }
+    }
+  }
+
+  for at, setting in dictionary {
+    for value in 1..=setting.values.size {
+      lines.place(Entry { setting: u32(at), value: u32(value) }, dictionary)
+    }
+  }
+
+  lines.text.grow_by(piece_size, 0)
+  lines
+}
+
 // Adds an entry's line, if it's new.
 inline fn Lines.place(edit self, entry: Entry, dictionary: [Setting]) {
   if @positions[entry.setting][entry.value - 1] is not none { return }
@@ -53,6 +77,13 @@ fn Lines.runs(self, entries: [Entry]) -> List<Run> {
 
   runs.shrink_to_fit()
   runs
+}
+
+// Returns the first position in a run whose setting isn't before this one. Overrides often come
+// together, so it's usually the run's first.
+inline fn Lines.first_from(self, setting: u32, from: u32, to: u32) -> u32 {
+  if @settings[from] >= setting { return from }
+  from + u32(@settings[from..to].partition_point(other => other < setting))
 }
 
 inline fn Lines.write(self, from: u32, to: u32, edit out: List<u8>) {
@@ -94,26 +125,7 @@ pub fn Printer.of(archive: Archive, least_users: Int = machines_per_base) -> Pri
     if is_above_base[group] { is_above_base[parent] = true }
   }
 
-  // The groups are in preorder, so this puts a group's lines after those that it inherits.
-  dictionary = archive.dictionary[..]
-  var lines = Lines {
-    positions: dictionary.map(setting => List<u32?>.filled(setting.values.size, none)),
-  }
-
-  for group, node in archive.groups {
-    if not is_above_base[group] { continue }
-    for entry in node.overrides {
-      if entry.value != absent { lines.place(entry, dictionary) }
-    }
-  }
-
-  for at, setting in dictionary {
-    for value in 1..=setting.values.size {
-      lines.place(Entry { setting: u32(at), value: u32(value) }, dictionary)
-    }
-  }
-
-  lines.text.grow_by(piece_size, 0)
+  lines = Lines.of(archive, is_above_base)
   bases = parallel.filled_by(users.size, group => {
     if users[group] < least_users { return none }
     some(lines.runs(restore(archive.groups, archive.groups[group])))
@@ -203,14 +215,7 @@ simd fn Printer.write_merged(
     }
 
     if rest.first() is some(run) and lines.settings[next] <= entry.setting {
-      ahead = lines.settings[next..run.to]
-      end = next + u32(
-        if ahead[0] == entry.setting {
-          0
-        } else {
-          ahead.partition_point(setting => setting < entry.setting)
-        }
-      )
+      end = lines.first_from(entry.setting, next, run.to)
       if next < end { lines.write(next, end, edit out) }
       next = end + u32(Int(lines.settings[end] == entry.setting))
     }

@@ -3,9 +3,11 @@
 #
 # The fleet is made from a known hierarchy (role, system, site, hardware and rack), with a few
 # settings drifting on each machine, so there's a count of overrides to compare the result with.
+import filecmp
 import hashlib
 import os
 import random
+import shutil
 import subprocess
 import time
 
@@ -81,9 +83,12 @@ def run(*arguments):
 
 
 def check_pack():
+    with open("fleet.txt", "wb") as out:
+        digests, planted = write_snapshot(out)
     command = [PROGRAM, "pack", "-", "-o", "fleet.tree"]
     with subprocess.Popen(command, stdin=subprocess.PIPE, stdout=subprocess.PIPE) as pack:
-        digests, planted = write_snapshot(pack.stdin)
+        with open("fleet.txt", "rb") as snapshot:
+            shutil.copyfileobj(snapshot, pack.stdin)
         pack.stdin.close()
         counts = {key.decode(): int(count) for key, count in map(bytes.split, pack.stdout)}
     print(counts, "planted:", planted)
@@ -92,6 +97,21 @@ def check_pack():
     assert counts["depth"] <= 56
     assert counts["bytes"] < 4_000_000
     return digests
+
+
+def check_parts():
+    """A file is read in parts on all cores, with the same result as a pipe gives."""
+    assert run("pack", "fleet.txt", "-o", "parts.tree").returncode == 0
+    assert filecmp.cmp("fleet.tree", "parts.tree", shallow=False)
+
+    with open("fleet.txt", "r+b") as snapshot:
+        start = snapshot.read(100_000_000) + snapshot.readline()
+        line_number = start.count(b"\n") + 1
+        snapshot.seek(len(start))
+        snapshot.write(b"mistake\n")
+    refused = run("pack", "fleet.txt", "-o", "parts.tree")
+    assert refused.stderr == b"fleettree: line %d: expected NAME=VALUE or [MACHINE]\n" % line_number
+    os.remove("fleet.txt")
 
 
 def check_unpack(digests):
@@ -131,6 +151,7 @@ def check_get(digests):
 
 
 expected = check_pack()
+check_parts()
 check_unpack(expected)
 check_groups()
 check_get(expected)

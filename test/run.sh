@@ -34,7 +34,7 @@ expect_exit 0 "$PROGRAM" get archive "$(printf '\377')"
 printf '\376=\000\r\n' | cmp - out
 expect_exit 3 "$PROGRAM" get archive a
 
-# A snapshot is read in pieces of a few megabytes. No byte may be lost where two of them meet, not
+# A snapshot is read in pieces. No byte may be lost where two of them meet, not
 # even a byte-order mark or a carriage return, which readers of lines often drop.
 awk 'BEGIN {
   print "[a]"
