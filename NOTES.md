@@ -7,6 +7,10 @@
 - **What does a snapshot look like?** The spec gives no format, so it's `[machine]` lines and
   `name=value` lines. There are no escapes, so a value that has several lines has to be escaped by
   whatever takes the snapshot.
+- **Does every value need a dictionary number?** Taken as no. A value that only one machine has is
+  stored with that machine, after its setting's number. It still counts as an override.
+- **Does a snapshot have to get the same tree in every release?** Taken as no, since the spec leaves
+  the choice open. Large fleets get a different tree than in the first release (see README.md).
 
 ## Rules that must always hold
 1. Every machine gets back exactly its own settings.
@@ -16,12 +20,14 @@
 5. Restoring one machine takes a short walk from the root, and not the whole archive.
 6. A damaged archive is reported. It never restores wrong settings, or crashes the program.
 7. A pack that fails leaves the earlier archive, and the snapshot, as they were.
+8. An archive that an earlier release wrote still opens.
 
 ## Other rules
 - Above the root, every setting is absent. So the root's defaults count as overrides, and a root
   that has none is removed like any other group, which leaves several trees side by side.
 - Where a value could be set in a group or below it at the same cost, it's set below.
-- The same machines and settings make the same archive, whatever their order in the snapshot.
+- The same machines and settings make the same archive, whatever their order in the snapshot, and
+  on any number of cores.
 - A snapshot may have empty lines, machines with no settings, or no machines, and needn't end with a
   line feed.
 - Names can't be empty. A machine's can't contain `=`, and a setting's can't start with `[`, so that
@@ -29,7 +35,8 @@
 - A carriage return is part of a value. After a `]` it's a mistake, so a snapshot with Windows line
   endings is refused, as is one that starts with a byte-order mark.
 - A snapshot is refused if it has over 2^30 machines, or over 2^30 different `name=value` lines,
-  since their numbers are 32 bits wide.
+  since their numbers are 32 bits wide. The second is reported at the snapshot's last line.
+- If a snapshot has several mistakes, the first is the one that's reported.
 - `pack` replaces an existing file, unless that's the snapshot it was told to read.
 - `unpack` and `tree` check the whole archive before they print anything.
 - `get` needs an archive in a file, and not a pipe.
