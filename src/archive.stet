@@ -22,10 +22,12 @@ pub type Archive {
   first_names: List<List<u8>>,
   blocks: Blocks,
 }
+  claim @value_counts.size == @blocks.layout.settings
+  claim @first_names.size == @blocks.layout.block_count(:batches)
 
 // Reads and checks everything but the batches.
 pub fn Archive.open(file: [u8]) -> Archive {
-  tested claim never panics
+  claim never panics
 
   header = Header.parse(file, file.size)
   if header.version != version { fail Damage.other_version }
@@ -39,7 +41,7 @@ pub fn Archive.open(file: [u8]) -> Archive {
   })
 
   var groups = List<Node>()
-  groups.reserve_exact(group_blocks.sum(block => block.size))
+  groups.reserve_exact(group_blocks.size * Section.groups.per_block)
   for block in take group_blocks { groups.append(block) }
   Archive { dictionary, groups, value_counts, first_names: blocks.strings(:index), blocks }
 }
@@ -89,7 +91,7 @@ pub fn Archive.parent_of(self, record: [u8]) -> u32? {
 // Reads and checks one batch of machines.
 pub fn Archive.batch(self, number: Size) -> List<Leaf> {
   require number < @batch_count()
-  tested claim never panics
+  claim never panics
 
   var names = List<List<u8>>(), lists = List.filled(@batch_size(), List<u8>())
   records = @packed_batch(
@@ -123,8 +125,12 @@ fn Blocks.reader(self, section: Section, number: u32) -> fields.Reader {
 
 // Returns all that's in a section of strings.
 fn Blocks.strings(self, section: Section) -> List<List<u8>> {
+  claim if succeeds { result.size == @layout.item_count(section) }
+
   var strings = List<List<u8>>()
   for number in 0..@layout.block_count(section) {
+    invariant strings.size == min(number * section.per_block, @layout.item_count(section))
+
     (first, end) = @layout.items(section, number)
     strings.append(deltas.decode(@reader(section, number).rest, end - first))
   }
@@ -133,11 +139,19 @@ fn Blocks.strings(self, section: Section) -> List<List<u8>> {
 }
 
 fn Blocks.dictionary(self) -> List<Setting> {
+  claim if succeeds { result.size == @layout.settings }
+
   var rare_values = @strings(:rare_values), rare_taken = 0, dictionary = List<Setting>()
   for number in 0..@layout.block_count(:columns) {
+    invariant dictionary.size == min(number * Section.columns.per_block, @layout.settings)
+    invariant 0 <= rare_taken <= rare_values.size == @layout.rare_values
+
     (first, end) = @layout.items(:columns, number)
     var input = @reader(:columns, number), names = deltas.Decoder.new()
-    for _ in first..end {
+    for setting in first..end {
+      invariant dictionary.size == setting
+      invariant 0 <= rare_taken <= rare_values.size == @layout.rare_values
+
       names.advance(edit input)
       var body = fields.Reader { rest: input.sized() }
       column = Column.parse(edit body, @layout)

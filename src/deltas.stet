@@ -77,6 +77,8 @@ pub inline fn Decoder.advance(edit self, edit input: fields.Reader) {
 
 // Fails unless the bytes are exactly `count` records.
 pub fn decode(bytes: [u8], count: Size) -> List<List<u8>> {
+  claim if succeeds { result.size == count }
+
   var input = fields.Reader { rest: bytes }, decoder = Decoder.new(), records = List<List<u8>>()
   for _ in 0..count {
     decoder.advance(edit input)

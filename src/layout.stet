@@ -33,7 +33,7 @@ pub fn Layout.node_counts(self) -> nodes.Counts {
   nodes.Counts { settings: @settings, groups: @groups }
 }
 
-fn Layout.item_count(self, section: Section) -> u32 {
+pub fn Layout.item_count(self, section: Section) -> u32 {
   match section {
     :widths | :columns => @settings
     :rare_values => @rare_values
