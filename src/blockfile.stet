@@ -13,6 +13,7 @@
 // block from another place or another archive is refused too.
 import crc
 import io
+import ./format
 
 const magic = "fleetree"
 const latest_version = 2
@@ -107,6 +108,7 @@ fn Header.checked_content(self, number: Size, block: [u8]) -> [u8] {
 // Returns what a block holds, if it passes its check. `file` is the whole file.
 pub fn Header.block(self, file: [u8], number: Size) -> [u8] {
   from file
+  claim if succeeds { result == format.file_block(file, number) }
 
   offsets = file.slice(offset_position(number), file.size) else fail Damage.corrupt
   (start, size) = @extent(offsets)
@@ -115,6 +117,9 @@ pub fn Header.block(self, file: [u8], number: Size) -> [u8] {
 
 // Reads a file's blocks as they're asked for.
 pub type Reader { file: io.File, pub readonly header: Header }
+
+// Whether all that has been read agrees with these being the file's bytes.
+pub spec fn Reader.holds(self, file: [u8]) -> Bool { io.holds(@file.name, file) }
 
 pub fn Reader.open(path: Path) -> Reader {
   claim never panics
@@ -128,13 +133,32 @@ pub fn Reader.open(path: Path) -> Reader {
 // Replaces `content` with what a block holds, if it passes its check.
 pub fn Reader.read(self, number: Size, edit content: List<u8>) {
   claim never panics
+  claim every file: List<u8> {
+    if succeeds and @holds(file) { content == format.file_block(file, number) }
+  }
 
   var offsets = [u8(0); 2 * offset_size]
   if @file.read_at(offset_position(number), edit offsets) < offsets.size { fail Damage.corrupt }
 
+  prove every file: List<u8> {
+    if @holds(file) { appears_at(file, offsets, offset_position(number)) }
+  }
+
   (start, size) = @header.extent(offsets)
+  prove start == little_endian(offsets[..8]) and start + size == little_endian(offsets[8..])
   content.grow_to(size, 0)
   content.truncate(size)
   if @file.read_at(start, edit content) < size { fail Damage.corrupt }
+  prove every file: List<u8> {
+    if @holds(file) and size > 0 { appears_at(file, content, start) }
+  }
+
+  prove every file: List<u8> {
+    if @holds(file) {
+      file[offset_position(number)..offset_position(number + 1)] == offsets[..8]
+        and file[offset_position(number + 1)..offset_position(number + 2)] == offsets[8..]
+    }
+  }
+
   content.truncate(@header.checked_content(number, content).size)
 }

@@ -10,6 +10,7 @@
 // The first record is compared with an empty one.
 import ./blockfile { Damage }
 import ./fields { piece_size, put_first, put_number }
+import ./format { Delta }
 
 const size_follows = 1
 const suffix_follows = 2
@@ -43,6 +44,11 @@ pub type Decoder { buffer: List<u8> = [], size: Size = 0, suffix: Size = 0 }
 
 pub fn Decoder.new() -> Decoder { Decoder {} }
 
+// How far the decoder has got, if these bytes are left.
+pub spec fn Decoder.state(self, rest: [u8]) -> Delta {
+  Delta { record: @buffer[..@size], suffix: @suffix, rest }
+}
+
 // Gets ready for another list.
 pub fn Decoder.restart(edit self) {
   @size = 0
@@ -55,6 +61,10 @@ pub inline fn Decoder.record(self) -> [u8] { @buffer[..@size] }
 pub inline fn Decoder.put_record(self, edit out: List<u8>) { put_first(edit out, @buffer, @size) }
 
 pub inline fn Decoder.advance(edit self, edit input: fields.Reader) {
+  claim if succeeds {
+    @state(input.rest) == format.next_delta((old self).state(old input.rest))
+  }
+
   head = input.number()
   size = if head & size_follows != 0 { input.number() } else { @size }
   if head & suffix_follows != 0 { @suffix = input.number() }
@@ -77,10 +87,15 @@ pub inline fn Decoder.advance(edit self, edit input: fields.Reader) {
 
 // Fails unless the bytes are exactly `count` records.
 pub fn decode(bytes: [u8], count: Size) -> List<List<u8>> {
-  claim if succeeds { result.size == count }
+  claim if succeeds {
+    result.size == count
+      and every at in 0..count { result[at] == format.delta(bytes, at + 1).record }
+  }
 
   var input = fields.Reader { rest: bytes }, decoder = Decoder.new(), records = List<List<u8>>()
-  for _ in 0..count {
+  for done in 0..count {
+    invariant decoder.state(input.rest) == format.delta(bytes, done)
+
     decoder.advance(edit input)
     records.push(copy decoder.record())
   }

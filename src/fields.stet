@@ -1,6 +1,7 @@
 // Reads and writes the fields that an archive's blocks are made of. Numbers are varints.
 import leb128
 import ./blockfile { Damage }
+import ./format
 
 pub const piece_size = 32
 
@@ -18,6 +19,7 @@ pub inline fn put_sized(edit out: List<u8>, bytes: [u8]) {
 // the extra ones than to copy just a few, so pass whatever follows them too.
 pub inline fn put_first(edit out: List<u8>, source: [u8], size: Size) {
   require size <= source.size
+  claim out == old out + source[..size]
 
   if size <= piece_size <= source.size {
     end = out.size + size
@@ -38,6 +40,12 @@ pub fn Reader.expect_end(self) {
 }
 
 pub inline fn Reader.number(edit self) -> Size {
+  claim if succeeds {
+    result == format.number(old @rest)
+      and @rest == format.after_number(old @rest)
+      and @rest.size < old @rest.size
+  }
+
   if @rest.first() is some(byte) and byte < 128 {
     @rest = @rest[1..]
     return Int(byte)
@@ -58,7 +66,13 @@ pub inline fn Reader.bytes(edit self, size: Size) -> [u8] {
   bytes
 }
 
-pub inline fn Reader.sized(edit self) -> [u8] { @bytes(@number()) }
+pub inline fn Reader.sized(edit self) -> [u8] {
+  claim if succeeds {
+    result == format.sized(old @rest) and @rest == format.after_sized(old @rest)
+  }
+
+  @bytes(@number())
+}
 
 // Reads what this run of the program wrote, so a mistake is a bug and not damage.
 pub data TrustedReader { rest: [u8] }

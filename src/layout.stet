@@ -14,6 +14,7 @@
 // the rare values in one.
 import ./blockfile { Damage }
 import ./fields { put_number }
+import ./format
 import ./nodes
 
 pub const version = 2
@@ -65,6 +66,8 @@ pub fn Layout.put(self, edit out: List<u8>) {
 }
 
 pub fn Layout.parse(block: [u8], total_blocks: Size) -> Layout {
+  claim if succeeds { result == format.counts(block) }
+
   var input = fields.Reader { rest: block }
   layout = Layout {
     settings: input.u32(),

@@ -1,0 +1,116 @@
+// What an archive's bytes say, for claims to use. None of this runs.
+//
+// These functions suppose that the bytes are sound, and give some answer anyway if they aren't. The
+// real readers refuse damage, and claim to agree with these whenever they succeed. So a change here
+// is a change to the format.
+import leb128
+import ./layout { Layout, Section }
+
+// The bytes in a range, or none at all if the range doesn't fit.
+spec fn between(bytes: [u8], from: Int, to: Int) -> [u8] {
+  if 0 <= from <= to <= bytes.size { bytes[from..to] } else { [] }
+}
+
+// The varint that the bytes start with (see fields.stet).
+pub spec fn number(bytes: [u8]) -> u64 {
+  opaque
+  leb128.first(bytes)
+}
+
+pub spec fn after_number(bytes: [u8]) -> [u8] {
+  opaque
+
+  claim result.size <= bytes.size
+
+  bytes[leb128.end(bytes, 0)..]
+}
+
+// The bytes that follow their size.
+pub spec fn sized(bytes: [u8]) -> [u8] {
+  opaque
+  between(after_number(bytes), 0, number(bytes))
+}
+
+pub spec fn after_sized(bytes: [u8]) -> [u8] {
+  opaque
+
+  claim result.size <= after_number(bytes).size
+
+  between(after_number(bytes), number(bytes), after_number(bytes).size)
+}
+
+// What follows the first `count` sized fields.
+pub spec fn after_fields(bytes: [u8], count: Int) -> [u8] {
+  if count <= 0 { bytes } else { after_sized(after_fields(bytes, count - 1)) }
+}
+
+// A record in a list of deltas (see deltas.stet), and the bytes that follow it.
+pub spec data Delta { record: List<u8>, suffix: Int, rest: List<u8> }
+
+pub spec fn before_deltas(bytes: [u8]) -> Delta { Delta { record: [], suffix: 0, rest: bytes } }
+
+pub spec fn next_delta(previous: Delta) -> Delta {
+  opaque
+
+  claim result.rest.size <= previous.rest.size
+
+  head = Int(number(previous.rest))
+  (has_size, has_suffix, prefix) = (head % 2 == 1, head / 2 % 2 == 1, head / 4)
+  at_size = after_number(previous.rest)
+  size = if has_size { Int(number(at_size)) } else { previous.record.size }
+  at_suffix = if has_size { after_number(at_size) } else { at_size }
+  suffix = if has_suffix { Int(number(at_suffix)) } else { previous.suffix }
+  at_middle = if has_suffix { after_number(at_suffix) } else { at_suffix }
+  Delta {
+    record: between(previous.record, 0, prefix)
+      + between(at_middle, 0, size - prefix - suffix)
+      + between(previous.record, previous.record.size - suffix, previous.record.size),
+    suffix,
+    rest: between(at_middle, size - prefix - suffix, at_middle.size),
+  }
+}
+
+// The last of the first `count` records in a list of deltas.
+pub spec fn delta(bytes: [u8], count: Int) -> Delta {
+  if count <= 0 { before_deltas(bytes) } else { next_delta(delta(bytes, count - 1)) }
+}
+
+// The same, for a list in which each record is a name, and is followed by a sized body.
+pub spec fn named(bytes: [u8], count: Int) -> Delta {
+  if count <= 0 { return before_deltas(bytes) }
+  last = next_delta(named(bytes, count - 1))
+  Delta { ..last, rest: after_sized(last.rest) }
+}
+
+pub spec fn name(bytes: [u8], at: Int) -> [u8] { next_delta(named(bytes, at)).record }
+
+pub spec fn body(bytes: [u8], at: Int) -> [u8] { sized(next_delta(named(bytes, at)).rest) }
+
+// What a block of the file holds, without its checksum (see blockfile.stet).
+pub spec fn file_block(file: [u8], position: Int) -> [u8] {
+  opaque
+  start = between(file, 36 + 8 * position, 44 + 8 * position)
+  end = between(file, 44 + 8 * position, 52 + 8 * position)
+  between(file, little_endian(start), little_endian(end) - 4)
+}
+
+spec fn count(bytes: [u8]) -> u32 { u32.of(number(bytes)) else 0 }
+
+// The counts in the first block (see layout.stet).
+pub spec fn counts(block: [u8]) -> Layout {
+  opaque
+  Layout {
+    settings: count(block),
+    rare_values: count(after_number(block)),
+    groups: count(after_number(after_number(block))),
+    machines: count(after_number(after_number(after_number(block)))),
+  }
+}
+
+pub spec fn layout(file: [u8]) -> Layout { counts(file_block(file, 0)) }
+
+// What one of a section's blocks holds.
+pub spec fn block(file: [u8], section: Section, at: Int) -> [u8] {
+  opaque
+  file_block(file, layout(file).position(section, 0) + at)
+}
