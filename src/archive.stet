@@ -3,16 +3,19 @@
 import parallel
 import ./blockfile { Damage, Header }
 import ./deltas
-import ./family { Leaf, Node }
+import ./family { Leaf, Node, in_order }
 import ./fields
 import ./fleet { Entry, Setting }
+import ./format
 import ./layout { Column, Layout, Section, version }
 import ./nodes
 import ./own_values
+import ./snapshot { max_numbered }
 
 const expected_own_bytes = 320
 
-data Blocks { file: [u8], header: Header, layout: Layout }
+type Blocks { file: [u8], header: Header, layout: Layout }
+  claim @layout == format.layout(@file)
 
 // A setting's values are in the order of their numbers in the archive, which isn't sorted.
 pub type Archive {
@@ -24,6 +27,8 @@ pub type Archive {
 }
   claim @value_counts.size == @blocks.layout.settings
   claim @first_names.size == @blocks.layout.block_count(:batches)
+  claim @blocks.has_widths(@value_counts, @value_counts.size)
+  claim @groups.size == @blocks.layout.groups and @blocks.are_groups(@groups, 0, @value_counts)
 
 // Reads and checks everything but the batches.
 pub fn Archive.open(file: [u8]) -> Archive {
@@ -35,14 +40,7 @@ pub fn Archive.open(file: [u8]) -> Archive {
   dictionary = blocks.dictionary()
   value_counts = dictionary.map(setting => u32.of(setting.values.size) else fail Damage.corrupt)
   blocks.check_widths(value_counts)
-
-  group_blocks = parallel.filled_by(blocks.layout.block_count(:groups), number => {
-    blocks.groups(u32(number), value_counts)
-  })
-
-  var groups = List<Node>()
-  groups.reserve_exact(group_blocks.size * Section.groups.per_block)
-  for block in take group_blocks { groups.append(block) }
+  groups = blocks.all_groups(value_counts)
   Archive { dictionary, groups, value_counts, first_names: blocks.strings(:index), blocks }
 }
 
@@ -79,13 +77,14 @@ pub inline fn Archive.packed_batch<E>(
   records
 }
 
-// Checks a machine's packed node, visits its overrides, and returns its parent.
-pub inline fn Archive.read_leaf(self, record: [u8], visit: fn(Entry)) -> u32? {
-  read_node(record, @blocks.layout, @blocks.layout.groups, @value_counts, visit)
+// Checks a machine's packed node, replaces `overrides` with its own, and returns its parent.
+pub inline fn Archive.read_leaf(self, record: [u8], edit overrides: List<Entry>) -> u32? {
+  @blocks.read_node(record, @blocks.layout.groups, @value_counts, edit overrides)
 }
 
 pub fn Archive.parent_of(self, record: [u8]) -> u32? {
-  nodes.parent(record, @blocks.layout.node_counts(), @blocks.layout.groups)
+  var input = nodes.Reader { record, counts: @blocks.layout.node_counts() }
+  input.parent(@blocks.layout.groups)
 }
 
 // Reads and checks one batch of machines.
@@ -104,7 +103,7 @@ pub fn Archive.batch(self, number: Size) -> List<Leaf> {
   )
 
   List.filled_by(records.size, at => {
-    node = checked_node(records[at], @blocks.layout, @blocks.layout.groups, @value_counts)
+    node = @blocks.node(records[at], @blocks.layout.groups, @value_counts)
     Leaf { name: names[at].take(), node, own: lists[at].take() }
   })
 }
@@ -120,6 +119,8 @@ pub fn Archive.leaves(self) -> List<Leaf> {
 }
 
 fn Blocks.reader(self, section: Section, number: u32) -> fields.Reader {
+  claim if succeeds { result.rest == format.block(@file, section, number) }
+
   fields.Reader { rest: @header.block(@file, @layout.position(section, number)) }
 }
 
@@ -175,46 +176,143 @@ fn Blocks.dictionary(self) -> List<Setting> {
 
 // Only a lookup needs the widths, since it doesn't read every setting's count of values.
 fn Blocks.check_widths(self, value_counts: [u32]) {
+  require value_counts.size == @layout.settings
+  claim if succeeds { @has_widths(value_counts, value_counts.size) }
+
   for number in 0..@layout.block_count(:widths) {
+    invariant @has_widths(value_counts, min(number * Section.widths.per_block, value_counts.size))
+
     (first, end) = @layout.items(:widths, number)
     widths = value_counts[first..end].map(count => u8(nodes.width(count)))
     if @reader(:widths, number).rest != widths { fail Damage.corrupt }
   }
 }
 
+spec fn Blocks.has_widths(self, value_counts: [u32], count: Int) -> Bool {
+  count <= value_counts.size and every setting in 0..count {
+    format.width(@file, setting) == nodes.width(value_counts[setting])
+  }
+}
+
+fn Blocks.all_groups(self, value_counts: [u32]) -> List<Node> {
+  proved require @has_widths(value_counts, @layout.settings)
+  claim if succeeds {
+    result.size == @layout.groups and @are_groups(result, 0, value_counts)
+  }
+
+  parts =
+    parallel.filled_by(@layout.block_count(:groups), number => @groups(u32(number), value_counts))
+  prove every number, part in parts {
+    part.size == min(Section.groups.per_block, @layout.groups - number * Section.groups.per_block)
+      and @are_groups(part, number * Section.groups.per_block, value_counts)
+  }
+
+  var groups = List<Node>()
+  groups.reserve_exact(@layout.groups)
+  for number, part in take parts {
+    invariant groups.size == min(number * Section.groups.per_block, @layout.groups)
+    invariant @are_groups(groups, 0, value_counts)
+
+    groups.append(part)
+  }
+
+  groups
+}
+
 fn Blocks.groups(self, number: u32, value_counts: [u32]) -> List<Node> {
+  require number < @layout.block_count(:groups)
+  proved require @has_widths(value_counts, @layout.settings)
+  spec start = Int(number) * Section.groups.per_block
+  claim if succeeds {
+    result.size == min(Section.groups.per_block, @layout.groups - start)
+      and @are_groups(result, start, value_counts)
+  }
+
   (first, end) = @layout.items(:groups, number)
   var input = @reader(:groups, number), groups = List<Node>()
   for group in first..end {
-    groups.push(checked_node(input.sized(), @layout, u32(group), value_counts))
+    invariant input.rest == format.after_fields(format.block(@file, :groups, number), group - first)
+    invariant groups.size == group - first and @are_groups(groups, first, value_counts)
+
+    record = input.sized()
+    prove record == format.group(@file, group)
+    groups.push(@node(record, u32(group), value_counts))
   }
 
   input.expect_end()
   groups
 }
 
-fn checked_node(record: [u8], layout: Layout, earlier_groups: u32, value_counts: [u32]) -> Node {
+// Whether these are the file's groups from `first` onward.
+spec fn Blocks.are_groups(self, groups: [Node], first: Int, value_counts: [u32]) -> Bool {
+  every at, group in groups {
+    is_node(group, @file, format.group(@file, first + at))
+      and is_sound(group, first + at, value_counts)
+  }
+}
+
+fn Blocks.node(self, record: [u8], earlier_groups: u32, value_counts: [u32]) -> Node {
+  proved require @has_widths(value_counts, @layout.settings)
+  claim if succeeds {
+    is_node(result, @file, record) and is_sound(result, earlier_groups, value_counts)
+  }
+
   var overrides = List<Entry>()
-  overrides.reserve_exact(layout.node_counts().expected_overrides(record))
-  parent = read_node(record, layout, earlier_groups, value_counts, entry => overrides.push(entry))
+  overrides.reserve_exact(@layout.node_counts().expected_overrides(record))
+  parent = @read_node(record, earlier_groups, value_counts, edit overrides)
   Node { parent, overrides }
 }
 
-inline fn read_node(
+// Checks a node, replaces `overrides` with its own, and returns its parent.
+inline fn Blocks.read_node(
+  self,
   record: [u8],
-  layout: Layout,
   earlier_groups: u32,
   value_counts: [u32],
-  visit: fn(Entry),
+  edit overrides: List<Entry>,
 ) -> u32? {
-  nodes.read(
-    record,
-    layout.node_counts(),
-    earlier_groups,
-    setting => nodes.width(value_counts[setting]),
-    entry => {
-      if entry.value > value_counts[entry.setting] { fail Damage.corrupt }
-      visit(entry)
-    },
-  )
+  proved require @has_widths(value_counts, @layout.settings)
+  claim if succeeds {
+    result == format.parent(@file, record) and overrides == format.overrides(@file, record)
+  }
+
+  claim if succeeds {
+    is_sound(Node { parent: result, overrides }, earlier_groups, value_counts)
+  }
+
+  counts = @layout.node_counts()
+  var input = nodes.Reader { record, counts }
+  parent = input.parent(earlier_groups)
+  overrides.clear()
+  while input.setting() is some(setting) {
+    invariant input.record == record and input.counts == counts
+    invariant overrides + format.overrides_from(@file, record, input.position)
+      == format.overrides(@file, record)
+    invariant in_order(overrides) and every entry in overrides {
+      entry.setting < input.least_setting and is_known(entry, value_counts)
+    }
+
+    value = input.value(nodes.width(value_counts[setting]))
+    if value > value_counts[setting] { fail Damage.corrupt }
+    overrides.push(Entry { setting, value })
+  }
+
+  parent
+}
+
+// Whether a node is what these bytes of the file say.
+pub spec fn is_node(node: Node, file: [u8], record: [u8]) -> Bool {
+  node.parent == format.parent(file, record) and node.overrides == format.overrides(file, record)
+}
+
+// Whether a node's parent comes before it, and its overrides are sorted and in the dictionary.
+pub spec fn is_sound(node: Node, earlier_groups: Int, value_counts: [u32]) -> Bool {
+  (if node.parent is some(parent) { parent < earlier_groups })
+    and in_order(node.overrides)
+    and every entry in node.overrides { is_known(entry, value_counts) }
+}
+
+pub spec fn is_known(entry: Entry, value_counts: [u32]) -> Bool {
+  entry.setting < value_counts.size
+    and entry.value <= min(value_counts[entry.setting], max_numbered)
 }

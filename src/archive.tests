@@ -123,11 +123,15 @@ test "blocks that make no sense are refused, even with the right checksums" {
 
 test "a number that fits its bits, but isn't in the dictionary, is refused" {
   // There are three settings of two values each, so both kinds of number take two bits.
-  layout = Layout { settings: 3, rare_values: 0, groups: 0, machines: 1 }
-  expect checked_node([0b10_10_1], layout, 0, [2, 2, 2]).overrides
-    == [Entry { setting: 2, value: 2 }]
-  expect checked_node([0b10_11_1], layout, 0, [2, 2, 2]) fails :corrupt
-  expect checked_node([0b11_10_1], layout, 0, [2, 2, 2]) fails :corrupt
+  names = ["a", "b", "c"].map(name => copy name.bytes)
+  dictionary = names.map(name => Setting { name, values: names[..2] })
+  file = encoding.encode(dictionary, [], Family { groups: [], leaves: [] }, _ => true)
+  archive = Archive.open(file)
+  var overrides = List<Entry>()
+  expect archive.read_leaf([0b10_10_1], edit overrides) is none
+  expect overrides == [Entry { setting: 2, value: 2 }]
+  expect archive.read_leaf([0b10_11_1], edit overrides) fails :corrupt
+  expect archive.read_leaf([0b11_10_1], edit overrides) fails :corrupt
 }
 
 fn expect_lookup_agrees(blocks: [List<u8>]) {

@@ -140,7 +140,9 @@ simd fn Walk.restores(edit self, leaf: Leaf, fleet: Fleet) -> Bool {
   @go_to(leaf.parent)
   inherited = @replaced.size
   archive = @archive
-  _ = archive.read_leaf(leaf.record, entry => @apply(entry))
+  var overrides = List<Entry>()
+  _ = archive.read_leaf(leaf.record, edit overrides)
+  for entry in overrides { @apply(entry) }
   machine = fleet.machines[leaf.machine]
   for value in own_values.values(machine.own) {
     @apply(Entry { setting: value.setting, value: own })

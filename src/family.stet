@@ -129,7 +129,7 @@ pub fn overlay_into(defaults: [Entry], overrides: [Entry], edit merged: List<Ent
   merged.extend(defaults[at..])
 }
 
-spec fn in_order(entries: [Entry]) -> Bool {
+pub spec fn in_order(entries: [Entry]) -> Bool {
   every i in 0..entries.size {
     every j in i + 1..entries.size { entries[i].setting < entries[j].setting }
   }

@@ -4,7 +4,10 @@
 // real readers refuse damage, and claim to agree with these whenever they succeed. So a change here
 // is a change to the format.
 import leb128
+import cursor/low_bits
+import ./fleet { Entry }
 import ./layout { Layout, Section }
+import ./nodes
 
 // The bytes in a range, or none at all if the range doesn't fit.
 spec fn between(bytes: [u8], from: Int, to: Int) -> [u8] {
@@ -113,4 +116,56 @@ pub spec fn layout(file: [u8]) -> Layout { counts(file_block(file, 0)) }
 pub spec fn block(file: [u8], section: Section, at: Int) -> [u8] {
   opaque
   file_block(file, layout(file).position(section, 0) + at)
+}
+
+// The block that holds one of a section's items.
+pub spec fn block_with(file: [u8], section: Section, item: Int) -> [u8] {
+  block(file, section, item / section.per_block)
+}
+
+// The number in some of a node's bits (see nodes.stet).
+pub spec fn bits(node: [u8], position: Int, width: Int) -> u32 {
+  opaque
+  u32.of(low_bits.number_at(node, position, width)) else 0
+}
+
+// How many bits a setting's values take in a node.
+pub spec fn width(file: [u8], setting: Int) -> u8 {
+  opaque
+  block_with(file, :widths, setting).get(setting % Section.widths.per_block) else 0
+}
+
+pub spec fn parent(file: [u8], node: [u8]) -> u32? {
+  opaque
+  above = bits(node, 0, nodes.width(layout(file).groups))
+  if above == 0 { none } else { u32(above - 1) }
+}
+
+// A node's overrides from this bit onward.
+pub spec fn overrides_from(file: [u8], node: [u8], position: Int) -> [Entry] {
+  decreases 8 * node.size - position
+
+  if position >= 8 * node.size or bits(node, position, 1) == 0 { return [] }
+  setting_width = layout(file).node_counts().setting_width()
+  setting = bits(node, position + 1, setting_width)
+  at_value = position + 1 + setting_width
+  [Entry { setting, value: bits(node, at_value, width(file, setting)) }]
+    + overrides_from(file, node, at_value + width(file, setting))
+}
+
+pub spec fn overrides(file: [u8], node: [u8]) -> [Entry] {
+  opaque
+  overrides_from(file, node, nodes.width(layout(file).groups))
+}
+
+// A group's node.
+pub spec fn group(file: [u8], at: Int) -> [u8] {
+  opaque
+  sized(after_fields(block_with(file, :groups, at), at % Section.groups.per_block))
+}
+
+// A machine's node.
+pub spec fn leaf(file: [u8], machine: Int) -> [u8] {
+  opaque
+  body(block_with(file, :batches, machine), machine % Section.batches.per_block)
 }

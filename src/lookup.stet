@@ -150,17 +150,16 @@ fn read_node<E>(
   edit choices: Choices,
   fetch: fn(Size, edit List<u8>) fails E,
 ) -> u32? {
-  nodes.read(
-    record,
-    layout.node_counts(),
-    earlier_groups,
-    setting => {
-      (number, skipped) = place(:widths, setting)
-      if widths[number].is_empty() { fetch(layout.position(:widths, number), edit widths[number]) }
-      Width.of(widths[number].get(skipped) else fail Damage.corrupt) else fail Damage.corrupt
-    },
-    entry => choices.offer(entry),
-  )
+  var input = nodes.Reader { record, counts: layout.node_counts() }
+  parent = input.parent(earlier_groups)
+  while input.setting() is some(setting) {
+    (number, skipped) = place(:widths, setting)
+    if widths[number].is_empty() { fetch(layout.position(:widths, number), edit widths[number]) }
+    width = Width.of(widths[number].get(skipped) else fail Damage.corrupt) else fail Damage.corrupt
+    choices.offer(Entry { setting, value: input.value(width) })
+  }
+
+  parent
 }
 
 fn settings_text<E>(

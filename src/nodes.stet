@@ -8,6 +8,8 @@ import cursor/low_bits
 import ./blockfile { Damage }
 import ./family { Node }
 import ./fleet { Entry }
+import ./format
+import ./snapshot { max_numbered }
 
 pub type Width = Int where 0 <= it <= 32
 
@@ -17,7 +19,7 @@ pub fn width(largest: u32) -> Width { largest.bit_width() }
 // How many settings and groups an archive has.
 pub data Counts { settings: u32, groups: u32 }
 
-fn Counts.setting_width(self) -> Width { width(@settings.saturating_sub(1)) }
+pub fn Counts.setting_width(self) -> Width { width(@settings.saturating_sub(1)) }
 
 // Returns about how many overrides a node of this size has.
 pub fn Counts.expected_overrides(self, record: [u8]) -> Size {
@@ -44,41 +46,43 @@ pub inline fn pack(
   out = bits.finish()
 }
 
-// Visits a node's overrides in order, and returns its parent. That has to be one of the first
-// `earlier_groups`, so that no path can go in a circle. It's for the caller to check that each
-// value is in the dictionary.
-pub inline fn read<E>(
-  record: [u8],
-  counts: Counts,
-  earlier_groups: u32,
-  value_width: fn(u32) -> Width fails E,
-  visit: fn(Entry) fails E,
-) -> u32? {
-  var bits = low_bits.reader(record), least_setting = 0
-  group = read_parent(edit bits, counts, earlier_groups)
-  setting_width = counts.setting_width()
-  while bits.peek() & 1 == 1 {
-    setting = u32((bits.unsigned(setting_width + 1) catch _ { fail Damage.corrupt }) >> 1)
-    if not (least_setting <= setting < counts.settings) { fail Damage.corrupt }
-    least_setting = Int(setting) + 1
-    visit(Entry { setting, value: read_number(edit bits, value_width(setting)) })
-  }
+// Reads a node: first its parent, and then each override's setting and value in turn.
+pub data Reader { record: [u8], counts: Counts, position: Size = 0, least_setting: Size = 0 }
 
-  group
-}
-
-// Returns just a node's parent.
-pub fn parent(record: [u8], counts: Counts, earlier_groups: u32) -> u32? {
-  var bits = low_bits.reader(record)
-  read_parent(edit bits, counts, earlier_groups)
-}
-
-inline fn read_parent(edit bits: low_bits.Reader, counts: Counts, earlier_groups: u32) -> u32? {
-  number = read_number(edit bits, width(counts.groups))
+// The parent has to be one of the first `earlier_groups`, so that no path can go in a circle.
+pub inline fn Reader.parent(edit self, earlier_groups: u32) -> u32? {
+  number = @number(width(@counts.groups))
   if number > earlier_groups { fail Damage.corrupt }
   if number == 0 { none } else { number - 1 }
 }
 
-inline fn read_number(edit bits: low_bits.Reader, bit_count: Width) -> u32 {
-  u32(bits.unsigned(bit_count) catch _ { fail Damage.corrupt })
+// Returns none at the node's end. The settings have to be in order.
+pub inline fn Reader.setting(edit self) -> u32? {
+  if @position >= 8 * @record.size or @number(1) == 0 { return none }
+  setting = @number(@counts.setting_width())
+  if not (@least_setting <= setting < @counts.settings) { fail Damage.corrupt }
+  @least_setting = Int(setting) + 1
+  setting
+}
+
+// It's for the caller to check that the value is in the dictionary.
+pub inline fn Reader.value(edit self, value_width: Width) -> u32 {
+  value = @number(value_width)
+  if value > max_numbered { fail Damage.corrupt }
+  value
+}
+
+inline fn Reader.number(edit self, bit_count: Width) -> u32 {
+  claim if succeeds { result == format.bits(@record, old @position, bit_count) }
+
+  var bits = low_bits.reader(@record)
+  number = {
+    bits.skip(@position)
+    bits.unsigned(bit_count)
+  } catch _ {
+    fail Damage.corrupt
+  }
+
+  @position = bits.position
+  u32(number)
 }

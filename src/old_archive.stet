@@ -14,7 +14,7 @@ import leb128
 import ./blockfile { Damage, Header }
 import ./deltas
 import ./encoding
-import ./family { Family, Leaf, Node, resolve }
+import ./family { Family, Leaf, Node, in_order, resolve }
 import ./fleet { Entry, Machine, Setting }
 import ./nodes
 import ./snapshot
@@ -186,15 +186,20 @@ inline fn unpack_node<E>(
   earlier_groups: u32,
   value_count: fn(u32) -> u32 fails E,
 ) -> Node {
+  claim if succeeds { in_order(result.overrides) }
+
   counts = nodes.Counts { settings: layout.settings, groups: layout.groups }
-  var overrides = List<Entry>()
-  parent = nodes.read(
-    record,
-    counts,
-    earlier_groups,
-    setting => nodes.width(value_count(setting)),
-    entry => overrides.push(entry),
-  )
-  if overrides.any(entry => entry.value > value_count(entry.setting)) { fail Damage.corrupt }
+  var input = nodes.Reader { record, counts }, overrides = List<Entry>()
+  parent = input.parent(earlier_groups)
+  while input.setting() is some(setting) {
+    invariant in_order(overrides)
+      and every entry in overrides { entry.setting < input.least_setting }
+
+    count = value_count(setting)
+    value = input.value(nodes.width(count))
+    if value > count { fail Damage.corrupt }
+    overrides.push(Entry { setting, value })
+  }
+
   Node { parent, overrides }
 }

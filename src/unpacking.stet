@@ -106,9 +106,10 @@ pub type Printer {
 // Checks all the batches, so that nothing is printed from a damaged archive.
 pub fn Printer.of(archive: Archive, least_users: Int = machines_per_base) -> Printer {
   parents = parallel.filled_by(archive.batch_count(), number => {
+    var overrides = List<Entry>()
     archive
       .packed_batch(number, (_, _) => {}, (_, _) => {})
-      .filter_map(record => archive.read_leaf(record, _ => {}))
+      .filter_map(record => archive.read_leaf(record, edit overrides))
   })
 
   var users = List.filled(archive.groups.size, 0)
