@@ -25,8 +25,11 @@ pub type Archive {
   first_names: List<List<u8>>,
   blocks: Blocks,
 }
-  claim @value_counts.size == @blocks.layout.settings
+  claim @value_counts.size == @dictionary.size == @blocks.layout.settings
+  claim every at, setting in @dictionary { @value_counts[at] == setting.values.size }
+  claim is_dictionary(@dictionary, @blocks.file)
   claim @first_names.size == @blocks.layout.block_count(:batches)
+  claim @blocks.are_strings(@first_names, :index, 0)
   claim @blocks.has_widths(@value_counts, @value_counts.size)
   claim @groups.size == @blocks.layout.groups and @blocks.are_groups(@groups, 0, @value_counts)
 
@@ -126,52 +129,104 @@ fn Blocks.reader(self, section: Section, number: u32) -> fields.Reader {
 
 // Returns all that's in a section of strings.
 fn Blocks.strings(self, section: Section) -> List<List<u8>> {
-  claim if succeeds { result.size == @layout.item_count(section) }
+  claim if succeeds {
+    result.size == @layout.item_count(section) and @are_strings(result, section, 0)
+  }
 
   var strings = List<List<u8>>()
   for number in 0..@layout.block_count(section) {
     invariant strings.size == min(number * section.per_block, @layout.item_count(section))
+    invariant @are_strings(strings, section, 0)
 
     (first, end) = @layout.items(section, number)
+    prove every at in first..end {
+      at / section.per_block == number and at % section.per_block == at - first
+    }
+
     strings.append(deltas.decode(@reader(section, number).rest, end - first))
   }
 
   strings
 }
 
-fn Blocks.dictionary(self) -> List<Setting> {
-  claim if succeeds { result.size == @layout.settings }
+// Whether these are the section's strings, at least from `first` onward.
+spec fn Blocks.are_strings(self, strings: [List<u8>], section: Section, first: Size) -> Bool {
+  every at in first..strings.size { strings[at] == format.string(@file, section, at) }
+}
 
-  var rare_values = @strings(:rare_values), rare_taken = 0, dictionary = List<Setting>()
+// The rare values. The first `taken` of them have been moved into the dictionary.
+data RareValues { values: List<List<u8>>, taken: Size = 0 }
+
+spec fn Blocks.are_rare(self, rare: RareValues) -> Bool {
+  rare.taken <= rare.values.size == @layout.rare_values
+    and @are_strings(rare.values, :rare_values, rare.taken)
+}
+
+fn Blocks.dictionary(self) -> List<Setting> {
+  claim if succeeds {
+    result.size == @layout.settings and is_dictionary(result, @file)
+  }
+
+  var rare = RareValues { values: @strings(:rare_values) }, dictionary = List<Setting>()
   for number in 0..@layout.block_count(:columns) {
     invariant dictionary.size == min(number * Section.columns.per_block, @layout.settings)
-    invariant 0 <= rare_taken <= rare_values.size == @layout.rare_values
+    invariant is_dictionary(dictionary, @file) and @are_rare(rare)
 
     (first, end) = @layout.items(:columns, number)
-    var input = @reader(:columns, number), names = deltas.Decoder.new()
-    for setting in first..end {
-      invariant dictionary.size == setting
-      invariant 0 <= rare_taken <= rare_values.size == @layout.rare_values
-
-      names.advance(edit input)
-      var body = fields.Reader { rest: input.sized() }
-      column = Column.parse(edit body, @layout)
-      var values = List<List<u8>>()
-      for _ in 0..column.common_count { values.push(copy body.sized()) }
-      body.expect_end()
-      if column.rare_count > 0 and column.first_rare != rare_taken { fail Damage.corrupt }
-      for edit value in rare_values[rare_taken..rare_taken + column.rare_count] {
-        values.push(value.take())
-      }
-
-      rare_taken += column.rare_count
-      dictionary.push(Setting { name: copy names.record(), values })
-    }
-
+    var input = @reader(:columns, number)
+    columns = deltas.read_named(edit input, end - first)
     input.expect_end()
+    for at, column in take columns {
+      invariant dictionary.size == first + at
+        and is_dictionary(dictionary, @file)
+        and @are_rare(rare)
+
+      prove column.name == format.setting_name(@file, first + at)
+      prove column.body == format.column(@file, first + at)
+      values = @column_values(column.body, edit rare)
+      dictionary.push(Setting { name: take column.name, values })
+    }
   }
 
   dictionary
+}
+
+fn Blocks.column_values(self, body: [u8], edit rare: RareValues) -> List<List<u8>> {
+  proved require @are_rare(rare)
+  claim if succeeds { are_values(result, @file, body) and @are_rare(rare) }
+
+  var input = fields.Reader { rest: body }, values = List<List<u8>>()
+  column = Column.parse(edit input, @layout)
+  for done in 0..column.common_count {
+    invariant input.rest == format.after_fields(format.common_values(body), done)
+    invariant values.size == done and are_values(values, @file, body)
+
+    values.push(copy input.sized())
+  }
+
+  input.expect_end()
+  if column.rare_count > 0 and column.first_rare != rare.taken { fail Damage.corrupt }
+  for done in 0..column.rare_count {
+    invariant rare.taken == column.first_rare + done or column.rare_count == 0
+    invariant @are_rare(rare)
+    invariant values.size == column.common_count + done and are_values(values, @file, body)
+
+    values.push(replace(edit rare.values[rare.taken], []))
+    rare.taken += 1
+  }
+
+  values
+}
+
+spec fn are_values(values: [List<u8>], file: [u8], column: [u8]) -> Bool {
+  every at, value in values { value == format.value(file, column, at + 1) }
+}
+
+pub spec fn is_dictionary(dictionary: [Setting], file: [u8]) -> Bool {
+  every at, setting in dictionary {
+    setting.name == format.setting_name(file, at)
+      and are_values(setting.values, file, format.column(file, at))
+  }
 }
 
 // Only a lookup needs the widths, since it doesn't read every setting's count of values.

@@ -103,3 +103,32 @@ pub fn decode(bytes: [u8], count: Size) -> List<List<u8>> {
   input.expect_end()
   records
 }
+
+pub data Named { name: List<u8>, body: [u8] }
+
+// Reads `count` records that are each a name, and are followed by a sized body.
+pub fn read_named(edit input: fields.Reader, count: Size) -> List<Named> {
+  spec bytes = (old input).rest
+  claim if succeeds {
+    result.size == count
+      and are_named(result, bytes)
+      and input.rest == format.named(bytes, count).rest
+  }
+
+  var decoder = Decoder.new(), items = List<Named>()
+  for done in 0..count {
+    invariant decoder.state(input.rest) == format.named(bytes, done)
+    invariant items.size == done and are_named(items, bytes)
+
+    decoder.advance(edit input)
+    items.push(Named { name: copy decoder.record(), body: input.sized() })
+  }
+
+  items
+}
+
+pub spec fn are_named(items: [Named], bytes: [u8]) -> Bool {
+  every at, item in items {
+    item.name == format.name(bytes, at) and item.body == format.body(bytes, at)
+  }
+}

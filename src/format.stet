@@ -169,3 +169,37 @@ pub spec fn leaf(file: [u8], machine: Int) -> [u8] {
   opaque
   body(block_with(file, :batches, machine), machine % Section.batches.per_block)
 }
+
+// One of the strings in a section that has only those.
+pub spec fn string(file: [u8], section: Section, at: Int) -> [u8] {
+  opaque
+  delta(block_with(file, section, at), at % section.per_block + 1).record
+}
+
+pub spec fn setting_name(file: [u8], setting: Int) -> [u8] {
+  opaque
+  name(block_with(file, :columns, setting), setting % Section.columns.per_block)
+}
+
+pub spec fn column(file: [u8], setting: Int) -> [u8] {
+  opaque
+  body(block_with(file, :columns, setting), setting % Section.columns.per_block)
+}
+
+pub spec fn common_count(column: [u8]) -> Int { number(column) / 2 }
+
+pub spec fn first_rare(column: [u8]) -> Int { number(after_number(after_number(column))) }
+
+pub spec fn common_values(column: [u8]) -> [u8] {
+  rest = after_number(column)
+  if number(column) % 2 == 0 { rest } else { after_number(after_number(rest)) }
+}
+
+// The bytes of the value with this number, which counts from 1.
+pub spec fn value(file: [u8], column: [u8], numbered: Int) -> [u8] {
+  opaque
+
+  index = numbered - 1
+  if index < common_count(column) { return sized(after_fields(common_values(column), index)) }
+  string(file, :rare_values, first_rare(column) + index - common_count(column))
+}

@@ -95,6 +95,13 @@ pub fn Column.put(self, edit out: List<u8>) {
 }
 
 pub inline fn Column.parse(edit input: fields.Reader, layout: Layout) -> Column {
+  claim if succeeds {
+    result.common_count == format.common_count(old input.rest)
+      and input.rest == format.common_values(old input.rest)
+      and (result.rare_count == 0 or result.first_rare == format.first_rare(old input.rest))
+      and result.first_rare + result.rare_count <= layout.rare_values
+  }
+
   head = input.u32()
   if head & 1 == 0 {
     return Column { common_count: head / 2, rare_count: 0, first_rare: 0 }
