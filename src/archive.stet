@@ -12,8 +12,6 @@ import ./nodes
 import ./own_values
 import ./snapshot { max_numbered }
 
-const expected_own_bytes = 320
-
 type Blocks { file: [u8], header: Header, layout: Layout }
   claim @layout == format.layout(@file)
 
@@ -36,6 +34,7 @@ pub type Archive {
 // Reads and checks everything but the batches.
 pub fn Archive.open(file: [u8]) -> Archive {
   claim never panics
+  claim if succeeds { result.file() == file }
 
   header = Header.parse(file, file.size)
   if header.version != version { fail Damage.other_version }
@@ -54,61 +53,89 @@ pub fn Archive.batch_size(self) -> Size { Section.batches.per_block }
 
 pub fn Archive.batch_count(self) -> Size { @first_names.size }
 
-// Reads and checks one batch, apart from its nodes, which it returns still packed. `name` and `own`
-// get each machine's position in the batch, with its name or one of its own values.
-pub inline fn Archive.packed_batch<E>(
-  self,
-  number: Size,
-  name: fn(Size, [u8]) fails E,
-  own: fn(Size, own_values.Value) fails E,
-) -> List<[u8]> {
-  from self
-  require number < @batch_count()
-
-  (first, end) = @blocks.layout.items(:batches, u32(number))
-  var input = @blocks.reader(:batches, u32(number)), names = deltas.Decoder.new()
-  var records = List<[u8]>()
-  records.reserve_exact(end - first)
-  for at in 0..end - first {
-    names.advance(edit input)
-    if at == 0 and names.record() != @first_names[number] { fail Damage.corrupt }
-    name(at, names.record())
-    records.push(input.sized())
-  }
-
-  own_values.read_batch(edit input, records.size, @blocks.layout.settings, own)
-  records
-}
-
-// Checks a machine's packed node, replaces `overrides` with its own, and returns its parent.
-pub inline fn Archive.read_leaf(self, record: [u8], edit overrides: List<Entry>) -> u32? {
-  @blocks.read_node(record, @blocks.layout.groups, @value_counts, edit overrides)
-}
-
-pub fn Archive.parent_of(self, record: [u8]) -> u32? {
-  var input = nodes.Reader { record, counts: @blocks.layout.node_counts() }
-  input.parent(@blocks.layout.groups)
-}
-
 // Reads and checks one batch of machines.
 pub fn Archive.batch(self, number: Size) -> List<Leaf> {
   require number < @batch_count()
   claim never panics
+  claim if succeeds {
+    result.size == min(@batch_size(), @machine_count() - number * @batch_size())
+      and every at, leaf in result { @is_leaf(leaf, number * @batch_size() + at) }
+  }
 
-  var names = List<List<u8>>(), lists = List.filled(@batch_size(), List<u8>())
-  records = @packed_batch(
-    number,
-    (_, name) => names.push(copy name),
-    (at, value) => {
-      if lists[at].is_empty() { lists[at].reserve(expected_own_bytes) }
-      own_values.put(edit lists[at], value.setting, value.bytes)
-    },
-  )
+  spec first = number * @batch_size()
+  (members, rest) = @members(number)
+  var lists = own_values.read_batch(rest, members.size, @blocks.layout.settings, 0, members.size)
+  spec all_lists = lists
+  prove every at in 0..members.size {
+    every setting: u32 {
+      own_values.find(lists[at], setting) == format.own_value(@file(), first + at, setting)
+    }
+  }
 
-  List.filled_by(records.size, at => {
-    node = @blocks.node(records[at], @blocks.layout.groups, @value_counts)
-    Leaf { name: names[at].take(), node, own: lists[at].take() }
-  })
+  var leaves = List<Leaf>()
+  leaves.reserve_exact(members.size)
+  for at, member in take members {
+    invariant leaves.size == at and every i, leaf in leaves { @is_leaf(leaf, first + i) }
+    invariant lists.size == all_lists.size
+      and every i in at..lists.size { lists[i] == all_lists[i] }
+
+    prove member.name == format.machine_name(@file(), first + at)
+    prove member.body == format.leaf(@file(), first + at)
+    node = @blocks.node(member.body, @blocks.layout.groups, @value_counts)
+    leaves.push(Leaf { name: take member.name, node, own: replace(edit lists[at], []) })
+  }
+
+  leaves
+}
+
+// Refuses the same batches as `batch`, but returns only the parents that the machines have.
+pub fn Archive.batch_parents(self, number: Size) -> List<u32> {
+  require number < @batch_count()
+  claim never panics
+  claim if succeeds {
+    every parent in result { parent < @groups.size }
+  }
+
+  (members, rest) = @members(number)
+  _ = own_values.read_batch(rest, members.size, @blocks.layout.settings, 0, 0)
+  var parents = List<u32>(), overrides = List<Entry>()
+  for member in members {
+    parent = @blocks.read_node(member.body, @blocks.layout.groups, @value_counts, edit overrides)
+    if parent is some(group) { parents.push(group) }
+  }
+
+  parents
+}
+
+// Returns the names and packed nodes in a batch, and the bytes of its own values.
+fn Archive.members(self, number: Size) -> (List<deltas.Named>, [u8]) {
+  from self
+  require number < @batch_count()
+  spec block = format.block(@file(), :batches, number)
+  claim if succeeds {
+    result.0.size == min(@batch_size(), @machine_count() - number * @batch_size())
+      and deltas.are_named(result.0, block)
+      and result.1 == format.named(block, result.0.size).rest
+  }
+
+  (first, end) = @blocks.layout.items(:batches, u32(number))
+  var input = @blocks.reader(:batches, u32(number))
+  members = deltas.read_named(edit input, end - first)
+  if members[0].name != @first_names[number] { fail Damage.corrupt }
+  (members, input.rest)
+}
+
+pub spec fn Archive.file(self) -> [u8] { @blocks.file }
+
+// Whether a leaf is sound, and is what the file says of this machine.
+pub spec fn Archive.is_leaf(self, leaf: Leaf, machine: Int) -> Bool {
+  leaf.name == format.machine_name(@file(), machine)
+    and is_node(leaf.node, @file(), format.leaf(@file(), machine))
+    and is_sound(leaf.node, @groups.size, @value_counts)
+    and own_values.are_sorted(leaf.own, @dictionary.size)
+    and every setting: u32 {
+      own_values.find(leaf.own, setting) == format.own_value(@file(), machine, setting)
+    }
 }
 
 // Reads and checks all the batches.

@@ -3,6 +3,7 @@ import ./encoding
 import ./family { Family, restore }
 import ./fleet { Entry, Machine }
 import ./lookup { look_up }
+import ./own_values { OwnValue }
 import ./samples {
   Row, blocks_of, family_from, file_of, lines_of, machine_name, parse, snapshot_text,
 }
@@ -31,11 +32,22 @@ fn with_block(at: Int, block: [u8]) -> List<List<u8>> {
 fn restored(blocks: [List<u8>]) -> List<(List<u8>, List<u8>)> {
   file = file_of(blocks)
   archive = Archive.open(file)
+  for number in 0..archive.batch_count() { expect_same_refusal(archive, number) }
   archive.leaves().map(leaf => {
     entries =
       restore(archive.groups, Node { parent: leaf.node.parent, overrides: leaf.overrides() })
     (copy leaf.name, lines_of(entries, leaf.own, archive.dictionary))
   })
+}
+
+// unpack checks every batch by `batch_parents` before it prints anything.
+fn expect_same_refusal(archive: Archive, number: Size) {
+  leaves = archive.batch(number) catch damage {
+    expect archive.batch_parents(number) fails damage
+    return
+  }
+
+  expect archive.batch_parents(number) == leaves.filter_map(leaf => leaf.node.parent)
 }
 
 fn found(name: [u8], blocks: [List<u8>]) -> List<u8>? {
@@ -50,7 +62,11 @@ test "the format, worked by hand" {
   expect archive.groups == [Node { parent: none, overrides: [Entry { setting: 0, value: 1 }] }]
   leaves = archive.leaves()
   expect leaves == [
-    Leaf { own: [0, 1, '2'], name: ['a'], node: Node { parent: 0, overrides: [] } },
+    Leaf {
+      own: [OwnValue { setting: 0, bytes: ['2'] }],
+      name: ['a'],
+      node: Node { parent: 0, overrides: [] },
+    },
     Leaf {
       own: [],
       name: ['b'],
@@ -58,7 +74,11 @@ test "the format, worked by hand" {
     },
   ]
 
-  machines = leaves.map(leaf => Machine { name: leaf.name, own: leaf.own, bundles: [] })
+  machines = [
+    Machine { name: ['a'], own: [0, 1, '2'], bundles: [] },
+    Machine { name: ['b'], own: [], bundles: [] },
+  ]
+
   family = Family { groups: archive.groups, leaves: leaves.map(leaf => leaf.node) }
   expect encoding.encode(archive.dictionary, machines, family, entry => entry.setting == 0) == file
 }
@@ -126,12 +146,10 @@ test "a number that fits its bits, but isn't in the dictionary, is refused" {
   names = ["a", "b", "c"].map(name => copy name.bytes)
   dictionary = names.map(name => Setting { name, values: names[..2] })
   file = encoding.encode(dictionary, [], Family { groups: [], leaves: [] }, _ => true)
-  archive = Archive.open(file)
-  var overrides = List<Entry>()
-  expect archive.read_leaf([0b10_10_1], edit overrides) is none
-  expect overrides == [Entry { setting: 2, value: 2 }]
-  expect archive.read_leaf([0b10_11_1], edit overrides) fails :corrupt
-  expect archive.read_leaf([0b11_10_1], edit overrides) fails :corrupt
+  blocks = Archive.open(file).blocks
+  expect blocks.node([0b10_10_1], 0, [2, 2, 2]).overrides == [Entry { setting: 2, value: 2 }]
+  expect blocks.node([0b10_11_1], 0, [2, 2, 2]) fails :corrupt
+  expect blocks.node([0b11_10_1], 0, [2, 2, 2]) fails :corrupt
 }
 
 fn expect_lookup_agrees(blocks: [List<u8>]) {

@@ -4,6 +4,7 @@
 // have to be applied.
 import parallel
 import ./archive { Archive }
+import ./family { Node }
 import ./fleet { Entry, Fleet, absent, own }
 import ./own_values
 
@@ -17,8 +18,8 @@ pub fn restores_exactly(bytes: [u8], fleet: Fleet) -> Bool {
 
 type Mismatch {}
 
-// A machine's packed node.
-data Leaf { machine: u32, parent: u32?, record: [u8] }
+// A machine and its node.
+data Leaf { machine: u32, node: Node }
 
 fn check(bytes: [u8], fleet: Fleet) {
   archive = Archive.open(bytes)
@@ -28,14 +29,14 @@ fn check(bytes: [u8], fleet: Fleet) {
   var leaves = parallel
     .filled_by(archive.batch_count(), number => checked_leaves(archive, number, fleet))
     .flatten()
-  leaves.sort_by_int(leaf => Int(leaf.parent else 0))
+  leaves.sort_by_int(leaf => Int(leaf.node.parent else 0))
   _ = parallel.map(leaves.chunks(leaves.size / job_count + 1).list(), part => {
     var walk = Walk.new(archive, lines, fleet)
     order = part.map(leaf => leaf.machine)
     for at, leaf in part {
       fleet.prefetch(order, at)
       if part.get(at + 4) is some(later) {
-        later.record.prefetch(0)
+        later.node.overrides.prefetch(0)
         for offset in 0..320 by 64 { fleet.machines[later.machine].own.prefetch(offset) }
       }
 
@@ -46,24 +47,15 @@ fn check(bytes: [u8], fleet: Fleet) {
 
 // Returns a batch's leaves, and fails unless their names and own values are the fleet's.
 fn checked_leaves(archive: Archive, number: Size, fleet: Fleet) -> List<Leaf> {
-  from archive
-
   first = number * archive.batch_size()
-  machines = fleet.machines[first..].first_items(archive.batch_size())
-  var expected = machines.map(machine => own_values.values(machine.own))
-  records = archive.packed_batch(
-    number,
-    (at, name) => if name != machines[at].name { fail Mismatch {} },
-    (at, value) => if expected[at].next() != value { fail Mismatch {} },
-  )
-
-  for edit left in expected {
-    if left.next() is not none { fail Mismatch {} }
+  var leaves = List<Leaf>()
+  for at, leaf in take archive.batch(number) {
+    machine = fleet.machines[first + at]
+    if leaf.name != machine.name or leaf.own != own_values.copies(machine.own) { fail Mismatch {} }
+    leaves.push(Leaf { machine: u32(first + at), node: take leaf.node })
   }
 
-  List.filled_by(records.size, at => {
-    Leaf { machine: u32(first + at), parent: archive.parent_of(records[at]), record: records[at] }
-  })
+  leaves
 }
 
 // The fleet's line for each of the archive's entries. A setting has one for a removal, which is
@@ -137,12 +129,9 @@ fn Walk.new(archive: Archive, lines: FleetLines, fleet: Fleet) -> Walk {
 }
 
 simd fn Walk.restores(edit self, leaf: Leaf, fleet: Fleet) -> Bool {
-  @go_to(leaf.parent)
+  @go_to(leaf.node.parent)
   inherited = @replaced.size
-  archive = @archive
-  var overrides = List<Entry>()
-  _ = archive.read_leaf(leaf.record, edit overrides)
-  for entry in overrides { @apply(entry) }
+  for entry in leaf.node.overrides { @apply(entry) }
   machine = fleet.machines[leaf.machine]
   for value in own_values.values(machine.own) {
     @apply(Entry { setting: value.setting, value: own })

@@ -1,6 +1,6 @@
 // The family tree: groups that hold shared defaults, with a machine at each leaf.
 import ./fleet { Entry, Fleet, absent }
-import ./own_values
+import ./own_values { OwnValue }
 import ./parsimony
 import ./shape { Shape, Span }
 
@@ -9,7 +9,7 @@ import ./shape { Shape, Span }
 pub data Node { parent: u32?, overrides: List<Entry> }
 
 // A machine as an archive holds it. Its own values override what its node says.
-pub data Leaf { name: List<u8>, node: Node, own: List<u8> }
+pub data Leaf { name: List<u8>, node: Node, own: List<OwnValue> }
 
 // Returns all the leaf's overrides, with an entry that stands for each of its own values.
 pub fn Leaf.overrides(self) -> List<Entry> {

@@ -17,7 +17,8 @@ test "in any tree, each machine gets its own settings" (first: Row, rows: List<R
   family = family_of(fleet, picks)
   expect family.leaves.size == fleet.machines.size
   for at, leaf in family.leaves {
-    overrides = Leaf { name: [], node: leaf, own: fleet.machines[at].own }.overrides()
+    overrides =
+      Leaf { name: [], node: leaf, own: own_values.copies(fleet.machines[at].own) }.overrides()
     expect restore(family.groups, Node { parent: leaf.parent, overrides }) == all_entries(fleet, at)
   }
 }

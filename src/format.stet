@@ -203,3 +203,44 @@ pub spec fn value(file: [u8], column: [u8], numbered: Int) -> [u8] {
   if index < common_count(column) { return sized(after_fields(common_values(column), index)) }
   string(file, :rare_values, first_rare(column) + index - common_count(column))
 }
+
+pub spec fn machine_name(file: [u8], machine: Int) -> [u8] {
+  opaque
+  name(block_with(file, :batches, machine), machine % Section.batches.per_block)
+}
+
+// Searches the rest of a batch's own values (see own_values.stet) for one setting of the machine at
+// position `at`. `holders` has the machines whose values of setting `current` are still to come.
+pub spec fn own_value_from(
+  last: Delta,
+  holders: u64,
+  current: Int,
+  at: Int,
+  setting: Int,
+) -> List<u8>? {
+  decreases (last.rest.size, holders)
+
+  if holders != 0 {
+    next = next_delta(last)
+    if holders.trailing_zeros() == at and current == setting { return next.record }
+    return own_value_from(next, holders & u64(holders - 1), current, at, setting)
+  }
+
+  (head, rest) = (number(last.rest), after_number(last.rest))
+  if rest.size == last.rest.size { return none }
+  held = if head % 2 == 1 { u64(1 << (number(rest) % 32)) } else { number(rest) }
+  own_value_from(before_deltas(after_number(rest)), held, current + 1 + head / 2, at, setting)
+}
+
+pub spec fn own_value_in(bytes: [u8], at: Int, setting: Int) -> List<u8>? {
+  own_value_from(before_deltas(bytes), 0, -1, at, setting)
+}
+
+// A machine's own value of a setting, if it has one.
+pub spec fn own_value(file: [u8], machine: Int, setting: Int) -> List<u8>? {
+  opaque
+
+  at = machine % Section.batches.per_block
+  size = min(layout(file).machines - (machine - at), Section.batches.per_block)
+  own_value_in(named(block_with(file, :batches, machine), size).rest, at, setting)
+}

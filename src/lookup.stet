@@ -8,7 +8,7 @@ import ./fields { put_first }
 import ./fleet { Entry, absent, own }
 import ./layout { Column, Layout, Section }
 import ./nodes { Width }
-import ./own_values
+import ./own_values { OwnValue }
 
 // Room is made at once for this much. Memory that's never touched costs nothing.
 const expected_text = 128 << 10
@@ -50,9 +50,7 @@ pub fn look_up<E>(
   batch = try find_batch(name, edit buffer, fetch)
   (leaf, own_list) = try find_leaf(name, batch, edit buffer, fetch)
   var choices = Choices { blocks: List.filled(buffer.layout.block_count(:columns), List<u32>()) }
-  for value in own_values.values(own_list) {
-    choices.offer(Entry { setting: value.setting, value: own })
-  }
+  for value in own_list { choices.offer(Entry { setting: value.setting, value: own }) }
 
   walk_path(leaf, edit choices, edit buffer, fetch)
   settings_text(choices, own_list, edit buffer, fetch)
@@ -102,24 +100,14 @@ fn find_leaf<E>(
   batch: u32,
   edit buffer: Buffer,
   fetch: fn(Size, edit List<u8>) fails E,
-) -> (List<u8>, List<u8>)? {
+) -> (List<u8>, List<OwnValue>)? {
   buffer.load(:batches, batch, fetch)
   (first, end) = buffer.layout.items(:batches, batch)
-  var input = buffer.reader(), names = deltas.Decoder.new()
-  var found: (Size, [u8])? = none
-  for at in 0..end - first {
-    names.advance(edit input)
-    record = input.sized()
-    if names.record() == name { found = (at, record) }
-  }
-
-  (machine, leaf) = try found
-  var own_list = List<u8>()
-  own_values.read_batch(edit input, end - first, buffer.layout.settings, (at, value) => {
-    if at == machine { own_values.put(edit own_list, value.setting, value.bytes) }
-  })
-
-  (copy leaf, own_list)
+  var input = buffer.reader()
+  members = deltas.read_named(edit input, end - first)
+  at = try members.find_where(member => member.name == name)
+  var lists = own_values.read_batch(input.rest, members.size, buffer.layout.settings, at, at + 1)
+  (copy members[at].body, lists[at].take())
 }
 
 // Offers the overrides of each node from a leaf up to its root.
@@ -164,13 +152,13 @@ fn read_node<E>(
 
 fn settings_text<E>(
   choices: Choices,
-  own_list: [u8],
+  own_list: [OwnValue],
   edit buffer: Buffer,
   fetch: fn(Size, edit List<u8>) fails E,
 ) -> List<u8> {
   layout = buffer.layout
   var text = List<u8>(), names = deltas.Decoder.new(), rare_buffer = Buffer { layout }
-  var own_left = own_values.values(own_list)
+  var own_done = 0
   text.reserve(expected_text)
   for number, values in choices.blocks {
     last = values.find_last_where(value => value != absent and value != unchosen) else continue
@@ -187,7 +175,8 @@ fn settings_text<E>(
       names.put_record(edit text)
       text.push('=')
       if value == own {
-        text.extend((own_left.next() else fail Damage.corrupt).bytes)
+        text.extend(own_list[own_done].bytes)
+        own_done += 1
       } else {
         put_value(edit column, size, value, edit text, edit rare_buffer, fetch)
       }

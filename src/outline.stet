@@ -1,8 +1,8 @@
 // Shows a family tree as an indented list, with each node's overrides below its name.
 import ./archive { Archive }
 import ./family { Leaf, Node }
-import ./fleet { Entry, Setting, absent }
-import ./own_values
+import ./fleet { Entry, Setting, absent, own }
+import ./own_values { OwnValue }
 import ./snapshot
 
 type Member = group(Int) | machine(Int)
@@ -54,19 +54,27 @@ fn members_by_group(groups: [Node], leaves: [Leaf]) -> (List<Member>, List<List<
 
 fn write_overrides(
   overrides: [Entry],
-  own_list: [u8],
+  own_list: [OwnValue],
   dictionary: [Setting],
   indent: Str,
   edit text: List<u8>,
 ) {
-  var own_left = own_values.values(own_list)
+  var own_done = 0
   for entry in overrides {
     setting = dictionary[entry.setting]
     if entry.value == absent {
       text.extend(concat([indent, "  - ", setting.name, "\n"]))
     } else {
       text.extend("{indent}  + ")
-      snapshot.write_setting(setting.name, own_left.value_of(entry, setting), edit text)
+      is_own = entry.value == own
+      value = if is_own {
+        own_list[own_done].bytes[..]
+      } else {
+        setting.values[entry.value - 1][..]
+      }
+
+      own_done += Int(is_own)
+      snapshot.write_setting(setting.name, value, edit text)
     }
   }
 }

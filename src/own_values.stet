@@ -1,7 +1,7 @@
 // The values that only one machine has. A dictionary number would only add to them, so they're kept
 // with their machine.
 //
-// In memory, a machine has a list of bytes, with a setting's number and a sized value for each. In
+// In a fleet, a machine has a list of bytes, with a setting's number and a sized value for each. In
 // an archive, a batch has them by setting, so that each value follows one that's like it:
 //
 //   varint  twice the number of settings skipped, plus 1 if only one machine has a value
@@ -11,7 +11,8 @@ import masks
 import ./blockfile { Damage }
 import ./deltas
 import ./fields { TrustedReader, put_number, put_sized }
-import ./fleet { Entry, Machine, Setting, own }
+import ./fleet { Entry, Machine, own }
+import ./format
 
 pub data Value { setting: u32, bytes: [u8] }
 
@@ -30,18 +31,7 @@ pub Values is Iterator {
   }
 }
 
-// Returns the bytes of an entry's value. If it stands for an own value, that's the next one.
-pub fn Values.value_of(edit self, entry: Entry, setting: Setting) -> [u8] {
-  if entry.value != own { return setting.values[entry.value - 1] }
-  (@next() else panic("the entry stands for a value")).bytes
-}
-
 pub fn values(list: [u8]) -> Values { Values { input: TrustedReader { rest: list } } }
-
-// Returns overrides that stand for the values.
-pub fn entries(list: [u8]) -> List<Entry> {
-  values(list).map(value => Entry { setting: value.setting, value: own })
-}
 
 pub fn put_batch(machines: [Machine], edit out: List<u8>) {
   require machines.size <= 32
@@ -75,31 +65,104 @@ inline fn next_or_last(edit list: Values) -> (u32, [u8]) {
   (value.setting, value.bytes)
 }
 
-// Reads the rest of a batch, and passes each value to `visit` with its machine's position.
-pub inline fn read_batch<E>(
-  edit input: fields.Reader,
+// A value that has been read from an archive.
+pub data OwnValue { setting: u32, bytes: List<u8> }
+
+// Returns the values in a list that `put` made.
+pub fn copies(list: [u8]) -> List<OwnValue> {
+  values(list).map(value => OwnValue { setting: value.setting, bytes: copy value.bytes })
+}
+
+// Returns overrides that stand for the values.
+pub fn entries(list: [OwnValue]) -> List<Entry> {
+  list.map(value => Entry { setting: value.setting, value: own })
+}
+
+// Reads and checks the rest of a batch, and returns a list for each machine. Only those from `from`
+// up to `to` are filled in.
+pub fn read_batch(
+  bytes: [u8],
   machine_count: Size,
   setting_count: u32,
-  visit: fn(Size, Value) fails E,
-) {
-  require machine_count <= 32
+  from: Size,
+  to: Size,
+) -> List<List<OwnValue>> {
+  require from <= to <= machine_count
+  claim if succeeds {
+    result.size == machine_count and every at in from..to {
+      are_sorted(result[at], setting_count) and every setting: u32 {
+        find(result[at], setting) == format.own_value_in(bytes, at, setting)
+      }
+    }
+  }
 
-  var least_setting = 0, strings = deltas.Decoder.new()
+  var lists = List.filled(machine_count, List<OwnValue>())
+  var input = fields.Reader { rest: bytes }, strings = deltas.Decoder.new(), current = -1
   while not input.is_at_end() {
-    (head, where_held) = (input.number(), input.u32())
-    setting = least_setting + head / 2
-    if setting >= setting_count { fail Damage.corrupt }
-    least_setting = setting + 1
+    invariant -1 <= current < setting_count and lists.size == machine_count
+    invariant every at in from..to { are_sorted(lists[at], current + 1) }
+    invariant has_read(lists, from, to, bytes, strings.state(input.rest), 0, current)
 
-    if head & 1 == 1 and where_held >= 32 { fail Damage.corrupt }
-    var holders = if head & 1 == 1 { u64(1) << where_held } else { u64(where_held) }
+    (head, where_held) = (input.number(), input.u32())
+    current += 1 + head / 2
+    if current >= setting_count or (head % 2 == 1 and where_held >= 32) { fail Damage.corrupt }
+    var holders = if head % 2 == 1 { u64(1) << where_held } else { u64(where_held) }
     strings.restart()
     while holders != 0 {
+      invariant lists.size == machine_count
+      invariant every at in from..to {
+        are_sorted(lists[at], current + Int(at < holders.trailing_zeros() or holders == 0))
+      }
+
+      invariant has_read(lists, from, to, bytes, strings.state(input.rest), holders, current)
+
       at = holders.trailing_zeros()
+      prove holders & (holders - 1) == 0 or (holders & (holders - 1)).trailing_zeros() > at by bits
       holders &= holders - 1
       if at >= machine_count { fail Damage.corrupt }
       strings.advance(edit input)
-      visit(at, Value { setting: u32(setting), bytes: strings.record() })
+      if from <= at < to {
+        lists[at].push(OwnValue { setting: u32(current), bytes: copy strings.record() })
+      }
+    }
+  }
+
+  lists
+}
+
+// Whether the settings are in order, and all below a limit.
+pub spec fn are_sorted(list: [OwnValue], limit: Int) -> Bool {
+  every j in 0..list.size {
+    list[j].setting < limit and every i in 0..j { list[i].setting < list[j].setting }
+  }
+}
+
+pub spec fn find(list: [OwnValue], setting: Int) -> List<u8>? {
+  claim (result is none) == every value in list { value.setting != setting }
+  claim if result is some(bytes) {
+    any value in list { value.setting == setting and value.bytes == bytes }
+  }
+
+  last = list.last() else return none
+  if find(list[..list.size - 1], setting) is some(bytes) { return bytes }
+  if last.setting == setting { last.bytes } else { none }
+}
+
+// Whether each of a batch's values is in its machine's list by now, or else is still to come.
+spec fn has_read(
+  lists: [List<OwnValue>],
+  from: Size,
+  to: Size,
+  bytes: [u8],
+  last: format.Delta,
+  holders: u64,
+  current: Int,
+) -> Bool {
+  to <= lists.size and every at in from..to {
+    every setting: u32 {
+      format.own_value_in(bytes, at, setting)
+        == (find(lists[at], setting)
+          else format.own_value_from(last, holders, current, at, setting))
     }
   }
 }

@@ -1,12 +1,11 @@
 import sim
 
 fn read_back(bytes: [u8], machine_count: Size, setting_count: u32) -> List<List<u8>> {
-  var input = fields.Reader { rest: bytes }, lists = List.filled(machine_count, List<u8>())
-  read_batch(edit input, machine_count, setting_count, (at, value) => {
-    put(edit lists[at], value.setting, value.bytes)
+  read_batch(bytes, machine_count, setting_count, 0, machine_count).map(values => {
+    var list = List<u8>()
+    for value in values { put(edit list, value.setting, value.bytes) }
+    list
   })
-
-  lists
 }
 
 test "a list gives back what was put in it" {

@@ -5,7 +5,7 @@ import ./family { Family, overlay_into }
 import ./fleet { Entry, Fleet, Setting, absent, each_line, own }
 import ./known_lines { Hasher, slack }
 import ./merging
-import ./own_values
+import ./own_values { OwnValue }
 import ./scanner { LineNumbers, Piece, Scanner, Tables }
 import ./shape { Merge, Shape }
 import ./snapshot
@@ -93,7 +93,7 @@ pub fn all_entries(fleet: Fleet, machine: Int) -> List<Entry> {
 
   overlay_into(
     entries.sorted_by(entry => entry.setting),
-    own_values.entries(fleet.machines[machine].own),
+    own_values.entries(own_values.copies(fleet.machines[machine].own)),
     edit merged,
   )
   merged
@@ -111,11 +111,14 @@ pub fn column(fleet: Fleet, setting: Int) -> List<u32> {
 }
 
 // Returns the machine's lines, given entries for all of them and the list of its own values.
-pub fn lines_of(entries: [Entry], own_list: [u8], dictionary: [Setting]) -> List<u8> {
-  var text = List<u8>(), own_left = own_values.values(own_list)
+pub fn lines_of(entries: [Entry], own_list: [OwnValue], dictionary: [Setting]) -> List<u8> {
+  var text = List<u8>()
   for entry in entries {
     setting = dictionary[entry.setting]
-    snapshot.write_setting(setting.name, own_left.value_of(entry, setting), edit text)
+    found = own_list.first_where(value => value.setting == entry.setting)
+    value = if found is some(its) { its.bytes[..] } else { setting.values[entry.value - 1][..] }
+    expect (found is not none) == (entry.value == own)
+    snapshot.write_setting(setting.name, value, edit text)
   }
 
   text
@@ -126,7 +129,7 @@ pub fn written(fleet: Fleet) -> List<u8> {
   var out = List<u8>()
   for at, machine in fleet.machines {
     snapshot.write_header(machine.name, edit out)
-    out.extend(lines_of(all_entries(fleet, at), machine.own, fleet.dictionary))
+    out.extend(lines_of(all_entries(fleet, at), own_values.copies(machine.own), fleet.dictionary))
   }
 
   out

@@ -6,7 +6,7 @@ import parallel
 import ./archive { Archive }
 import ./family { Leaf, overlay_into, restore }
 import ./fleet { Entry, Setting, absent, own }
-import ./own_values
+import ./own_values { OwnValue }
 import ./snapshot
 
 // A group gets a base if this many machines would use it.
@@ -105,12 +105,7 @@ pub type Printer {
 
 // Checks all the batches, so that nothing is printed from a damaged archive.
 pub fn Printer.of(archive: Archive, least_users: Int = machines_per_base) -> Printer {
-  parents = parallel.filled_by(archive.batch_count(), number => {
-    var overrides = List<Entry>()
-    archive
-      .packed_batch(number, (_, _) => {}, (_, _) => {})
-      .filter_map(record => archive.read_leaf(record, edit overrides))
-  })
+  parents = parallel.filled_by(archive.batch_count(), number => archive.batch_parents(number))
 
   var users = List.filled(archive.groups.size, 0)
   for batch in parents {
@@ -180,9 +175,7 @@ fn Printer.overrides_on_base(
   from self
 
   scratch.clear()
-  for value in own_values.values(leaf.own) {
-    scratch.push(Entry { setting: value.setting, value: own })
-  }
+  for value in leaf.own { scratch.push(Entry { setting: value.setting, value: own }) }
 
   overlay_into(leaf.node.overrides, scratch, edit overrides)
   var above = leaf.node.parent
@@ -200,14 +193,14 @@ simd fn Printer.write_merged(
   self,
   base: [Run],
   overrides: [Entry],
-  own_list: [u8],
+  own_list: [OwnValue],
   edit out: List<u8>,
 ) {
   lines = @lines
   for at in 0..base.size by 5 { base.prefetch(at) }
 
   // The base's lines are written up to position `next`, which is in the first of `rest`.
-  var rest = base, next = (base.first()?.from else 0), own_left = own_values.values(own_list)
+  var rest = base, next = (base.first()?.from else 0), own_done = 0
   for entry in overrides {
     while rest.first() is some(run) and run.last_setting < entry.setting {
       lines.write(next, run.to, edit out)
@@ -222,8 +215,9 @@ simd fn Printer.write_merged(
     }
 
     if entry.value == own {
-      setting = @archive.dictionary[entry.setting]
-      snapshot.write_setting(setting.name, own_left.value_of(entry, setting), edit out)
+      name = @archive.dictionary[entry.setting].name[..]
+      snapshot.write_setting(name, own_list[own_done].bytes, edit out)
+      own_done += 1
     } else if entry.value != absent {
       position = lines.position(entry)
       lines.write(position, position + 1, edit out)
