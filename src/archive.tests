@@ -1,3 +1,5 @@
+import io
+import system { FakeDisk }
 import ./compress
 import ./encoding
 import ./family { Family, restore }
@@ -7,6 +9,8 @@ import ./own_values { OwnValue }
 import ./samples {
   Row, blocks_of, family_from, file_of, lines_of, machine_name, parse, snapshot_text,
 }
+
+with Fs, Disk, FileInfo, FileControl = FakeDisk.new()
 
 // The blocks of a fleet in which a group has x=1, a has its own x=2, and b has an empty y, which is
 // a rare value.
@@ -50,9 +54,12 @@ fn expect_same_refusal(archive: Archive, number: Size) {
   expect archive.batch_parents(number) == leaves.filter_map(leaf => leaf.node.parent)
 }
 
-fn found(name: [u8], blocks: [List<u8>]) -> List<u8>? {
-  look_up(name, blocks.size, (number, edit content) => { content = copy blocks[number] })
+fn opened(file: [u8]) -> blockfile.Reader {
+  io.save("archive", file, durable: false)
+  blockfile.Reader.open("archive")
 }
+
+fn found(name: [u8], blocks: [List<u8>]) -> List<u8>? { look_up(name, opened(file_of(blocks))) }
 
 test "the format, worked by hand" {
   file = file_of(small_archive())
@@ -185,18 +192,14 @@ test "a lookup reads only a few of the blocks" {
     text.add("[{machine_name(at)}]\nos=linux\nrack={at / 10}\nhost={at}\nport{at / 2}=open\n")
   }
 
-  blocks = blocks_of(compress.pack(parse(text)).bytes)
+  file = opened(compress.pack(parse(text)).bytes)
   for at in 0..5000 by 7 {
-    var fetched = 0
-    settings = look_up(machine_name(at), blocks.size, (number, edit content) => {
-      fetched += 1
-      content = copy blocks[number]
-    })
-
+    reads_before = Disk.read_at_yielding.calls.size
+    settings = look_up(machine_name(at), file)
     expect settings?.utf8_lossy() == "host={at}\nos=linux\nport{at / 2}=open\nrack={at / 10}\n"
 
     // The counts, 2 blocks of the index, a batch, the widths, 3 groups, 3 blocks of columns and 2
-    // rare values.
-    expect fetched <= 1 + 2 + 1 + 1 + 3 + 3 + 2
+    // rare values. Each takes one read for its place, and one for its bytes.
+    expect 0 < Disk.read_at_yielding.calls.size - reads_before <= 2 * (1 + 2 + 1 + 1 + 3 + 3 + 2)
   }
 }

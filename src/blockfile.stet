@@ -76,6 +76,10 @@ pub type Header { pub readonly version: u32, pub readonly count: Size, stamp: u3
 
 // Takes the start of a file, or all of it.
 pub fn Header.parse(bytes: [u8], file_size: Size) -> Header {
+  claim if succeeds {
+    bytes.size >= header_size and result.version == format.version(bytes)
+  }
+
   if not bytes.starts_with(magic) { fail Damage.not_archive }
   if bytes.size < header_size { fail Damage.wrong_size }
   version = bytes.load_le32(8)
@@ -118,11 +122,17 @@ pub fn Header.block(self, file: [u8], number: Size) -> [u8] {
 // Reads a file's blocks as they're asked for.
 pub type Reader { file: io.File, pub readonly header: Header }
 
+pub spec fn Reader.is_at(self, path: Path) -> Bool { @file.name == path.display() }
+
 // Whether all that has been read agrees with these being the file's bytes.
 pub spec fn Reader.holds(self, file: [u8]) -> Bool { io.holds(@file.name, file) }
 
 pub fn Reader.open(path: Path) -> Reader {
   claim never panics
+  claim if succeeds { result.is_at(path) }
+  claim every contents: List<u8> {
+    if succeeds and result.holds(contents) { result.header.version == format.version(contents) }
+  }
 
   file = io.open(path)
   size = file.size()

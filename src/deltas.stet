@@ -104,6 +104,20 @@ pub fn decode(bytes: [u8], count: Size) -> List<List<u8>> {
   records
 }
 
+// Returns the record that comes after some others.
+pub fn record_at(bytes: [u8], skipped: Size) -> List<u8> {
+  claim if succeeds { result == format.delta(bytes, skipped + 1).record }
+
+  var input = fields.Reader { rest: bytes }, decoder = Decoder.new()
+  for done in 0..skipped + 1 {
+    invariant decoder.state(input.rest) == format.delta(bytes, done)
+
+    decoder.advance(edit input)
+  }
+
+  copy decoder.record()
+}
+
 pub data Named { name: List<u8>, body: [u8] }
 
 // Reads `count` records that are each a name, and are followed by a sized body.

@@ -74,6 +74,20 @@ pub inline fn Reader.sized(edit self) -> [u8] {
   @bytes(@number())
 }
 
+// Returns the sized field that comes after some others.
+pub inline fn sized_at(bytes: [u8], skipped: Size) -> [u8] {
+  claim if succeeds { result == format.sized(format.after_fields(bytes, skipped)) }
+
+  var input = Reader { rest: bytes }
+  for done in 0..skipped {
+    invariant input.rest == format.after_fields(bytes, done)
+
+    _ = input.sized()
+  }
+
+  input.sized()
+}
+
 // Reads what this run of the program wrote, so a mistake is a bug and not damage.
 pub data TrustedReader { rest: [u8] }
 

@@ -89,6 +89,8 @@ pub spec fn name(bytes: [u8], at: Int) -> [u8] { next_delta(named(bytes, at)).re
 
 pub spec fn body(bytes: [u8], at: Int) -> [u8] { sized(next_delta(named(bytes, at)).rest) }
 
+pub spec fn version(file: [u8]) -> Int { little_endian(between(file, 8, 12)) }
+
 // What a block of the file holds, without its checksum (see blockfile.stet).
 pub spec fn file_block(file: [u8], position: Int) -> [u8] {
   opaque

@@ -7,7 +7,9 @@ import tasks
 import ./archive { Archive }
 import ./blockfile
 import ./compress
+import ./format
 import ./lookup
+import ./meaning
 import ./old_archive
 import ./outline
 import ./reading
@@ -69,16 +71,24 @@ fn pack(from: Path?, to: Path) {
 }
 
 fn get(path: Path, machine: Str) {
+  // It prints just the settings that an archive of today's format gives a machine of this name.
+  claim every contents: List<u8> {
+    if succeeds
+        and io.holds(path.display(), contents)
+        and format.version(contents) != old_archive.version {
+      any at in 0..format.layout(contents).machines {
+        format.machine_name(contents, at) == system.raw_name_bytes(machine)
+          and io.printed() == meaning.settings_text(contents, at)
+      }
+    }
+  }
+
   file = blockfile.Reader.open(path)
   name = system.raw_name_bytes(machine)
   found = if file.header.version == old_archive.version {
     old_archive.look_up(name, file)
   } else {
-    lookup.look_up(
-      name,
-      file.header.count,
-      (number, edit content) => file.read(number, edit content),
-    )
+    lookup.look_up(name, file)
   }
 
   io.write_stdout(found else fail Refusal.unknown_machine(machine))

@@ -148,6 +148,18 @@ pub spec fn find(list: [OwnValue], setting: Int) -> List<u8>? {
   if last.setting == setting { last.bytes } else { none }
 }
 
+// Whether just the first `count` values are for settings before this one.
+pub spec fn is_split(list: [OwnValue], count: Int, setting: Int) -> Bool {
+  0 <= count <= list.size and every at, value in list { (at < count) == (value.setting < setting) }
+}
+
+// Going through the settings in order, a setting's own value is always the next in the list.
+pub proof fn next_is_found(list: [OwnValue], limit: Int, count: Int, setting: Int) {
+  require are_sorted(list, limit), is_split(list, count, setting), find(list, setting) is not none
+  claim count < list.size and find(list, setting) == list[count].bytes
+  claim is_split(list, count + 1, setting + 1)
+}
+
 // Whether each of a batch's values is in its machine's list by now, or else is still to come.
 spec fn has_read(
   lists: [List<OwnValue>],

@@ -1,0 +1,80 @@
+// What settings an archive gives each machine. None of this runs: the claims on `get`, `unpack` and
+// `pack` are all stated in these terms, and format.stet says where each part is in the file.
+import ./fleet { Entry, absent }
+import ./format
+import ./layout { Section }
+
+// The value number that a node's overrides give a setting, if they mention it.
+pub spec fn override_of(overrides: [Entry], setting: Int) -> u32? {
+  claim (result is none) == every entry in overrides { entry.setting != setting }
+  claim if result is some(value) {
+    any entry in overrides { entry.setting == setting and entry.value == value }
+  }
+
+  last = overrides.last() else return none
+  if override_of(overrides[..overrides.size - 1], setting) is some(value) { return value }
+  if last.setting == setting { last.value } else { none }
+}
+
+// The value number that a node inherits from its parent. The nearest override decides it, and above
+// the root every setting is absent.
+pub spec fn inherited(file: [u8], parent: u32?, setting: Int) -> u32 {
+  decreases if parent is some(group) { group + 1 } else { 0 }
+
+  group = parent else return absent
+  node = format.group(file, group)
+  if override_of(format.overrides(file, node), setting) is some(value) { return value }
+  above = format.parent(file, node)
+  if above is some(next) and next < group { inherited(file, above, setting) } else { absent }
+}
+
+// The value number that's nearest a leaf, apart from its machine's own values.
+pub spec fn nearest(file: [u8], leaf: [u8], setting: Int) -> u32 {
+  override_of(format.overrides(file, leaf), setting)
+    else inherited(file, format.parent(file, leaf), setting)
+}
+
+// A machine's value of a setting, which may be empty. It's none if the setting is absent.
+pub spec fn value(file: [u8], machine: Int, setting: Int) -> List<u8>? {
+  if format.own_value(file, machine, setting) is some(bytes) { return bytes }
+  number = nearest(file, format.leaf(file, machine), setting)
+  if number == absent { none } else { format.value(file, format.column(file, setting), number) }
+}
+
+// An empty value has a line, and an absent one has none.
+pub spec fn line(file: [u8], machine: Int, setting: Int) -> [u8] {
+  bytes = value(file, machine, setting) else return []
+  format.setting_name(file, setting) + ['='] + bytes + ['\n']
+}
+
+// A machine's lines for the first `count` settings.
+pub spec fn lines(file: [u8], machine: Int, count: Int) -> [u8] {
+  if count <= 0 {
+    []
+  } else {
+    lines(file, machine, count - 1) + line(file, machine, count - 1)
+  }
+}
+
+pub spec fn settings_text(file: [u8], machine: Int) -> [u8] {
+  lines(file, machine, format.layout(file).settings)
+}
+
+// Whether the machines are in order of name, and the index has the first of each batch.
+pub spec fn is_searchable(file: [u8]) -> Bool {
+  (every later in 0..format.layout(file).machines {
+    every earlier in 0..later {
+      format.machine_name(file, earlier).less(format.machine_name(file, later))
+    }
+  })
+    and every batch in 0..format.layout(file).block_count(:batches) {
+      format.string(file, :index, batch)
+        == format.machine_name(file, batch * Section.batches.per_block)
+    }
+}
+
+// Settings that are absent add nothing to a machine's text.
+pub proof fn skip_absent(file: [u8], machine: Int, from: Int, to: Int) {
+  require 0 <= from <= to, every setting in from..to { value(file, machine, setting) is none }
+  claim lines(file, machine, to) == lines(file, machine, from)
+}
