@@ -2,12 +2,12 @@ import io
 import system { FakeDisk }
 import ./compress
 import ./encoding
-import ./family { Family, restore }
+import ./family { Family }
 import ./fleet { Entry, Machine }
 import ./lookup { look_up }
 import ./own_values { OwnValue }
 import ./samples {
-  Row, blocks_of, family_from, file_of, lines_of, machine_name, parse, snapshot_text,
+  Row, blocks_of, family_from, file_of, lines_of, machine_name, parse, restore, snapshot_text,
 }
 
 with Fs, Disk, FileInfo, FileControl = FakeDisk.new()

@@ -1,5 +1,6 @@
 // The family tree: groups that hold shared defaults, with a machine at each leaf.
 import ./fleet { Entry, Fleet, absent }
+import ./meaning { override_of }
 import ./own_values { OwnValue }
 import ./parsimony
 import ./shape { Shape, Span }
@@ -67,17 +68,6 @@ pub fn Family.depth(self) -> Int {
   depths.max() else 0
 }
 
-// Returns a machine's settings.
-pub fn restore(groups: [Node], leaf: Node) -> List<Entry> {
-  var path: List<[Entry]> = [leaf.overrides], above = leaf.parent
-  while above is some(group) {
-    path.push(groups[group].overrides)
-    above = groups[group].parent
-  }
-
-  resolve(path)
-}
-
 // Returns the settings that the overrides on a path add up to. The path goes from a leaf to its
 // root.
 pub fn resolve(path: [[Entry]]) -> List<Entry> {
@@ -127,6 +117,15 @@ pub fn overlay_into(defaults: [Entry], overrides: [Entry], edit merged: List<Ent
   }
 
   merged.extend(defaults[at..])
+}
+
+// After an overlay, each setting has its override's value, or else its default's.
+pub proof fn override_wins(merged: [Entry], defaults: [Entry], overrides: [Entry]) {
+  require in_order(defaults), in_order(overrides), is_overlay(merged, defaults, overrides)
+  claim every setting: u32 {
+    override_of(merged, setting)
+      == (override_of(overrides, setting) else override_of(defaults, setting))
+  }
 }
 
 pub spec fn in_order(entries: [Entry]) -> Bool {

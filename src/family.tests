@@ -1,4 +1,4 @@
-import ./samples { Row, all_entries, column, merges_from, parse, snapshot_text }
+import ./samples { Row, all_entries, column, merges_from, parse, restore, snapshot_text }
 
 fn family_of(fleet: Fleet, picks: [u8]) -> Family {
   Family.of(fleet, Shape.of(merges_from(picks, fleet.machines.size)))

@@ -78,3 +78,21 @@ pub proof fn skip_absent(file: [u8], machine: Int, from: Int, to: Int) {
   require 0 <= from <= to, every setting in from..to { value(file, machine, setting) is none }
   claim lines(file, machine, to) == lines(file, machine, from)
 }
+
+// A machine as `unpack` prints it.
+pub spec fn machine_text(file: [u8], machine: Int) -> [u8] {
+  opaque
+
+  ['['] + format.machine_name(file, machine) + [']', '\n'] + settings_text(file, machine)
+}
+
+// The machines from `first` up to `end`.
+pub spec fn snapshot_text(file: [u8], first: Int, end: Int) -> [u8] {
+  decreases end - first
+
+  if end <= first {
+    []
+  } else {
+    snapshot_text(file, first, end - 1) + machine_text(file, end - 1)
+  }
+}

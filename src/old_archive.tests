@@ -1,9 +1,8 @@
 import ./archive { Archive }
 import ./cluster
-import ./family { restore }
 import ./fleet { Fleet }
 import ./own_values
-import ./samples { Row, as_deltas, family_from, machine_name, parse, snapshot_text }
+import ./samples { Row, as_deltas, family_from, machine_name, parse, restore, snapshot_text }
 import ./shape { Shape }
 
 // The first release's writer.

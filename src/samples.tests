@@ -1,7 +1,7 @@
 // Generated fleets for the tests, and the snapshots that a plain writer makes of them.
 import ./blockfile
 import ./deltas
-import ./family { Family, overlay_into }
+import ./family { Family, Node, overlay_into, resolve }
 import ./fleet { Entry, Fleet, Setting, absent, each_line, own }
 import ./known_lines { Hasher, slack }
 import ./merging
@@ -97,6 +97,17 @@ pub fn all_entries(fleet: Fleet, machine: Int) -> List<Entry> {
     edit merged,
   )
   merged
+}
+
+// Returns a machine's settings, by a plain walk.
+pub fn restore(groups: [Node], leaf: Node) -> List<Entry> {
+  var path: List<[Entry]> = [leaf.overrides], above = leaf.parent
+  while above is some(group) {
+    path.push(groups[group].overrides)
+    above = groups[group].parent
+  }
+
+  resolve(path)
 }
 
 // Returns each machine's value of a setting, where an own value has a number that no other has.

@@ -4,107 +4,50 @@
 // base, and each machine is printed as the nearest base with a few overrides merged in.
 import parallel
 import ./archive { Archive }
-import ./family { Leaf, overlay_into, restore }
-import ./fleet { Entry, Setting, absent, own }
+import ./family { Leaf, in_order, overlay_into, override_wins }
+import ./fleet { Entry, absent, own }
+import ./format
+import ./lines { Lines, Run, line_of, text_of }
+import ./meaning { inherited, override_of }
 import ./own_values { OwnValue }
 import ./snapshot
+
+part proofs/unpacking
 
 // A group gets a base if this many machines would use it.
 const machines_per_base = 32
 
-// A few lines are copied as a piece of this size, which is quicker than copying just their bytes.
-const piece_size = 64
-
-// The lines at these positions, whose settings are in order and end with `last_setting`.
-data Run { from: u32, to: u32, last_setting: u32 }
-
-// The dictionary's `name=value` lines. They're put in the order that the bases need them, so that a
-// base is a few long runs of them.
-type Lines {
-  text: List<u8> = [],          // with room at the end for a whole piece
-  starts: List<Size> = [0],     // where each line starts, and then where the last one ends
-  settings: List<u32> = [],     // each line's setting
-  positions: List<List<u32?>>,  // by setting and value
-}
-
-fn Lines.of(archive: Archive, is_above_base: [Bool]) -> Lines {
-  dictionary = archive.dictionary[..]
-  var lines = Lines {
-    positions: dictionary.map(setting => List<u32?>.filled(setting.values.size, none)),
-  }
-
-  // The groups are in preorder, so this puts a group's lines after those that it inherits.
-  for group, node in archive.groups {
-    if not is_above_base[group] { continue }
-    for entry in node.overrides {
-      if entry.value != absent { lines.place(entry, dictionary) }
-    }
-  }
-
-  for at, setting in dictionary {
-    for value in 1..=setting.values.size {
-      lines.place(Entry { setting: u32(at), value: u32(value) }, dictionary)
-    }
-  }
-
-  lines.text.grow_by(piece_size, 0)
-  lines
-}
-
-// Adds an entry's line, if it's new.
-inline fn Lines.place(edit self, entry: Entry, dictionary: [Setting]) {
-  if @positions[entry.setting][entry.value - 1] is not none { return }
-
-  setting = dictionary[entry.setting]
-  snapshot.write_setting(setting.name, setting.values[entry.value - 1], edit @text)
-  @starts.push(@text.size)
-  @settings.push(entry.setting)
-  @positions[entry.setting][entry.value - 1] = u32(@settings.size - 1)
-}
-
-inline fn Lines.position(self, entry: Entry) -> u32 {
-  @positions[entry.setting][entry.value - 1] else panic("every line has been placed")
-}
-
-fn Lines.runs(self, entries: [Entry]) -> List<Run> {
-  var runs = List<Run>()
-  for entry in entries {
-    position = @position(entry)
-    if runs.last()?.to != position { runs.push(Run { from: position, to: 0, last_setting: 0 }) }
-    edit run = runs[runs.size - 1]
-    (run.to, run.last_setting) = (position + 1, entry.setting)
-  }
-
-  runs.shrink_to_fit()
-  runs
-}
-
-// Returns the first position in a run whose setting isn't before this one. Overrides often come
-// together, so it's usually the run's first.
-inline fn Lines.first_from(self, setting: u32, from: u32, to: u32) -> u32 {
-  if @settings[from] >= setting { return from }
-  from + u32(@settings[from..to].partition_point(other => other < setting))
-}
-
-inline fn Lines.write(self, from: u32, to: u32, edit out: List<u8>) {
-  (start, end) = (@starts[from], @starts[to])
-  if end - start > piece_size {
-    out.extend(@text[start..end])
-  } else {
-    size = out.size + end - start
-    out.extend(@text[start..start + piece_size])
-    out.truncate(size)
-  }
-}
-
 pub type Printer {
-  archive: read Archive,
   lines: Lines,
   bases: List<List<Run>?>,  // for each group
+}
+  claim every group, base in @bases {
+    if base is some(runs) {
+      group <= u32.max_value() and is_base(runs, u32(group), @lines)
+    }
+  }
+
+pub spec fn Printer.file(self) -> [u8] { @lines.archive.file() }
+
+// Whether the runs have just the settings that a group passes down.
+spec fn is_base(runs: [Run], group: u32?, lines: Lines) -> Bool {
+  lines.are_runs(runs) and are_inherited(lines.listed(runs), group, lines.archive.file())
+}
+
+spec fn are_inherited(entries: [Entry], group: u32?, file: [u8]) -> Bool {
+  in_order(entries)
+    and (every entry in entries {
+      absent < entry.value < own and entry.setting < format.layout(file).settings
+    })
+    and every setting: u32 {
+      (override_of(entries, setting) else absent) == inherited(file, group, setting)
+    }
 }
 
 // Checks all the batches, so that nothing is printed from a damaged archive.
 pub fn Printer.of(archive: Archive, least_users: Int = machines_per_base) -> Printer {
+  claim if succeeds { result.file() == archive.file() }
+
   parents = parallel.filled_by(archive.batch_count(), number => archive.batch_parents(number))
 
   var users = List.filled(archive.groups.size, 0)
@@ -121,24 +64,105 @@ pub fn Printer.of(archive: Archive, least_users: Int = machines_per_base) -> Pri
     if is_above_base[group] { is_above_base[parent] = true }
   }
 
-  lines = Lines.of(archive, is_above_base)
+  lines = place_lines(archive, is_above_base)
   bases = parallel.filled_by(users.size, group => {
     if users[group] < least_users { return none }
-    some(lines.runs(restore(archive.groups, archive.groups[group])))
+    some(lines.runs(group_settings(archive, u32(group))))
   })
 
-  Printer { archive, lines, bases }
+  Printer { lines, bases }
+}
+
+// Puts the lines in the order that the bases need them, so that a base is a few long runs.
+fn place_lines(archive: Archive, is_above_base: [Bool]) -> Lines {
+  claim identical(result.archive, archive)
+
+  // The groups are in preorder, so this puts a group's lines after those that it inherits.
+  var lines = Lines.new(archive)
+  for group, node in archive.groups {
+    if not is_above_base[group] { continue }
+    for entry in node.overrides {
+      if entry.value != absent { lines.place(entry) }
+    }
+  }
+
+  for at, setting in archive.dictionary {
+    for value in 1..=setting.values.size {
+      lines.place(Entry { setting: u32(at), value: u32(value) })
+    }
+  }
+
+  lines
+}
+
+// Returns the settings that a group passes down.
+fn group_settings(archive: Archive, group: u32) -> List<Entry> {
+  claim are_inherited(result, group, archive.file())
+
+  // Starting at the group keeps the list short until the root's many defaults are reached.
+  var entries = List<Entry>(), scratch = List<Entry>(), above: u32? = group
+  while above is some(at) {
+    invariant are_overrides(entries, archive) and every entry in entries { entry.value != own }
+    invariant every setting: u32 {
+      (override_of(entries, setting) else inherited(archive.file(), above, setting))
+        == inherited(archive.file(), group, setting)
+    }
+
+    above = climb(archive, at, edit entries, edit scratch)
+  }
+
+  spec all = entries
+  entries.retain(entry => entry.value != absent)
+  prove every setting: u32 {
+    (override_of(entries, setting) else absent) == (override_of(all, setting) else absent)
+  }
+
+  entries
+}
+
+spec fn are_overrides(entries: [Entry], archive: Archive) -> Bool {
+  in_order(entries) and every entry in entries { entry.setting < archive.dictionary.size }
+}
+
+// Adds a group's overrides of the settings that no lower node overrides, and returns its parent.
+inline fn climb(
+  archive: Archive,
+  group: u32,
+  edit overrides: List<Entry>,
+  edit scratch: List<Entry>,
+) -> u32? {
+  proved require are_overrides(overrides, archive)
+  claim are_overrides(overrides, archive)
+  claim every entry in overrides { entry.value != own or (old overrides).has(entry) }
+  claim every setting: u32 {
+    (override_of(overrides, setting) else inherited(archive.file(), result, setting))
+      == (override_of(old overrides, setting) else inherited(archive.file(), group, setting))
+  }
+
+  claim every setting: u32 {
+    (override_of(overrides, setting) == own) == (override_of(old overrides, setting) == own)
+  }
+
+  node = archive.groups[group]
+  overlay_into(node.overrides, overrides, edit scratch)
+  proof override_wins(scratch, node.overrides, overrides)
+  swap(edit overrides, edit scratch)
+  node.parent
 }
 
 // Returns a batch of machines as a snapshot.
 pub fn Printer.batch_text(self, number: Size) -> List<u8> {
+  spec first = number * @lines.archive.batch_size()
+  spec end = min(first + @lines.archive.batch_size(), format.layout(@file()).machines)
+  claim if succeeds { result == meaning.snapshot_text(@file(), first, end) }
+
   var out = List<u8>(), overrides = List<Entry>(), scratch = List<Entry>()
-  leaves = @archive.batch(number)
+  leaves = @lines.archive.batch(number)
   @prefetch_paths(leaves)
   for at, leaf in leaves {
-    snapshot.write_header(leaf.name, edit out)
-    base = @overrides_on_base(leaf, edit overrides, edit scratch)
-    @write_merged(base, overrides, leaf.own, edit out)
+    invariant out == meaning.snapshot_text(@file(), first, first + at)
+
+    @write_machine(leaf, proof_only(first + at), edit overrides, edit scratch, edit out)
 
     // The others are likely to be about as long as the first.
     if at == 0 { out.reserve(min(out.size, 1 << 20) * (leaves.size + 2)) }
@@ -147,21 +171,39 @@ pub fn Printer.batch_text(self, number: Size) -> List<u8> {
   out
 }
 
+inline fn Printer.write_machine(
+  self,
+  leaf: Leaf,
+  machine: ProofOnly<Int>,
+  edit overrides: List<Entry>,
+  edit scratch: List<Entry>,
+  edit out: List<u8>,
+) {
+  proved require @lines.archive.is_leaf(leaf, machine)
+  claim out == old out + meaning.machine_text(@file(), machine)
+
+  snapshot.write_header(leaf.name, edit out)
+  base = @overrides_on_base(leaf, machine, edit overrides, edit scratch)
+  @write_merged(base, overrides, leaf.own, edit out)
+  proof merges_to_lines(@file(), machine, leaf.own, @lines.listed(base), overrides, 0)
+}
+
 // Climbs all the paths in step, so that their waits for memory overlap.
 fn Printer.prefetch_paths(self, leaves: [Leaf]) {
+  archive = @lines.archive
   var groups = leaves.filter_map(leaf => leaf.node.parent)
   while not groups.is_empty() {
     for group in groups {
       @bases.prefetch(group)
-      @archive.groups.prefetch(group)
+      archive.groups.prefetch(group)
     }
 
     groups.retain(group => @bases[group] is none)
     for group in groups {
-      for at in 0..32 by 8 { @archive.groups[group].overrides.prefetch(at) }
+      for at in 0..32 by 8 { archive.groups[group].overrides.prefetch(at) }
     }
 
-    groups = groups.filter_map(group => @archive.groups[group].parent)
+    groups = groups.filter_map(group => archive.groups[group].parent)
   }
 }
 
@@ -169,24 +211,44 @@ fn Printer.prefetch_paths(self, leaves: [Leaf]) {
 fn Printer.overrides_on_base(
   self,
   leaf: Leaf,
+  machine: ProofOnly<Int>,
   edit overrides: List<Entry>,
   edit scratch: List<Entry>,
 ) -> [Run] {
   from self
+  proved require @lines.archive.is_leaf(leaf, machine)
+  claim @lines.are_runs(result) and has_own(overrides, leaf.own)
+  claim give_lines(@file(), machine, leaf.own, @lines.listed(result), overrides, 0)
 
   scratch.clear()
-  for value in leaf.own { scratch.push(Entry { setting: value.setting, value: own }) }
+  for done, value in leaf.own {
+    invariant scratch.size == done
+    invariant every at in 0..done {
+      scratch[at] == Entry { setting: leaf.own[at].setting, value: own }
+    }
 
-  overlay_into(leaf.node.overrides, scratch, edit overrides)
-  var above = leaf.node.parent
-  while above is some(group) {
-    if @bases[group] is some(base) { return base }
-    overlay_into(@archive.groups[group].overrides, overrides, edit scratch)
-    swap(edit overrides, edit scratch)
-    above = @archive.groups[group].parent
+    scratch.push(Entry { setting: value.setting, value: own })
   }
 
-  []
+  prove has_own(scratch, leaf.own)
+  overlay_into(leaf.node.overrides, scratch, edit overrides)
+  proof override_wins(overrides, leaf.node.overrides, scratch)
+  var above = leaf.node.parent, base: [Run] = []
+  while above is some(group) {
+    invariant are_overrides(overrides, @lines.archive) and has_own(overrides, leaf.own)
+    invariant base.is_empty() and lead_to(@file(), machine, overrides, above)
+
+    if @bases[group] is some(runs) {
+      base = runs
+      break
+    }
+
+    above = climb(@lines.archive, group, edit overrides, edit scratch)
+  }
+
+  prove is_base(base, above, @lines)
+  proof nearest_gives_lines(@file(), machine, leaf.own, @lines.listed(base), overrides, above)
+  base
 }
 
 simd fn Printer.write_merged(
@@ -196,35 +258,141 @@ simd fn Printer.write_merged(
   own_list: [OwnValue],
   edit out: List<u8>,
 ) {
+  proved require @lines.are_runs(base), in_order(overrides), has_own(overrides, own_list)
+  proved require own_values.are_sorted(own_list, @lines.archive.dictionary.size)
+  claim out == old out + merged(@file(), own_list, @lines.listed(base), overrides)
+
   lines = @lines
   for at in 0..base.size by 5 { base.prefetch(at) }
 
-  // The base's lines are written up to position `next`, which is in the first of `rest`.
-  var rest = base, next = (base.first()?.from else 0), own_done = 0
-  for entry in overrides {
-    while rest.first() is some(run) and run.last_setting < entry.setting {
-      lines.write(next, run.to, edit out)
-      rest = rest[1..]
-      next = rest.first()?.from else 0
-    }
+  prove every value in own_list { override_of(overrides, value.setting) == own }
+  prove every value in own_list {
+    any at in 0..overrides.size { overrides[at].setting == value.setting }
+  }
 
-    if rest.first() is some(run) and lines.settings[next] <= entry.setting {
-      end = lines.first_from(entry.setting, next, run.to)
-      if next < end { lines.write(next, end, edit out) }
-      next = end + u32(Int(lines.settings[end] == entry.setting))
-    }
+  spec whole = out + merged(@file(), own_list, lines.listed(base), overrides)
+  var rest = Rest.of(base, lines), own_done = 0
+  for done, entry in overrides {
+    invariant rest.fits(lines)
+    invariant out + merged(@file(), own_list, rest.entries(lines), overrides[done..]) == whole
+    invariant done == overrides.size or rest.can_reach(overrides[done].setting)
+    invariant done == overrides.size
+      or own_values.is_split(own_list, own_done, overrides[done].setting)
 
-    if entry.value == own {
-      name = @archive.dictionary[entry.setting].name[..]
-      snapshot.write_setting(name, own_list[own_done].bytes, edit out)
-      own_done += 1
-    } else if entry.value != absent {
-      position = lines.position(entry)
-      lines.write(position, position + 1, edit out)
+    spec left = rest.entries(lines)
+    rest.write_before(entry.setting, lines, edit out)
+    proof merge_step(@file(), own_list, left, overrides[done..])
+    prove overrides[done..][1..] == overrides[done + 1..]
+    write_override(entry, own_list, edit own_done, lines, edit out)
+    prove done + 1 == overrides.size or every value in own_list {
+      not (entry.setting < value.setting < overrides[done + 1].setting)
     }
   }
 
-  for at, run in rest {
-    lines.write(if at == 0 { next } else { run.from }, run.to, edit out)
+  rest.write_all(lines, edit out)
+}
+
+// `own_done` is how many of the machine's own values have been written.
+inline fn write_override(
+  entry: Entry,
+  own_list: [OwnValue],
+  edit own_done: Int,
+  lines: Lines,
+  edit out: List<u8>,
+) {
+  proved require own_values.are_sorted(own_list, lines.archive.dictionary.size)
+  proved require own_values.is_split(own_list, own_done, entry.setting)
+  proved require (entry.value == own) == (own_values.find(own_list, entry.setting) is not none)
+  claim out == old out + override_line(lines.archive.file(), own_list, entry)
+  claim own_values.is_split(own_list, own_done, entry.setting + 1)
+
+  if entry.value == own {
+    proof own_values.next_is_found(own_list, lines.archive.dictionary.size, own_done, entry.setting)
+    name = lines.archive.dictionary[entry.setting].name[..]
+    snapshot.write_setting(name, own_list[own_done].bytes, edit out)
+    own_done += 1
+  } else if entry.value != absent {
+    position = lines.position(entry)
+    prove lines.between(position, position + 1) == [entry]
+    lines.write(position, position + 1, edit out)
+  }
+}
+
+// The part of a base that hasn't been written. It starts at position `next`, in the first run.
+data Rest { runs: [Run], next: u32 }
+
+spec fn Rest.fits(self, lines: Lines) -> Bool {
+  lines.are_runs(@runs) and if @runs.first() is some(run) { run.from <= @next <= run.to }
+}
+
+// Whether the first run has a line left, or else ends before this setting.
+spec fn Rest.can_reach(self, setting: Int) -> Bool {
+  if @runs.first() is some(run) { @next < run.to or run.last_setting < setting }
+}
+
+spec fn Rest.entries(self, lines: Lines) -> [Entry] {
+  run = @runs.first() else return []
+  lines.between(@next, run.to) + lines.listed(@runs[1..])
+}
+
+inline fn Rest.of(runs: [Run], lines: Lines) -> Rest {
+  from runs
+  proved require lines.are_runs(runs)
+  claim result.runs == runs and result.fits(lines) and result.can_reach(0)
+  claim result.entries(lines) == lines.listed(runs)
+
+  prove runs.is_empty() or runs == [runs[0]] + runs[1..]
+  Rest { runs, next: runs.first()?.from else 0 }
+}
+
+// Writes the lines that come before a setting, and skips its own line if it has one.
+inline fn Rest.write_before(edit self, setting: u32, lines: Lines, edit out: List<u8>) {
+  spec left = (old self).entries(lines)
+  spec count = count_before(left, setting)
+  proved require @fits(lines), @can_reach(setting)
+  claim out == old out + text_of(lines.archive.file(), left[..count])
+  claim @fits(lines)
+    and @can_reach(setting + 1)
+    and @entries(lines) == without(left[count..], setting)
+
+  spec var written: List<Entry> = []
+  while @runs.first() is some(run) and run.last_setting < setting {
+    invariant @fits(lines) and @can_reach(setting) and written + @entries(lines) == left
+    invariant out == old out + text_of(lines.archive.file(), written)
+    invariant every entry in written { entry.setting < setting }
+
+    lines.write(@next, run.to, edit out)
+    spec written += lines.between(@next, run.to)
+    self = Rest.of(@runs[1..], lines)
+  }
+
+  spec var later = @entries(lines)
+  if @runs.first() is some(run) and lines.settings[@next] <= setting {
+    end = lines.first_from(setting, @next, run.to)
+    if @next < end { lines.write(@next, end, edit out) }
+    prove lines.between(@next, run.to) == lines.between(@next, end) + lines.between(end, run.to)
+    spec written += lines.between(@next, end)
+    spec later = lines.between(end, run.to) + lines.listed(@runs[1..])
+    @next = end + u32(Int(lines.settings[end] == setting))
+  }
+
+  prove out == old out + text_of(lines.archive.file(), written)
+  prove @entries(lines) == without(later, setting)
+  prove left == written + later and every entry in written { entry.setting < setting }
+  prove later.is_empty() or later[0].setting >= setting
+  prove count == written.size
+}
+
+inline fn Rest.write_all(take self, lines: Lines, edit out: List<u8>) {
+  proved require @fits(lines)
+  claim out == old out + text_of(lines.archive.file(), (old self).entries(lines))
+
+  spec whole = out + text_of(lines.archive.file(), @entries(lines))
+  var rest = self
+  while rest.runs.first() is some(run) {
+    invariant rest.fits(lines) and out + text_of(lines.archive.file(), rest.entries(lines)) == whole
+
+    lines.write(rest.next, run.to, edit out)
+    rest = Rest.of(rest.runs[1..], lines)
   }
 }

@@ -1,4 +1,5 @@
 import ./compress
+import ./lines { piece_size }
 import ./samples { Row, family_from, machine_name, parse, snapshot_text }
 
 fn unpacked(text: Str, picks: [u8], least_users: Int) -> List<u8> {
