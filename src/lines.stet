@@ -1,10 +1,11 @@
 // An archive's `name=value` lines, ready to be copied out. Those that were placed one after another
 // are side by side, so a sorted list of settings is usually a few long runs of them.
 import ./archive { Archive }
+import ./blockfile { Damage }
 import ./family { in_order }
 import ./fleet { Entry }
 import ./format
-import ./snapshot
+import ./snapshot { max_numbered }
 
 // A few lines are copied as a piece of this size, which is quicker than copying just their bytes.
 pub const piece_size = 64
@@ -28,6 +29,9 @@ pub type Lines {
     @starts[at] <= @starts[at + 1]
       and @text[@starts[at]..@starts[at + 1]] == line_of(@archive.file(), entry)
   }
+  claim @positions.size == @archive.dictionary.size
+  claim every setting, row in @positions { row.size == @archive.dictionary[setting].values.size }
+  claim @entries.size <= max_numbered
   claim every setting, row in @positions {
     every index, position in row {
       if position is some(at) {
@@ -52,8 +56,15 @@ pub fn Lines.new(archive: Archive) -> Lines {
 // Adds an entry's line, if it's new.
 pub inline fn Lines.place(edit self, entry: Entry) {
   claim identical(@archive, old @archive)
+  claim if succeeds { @has(entry.setting, entry.value) }
+  claim every setting: u32 {
+    every value: u32 {
+      if (old self).has(setting, value) { @has(setting, value) }
+    }
+  }
 
   if @positions[entry.setting][entry.value - 1] is not none { return }
+  if @settings.size == max_numbered { fail Damage.corrupt }
 
   archive = @archive
   setting = archive.dictionary[entry.setting]
@@ -139,6 +150,19 @@ pub spec fn line_of(file: [u8], entry: Entry) -> [u8] {
 
 pub spec fn text_of(file: [u8], entries: [Entry]) -> [u8] {
   entries.flat_map(entry => line_of(file, entry))
+}
+
+pub spec fn Lines.has(self, setting: Int, value: Int) -> Bool {
+  0 <= setting < @positions.size
+    and 0 < value <= @positions[setting].size
+    and @positions[setting][value - 1] is not none
+}
+
+// Whether every value of the first `count` settings has been placed.
+pub spec fn Lines.has_all(self, count: Int) -> Bool {
+  count <= @archive.dictionary.size and every setting in 0..count {
+    every value in 1..=@archive.dictionary[setting].values.size { @has(setting, value) }
+  }
 }
 
 pub spec fn Lines.between(self, from: Int, to: Int) -> [Entry] {

@@ -106,7 +106,7 @@ fn unpack(path: Path) {
   archive = Archive.open(bytes)
   printer = unpacking.Printer.of(archive)
   _ = cores.fold(
-    List.filled_by(archive.batch_count(), number => number),
+    List.filled_by(printer.batch_count(), number => number),
     :in_order,
     0,
     number => printer.batch_text(number),

@@ -21,6 +21,7 @@ pub type Printer {
   lines: Lines,
   bases: List<List<Run>?>,  // for each group
 }
+  claim @bases.size == @lines.archive.groups.size and @lines.has_all(@lines.archive.dictionary.size)
   claim every group, base in @bases {
     if base is some(runs) {
       group <= u32.max_value() and is_base(runs, u32(group), @lines)
@@ -45,14 +46,19 @@ spec fn are_inherited(entries: [Entry], group: u32?, file: [u8]) -> Bool {
 }
 
 // Checks all the batches, so that nothing is printed from a damaged archive.
-pub fn Printer.of(archive: Archive, least_users: Int = machines_per_base) -> Printer {
-  claim if succeeds { result.file() == archive.file() }
+pub fn Printer.of(archive: Archive, least_users: u32 = machines_per_base) -> Printer {
+  claim never panics
+  claim if succeeds { identical(result.lines.archive, archive) }
 
   parents = parallel.filled_by(archive.batch_count(), number => archive.batch_parents(number))
+  prove every batch in parents {
+    every group in batch { group < archive.groups.size }
+  }
 
-  var users = List.filled(archive.groups.size, 0)
+  // All that matters of a count is whether it's enough, so it may saturate.
+  var users = List.filled(archive.groups.size, u32(0))
   for batch in parents {
-    for group in batch { users[group] += 1 }
+    for group in batch { users[group] = users[group].saturating_add(1) }
   }
 
   // The machines of a group that's too small for a base will use one further up.
@@ -60,7 +66,7 @@ pub fn Printer.of(archive: Archive, least_users: Int = machines_per_base) -> Pri
   for group, node in reverse archive.groups {
     if users[group] >= least_users { is_above_base[group] = true }
     parent = node.parent else continue
-    if users[group] < least_users { users[parent] += users[group] }
+    if users[group] < least_users { users[parent] = users[parent].saturating_add(users[group]) }
     if is_above_base[group] { is_above_base[parent] = true }
   }
 
@@ -75,7 +81,10 @@ pub fn Printer.of(archive: Archive, least_users: Int = machines_per_base) -> Pri
 
 // Puts the lines in the order that the bases need them, so that a base is a few long runs.
 fn place_lines(archive: Archive, is_above_base: [Bool]) -> Lines {
-  claim identical(result.archive, archive)
+  require is_above_base.size == archive.groups.size
+  claim if succeeds {
+    identical(result.archive, archive) and result.has_all(archive.dictionary.size)
+  }
 
   // The groups are in preorder, so this puts a group's lines after those that it inherits.
   var lines = Lines.new(archive)
@@ -87,8 +96,13 @@ fn place_lines(archive: Archive, is_above_base: [Bool]) -> Lines {
   }
 
   for at, setting in archive.dictionary {
-    for value in 1..=setting.values.size {
-      lines.place(Entry { setting: u32(at), value: u32(value) })
+    invariant identical(lines.archive, archive) and lines.has_all(at)
+
+    for index in 0..setting.values.size {
+      invariant identical(lines.archive, archive) and lines.has_all(at)
+      invariant every earlier in 0..index { lines.has(at, earlier + 1) }
+
+      lines.place(Entry { setting: u32(at), value: u32(index + 1) })
     }
   }
 
@@ -97,11 +111,12 @@ fn place_lines(archive: Archive, is_above_base: [Bool]) -> Lines {
 
 // Returns the settings that a group passes down.
 fn group_settings(archive: Archive, group: u32) -> List<Entry> {
-  claim are_inherited(result, group, archive.file())
+  claim are_inherited(result, group, archive.file()) and are_overrides(result, archive)
 
   // Starting at the group keeps the list short until the root's many defaults are reached.
   var entries = List<Entry>(), scratch = List<Entry>(), above: u32? = group
   while above is some(at) {
+    decreases if above is some(next) { next + 1 } else { 0 }
     invariant are_overrides(entries, archive) and every entry in entries { entry.value != own }
     invariant every setting: u32 {
       (override_of(entries, setting) else inherited(archive.file(), above, setting))
@@ -121,7 +136,10 @@ fn group_settings(archive: Archive, group: u32) -> List<Entry> {
 }
 
 spec fn are_overrides(entries: [Entry], archive: Archive) -> Bool {
-  in_order(entries) and every entry in entries { entry.setting < archive.dictionary.size }
+  in_order(entries) and every entry in entries {
+    entry.setting < archive.dictionary.size
+      and (entry.value == own or entry.value <= archive.dictionary[entry.setting].values.size)
+  }
 }
 
 // Adds a group's overrides of the settings that no lower node overrides, and returns its parent.
@@ -132,7 +150,7 @@ inline fn climb(
   edit scratch: List<Entry>,
 ) -> u32? {
   proved require are_overrides(overrides, archive)
-  claim are_overrides(overrides, archive)
+  claim are_overrides(overrides, archive) and if result is some(parent) { parent < group }
   claim every entry in overrides { entry.value != own or (old overrides).has(entry) }
   claim every setting: u32 {
     (override_of(overrides, setting) else inherited(archive.file(), result, setting))
@@ -150,10 +168,14 @@ inline fn climb(
   node.parent
 }
 
+pub fn Printer.batch_count(self) -> Size { @lines.archive.batch_count() }
+
 // Returns a batch of machines as a snapshot.
 pub fn Printer.batch_text(self, number: Size) -> List<u8> {
   spec first = number * @lines.archive.batch_size()
   spec end = min(first + @lines.archive.batch_size(), format.layout(@file()).machines)
+  require number < @batch_count()
+  claim never panics
   claim if succeeds { result == meaning.snapshot_text(@file(), first, end) }
 
   var out = List<u8>(), overrides = List<Entry>(), scratch = List<Entry>()
@@ -190,9 +212,15 @@ inline fn Printer.write_machine(
 
 // Climbs all the paths in step, so that their waits for memory overlap.
 fn Printer.prefetch_paths(self, leaves: [Leaf]) {
+  proved require every leaf in leaves {
+    if leaf.node.parent is some(group) { group < @bases.size }
+  }
+
   archive = @lines.archive
   var groups = leaves.filter_map(leaf => leaf.node.parent)
   while not groups.is_empty() {
+    invariant every group in groups { group < archive.groups.size }
+
     for group in groups {
       @bases.prefetch(group)
       archive.groups.prefetch(group)
@@ -217,6 +245,7 @@ fn Printer.overrides_on_base(
 ) -> [Run] {
   from self
   proved require @lines.archive.is_leaf(leaf, machine)
+  claim are_overrides(overrides, @lines.archive)
   claim @lines.are_runs(result) and has_own(overrides, leaf.own)
   claim give_lines(@file(), machine, leaf.own, @lines.listed(result), overrides, 0)
 

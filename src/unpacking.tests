@@ -2,7 +2,7 @@ import ./compress
 import ./lines { piece_size }
 import ./samples { Row, family_from, machine_name, parse, snapshot_text }
 
-fn unpacked(text: Str, picks: [u8], least_users: Int) -> List<u8> {
+fn unpacked(text: Str, picks: [u8], least_users: u32) -> List<u8> {
   fleet = parse(text)
   file = compress.encode(fleet, family_from(fleet, picks))
   archive = Archive.open(file)
