@@ -6,6 +6,7 @@ import parallel
 import ./archive { Archive }
 import ./family { Node }
 import ./fleet { Entry, Fleet, absent, own }
+import ./held_lines { HeldLines }
 import ./own_values
 
 const job_count = 16
@@ -102,90 +103,47 @@ inline fn FleetLines.position(self, entry: Entry) -> Int {
   min(@starts[entry.setting] + entry.value, @starts[Int(entry.setting) + 1] - 1)
 }
 
-// A setting's line before an override replaced it.
-data Replaced { setting: u32, line: u32 }
+// A group on the way down from the root, and how many changes it took to reach its settings.
+data Step { group: u32, change_count: Size }
 
 // The settings at one place in the tree.
-type Walk {
-  archive: read Archive,
-  lines: read FleetLines,
-  current: List<u32>,  // each setting's line
-  held: List<u64>,     // the same lines as a set, whose bit for `missing` means nothing
-  held_count: Int = 0,
-  replaced: List<Replaced> = [],
-  path: List<(u32, Size)> = [],  // each group from the root down, and `replaced.size` before it
-  is_on_path: List<Bool>,
-  pending: List<u32> = [],
-}
+type Walk { archive: read Archive, lines: read FleetLines, held: HeldLines, path: List<Step> = [] }
 
 fn Walk.new(archive: Archive, lines: FleetLines, fleet: Fleet) -> Walk {
-  Walk {
-    archive,
-    lines,
-    current: List.filled(fleet.dictionary.size, lines.missing),
-    held: fleet.empty_set(),
-    is_on_path: List.filled(archive.groups.size, false),
-  }
+  Walk { archive, lines, held: HeldLines.new(fleet) }
 }
 
-simd fn Walk.restores(edit self, leaf: Leaf, fleet: Fleet) -> Bool {
+fn Walk.restores(edit self, leaf: Leaf, fleet: Fleet) -> Bool {
   @go_to(leaf.node.parent)
-  inherited = @replaced.size
   for entry in leaf.node.overrides { @apply(entry) }
   machine = fleet.machines[leaf.machine]
   for value in own_values.values(machine.own) {
     @apply(Entry { setting: value.setting, value: own })
   }
 
-  var lacking = u64(0), count = 0
-  for number in machine.bundles {
-    bundle = fleet.bundles[number]
-    lacking |= bundle.bits & ~@held[bundle.word]
-    count += bundle.bits.count_ones()
-  }
-
-  is_exact = lacking == 0 and count == @held_count
-  @undo_to(inherited)
-  is_exact
+  @held.are_just(machine.bundles)
 }
 
-fn Walk.go_to(edit self, group: u32?) {
+fn Walk.go_to(edit self, target: u32?) {
+  group = target else {
+    @path.clear()
+    @held.undo_to(0)
+    return
+  }
+
+  // A group comes after those above it.
+  while @path.last() is some(step) and step.group > group { @path.pop() }
+  if @path.last() is some(step) and step.group == group {
+    @held.undo_to(step.change_count)
+    return
+  }
+
   archive = @archive
-  var above = group
-  while above is some(at) and not @is_on_path[at] {
-    @pending.push(at)
-    above = @archive.groups[at].parent
-  }
-
-  while @path.last() is some((last, before)) and above != last {
-    @undo_to(before)
-    @is_on_path[last] = false
-    @path.pop()
-  }
-
-  while @pending.pop() is some(at) {
-    @path.push((at, @replaced.size))
-    @is_on_path[at] = true
-    for entry in archive.groups[at].overrides { @apply(entry) }
-  }
+  @go_to(archive.groups[group].parent)
+  for entry in archive.groups[group].overrides { @apply(entry) }
+  @path.push(Step { group, change_count: @held.change_count() })
 }
 
 inline fn Walk.apply(edit self, entry: Entry) {
-  line = @lines.lines[@lines.position(entry)]
-  if line == @current[entry.setting] { return }
-  @replaced.push(Replaced { setting: entry.setting, line: @set(entry.setting, line) })
-}
-
-fn Walk.undo_to(edit self, size: Size) {
-  for at in reverse size..@replaced.size { _ = @set(@replaced[at].setting, @replaced[at].line) }
-  @replaced.truncate(size)
-}
-
-// Returns the line that the setting had.
-inline fn Walk.set(edit self, setting: u32, line: u32) -> u32 {
-  earlier = replace(edit @current[setting], line)
-  @held[earlier / 64] ^= u64(1) << (earlier % 64)
-  @held[line / 64] ^= u64(1) << (line % 64)
-  @held_count += Int(earlier == @lines.missing) - Int(line == @lines.missing)
-  earlier
+  @held.change(entry.setting, @lines.lines[@lines.position(entry)])
 }

@@ -48,3 +48,12 @@ test "the check refuses an archive that lacks one of a machine's own values" {
   fleet = parse("[a]\nx=1\ny=1\n[b]\ny=2\n")
   expect not restores_exactly(pack(parse("[a]\nx=1\n[b]\ny=2\n")).bytes, fleet)
 }
+
+test "the check refuses an extra setting, even if the machine's count of lines is the same" {
+  var fleet = parse("[a]\nx=1\ny=1\n[b]\nx=1\ny=1\n")
+  bytes = pack(fleet).bytes
+
+  // The first bundles are single lines. This gives machine a its first line twice, and no other.
+  fleet.machines[0].bundles = [0, 0]
+  expect not restores_exactly(bytes, fleet)
+}

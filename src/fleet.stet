@@ -26,6 +26,10 @@ pub fn Bundle.of_line(line: u32) -> Bundle {
   Bundle { word: line / 64, bits: u64(1) << (line % 64) }
 }
 
+pub spec fn Bundle.has(self, line: Size) -> Bool {
+  line / 64 == @word and has_bit(@bits, line % 64)
+}
+
 // Visits the lines of one word of a set.
 pub inline fn each_line(word: u32, bits: u64, visit: fn(Size)) {
   var left = bits
@@ -53,6 +57,19 @@ pub data Fleet {
 
 // Returns the number of `name=value` lines in the snapshot.
 pub fn Fleet.line_count(self) -> Int { @own_count + @holders.sum(counts => counts[1..].sum()) }
+
+// Whether one of these bundles has a line.
+pub spec fn Fleet.has_line(self, bundles: [u32], line: Size) -> Bool {
+  any number in bundles { number < @bundles.size and @bundles[number].has(line) }
+}
+
+// A number that no line has.
+pub inline fn Fleet.no_line(self) -> u32 { u32(@lines.size) }
+
+// Whether a number is one of a setting's lines, or else is no line.
+pub spec fn Fleet.is_line_of(self, line: u32, setting: Int) -> Bool {
+  line >= @lines.size or @lines[line].setting == setting
+}
 
 // Returns a set that has room for every line, and one more.
 pub fn Fleet.empty_set(self) -> List<u64> { List.filled(@lines.size / 64 + 1, u64(0)) }
