@@ -6,6 +6,7 @@ import parallel
 import ./archive { Archive }
 import ./family { Node }
 import ./fleet { Entry, Fleet, absent, own }
+import ./fleet_lines { FleetLines }
 import ./held_lines { HeldLines }
 import ./own_values
 
@@ -59,50 +60,6 @@ fn checked_leaves(archive: Archive, number: Size, fleet: Fleet) -> List<Leaf> {
   leaves
 }
 
-// The fleet's line for each of the archive's entries. A setting has one for a removal, which is
-// `missing`, then one for each of its values, and then one for an own value.
-type FleetLines { lines: List<u32>, starts: List<Int>, missing: u32 }
-
-// Returns none unless the archive has the fleet's settings, and only values that the fleet has.
-fn FleetLines.of(archive: Archive, fleet: Fleet) -> FleetLines? {
-  if archive.dictionary.size != fleet.dictionary.size { return none }
-
-  missing = u32(fleet.lines.size)
-  var starts: List<Int> = [0]
-  for at, setting in archive.dictionary {
-    if setting.name != fleet.dictionary[at].name { return none }
-    if setting.values.size != fleet.dictionary[at].values.size { return none }
-    starts.push(starts[at] + setting.values.size + 2)
-  }
-
-  var by_fleet = FleetLines {
-    lines: List.filled(starts[starts.size - 1], missing),
-    starts,
-    missing,
-  }
-
-  for line, entry in fleet.lines {
-    if entry.value != absent { by_fleet.lines[by_fleet.position(entry)] = u32(line) }
-  }
-
-  var lines = copy by_fleet.lines
-  for at, setting in archive.dictionary {
-    var number = absent
-    for index, value in setting.values {
-      // The values are mostly in the same order.
-      is_next = fleet.dictionary[at].values.get(number) == value
-      number = if is_next { number + 1 } else { try fleet.dictionary[at].number_of(value) }
-      lines[by_fleet.starts[at] + 1 + index] = by_fleet.lines[by_fleet.starts[at] + number]
-    }
-  }
-
-  FleetLines { lines, starts: take by_fleet.starts, missing }
-}
-
-inline fn FleetLines.position(self, entry: Entry) -> Int {
-  min(@starts[entry.setting] + entry.value, @starts[Int(entry.setting) + 1] - 1)
-}
-
 // A group on the way down from the root, and how many changes it took to reach its settings.
 data Step { group: u32, change_count: Size }
 
@@ -118,7 +75,7 @@ fn Walk.restores(edit self, leaf: Leaf, fleet: Fleet) -> Bool {
   for entry in leaf.node.overrides { @apply(entry) }
   machine = fleet.machines[leaf.machine]
   for value in own_values.values(machine.own) {
-    @apply(Entry { setting: value.setting, value: own })
+    @held.change(value.setting, @lines.own_line(value.setting))
   }
 
   @held.are_just(machine.bundles)
@@ -144,6 +101,4 @@ fn Walk.go_to(edit self, target: u32?) {
   @path.push(Step { group, change_count: @held.change_count() })
 }
 
-inline fn Walk.apply(edit self, entry: Entry) {
-  @held.change(entry.setting, @lines.lines[@lines.position(entry)])
-}
+inline fn Walk.apply(edit self, entry: Entry) { @held.change(entry.setting, @lines.line(entry)) }

@@ -12,6 +12,8 @@ pub data Setting { name: List<u8>, values: List<List<u8>> }
 
 // Returns the number of a value, if it's a shared one.
 pub fn Setting.number_of(self, value: [u8]) -> u32? {
+  claim if result is some(number) { @values.get(number - 1) == value }
+
   index = @values.partition_point(other => other.less(value))
   if @values.get(index) is some(found) and found == value { u32(index + 1) } else { none }
 }
@@ -69,6 +71,13 @@ pub inline fn Fleet.no_line(self) -> u32 { u32(@lines.size) }
 // Whether a number is one of a setting's lines, or else is no line.
 pub spec fn Fleet.is_line_of(self, line: u32, setting: Int) -> Bool {
   line >= @lines.size or @lines[line].setting == setting
+}
+
+// The shared value that a line has, if it's a line for one.
+pub spec fn Fleet.shared_value(self, line: Int) -> List<u8>? {
+  entry = try @lines.get(line)
+  if entry.value == own { return none }
+  (try @dictionary.get(entry.setting)).values.get(entry.value - 1)
 }
 
 // Returns a set that has room for every line, and one more.
