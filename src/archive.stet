@@ -20,7 +20,7 @@ pub type Archive {
   pub readonly dictionary: List<Setting>,
   pub readonly groups: List<Node>,
   value_counts: List<u32>,
-  first_names: List<List<u8>>,
+  pub readonly first_names: List<List<u8>>,
   blocks: Blocks,
 }
   claim @value_counts.size == @dictionary.size == @blocks.layout.settings
@@ -34,7 +34,7 @@ pub type Archive {
 // Reads and checks everything but the batches.
 pub fn Archive.open(file: [u8]) -> Archive {
   claim never panics
-  claim if succeeds { result.file() == file }
+  claim if succeeds { result.file() == file and format.version(file) == version }
 
   header = Header.parse(file, file.size)
   if header.version != version { fail Damage.other_version }

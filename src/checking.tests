@@ -57,3 +57,9 @@ test "the check refuses an extra setting, even if the machine's count of lines i
   fleet.machines[0].bundles = [0, 0]
   expect not restores_exactly(bytes, fleet)
 }
+
+test "the check refuses machines that a search would miss, because they're out of order" {
+  var fleet = parse("[a]\nx=1\n[b]\nx=1\n")
+  fleet.machines[0].name = each(['b'], ['c'])
+  expect not restores_exactly(compress.encode(fleet, family_from(fleet, [])), fleet)
+}

@@ -4,6 +4,7 @@ import ./cluster
 import ./encoding
 import ./family { Family }
 import ./fleet { Fleet }
+import ./meaning
 import ./shape { Shape }
 
 // A value is common if one machine in this many has it.
@@ -12,7 +13,7 @@ const common_odds = 256
 pub data Packed { bytes: List<u8>, group_count: Int, depth: Int, override_count: Int }
 
 pub fn pack(fleet: Fleet) -> Packed {
-  claim restores_exactly(result.bytes, fleet)
+  claim meaning.restores(result.bytes, fleet)
 
   packed = pack_unchecked(fleet)
   if not restores_exactly(packed.bytes, fleet) {

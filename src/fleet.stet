@@ -1,4 +1,5 @@
 // A fleet's machines and their settings, with every name and shared value replaced by a number.
+import ./own_values
 
 // The value number of a setting that isn't there. An empty value has a number like any other.
 pub const absent: u32 = 0
@@ -78,6 +79,18 @@ pub spec fn Fleet.shared_value(self, line: Int) -> List<u8>? {
   entry = try @lines.get(line)
   if entry.value == own { return none }
   (try @dictionary.get(entry.setting)).values.get(entry.value - 1)
+}
+
+// Whether these bundles have a line that gives a setting this shared value.
+pub spec fn Fleet.shares(self, bundles: [u32], setting: Int, value: [u8]) -> Bool {
+  any line, entry in @lines {
+    entry.setting == setting and @shared_value(line) == value and @has_line(bundles, line)
+  }
+}
+
+// Whether a machine has a setting with this value, which may be empty.
+pub spec fn Fleet.has_value(self, machine: Machine, setting: Int, value: [u8]) -> Bool {
+  own_values.has_value(machine.own, setting, value) or @shares(machine.bundles, setting, value)
 }
 
 // Returns a set that has room for every line, and one more.

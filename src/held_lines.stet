@@ -148,7 +148,7 @@ pub spec fn HeldLines.keeps(self, earlier: HeldLines, kept: Int) -> Bool {
 }
 
 pub inline fn HeldLines.change(edit self, setting: u32, line: u32) {
-  require line >= @fleet.lines.size or @fleet.lines[line].setting == setting
+  proved require @fleet.is_line_of(line, setting)
   claim @keeps(old self, (old self).change_count())
   claim every other: u32 {
     @line(other) == if other == setting { line } else { (old self).line(other) }

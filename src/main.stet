@@ -16,9 +16,9 @@ import ./reading
 import ./snapshot
 import ./unpacking
 
-// Files are only ever changed by one atomic save, of an archive that has passed its check.
+// Files are only ever changed by one atomic save, of an archive that restores what was read.
 claim before io.save(_, bytes, _) {
-  any compress.pack(_) returned packed { bytes == packed.bytes }
+  any reading.read_snapshot(_) returned fleet { meaning.restores(bytes, fleet) }
 }
 
 claim never uses files except [

@@ -1,8 +1,8 @@
 // What settings an archive gives each machine. None of this runs: the claims on `get`, `unpack` and
 // `pack` are all stated in these terms, and format.stet says where each part is in the file.
-import ./fleet { Entry, absent }
+import ./fleet { Entry, Fleet, absent }
 import ./format
-import ./layout { Section }
+import ./layout { Section, version }
 
 // The value number that a node's overrides give a setting, if they mention it.
 pub spec fn override_of(overrides: [Entry], setting: Int) -> u32? {
@@ -71,6 +71,33 @@ pub spec fn is_searchable(file: [u8]) -> Bool {
       format.string(file, :index, batch)
         == format.machine_name(file, batch * Section.batches.per_block)
     }
+}
+
+// Whether an archive has just a fleet's machines, where `get` can find them, and gives each just
+// the settings that it has in the fleet.
+pub spec fn restores(file: [u8], fleet: Fleet) -> Bool {
+  format.version(file) == version
+    and format.layout(file).machines == fleet.machines.size
+    and format.layout(file).settings == fleet.dictionary.size
+    and is_searchable(file)
+    and (every at, setting in fleet.dictionary { format.setting_name(file, at) == setting.name })
+    and every at, machine in fleet.machines {
+      format.machine_name(file, at) == machine.name and restores_machine(file, at, fleet)
+    }
+}
+
+// So a setting that the machine lacks is absent, and one that's empty isn't.
+pub spec fn restores_machine(file: [u8], machine: Int, fleet: Fleet) -> Bool {
+  opaque
+
+  0 <= machine < fleet.machines.size and every setting: u32 {
+    if setting < fleet.dictionary.size {
+      every bytes: List<u8> {
+        (value(file, machine, setting) == bytes)
+          == fleet.has_value(fleet.machines[machine], setting, bytes)
+      }
+    }
+  }
 }
 
 // Settings that are absent add nothing to a machine's text.

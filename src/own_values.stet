@@ -68,6 +68,42 @@ inline fn next_or_last(edit list: Values) -> (u32, [u8]) {
 // A value that has been read from an archive.
 pub data OwnValue { setting: u32, bytes: List<u8> }
 
+// Whether a list that `put` made gives a setting this value.
+pub spec fn has_value(list: [u8], setting: Int, value: [u8]) -> Bool {
+  decreases list.size
+
+  rest = format.after_number(list)
+  rest.size < list.size
+    and ((format.number(list) == setting and format.sized(rest) == value)
+      or has_value(format.after_sized(rest), setting, value))
+}
+
+// Whether a list that `put` made has just these values.
+pub fn are_listed(expected: [OwnValue], list: [u8]) -> Bool {
+  claim every setting: u32 {
+    every bytes: List<u8> {
+      if succeeds and result {
+        has_value(list, setting, bytes) == expected.has(OwnValue { setting, bytes })
+      }
+    }
+  }
+
+  var input = fields.Reader { rest: list }
+  for done, value in expected {
+    invariant every setting: u32 {
+      every bytes: List<u8> {
+        has_value(list, setting, bytes)
+          == (expected[..done].has(OwnValue { setting, bytes })
+            or has_value(input.rest, setting, bytes))
+      }
+    }
+
+    if input.number() != value.setting or input.sized() != value.bytes { return false }
+  }
+
+  input.is_at_end()
+}
+
 // Returns the values in a list that `put` made.
 pub fn copies(list: [u8]) -> List<OwnValue> {
   values(list).map(value => OwnValue { setting: value.setting, bytes: copy value.bytes })
