@@ -3,7 +3,7 @@ import ./fleet { Entry, Fleet, absent }
 import ./meaning { override_of }
 import ./own_values { OwnValue }
 import ./parsimony
-import ./shape { Shape, Span }
+import ./shape { Shape, Span, is_within_more }
 
 // `parent` is a group's position. The overrides are sorted by setting, and one whose value is
 // absent removes its setting.
@@ -28,12 +28,20 @@ pub data Family { groups: List<Node>, leaves: List<Node> }
 // in the whole tree.
 pub fn Family.of(fleet: Fleet, shape: Shape) -> Family {
   claim every group in result.groups { not group.overrides.is_empty() }
+  claim every leaf in result.leaves { groups_above(result.groups, leaf.parent) <= shape.height }
 
   var placed = parsimony.place_overrides(fleet, shape)
   var groups = List<Node>()
   var leaves = List.filled(fleet.machines.size, Node { parent: none, overrides: [] })
   var pending: List<(Span, u32?)> = [(shape.root(), none)]
   while pending.pop() is some((span, parent)) {
+    invariant every group in groups { not group.overrides.is_empty() }
+    invariant every leaf in leaves { is_below(groups, leaf.parent, shape.height) }
+    invariant every (later, above) in pending {
+      is_below(groups, above, shape.height)
+        and shape.is_within(later, shape.height - groups_above(groups, above))
+    }
+
     node = Node { parent, overrides: replace(edit placed[span.node], []) }
     if span.is_leaf() {
       leaves[shape.leaves[span.from]] = node
@@ -43,14 +51,40 @@ pub fn Family.of(fleet: Fleet, shape: Shape) -> Family {
     var nearest_group = parent
     if not node.overrides.is_empty() {
       nearest_group = u32(groups.size)
+      proof counts_stay(groups, node)
       groups.push(node)
     }
 
     (left, right) = shape.children(span)
+    spec levels = shape.height - groups_above(groups, parent) - 1
+    proof is_within_more(shape, left, levels, levels + 1)
+    proof is_within_more(shape, right, levels, levels + 1)
     pending.extend([(right, nearest_group), (left, nearest_group)])
   }
 
   Family { groups, leaves }
+}
+
+// How many groups are on the way up from a node that has this parent.
+pub spec fn groups_above(groups: [Node], parent: u32?) -> Int {
+  decreases if parent is some(group) { group + 1 } else { 0 }
+  claim result >= 0
+
+  group = parent else return 0
+  above = groups.get(group)?.parent
+  if above is some(next) and next < group { 1 + groups_above(groups, above) } else { 1 }
+}
+
+spec fn is_below(groups: [Node], parent: u32?, levels: Int) -> Bool {
+  (if parent is some(group) { group < groups.size }) and groups_above(groups, parent) <= levels
+}
+
+proof fn counts_stay(groups: [Node], added: Node) {
+  claim every group: u32 {
+    if group < groups.size {
+      groups_above(groups + [added], group) == groups_above(groups, group)
+    }
+  }
 }
 
 // This leaves out the machines' own values.

@@ -4,6 +4,17 @@
 // next number.
 pub data Merge { left: u32, right: u32 }
 
+// The most merges that are above any machine in a cluster. The merges make the clusters from
+// `first` onward, each of two earlier ones.
+pub spec fn cluster_height(merges: [Merge], first: Int, cluster: u32) -> Int {
+  decreases cluster
+  claim result >= 0
+
+  merge = merges.get(cluster - first) else return 0
+  if merge.left >= cluster or merge.right >= cluster { return 0 }
+  1 + max(cluster_height(merges, first, merge.left), cluster_height(merges, first, merge.right))
+}
+
 // A node, and the positions of the leaves below it, from `from` up to but not including `to`.
 pub data Span { node: Int, from: Int, to: Int }
 
@@ -15,42 +26,118 @@ pub type Shape {
   pub readonly height: Int,        // the most merges above any leaf
   middles: List<u32>,              // for each node, the first leaf of its right child
 }
+  claim is_tree(@middles, Span { node: 0, from: 0, to: @leaves.size }, @height)
+  claim @middles.size == 2 * @leaves.size - 1
 
 // Lays out the tree that the merges make. They have to end with a single cluster.
 pub fn Shape.of(merges: [Merge]) -> Shape {
-  machine_count = merges.size + 1
-  var sizes = List.filled(machine_count, u32(1)), heights = List.filled(machine_count, u32(0))
-  for merge in merges {
-    sizes.push(sizes[merge.left] + sizes[merge.right])
-    heights.push(max(heights[merge.left], heights[merge.right]) + 1)
-  }
+  claim result.height == cluster_height(merges, merges.size + 1, u32.wrap(2 * merges.size))
 
   var leaves = List<u32>(), middles = List<u32>()
-  var pending: List<u32> = [u32(sizes.size - 1)]
-  while pending.pop() is some(cluster) {
-    if cluster < machine_count {
-      middles.push(0)
-      leaves.push(cluster)
-    } else {
-      merge = merges[cluster - machine_count]
-      middles.push(u32(leaves.size) + sizes[merge.left])
-      pending.extend([merge.right, merge.left])
-    }
+  root_height = lay_out(u32(2 * merges.size), merges, edit leaves, edit middles)
+  Shape { leaves, height: root_height, middles }
+}
+
+// Adds a cluster's leaves and nodes, and returns its height.
+fn lay_out(cluster: u32, merges: [Merge], edit leaves: List<u32>, edit middles: List<u32>) -> Int {
+  claim result == cluster_height(merges, merges.size + 1, cluster)
+  claim leaves.size > old leaves.size and (old middles).is_prefix_of(middles)
+  claim middles.size == old middles.size + 2 * (leaves.size - old leaves.size) - 1
+  claim is_tree(
+    middles,
+    Span { node: old middles.size, from: old leaves.size, to: leaves.size },
+    result,
+  )
+
+  node = u32(middles.size)
+  middles.push(0)
+  merge = merges.get(cluster - (merges.size + 1)) else {
+    leaves.push(cluster)
+    return 0
   }
 
-  Shape { leaves, height: heights[heights.size - 1], middles }
+  if max(merge.left, merge.right) >= cluster { panic("a merge is of earlier clusters") }
+  left_height = lay_out(merge.left, merges, edit leaves, edit middles)
+  spec (after_left, left) =
+    (middles, Span { node: node + 1, from: old leaves.size, to: leaves.size })
+  middles[node] = u32(leaves.size)
+  spec right_node = middles.size
+  right_height = lay_out(merge.right, merges, edit leaves, edit middles)
+  proof is_still_tree(after_left, middles, left, left_height, max(left_height, right_height))
+  proof is_still_tree(
+    middles,
+    middles,
+    Span { node: right_node, from: left.to, to: leaves.size },
+    right_height,
+    max(left_height, right_height),
+  )
+  1 + max(left_height, right_height)
 }
 
 pub fn Shape.node_count(self) -> Int { @middles.size }
 
 pub fn Shape.root(self) -> Span { Span { node: 0, from: 0, to: @leaves.size } }
 
-pub fn Shape.children(self, span: Span) -> (Span, Span) {
-  require not span.is_leaf()
+pub inline fn Shape.children(self, span: Span) -> (Span, Span) {
+  claim @is_fork(span) and result == (@left(span), @right(span))
 
-  middle = Int(@middles[span.node])
+  middle = Int(@middles[u32(span.node)])
+  if not (0 <= span.from < middle < span.to) { panic("a leaf has no children") }
   left = Span { node: span.node + 1, from: span.from, to: middle }
   (left, Span { node: span.node + 2 * (middle - span.from), from: middle, to: span.to })
+}
+
+// The same tree, for claims.
+pub spec fn Shape.is_fork(self, span: Span) -> Bool { halves(@middles, span) is not none }
+
+pub spec fn Shape.left(self, span: Span) -> Span {
+  (left, _) = halves(@middles, span) else return span
+  left
+}
+
+pub spec fn Shape.right(self, span: Span) -> Span {
+  (_, right) = halves(@middles, span) else return span
+  right
+}
+
+// Whether every way down from a node reaches a single leaf within this many levels.
+pub spec fn Shape.is_within(self, span: Span, levels: Int) -> Bool {
+  is_tree(@middles, span, levels)
+}
+
+pub proof fn is_within_more(tree: Shape, span: Span, levels: Int, more: Int) {
+  require tree.is_within(span, levels), levels <= more
+  claim tree.is_within(span, more)
+
+  is_still_tree(tree.middles, tree.middles, span, levels, more)
+}
+
+spec fn halves(middles: [u32], span: Span) -> (Span, Span)? {
+  middle = Int(try middles.get(span.node))
+  if span.node > u32.max_value() or not (0 <= span.from < middle < span.to) { return none }
+  left = Span { node: span.node + 1, from: span.from, to: middle }
+  (left, Span { node: span.node + 2 * (middle - span.from), from: middle, to: span.to })
+}
+
+spec fn is_tree(middles: [u32], span: Span, levels: Int) -> Bool {
+  decreases span.to - span.from
+
+  if span.to - span.from == 1 { return levels >= 0 }
+  (left, right) = halves(middles, span) else return false
+  levels > 0 and is_tree(middles, left, levels - 1) and is_tree(middles, right, levels - 1)
+}
+
+// A subtree doesn't depend on the nodes before it, or on any that are added.
+proof fn is_still_tree(before: [u32], after: [u32], span: Span, levels: Int, more: Int) {
+  require is_tree(before, span, levels), levels <= more, before.size <= after.size
+  require every node in max(span.node, 0)..before.size { after[node] == before[node] }
+  decreases span.to - span.from
+  claim is_tree(after, span, more)
+
+  if halves(before, span) is some((left, right)) {
+    is_still_tree(before, after, left, levels - 1, more - 1)
+    is_still_tree(before, after, right, levels - 1, more - 1)
+  }
 }
 
 test "nodes are numbered in preorder" {
