@@ -8,8 +8,10 @@
 import parallel
 import ./factors
 import ./fleet { Fleet }
-import ./shape { Merge }
+import ./shape { Merge, cluster_height }
 import ./traits { Profile, Traits }
+
+part rounds, slabs, proofs/cluster
 
 // A fleet whose profiles add up to no more than this is quick enough without factors.
 const most_plain_marks = 2 << 20
@@ -30,199 +32,105 @@ const least_progress = 6
 data Cluster { number: u32, profile: Profile }
 
 // Two clusters that might merge, by their positions in this round.
-data Pair { first: u32, second: u32, score: Int = 0 }
+data Pair { first: u32, second: u32, score: Int = 0 } where first < second
+
+// The most levels that a tree of this many machines can have. It's how many times a sixth can be
+// taken away before one is left.
+pub spec fn most_depth(count: Int) -> Int {
+  decreases count
+  claim result >= 0
+
+  if count <= 1 { 0 } else { 1 + most_depth(5 * count / 6) }
+}
+
+pub proof fn a_data_center_is_shallow(count: Int) {
+  require count <= 100_000
+  claim most_depth(count) <= 56
+
+  fewer_are_no_deeper(count, 100_000)
+  prove most_depth(100_000) == 56 by { unfold most_depth(100_000) 57 }
+}
 
 // Returns merges that end with all the machines in one cluster.
 pub fn choose_merges(
   fleet: Fleet,
-  most_together: Int = slab_size,
+  most_together: Size = slab_size,
   most_marks: Int = most_plain_marks,
 ) -> List<Merge> {
+  spec count = fleet.machines.size
+  claim count == 0 or result.size == count - 1
+  claim if most_together >= 2 * least_busy_slab {
+    every cluster: u32 { cluster_height(result, count, cluster) <= most_depth(count) }
+  }
+
   is_large = fleet.machines.size > most_together and traits.mark_count(fleet) > most_marks
   packs = if is_large { factors.traits_of(fleet) } else { none }
   has_packs = packs is not none
   Traits { profiles, weights } = (packs else traits.traits_of(fleet))
+  prove profiles.size == count
   var clusters = List<Cluster>(), merges = List<Merge>()
   clusters.reserve_exact(profiles.size)
-  for machine, profile in take profiles { clusters.push(Cluster { number: u32(machine), profile }) }
+  for machine, profile in take profiles {
+    invariant clusters.size == machine and are_below(clusters, count)
 
-  while has_packs and clusters.size > most_together {
-    merges.append(
-      merge_in_slabs(edit clusters, weights, fleet.machines.size + merges.size, most_together)
-    )
+    clusters.push(Cluster { number: u32(machine), profile })
   }
 
-  var merger = Merger.new(weights, fleet.machines.size + merges.size, candidate_limit)
-  while clusters.size > 1 { merger.run_round(edit clusters) }
-  merges + merger.merges
+  spec is_busy = most_together >= 2 * least_busy_slab
+  while has_packs and clusters.size > most_together {
+    invariant clusters.size + merges.size == count and (count == 0 or clusters.size > 0)
+    invariant are_below(clusters, count + merges.size)
+    invariant if is_busy {
+      is_shallow(merges, count, most_depth(count) - most_depth(clusters.size))
+    }
+
+    spec before = clusters.size
+    added = merge_in_slabs(edit clusters, weights, fleet.machines.size + merges.size, most_together)
+    prove if is_busy {
+      is_shallow(merges + added, count, most_depth(count) - most_depth(clusters.size))
+    } by {
+      levels_add_up(
+        merges,
+        added,
+        count,
+        most_depth(count) - most_depth(before),
+        most_depth(before) - most_depth(clusters.size),
+      )
+    }
+
+    merges.append(added)
+  }
+
+  spec before = clusters.size
+  last = merge_all(clusters, weights, fleet.machines.size + merges.size)
+  prove if is_busy { is_shallow(merges + last, count, most_depth(count)) } by {
+    levels_add_up(merges, last, count, most_depth(count) - most_depth(before), most_depth(before))
+  }
+
+  merges + last
 }
 
-// Gives each slab its rounds, and returns the merges. New clusters are numbered from
-// `first_number`.
-fn merge_in_slabs(
-  edit clusters: List<Cluster>,
-  weights: [u32],
-  first_number: Int,
-  size: Int,
-) -> List<Merge> {
-  parallel.sort_owned(edit clusters, (a, b) => a.profile < b.profile)
-  var slabs = cut_into_slabs(clusters.take(), size)
-  bounds = List.filled_by(job_count + 1, job => slabs.size * job / job_count)
-  merged = parallel.map_parts(edit slabs, bounds, (_, edit its_slabs) => {
-    var merger = Merger.new(weights, first_number, slab_candidate_limit)
-    for edit slab in its_slabs {
-      for _ in 0..rounds_per_slab { merger.run_round(edit slab) }
-    }
+// Runs rounds until one cluster is left. New clusters are numbered from `first_number`.
+fn merge_all(take given: List<Cluster>, weights: [u32], first_number: Int) -> List<Merge> {
+  spec count = (old given).size
+  proved require are_below(given, first_number)
+  claim result.size == max(count - 1, 0) and is_shallow(result, first_number, most_depth(count))
 
-    take merger.merges
-  })
+  var clusters = given, merger = Merger.new(weights, candidate_limit), merges = List<Merge>()
+  spec var rounds = 0
+  while clusters.size > 1 {
+    invariant clusters.size + merges.size == count and (count == 0 or clusters.size > 0)
+    invariant are_below(clusters, first_number + merges.size)
+    invariant is_shallow(merges, first_number, rounds)
+      and rounds + most_depth(clusters.size) <= most_depth(count)
 
-  // Every job numbered its new clusters from the same start.
-  var merges = List<Merge>()
-  for job, its_merges in merged {
-    skipped = u32(merges.size)
-    for merge in its_merges {
-      left = renumbered(merge.left, first_number, skipped)
-      merges.push(Merge { left, right: renumbered(merge.right, first_number, skipped) })
-    }
-
-    for edit slab in slabs[bounds[job]..bounds[job + 1]] {
-      for edit cluster in slab {
-        cluster.number = renumbered(cluster.number, first_number, skipped)
-      }
-
-      clusters.append(slab.take())
-    }
+    spec before = clusters.size
+    added = merger.run_round(edit clusters, first_number + merges.size)
+    proof levels_add_up(merges, added, first_number, rounds, 1)
+    proof fewer_are_no_deeper(clusters.size, 5 * before / 6)
+    merges.append(added)
+    spec rounds += 1
   }
 
   merges
-}
-
-fn renumbered(cluster: u32, first_new: Int, skipped: u32) -> u32 {
-  if cluster >= first_new { cluster + skipped } else { cluster }
-}
-
-// Cuts sorted clusters into slabs of at least half this size, each time where the two neighbors
-// differ soonest, so that similar ones stay together.
-fn cut_into_slabs(take sorted: List<Cluster>, size: Int) -> List<List<Cluster>> {
-  var clusters = sorted
-  agreements = parallel.filled_by(clusters.size - 1, at => {
-    clusters[at].profile.common_prefix(clusters[at + 1].profile).size
-  })
-
-  var slabs = List<List<Cluster>>(), least = size.ceil_div(2)
-  while clusters.size >= 3 * least {
-    first = clusters.size - 2 * least
-    cut = first + (agreements[first - 1..first + least].find_min_by(agreement => agreement) else 0)
-    slabs.push(clusters.split_off(cut))
-  }
-
-  clusters.shrink_to_fit()
-  slabs.push(clusters)
-  slabs
-}
-
-// What a round knows of a trait. `holder` is the last cluster that had it, counting the clusters of
-// all this merger's rounds from 1, so that nothing has to be cleared between them.
-data Held { weight: u32, holder: Int = 0 }
-
-type Merger {
-  held: List<Held>,
-  first_number: Int,
-  candidate_limit: Int,
-  clusters_seen: Int = 0,
-  merges: List<Merge> = [],
-}
-
-fn Merger.new(weights: [u32], first_number: Int, limit: Int) -> Merger {
-  Merger { held: weights.map(weight => Held { weight }), first_number, candidate_limit: limit }
-}
-
-// Replaces some pairs of clusters with one cluster each.
-fn Merger.run_round(edit self, edit clusters: List<Cluster>) {
-  clusters.sort_with((a, b) => a.profile < b.profile)
-  var next = List<Cluster>(), is_merged = List.filled(clusters.size, false)
-  next.reserve_exact(clusters.size)
-  for pair in choose_pairs(@scored_pairs(clusters), clusters.size) {
-    (first, second) = (clusters[pair.first], clusters[pair.second])
-    number = u32(@first_number + @merges.size)
-    next.push(Cluster { number, profile: traits.combine(first.profile, second.profile) })
-    @merges.push(Merge { left: first.number, right: second.number })
-    is_merged[pair.first] = true
-    is_merged[pair.second] = true
-  }
-
-  for at, cluster in take clusters.take() {
-    if not is_merged[at] { next.push(cluster) }
-  }
-
-  clusters = next
-}
-
-// Pairs each cluster with the one before it, and with the nearest earlier ones that have its last
-// traits, which are the rarest. The clusters are sorted, so the nearest tend to have its first
-// traits too. A pair scores by how much it shares, and then by how little it doesn't.
-fn Merger.scored_pairs(edit self, clusters: [Cluster]) -> List<Pair> {
-  var pairs = List<Pair>(), paired_with = List.filled(clusters.size, -1), totals = List<Int>()
-  pairs.reserve_exact(clusters.size * @candidate_limit)
-  first_holder = @clusters_seen + 1
-  @clusters_seen += clusters.size
-  for at, cluster in clusters {
-    start = pairs.size
-    if at > 0 {
-      pairs.push(Pair { first: u32(at - 1), second: u32(at) })
-      paired_with[at - 1] = at
-    }
-
-    var total = 0
-    for mark in reverse cluster.profile {
-      edit held = @held[traits.trait_of(mark)]
-      total += held.weight
-      other = replace(edit held.holder, first_holder + at) - first_holder
-      if pairs.size < start + @candidate_limit and other >= 0 and paired_with[other] != at {
-        pairs.push(Pair { first: u32(other), second: u32(at) })
-        paired_with[other] = at
-      }
-    }
-
-    totals.push(total)
-    for edit pair in pairs[start..] {
-      shared = clusters[pair.first].profile.sum(mark => {
-        held = @held[traits.trait_of(mark)]
-        Int(held.weight) * Int(held.holder == first_holder + at)
-      })
-
-      pair.score = (shared << 32) - (totals[pair.first] + total - 2 * shared)
-    }
-  }
-
-  pairs
-}
-
-// Picks pairs that don't overlap, best first. A pair is taken if neither cluster has a better one,
-// and others are added only as far as the round needs them. There are always enough, since each
-// cluster is paired with its neighbors, and so no two neighbors can both be left over.
-fn choose_pairs(take pairs: List<Pair>, cluster_count: Int) -> List<Pair> {
-  pairs.sort_by_int(pair => -pair.score)
-  var best_scores = List.filled(cluster_count, Int.min_value())
-  for pair in reverse pairs {
-    best_scores[pair.first] = pair.score
-    best_scores[pair.second] = pair.score
-  }
-
-  var chosen = List<Pair>(), is_taken = List.filled(cluster_count, false)
-  needed = cluster_count.ceil_div(least_progress)
-  for only_best in [true, false] {
-    for pair in pairs {
-      if is_taken[pair.first] or is_taken[pair.second] { continue }
-      is_best = pair.score == best_scores[pair.first] and pair.score == best_scores[pair.second]
-      if (if only_best { is_best } else { chosen.size < needed }) {
-        chosen.push(pair)
-        is_taken[pair.first] = true
-        is_taken[pair.second] = true
-      }
-    }
-  }
-
-  chosen
 }

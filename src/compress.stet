@@ -2,7 +2,7 @@
 import ./checking { restores_exactly }
 import ./cluster
 import ./encoding
-import ./family { Family }
+import ./family { Family, groups_above }
 import ./fleet { Fleet }
 import ./meaning
 import ./shape { Shape }
@@ -34,6 +34,11 @@ fn pack_unchecked(fleet: Fleet) -> Packed {
 }
 
 fn infer_family(fleet: Fleet) -> Family {
+  // No machine has more groups above it than the fleet's size allows, by either route.
+  claim every leaf in result.leaves {
+    groups_above(result.groups, leaf.parent) <= cluster.most_depth(fleet.machines.size)
+  }
+
   if fleet.machines.is_empty() { return Family { groups: [], leaves: [] } }
   Family.of(fleet, Shape.of(cluster.choose_merges(fleet)))
 }
