@@ -6,14 +6,12 @@
 // A machine's own value takes one override at its leaf, whatever the leaf inherits. So it's left
 // out here, as a leaf that has no best value.
 import parallel
+import ./fitch { Change }
 import ./fleet { Entry, Fleet, absent, own }
 import ./runs { Run, Runs }
 import ./shape { Shape, Span }
 
 const job_count = 16
-
-// The setting takes this value at the node, and keeps it below until another change.
-data Change { node: u32, value: u32 }
 
 // Returns each node's overrides, sorted by setting.
 pub fn place_overrides(fleet: Fleet, shape: Shape) -> List<List<Entry>> {

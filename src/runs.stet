@@ -8,6 +8,12 @@ const most_stretches = 16
 // The leaves from `start` until the next run have this value.
 pub data Run { start: u32, value: u32 }
 
+// The value of the leaf at a position.
+pub spec fn value_at(runs: [Run], position: Int) -> u32 {
+  last = runs.last() else return absent
+  if last.start <= position { last.value } else { value_at(runs[..runs.size - 1], position) }
+}
+
 // For each stretch of leaves and each setting, two numbers for each run that starts there: how far
 // it is from the last one in the stretch, or else from leaf -1, and its value plus 1, wrapped.
 pub type Runs { stretches: List<List<List<u8>>> }
