@@ -88,6 +88,18 @@ pub proof fn uniform_is_leaf(shape: Shape, span: Span, runs: [Run], value: u32) 
   }
 }
 
+// A subtree that has only own values needs no changes.
+pub proof fn no_best_no_changes(shape: Shape, span: Span, runs: [Run], inherited: u32) {
+  require best(shape, span, runs).is_empty()
+  decreases span.to - span.from
+  claim changes(shape, span, runs, inherited).is_empty()
+
+  if shape.is_fork(span) {
+    no_best_no_changes(shape, shape.left(span), runs, inherited)
+    no_best_no_changes(shape, shape.right(span), runs, inherited)
+  }
+}
+
 // The fewest changes below a node, if it inherits one of its best values.
 spec fn score(shape: Shape, span: Span, runs: [Run]) -> Int {
   decreases span.to - span.from

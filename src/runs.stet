@@ -2,6 +2,7 @@
 import parallel
 import ./fields { TrustedReader, put_number }
 import ./fleet { Fleet, absent, each_line }
+import ./shape { Span }
 
 const most_stretches = 16
 
@@ -12,6 +13,61 @@ pub data Run { start: u32, value: u32 }
 pub spec fn value_at(runs: [Run], position: Int) -> u32 {
   last = runs.last() else return absent
   if last.start <= position { last.value } else { value_at(runs[..runs.size - 1], position) }
+}
+
+// Whether the runs start at the first leaf, and are in order.
+pub spec fn are_runs(runs: [Run]) -> Bool {
+  (runs.is_empty() or runs[0].start == 0) and are_in_order(runs)
+}
+
+spec fn are_in_order(runs: [Run]) -> Bool {
+  every later in 0..runs.size {
+    every earlier in 0..later { runs[earlier].start < runs[later].start }
+  }
+}
+
+// Goes through the leaves from left to right. The next one is in the run at position `at`.
+pub type Cursor { pub readonly runs: [Run], at: Size }
+  claim are_runs(@runs) and @at < @runs.size
+
+pub inline fn Cursor.new(runs: [Run]) -> Cursor {
+  proved require are_runs(runs), not runs.is_empty()
+  claim result.runs == runs and result.is_at(0)
+
+  Cursor { runs, at: 0 }
+}
+
+pub spec fn Cursor.is_at(self, position: Int) -> Bool {
+  @runs[@at].start <= position and (@at + 1 == @runs.size or position < @runs[@at + 1].start)
+}
+
+// Whether the run goes on to the end of a span.
+pub inline fn Cursor.covers(self, span: Span) -> Bool {
+  @at + 1 >= @runs.size or span.to <= @runs[@at + 1].start
+}
+
+// Moves past a span that the run covers, and returns its value.
+pub inline fn Cursor.pass(edit self, span: Span) -> u32 {
+  proved require @is_at(span.from), @covers(span), span.from < span.to
+  claim @runs == old @runs and @is_at(span.to)
+  claim every position in span.from..span.to { value_at(@runs, position) == result }
+
+  prove every position in span.from..span.to { value_at(@runs, position) == @runs[@at].value } by {
+    is_in_run(@runs, @at, position)
+  }
+
+  value = @runs[@at].value
+  @at += Int(@at + 1 < @runs.size and span.to == @runs[@at + 1].start)
+  value
+}
+
+proof fn is_in_run(runs: [Run], at: Int, position: Int) {
+  require 0 <= at < runs.size, runs[at].start <= position
+  require every later in at + 1..runs.size { position < runs[later].start }
+  decreases runs.size
+  claim value_at(runs, position) == runs[at].value
+
+  if at + 1 < runs.size { is_in_run(runs[..runs.size - 1], at, position) }
 }
 
 // For each stretch of leaves and each setting, two numbers for each run that starts there: how far
@@ -32,12 +88,20 @@ pub fn Runs.of(fleet: Fleet, leaves: [u32]) -> Runs {
 
 // Returns no runs if no machine shares a value of the setting.
 pub fn Runs.of_setting(self, setting: Size) -> List<Run> {
-  var runs = List<Run>()
+  claim are_runs(result)
+
+  var runs = List<Run>(), least = 0
   runs.reserve(@stretches.sum(stretch => stretch[setting].size) / 2 + 1)
   for stretch in @stretches {
+    invariant are_in_order(runs) and every run in runs { run.start < least }
+
     var input = TrustedReader { rest: stretch[setting] }, start = -1
     while not input.rest.is_empty() {
+      invariant are_in_order(runs) and every run in runs { run.start < least }
+
       start += input.number()
+      if start < least { panic("runs are written in order") }
+      least = start + 1
       runs.push(Run { start: u32(start), value: u32(input.number()) -% 1 })
     }
   }
