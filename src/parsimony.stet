@@ -8,10 +8,10 @@
 import parallel
 import ./fitch { Change }
 import ./fleet { Entry, Fleet, absent, own }
-import ./runs { Cursor, Run, Runs, are_runs, value_at }
+import ./runs { Cursor, Run, Runs, are_runs, is_in_one_run, value_at }
 import ./shape { Shape, Span }
 
-part list_solver
+part bit_solver, list_solver, proofs/bit_solver
 
 const job_count = 16
 
@@ -28,13 +28,18 @@ pub fn place_overrides(fleet: Fleet, shape: Shape) -> List<List<Entry>> {
 
 fn changes_by_setting(fleet: Fleet, shape: Shape) -> List<List<Change>> {
   runs = Runs.of(fleet, shape.leaves)
-  parallel.filled_by(fleet.dictionary.size, at => {
-    if fleet.dictionary[at].values.size < 64 {
-      fewest_changes_by_bits(shape, runs.of_setting(at))
-    } else {
-      fewest_changes(shape, runs.of_setting(at))
-    }
-  })
+  parallel.filled_by(fleet.dictionary.size, at => solve(shape, runs.of_setting(at)))
+}
+
+fn solve(shape: Shape, runs: [Run]) -> List<Change> {
+  proved require are_runs(runs)
+  claim result == fitch.changes(shape, shape.root(), runs, absent)
+
+  if fits_in_words(runs) {
+    fewest_changes_by_bits(shape, runs)
+  } else {
+    fewest_changes(shape, runs)
+  }
 }
 
 // Gives the nodes from `first` onward their overrides. Each setting's changes are sorted by node.
@@ -52,67 +57,5 @@ fn gather(placed: [List<Change>], first: Size, edit nodes: [List<Entry>]) {
     for change in changes {
       nodes[change.node - first].push(Entry { setting, value: change.value })
     }
-  }
-}
-
-// A node that the pass from the leaves up has visited. A change there could set any of `shared`,
-// and only pays if the inherited value isn't one of `either`. `depth` is 1 at the root.
-data Visit { node: u32, depth: u32, shared: u64, either: u64 }
-
-// A node whose right child isn't done. Until its left child is, `left` is none.
-data Unfinished { visit: Size, right: Span, left: u64? }
-
-// The same as `fewest_changes`, but quicker. Every value has to be below 64, or `own`, so that a
-// set of them fits in a word.
-simd fn fewest_changes_by_bits(shape: Shape, runs: [Run]) -> List<Change> {
-  if runs.is_empty() { return [] }
-  visits = visit_by_bits(shape, runs)
-
-  // The visits are in preorder, so each inherits from the last one that was a level higher.
-  var changes = List.filled(visits.size, Change { node: 0, value: 0 }), count = 0
-  var values = List.filled(shape.height + 2, u64(1) << absent)
-  for visit in visits {
-    inherited = values[visit.depth - 1]
-    is_change = (visit.shared != 0) & (visit.either & inherited == 0)
-    least = visit.shared & (0 -% visit.shared)
-    values[visit.depth] = inherited ^ ((inherited ^ least) & (0 -% u64(Int(is_change))))
-    changes[count] = Change { node: visit.node, value: u32(least.trailing_zeros()) }
-    count += Int(is_change)
-  }
-
-  copy changes[..count]
-}
-
-inline fn visit_by_bits(shape: Shape, runs: [Run]) -> List<Visit> {
-  var visits = List<Visit>(), stack = List<Unfinished>(), span = shape.root(), rest = runs
-  visits.reserve(3 * runs.size)
-  loop {
-    run_end = if rest.size > 1 { Int(rest[1].start) } else { shape.leaves.size }
-    while span.to > run_end {
-      (left, right) = shape.children(span)
-      stack.push(Unfinished { visit: visits.size, right, left: none })
-      visits.push(Visit { node: u32(span.node), depth: u32(stack.size), shared: 0, either: 0 })
-      span = left
-    }
-
-    var best = if rest[0].value == own { u64(0) } else { u64(1) << rest[0].value }
-    visits.push(Visit {
-      node: u32(span.node),
-      depth: u32(stack.size + 1),
-      shared: best,
-      either: best,
-    })
-
-    rest = rest[Int(span.to == run_end)..]
-
-    while stack.last() is some(Unfinished { visit, left: some(left), .. }) {
-      (visits[visit].shared, visits[visit].either) = (left & best, left | best)
-      best = if left & best != 0 { left & best } else { left | best }
-      stack.pop()
-    }
-
-    edit parent = stack.last() else return visits
-    parent.left = best
-    span = parent.right
   }
 }

@@ -26,6 +26,11 @@ spec fn are_in_order(runs: [Run]) -> Bool {
   }
 }
 
+// Whether no run starts inside a span.
+pub spec fn is_in_one_run(runs: [Run], span: Span) -> Bool {
+  every run in runs { run.start <= span.from or run.start >= span.to }
+}
+
 // Goes through the leaves from left to right. The next one is in the run at position `at`.
 pub type Cursor { pub readonly runs: [Run], at: Size }
   claim are_runs(@runs) and @at < @runs.size
@@ -43,6 +48,8 @@ pub spec fn Cursor.is_at(self, position: Int) -> Bool {
 
 // Whether the run goes on to the end of a span.
 pub inline fn Cursor.covers(self, span: Span) -> Bool {
+  claim if @is_at(span.from) { result == is_in_one_run(@runs, span) }
+
   @at + 1 >= @runs.size or span.to <= @runs[@at + 1].start
 }
 

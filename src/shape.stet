@@ -28,6 +28,8 @@ pub type Shape {
 }
   claim is_tree(@middles, Span { node: 0, from: 0, to: @leaves.size }, @height)
   claim @middles.size == 2 * @leaves.size - 1
+    and @middles.size <= 1 << 32
+    and @height < @leaves.size
 
 // Lays out the tree that the merges make. They have to end with a single cluster.
 pub fn Shape.of(merges: [Merge]) -> Shape {
@@ -41,6 +43,7 @@ pub fn Shape.of(merges: [Merge]) -> Shape {
 // Adds a cluster's leaves and nodes, and returns its height.
 fn lay_out(cluster: u32, merges: [Merge], edit leaves: List<u32>, edit middles: List<u32>) -> Int {
   claim result == cluster_height(merges, merges.size + 1, cluster)
+  claim middles.size <= 1 << 32 and result < leaves.size - old leaves.size
   claim leaves.size > old leaves.size and (old middles).is_prefix_of(middles)
   claim middles.size == old middles.size + 2 * (leaves.size - old leaves.size) - 1
   claim is_tree(
