@@ -6,35 +6,94 @@
 // A machine's own value takes one override at its leaf, whatever the leaf inherits. So it's left
 // out here, as a leaf that has no best value.
 import parallel
+import ./family { in_order }
 import ./fitch { Change }
 import ./fleet { Entry, Fleet, absent, own }
+import ./meaning { override_of }
 import ./runs { Cursor, Run, Runs, are_runs, is_in_one_run, value_at }
 import ./shape { Shape, Span }
 
-part bit_solver, list_solver, proofs/bit_solver
+part bit_solver, list_solver, proofs/bit_solver, proofs/parsimony
 
 const job_count = 16
 
 // Returns each node's overrides, sorted by setting.
 pub fn place_overrides(fleet: Fleet, shape: Shape) -> List<List<Entry>> {
-  placed = changes_by_setting(fleet, shape)
-  var overrides = List.filled(shape.node_count(), List<Entry>())
-  overrides.parallel_chunks(overrides.size / job_count + 1, (first, edit nodes) => {
-    gather(placed, first, edit nodes)
-  })
+  place(Runs.of(fleet, shape.leaves), fleet.dictionary.size, shape)
+}
+
+fn place(all_runs: Runs, setting_count: Size, shape: Shape) -> List<List<Entry>> {
+  // Each setting's overrides give the leaves their values, and no fewer overrides could.
+  claim every setting in 0..setting_count {
+    if all_runs.of_setting(setting) returns runs { is_best_placed(result, setting, shape, runs) }
+  }
+
+  // There are no others.
+  claim result.size == shape.node_count() and every entries in result {
+    in_order(entries) and every entry in entries { entry.setting < setting_count }
+  }
+
+  placed = parallel.filled_by(setting_count, setting => solve(shape, all_runs.of_setting(setting)))
+  prove every changes in placed { is_by_node(changes) }
+  overrides = by_node(placed, shape.node_count())
+  prove every setting in 0..setting_count {
+    if all_runs.of_setting(setting) returns runs { is_best_placed(overrides, setting, shape, runs) }
+  } by {
+    if all_runs.of_setting(setting) returns runs {
+      prove placed[setting] == fitch.changes(shape, shape.root(), runs, absent)
+      overrides_are_changes(overrides, setting, shape, shape.root(), runs, absent)
+      fitch.changes_are_fewest(shape, runs)
+    }
+  }
 
   overrides
 }
 
-fn changes_by_setting(fleet: Fleet, shape: Shape) -> List<List<Change>> {
-  runs = Runs.of(fleet, shape.leaves)
-  parallel.filled_by(fleet.dictionary.size, at => solve(shape, runs.of_setting(at)))
+spec fn is_best_placed(overrides: [List<Entry>], setting: Int, shape: Shape, runs: [Run]) -> Bool {
+  opaque
+
+  gives_values(overrides, setting, shape, shape.root(), runs, absent)
+    and fitch.is_fewest(count_overrides(overrides, setting, shape, shape.root()), shape, runs)
+}
+
+// Whether each leaf below a node gets its value of a setting, unless that's an own value.
+spec fn gives_values(
+  overrides: [List<Entry>],
+  setting: Int,
+  shape: Shape,
+  span: Span,
+  runs: [Run],
+  inherited: u32,
+) -> Bool {
+  decreases span.to - span.from
+
+  entries = overrides.get(span.node) else return false
+  value = override_of(entries, setting) else inherited
+  if not shape.is_fork(span) {
+    return value_at(runs, span.from) == own or value_at(runs, span.from) == value
+  }
+
+  gives_values(overrides, setting, shape, shape.left(span), runs, value)
+    and gives_values(overrides, setting, shape, shape.right(span), runs, value)
+}
+
+// How many overrides a setting has, at a node and below it.
+spec fn count_overrides(overrides: [List<Entry>], setting: Int, shape: Shape, span: Span) -> Int {
+  decreases span.to - span.from
+
+  entries = overrides.get(span.node) else return 0
+  here = Int(override_of(entries, setting) is not none)
+  if not shape.is_fork(span) { return here }
+  here
+    + count_overrides(overrides, setting, shape, shape.left(span))
+    + count_overrides(overrides, setting, shape, shape.right(span))
 }
 
 fn solve(shape: Shape, runs: [Run]) -> List<Change> {
   proved require are_runs(runs)
-  claim result == fitch.changes(shape, shape.root(), runs, absent)
+  claim result == fitch.changes(shape, shape.root(), runs, absent) and is_by_node(result)
 
+  proof changes_are_by_node(shape, shape.root(), runs, absent)
   if fits_in_words(runs) {
     fewest_changes_by_bits(shape, runs)
   } else {
@@ -42,20 +101,75 @@ fn solve(shape: Shape, runs: [Run]) -> List<Change> {
   }
 }
 
-// Gives the nodes from `first` onward their overrides. Each setting's changes are sorted by node.
+// Turns each setting's changes into each node's overrides.
+fn by_node(placed: [List<Change>], node_count: Size) -> List<List<Entry>> {
+  proved require every changes in placed { is_by_node(changes) }
+  claim result.size == node_count
+    and every node, entries in result { is_gathered(entries, node, placed, placed.size) }
+
+  var overrides = List.filled(node_count, List<Entry>())
+  overrides.parallel_chunks(node_count / job_count + 1, (first, edit nodes) => {
+    invariant overrides.size == node_count
+    invariant every node in 0..min(first, node_count) {
+      is_gathered(overrides[node], node, placed, placed.size)
+    }
+
+    gather(placed, first, edit nodes)
+  })
+
+  overrides
+}
+
+// Gives the nodes from `first` onward their overrides.
 fn gather(placed: [List<Change>], first: Size, edit nodes: [List<Entry>]) {
-  var counts = List.filled(nodes.size, u32(0)), parts = List<(u32, [Change])>()
-  for setting, changes in placed {
-    from = changes.partition_point(change => change.node < first)
-    to = changes.partition_point(change => change.node < first + nodes.size)
-    for change in changes[from..to] { counts[change.node - first] += 1 }
-    if from < to { parts.push((u32(setting), changes[from..to])) }
+  proved require every changes in placed { is_by_node(changes) }
+  claim every at, entries in nodes { is_gathered(entries, first + at, placed, placed.size) }
+
+  var counts = List.filled(nodes.size, u32(0))
+  for changes in placed {
+    for change in between(changes, first, first + nodes.size) { counts[change.node - first] += 1 }
   }
 
-  for at, count in counts { nodes[at].reserve_exact(count) }
-  for (setting, changes) in parts {
-    for change in changes {
-      nodes[change.node - first].push(Entry { setting, value: change.value })
+  for at, count in counts {
+    nodes[at].clear()
+    nodes[at].reserve_exact(count)
+  }
+
+  for setting, changes in placed {
+    invariant every at, entries in nodes { is_gathered(entries, first + at, placed, setting) }
+
+    add_setting(u32(setting), between(changes, first, first + nodes.size), first, edit nodes)
+  }
+}
+
+// Returns the changes at the nodes from `first` up to `end`.
+inline fn between(changes: [Change], first: Size, end: Int) -> [Change] {
+  proved require is_by_node(changes)
+  claim is_by_node(result)
+    and every node in first..end { value_set(result, node) == value_set(changes, node) }
+
+  from = changes.partition_point(change => change.node < first)
+  to = changes.partition_point(change => change.node < end)
+  prove every change in changes {
+    if first <= change.node < end { changes[from..to].has(change) }
+  }
+
+  changes[from..to]
+}
+
+inline fn add_setting(setting: u32, changes: [Change], first: Size, edit nodes: [List<Entry>]) {
+  proved require is_by_node(changes)
+  claim every at, entries in nodes {
+    entries == with_change((old nodes)[at], setting, value_set(changes, first + at))
+  }
+
+  for done, change in changes {
+    invariant every at, entries in nodes {
+      entries == with_change((old nodes)[at], setting, value_set(changes[..done], first + at))
     }
+
+    prove value_set(changes[..done], change.node) is none
+      and changes[..done + 1][..done] == changes[..done]
+    nodes[change.node - first].push(Entry { setting, value: change.value })
   }
 }
