@@ -5,6 +5,7 @@ import ./fleet { Fleet }
 import ./known_lines { Hasher, slack }
 import ./merging { Scanned }
 import ./scanner { LineNumbers, Piece, Scanner, Tables }
+import ./tally { Tally }
 
 // The size of a file's parts, and about how often a stream is cut into pieces for merging.
 const part_bytes = 8 << 20
@@ -13,13 +14,24 @@ const part_bytes = 8 << 20
 const read_bytes = 64 << 10
 const search_bytes = 16 << 10
 
+// What the scanners made of a snapshot, and the tally of the bytes that they were given.
+data Scan { scanned: Scanned, total: u64 }
+
 // Reads standard input if there's no path.
 pub fn read_snapshot(path: Path?) -> Fleet {
   hasher = Hasher.new(u64(Random.below(Int.max_value())))
-  merging.merge(scan_input(path, hasher))
+  checked_fleet(scan_input(path, hasher))
 }
 
-fn scan_input(path: Path?, hasher: Hasher) -> Scanned {
+fn checked_fleet(take scan: Scan) -> Fleet {
+  claim if succeeds and tally.of_fleet(result) returns total { total == old scan.total }
+
+  fleet = merging.merge(take scan.scanned)
+  if tally.of_fleet(fleet) != scan.total { panic("the snapshot was misread") }
+  fleet
+}
+
+fn scan_input(path: Path?, hasher: Hasher) -> Scan {
   if path is some(name) {
     reader = io.reader(name)
     is_large = (reader.size() else 0) > part_bytes
@@ -38,9 +50,9 @@ fn scan_input(path: Path?, hasher: Hasher) -> Scanned {
   }
 }
 
-fn scan_stream(take reader: io.Reader, hasher: Hasher) -> Scanned {
+fn scan_stream(take reader: io.Reader, hasher: Hasher) -> Scan {
   var input = reader, scanner = Scanner.new(0, hasher), numbers = LineNumbers.new()
-  var buffer = List<u8>()
+  var buffer = List<u8>(), bytes_read = Tally.new()
   pieces = scan_all(
     edit scanner,
     edit buffer,
@@ -48,12 +60,14 @@ fn scan_stream(take reader: io.Reader, hasher: Hasher) -> Scanned {
     (edit room) => {
       size = min(input.fill(1), room.size)
       room[..size].copy_from(input.buffered()[..size])
+      bytes_read.add(room[..size])
       input.skip(size)
       size
     },
   )
 
-  Scanned { pieces, tables: [scanner.into_tables()], numbered: numbers.all(), hasher }
+  scanned = Scanned { pieces, tables: [scanner.into_tables()], numbered: numbers.all(), hasher }
+  Scan { scanned, total: bytes_read.total() }
 }
 
 // What the cores share as they read a file.
@@ -74,10 +88,10 @@ fn Progress.numbered(self) -> List<List<u8>> { @numbers.all() }
 
 locked port Reading = Progress { take_part, stop, number, numbered }
 
-// What one core read, with the part that each piece came from.
-data Share { pieces: List<(Size, Piece)>, tables: Tables }
+// What one core read, with the part that each piece came from, and the size and tally of it all.
+data Share { pieces: List<(Size, Piece)>, tables: Tables, size: Int, total: u64 }
 
-fn scan_file(file: io.File, part_size: Size, hasher: Hasher) -> Scanned {
+fn scan_file(file: io.File, part_size: Size, hasher: Hasher) -> Scan {
   require part_size > 0
 
   size = file.size()
@@ -88,24 +102,32 @@ fn scan_file(file: io.File, part_size: Size, hasher: Hasher) -> Scanned {
       cores.map(scanners, number => scan_share(Source { file, size }, part_size, number, hasher))
 
     var all = List<(Size, Piece)>(), tables = List<Tables>(), pieces = List<Piece>()
+    var size_read = 0, total = u64(0)
     for share in take shares {
+      size_read += share.size
+      total +%= share.total
       all.append(take share.pieces)
       tables.push(take share.tables)
     }
 
     all.sort_by_int(((part, _)) => part)
     for (_, piece) in take all { pieces.push(piece) }
-    Scanned { pieces, tables, numbered: Reading.numbered(), hasher }
+
+    // The parts miss each other or overlap if the file changes as their headers are found.
+    if size_read != size and pieces.all(piece => piece.problem is none) { fail file.error(:busy) }
+    Scan { scanned: Scanned { pieces, tables, numbered: Reading.numbered(), hasher }, total }
   }
 }
 
 // A part has the machines whose headers start in it.
 fn scan_share(source: Source, part_size: Size, number: Size, hasher: Hasher) -> Share {
   var scanner = Scanner.new(number, hasher), buffer = List<u8>(), pieces = List<(Size, Piece)>()
+  var size_read = 0, total = u64(0)
   while Reading.take_part() is some(part) {
     (from, to) = (part * part_size, min((part + 1) * part_size, source.size))
     var at = if part == 0 { 0 } else { source.find_header(from, to) else continue }
     end = source.find_header(to, source.size) else source.size
+    var bytes_read = Tally.new()
     scanned = scan_all(
       edit scanner,
       edit buffer,
@@ -113,18 +135,21 @@ fn scan_share(source: Source, part_size: Size, number: Size, hasher: Hasher) -> 
       (edit room) => {
         size = min(room.size, end - at)
         source.read(at, edit room[..size])
+        bytes_read.add(room[..size])
+        size_read += size
         at += size
         size
       },
     )
 
+    total +%= bytes_read.total()
     for piece in take scanned {
       if piece.problem is not none { Reading.stop() }
       pieces.push((part, piece))
     }
   }
 
-  Share { pieces, tables: scanner.into_tables() }
+  Share { pieces, tables: scanner.into_tables(), size: size_read, total }
 }
 
 // A file, as far as the size that it had at first.

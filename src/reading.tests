@@ -9,11 +9,11 @@ fn expect_plain_result(text: [u8], part_size: Size) {
   io.save("snapshot", text)
   scanned = scan_file(io.open("snapshot"), part_size, Hasher.new(1))
   listing = plain.read(text) catch invalid {
-    expect merging.merge(scanned) fails invalid
+    expect checked_fleet(scanned) fails invalid
     return
   }
 
-  expect written(merging.merge(scanned)) == plain.sorted_text(listing)
+  expect written(checked_fleet(scanned)) == plain.sorted_text(listing)
 }
 
 test "a part may end anywhere" {
@@ -34,7 +34,7 @@ test "cores that read at the same time agree on every line" (rows: List<Row>, pa
   file = io.open("snapshot")
   simulate(() => {
     scanned = scan_file(file, Int(part_size) + 1, Hasher.new(1)) catch _ { return }
-    expect written(merging.merge(scanned)) == text.bytes
+    expect written(checked_fleet(scanned)) == text.bytes
   })
 }
 
