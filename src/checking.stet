@@ -85,7 +85,7 @@ fn check_order(archive: Archive, machines: [Machine]) {
   }
 }
 
-// A machine's node, and the settings for which it has an own value.
+// A machine's node, and the settings for which it has an own value in place of a shared one.
 data Leaf { node: Node, own_settings: List<u32> }
 
 // Whether this is a machine's leaf in the archive, where its name and own values are the fleet's.
@@ -96,12 +96,18 @@ spec fn Leaf.is_of(self, machine: Int, archive: Archive, fleet: Fleet) -> Bool {
     and is_node(@node, file, format.leaf(file, machine))
     and in_order(@node.overrides)
     and every setting: u32 {
-      @own_settings.has(setting) == (format.own_value(file, machine, setting) is not none)
+      @own_settings.has(setting)
+          == (format.own_value(file, machine, setting) is not none and is_shared(fleet, setting))
         and every bytes: List<u8> {
           own_values.has_value(fleet.machines[machine].own, setting, bytes)
             == (format.own_value(file, machine, setting) == bytes)
         }
     }
+}
+
+// Whether any machines share a value of the setting. If not, it never has a line to take away.
+inline fn is_shared(fleet: Fleet, setting: u32) -> Bool {
+  fleet.dictionary.get(setting) is some(known) and not known.values.is_empty()
 }
 
 spec fn are_leaves(leaves: [Leaf], first: Int, archive: Archive, fleet: Fleet) -> Bool {
@@ -165,7 +171,18 @@ inline fn checked_leaf(
     fail Mismatch {}
   }
 
-  Leaf { own_settings: leaf.own.map(value => value.setting), node: take leaf.node }
+  var own_settings = List<u32>()
+  for done, value in leaf.own {
+    invariant every setting: u32 {
+      own_settings.has(setting)
+        == (is_shared(fleet, setting)
+          and any earlier in leaf.own[..done] { earlier.setting == setting })
+    }
+
+    if is_shared(fleet, value.setting) { own_settings.push(value.setting) }
+  }
+
+  Leaf { own_settings, node: take leaf.node }
 }
 
 fn check_machines(machines: [u32], leaves: [Leaf], lines: FleetLines) {
