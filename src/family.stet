@@ -105,22 +105,20 @@ pub fn Family.depth(self) -> Int {
 // Returns the settings that the overrides on a path add up to. The path goes from a leaf to its
 // root.
 pub fn resolve(path: [[Entry]]) -> List<Entry> {
+  proved require every overrides in path { in_order(overrides) }
+
   // Each setting is decided by the override that's nearest the leaf, and no removal is left in.
-  claim if every overrides in path { in_order(overrides) } {
-    in_order(result) and every entry: Entry {
-      result.has(entry) == (entry.value != absent and is_nearest(entry, path, path.size))
-    }
+  claim in_order(result) and every entry: Entry {
+    result.has(entry) == (entry.value != absent and is_nearest(entry, path, path.size))
   }
 
   // Starting at the leaf keeps the list short until the root's many defaults are reached.
   var entries = List<Entry>(), merged = List<Entry>()
   for done, defaults in path {
-    invariant if every overrides in path { in_order(overrides) } {
-      in_order(entries)
-        and (every entry: Entry { entries.has(entry) == is_nearest(entry, path, done) })
-        and (every setting: u32 {
-          mentions(entries, setting) == any i in 0..done { mentions(path[i], setting) }
-        })
+    invariant in_order(entries)
+    invariant every entry: Entry { entries.has(entry) == is_nearest(entry, path, done) }
+    invariant every setting: u32 {
+      mentions(entries, setting) == any i in 0..done { mentions(path[i], setting) }
     }
 
     overlay_into(defaults, entries, edit merged)

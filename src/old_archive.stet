@@ -125,6 +125,8 @@ fn look_up_records<E>(
 
   var path = List<List<Entry>>(), position = layout.leaf(machine), earlier_groups = layout.groups
   loop {
+    invariant every overrides in path { in_order(overrides) }
+
     node = unpack_node(fetch(position), layout, earlier_groups, setting => {
       parse_range(fetch(layout.value_range(setting)), layout).count
     })

@@ -168,7 +168,12 @@ inline fn climb(
   node.parent
 }
 
-pub fn Printer.batch_count(self) -> Size { @lines.archive.batch_count() }
+pub fn Printer.batch_count(self) -> Size {
+  // The batches have all the machines.
+  claim result * @lines.archive.batch_size() >= format.layout(@file()).machines
+
+  @lines.archive.batch_count()
+}
 
 // Returns a batch of machines as a snapshot.
 pub fn Printer.batch_text(self, number: Size) -> List<u8> {
