@@ -186,3 +186,44 @@ test "a damaged archive prints no settings" with scenarios {
     }
   })
 }
+
+// The archives in saved/ were written by earlier releases, so never make them again. Each has more
+// than one block of each section, since the other tests' writers share the sizes of blocks with the
+// reader.
+const saved_format_1: [u8] = embed "saved/format-1.tree"
+const saved_format_2: [u8] = embed "saved/format-2.tree"
+
+// The settings of a machine in those archives. The first machine has some extra ones.
+fn saved_settings(at: Int, extra_count: Int) -> Text {
+  var text = ""
+  if at % 9 == 0 { text.add("host=host-{at}.example\n") }
+  if at == 0 {
+    for extra in 0..extra_count { text.add("k{extra.zero_pad(4)}=\n") }
+  }
+
+  if at % 40 < 20 { text.add("motd=\n") }
+  if at % 50 != 7 { text.add("os=linux\n") }
+  text + "zone={at / 8}\n"
+}
+
+fn expect_saved_fleet(saved: [u8], machine_count: Int, extra_count: Int) {
+  machines =
+    List.filled_by(machine_count, at => "[{machine_name(at)}]\n{saved_settings(at, extra_count)}")
+  with_tool(() => {
+    write_file("saved", saved)
+    expect run_command("unpack saved") == CommandResult { stdout: machines.join("") }
+    for at in [0, 7, 81, machine_count - 1] {
+      expect run_command("get saved {machine_name(at)}")
+        == CommandResult { stdout: saved_settings(at, extra_count) }
+    }
+  })
+}
+
+test "a saved archive of format 1, with many blocks, still opens" with scenarios {
+  expect_saved_fleet(saved_format_1, 150, 100)
+}
+
+test "a saved archive of format 2, with many blocks, still opens" with scenarios {
+  set_time_limit(120s)
+  expect_saved_fleet(saved_format_2, 2100, 4100)
+}
