@@ -10,9 +10,11 @@ import random
 import shutil
 import subprocess
 import time
+from collections import Counter, defaultdict, namedtuple
 
 PROGRAM = os.environ["PROGRAM"]
 RACKS, SLOTS = 2500, 40
+Node = namedtuple("Node", "parent is_group overrides")
 rng = random.Random(1)
 defaults = {f"sys.option{i:03}": str(rng.randrange(1000)) for i in range(200)}
 
@@ -124,10 +126,50 @@ def check_unpack(digests):
     assert restored == sorted(digests.items())
 
 
-def check_groups():
-    lines = [line.strip() for line in run("tree", "fleet.tree").stdout.splitlines()]
-    after_groups = [after for line, after in zip(lines, lines[1:]) if line.startswith(b"group")]
-    assert after_groups and all(line[:2] in (b"+ ", b"- ") for line in after_groups)
+def read_tree():
+    """Returns each node in preorder, with its parent's position and its overrides."""
+    nodes, path = [], []
+    for line in run("tree", "fleet.tree").stdout.decode().splitlines():
+        text = line.lstrip(" ")
+        if text[0] in "+-":
+            name, equals, value = text[2:].partition("=")
+            nodes[-1].overrides[name] = value if equals else None
+        else:
+            del path[(len(line) - len(text)) // 2 :]
+            nodes.append(Node(path[-1] if path else None, text.startswith("group"), {}))
+            path.append(len(nodes) - 1)
+    return nodes
+
+
+def fewest_overrides(nodes, name):
+    """Hartigan's method, which suits a tree whose groups have any number of children."""
+    values = {None: None}
+    for at, node in enumerate(nodes):
+        values[at] = node.overrides.get(name, values[node.parent])
+
+    # Each child votes for its best values, and needs an override if it inherits any other.
+    votes, children, total = defaultdict(Counter), Counter(), 0
+    for at, node in reversed(list(enumerate(nodes))):
+        best = [values[at]]
+        if node.is_group:
+            most = max(votes[at].values())
+            best = [value for value, count in votes.pop(at).items() if count == most]
+            total += children[at] - most
+        votes[node.parent].update(best)
+        children[node.parent] += 1
+    return total + children[None] - votes[None][None]
+
+
+def check_tree():
+    """Looks at the tree that was saved, after its empty groups have gone."""
+    nodes = read_tree()
+    assert sum(not node.is_group for node in nodes) == RACKS * SLOTS
+    assert all(node.overrides for node in nodes if node.is_group)
+
+    # These have few values, many, or only own ones, and some are on only a few machines.
+    names = ["os.key00", "role3.key07", "site.key01", "net.rack", "net.hostname"]
+    for name in names + rng.sample(list(defaults), 5):
+        assert sum(name in node.overrides for node in nodes) == fewest_overrides(nodes, name), name
 
 
 def check_get(digests):
@@ -153,5 +195,5 @@ def check_get(digests):
 expected = check_pack()
 check_parts()
 check_unpack(expected)
-check_groups()
+check_tree()
 check_get(expected)
