@@ -5,10 +5,12 @@ import ./encoding
 import ./family { Family }
 import ./fleet { Entry, Machine }
 import ./lookup { look_up }
+import ./outline
 import ./own_values { OwnValue }
 import ./samples {
   Row, blocks_of, family_from, file_of, lines_of, machine_name, parse, restore, snapshot_text,
 }
+import ./unpacking { Printer }
 
 with Fs, Disk, FileInfo, FileControl = FakeDisk.new()
 
@@ -183,6 +185,30 @@ test "whatever one byte is, a lookup finds what a whole read does" {
       }
     }
   }
+}
+
+test "whatever one byte is, an archive that's accepted can be unpacked and outlined" {
+  for at, block in small_archive() {
+    for position in 0..block.size {
+      var changed = copy block
+      for byte in 0..256 {
+        changed[position] = u8(byte)
+        expect_printed(with_block(at, changed))
+      }
+    }
+  }
+}
+
+fn expect_printed(blocks: [List<u8>]) {
+  machines = restored(blocks) catch _ { return }
+  file = file_of(blocks)
+  archive = Archive.open(file)
+  expect Printer.of(archive, 1).batch_text(0)
+    == machines.flat_map(((name, text)) => concat(["[", name, "]\n", text]))
+
+  var node_count = 0
+  outline.write(archive, archive.leaves(), _ => { node_count += 1 })
+  expect node_count == archive.groups.size + machines.size
 }
 
 test "a lookup reads only a few of the blocks" {

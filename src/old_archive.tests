@@ -173,6 +173,22 @@ test "whatever a record holds, an archive that's accepted can be restored" (at: 
   }
 }
 
+test "whatever a record holds, an upgrade keeps it or refuses it" (at: u8, record: [u8]) {
+  saved = with_record(Int(at) % small_archive().size, record)
+  contents = decode(saved) catch damage {
+    expect upgrade(saved) fails damage
+    return
+  }
+
+  bytes = upgrade(saved)
+  archive = Archive.open(bytes)
+  expect Contents {
+    dictionary: archive.dictionary,
+    groups: archive.groups,
+    leaves: archive.leaves(),
+  } == contents
+}
+
 test "whatever a record holds, a lookup finds what a whole read does" (at: u8, record: [u8]) {
   bytes = with_record(Int(at) % small_archive().size, record)
   all = decode_records(bytes)
