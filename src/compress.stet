@@ -34,6 +34,8 @@ fn pack_unchecked(fleet: Fleet) -> Packed {
 }
 
 fn infer_family(fleet: Fleet) -> Family {
+  claim result.leaves.size == fleet.machines.size
+
   // No machine has more groups above it than the fleet's size allows, by either route.
   claim every leaf in result.leaves {
     groups_above(result.groups, leaf.parent) <= cluster.most_depth(fleet.machines.size)

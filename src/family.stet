@@ -28,6 +28,7 @@ pub data Family { groups: List<Node>, leaves: List<Node> }
 // in the whole tree.
 pub fn Family.of(fleet: Fleet, shape: Shape) -> Family {
   claim every group in result.groups { not group.overrides.is_empty() }
+  claim result.leaves.size == fleet.machines.size
   claim every leaf in result.leaves { groups_above(result.groups, leaf.parent) <= shape.height }
 
   var placed = parsimony.place_overrides(fleet, shape)

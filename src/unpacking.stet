@@ -169,8 +169,8 @@ inline fn climb(
 }
 
 pub fn Printer.batch_count(self) -> Size {
-  // The batches have all the machines.
-  claim result * @lines.archive.batch_size() >= format.layout(@file()).machines
+  // The batches have all the machines, and none is empty.
+  claim result == Int(format.layout(@file()).machines).ceil_div(@lines.archive.batch_size())
 
   @lines.archive.batch_count()
 }
