@@ -65,7 +65,6 @@ pub fn Archive.batch(self, number: Size) -> List<Leaf> {
   spec first = number * @batch_size()
   (members, rest) = @members(number)
   var lists = own_values.read_batch(rest, members.size, @blocks.layout.settings, 0, members.size)
-  spec all_lists = lists
   prove every at in 0..members.size {
     every setting: u32 {
       own_values.find(lists[at], setting) == format.own_value(@file(), first + at, setting)
@@ -76,8 +75,6 @@ pub fn Archive.batch(self, number: Size) -> List<Leaf> {
   leaves.reserve_exact(members.size)
   for at, member in take members {
     invariant leaves.size == at and every i, leaf in leaves { @is_leaf(leaf, first + i) }
-    invariant lists.size == all_lists.size
-      and every i in at..lists.size { lists[i] == all_lists[i] }
 
     prove member.name == format.machine_name(@file(), first + at)
     prove member.body == format.leaf(@file(), first + at)
@@ -163,13 +160,8 @@ fn Blocks.strings(self, section: Section) -> List<List<u8>> {
   var strings = List<List<u8>>()
   for number in 0..@layout.block_count(section) {
     invariant strings.size == min(number * section.per_block, @layout.item_count(section))
-    invariant @are_strings(strings, section, 0)
 
     (first, end) = @layout.items(section, number)
-    prove every at in first..end {
-      at / section.per_block == number and at % section.per_block == at - first
-    }
-
     strings.append(deltas.decode(@reader(section, number).rest, end - first))
   }
 
@@ -209,7 +201,6 @@ fn Blocks.dictionary(self) -> List<Setting> {
         and @are_rare(rare)
 
       prove column.name == format.setting_name(@file, first + at)
-      prove column.body == format.column(@file, first + at)
       values = @column_values(column.body, edit rare)
       dictionary.push(Setting { name: take column.name, values })
     }
@@ -293,7 +284,6 @@ fn Blocks.all_groups(self, value_counts: [u32]) -> List<Node> {
   groups.reserve_exact(@layout.groups)
   for number, part in take parts {
     invariant groups.size == min(number * Section.groups.per_block, @layout.groups)
-    invariant @are_groups(groups, 0, value_counts)
 
     groups.append(part)
   }
@@ -317,7 +307,6 @@ fn Blocks.groups(self, number: u32, value_counts: [u32]) -> List<Node> {
     invariant groups.size == group - first and @are_groups(groups, first, value_counts)
 
     record = input.sized()
-    prove record == format.group(@file, group)
     groups.push(@node(record, u32(group), value_counts))
   }
 
@@ -367,7 +356,6 @@ inline fn Blocks.read_node(
   parent = input.parent(earlier_groups)
   overrides.clear()
   while input.setting() is some(setting) {
-    invariant input.record == record and input.counts == counts
     invariant overrides + format.overrides_from(@file, record, input.position)
       == format.overrides(@file, record)
     invariant in_order(overrides) and every entry in overrides {

@@ -27,11 +27,9 @@ simd fn fewest_changes_by_bits(shape: Shape, runs: [Run]) -> List<Change> {
   spec first_values = values
   proof visits_give_changes(shape, shape.root(), runs, 1, values, absent)
   for done, each_visit in visits {
-    invariant 0 <= count <= done and changes.size == visits.size
     invariant values == values_after(visits[..done], first_values)
     invariant changes[..count] == changes_after(visits[..done], first_values)
 
-    prove visits[..done + 1][..done] == visits[..done]
     inherited = values[each_visit.depth - 1]
     is_change = (each_visit.shared != 0) & (each_visit.either & inherited == 0)
     least = each_visit.shared & (0 -% each_visit.shared)

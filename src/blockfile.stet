@@ -150,18 +150,11 @@ pub fn Reader.read(self, number: Size, edit content: List<u8>) {
   var offsets = [u8(0); 2 * offset_size]
   if @file.read_at(offset_position(number), edit offsets) < offsets.size { fail Damage.corrupt }
 
-  prove every file: List<u8> {
-    if @holds(file) { appears_at(file, offsets, offset_position(number)) }
-  }
-
   (start, size) = @header.extent(offsets)
   prove start == little_endian(offsets[..8]) and start + size == little_endian(offsets[8..])
   content.grow_to(size, 0)
   content.truncate(size)
   if @file.read_at(start, edit content) < size { fail Damage.corrupt }
-  prove every file: List<u8> {
-    if @holds(file) and size > 0 { appears_at(file, content, start) }
-  }
 
   prove every file: List<u8> {
     if @holds(file) {

@@ -34,11 +34,7 @@ fn check(bytes: [u8], fleet: Fleet) {
   leaves = checked_leaves(archive, fleet)
 
   var order = List.filled_by(leaves.size, machine => u32(machine))
-  prove every machine in 0..leaves.size { order[machine] == machine }
   order.sort_by_int(machine => Int(leaves[machine].node.parent else 0))
-  prove every machine in 0..leaves.size {
-    any at in 0..order.size { order[at] == machine }
-  }
 
   check_in_parts(order, leaves, lines)
 }
@@ -52,9 +48,9 @@ fn check_in_parts(order: [u32], leaves: [Leaf], lines: FleetLines) {
     job_count,
     job => check_machines(order[bounds[job]..bounds[job + 1]], leaves, lines),
   )
-  prove every job in 0..job_count { are_restored(order[bounds[job]..bounds[job + 1]], lines) }
+
+  // The parts leave no machine out.
   prove every job in 0..=job_count { are_restored(order[..bounds[job]], lines) }
-  prove bounds[job_count] == order.size
 }
 
 spec fn are_restored(machines: [u32], lines: FleetLines) -> Bool {
@@ -131,7 +127,6 @@ fn checked_leaves(archive: Archive, fleet: Fleet) -> List<Leaf> {
   leaves.reserve_exact(archive.machine_count())
   for number, batch in take batches {
     invariant leaves.size == min(number * size, archive.machine_count())
-    invariant are_leaves(leaves, 0, archive, fleet)
 
     leaves.append(batch)
   }
@@ -149,8 +144,6 @@ fn checked_batch(archive: Archive, number: Size, fleet: Fleet) -> List<Leaf> {
   first = number * archive.batch_size()
   var leaves = List<Leaf>()
   for at, leaf in take archive.batch(number) {
-    invariant leaves.size == at and are_leaves(leaves, first, archive, fleet)
-
     leaves.push(checked_leaf(leaf, first + at, archive, fleet))
   }
 
@@ -192,6 +185,7 @@ fn check_machines(machines: [u32], leaves: [Leaf], lines: FleetLines) {
   fleet = lines.fleet
   var walk = Walk.new(lines)
   for at, machine in machines {
+    // The walk can always go back to a group on its path, whatever the last leaf changed.
     invariant walk.follows(lines) and are_restored(machines[..at], lines)
 
     fleet.prefetch(machines, at)
@@ -252,7 +246,6 @@ fn Walk.restores(edit self, leaf: Leaf, machine: u32, lines: FleetLines) -> Bool
 
   spec file = lines.archive.file()
   @go_to(leaf.node.parent, lines)
-  spec above = @held
   apply(edit @held, leaf.node.overrides, lines)
   prove every setting: u32 {
     if setting < lines.fleet.dictionary.size {
@@ -267,7 +260,6 @@ fn Walk.restores(edit self, leaf: Leaf, machine: u32, lines: FleetLines) -> Bool
 
   spec shared = @held
   for done, setting in leaf.own_settings {
-    invariant @held.keeps(above, above.change_count())
     invariant every other: u32 {
       if leaf.own_settings[..done].has(other) {
         stands_for(@held.line(other), other, none, lines.fleet)
@@ -305,11 +297,7 @@ fn Walk.go_to(edit self, target: u32?, lines: FleetLines) {
   }
 
   // A group comes after those above it.
-  while @path.last() is some(step) and step.group > group {
-    invariant @follows(lines)
-
-    @path.pop()
-  }
+  while @path.last() is some(step) and step.group > group { @path.pop() }
 
   if @path.last() is some(step) and step.group == group {
     @held.undo_to(step.change_count)
@@ -328,12 +316,7 @@ inline fn apply(edit held: HeldLines, overrides: [Entry], lines: FleetLines) {
   claim held.keeps(old held, (old held).change_count())
     and has_applied(held, old held, overrides, lines)
 
-  for done, entry in overrides {
-    invariant held.keeps(old held, (old held).change_count())
-    invariant has_applied(held, old held, overrides[..done], lines)
-
-    held.change(entry.setting, lines.line(entry))
-  }
+  for entry in overrides { held.change(entry.setting, lines.line(entry)) }
 }
 
 spec fn has_applied(

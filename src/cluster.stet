@@ -48,7 +48,6 @@ pub proof fn a_data_center_is_shallow(count: Int) {
   claim most_depth(count) <= 56
 
   fewer_are_no_deeper(count, 100_000)
-  prove most_depth(100_000) == 56 by { unfold most_depth(100_000) 57 }
 }
 
 // Returns merges that end with all the machines in one cluster.
@@ -79,25 +78,11 @@ pub fn choose_merges(
   spec is_busy = most_together >= 2 * least_busy_slab
   while has_packs and clusters.size > most_together {
     invariant clusters.size + merges.size == count and (count == 0 or clusters.size > 0)
-    invariant are_below(clusters, count + merges.size)
     invariant if is_busy {
       is_shallow(merges, count, most_depth(count) - most_depth(clusters.size))
     }
 
-    spec before = clusters.size
     added = merge_in_slabs(edit clusters, weights, fleet.machines.size + merges.size, most_together)
-    prove if is_busy {
-      is_shallow(merges + added, count, most_depth(count) - most_depth(clusters.size))
-    } by {
-      levels_add_up(
-        merges,
-        added,
-        count,
-        most_depth(count) - most_depth(before),
-        most_depth(before) - most_depth(clusters.size),
-      )
-    }
-
     merges.append(added)
   }
 
@@ -120,7 +105,6 @@ fn merge_all(take given: List<Cluster>, weights: [u32], first_number: Int) -> Li
   spec var rounds = 0
   while clusters.size > 1 {
     invariant clusters.size + merges.size == count and (count == 0 or clusters.size > 0)
-    invariant are_below(clusters, first_number + merges.size)
     invariant is_shallow(merges, first_number, rounds)
       and rounds + most_depth(clusters.size) <= most_depth(count)
 

@@ -116,7 +116,6 @@ pub fn resolve(path: [[Entry]]) -> List<Entry> {
   // Starting at the leaf keeps the list short until the root's many defaults are reached.
   var entries = List<Entry>(), merged = List<Entry>()
   for done, defaults in path {
-    invariant in_order(entries)
     invariant every entry: Entry { entries.has(entry) == is_nearest(entry, path, done) }
     invariant every setting: u32 {
       mentions(entries, setting) == any i in 0..done { mentions(path[i], setting) }

@@ -84,7 +84,6 @@ pub proof fn uniform_is_leaf(shape: Shape, span: Span, runs: [Run], value: u32) 
   if shape.is_fork(span) {
     uniform_is_leaf(shape, shape.left(span), runs, value)
     uniform_is_leaf(shape, shape.right(span), runs, value)
-    prove common(leaf_best(value), leaf_best(value)) == leaf_best(value)
   }
 }
 

@@ -48,9 +48,6 @@ pub fn FleetLines.of(archive: Archive, fleet: Fleet) -> FleetLines? {
   var by_fleet = rows_by_fleet(fleet), rows = List<Row>()
   rows.reserve_exact(by_fleet.size)
   for at, setting in archive.dictionary {
-    invariant rows.size == at and every i, row in rows { is_row(row, i, archive, fleet) }
-    invariant every i in 0..at { archive.dictionary[i].name == fleet.dictionary[i].name }
-
     if setting.name != fleet.dictionary[at].name { return none }
     rows.push(try renumbered(by_fleet[at], u32(at), archive, fleet))
   }

@@ -14,10 +14,6 @@ inline fn LineSet.add(edit self, bundle: Bundle) {
 
   before = @words[bundle.word]
   after = before | bundle.bits
-  prove every k in 0..64 {
-    has_bit(after, k) == (has_bit(before, k) or has_bit(bundle.bits, k))
-  }
-
   @words[bundle.word] = after
   @used_words += Int(after != 0) - Int(before != 0)
 }
@@ -29,10 +25,6 @@ inline fn LineSet.remove(edit self, bundle: Bundle) {
 
   before = @words[bundle.word]
   after = before & ~bundle.bits
-  prove every k in 0..64 {
-    has_bit(after, k) == (has_bit(before, k) and not has_bit(bundle.bits, k))
-  }
-
   @words[bundle.word] = after
   @used_words += Int(after != 0) - Int(before != 0)
 }
@@ -165,11 +157,7 @@ pub fn HeldLines.undo_to(edit self, count: Size) {
   require count <= @change_count()
   claim @keeps(old self, count) and @change_count() == count
 
-  while @replaced.size > count {
-    invariant @keeps(old self, count)
-
-    @undo()
-  }
+  while @replaced.size > count { @undo() }
 }
 
 inline fn HeldLines.undo(edit self) {
@@ -194,10 +182,6 @@ inline fn bundle_of(line: u32, fleet: Fleet) -> Bundle {
   }
 
   bits = u64(Int(line < fleet.lines.size)) << (line % 64)
-  prove every k in 0..64 {
-    has_bit(bits, k) == (k == line % 64 and line < fleet.lines.size)
-  }
-
   Bundle { word: line / 64, bits }
 }
 

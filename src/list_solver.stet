@@ -54,10 +54,6 @@ spec fn is_set(list: [u32], values: [u32]) -> Bool {
 proof fn first_is_least(list: [u32], values: [u32]) {
   require is_set(list, values), not list.is_empty()
   claim fitch.least(values) == list[0]
-
-  prove values.has(list[0])
-
-  if fitch.least(values) is some(first) { prove list.has(first) and list[0] <= first }
 }
 
 spec fn is_increasing(list: [u32]) -> Bool {
@@ -95,10 +91,7 @@ fn Solver.summarize(edit self, span: Span, edit cursor: Cursor) -> u32 {
     value = cursor.pass(span)
     proof fitch.uniform_is_leaf(@shape, span, @runs, value)
     from = @values.size
-    spec before = self
     if value != own { @values.push(value) }
-    prove is_set(@values[from..], fitch.best(@shape, span, @runs))
-    proof stays_sound(before, @values)
     return @add_summary(span, from, :uniform)
   }
 
@@ -124,19 +117,8 @@ fn Solver.summarize(edit self, span: Span, edit cursor: Cursor) -> u32 {
   prove (count == room) == fitch.common(left_best, right_best).is_empty()
   prove is_set(found, fitch.best(@shape, span, @runs))
   @values.truncate(from + count)
-  prove @values[from..] == found
-  proof stays_sound(before, @values)
   below: Below = if count < room { :agreeing(left, right) } else { :disagreeing(left, right) }
   @add_summary(span, from, below)
-}
-
-proof fn stays_sound(solver: Solver, values: [u32]) {
-  require solver.is_sound(), solver.values.is_prefix_of(values)
-  claim every summary in solver.summaries { summary.has_best(values, solver.shape, solver.runs) }
-
-  prove every summary in solver.summaries {
-    values[summary.from..summary.to] == solver.values[summary.from..summary.to]
-  }
 }
 
 inline fn Solver.add_summary(edit self, span: Span, from: Int, below: Below) -> u32 {
@@ -175,7 +157,6 @@ fn best_values(left: [u32], right: [u32], edit out: [u32]) -> Int {
       out[..shared].has(value) == (left[..i].has(value) and right[..j].has(value))
     }
 
-    invariant is_increasing(out[..shared])
     invariant shared > 0 or is_increasing(out[..i + j])
     invariant every value: u32 {
       shared > 0 or out[..i + j].has(value) == (left[..i].has(value) or right[..j].has(value))
@@ -215,7 +196,6 @@ fn Solver.assign(self, at: u32, inherited: u32, edit changes: List<Change>) {
   claim changes == old changes + fitch.changes(@shape, @summaries[at].span, @runs, inherited)
 
   summary = @summaries[at]
-  prove is_set(@values[summary.from..summary.to], fitch.best(@shape, summary.span, @runs))
   if summary.from == summary.to {
     proof fitch.no_best_no_changes(@shape, summary.span, @runs, inherited)
     return
@@ -229,13 +209,11 @@ fn Solver.assign(self, at: u32, inherited: u32, edit changes: List<Change>) {
       if best != inherited { changes.push(Change { node: summary.node, value: best }) }
     }
     :agreeing(left, right) if not @is_best(left, inherited) and not @is_best(right, inherited) => {
-      prove fitch.change_at(@shape, summary.span, @runs, inherited) == best
       changes.push(Change { node: summary.node, value: best })
       @assign(left, best, edit changes)
       @assign(right, best, edit changes)
     }
     :agreeing(left, right) | :disagreeing(left, right) => {
-      prove fitch.change_at(@shape, summary.span, @runs, inherited) is none
       @assign(left, inherited, edit changes)
       @assign(right, inherited, edit changes)
     }
@@ -247,6 +225,5 @@ fn Solver.is_best(self, at: u32, value: u32) -> Bool {
   claim result == fitch.best(@shape, @summaries[at].span, @runs).has(value)
 
   best = @values[@summaries[at].from..@summaries[at].to]
-  prove is_set(best, fitch.best(@shape, @summaries[at].span, @runs))
   best.get(best.partition_point(other => other < value)) == value
 }

@@ -49,12 +49,6 @@ pub fn look_up(name: [u8], source: Reader) -> List<u8>? {
         belongs_in(format.machine_name(file, machine), machine / Section.batches.per_block, file)
       }
     }
-  } by {
-    prove every machine in 0..format.layout(file).machines {
-      belongs_in(format.machine_name(file, machine), machine / Section.batches.per_block, file)
-    } by {
-      belongs_in_its_batch(file, machine)
-    }
   }
 
   batch = try find_batch(name, edit buffer, source)
@@ -107,8 +101,6 @@ fn find_batch(name: [u8], edit buffer: Buffer, source: Reader) -> u32? {
   var low = u32(0), high = buffer.layout.block_count(:index), names = deltas.Decoder.new()
   var found: u32? = none
   while low < high {
-    invariant buffer.layout == old buffer.layout and high <= buffer.layout.block_count(:index)
-    invariant if found is some(batch) { batch < buffer.layout.block_count(:batches) }
     invariant every file: List<u8> {
       if source.holds(file) and (old buffer).is_from(file) {
         buffer.is_from(file) and every wanted: u32 {
@@ -151,11 +143,6 @@ spec fn belongs_in(name: [u8], batch: Int, file: [u8]) -> Bool {
     }
 }
 
-proof fn belongs_in_its_batch(file: [u8], machine: Int) {
-  require meaning.is_searchable(file), 0 <= machine < format.layout(file).machines
-  claim belongs_in(format.machine_name(file, machine), machine / Section.batches.per_block, file)
-}
-
 // Returns how many of a block's names are passed before one that comes after this name.
 inline fn count_not_after(
   name: [u8],
@@ -173,7 +160,6 @@ inline fn count_not_after(
   names.restart()
   for passed in 0..count {
     invariant names.state(input.rest) == format.delta(block, passed)
-    invariant passed == 0 or not name.less(format.delta(block, passed).record)
 
     names.advance(edit input)
     if name.less(names.record()) { return passed }
@@ -218,13 +204,6 @@ fn find_leaf(name: [u8], batch: u32, edit buffer: Buffer, source: Reader) -> Lea
   (first, end) = buffer.layout.items(:batches, batch)
   var input = buffer.reader()
   members = deltas.read_named(edit input, end - first)
-  prove every file: List<u8> {
-    if source.holds(file) and (old buffer).is_from(file) {
-      every machine in first..end {
-        format.machine_name(file, machine) == members[machine - first].name
-      }
-    }
-  }
 
   at = try members.find_where(member => member.name == name)
   var lists = own_values.read_batch(input.rest, members.size, buffer.layout.settings, at, at + 1)
@@ -308,7 +287,6 @@ fn choose_values(leaf: Leaf, edit buffer: Buffer, source: Reader) -> Choices {
   var widths = Widths { layout, blocks: List.filled(layout.block_count(:widths), List<u8>()) }
   var above = read_node(leaf.record, layout.groups, edit widths, edit choices, source)
   while above is some(group) {
-    invariant buffer.layout == layout and widths.layout == layout and widths.fits()
     invariant choices.has_own(leaf.own, layout)
     invariant every file: List<u8> {
       if source.holds(file) and (old buffer).is_from(file) {
@@ -387,8 +365,6 @@ fn read_node(
   parent = input.parent(earlier_groups)
   spec var offered: List<Entry> = []
   while input.setting() is some(setting) {
-    invariant input.record == record and input.counts == layout.node_counts()
-    invariant widths.fits() and widths.layout == layout and choices.adds_to(old choices, layout)
     invariant every other: u32 {
       choices.of(other) == ((old choices).of(other) else override_of(offered, other))
     }

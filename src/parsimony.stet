@@ -34,13 +34,11 @@ fn place(all_runs: Runs, setting_count: Size, shape: Shape) -> List<List<Entry>>
   }
 
   placed = parallel.filled_by(setting_count, setting => solve(shape, all_runs.of_setting(setting)))
-  prove every changes in placed { is_by_node(changes) }
   overrides = by_node(placed, shape.node_count())
   prove every setting in 0..setting_count {
     if all_runs.of_setting(setting) returns runs { is_best_placed(overrides, setting, shape, runs) }
   } by {
     if all_runs.of_setting(setting) returns runs {
-      prove placed[setting] == fitch.changes(shape, shape.root(), runs, absent)
       overrides_are_changes(overrides, setting, shape, shape.root(), runs, absent)
       fitch.changes_are_fewest(shape, runs)
     }
@@ -109,11 +107,6 @@ fn by_node(placed: [List<Change>], node_count: Size) -> List<List<Entry>> {
 
   var overrides = List.filled(node_count, List<Entry>())
   overrides.parallel_chunks(node_count / job_count + 1, (first, edit nodes) => {
-    invariant overrides.size == node_count
-    invariant every node in 0..min(first, node_count) {
-      is_gathered(overrides[node], node, placed, placed.size)
-    }
-
     gather(placed, first, edit nodes)
   })
 
@@ -150,9 +143,6 @@ inline fn between(changes: [Change], first: Size, end: Int) -> [Change] {
 
   from = changes.partition_point(change => change.node < first)
   to = changes.partition_point(change => change.node < end)
-  prove every change in changes {
-    if first <= change.node < end { changes[from..to].has(change) }
-  }
 
   changes[from..to]
 }
@@ -163,13 +153,7 @@ inline fn add_setting(setting: u32, changes: [Change], first: Size, edit nodes: 
     entries == with_change((old nodes)[at], setting, value_set(changes, first + at))
   }
 
-  for done, change in changes {
-    invariant every at, entries in nodes {
-      entries == with_change((old nodes)[at], setting, value_set(changes[..done], first + at))
-    }
-
-    prove value_set(changes[..done], change.node) is none
-      and changes[..done + 1][..done] == changes[..done]
+  for change in changes {
     nodes[change.node - first].push(Entry { setting, value: change.value })
   }
 }

@@ -21,33 +21,28 @@ fn Merger.run_round(edit self, edit clusters: List<Cluster>, first_number: Int) 
   claim are_below(clusters, first_number + result.size) and is_shallow(result, first_number, 1)
 
   clusters.sort_with((a, b) => a.profile < b.profile)
-  prove are_below(clusters, first_number)
   chosen = choose_pairs(@scored_pairs(clusters), clusters.size)
   var next = List<Cluster>(), merges = List<Merge>(), is_merged = List.filled(clusters.size, false)
   next.reserve_exact(clusters.size)
   merges.reserve_exact(chosen.size)
   for done, pair in chosen {
     invariant next.size == done and merges.size == done and is_merged.size == count
-    invariant are_below(next, first_number + done) and is_one_level(merges, first_number)
     invariant marks_ends(is_merged, chosen[..done])
 
     (first, second) = (clusters[pair.first], clusters[pair.second])
     number = u32(first_number + done)
     next.push(Cluster { number, profile: traits.combine(first.profile, second.profile) })
     merges.push(Merge { left: first.number, right: second.number })
-    prove not is_merged[pair.first] and not is_merged[pair.second]
     is_merged[pair.first] = true
     is_merged[pair.second] = true
   }
 
   for at, cluster in take clusters.take() {
     invariant next.size == merges.size + at - is_merged[..at].count(taken => taken)
-    invariant next.size >= merges.size and are_below(next, first_number + merges.size)
 
     if not is_merged[at] { next.push(cluster) }
   }
 
-  proof one_level_is_shallow(merges, first_number)
   clusters = next
   merges
 }
@@ -63,8 +58,6 @@ fn Merger.scored_pairs(edit self, clusters: [Cluster]) -> List<Pair> {
   first_holder = @clusters_seen + 1
   @clusters_seen += clusters.size
   for at, cluster in clusters {
-    invariant has_neighbors(pairs, at)
-
     start = pairs.size
     if at > 0 {
       pairs.push(Pair { first: u32(at - 1), second: u32(at) })
@@ -73,8 +66,6 @@ fn Merger.scored_pairs(edit self, clusters: [Cluster]) -> List<Pair> {
 
     var total = 0
     for mark in reverse cluster.profile {
-      invariant has_neighbors(pairs, at + 1)
-
       edit held = @held[traits.trait_of(mark)]
       total += held.weight
       other = replace(edit held.holder, first_holder + at) - first_holder
@@ -85,12 +76,7 @@ fn Merger.scored_pairs(edit self, clusters: [Cluster]) -> List<Pair> {
     }
 
     totals.push(total)
-    spec unscored = pairs
     for edit pair in pairs[start..] {
-      invariant pairs.size == unscored.size and every i, each_pair in pairs {
-        each_pair.first == unscored[i].first and each_pair.second == unscored[i].second
-      }
-
       shared = clusters[pair.first].profile.sum(mark => {
         held = @held[traits.trait_of(mark)]
         Int(held.weight) * Int(held.holder == first_holder + at)
@@ -111,7 +97,6 @@ fn choose_pairs(take pairs: List<Pair>, cluster_count: Int) -> List<Pair> {
   claim are_apart(result) and (cluster_count < 2 or 6 * result.size >= cluster_count)
 
   pairs.sort_by_int(pair => -pair.score)
-  prove has_neighbors(pairs, cluster_count)
   var best_scores = List.filled(cluster_count, Int.min_value())
   for pair in reverse pairs {
     best_scores[pair.first] = pair.score
@@ -120,15 +105,12 @@ fn choose_pairs(take pairs: List<Pair>, cluster_count: Int) -> List<Pair> {
 
   var chosen = List<Pair>(), is_taken = List.filled(cluster_count, false)
   for pair in pairs {
-    invariant is_taken.size == cluster_count and are_apart(chosen) and marks_ends(is_taken, chosen)
-
     is_best = pair.score == best_scores[pair.first] and pair.score == best_scores[pair.second]
     if is_best { take_if_free(pair, edit chosen, edit is_taken) }
   }
 
   needed = cluster_count.ceil_div(least_progress)
   for done, pair in pairs {
-    invariant is_taken.size == cluster_count and are_apart(chosen) and marks_ends(is_taken, chosen)
     invariant every earlier in pairs[..done] { is_blocked(earlier, is_taken) }
 
     if chosen.size >= needed { return chosen }

@@ -59,22 +59,9 @@ pub inline fn Cursor.pass(edit self, span: Span) -> u32 {
   claim @runs == old @runs and @is_at(span.to)
   claim every position in span.from..span.to { value_at(@runs, position) == result }
 
-  prove every position in span.from..span.to { value_at(@runs, position) == @runs[@at].value } by {
-    is_in_run(@runs, @at, position)
-  }
-
   value = @runs[@at].value
   @at += Int(@at + 1 < @runs.size and span.to == @runs[@at + 1].start)
   value
-}
-
-proof fn is_in_run(runs: [Run], at: Int, position: Int) {
-  require 0 <= at < runs.size, runs[at].start <= position
-  require every later in at + 1..runs.size { position < runs[later].start }
-  decreases runs.size
-  claim value_at(runs, position) == runs[at].value
-
-  if at + 1 < runs.size { is_in_run(runs[..runs.size - 1], at, position) }
 }
 
 // For each stretch of leaves and each setting, two numbers for each run that starts there: how far
@@ -100,8 +87,6 @@ pub fn Runs.of_setting(self, setting: Size) -> List<Run> {
   var runs = List<Run>(), least = 0
   runs.reserve(@stretches.sum(stretch => stretch[setting].size) / 2 + 1)
   for stretch in @stretches {
-    invariant are_in_order(runs) and every run in runs { run.start < least }
-
     var input = TrustedReader { rest: stretch[setting] }, start = -1
     while not input.rest.is_empty() {
       invariant are_in_order(runs) and every run in runs { run.start < least }

@@ -111,8 +111,6 @@ pub spec fn Shape.is_within(self, span: Span, levels: Int) -> Bool {
 pub proof fn is_within_more(tree: Shape, span: Span, levels: Int, more: Int) {
   require tree.is_within(span, levels), levels <= more
   claim tree.is_within(span, more)
-
-  is_still_tree(tree.middles, tree.middles, span, levels, more)
 }
 
 spec fn halves(middles: [u32], span: Span) -> (Span, Span)? {

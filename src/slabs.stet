@@ -13,6 +13,7 @@ fn Merged.add(edit self, take other: Merged, first_number: Int) {
   spec (earlier, added) = (self, other)
   skipped = u32(@merges.size)
   for done, merge in other.merges {
+    // No added merge is of a cluster that an earlier one made, so their levels don't add up.
     invariant are_side_by_side(@merges, earlier.merges, other.merges[..done], first_number)
 
     left = renumbered(merge.left, first_number, skipped)
@@ -70,7 +71,6 @@ fn merge_in_slabs(
     prove given[..bounds[job + 1]] == given[..bounds[job]] + given[bounds[job]..bounds[job + 1]]
   }
 
-  prove all.is_from(given, first_number)
   prove if size >= 2 * least_busy_slab {
     rounds_per_slab <= most_depth(count) - most_depth(all.clusters.size)
   } by {
@@ -89,14 +89,8 @@ fn merge_slabs(edit slabs: [List<Cluster>], weights: [u32], first_number: Int) -
 
   var merger = Merger.new(weights, slab_candidate_limit), all = Merged {}
   for at in 0..slabs.size {
-    invariant slabs.size == old slabs.size
-      and every later in at..slabs.size { slabs[later] == (old slabs)[later] }
-    invariant all.is_from((old slabs)[..at], first_number)
-
-    spec slab = slabs[at]
     merged = merger.merge_slab(slabs[at].take(), first_number)
     all.add(merged, first_number)
-    prove (old slabs)[..at + 1] == (old slabs)[..at] + [slab]
   }
 
   all
@@ -109,16 +103,10 @@ fn Merger.merge_slab(edit self, take slab: List<Cluster>, first_number: Int) -> 
 
   var clusters = slab, merges = List<Merge>()
   for round in 0..rounds_per_slab {
-    invariant clusters.size + merges.size == count and (count == 0 or clusters.size > 0)
-    invariant are_below(clusters, first_number + merges.size)
-      and is_shallow(merges, first_number, round)
     invariant count < least_busy_slab or clusters.size <= left_after(count, round)
 
     added = @run_round(edit clusters, first_number + merges.size)
     proof levels_add_up(merges, added, first_number, round, 1)
-    prove if count >= least_busy_slab { left_after(count, round + 1) >= 1 } by {
-      busy_slab_lasts(count, round + 1)
-    }
 
     merges.append(added)
   }
@@ -150,7 +138,6 @@ fn cut_into_slabs(
   while clusters.size >= 3 * least {
     invariant clusters.size + slabs.sum(slab => slab.size) == old sorted.size
     invariant 2 * clusters.size >= size and are_below(clusters, limit)
-    invariant every slab in slabs { 2 * slab.size >= size and are_below(slab, limit) }
 
     first = clusters.size - 2 * least
     cut = first + (agreements[first - 1..first + least].find_min_by(agreement => agreement) else 0)

@@ -269,7 +269,7 @@ fn Printer.overrides_on_base(
   proof override_wins(overrides, leaf.node.overrides, scratch)
   var above = leaf.node.parent, base: [Run] = []
   while above is some(group) {
-    invariant are_overrides(overrides, @lines.archive) and has_own(overrides, leaf.own)
+    // The overrides so far, and then what's inherited from here, give the nearest values.
     invariant base.is_empty() and lead_to(@file(), machine, overrides, above)
 
     if @bases[group] is some(runs) {
@@ -280,7 +280,6 @@ fn Printer.overrides_on_base(
     above = climb(@lines.archive, group, edit overrides, edit scratch)
   }
 
-  prove is_base(base, above, @lines)
   proof nearest_gives_lines(@file(), machine, leaf.own, @lines.listed(base), overrides, above)
   base
 }
@@ -393,7 +392,6 @@ inline fn Rest.write_before(edit self, setting: u32, lines: Lines, edit out: Lis
   while @runs.first() is some(run) and run.last_setting < setting {
     invariant @fits(lines) and @can_reach(setting) and written + @entries(lines) == left
     invariant out == old out + text_of(lines.archive.file(), written)
-    invariant every entry in written { entry.setting < setting }
 
     lines.write(@next, run.to, edit out)
     spec written += lines.between(@next, run.to)

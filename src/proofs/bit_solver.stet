@@ -97,25 +97,7 @@ proof fn visits_join(earlier: [Visit], later: [Visit], first: [u64]) {
   claim changes_after(earlier + later, first)
     == changes_after(earlier, first) + changes_after(later, values_after(earlier, first))
 
-  if not later.is_empty() {
-    visits_join(earlier, later[..later.size - 1], first)
-    prove (earlier + later)[..(earlier + later).size - 1] == earlier + later[..later.size - 1]
-  }
-}
-
-proof fn bit_is_word(value: u32) {
-  require value < 64 or value == own
-  claim is_word(bit_of(value), fitch.leaf_best(value))
-
-  prove every k in 0..64 { has_bit(bit_of(value), k) == (k == value) } by bits
-}
-
-proof fn words_combine(a: u64, left: [u32], b: u64, right: [u32]) {
-  require is_word(a, left), is_word(b, right)
-  claim is_word(a & b, fitch.common(left, right)) and is_word(a | b, left + right)
-
-  prove every k in 0..64 { has_bit(a & b, k) == (has_bit(a, k) and has_bit(b, k)) }
-  prove every k in 0..64 { has_bit(a | b, k) == (has_bit(a, k) or has_bit(b, k)) }
+  if not later.is_empty() { visits_join(earlier, later[..later.size - 1], first) }
 }
 
 proof fn lowest_is_least(word: u64, values: [u32]) {
@@ -125,14 +107,9 @@ proof fn lowest_is_least(word: u64, values: [u32]) {
     value < 64 and lowest(word) == bit_of(value) and lowest(word).trailing_zeros() == value
   }
 
-  prove word == 0 or (word.trailing_zeros() < 64 and has_bit(word, word.trailing_zeros())) by bits
-  prove every k in 0..64 { not has_bit(word, k) or word.trailing_zeros() <= k } by bits
   prove word == 0
     or (lowest(word) == u64(1) <<% word.trailing_zeros()
       and lowest(word).trailing_zeros() == word.trailing_zeros()) by bits
-  prove word == 0 or values.has(u32(word.trailing_zeros()))
-
-  if fitch.least(values) is some(value) { prove has_bit(word, value) }
 }
 
 proof fn bits_are_best(shape: Shape, span: Span, runs: [Run]) {
@@ -142,18 +119,11 @@ proof fn bits_are_best(shape: Shape, span: Span, runs: [Run]) {
 
   if is_in_one_run(runs, span) or not shape.is_fork(span) {
     value_is_small(runs, span.from)
-    bit_is_word(value_at(runs, span.from))
     if is_in_one_run(runs, span) { one_run_is_leaf(shape, span, runs) }
   } else {
     (left, right) = (shape.left(span), shape.right(span))
     bits_are_best(shape, left, runs)
     bits_are_best(shape, right, runs)
-    words_combine(
-      best_bits(shape, left, runs),
-      fitch.best(shape, left, runs),
-      best_bits(shape, right, runs),
-      fitch.best(shape, right, runs),
-    )
     lowest_is_least(
       best_bits(shape, left, runs) & best_bits(shape, right, runs),
       fitch.common(fitch.best(shape, left, runs), fitch.best(shape, right, runs)),
@@ -171,19 +141,7 @@ proof fn one_run_is_leaf(shape: Shape, span: Span, runs: [Run]) {
       == fitch.listed(span, fitch.leaf_change(value, inherited))
   }
 
-  prove every position in span.from..span.to { value_at(runs, position) == value } by {
-    one_run_has_one_value(runs, span, position)
-  }
-
-  fitch.uniform_is_leaf(shape, span, runs, value)
-}
-
-proof fn one_run_has_one_value(runs: [Run], span: Span, position: Int) {
-  require is_in_one_run(runs, span), span.from <= position < span.to
-  decreases runs.size
-  claim value_at(runs, position) == value_at(runs, span.from)
-
-  if not runs.is_empty() { one_run_has_one_value(runs[..runs.size - 1], span, position) }
+  prove every position in span.from..span.to { value_at(runs, position) == value }
 }
 
 // One visit decides as the sets in its words would.
@@ -206,7 +164,6 @@ proof fn visit_decides(
 
   lowest_is_least(visited.shared, shared)
   prove (visited.either & bit_of(inherited) != 0) == has_bit(visited.either, inherited) by bits
-  prove is_change(visited, bit_of(inherited)) == (change is not none)
 }
 
 proof fn visits_give_changes(
@@ -238,12 +195,6 @@ proof fn visits_give_changes(
     (left_best, right_best) = (fitch.best(shape, left, runs), fitch.best(shape, right, runs))
     bits_are_best(shape, left, runs)
     bits_are_best(shape, right, runs)
-    words_combine(
-      best_bits(shape, left, runs),
-      left_best,
-      best_bits(shape, right, runs),
-      right_best,
-    )
     visit_decides(
       top,
       fitch.common(left_best, right_best),

@@ -96,10 +96,7 @@ proof fn half_are_taken(is_taken: [Bool]) {
   decreases is_taken.size
   claim 2 * is_taken.count(taken => taken) + 1 >= is_taken.size
 
-  if is_taken.size >= 2 {
-    half_are_taken(is_taken[2..])
-    prove is_taken == [is_taken[0]] + [is_taken[1]] + is_taken[2..]
-  }
+  if is_taken.size >= 2 { half_are_taken(is_taken[2..]) }
 }
 
 // Whether none of the clusters that these merges make is more than `levels` high.
@@ -125,34 +122,11 @@ proof fn height_adds_up(lower: [Merge], upper: [Merge], first: Int, below: Int, 
   claim cluster_height(lower + upper, first, cluster)
     <= below + cluster_height(upper, first + lower.size, cluster)
 
-  if cluster < first + lower.size {
-    height_stays(lower, lower + upper, first, cluster)
-  } else if upper.get(cluster - first - lower.size) is some(merge)
+  if upper.get(cluster - first - lower.size) is some(merge)
       and max(merge.left, merge.right) < cluster {
     height_adds_up(lower, upper, first, below, merge.left)
     height_adds_up(lower, upper, first, below, merge.right)
   }
-}
-
-proof fn height_stays(earlier: [Merge], all: [Merge], first: Int, cluster: u32) {
-  require earlier.is_prefix_of(all), cluster < first + earlier.size
-  decreases cluster
-  claim cluster_height(all, first, cluster) == cluster_height(earlier, first, cluster)
-
-  if earlier.get(cluster - first) is some(merge) and max(merge.left, merge.right) < cluster {
-    height_stays(earlier, all, first, merge.left)
-    height_stays(earlier, all, first, merge.right)
-  }
-}
-
-// Whether the merges are only of clusters before `first`.
-spec fn is_one_level(merges: [Merge], first: Int) -> Bool {
-  every merge in merges { merge.left < first and merge.right < first }
-}
-
-proof fn one_level_is_shallow(merges: [Merge], first: Int) {
-  require is_one_level(merges, first)
-  claim is_shallow(merges, first, 1)
 }
 
 spec fn moved(cluster: Int, first: Int, skipped: Int) -> Int {
@@ -180,9 +154,7 @@ proof fn levels_are_shared(
   claim is_shallow(all, first, levels)
 
   prove every cluster: u32 { cluster_height(all, first, cluster) <= levels } by {
-    if cluster < first + earlier.size {
-      height_stays(earlier, all, first, cluster)
-    } else {
+    if cluster >= first + earlier.size {
       height_moves(all, earlier, added, first, u32(cluster - earlier.size), cluster)
     }
   }

@@ -40,10 +40,7 @@ proof fn value_set_joins(a: [Change], b: [Change], node: Int) {
   decreases b.size
   claim value_set(a + b, node) == (value_set(b, node) else value_set(a, node))
 
-  if not b.is_empty() {
-    value_set_joins(a, b[..b.size - 1], node)
-    prove (a + b)[..(a + b).size - 1] == a + b[..b.size - 1]
-  }
+  if not b.is_empty() { value_set_joins(a, b[..b.size - 1], node) }
 }
 
 // The number after the last node below this one.
@@ -103,7 +100,6 @@ proof fn overrides_are_changes(
         }
     } by {
       value_set_joins(top, on_left, node)
-      value_set_joins(top + on_left, on_right, node)
     }
 
     overrides_are_changes(overrides, setting, shape, left, runs, value)

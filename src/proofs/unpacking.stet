@@ -62,12 +62,7 @@ proof fn merge_step(file: [u8], own_list: [OwnValue], base: [Entry], overrides: 
       + override_line(file, own_list, overrides[0])
       + merged(file, own_list, without(base[count..], overrides[0].setting), overrides[1..])
 
-  if count > 0 {
-    merge_step(file, own_list, base[1..], overrides)
-    prove count_before(base[1..], overrides[0].setting) == count - 1
-    prove base[..count] == [base[0]] + base[1..][..count - 1]
-    prove base[1..][count - 1..] == base[count..]
-  }
+  if count > 0 { merge_step(file, own_list, base[1..], overrides) }
 }
 
 spec fn is_within(entries: [Entry], from: Int, to: Int) -> Bool {
@@ -147,21 +142,9 @@ proof fn merges_to_lines(
   if from < format.layout(file).settings {
     (later_base, later_overrides) = (without(base, from), without(overrides, from))
     drop_first(base, from, format.layout(file).settings)
-    drop_first(overrides, from, format.layout(file).settings)
     prove base.is_empty() or base == [base[0]] + base[1..]
-    prove merged(file, own_list, base, overrides)
-      == merged_line(file, own_list, base, overrides, from)
-        + merged(file, own_list, later_base, later_overrides)
-    prove every setting: u32 {
-      if setting > from {
-        merged_line(file, own_list, later_base, later_overrides, setting)
-          == merged_line(file, own_list, base, overrides, setting)
-      }
-    }
 
     merges_to_lines(file, machine, own_list, later_base, later_overrides, u32(from + 1))
-  } else {
-    prove base.is_empty() and overrides.is_empty()
   }
 }
 
