@@ -58,7 +58,7 @@ These are on four cores, with the files in the system's cache:
 |-|-|-|
 | Snapshot | 2.6 GB | |
 | Archive | 26 MB, with 2.8 million overrides | 36 MB, with 6.2 million |
-| `pack` | 0.86 s, and 142 MB of memory | 6.3 s, and 1,660 MB |
+| `pack` | 0.9 s, and 150 MB of memory | 6.3 s, and 1,660 MB |
 | `unpack`, to /dev/null | 0.15 s, and 64 MB | 1.05 s, and 270 MB |
 | `unpack`, to a pipe | 1.2 s | 2.4 s |
 | `get` | 0.72 ms, and 2.6 MB | 5.7 ms, and 5.2 MB |
@@ -67,44 +67,68 @@ Most of a `get` is starting the process. `pack` takes about twice as long if eac
 settings in a different order, and nearly three times as long from a pipe, which one core reads.
 
 Ten million values that nobody shares take 1.7 s and 420 MB to pack. Millions of values that a few
-machines share, or a few machines with half a million settings each, take about as long as they did
-in the first release, and the second takes half as much memory again.
+machines share take about as long as they did in the first release. A few machines with half a
+million settings each take about a tenth longer than they did then, and half as much memory again.
 
 `pack` writes format 2, which the first release can't read. Format 1 still opens, but more slowly.
 
 ## How it works
 - src/reading.stet and src/scanner.stet read the text on all cores, and src/merging.stet puts the
   results together. A machine's shared lines are a set of bits, and its own values are kept as text.
-- src/cluster.stet chooses the tree. That's a heuristic, so a better tree may exist. For 100,000
-  machines, it's at most 56 groups deep. It compares machines by their values (src/traits.stet), as
-  the first release did, and finds the same tree. But if a fleet is large and its lines come in
-  packs, such as a role's, it compares them by those (src/factors.stet).
+- src/cluster.stet chooses the tree. That's a heuristic, so a better tree may exist. It compares
+  machines by their values (src/traits.stet), as the first release did, and finds the same tree. But
+  if a fleet is large and its lines come in packs, such as a role's, it compares them by those
+  (src/factors.stet).
 - src/parsimony.stet places the overrides, and src/family.stet drops the groups that got none.
 - src/layout.stet and src/blockfile.stet describe the file. It's in small blocks with their own
   checksums, and `get` (src/lookup.stet) reads only those that it needs.
+- src/format.stet, src/meaning.stet and src/fitch.stet never run. They say, for the claims, where
+  each thing is in an archive, what settings that gives a machine, and what the fewest overrides
+  are.
 
 ## What's proved, checked and tested
-Proved:
-- When the tree is built, every group that's kept has an override of its own.
-- Given the sorted overrides on a path, the function `resolve` gives each setting the value that's
-  nearest the path's end, and leaves it out if that's a removal. `unpack` uses it for large groups,
-  and `get` for format 1. The rest of restoring a machine is only tested.
-- No bytes can make the code that decodes an archive of format 1, or looks up a machine in one,
-  panic. Nor can they make reading one block of either format panic. It could still run out of
-  memory, and converting or printing what was decoded is only tested.
-- The only file that the program saves is an archive that passed the check below.
+An archive *gives* a machine its own value of a setting, if it has one, or else the value that's set
+nearest its leaf. If that's a removal, or there's none, the setting is absent and has no line. An
+empty value has a line. This is about format 2, except where format 1 is named.
 
-Checked on every `pack`: before the archive is saved, it's decoded again, and every machine is
-restored and compared with the settings that were read for it.
+### Proved
+- **`get`** prints just the settings that the archive gives a machine of that name, if it succeeds
+  and the file doesn't change as it's read. In an archive that `pack` saved, it never overlooks a
+  machine. That it doesn't refuse a sound archive is only tested.
+- **`unpack`** makes, for each batch of 32 machines, just their names and the settings that the
+  archive gives them. Writing out each batch once and in order is only tested, and so is that it
+  doesn't refuse a sound archive.
+- **Fewest overrides.** Given a setting's value at each leaf of the chosen binary tree, the
+  overrides that are placed give each leaf that value, and no other placement has fewer, counting
+  one for each value that only one machine has. That covers both versions of the code. Finding the
+  leaves' values is only tested, and so is that dropping the empty groups and writing the file add
+  no overrides.
+- **Groups and depth.** In the tree that's built, every group has an override of its own. No machine
+  of a fleet of up to 100,000 has over 56 groups above it, whichever way the fleet is clustered, and
+  a fleet that's a fifth larger adds about one. That the file has this same tree is only tested.
+- **No crash on any bytes.** No file can make the code panic that opens an archive, decodes it,
+  looks up a machine or makes `unpack`'s text. The same goes for decoding format 1 and looking up a
+  machine in it. It could still run out of memory. Printing `tree`'s outline and converting format 1
+  are only tested.
+- **Format 1.** The overrides that `get` decodes are sorted, and of those on the path it reads, the
+  nearest to the leaf decides each setting. Finding that path and its values is only tested.
 
-Only tested:
-- Each setting has the fewest overrides that the tree allows. That's compared with a plain method on
-  every binary tree of up to six machines, and on larger generated ones, also with their empty
-  groups removed.
+### Checked on every `pack`
+If either check fails, `pack` panics and saves nothing. That they pass is only tested.
+- **The archive against what was read.** It's proved that the only file the program saves is an
+  archive that passed this check. It's also proved what passing means: the archive has just the
+  machines that were read, and gives each just its settings, with absent and empty ones kept apart.
+  So what `get` and `unpack` are proved to print is what was read.
+- **What was read against the snapshot's bytes.** A checksum of each machine's lines is worked out
+  from both (src/tally.stet). It's an 8-bit sum, so it can miss a slip, such as two bytes that
+  change places. Nothing about it, or about reading a snapshot, is proved.
+
+### Only tested
 - Snapshots are read as a plain reader reads them, mistakes included, however they're divided among
-  cores. They're printed exactly, with empty and absent settings kept apart, and `get` agrees with
-  `unpack`.
-- No bytes make the code that decodes an archive of format 2, or looks up a machine in one, panic.
-- The clustering finds a hierarchy that was planted, the tree stays shallow, and `get` reads little.
+  cores.
+- The tree that's left when the empty groups are gone has the fewest overrides. That's compared with
+  a plain method on generated fleets, and for ten settings of a saved archive of 100,000 machines.
+- The clustering finds a hierarchy that was planted, and `get` reads little.
 - A flipped bit or a file that's cut short is reported. `get` only notices damage in what it reads.
+- Archives that earlier releases saved, in both formats, still open (src/saved).
 - After a crash, a power cut or a failing disk, the archive is the old one or the new one.
