@@ -5,6 +5,8 @@ import server/scenarios {
   CommandResult, check_all_or_nothing, check_concurrent, read_file, read_file_bytes, run_command,
   write_file,
 }
+import sim
+import tasks
 import ./samples { Row, machine_name, settings_text, snapshot_text }
 
 const sample = """
@@ -151,6 +153,26 @@ test "a pack that's refused changes nothing" with scenarios {
 test "whatever fails, the archive is the old one or the new one" with scenarios {
   with_tool(() => {
     check_all_or_nothing("pack - -o fleet.tree", input: "[a]\nx=1\n", reads: ["unpack fleet.tree"])
+  })
+}
+
+test "a snapshot that's rewritten as it's read isn't saved half old and half new" with scenarios {
+  padding = "\n".repeat(100_000)
+  operation = each(1..=12)
+  with_tool(() => {
+    write_file("busy.txt", "[a]\nuser=old\n{padding}password=old\n")
+    _ = tasks.sleep(1s)
+    (result, _) = sim.pause_at_file_operation(
+      operation,
+      1m,
+      () => run_command("pack busy.txt -o fleet.tree"),
+      _ => write_file("busy.txt", "[a]\nuser=new\n{padding}password=new\n"),
+    )
+
+    if result.exit_code == 0 {
+      expect run_command("get fleet.tree a").stdout is "password=old\nuser=old\n"
+        | "password=new\nuser=new\n"
+    }
   })
 }
 
