@@ -7,7 +7,7 @@ import server/scenarios {
 }
 import sim
 import tasks
-import ./samples { Row, machine_name, settings_text, snapshot_text }
+import ./samples { Row, machine_name, settings_text, snapshot_text, written }
 
 const sample = """
   [web-1]
@@ -173,6 +173,55 @@ test "a snapshot that's rewritten as it's read isn't saved half old and half new
       expect run_command("get fleet.tree a").stdout is "password=old\nuser=old\n"
         | "password=new\nuser=new\n"
     }
+  })
+}
+
+// A program that prints what it read of a snapshot, in parts of the size that it's given.
+fn print_snapshot() -> u8 {
+  part_size = Env.args().first()?.to_int() else panic("a size is given")
+  fleet = reading.read_snapshot("snapshot", part_size) catch e {
+    return if e is io.Error(_) { 2 } else { 1 }
+  }
+
+  io.write_stdout(written(fleet)) catch _ { return 3 }
+  0
+}
+
+// What another program makes of a snapshot that had `unedited` in it.
+table Edit    | text: Str {
+  same_size   | "[a]\nx=new\n[b]\nx=new\n"
+  lines_moved | "[a]\nx=newer\n[b]\nx=n\n"
+  finished    | "[a]\nx=old\n[b]\nx=old\ny=\n[c]\n"
+  longer      | "[a]\nx=newest\n[b]\nx=newest\n"
+  shorter     | "[a]\nx=\n[b]\nx=\n"
+}
+
+const unedited = "[a]\nx=old\n[b]\nx=old\n"
+
+test "whenever a file changes, what's read is what it has at the end, or is refused"
+    with scenarios {
+  (change, part_size) = (each(Edit.all), each("12", "1000"))
+  scenarios.run(print_snapshot, autostart: false, () => {
+    for operation in 1..100 {
+      write_file("snapshot", unedited)
+      _ = tasks.sleep(1s)
+      (result, edited) = sim.pause_at_file_operation(
+        operation,
+        1m,
+        () => run_command(part_size),
+        _ => write_file("snapshot", change.text),
+      )
+
+      if edited is none {
+        expect result == CommandResult { stdout: unedited }
+        return
+      }
+
+      expect result == CommandResult { exit_code: 2 }
+        or result == CommandResult { stdout: change.text }
+    }
+
+    panic("there are more file operations to try")
   })
 }
 

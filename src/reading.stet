@@ -17,10 +17,10 @@ const search_bytes = 16 << 10
 // What the scanners made of a snapshot, and the tally of the bytes that they were given.
 data Scan { scanned: Scanned, total: u64 }
 
-// Reads standard input if there's no path.
-pub fn read_snapshot(path: Path?) -> Fleet {
+// Reads standard input if there's no path. A file is read in parts if it's larger than one.
+pub fn read_snapshot(path: Path?, part_size: Size = part_bytes) -> Fleet {
   hasher = Hasher.new(u64(Random.below(Int.max_value())))
-  checked_fleet(scan_input(path, hasher))
+  checked_fleet(scan_input(path, part_size, hasher))
 }
 
 fn checked_fleet(take scan: Scan) -> Fleet {
@@ -31,20 +31,20 @@ fn checked_fleet(take scan: Scan) -> Fleet {
   fleet
 }
 
-fn scan_input(path: Path?, hasher: Hasher) -> Scan {
+fn scan_input(path: Path?, part_size: Size, hasher: Hasher) -> Scan {
   if path is some(name) {
     reader = io.reader(name)
-    is_large = (reader.size() else 0) > part_bytes
+    is_large = (reader.size() else 0) > part_size
     return if is_large {
-      scan_file(io.open(name), part_bytes, hasher)
+      scan_file(io.open(name), part_size, hasher)
     } else {
       scan_stream(reader, hasher)
     }
   }
 
   file = io.open_stdin() else return scan_stream(io.stdin(), hasher)
-  if file.size() > part_bytes {
-    scan_file(file, part_bytes, hasher)
+  if file.size() > part_size {
+    scan_file(file, part_size, hasher)
   } else {
     scan_stream(file.into_reader(), hasher)
   }
