@@ -38,7 +38,9 @@
   since their numbers are 32 bits wide. The second is reported at the snapshot's last line.
 - If a snapshot has several mistakes, the first is the one that's reported.
 - `pack` replaces an existing file, unless that's the snapshot it was told to read.
-- A large snapshot file that's seen to change as it's read is refused, with exit code 2.
+- A snapshot file whose size or time changes as it's read is refused, with exit code 2. That misses
+  a writer that's paused or inside one long write, and standard input that's a pipe, is partly read
+  or is open for writing.
 - If `pack` finds a mistake in its own work, it exits with 101, and saves nothing.
 - `unpack` and `tree` check the whole archive before they print anything.
 - `get` needs an archive in a file, and not a pipe.

@@ -30,7 +30,8 @@ claim never uses files except [
   io.open_stdin,
   io.Reader.fill,
   io.open,
-  io.File.into_reader,
+  io.File.fail_if_changed,
+  io.File.reader,
   io.File.size,
   io.File.read_at,
   io.File.read_exact,

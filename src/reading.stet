@@ -34,20 +34,23 @@ fn checked_fleet(take scan: Scan) -> Fleet {
 fn scan_input(path: Path?, part_size: Size, hasher: Hasher) -> Scan {
   if path is some(name) {
     reader = io.reader(name)
-    is_large = (reader.size() else 0) > part_size
-    return if is_large {
-      scan_file(io.open(name), part_size, hasher)
-    } else {
-      scan_stream(reader, hasher)
-    }
+    if reader.size() is none { return scan_stream(reader, hasher) }
+    return scan_unchanged(io.open(name), part_size, hasher)
   }
 
   file = io.open_stdin() else return scan_stream(io.stdin(), hasher)
-  if file.size() > part_size {
-    scan_file(file, part_size, hasher)
-  } else {
-    scan_stream(file.into_reader(), hasher)
-  }
+  scan_unchanged(file, part_size, hasher)
+}
+
+// A file that's written as it's read could give settings that no machine ever had, so it's refused.
+fn scan_unchanged(file: io.File, part_size: Size, hasher: Hasher) -> Scan {
+  file.fail_if_changed(() => {
+    if file.size() > part_size {
+      scan_file(file, part_size, hasher)
+    } else {
+      scan_stream(file.reader(), hasher)
+    }
+  })
 }
 
 fn scan_stream(take reader: io.Reader, hasher: Hasher) -> Scan {
