@@ -48,6 +48,11 @@ ln -s in link
 expect_exit 2 "$PROGRAM" pack in -o link
 expect_text err 'would replace the snapshot'
 
+cp in kept
+expect_exit 2 "$PROGRAM" pack - -o in < in
+expect_text err 'would replace the snapshot'
+cmp in kept
+
 expect_exit 2 "$PROGRAM" unpack missing
 expect_text err 'no such file or folder'
 
