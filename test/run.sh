@@ -53,6 +53,24 @@ expect_exit 2 "$PROGRAM" pack - -o in < in
 expect_text err 'would replace the snapshot'
 cmp in kept
 
+# However the snapshot and the archive are reached, one can't replace the other.
+# The snapshot's first line is empty, so it's still sound once that's been read.
+printf '\n[a]\nx=1\n' | tee one > kept
+ln -s one soft
+ln one hard
+ln -s . here
+pack() { expect_exit 2 "$PROGRAM" pack "$1" -o "$archive"; }
+for archive in one soft hard here/one; do
+  for command in \
+    'pack one' 'pack soft' 'pack hard' 'pack /dev/stdin < one' 'pack /dev/fd/3 3< one' \
+    'pack - < one' 'pack - < hard' 'pack - <> one' '{ read -r _; pack -; } < one'
+  do
+    eval "$command"
+    expect_text err 'would replace the snapshot'
+    cmp one kept
+  done
+done
+
 expect_exit 2 "$PROGRAM" unpack missing
 expect_text err 'no such file or folder'
 
