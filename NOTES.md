@@ -37,7 +37,7 @@
 - A snapshot is refused if it has over 2^30 machines, or over 2^30 different `name=value` lines,
   since their numbers are 32 bits wide. The second is reported at the snapshot's last line.
 - If a snapshot has several mistakes, the first is the one that's reported.
-- `pack` replaces an existing file, unless that's the snapshot it was told to read.
+- `pack` replaces an existing file, unless that's the snapshot, named or on standard input.
 - A snapshot file whose size or time changes as it's read is refused, with exit code 2. That misses
   a writer that's paused or inside one long write, and standard input that's a pipe, is partly read
   or is open for writing.

@@ -54,7 +54,7 @@ PackOptions is cli.Cli { out as "-o --out ARCHIVE" }
 type Refusal = would_replace_snapshot | unknown_machine(Text)
 
 fn pack(from: Path?, to: Path) {
-  if from is some(path) and io.is_same_file(path, to) { fail Refusal.would_replace_snapshot }
+  if io.is_same_file(from else "/dev/stdin", to) { fail Refusal.would_replace_snapshot }
 
   fleet = reading.read_snapshot(from)
   packed = compress.pack(fleet)
