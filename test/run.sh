@@ -76,3 +76,8 @@ expect_text err 'no such file or folder'
 
 expect_exit 0 "$PROGRAM" --help
 expect_text out usage
+
+# Once the archive has been replaced, pack has succeeded, even if it can't say so.
+printf '[new]\n' > newer
+"$PROGRAM" pack newer -o archive >&- 2> err || { echo "pack exited with $?"; exit 1; }
+expect_exit 0 "$PROGRAM" get archive new
