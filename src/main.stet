@@ -63,14 +63,20 @@ fn pack(from: Path?, to: Path) {
 
   fleet = reading.read_snapshot(from)
   packed = compress.pack(fleet)
-  io.save(to, packed.bytes)
+  summary = """
+    machines   {fleet.machines.size}
+    settings   {fleet.line_count()}
+    groups     {packed.group_count}
+    depth      {packed.depth}
+    overrides  {packed.override_count}
+    bytes      {packed.bytes.size}
 
-  Console.print("machines   {fleet.machines.size}")
-  Console.print("settings   {fleet.line_count()}")
-  Console.print("groups     {packed.group_count}")
-  Console.print("depth      {packed.depth}")
-  Console.print("overrides  {packed.override_count}")
-  Console.print("bytes      {packed.bytes.size}")
+    """
+
+  io.save(to, packed.bytes)
+  io.write_stdout(summary) catch error {
+    io.print_error("fleettree: the archive was saved, but its summary was lost: {error}")
+  }
 
   // Freeing every machine would take a few percent of the time.
   tasks.quit(0)
