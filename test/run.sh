@@ -81,3 +81,7 @@ expect_text out usage
 printf '[new]\n' > newer
 "$PROGRAM" pack newer -o archive >&- 2> err || { echo "pack exited with $?"; exit 1; }
 expect_exit 0 "$PROGRAM" get archive new
+
+# An archive that's written to standard output has nothing else mixed in.
+"$PROGRAM" pack in -o /dev/stdout | cat > streamed
+cmp streamed piped
