@@ -85,3 +85,19 @@ expect_exit 0 "$PROGRAM" get archive new
 # An archive that's written to standard output has nothing else mixed in.
 "$PROGRAM" pack in -o /dev/stdout | cat > streamed
 cmp streamed piped
+
+# That holds by any name for it, and whether it's a pipe or a file.
+for name in /dev/stdout /dev/fd/1 /dev/fd/3; do
+  "$PROGRAM" pack in -o "$name" 3>&1 | cat > streamed
+  cmp streamed piped
+done
+
+for name in /dev/stdout /dev/fd/1 /dev/fd/3 redirected; do
+  "$PROGRAM" pack in -o "$name" > redirected 3>&1
+  cmp redirected piped
+done
+
+# A link to it is refused.
+ln -s /dev/stdout output
+expect_exit 2 "$PROGRAM" pack in -o output
+cmp out /dev/null
