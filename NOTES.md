@@ -41,6 +41,7 @@
 - A snapshot file whose size or time changes as it's read is refused, with exit code 2. That misses
   a writer that's paused or inside one long write, and standard input that's a pipe, is partly read
   or is open for writing.
+- `pack -o /dev/stdout` prints the archive, and no summary.
 - If `pack` has saved the archive and can't print its summary, it warns, and exits with 0.
 - If `pack` finds a mistake in its own work, it exits with 101, and saves nothing.
 - `unpack` and `tree` check the whole archive before they print anything.

@@ -7,6 +7,7 @@ import tasks
 import ./archive { Archive }
 import ./blockfile
 import ./compress
+import ./fleet { Fleet }
 import ./format
 import ./lookup
 import ./meaning
@@ -63,7 +64,22 @@ fn pack(from: Path?, to: Path) {
 
   fleet = reading.read_snapshot(from)
   packed = compress.pack(fleet)
-  summary = """
+
+  // If the archive goes to standard output, anything more there would spoil it.
+  summary = if io.is_same_file(to, "/dev/stdout") { none } else { some(summarize(fleet, packed)) }
+  io.save(to, packed.bytes)
+  if summary is some(text) {
+    io.write_stdout(text) catch error {
+      io.print_error("fleettree: the archive was saved, but its summary was lost: {error}")
+    }
+  }
+
+  // Freeing every machine would take a few percent of the time.
+  tasks.quit(0)
+}
+
+fn summarize(fleet: Fleet, packed: compress.Packed) -> Text {
+  """
     machines   {fleet.machines.size}
     settings   {fleet.line_count()}
     groups     {packed.group_count}
@@ -72,14 +88,6 @@ fn pack(from: Path?, to: Path) {
     bytes      {packed.bytes.size}
 
     """
-
-  io.save(to, packed.bytes)
-  io.write_stdout(summary) catch error {
-    io.print_error("fleettree: the archive was saved, but its summary was lost: {error}")
-  }
-
-  // Freeing every machine would take a few percent of the time.
-  tasks.quit(0)
 }
 
 fn get(path: Path, machine: Str) {
