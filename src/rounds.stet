@@ -77,16 +77,24 @@ fn Merger.scored_pairs(edit self, clusters: [Cluster]) -> List<Pair> {
 
     totals.push(total)
     for edit pair in pairs[start..] {
-      shared = clusters[pair.first].profile.sum(mark => {
-        held = @held[traits.trait_of(mark)]
-        Int(held.weight) * Int(held.holder == first_holder + at)
-      })
-
+      shared = @shared_weight(clusters[pair.first].profile, cluster.profile, first_holder + at)
       pair.score = (shared << 32) - (totals[pair.first] + total - 2 * shared)
     }
   }
 
   pairs
+}
+
+// Returns the weight of the traits that an earlier cluster shares with the latest, which is their
+// `holder`.
+inline fn Merger.shared_weight(self, earlier: [u32], latest: [u32], holder: Int) -> Int {
+  // Any number of clusters may be paired with the same earlier one, so its size mustn't count.
+  claim cost.steps() <= 100 * latest.size
+
+  earlier.sum(mark => {
+    held = @held[traits.trait_of(mark)]
+    Int(held.weight) * Int(held.holder == holder)
+  })
 }
 
 // Picks pairs that don't overlap, best first. A pair is taken if neither cluster has a better one,
