@@ -26,6 +26,9 @@ const job_count = 16
 const candidate_limit = 8
 const slab_candidate_limit = 3
 
+// A profile that's over this many times as long as its partner's is searched, and not read through.
+const searched_ratio = 16
+
 // Each round removes at least one in this many clusters, even if they'd rather wait for a better
 // partner. A round adds at most one level, so this is what keeps the tree shallow.
 const least_progress = 6

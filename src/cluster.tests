@@ -76,6 +76,20 @@ test "a small fleet gets the plain version's tree" (seed: u32, size: u8) {
   expect choose_merges(fleet) == plain_merges(traits.traits_of(fleet).profiles)
 }
 
+test "so does one in which a few machines are far larger than the rest" (seed: u32, size: u8) {
+  var rng = random.new(seed), text = ""
+  for at in 0..=size % 30 {
+    text.add("[{machine_name(at)}]\n")
+    odds = if rng.below(6) == 0 { 2 } else { 100 }
+    for option in 0..200 {
+      if rng.below(odds) == 0 { text.add("option{option}=on\n") }
+    }
+  }
+
+  fleet = parse(text)
+  expect choose_merges(fleet) == plain_merges(traits.traits_of(fleet).profiles)
+}
+
 // Returns machines whose settings follow a system, a role and a site, with a little drift.
 fn layered_machines(seed: u32, count: Int) -> List<Text> {
   var rng = random.new(seed)

@@ -91,6 +91,13 @@ inline fn Merger.shared_weight(self, earlier: [u32], latest: [u32], holder: Int)
   // Any number of clusters may be paired with the same earlier one, so its size mustn't count.
   claim cost.steps() <= 100 * latest.size
 
+  if earlier.size > searched_ratio * latest.size {
+    return latest.sum(mark => {
+      wanted = traits.trait_of(mark)
+      Int(@held[wanted].weight) * Int(traits.has(earlier, wanted))
+    })
+  }
+
   earlier.sum(mark => {
     held = @held[traits.trait_of(mark)]
     Int(held.weight) * Int(held.holder == holder)

@@ -11,6 +11,12 @@ pub type Profile = List<u32>
 
 pub fn trait_of(mark: u32) -> u32 { mark >> 1 }
 
+// Whether a profile has a trait, even in doubt.
+pub inline fn has(profile: [u32], wanted: u32) -> Bool {
+  at = profile.partition_point(mark => trait_of(mark) < wanted)
+  at < profile.size and trait_of(profile[at]) == wanted
+}
+
 // Each machine's profile, and how many settings each trait stands for.
 pub data Traits { profiles: List<Profile>, weights: List<u32> }
 
