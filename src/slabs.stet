@@ -140,8 +140,8 @@ fn cut_into_slabs(
     invariant 2 * clusters.size >= size and are_below(clusters, limit)
 
     first = clusters.size - 2 * least
-    cut = first + (agreements[first - 1..first + least].find_min_by(agreement => agreement) else 0)
-    slabs.push(clusters.split_off(cut))
+    weakest = agreements[first - 1..first + least].find_min_by(agreement => agreement)
+    slabs.push(clusters.split_off(first + (weakest else panic("there's somewhere to cut"))))
   }
 
   clusters.shrink_to_fit()

@@ -57,7 +57,7 @@ pub fn traits_of(fleet: Fleet) -> Traits {
 // Returns the total size of the profiles.
 pub fn mark_count(fleet: Fleet) -> Int {
   fleet.holders.sum(row => {
-    commonest = row.max() else 0
+    commonest = row.max() else panic("every setting has a count of absences")
     if commonest < 2 {
       0
     } else {
