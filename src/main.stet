@@ -55,9 +55,9 @@ PackOptions is cli.Cli { out as "-o --out ARCHIVE" }
 type Refusal = would_replace_snapshot | unknown_machine(Text)
 
 fn pack(from: Path?, to: Path) {
-  // Once the archive is saved, the exit code is 0. Buffered output that's lost would change it.
-  claim if fails { io.save never returned _ }
-  claim before tasks.Exit.quit(code) { code == 0 and io.save returned _ }
+  // It quits with 0 just when the archive is saved. Buffered output that's lost would change that.
+  claim if fails { io.save never returned _ } else { io.save(to) returned _ }
+  claim before tasks.Exit.quit(code) { code == 0 and io.save(to) returned _ }
   claim never uses Stdout except [io.write_stdout]
 
   if io.is_same_file(from else "/dev/stdin", to) { fail Refusal.would_replace_snapshot }
