@@ -1,6 +1,15 @@
 # Notes
 
 ## Open questions about the spec
+- **Should a snapshot have to show that it's complete?** Taken as no. So if its writer dies, `pack`
+  saves what arrived, and exits with 0: `port=5432` may become `port=54`, and no input at all
+  replaces the archive with an empty one. A required last line would stop that, but would refuse
+  every snapshot that's written today.
+- **Should a new archive be as private as its snapshot?** Taken as no. It gets the usual
+  permissions, even if only its owner can read the snapshot. One that's replaced keeps its own.
+- **May a pack that fails leave the new archive?** Taken as yes in one case, despite rule 7: if the
+  disk fails on the last sync, after the rename, `pack` exits with 2 and the new archive is in
+  place. Putting the old one back would take more writes to the disk that's failing.
 - **Is the order of a machine's settings part of them?** Taken as no. Settings come back sorted by
   name, and so do machines. A name that one machine lists twice is refused, since only its order
   could say which value counts.
@@ -45,4 +54,5 @@
 - If `pack` has saved the archive and can't print its summary, it warns, and exits with 0.
 - If `pack` finds a mistake in its own work, it exits with 101, and saves nothing.
 - `unpack` and `tree` check the whole archive before they print anything.
+- If the reader of their output stops early, `get` and `unpack` exit with 2, and `tree` with 141.
 - `get` needs an archive in a file, and not a pipe.

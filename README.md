@@ -70,6 +70,9 @@ Ten million values that nobody shares take 1.7 s and 420 MB to pack. Millions of
 machines share take about as long as they did in the first release. A few machines with half a
 million settings each take about a tenth longer than they did then, and half as much memory again.
 
+`unpack` holds up to four batches of 32 machines for each core, so very large machines cost memory.
+With 4 MB of settings each, it takes 1.3 GB.
+
 `pack` writes format 2, which the first release can't read. Format 1 still opens, but more slowly.
 
 ## How it works
@@ -110,6 +113,11 @@ empty value has a line. This is about format 2, except where format 1 is named.
   looks up a machine or makes `unpack`'s text. The same goes for decoding format 1 and looking up a
   machine in it. It could still run out of memory. Printing `tree`'s outline and converting format 1
   are only tested.
+- **`pack`'s exit code.** It only succeeds if it has saved the archive where it was asked to, and it
+  never fails after that, even if its summary can't be printed. A save that fails on a failing disk
+  may still have replaced the archive.
+- **Uneven fleets.** Comparing a cluster with an earlier one takes time in proportion to its own
+  size, however large the other is. The speed of the rest is only tested.
 - **Format 1.** The overrides that `get` decodes are sorted, and of those on the path it reads, the
   nearest to the leaf decides each setting. Finding that path and its values is only tested.
 
@@ -126,6 +134,8 @@ If either check fails, `pack` panics and saves nothing. That they pass is only t
 ### Only tested
 - Snapshots are read as a plain reader reads them, mistakes included, however they're divided among
   cores.
+- A snapshot file that changes as it's read is refused, within the limits that NOTES.md gives, and
+  `pack` never replaces the file that it's reading.
 - The tree that's left when the empty groups are gone has the fewest overrides. That's compared with
   a plain method on generated fleets, and for ten settings of a saved archive of 100,000 machines.
 - The clustering finds a hierarchy that was planted, and `get` reads little.
