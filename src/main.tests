@@ -178,7 +178,8 @@ test "a snapshot that's rewritten as it's read isn't saved half old and half new
 
 // A program that prints what it read of a snapshot, in parts of the size that it's given.
 fn print_snapshot() -> u8 {
-  part_size = Env.args().first()?.to_int() else panic("a size is given")
+  part_size = Env.args().first()?.to_int() else return 4
+  if not (1 <= part_size <= 1000) { return 4 }
   fleet = reading.read_snapshot("snapshot", part_size) catch e {
     return if e is io.Error(_) { 2 } else { 1 }
   }

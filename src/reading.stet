@@ -19,6 +19,8 @@ data Scan { scanned: Scanned, total: u64 }
 
 // Reads standard input if there's no path. A file is read in parts if it's larger than one.
 pub fn read_snapshot(path: Path?, part_size: Size = part_bytes) -> Fleet {
+  require part_size > 0
+
   hasher = Hasher.new(u64(Random.below(Int.max_value())))
   checked_fleet(scan_input(path, part_size, hasher))
 }
