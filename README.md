@@ -116,8 +116,6 @@ empty value has a line. This is about format 2, except where format 1 is named.
 - **`pack`'s exit code.** It only succeeds if it has saved the archive where it was asked to, and it
   never fails after that, even if its summary can't be printed. A save that fails on a failing disk
   may still have replaced the archive.
-- **Uneven fleets.** Comparing a cluster with an earlier one takes time in proportion to its own
-  size, however large the other is. The speed of the rest is only tested.
 - **Format 1.** The overrides that `get` decodes are sorted, and of those on the path it reads, the
   nearest to the leaf decides each setting. Finding that path and its values is only tested.
 
@@ -139,6 +137,7 @@ If either check fails, `pack` panics and saves nothing. That they pass is only t
 - The tree that's left when the empty groups are gone has the fewest overrides. That's compared with
   a plain method on generated fleets, and for ten settings of a saved archive of 100,000 machines.
 - The clustering finds a hierarchy that was planted, and `get` reads little.
+- A few machines that are far larger than the rest don't make `pack` slow.
 - A flipped bit or a file that's cut short is reported. `get` only notices damage in what it reads.
 - Archives that earlier releases saved, in both formats, still open (src/saved).
 - After a crash, a power cut or a failing disk, the archive is the old one or the new one.

@@ -5,7 +5,6 @@
 //
 // A large fleet is described by factors, if it has them (see factors.stet). It's then cut into
 // slabs of similar machines, which have a few rounds each on all cores, until what's left is small.
-import cost
 import parallel
 import ./factors
 import ./fleet { Fleet }

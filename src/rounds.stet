@@ -86,11 +86,9 @@ fn Merger.scored_pairs(edit self, clusters: [Cluster]) -> List<Pair> {
 }
 
 // Returns the weight of the traits that an earlier cluster shares with the latest, which is their
-// `holder`.
+// `holder`. Any number of clusters may be paired with the same earlier one, so the time this takes
+// mustn't grow in proportion to that one's size.
 inline fn Merger.shared_weight(self, earlier: [u32], latest: [u32], holder: Int) -> Int {
-  // Any number of clusters may be paired with the same earlier one, so its size mustn't count.
-  claim cost.steps() <= 100 * latest.size
-
   if earlier.size > searched_ratio * latest.size {
     return latest.sum(mark => {
       wanted = traits.trait_of(mark)

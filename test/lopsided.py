@@ -1,5 +1,5 @@
 #!/usr/bin/env python3
-# Checks that $PROGRAM packs a fleet with one huge machine about as quickly as an even one.
+# Checks that $PROGRAM packs a fleet with a few huge machines about as quickly as an even one.
 import os
 import subprocess
 
@@ -19,8 +19,19 @@ def pack_seconds(machines):
     return os.times().children_user - before
 
 
-# Each machine shares a line with a partner, or else with a gateway that has all such lines.
-fleet = {f"m{at}": f"os=linux\n{peer(at)}" for at in range(MACHINES)}
-even = pack_seconds({**fleet, **{f"partner{at}": peer(at) for at in range(MACHINES)}})
-lopsided = pack_seconds({**fleet, "gateway": "".join(map(peer, range(MACHINES)))})
-assert lopsided < 5 * even, f"{lopsided:.1f} s with a gateway, and {even:.1f} s with partners"
+def gateways(count, step):
+    """Each has the line of one machine in every `step`."""
+    return {
+        f"gateway{number}": "".join(map(peer, range(number % step, MACHINES, step)))
+        for number in range(count)
+    }
+
+
+# Each machine shares a line with a partner, or else with gateways that have many such lines.
+partners = {f"partner{at}": peer(at) for at in range(MACHINES)}
+for roles in (1, 7):
+    fleet = {f"m{at}": f"role={at % roles}\n{peer(at)}" for at in range(MACHINES)}
+    even = pack_seconds({**fleet, **partners})
+    for count, step in [(1, 1), (3, 1), (2, 2), (8, 4)]:
+        lopsided = pack_seconds({**fleet, **gateways(count, step)})
+        assert lopsided < 5 * even, f"{roles, count, step}: {lopsided:.1f} s against {even:.1f} s"
