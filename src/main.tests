@@ -25,6 +25,7 @@ const sample = """
   os=linux
   role=db
   port=5432
+
   """
 
 // Runs a test's commands on a machine that has the sample, and its archive.
@@ -69,7 +70,7 @@ test "an empty setting is printed, and an absent one isn't" with scenarios {
 
 test "tree shows where each setting is set or removed" with scenarios {
   with_tool(() => {
-    snapshot = "{sample}\n[db-3]\nos=linux\nrole=db\nport=5432\n[db-4]\nrole=db\nport=5432\n"
+    snapshot = "{sample}[db-3]\nos=linux\nrole=db\nport=5432\n[db-4]\nrole=db\nport=5432\n"
     expect run_command("pack - -o a", input: snapshot).exit_code == 0
     expect run_command("tree a").stdout == """
       group 1
@@ -147,6 +148,42 @@ test "a pack that's refused changes nothing" with scenarios {
     expect run_command("pack fleet.txt -o ./fleet.txt")
       == refused(2, "the archive would replace the snapshot")
     expect read_file_bytes("fleet.tree") == before and read_file("fleet.txt") == sample
+  })
+}
+
+fn cut_short(line_number: Int) -> CommandResult {
+  refused(1, "line {line_number}: the snapshot is cut short: its last line has no line feed")
+}
+
+test "a dead collector's snapshot doesn't replace the archive" with scenarios {
+  with_tool(() => {
+    write_file("fleet.txt", "[db-1]\nport=5432\n\n[db-2]\nport=5432\n[spare]\n")
+    expect run_command("pack fleet.txt -o fleet.tree").stdout
+      == "machines   3\nsettings   2\ngroups     1\ndepth      1\noverrides  1\nbytes      163\n"
+    expect run_command("pack - -o fleet.tree", input: "[db-1]\nport=54") == cut_short(2)
+    expect run_command("unpack fleet.tree")
+      == CommandResult { stdout: "[db-1]\nport=5432\n[db-2]\nport=5432\n[spare]\n" }
+  })
+}
+
+test "being cut short outranks a mistake on the last line, but not an earlier one" with scenarios {
+  with_tool(() => {
+    for (text, expected) in [
+      ("[a]\nmotd=hello\n\n[b]", cut_short(4)),
+      ("[web-1]\nos=linux\nos=bsd", cut_short(3)),
+      ("[a]\n[a]", cut_short(2)),
+      ("[a]\nx", cut_short(2)),
+      ("\n\n[a", cut_short(3)),
+      ("x=1", cut_short(1)),
+      ("[a]\nx=1\r", cut_short(2)),
+      ("[a]\n[a]\nx=1", refused(1, "line 2: there's already a machine with this name")),
+      ("[a]\nx\ny=1", refused(1, "line 2: expected NAME=VALUE or [MACHINE]")),
+    ] {
+      write_file("s.txt", text)
+      expect run_command("pack s.txt -o s.tree") == expected
+      expect run_command("pack - -o s.tree", input: text) == expected
+      expect read_file_bytes("s.tree") is none
+    }
   })
 }
 
