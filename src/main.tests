@@ -187,6 +187,27 @@ test "being cut short outranks a mistake on the last line, but not an earlier on
   })
 }
 
+test "wherever a snapshot is cut, it's saved only if all its lines are whole" (
+  first: Row,
+  rows: List<Row>,
+  cut: u16,
+) with scenarios {
+  whole = snapshot_text([first] + rows)
+  arrived = whole[..Int(cut) % whole.size + 1]
+  from = each("-", "arrived.txt")
+  with_tool(() => {
+    write_file("arrived.txt", arrived)
+    before = read_file_bytes("fleet.tree")
+    result = run_command("pack {from} -o fleet.tree", input: arrived)
+    if arrived.ends_with("\n") {
+      expect result.exit_code == 0 and run_command("unpack fleet.tree").stdout == arrived
+    } else {
+      expect result == cut_short(arrived.count("\n") + 1)
+      expect read_file_bytes("fleet.tree") == before
+    }
+  })
+}
+
 test "whatever fails, the archive is the old one or the new one" with scenarios {
   with_tool(() => {
     check_all_or_nothing("pack - -o fleet.tree", input: "[a]\nx=1\n", reads: ["unpack fleet.tree"])

@@ -6,8 +6,14 @@ pub type Listing = Map<List<u8>, Map<List<u8>, List<u8>>>
 
 pub fn read(text: [u8]) -> Listing {
   var machines: Listing = Map()
-  for at, line in text.split('\n').list() {
+  var lines = text.split('\n').list()
+  unfinished = lines.remove(lines.size - 1)
+  for at, line in lines {
     add_line(edit machines, line) catch problem { fail Invalid { line_number: at + 1, problem } }
+  }
+
+  if not unfinished.is_empty() {
+    fail Invalid { line_number: lines.size + 1, problem: :cut_short }
   }
 
   machines

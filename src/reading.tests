@@ -16,16 +16,18 @@ fn expect_plain_result(text: [u8], part_size: Size) {
   expect written(checked_fleet(scanned)) == plain.sorted_text(listing)
 }
 
-test "a part may end anywhere" {
+test "a part may end anywhere, and so may the snapshot" {
   text = each(
-    "\n[b]\nx=[\ny=1\n\n[a]\n[c]\ny=1\nx=2",
+    "\n[b]\nx=[\ny=1\n\n[a]\n[c]\ny=1\nx=2\n",
     "\n\n\n\nx=1\n[a]\n",
     "[a]\nx=1\n[b]\nx=1\n[c]\nx=1\nx=1\n[d\n[a]\n",
     "[a]\nx=1\n[b]\nx=1\n[a]\nx=1\n[d]\nx\n",
-    "[a]\n[",
+    "[a]\n[\n",
   )
 
-  for part_size in 1..=text.size { expect_plain_result(text, part_size) }
+  for size in 1..=text.size {
+    for part_size in 1..=size { expect_plain_result(text[..size], part_size) }
+  }
 }
 
 test "cores that read at the same time agree on every line" (rows: List<Row>, part_size: u8) {
@@ -40,7 +42,8 @@ test "cores that read at the same time agree on every line" (rows: List<Row>, pa
 
 test "a line may be longer than what's read at once" {
   long = "x".repeat(read_bytes + each(-7, -6, 0, read_bytes))
-  expect_plain_result("[a]\nx={long}\n[b]\nx={long}\n[c]\nx={long}", each(50_000, part_bytes))
+  text = "[a]\nx={long}\n[b]\nx={long}\n[c]\nx={long}{each("\n", "")}"
+  expect_plain_result(text, each(50_000, part_bytes))
 }
 
 test "a file that gets shorter as it's read is refused" {

@@ -10,6 +10,7 @@ pub table Problem  | message: Str {
   no_machine       | "a setting comes before the first [MACHINE]"
   repeated_machine | "there's already a machine with this name"
   repeated_setting | "this machine already has a setting with this name"
+  cut_short        | "the snapshot is cut short: its last line has no line feed"
   too_many         | "there are more than 2^30 machines or different settings"
 }
 

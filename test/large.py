@@ -107,6 +107,16 @@ def check_parts():
     assert filecmp.cmp("fleet.tree", "parts.tree", shallow=False)
 
     with open("fleet.txt", "r+b") as snapshot:
+        line_count = sum(block.count(b"\n") for block in iter(lambda: snapshot.read(1 << 20), b""))
+        snapshot.truncate(snapshot.tell() - 1)
+    refused = run("pack", "fleet.txt", "-o", "parts.tree")
+    message = b"the snapshot is cut short: its last line has no line feed"
+    assert (refused.returncode, refused.stdout) == (1, b"")
+    assert refused.stderr == b"fleettree: line %d: %s\n" % (line_count, message)
+    assert filecmp.cmp("fleet.tree", "parts.tree", shallow=False)
+
+    # An earlier mistake is the one that's reported.
+    with open("fleet.txt", "r+b") as snapshot:
         start = snapshot.read(100_000_000) + snapshot.readline()
         line_number = start.count(b"\n") + 1
         snapshot.seek(len(start))
