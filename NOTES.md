@@ -1,10 +1,6 @@
 # Notes
 
 ## Open questions about the spec
-- **Should a snapshot have to show that it's complete?** Taken as no. So if its writer dies, `pack`
-  saves what arrived, and exits with 0: `port=5432` may become `port=54`, and no input at all
-  replaces the archive with an empty one. A required last line would stop that, but would refuse
-  every snapshot that's written today.
 - **Should a new archive be as private as its snapshot?** Taken as no. It gets the usual
   permissions, even if only its owner can read the snapshot. One that's replaced keeps its own.
 - **May a pack that fails leave the new archive?** Taken as yes in one case, despite rule 7: if the
@@ -30,6 +26,7 @@
 6. A damaged archive is reported. It never restores wrong settings, or crashes the program.
 7. A pack that fails leaves the earlier archive, and the snapshot, as they were.
 8. An archive that an earlier release wrote still opens.
+9. A snapshot that ends inside a line never creates or replaces an archive.
 
 ## Other rules
 - Above the root, every setting is absent. So the root's defaults count as overrides, and a root
@@ -37,19 +34,19 @@
 - Where a value could be set in a group or below it at the same cost, it's set below.
 - The same machines and settings make the same archive, whatever their order in the snapshot, and
   on any number of cores.
-- A snapshot may have empty lines, machines with no settings, or no machines, and needn't end with a
-  line feed.
+- A snapshot may have empty lines, machines with no settings, or no machines.
 - Names can't be empty. A machine's can't contain `=`, and a setting's can't start with `[`, so that
   no line can be read both ways. Two machines can't have the same name.
 - A carriage return is part of a value. After a `]` it's a mistake, so a snapshot with Windows line
   endings is refused, as is one that starts with a byte-order mark.
 - A snapshot is refused if it has over 2^30 machines, or over 2^30 different `name=value` lines,
   since their numbers are 32 bits wide. The second is reported at the snapshot's last line.
-- If a snapshot has several mistakes, the first is the one that's reported.
+- If a snapshot has several mistakes, the first is the one that's reported. A last line that has no
+  line feed is reported as cut short, whatever else is wrong with it.
 - `pack` replaces an existing file, unless that's the snapshot, named or on standard input.
-- A snapshot file whose size or time changes as it's read is refused, with exit code 2. That misses
-  a writer that's paused or inside one long write, and standard input that's a pipe, is partly read
-  or is open for writing.
+- A snapshot file whose size or time changes as it's read is refused, with exit code 2, whatever
+  mistakes it has. That misses a writer that's paused or inside one long write, and standard input
+  that's a pipe, is partly read or is open for writing.
 - `pack -o /dev/stdout` prints the archive, and no summary.
 - If `pack` has saved the archive and can't print its summary, it warns, and exits with 0.
 - If `pack` finds a mistake in its own work, it exits with 101, and saves nothing.

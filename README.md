@@ -50,6 +50,16 @@ line. Machines and settings come back sorted by name.
 It exits with 1 for a mistake in a snapshot or a damaged archive, with 2 for a wrong command line or
 a file that can't be read or written, and with 3 if `get` finds no such machine.
 
+### If the collector dies
+Every line must end with a line feed. `pack` refuses a snapshot that ends inside a line, with exit
+code 1, and saves nothing.
+
+**A snapshot that's cut just after a line feed can't be told from a whole one.** `pack` saves it,
+without the settings and machines that never arrived. So don't pipe a collector into `pack`. Collect
+into a file, and pack only if the collector succeeded:
+
+    collect > fleet.txt && out/fleettree pack fleet.txt -o fleet.tree
+
 ## Size and speed
 slow/nightly.py generates a fleet of 100,000 machines with about 1,000 settings each, and times it.
 These are on four cores, with the files in the system's cache:
@@ -132,6 +142,7 @@ If either check fails, `pack` panics and saves nothing. That they pass is only t
 ### Only tested
 - Snapshots are read as a plain reader reads them, mistakes included, however they're divided among
   cores.
+- A snapshot that ends inside a line is refused, wherever it's cut, from a file or a pipe.
 - A snapshot file that changes as it's read is refused, within the limits that NOTES.md gives, and
   `pack` never replaces the file that it's reading.
 - The tree that's left when the empty groups are gone has the fewest overrides. That's compared with

@@ -2,8 +2,8 @@
 import codec
 import random
 import server/scenarios {
-  CommandResult, check_all_or_nothing, check_concurrent, read_file, read_file_bytes, run_command,
-  write_file,
+  CommandResult, check_all_or_nothing, check_concurrent, main_host, read_file, read_file_bytes,
+  run_command, write_file,
 }
 import sim
 import tasks
@@ -281,6 +281,38 @@ test "whenever a file changes, what's read is what it has at the end, or is refu
     }
 
     panic("there are more file operations to try")
+  })
+}
+
+// Changes that keep a file's size, and move the headers that its parts of 8 bytes start at.
+table QuietEdit     | before: Str                  | after: Str                         | usual_exit_code: Int {
+  part_ends_in_line | "[a]\nx=1\n[b]\n"            | "[a]\nx=12[b]\n"                   | 0
+  part_is_missed    | "[a]\nx=1\n[b]\nx=1\n[c]\ny" | "[a]\nx=1\n\n\n\n\n\n\n\n\n[c]\ny" | 1
+}
+
+fn write_without_time(text: Str) {
+  main_host().edit_disk(disk => { disk.files["snapshot"] = copy text.bytes })
+}
+
+test "a change that only its parts show isn't taken for a file that's cut short" with scenarios {
+  change = each(QuietEdit.all)
+
+  // One core reads the parts in order, so the change can come between any two of them.
+  scenarios.run(print_snapshot, autostart: false, settings: ["STET_CORES=1"], () => {
+    var exit_codes = Set<Int>()
+    for operation in 1..30 {
+      write_without_time(change.before)
+      (result, _) = sim.pause_at_file_operation(
+        operation,
+        1m,
+        () => run_command("8"),
+        _ => write_without_time(change.after),
+      )
+
+      exit_codes.add(result.exit_code)
+    }
+
+    expect exit_codes == Set.of([change.usual_exit_code, 2])
   })
 }
 

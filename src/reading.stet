@@ -119,7 +119,8 @@ fn scan_file(file: io.File, part_size: Size, hasher: Hasher) -> Scan {
     for (_, piece) in take all { pieces.push(piece) }
 
     // The parts miss each other or overlap if the file changes as their headers are found.
-    if size_read != size and pieces.all(piece => piece.problem is none) { fail file.error(:busy) }
+    has_reached_end = pieces.all(piece => piece.problem is none | some(:cut_short))
+    if has_reached_end and size_read != size { fail file.error(:busy) }
     Scan { scanned: Scanned { pieces, tables, numbered: Reading.numbered(), hasher }, total }
   }
 }
@@ -149,6 +150,8 @@ fn scan_share(source: Source, part_size: Size, number: Size, hasher: Hasher) -> 
 
     total +%= bytes_read.total()
     for piece in take scanned {
+      // There was a line feed before the header at which the part ends.
+      if piece.problem == :cut_short and end < source.size { fail source.file.error(:busy) }
       if piece.problem is not none { Reading.stop() }
       pieces.push((part, piece))
     }
@@ -186,21 +189,18 @@ inline fn scan_all<E>(
   number: fn([List<u8>]) -> List<u32>,
   fill: fn(edit [u8]) -> Size fails E,
 ) -> List<Piece> {
-  var pieces = List<Piece>(), kept = 0, piece_size = 0, is_last = false
-  while not is_last and not scanner.has_problem() {
+  var pieces = List<Piece>(), kept = 0, piece_size = 0
+  while not scanner.has_problem() {
     if piece_size > 2 * part_bytes {
       pieces.push(scanner.take_piece())
       piece_size = 0
     }
 
     buffer.grow_to(kept + read_bytes + slack, 0)
-    var added = fill(edit buffer[kept..kept + read_bytes])
-    is_last = added == 0
-
-    // The last line needn't end with a line feed.
-    if is_last and kept > 0 {
-      buffer[kept] = '\n'
-      added = 1
+    added = fill(edit buffer[kept..kept + read_bytes])
+    if added == 0 {
+      if kept > 0 { scanner.refuse_cut_line() }
+      break
     }
 
     size = if buffer[kept..kept + added].find_last('\n') is some(at) { kept + at + 1 } else { 0 }

@@ -231,6 +231,14 @@ pub fn Scanner.learn<E>(edit self, number: fn([List<u8>]) -> List<u32> fails E) 
   @repeated.clear()
 }
 
+// Says that the text ended inside the next line. What there is of that line isn't read.
+pub fn Scanner.refuse_cut_line(edit self) {
+  require not @has_problem()
+
+  @piece.line_count += 1
+  @piece.problem = :cut_short
+}
+
 // Says that the machine being read has no more lines.
 pub fn Scanner.end_machine(edit self) {
   name = @draft.name.take() else return
