@@ -107,6 +107,22 @@ test "an archive from the first release still opens" with scenarios {
   })
 }
 
+test "an archive with no machines, which earlier releases could save, still opens" with scenarios {
+  saved = each(
+    "666c6565747265650100000023a95f5801000000000000003e00000000000000cc64120c34000000"
+      + "000000003e0000000000000001040000000022867b43",
+    "666c65657472656502000000c74b674801000000000000003c00000000000000e230469434000000"
+      + "000000003c00000000000000000000008ab2288c",
+  )
+
+  with_tool(() => {
+    write_file("empty.tree", codec.from_hex(saved) else [])
+    expect run_command("unpack empty.tree") == CommandResult {}
+    expect run_command("tree empty.tree") == CommandResult {}
+    expect run_command("get empty.tree a") == refused(3, "there's no machine named a")
+  })
+}
+
 test "a machine that isn't there exits with 3" with scenarios {
   name = each("a", "db-", "db-11", "web-3")
   with_tool(() => {
@@ -205,6 +221,20 @@ test "wherever a snapshot is cut, it's saved only if all its lines are whole" (
       expect result == cut_short(arrived.count("\n") + 1)
       expect read_file_bytes("fleet.tree") == before
     }
+  })
+}
+
+test "a snapshot with no machines doesn't create or replace an archive" with scenarios {
+  (text, from) = (each("", "\n", "\n\n"), each("-", "s.txt"))
+  with_tool(() => {
+    write_file("s.txt", text)
+    before = read_file_bytes("fleet.tree")
+    for archive in ["fleet.tree", "s.tree"] {
+      expect run_command("pack {from} -o {archive}", input: text)
+        == refused(1, "the snapshot has no machines")
+    }
+
+    expect read_file_bytes("fleet.tree") == before and read_file_bytes("s.tree") is none
   })
 }
 

@@ -27,6 +27,18 @@ diff expected out
 cat in | expect_exit 0 "$PROGRAM" pack - -o piped
 cmp archive piped
 
+# A collector that dies leaves the archive as it was.
+printf '[db-1]\nport=54' | expect_exit 1 "$PROGRAM" pack - -o piped
+expect_text err 'line 2: the snapshot is cut short'
+false | expect_exit 1 "$PROGRAM" pack - -o piped
+expect_text err 'the snapshot has no machines'
+
+# This one is large enough to be read in parts.
+head -c 20000000 /dev/zero | tr '\0' '\n' > blank
+expect_exit 1 "$PROGRAM" pack blank -o piped
+expect_text err 'the snapshot has no machines'
+cmp archive piped
+
 # Names and values needn't be text.
 printf '[\377]\n\376=\000\r\n' > raw
 expect_exit 0 "$PROGRAM" pack raw -o archive
