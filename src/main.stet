@@ -22,6 +22,11 @@ claim before io.save(_, bytes, _) {
   any reading.read_snapshot(_) returned fleet { meaning.restores(bytes, fleet) }
 }
 
+// A fleet with no machines is never saved.
+claim before io.save(_, _, _) {
+  every reading.read_snapshot(_) returned fleet { not fleet.machines.is_empty() }
+}
+
 claim never uses files except [
   io.save,
   io.read,
