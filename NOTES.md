@@ -25,8 +25,8 @@
 5. Restoring one machine takes a short walk from the root, and not the whole archive.
 6. A damaged archive is reported. It never restores wrong settings, or crashes the program.
 7. A pack that fails leaves the earlier archive, and the snapshot, as they were.
-8. An archive that an earlier release wrote still opens.
-9. A snapshot that ends inside a line never creates or replaces an archive.
+8. An archive that an earlier release wrote still opens, even if it has no machines.
+9. A snapshot that ends inside a line, or has no machines, never creates or replaces an archive.
 
 ## Other rules
 - Above the root, every setting is absent. So the root's defaults count as overrides, and a root
@@ -34,7 +34,7 @@
 - Where a value could be set in a group or below it at the same cost, it's set below.
 - The same machines and settings make the same archive, whatever their order in the snapshot, and
   on any number of cores.
-- A snapshot may have empty lines, machines with no settings, or no machines.
+- A snapshot may have empty lines, and machines with no settings.
 - Names can't be empty. A machine's can't contain `=`, and a setting's can't start with `[`, so that
   no line can be read both ways. Two machines can't have the same name.
 - A carriage return is part of a value. After a `]` it's a mistake, so a snapshot with Windows line

@@ -51,8 +51,8 @@ It exits with 1 for a mistake in a snapshot or a damaged archive, with 2 for a w
 a file that can't be read or written, and with 3 if `get` finds no such machine.
 
 ### If the collector dies
-Every line must end with a line feed. `pack` refuses a snapshot that ends inside a line, with exit
-code 1, and saves nothing.
+Every line must end with a line feed. `pack` refuses a snapshot that ends inside a line, or that has
+no machines, with exit code 1, and saves nothing.
 
 **A snapshot that's cut just after a line feed can't be told from a whole one.** `pack` saves it,
 without the settings and machines that never arrived. So don't pipe a collector into `pack`. Collect
@@ -126,6 +126,7 @@ empty value has a line. This is about format 2, except where format 1 is named.
 - **`pack`'s exit code.** It only succeeds if it has saved the archive where it was asked to, and it
   never fails after that, even if its summary can't be printed. A save that fails on a failing disk
   may still have replaced the archive.
+- **No empty archive.** If no machines were read from the snapshot, nothing is saved.
 - **Format 1.** The overrides that `get` decodes are sorted, and of those on the path it reads, the
   nearest to the leaf decides each setting. Finding that path and its values is only tested.
 

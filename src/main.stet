@@ -57,7 +57,7 @@ data PackOptions {
 Command is cli.Cli
 PackOptions is cli.Cli { out as "-o --out ARCHIVE" }
 
-type Refusal = would_replace_snapshot | unknown_machine(Text)
+type Refusal = would_replace_snapshot | no_machines | unknown_machine(Text)
 
 fn pack(from: Path?, to: Path) {
   // It quits with 0 just when the archive is saved. Buffered output that's lost would change that.
@@ -68,6 +68,8 @@ fn pack(from: Path?, to: Path) {
   if io.is_same_file(from else "/dev/stdin", to) { fail Refusal.would_replace_snapshot }
 
   fleet = reading.read_snapshot(from)
+  if fleet.machines.is_empty() { fail Refusal.no_machines }
+
   packed = compress.pack(fleet)
 
   // If the archive goes to standard output, anything more there would spoil it.
@@ -178,6 +180,7 @@ fn main() -> u8 {
         report(1, "line {invalid.line_number}: {invalid.problem.message}")
       blockfile.Damage(damage) => report(1, damage.message)
       Refusal(:would_replace_snapshot) => report(2, "the archive would replace the snapshot")
+      Refusal(:no_machines) => report(1, "the snapshot has no machines")
       Refusal(:unknown_machine(name)) => report(3, "there's no machine named {name}")
       io.Error(error) => report(2, "{error}")
     }

@@ -51,7 +51,9 @@ test "pack says what it made" with scenarios {
   })
 }
 
-test "every machine gets back exactly its own settings" (rows: List<Row>) with scenarios {
+test "every machine gets back exactly its own settings" (first: Row, rest: List<Row>)
+    with scenarios {
+  rows = [first] + rest
   with_tool(() => {
     expect run_command("pack - -o a", input: snapshot_text(rows)).exit_code == 0
     expect run_command("unpack a") == CommandResult { stdout: snapshot_text(rows) }
@@ -139,7 +141,9 @@ test "get takes options and unusual operands like any other command" with scenar
   })
 }
 
-test "the snapshot's order doesn't change the archive" (rows: List<Row>, seed: u32) with scenarios {
+test "the snapshot's order doesn't change the archive" (first: Row, rest: List<Row>, seed: u32)
+    with scenarios {
+  rows = [first] + rest
   var rng = random.new(seed), machines = List<Text>()
   for at, row in rows {
     var lines = settings_text(row).split('\n').map(line => "{line}\n")
