@@ -1,5 +1,6 @@
 // These tests run the real main on a simulated machine.
 import codec
+import file_details
 import random
 import server/scenarios {
   CommandResult, check_all_or_nothing, check_concurrent, main_host, read_file, read_file_bytes,
@@ -239,6 +240,44 @@ test "a snapshot with no machines doesn't create or replace an archive" with sce
     }
 
     expect read_file_bytes("fleet.tree") == before and read_file_bytes("s.tree") is none
+  })
+}
+
+// Returns the name and the mode of each file in a folder.
+fn modes_in(folder: Path) -> List<(Text, Int?)> {
+  io.list_names(folder)
+    .map(name => (copy name, file_details.metadata("{folder}/{name}", true)?.mode))
+}
+
+test "nobody else can read a new archive, even as it's written" with scenarios {
+  from = each("-", "fleet.txt")
+  with_tool(() => {
+    main_host().edit_disk(disk => { disk.default_umask = 0 })
+    io.make_folders("out")
+    var has_seen_unfinished = false
+    for operation in 1..200 {
+      (result, paused) = sim.pause_at_file_operation(
+        operation,
+        1m,
+        () => run_command("pack {from} -o out/new.tree", input: sample),
+        _ => modes_in("out"),
+      )
+
+      expect result.exit_code == 0
+      modes = paused else {
+        expect has_seen_unfinished and modes_in("out") == [("new.tree", some(0o600))]
+        return
+      }
+
+      for (name, mode) in modes {
+        expect mode == 0o600
+        if name != "new.tree" { has_seen_unfinished = true }
+      }
+
+      io.remove("out/new.tree")
+    }
+
+    panic("there are more file operations to try")
   })
 }
 

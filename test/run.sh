@@ -113,3 +113,40 @@ done
 ln -s /dev/stdout output
 expect_exit 2 "$PROGRAM" pack in -o output
 cmp out /dev/null
+
+expect_mode() {
+  [ "$(find "$2" -perm "$1")" ] || { echo "expected mode $1, but got: $(ls -l "$2")"; exit 1; }
+}
+
+# A new archive is private, whatever the umask is, and wherever the snapshot came from.
+printf '[a]\npw=secret\n' > secret
+chmod 600 secret
+ln -s linked dangling
+for mask in 022 000 007 077; do
+  umask "$mask"
+  expect_exit 0 "$PROGRAM" pack secret -o from_private
+  expect_exit 0 "$PROGRAM" pack in -o from_public
+  expect_exit 0 "$PROGRAM" pack - -o from_input < secret
+  cat secret | expect_exit 0 "$PROGRAM" pack - -o from_pipe
+  expect_exit 0 "$PROGRAM" pack secret -o dangling
+  for name in from_private from_public from_input from_pipe linked; do
+    expect_mode 600 "$name"
+    rm "$name"
+  done
+done
+
+# One that's replaced keeps its permissions, so it stays as shared as it was.
+for mask in 000 077; do
+  umask "$mask"
+  for mode in 600 640 644 664; do
+    chmod "$mode" archive
+    expect_exit 0 "$PROGRAM" pack secret -o archive
+    expect_mode "$mode" archive
+  done
+done
+
+# A file that standard output goes to has the mode that the shell gave it.
+umask 022
+"$PROGRAM" pack secret -o /dev/stdout > printed
+expect_mode 644 printed
+cmp printed archive
