@@ -1,8 +1,6 @@
 # Notes
 
 ## Open questions about the spec
-- **Should a new archive be as private as its snapshot?** Taken as no. It gets the usual
-  permissions, even if only its owner can read the snapshot. One that's replaced keeps its own.
 - **May a pack that fails leave the new archive?** Taken as yes in one case, despite rule 7: if the
   disk fails on the last sync, after the rename, `pack` exits with 2 and the new archive is in
   place. Putting the old one back would take more writes to the disk that's failing.
@@ -27,6 +25,7 @@
 7. A pack that fails leaves the earlier archive, and the snapshot, as they were.
 8. An archive that an earlier release wrote still opens, even if it has no machines.
 9. A snapshot that ends inside a line, or has no machines, never creates or replaces an archive.
+10. Nobody but its owner can read a new archive, even as it's written, until the owner shares it.
 
 ## Other rules
 - Above the root, every setting is absent. So the root's defaults count as overrides, and a root

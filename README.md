@@ -60,6 +60,17 @@ into a file, and pack only if the collector succeeded:
 
     collect > fleet.txt && out/fleettree pack fleet.txt -o fleet.tree
 
+### Sharing an archive
+Settings hold passwords and keys, and an archive isn't encrypted. So a new one has mode 0600,
+however open the umask is. To let a group read it:
+
+    chgrp ops fleet.tree && chmod 640 fleet.tree
+
+An archive that's replaced keeps its permissions, so it stays shared. That goes for one that an
+earlier release left open to everyone too, until you run `chmod 600` on it. With `-o /dev/stdout`,
+the permissions are up to whatever takes the output. A disk that has no modes, such as FAT, can't
+keep an archive private.
+
 ## Size and speed
 slow/nightly.py generates a fleet of 100,000 machines with about 1,000 settings each, and times it.
 These are on four cores, with the files in the system's cache:
@@ -146,6 +157,7 @@ If either check fails, `pack` panics and saves nothing. That they pass is only t
 - A snapshot that ends inside a line is refused, wherever it's cut, from a file or a pipe.
 - A snapshot file that changes as it's read is refused, within the limits that NOTES.md gives, and
   `pack` never replaces the file that it's reading.
+- A new archive is private, even as it's written, and one that's replaced keeps its mode.
 - The tree that's left when the empty groups are gone has the fewest overrides. That's compared with
   a plain method on generated fleets, and for ten settings of a saved archive of 100,000 machines.
 - The clustering finds a hierarchy that was planted, and `get` reads little.

@@ -173,6 +173,9 @@ fn report(exit_code: u8, message: Str) -> u8 {
 }
 
 fn main() -> u8 {
+  // Settings hold passwords and keys. A file that's replaced still keeps its own permissions.
+  system.private_file_modes()
+
   run() catch e {
     return match e {
       cli.Error(error) => cli.report(error)
