@@ -1,19 +1,7 @@
 # Notes
 
 ## Open questions about the spec
-- **May a pack that fails leave the new archive?** Taken as yes in one case, despite rule 7: if the
-  disk fails on the last sync, after the rename, `pack` exits with 2 and the new archive is in
-  place. Putting the old one back would take more writes to the disk that's failing.
-- **Is the order of a machine's settings part of them?** Taken as no. Settings come back sorted by
-  name, and so do machines. A name that one machine lists twice is refused, since only its order
-  could say which value counts.
-- **What does a snapshot look like?** The spec gives no format, so it's `[machine]` lines and
-  `name=value` lines. There are no escapes, so a value that has several lines has to be escaped by
-  whatever takes the snapshot.
-- **Does every value need a dictionary number?** Taken as no. A value that only one machine has is
-  stored with that machine, after its setting's number. It still counts as an override.
-- **Does a snapshot have to get the same tree in every release?** Taken as no, since the spec leaves
-  the choice open. Large fleets get a different tree than in the first release (see README.md).
+None.
 
 ## Rules that must always hold
 1. Every machine gets back exactly its own settings.
@@ -22,12 +10,21 @@
 4. Every group has an override of its own.
 5. Restoring one machine takes a short walk from the root, and not the whole archive.
 6. A damaged archive is reported. It never restores wrong settings, or crashes the program.
-7. A pack that fails leaves the earlier archive, and the snapshot, as they were.
+7. A pack that fails leaves the earlier archive, and the snapshot, as they were. The one exception
+   is a disk that fails on the last sync: `pack` exits with 2, and the whole new archive may be in
+   place.
 8. An archive that an earlier release wrote still opens, even if it has no machines.
 9. A snapshot that ends inside a line, or has no machines, never creates or replaces an archive.
 10. Nobody but its owner can read a new archive, even as it's written, until the owner shares it.
 
 ## Other rules
+- The order of a machine's settings isn't kept. So a name that one machine lists twice is refused,
+  since only the order could say which value counts.
+- The snapshot has no escapes. A value that has several lines has to be escaped by whatever takes
+  the snapshot.
+- A value that only one machine has needs no dictionary number. It's stored with that machine, and
+  still counts as an override.
+- The tree may differ between releases.
 - Above the root, every setting is absent. So the root's defaults count as overrides, and a root
   that has none is removed like any other group, which leaves several trees side by side.
 - Where a value could be set in a group or below it at the same cost, it's set below.

@@ -4,7 +4,7 @@ import file_details
 import random
 import server/scenarios {
   CommandResult, check_all_or_nothing, check_concurrent, main_host, read_file, read_file_bytes,
-  run_command, write_file,
+  run_command, set_disk_fault, write_file,
 }
 import sim
 import tasks
@@ -284,6 +284,20 @@ test "nobody else can read a new archive, even as it's written" with scenarios {
 test "whatever fails, the archive is the old one or the new one" with scenarios {
   with_tool(() => {
     check_all_or_nothing("pack - -o fleet.tree", input: "[a]\nx=1\n", reads: ["unpack fleet.tree"])
+  })
+}
+
+test "a pack that fails leaves the new archive only if the last sync failed" with scenarios {
+  // A save syncs the new file, renames it, and then syncs the folder.
+  good_syncs = each(0, 1)
+  with_tool(() => {
+    before = run_command("unpack fleet.tree").stdout
+    set_disk_fault(:error_after(good_syncs))
+    result = run_command("pack - -o fleet.tree", input: "[a]\nx=1\n")
+    set_disk_fault(:ok)
+    expect result.exit_code == 2 and result.stdout == ""
+    after = run_command("unpack fleet.tree").stdout
+    expect after == before or (good_syncs == 1 and after == "[a]\nx=1\n")
   })
 }
 
