@@ -9,13 +9,18 @@ None.
 3. For the tree that was chosen, no setting could be stored with fewer overrides.
 4. Every group has an override of its own.
 5. Restoring one machine takes a short walk from the root, and not the whole archive.
-6. A damaged archive is reported. It never restores wrong settings, or crashes the program.
-7. A pack that fails leaves the earlier archive, and the snapshot, as they were. The one exception
-   is a disk that fails on the last sync: `pack` exits with 2, and the whole new archive may be in
-   place.
+6. A damaged archive or change file is reported. It never restores wrong settings, or crashes the
+   program.
+7. A command that fails leaves the file that it would replace, and those that it reads, as they
+   were. The one exception is a disk that fails on the last sync: the command exits with 2, and the
+   whole new file may be in place.
 8. An archive that an earlier release wrote still opens, even if it has no machines.
 9. A snapshot that ends inside a line, or has no machines, never creates or replaces an archive.
-10. Nobody but its owner can read a new archive, even as it's written, until the owner shares it.
+10. Nobody but its owner can read a new archive or change file, even as it's written, until the
+    owner shares it.
+11. Applying the changes from OLD to NEW onto OLD gives every machine exactly its settings in NEW.
+12. A change file that's damaged, or made from other settings, never creates or replaces an archive.
+13. `diff` shows every difference, once, and nothing else.
 
 ## Other rules
 - The order of a machine's settings isn't kept. So a name that one machine lists twice is refused,
@@ -43,9 +48,16 @@ None.
 - A snapshot file whose size or time changes as it's read is refused, with exit code 2, whatever
   mistakes it has. That misses a writer that's paused or inside one long write, and standard input
   that's a pipe, is partly read or is open for writing.
-- `pack -o /dev/stdout` prints the archive, and no summary.
-- If `pack` has saved the archive and can't print its summary, it warns, and exits with 0.
-- If `pack` finds a mistake in its own work, it exits with 101, and saves nothing.
+- With `-o /dev/stdout`, `pack` and `apply` print the archive, and no summary.
+- If `pack` or `apply` has saved the archive and can't print its summary, it warns, and exits with 0.
+- If a command finds a mistake in what it's about to save, it exits with 101, and saves nothing.
 - `unpack` and `tree` check the whole archive before they print anything.
-- If the reader of their output stops early, `get` and `unpack` exit with 2, and `tree` with 141.
+- If the reader of their output stops early, `get`, `unpack`, `diff` and `show` exit with 2, and
+  `tree` with 141.
 - `get` needs an archive in a file, and not a pipe.
+- A machine that's renamed is shown as one that was removed and one that was added.
+- `apply` reads all its files before it tries any change file. So one that's damaged or can't be
+  read is reported ahead of an earlier one that doesn't fit.
+- Only `apply`'s last result needs a machine. OLD, or a night on the way, may have none.
+- `diff` and `apply` take an archive as damaged if its names are out of order, or if it has a name or
+  a value that no snapshot could have, even if its checksums are right.
