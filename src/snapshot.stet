@@ -34,6 +34,15 @@ pub inline fn parse_line(text: [u8]) -> Line {
   :setting(name, value)
 }
 
+// These say what a snapshot's lines can hold.
+pub fn is_value(value: [u8]) -> Bool { not value.has('\n') }
+
+pub fn is_machine_name(name: [u8]) -> Bool {
+  not name.is_empty() and not name.has('=') and is_value(name)
+}
+
+pub fn is_setting_name(name: [u8]) -> Bool { is_machine_name(name) and not name.starts_with("[") }
+
 pub fn write_header(machine: [u8], edit out: List<u8>) {
   out.push('[')
   out.extend(machine)

@@ -198,6 +198,33 @@ pub fn Printer.batch_text(self, number: Size) -> List<u8> {
   out
 }
 
+// Returns each of these machines as a snapshot of its own. It's quickest if they're in order.
+pub fn Printer.machine_texts(self, machines: [u32]) -> List<List<u8>> {
+  claim if succeeds {
+    result.size == machines.size
+      and every at, text in result { text == meaning.machine_text(@file(), machines[at]) }
+  }
+
+  archive = @lines.archive
+  var texts = List<List<u8>>(), overrides = List<Entry>(), scratch = List<Entry>()
+  var leaves = List<Leaf>(), first = 0
+  for machine in machines {
+    if not (first <= machine < first + leaves.size) {
+      number = Int(machine) / archive.batch_size()
+      (leaves, first) = (archive.batch(number), number * archive.batch_size())
+    }
+
+    // It's likely to be about as long as the one before.
+    var out = List<u8>()
+    if texts.last() is some(last) { out.reserve(min(last.size + last.size / 8, 1 << 20)) }
+    leaf = leaves[machine - first]
+    @write_machine(leaf, proof_only(Int(machine)), edit overrides, edit scratch, edit out)
+    texts.push(out)
+  }
+
+  texts
+}
+
 inline fn Printer.write_machine(
   self,
   leaf: Leaf,
