@@ -58,3 +58,49 @@ pub fn holders(machines: Listing) -> Map<List<u8>, Map<List<u8>, Int>> {
 
   counts
 }
+
+// What `diff` prints, worked out from the ticket's words.
+pub fn diff(earlier: Listing, later: Listing) -> List<u8> {
+  var text = List<u8>()
+  for (word, from, other) in [("removed", earlier, later), ("added", later, earlier)] {
+    only = from.keys().filter(machine => not other.has(machine)).sorted()
+    if not only.is_empty() { text.extend(concat(["{word} {only.size}\n", headers(only)])) }
+  }
+
+  both = earlier.keys().filter(machine => later.has(machine)).sorted()
+  var names = both.flat_map(machine => earlier[machine].keys() + later[machine].keys()).sorted()
+  names.dedup()
+
+  // The lines of each block's changes, by its machines.
+  var blocks = Map<List<List<u8>>, List<u8>>()
+  for name in names {
+    changes = both.group_by(machine => change_lines(name, earlier[machine], later[machine]))
+    for lines, machines in changes {
+      if not lines.is_empty() { blocks.get_or_insert(machines, []).extend(lines) }
+    }
+  }
+
+  var order = blocks.keys()
+  order.sort_with((a, b) => a.size > b.size or (a.size == b.size and a < b))
+  for machines in order {
+    text.extend(concat(["changed {machines.size}\n", blocks[machines], headers(machines)]))
+  }
+
+  text
+}
+
+fn change_lines(
+  name: [u8],
+  earlier: Map<List<u8>, List<u8>>,
+  later: Map<List<u8>, List<u8>>,
+) -> List<u8> {
+  var text = List<u8>()
+  if earlier.get(name) == later.get(name) { return text }
+  if earlier.get(name) is some(value) { text.extend(concat(["- ", name, "=", value, "\n"])) }
+  if later.get(name) is some(value) { text.extend(concat(["+ ", name, "=", value, "\n"])) }
+  text
+}
+
+fn headers(machines: [List<u8>]) -> List<u8> {
+  machines.flat_map(machine => concat(["[", machine, "]\n"]))
+}

@@ -42,6 +42,25 @@ pub fn snapshot_text(rows: [Row]) -> Text {
   text
 }
 
+// What becomes of one machine overnight.
+pub type Turn = stays | changes(Row) | leaves | arrives
+
+// Returns the snapshots of two nights. Their names don't sort as their `[machine]` lines do.
+pub fn two_nights(machines: [(Row, Turn)]) -> (Text, Text) {
+  var earlier = "", later = ""
+  for at, (row, turn) in machines {
+    header = "[m{at}]\n"
+    if turn != :arrives { earlier.add(header + settings_text(row)) }
+    match turn {
+      :stays | :arrives => later.add(header + settings_text(row))
+      :changes(next) => later.add(header + settings_text(next))
+      :leaves => {}
+    }
+  }
+
+  (earlier, later)
+}
+
 // The scanner is given a line at a time, so that it numbers each as soon as it can.
 pub fn parse(text: [u8]) -> Fleet { parse_in_turns(text, 1, 1, Int.max_value()) }
 

@@ -1,0 +1,42 @@
+import ./archive { Archive }
+import ./compress
+import ./plain
+import ./samples { Row, Turn, family_from, parse, two_nights }
+
+fn archive_of(text: Str, picks: [u8]) -> List<u8> {
+  fleet = parse(text)
+  compress.encode(fleet, family_from(fleet, picks))
+}
+
+fn diff(earlier: Str, later: Str, picks: [u8] = []) -> Text {
+  files = [archive_of(earlier, picks), archive_of(later, picks.reversed())]
+  archives = files.map(file => Archive.open(file))
+  compare(Listing.of(archives[0]), Listing.of(archives[1])).utf8_lossy()
+}
+
+test "any two nights differ as the plain model says" (machines: List<(Row, Turn)>, picks: [u8]) {
+  (earlier, later) = two_nights(machines.repeat(each(1, 9)))
+  expect diff(earlier, later, picks).bytes == plain.diff(plain.read(earlier), plain.read(later))
+}
+
+test "different trees are no difference" (rows: List<Row>, picks: [u8]) {
+  text = samples.snapshot_text(rows)
+  expect diff(text, text, picks) == ""
+}
+
+test "empty isn't absent" {
+  expect diff("[a]\n", "[a]\nx=\n") == "changed 1\n+ x=\n[a]\n"
+  expect diff("[a]\nx=\n", "[a]\n") == "changed 1\n- x=\n[a]\n"
+  expect diff("[a]\nx=1\n[b]\nx=1\n", "[a]\nx=\n[b]\n")
+    == "changed 1\n- x=1\n+ x=\n[a]\nchanged 1\n- x=1\n[b]\n"
+}
+
+test "settings and machines are sorted by their names, and not by their lines" {
+  expect diff("[m]\na.b=1\n[m-1]\na.b=1\n", "[m]\na=1\n[m-1]\na=1\n")
+    == "changed 2\n+ a=1\n- a.b=1\n[m]\n[m-1]\n"
+}
+
+test "a tie goes to the earlier name where the machines first differ" {
+  expect diff("[a]\n[b]\n[c]\n", "[a]\ny=\nz=\n[b]\nx=\nz=\n[c]\nx=\ny=\n")
+    == "changed 2\n+ z=\n[a]\n[b]\nchanged 2\n+ y=\n[a]\n[c]\nchanged 2\n+ x=\n[b]\n[c]\n"
+}
