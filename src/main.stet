@@ -6,9 +6,11 @@ import system
 import tasks
 import ./archive { Archive }
 import ./blockfile
+import ./comparing
 import ./compress
 import ./fleet { Fleet }
 import ./format
+import ./listing { Listing }
 import ./lookup
 import ./meaning
 import ./old_archive
@@ -49,6 +51,7 @@ type Command =
   | get(archive: cli.File, machine: Text)        // print one machine's settings
   | unpack(archive: cli.File)                    // print every machine's settings
   | tree(archive: cli.File)                      // print the groups and their overrides
+  | diff(earlier: cli.File, later: cli.File)     // print how two archives' settings differ
 
 data PackOptions {
   out: cli.File,  // where to save the archive
@@ -58,6 +61,9 @@ Command is cli.Cli
 PackOptions is cli.Cli { out as "-o --out ARCHIVE" }
 
 type Refusal = would_replace_snapshot | no_machines | unknown_machine(Text)
+
+// A file that's damaged or of the wrong kind.
+type BadFile { name: Text, problem: Text }
 
 fn pack(from: Path?, to: Path) {
   // It quits with 0 just when the archive is saved. Buffered output that's lost would change that.
@@ -148,6 +154,22 @@ fn print_tree(path: Path) {
   io.with_stdout(add => outline.write(archive, leaves, add))
 }
 
+fn with_listing<T: Owned, E>(path: Path, use: fn(Listing) -> T fails E) -> T {
+  {
+    bytes = read_archive(path)
+    archive = Archive.open(bytes)
+    use(Listing.of(archive))
+  } catch blockfile.Damage(damage) {
+    fail BadFile { name: path.display(), problem: damage.message }
+  }
+}
+
+fn diff(from: Path, to: Path) {
+  io.write_stdout(
+    with_listing(from, earlier => with_listing(to, later => comparing.compare(earlier, later)))
+  )
+}
+
 fn run() {
   // A get is so quick that reading its command line in full would be a good part of it.
   if Env.args() is [command, file, machine]
@@ -163,6 +185,7 @@ fn run() {
     :get(file, machine) => get(file.path(), machine)
     :unpack(file) => unpack(file.path())
     :tree(file) => print_tree(file.path())
+    :diff(from, to) => diff(from.path(), to.path())
   }
 }
 
@@ -182,6 +205,7 @@ fn main() -> u8 {
       snapshot.Invalid(invalid) =>
         report(1, "line {invalid.line_number}: {invalid.problem.message}")
       blockfile.Damage(damage) => report(1, damage.message)
+      BadFile(file) => report(1, "{file.name}: {file.problem}")
       Refusal(:would_replace_snapshot) => report(2, "the archive would replace the snapshot")
       Refusal(:no_machines) => report(1, "the snapshot has no machines")
       Refusal(:unknown_machine(name)) => report(3, "there's no machine named {name}")

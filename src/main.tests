@@ -476,3 +476,63 @@ test "a saved archive of format 2, with many blocks, still opens" with scenarios
   set_time_limit(120s)
   expect_saved_fleet(saved_format_2, 2100, 4100)
 }
+
+const monday = "[db-1]\nos=linux\nport=5432\nssl=1.0\n"
+  + "[db-2]\nos=linux\nport=5432\nssl=1.0\n[old-1]\nos=bsd\n"
+  + "[web-1]\nmotd=hello\nos=linux\nssl=1.0\ntz=UTC\n"
+  + "[web-2]\nmotd=\nos=linux\nssl=0.9\ntz=UTC\n[web-9]\nos=linux\n"
+
+const tuesday = "[web-9]\nos=linux\n[web-3]\nos=linux\nssl=1.1\n"
+  + "[web-2]\nssl=1.1\nos=linux\n[web-1]\ntls=on\nmotd=\nos=linux\nssl=1.1\n"
+  + "[spare]\n[db-2]\nmotd=\nos=linux\nport=5432\nssl=1.1\ntls=on\n"
+  + "[db-1]\nos=linux\nport=5432\nssl=1.1\ntls=on\n"
+
+const monday_to_tuesday = "removed 1\n[old-1]\nadded 2\n[spare]\n[web-3]\n"
+  + "changed 3\n- ssl=1.0\n+ ssl=1.1\n+ tls=on\n[db-1]\n[db-2]\n[web-1]\n"
+  + "changed 2\n- tz=UTC\n[web-1]\n[web-2]\nchanged 1\n+ motd=\n[db-2]\n"
+  + "changed 1\n- motd=hello\n+ motd=\n[web-1]\n"
+  + "changed 1\n- motd=\n- ssl=0.9\n+ ssl=1.1\n[web-2]\n"
+
+const tuesday_summary =
+  "machines   7\nsettings   18\ngroups     3\ndepth      3\noverrides  7\nbytes      233\n"
+
+// Runs a test's commands on a machine that has the archives of those two nights.
+fn with_nights(scene: fn()) {
+  scenarios.run(main, autostart: false, files: [("mon.txt", monday), ("tue.txt", tuesday)], () => {
+    expect run_command("pack mon.txt -o mon.tree").stdout
+      == "machines   6\nsettings   16\ngroups     3\ndepth      2\noverrides  9\nbytes      254\n"
+    expect run_command("pack tue.txt -o tue.tree").stdout == tuesday_summary
+    scene()
+  })
+}
+
+test "diff prints what changed, in either direction" with scenarios {
+  backward = "removed 2\n[spare]\n[web-3]\nadded 1\n[old-1]\n"
+    + "changed 3\n- ssl=1.1\n+ ssl=1.0\n- tls=on\n[db-1]\n[db-2]\n[web-1]\n"
+    + "changed 2\n+ tz=UTC\n[web-1]\n[web-2]\nchanged 1\n- motd=\n[db-2]\n"
+    + "changed 1\n- motd=\n+ motd=hello\n[web-1]\n"
+    + "changed 1\n+ motd=\n- ssl=1.1\n+ ssl=0.9\n[web-2]\n"
+  with_nights(() => {
+    expect run_command("diff mon.tree tue.tree") == CommandResult { stdout: monday_to_tuesday }
+    expect run_command("diff tue.tree mon.tree") == CommandResult { stdout: backward }
+    expect run_command("diff mon.tree mon.tree") == CommandResult {}
+  })
+}
+
+test "diff names an archive that's damaged, of the wrong kind or missing" with scenarios {
+  with_nights(() => {
+    var bytes = read_file_bytes("tue.tree") else []
+    write_file("short", bytes[..bytes.size - 1])
+    bytes[bytes.size - 9] ^= 1
+    write_file("flipped", bytes)
+    for (file, expected) in [
+      ("./mon.txt", refused(1, "./mon.txt: it isn't an archive")),
+      ("short", refused(1, "short: the archive has been cut short or added to")),
+      ("flipped", refused(1, "flipped: the archive is damaged")),
+      ("x", refused(2, "\"x\": no such file or folder")),
+    ] {
+      expect run_command("diff {file} mon.tree") == expected
+      expect run_command("diff mon.tree {file}") == expected
+    }
+  })
+}
