@@ -1,12 +1,6 @@
 import ./archive { Archive }
-import ./compress
 import ./plain
-import ./samples { Row, Turn, family_from, parse, two_nights }
-
-fn archive_of(text: Str, picks: [u8]) -> List<u8> {
-  fleet = parse(text)
-  compress.encode(fleet, family_from(fleet, picks))
-}
+import ./samples { Row, Turn, archive_of, two_nights }
 
 fn diff(earlier: Str, later: Str, picks: [u8] = []) -> Text {
   files = [archive_of(earlier, picks), archive_of(later, picks.reversed())]

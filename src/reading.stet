@@ -1,9 +1,11 @@
-// Reads a snapshot from a file or standard input. A large file is read in parts, on all cores.
+// Reads a snapshot from a file, standard input or a night's parts. A large file is read in parts
+// too, on all cores.
 import cores
 import io
 import ./fleet { Fleet }
 import ./known_lines { Hasher, slack }
 import ./merging { Scanned }
+import ./night { Night }
 import ./scanner { LineNumbers, Piece, Scanner, Tables }
 import ./tally { Tally }
 
@@ -21,9 +23,13 @@ data Scan { scanned: Scanned, total: u64 }
 pub fn read_snapshot(path: Path?, part_size: Size = part_bytes) -> Fleet {
   require part_size > 0
 
-  hasher = Hasher.new(u64(Random.below(Int.max_value())))
-  checked_fleet(scan_input(path, part_size, hasher))
+  checked_fleet(scan_input(path, part_size, random_hasher()))
 }
+
+// Returns the fleet that a snapshot of these machines would give.
+pub fn read_night(night: Night) -> Fleet { checked_fleet(scan_night(night, random_hasher())) }
+
+fn random_hasher() -> Hasher { Hasher.new(u64(Random.below(Int.max_value()))) }
 
 fn checked_fleet(take scan: Scan) -> Fleet {
   claim if succeeds and tally.of_fleet(result) returns total { total == old scan.total }
@@ -106,23 +112,63 @@ fn scan_file(file: io.File, part_size: Size, hasher: Hasher) -> Scan {
     shares =
       cores.map(scanners, number => scan_share(Source { file, size }, part_size, number, hasher))
 
-    var all = List<(Size, Piece)>(), tables = List<Tables>(), pieces = List<Piece>()
-    var size_read = 0, total = u64(0)
-    for share in take shares {
-      size_read += share.size
-      total +%= share.total
-      all.append(take share.pieces)
-      tables.push(take share.tables)
-    }
-
-    all.sort_by_int(((part, _)) => part)
-    for (_, piece) in take all { pieces.push(piece) }
+    size_read = shares.sum(share => share.size)
+    scan = gather(shares, Reading.numbered(), hasher)
 
     // The parts miss each other or overlap if the file changes as their headers are found.
-    has_reached_end = pieces.all(piece => piece.problem is none | some(:cut_short))
+    has_reached_end = scan.scanned.pieces.all(piece => piece.problem is none | some(:cut_short))
     if has_reached_end and size_read != size { fail file.error(:busy) }
-    Scan { scanned: Scanned { pieces, tables, numbered: Reading.numbered(), hasher }, total }
+    scan
   }
+}
+
+fn gather(take shares: List<Share>, take numbered: List<List<u8>>, hasher: Hasher) -> Scan {
+  var all = List<(Size, Piece)>(), tables = List<Tables>(), pieces = List<Piece>(), total = u64(0)
+  for share in take shares {
+    total +%= share.total
+    all.append(take share.pieces)
+    tables.push(take share.tables)
+  }
+
+  all.sort_by_int(((part, _)) => part)
+  for (_, piece) in take all { pieces.push(piece) }
+  Scan { scanned: Scanned { pieces, tables, numbered, hasher }, total }
+}
+
+fn scan_night(night: Night, hasher: Hasher) -> Scan {
+  with Reading = Progress { part_count: night.part_count() } {
+    scanners = List.filled_by(min(cores.count(), night.part_count()), number => number)
+    shares = cores.map(scanners, number => scan_night_share(night, number, hasher))
+    gather(shares, Reading.numbered(), hasher)
+  }
+}
+
+fn scan_night_share(night: Night, number: Size, hasher: Hasher) -> Share {
+  var scanner = Scanner.new(number, hasher), buffer = List<u8>(), pieces = List<(Size, Piece)>()
+  var size_read = 0, bytes_read = Tally.new()
+  while Reading.take_part() is some(part) {
+    texts = night.part(part)
+    var chunks = texts.flat_map(text => text.chunks(read_bytes).list()).reversed()
+    scanned = scan_all(
+      edit scanner,
+      edit buffer,
+      lines => Reading.number(lines),
+      (edit room) => {
+        chunk = chunks.pop() else return 0
+        room[..chunk.size].copy_from(chunk)
+        bytes_read.add(chunk)
+        size_read += chunk.size
+        chunk.size
+      },
+    )
+
+    for piece in take scanned {
+      if piece.problem is not none { Reading.stop() }
+      pieces.push((part, piece))
+    }
+  }
+
+  Share { pieces, tables: scanner.into_tables(), size: size_read, total: bytes_read.total() }
 }
 
 // A part has the machines whose headers start in it.

@@ -1,5 +1,6 @@
 // Generated fleets for the tests, and the snapshots that a plain writer makes of them.
 import ./blockfile
+import ./compress
 import ./deltas
 import ./family { Family, Node, overlay_into, resolve }
 import ./fleet { Entry, Fleet, Setting, absent, each_line, own }
@@ -181,6 +182,12 @@ pub fn merges_from(picks: [u8], machine_count: Int) -> List<Merge> {
 pub fn family_from(fleet: Fleet, picks: [u8]) -> Family {
   if fleet.machines.is_empty() { return Family { groups: [], leaves: [] } }
   Family.of(fleet, Shape.of(merges_from(picks, fleet.machines.size)))
+}
+
+// Returns a snapshot's archive, with whatever tree the picks choose.
+pub fn archive_of(text: Str, picks: [u8]) -> List<u8> {
+  fleet = parse(text)
+  compress.encode(fleet, family_from(fleet, picks))
 }
 
 pub fn as_deltas(records: [List<u8>]) -> List<u8> {

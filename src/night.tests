@@ -1,0 +1,61 @@
+import ./archive { Archive }
+import ./compress
+import ./plain
+import ./reading
+import ./samples { Row, Turn, archive_of, parse, snapshot_text, two_nights, written }
+
+fn fingerprint_of(text: Str, picks: [u8] = []) -> Fingerprint {
+  file = archive_of(text, picks)
+  archive = Archive.open(file)
+  listing = Listing.of(archive)
+  Night.of(listing).fingerprint()
+}
+
+test "a fingerprint is what saved change files expect" {
+  expect fingerprint_of("[b]\n[a]\ny=\nx=1\n")
+    == [0x2698800db6ff6b2e, 0x21da4ca16181a62c, 0xc9e8d61cb33bd43c, 0x77727f1a9fb2e16d]
+}
+
+test "fingerprints are equal just when the settings are, whatever the trees" (
+  machines: List<(Row, Turn)>,
+  picks: [u8],
+) {
+  (earlier, later) = two_nights(machines)
+  expect (fingerprint_of(earlier) == fingerprint_of(later, picks))
+    == (plain.read(earlier) == plain.read(later))
+}
+
+test "a fingerprint notices small changes" {
+  texts = [
+    "",
+    "[a]\n",
+    "[b]\n",
+    "[a]\n[b]\n",
+    "[a]\nx=\n[b]\n",
+    "[a]\n[b]\nx=\n",
+    "[a]\nx=1\n[b]\nx=2\n",
+    "[a]\nx=2\n[b]\nx=1\n",
+    "[a]\nx=1\ny=2\n",
+    "[a]\nx=2\ny=1\n",
+  ]
+
+  expect Set.of(texts.map(text => fingerprint_of(text))).size == texts.size
+}
+
+test "some of an archive's machines pack as their snapshot does" (rows: List<Row>, step: u8) {
+  all = rows.repeat(6)
+  machines = List.filled_by(all.size, at => u32(at)).filter(at => at % (step % 3 + 1) == 0)
+  file = archive_of(snapshot_text(all), [])
+  archive = Archive.open(file)
+  listing = Listing.of(archive)
+  expect compress.pack(reading.read_night(Night.of_some(listing, machines)))
+    == compress.pack(parse(listing.texts(machines).flatten()))
+}
+
+test "a machine may be longer than what's scanned at once" {
+  text = "[a]\nx={"1".repeat(200_000)}\ny=\n[b]\ny=\n"
+  file = archive_of(text, [])
+  archive = Archive.open(file)
+  listing = Listing.of(archive)
+  expect written(reading.read_night(Night.of(listing))) == text.bytes
+}
