@@ -17,14 +17,16 @@ data Matching { removed: List<u32> = [], added: List<u32> = [], pairs: List<Pair
 // For the text of each change, the later archive's numbers for its machines, in order.
 type Holders = Map<List<u8>, List<u32>>
 
-// Returns what `diff` prints.
-pub fn compare(earlier: Listing, later: Listing) -> List<u8> {
+// What `diff` prints, and the later archive's numbers for the machines that only it has.
+pub data Comparison { text: List<u8>, added: List<u32> }
+
+pub fn compare(earlier: Listing, later: Listing) -> Comparison {
   matching = match_names(earlier.names, later.names)
   var text = List<u8>()
   write_block(:removed, [], matching.removed, earlier.names, edit text)
   write_block(:added, [], matching.added, later.names, edit text)
   write_changed(find_changes(matching.pairs, earlier, later), later.names, edit text)
-  text
+  Comparison { text, added: matching.added }
 }
 
 fn match_names(earlier: [List<u8>], later: [List<u8>]) -> Matching {

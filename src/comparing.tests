@@ -5,7 +5,7 @@ import ./samples { Row, Turn, archive_of, two_nights }
 fn diff(earlier: Str, later: Str, picks: [u8] = []) -> Text {
   files = [archive_of(earlier, picks), archive_of(later, picks.reversed())]
   archives = files.map(file => Archive.open(file))
-  compare(Listing.of(archives[0]), Listing.of(archives[1])).utf8_lossy()
+  compare(Listing.of(archives[0]), Listing.of(archives[1])).text.utf8_lossy()
 }
 
 test "any two nights differ as the plain model says" (machines: List<(Row, Turn)>, picks: [u8]) {

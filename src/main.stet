@@ -6,6 +6,7 @@ import system
 import tasks
 import ./archive { Archive }
 import ./blockfile
+import ./change_file { ChangeFile }
 import ./comparing
 import ./compress
 import ./fleet { Fleet }
@@ -19,9 +20,11 @@ import ./reading
 import ./snapshot
 import ./unpacking
 
-// Files are only ever changed by one atomic save, of an archive that restores what was read.
+// Files are only ever changed by one atomic save, of an archive that restores what was read, or of
+// a change file.
 claim before io.save(_, bytes, _) {
-  any reading.read_snapshot(_) returned fleet { meaning.restores(bytes, fleet) }
+  (any reading.read_snapshot(_) returned fleet { meaning.restores(bytes, fleet) })
+    or any ChangeFile.encode(_) returned file { bytes == file }
 }
 
 // A fleet with no machines is never saved.
@@ -51,21 +54,32 @@ type Command =
   | get(archive: cli.File, machine: Text)        // print one machine's settings
   | unpack(archive: cli.File)                    // print every machine's settings
   | tree(archive: cli.File)                      // print the groups and their overrides
-  | diff(earlier: cli.File, later: cli.File)     // print how two archives' settings differ
+  // print how two archives' settings differ
+  | diff(earlier: cli.File, later: cli.File, DiffOptions)
+  | show(changes: cli.File)  // print a change file as diff would have
 
 data PackOptions {
   out: cli.File,  // where to save the archive
 }
 
+data DiffOptions {
+  out: cli.File?,  // save a change file, and print nothing
+}
+
 Command is cli.Cli
 PackOptions is cli.Cli { out as "-o --out ARCHIVE" }
+DiffOptions is cli.Cli { out as "-o --out CHANGES" }
 
-type Refusal = would_replace_snapshot | no_machines | unknown_machine(Text)
+type Refusal = would_replace_snapshot | would_replace(Text) | no_machines | unknown_machine(Text)
 
 // A file that's damaged or of the wrong kind.
 type BadFile { name: Text, problem: Text }
 
 fn pack(from: Path?, to: Path) {
+  claim before io.save(_, bytes, _) {
+    any reading.read_snapshot(_) returned fleet { meaning.restores(bytes, fleet) }
+  }
+
   // It quits with 0 just when the archive is saved. Buffered output that's lost would change that.
   claim if fails { io.save never returned _ } else { io.save(to) returned _ }
   claim before tasks.Exit.quit(code) { code == 0 and io.save(to) returned _ }
@@ -164,10 +178,29 @@ fn with_listing<T: Owned, E>(path: Path, use: fn(Listing) -> T fails E) -> T {
   }
 }
 
-fn diff(from: Path, to: Path) {
-  io.write_stdout(
+fn read_changes(path: Path) -> ChangeFile {
+  ChangeFile.decode(io.read(path)) catch change_file.Fault(fault) {
+    fail BadFile { name: path.display(), problem: fault.message }
+  }
+}
+
+fn refuse_to_replace(inputs: [Path], out: Path) {
+  for input in inputs {
+    if io.is_same_file(input, out) { fail Refusal.would_replace(input.display()) }
+  }
+}
+
+fn print_diff(from: Path, to: Path) {
+  comparison =
     with_listing(from, earlier => with_listing(to, later => comparing.compare(earlier, later)))
-  )
+  io.write_stdout(comparison.text)
+}
+
+fn save_diff(from: Path, to: Path, out: Path) {
+  refuse_to_replace([from, to], out)
+  changes =
+    with_listing(from, earlier => with_listing(to, later => ChangeFile.between(earlier, later)))
+  io.save(out, changes.encode())
 }
 
 fn run() {
@@ -185,7 +218,9 @@ fn run() {
     :get(file, machine) => get(file.path(), machine)
     :unpack(file) => unpack(file.path())
     :tree(file) => print_tree(file.path())
-    :diff(from, to) => diff(from.path(), to.path())
+    :diff(from, to, DiffOptions { out: none }) => print_diff(from.path(), to.path())
+    :diff(from, to, DiffOptions { out: some(out) }) => save_diff(from.path(), to.path(), out.path())
+    :show(file) => io.write_stdout(read_changes(file.path()).text)
   }
 }
 
@@ -207,6 +242,7 @@ fn main() -> u8 {
       blockfile.Damage(damage) => report(1, damage.message)
       BadFile(file) => report(1, "{file.name}: {file.problem}")
       Refusal(:would_replace_snapshot) => report(2, "the archive would replace the snapshot")
+      Refusal(:would_replace(name)) => report(2, "the output would replace {name}")
       Refusal(:no_machines) => report(1, "the snapshot has no machines")
       Refusal(:unknown_machine(name)) => report(3, "there's no machine named {name}")
       io.Error(error) => report(2, "{error}")

@@ -533,6 +533,46 @@ test "diff names an archive that's damaged, of the wrong kind or missing" with s
     ] {
       expect run_command("diff {file} mon.tree") == expected
       expect run_command("diff mon.tree {file}") == expected
+      expect run_command("diff mon.tree {file} -o changes") == expected
     }
+
+    expect read_file_bytes("changes") is none
+  })
+}
+
+test "show prints what diff would have, without either archive" with scenarios {
+  with_nights(() => {
+    expect run_command("diff mon.tree tue.tree -o tue.changes") == CommandResult {}
+    expect run_command("diff tue.tree tue.tree -o quiet.changes") == CommandResult {}
+    io.remove("mon.tree")
+    io.remove("tue.tree")
+    expect run_command("show tue.changes") == CommandResult { stdout: monday_to_tuesday }
+    expect run_command("show quiet.changes") == CommandResult {}
+  })
+}
+
+test "archives and change files aren't taken for each other" with scenarios {
+  with_nights(() => {
+    expect run_command("diff mon.tree tue.tree -o c").exit_code == 0
+    expect run_command("show mon.tree") == refused(1, "mon.tree: it isn't a change file")
+    expect run_command("diff mon.tree c") == refused(1, "c: it isn't an archive")
+    expect run_command("unpack c") == refused(1, "it isn't an archive")
+  })
+}
+
+test "diff doesn't save over either archive" with scenarios {
+  archive = each("mon.tree", "tue.tree")
+  with_nights(() => {
+    before = read_file_bytes(archive)
+    expect run_command("diff mon.tree tue.tree -o ./{archive}")
+      == refused(2, "the output would replace {archive}")
+    expect read_file_bytes(archive) == before
+  })
+}
+
+test "whatever fails, the change file is the old one or the new one" with scenarios {
+  with_nights(() => {
+    expect run_command("diff tue.tree mon.tree -o c").exit_code == 0
+    check_all_or_nothing("diff mon.tree tue.tree -o c", reads: ["show c"])
   })
 }
