@@ -43,3 +43,19 @@ pub fn between(earlier: [Line], later: [Line]) -> List<Change> {
 
   changes
 }
+
+// Returns the lines with each change's new value in place. Both lists have to be sorted.
+pub fn applied(lines: [Line], changes: [Change]) -> List<Line> {
+  var patched = List<Line>(), rest = lines
+  patched.reserve(lines.size + changes.size)
+  for change in changes {
+    count = rest.partition_point(line => line.name.less(change.name))
+    patched.extend(rest[..count])
+    rest = rest[count..]
+    if rest.first() is some(line) and line.name == change.name { rest = rest[1..] }
+    if change.after is some(value) { patched.push(Line { name: change.name, value }) }
+  }
+
+  patched.extend(rest)
+  patched
+}

@@ -4,6 +4,8 @@ import ./snapshot
 
 pub type Heading = removed | added | changed
 
+pub data Block { heading: Heading, changes: List<Change> = [], machines: List<[u8]> = [] }
+
 pub fn write_change(change: Change, edit out: List<u8>) {
   for (sign, side) in [("- ", change.before), ("+ ", change.after)] {
     value = side else continue
@@ -28,4 +30,46 @@ pub fn write_block(
   out.extend("{heading.name} {machines.size}\n")
   for change in changes { out.extend(change) }
   for machine in machines { snapshot.write_header(names[machine], edit out) }
+}
+
+// Returns none if a line is of no known kind. The headings' counts are only for people to read.
+pub fn parse(text: [u8]) -> List<Block>? {
+  claim never panics
+
+  var blocks = List<Block>(), rest = text
+  while not rest.is_empty() {
+    (line, some(later)) = rest.cut('\n') else return none
+    rest = later
+    if Heading.all.first_where(heading => line.starts_with(heading.name)) is some(heading) {
+      blocks.push(Block { heading })
+      continue
+    }
+
+    edit block = try blocks.last()
+    sign = if line.starts_with("- ") or line.starts_with("+ ") { line.first() } else { none }
+    parsed = snapshot.parse_line(if sign is none { line } else { line[2..] }) catch _ {
+      return none
+    }
+
+    match (sign, parsed) {
+      (none, :header(name)) => block.machines.push(name)
+      (some('-'), :setting(name, value)) =>
+        block.changes.push(Change { name, before: value, after: none })
+      (some('+'), :setting(name, value)) => block.add_after(name, value)
+      else => return none
+    }
+  }
+
+  blocks
+}
+
+// A block has one change for each setting, so a `+` line completes a `-` line of the same name.
+fn Block.add_after(edit self, name: [u8], value: [u8]) {
+  from name, value
+
+  if edit @changes.last() is some(last) and last.name == name {
+    last.after = value
+  } else {
+    @changes.push(Change { name, before: none, after: value })
+  }
 }

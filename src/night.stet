@@ -1,7 +1,11 @@
-// The machines of one night, which are spelled out a part at a time.
+// The machines of one night, which are spelled out a part at a time. Each is kept as its place in
+// an archive, and the changes that it has had since.
 import parallel
 import sha256
+import ./changes { Change, lines_of }
+import ./diff_text { Block }
 import ./listing { Listing }
+import ./snapshot
 
 const machines_per_part = 32
 
@@ -9,11 +13,16 @@ const machines_per_part = 32
 // as four words that wrap. Change files hold these, so the way that it's worked out can't change.
 pub type Fingerprint = [u64; 4]
 
-// Which of the night's archives a machine is in, and its number there.
-data Origin { source: Size, machine: u32 }
+// Which of the night's archives a machine is in, its number there, and the blocks of changes that
+// it has been in since, oldest first.
+data Origin { source: Size, machine: u32, blocks: List<Size> = [] }
 
 // The machines are kept in the order of their origins, since that's the quickest to read them in.
-pub type Night { sources: List<read Listing>, machines: Map<[u8], Origin> }
+pub type Night {
+  sources: List<read Listing>,
+  machines: Map<[u8], Origin>,
+  blocks: List<List<Change>> = [],
+}
 
 pub fn Night.of(listing: Listing) -> Night {
   Night.of_some(listing, List.filled_by(listing.names.size, machine => u32(machine)))
@@ -30,6 +39,38 @@ pub fn Night.of_some(listing: Listing, machines: [u32]) -> Night {
   night
 }
 
+// Moves on to the next night, given its diff and its added machines. Returns false if the diff
+// changes a machine that isn't there.
+pub fn Night.advance(edit self, take blocks: List<Block>, added: read Listing) -> Bool {
+  from added
+
+  for block in take blocks {
+    match block.heading {
+      :removed => {
+        removed = Set.of(block.machines)
+        @machines.retain((name, _) => not removed.has(name))
+      }
+      :added => {
+        for machine, name in added.names {
+          @machines[name] = Origin { source: @sources.size, machine: u32(machine) }
+        }
+
+        @sources.push(added)
+      }
+      :changed => {
+        for name in block.machines {
+          edit origin = @machines.get(name) else return false
+          origin.blocks.push(@blocks.size)
+        }
+
+        @blocks.push(take block.changes)
+      }
+    }
+  }
+
+  true
+}
+
 pub fn Night.part_count(self) -> Size { @machines.size.ceil_div(machines_per_part) }
 
 // Returns the `[machine]` line and the sorted settings of each machine in a part.
@@ -42,7 +83,32 @@ pub fn Night.part(self, number: Size) -> List<List<u8>> {
     texts.append(@sources[run[0].source].texts(run.map(origin => origin.machine)))
   }
 
+  for at, origin in origins {
+    if not origin.blocks.is_empty() {
+      texts[at] = changed_text(@machines.key_at(first + at), texts[at], @latest_changes(origin))
+    }
+  }
+
   texts
+}
+
+// Returns the last change to each of a machine's settings, in order of name.
+fn Night.latest_changes(self, origin: Origin) -> List<Change> {
+  var latest = origin.blocks.reversed().flat_map(block => @blocks[block])
+  latest.sort_by(change => change.name)
+  latest.dedup_by(change => change.name)
+  latest
+}
+
+fn changed_text(machine: [u8], text: [u8], latest: [Change]) -> List<u8> {
+  var out = List<u8>()
+  out.reserve(text.size + text.size / 8)
+  snapshot.write_header(machine, edit out)
+  for line in changes.applied(lines_of(text), latest) {
+    snapshot.write_setting(line.name, line.value, edit out)
+  }
+
+  out
 }
 
 pub fn Night.fingerprint(self) -> Fingerprint {

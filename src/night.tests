@@ -1,4 +1,5 @@
 import ./archive { Archive }
+import ./comparing
 import ./compress
 import ./plain
 import ./reading
@@ -58,4 +59,44 @@ test "a machine may be longer than what's scanned at once" {
   archive = Archive.open(file)
   listing = Listing.of(archive)
   expect written(reading.read_night(Night.of(listing))) == text.bytes
+}
+
+// Returns the sorted snapshot that the first night becomes, by way of the diff to each of the rest.
+fn replayed(nights: [Text]) -> List<u8> {
+  files = nights.map(text => archive_of(text, []))
+  archives = files.map(file => Archive.open(file))
+  listings = archives.map(archive => Listing.of(archive))
+  diffs = List.filled_by(nights.size - 1, at => comparing.compare(listings[at], listings[at + 1]))
+  added_files = List.filled_by(diffs.size, at => {
+    archive_of(listings[at + 1].texts(diffs[at].added).flatten().utf8_lossy(), [])
+  })
+
+  added_archives = added_files.map(file => Archive.open(file))
+  added = added_archives.map(archive => Listing.of(archive))
+  var night = Night.of(listings[0])
+  for at, diff in diffs {
+    expect night.advance(diff_text.parse(diff.text) else panic("diff wrote it"), added[at])
+    expect night.fingerprint() == Night.of(listings[at + 1]).fingerprint()
+  }
+
+  written(reading.read_night(night))
+}
+
+test "any run of nights is replayed exactly" (pairs: List<List<(Row, Turn)>>) {
+  var nights: List<Text> = [""]
+  for machines in pairs.first_items(3) {
+    (earlier, later) = two_nights(machines.repeat(3))
+    nights.extend([earlier, later])
+  }
+
+  expect replayed(nights) == plain.sorted_text(plain.read(nights[nights.size - 1]))
+}
+
+test "a machine that comes back has nothing from its earlier life" {
+  expect replayed(["[a]\nx=1\n", "[a]\nx=2\nz=\n", "", "[a]\ny=1\n"]) == "[a]\ny=1\n".bytes
+}
+
+test "names and values may look like a diff's own lines" {
+  last = "[ added 1]\n+ x=- x=\n- =[a]\nchanged 1=\r\n"
+  expect replayed(["[ added 1]\n+ x=\n- x=+ \nchanged 1=\n", last]) == last.bytes
 }
