@@ -2,8 +2,11 @@
 // ChangeFile in Stet's binary format, and then the little-endian CRC-64 of both.
 import bytes { Bytes }
 import crc
+import ./archive { Archive }
 import ./comparing
 import ./compress
+import ./diff_text
+import ./fleet { Fleet }
 import ./listing { Listing }
 import ./night { Fingerprint, Night }
 import ./reading
@@ -54,4 +57,58 @@ pub fn ChangeFile.decode(file: [u8]) -> ChangeFile {
   content = file.slice(magic.size, end) else fail Fault.damaged
   if file.le64(end) != crc.crc64(0, file[..end]) { fail Fault.damaged }
   bytes.try_decode<ChangeFile>(content) else fail Fault.damaged
+}
+
+// Why some change files can't be applied, with the position of the first that's at fault.
+pub type Refused = made_from_others(Size) | unsound(Size)
+
+// Returns the fleet that an archive becomes, when these are applied to it in order.
+pub fn restore(earlier: Listing, files: [ChangeFile]) -> Fleet {
+  require not files.is_empty()
+
+  var settings = Night.of(earlier).fingerprint()
+  for at, file in files {
+    if file.before != settings { fail Refused.made_from_others(at) }
+    settings = file.after
+  }
+
+  with_result(earlier, files, night => {
+    if night.fingerprint() != settings { fail Refused.unsound(first_unsound(earlier, files)) }
+    reading.read_night(night)
+  })
+}
+
+fn with_result<T: Owned, E>(
+  earlier: Listing,
+  files: [ChangeFile],
+  use: fn(Night) -> T fails E,
+) -> T {
+  archives = List.filled_by(files.size, at => Archive.open(files[at].added) catch _ {
+    fail Refused.unsound(at)
+  })
+
+  added =
+    List.filled_by(files.size, at => Listing.of(archives[at]) catch _ { fail Refused.unsound(at) })
+  var night = Night.of(earlier)
+  for at, file in files {
+    blocks = diff_text.parse(file.text) else fail Refused.unsound(at)
+    if not night.advance(blocks, added[at]) { fail Refused.unsound(at) }
+  }
+
+  use(night)
+}
+
+// Whether the files lead to the settings that the last was made for.
+fn are_sound(earlier: Listing, files: [ChangeFile]) -> Bool {
+  with_result(earlier, files, night => night.fingerprint() == files[files.size - 1].after) catch _ {
+    false
+  }
+}
+
+// Takes files that aren't sound together. This is slow, but with the right checksums that only
+// happens if one was forged.
+fn first_unsound(earlier: Listing, files: [ChangeFile]) -> Size {
+  var at = 0
+  while are_sound(earlier, files[..at + 1]) { at += 1 }
+  at
 }

@@ -1,5 +1,4 @@
-import ./archive { Archive }
-import ./samples { archive_of, parse }
+import ./samples { archive_of, parse, written }
 
 fn changes_of(earlier: Str, later: Str) -> ChangeFile {
   files = [archive_of(earlier, []), archive_of(later, [])]
@@ -39,4 +38,42 @@ test "a file of the wrong size is reported" {
   for size in magic.size..file.size { expect ChangeFile.decode(file[..size]) fails :damaged }
   expect ChangeFile.decode(file + [0]) fails :damaged
   expect ChangeFile.decode(file + file) fails :damaged
+}
+
+fn restored(earlier: Str, files: [ChangeFile]) -> List<u8> {
+  file = archive_of(earlier, [])
+  archive = Archive.open(file)
+  written(restore(Listing.of(archive), files))
+}
+
+test "a forged file is refused, even with the right checksum" {
+  nights = [
+    "[a]\n", "[a]\nx=1\n[b]\n", "[a]\nx=1\ny=1\n[b]\n[c]\n", "[a]\nx=1\ny=1\n[b]\nz=\n[c]\n",
+  ]
+  files = List.filled_by(3, at => changes_of(nights[at], nights[at + 1]))
+  expect restored(nights[0], files) == nights[3].bytes
+
+  for forged in [
+    ChangeFile { ..files[1], text: "?\n".bytes },
+    ChangeFile { ..files[1], text: "added 1\n[c]\nchanged 1\n+ y=1\n[d]\n".bytes },
+    ChangeFile { ..files[1], text: "added 1\n[c]\nchanged 1\n+ y=2\n[a]\n".bytes },
+    ChangeFile { ..files[1], added: [] },
+    ChangeFile { ..files[1], added: archive_of("[c]\nx=\n", []) },
+  ] {
+    expect restored(nights[0], [files[0], forged]) fails :unsound(1)
+    expect restored(nights[0], [files[0], forged, files[2]]) fails :unsound(1)
+  }
+}
+
+test "whatever one byte of its text is, a file gives the right settings or is refused" {
+  (earlier, later) = ("[a]\nx=1\n[b]\n", "[a]\nx=2\n[c]\n")
+  sound = changes_of(earlier, later)
+  for at in 0..sound.text.size {
+    for byte in "\n []=+-ax1".bytes {
+      var forged = copy sound
+      forged.text[at] = byte
+      text = restored(earlier, [forged]) catch Refused(:unsound(0)) { continue }
+      expect text == later.bytes
+    }
+  }
 }

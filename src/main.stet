@@ -20,16 +20,21 @@ import ./reading
 import ./snapshot
 import ./unpacking
 
-// Files are only ever changed by one atomic save, of an archive that restores what was read, or of
-// a change file.
+// Files are only ever changed by one atomic save. That's of a change file, or of an archive that
+// restores what was read from a snapshot or from change files.
 claim before io.save(_, bytes, _) {
   (any reading.read_snapshot(_) returned fleet { meaning.restores(bytes, fleet) })
+    or (any change_file.restore(_, _) returned fleet { meaning.restores(bytes, fleet) })
     or any ChangeFile.encode(_) returned file { bytes == file }
 }
 
 // A fleet with no machines is never saved.
 claim before io.save(_, _, _) {
   every reading.read_snapshot(_) returned fleet { not fleet.machines.is_empty() }
+}
+
+claim before io.save(_, _, _) {
+  every change_file.restore(_, _) returned fleet { not fleet.machines.is_empty() }
 }
 
 claim never uses files except [
@@ -57,6 +62,10 @@ type Command =
   // print how two archives' settings differ
   | diff(earlier: cli.File, later: cli.File, DiffOptions)
   | show(changes: cli.File)  // print a change file as diff would have
+  // apply change files to an archive, in order
+  | apply(archive: cli.File, changes: Files, PackOptions)
+
+type Files = List<cli.File> where it.size > 0
 
 data PackOptions {
   out: cli.File,  // where to save the archive
@@ -70,7 +79,12 @@ Command is cli.Cli
 PackOptions is cli.Cli { out as "-o --out ARCHIVE" }
 DiffOptions is cli.Cli { out as "-o --out CHANGES" }
 
-type Refusal = would_replace_snapshot | would_replace(Text) | no_machines | unknown_machine(Text)
+type Refusal =
+  | would_replace_snapshot
+  | would_replace(Text)
+  | misfit(Text)
+  | no_machines
+  | unknown_machine(Text)
 
 // A file that's damaged or of the wrong kind.
 type BadFile { name: Text, problem: Text }
@@ -87,7 +101,10 @@ fn pack(from: Path?, to: Path) {
 
   if io.is_same_file(from else "/dev/stdin", to) { fail Refusal.would_replace_snapshot }
 
-  fleet = reading.read_snapshot(from)
+  pack_and_quit(reading.read_snapshot(from), to)
+}
+
+fn pack_and_quit(fleet: Fleet, to: Path) {
   if fleet.machines.is_empty() { fail Refusal.no_machines }
 
   packed = compress.pack(fleet)
@@ -203,6 +220,25 @@ fn save_diff(from: Path, to: Path, out: Path) {
   io.save(out, changes.encode())
 }
 
+fn apply(from: Path, paths: [Path], to: Path) {
+  require not paths.is_empty()
+
+  refuse_to_replace([from] + paths, to)
+  fleet = with_listing(from, earlier => {
+    change_file.restore(earlier, paths.map(path => read_changes(path)))
+  }) catch change_file.Refused(refused) {
+    match refused {
+      :made_from_others(at) => fail Refusal.misfit(paths[at].display())
+      :unsound(at) => fail BadFile {
+        name: paths[at].display(),
+        problem: change_file.Fault.damaged.message,
+      }
+    }
+  }
+
+  pack_and_quit(fleet, to)
+}
+
 fn run() {
   // A get is so quick that reading its command line in full would be a good part of it.
   if Env.args() is [command, file, machine]
@@ -221,6 +257,8 @@ fn run() {
     :diff(from, to, DiffOptions { out: none }) => print_diff(from.path(), to.path())
     :diff(from, to, DiffOptions { out: some(out) }) => save_diff(from.path(), to.path(), out.path())
     :show(file) => io.write_stdout(read_changes(file.path()).text)
+    :apply(file, changes, options) =>
+      apply(file.path(), changes.map(each => each.path()), options.out.path())
   }
 }
 
@@ -243,6 +281,7 @@ fn main() -> u8 {
       BadFile(file) => report(1, "{file.name}: {file.problem}")
       Refusal(:would_replace_snapshot) => report(2, "the archive would replace the snapshot")
       Refusal(:would_replace(name)) => report(2, "the output would replace {name}")
+      Refusal(:misfit(name)) => report(1, "{name} was made from different settings")
       Refusal(:no_machines) => report(1, "the snapshot has no machines")
       Refusal(:unknown_machine(name)) => report(3, "there's no machine named {name}")
       io.Error(error) => report(2, "{error}")

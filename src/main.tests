@@ -8,7 +8,7 @@ import server/scenarios {
 }
 import sim
 import tasks
-import ./samples { Row, machine_name, settings_text, snapshot_text, written }
+import ./samples { Row, Turn, machine_name, settings_text, snapshot_text, two_nights, written }
 
 const sample = """
   [web-1]
@@ -110,14 +110,15 @@ test "an archive from the first release still opens" with scenarios {
   })
 }
 
-test "an archive with no machines, which earlier releases could save, still opens" with scenarios {
-  saved = each(
-    "666c6565747265650100000023a95f5801000000000000003e00000000000000cc64120c34000000"
-      + "000000003e0000000000000001040000000022867b43",
-    "666c65657472656502000000c74b674801000000000000003c00000000000000e230469434000000"
-      + "000000003c00000000000000000000008ab2288c",
-  )
+const empty_archives: List<Text> = [
+  "666c6565747265650100000023a95f5801000000000000003e00000000000000cc64120c34000000"
+    + "000000003e0000000000000001040000000022867b43",
+  "666c65657472656502000000c74b674801000000000000003c00000000000000e230469434000000"
+    + "000000003c00000000000000000000008ab2288c",
+]
 
+test "an archive with no machines, which earlier releases could save, still opens" with scenarios {
+  saved = each(empty_archives)
   with_tool(() => {
     write_file("empty.tree", codec.from_hex(saved) else [])
     expect run_command("unpack empty.tree") == CommandResult {}
@@ -574,5 +575,151 @@ test "whatever fails, the change file is the old one or the new one" with scenar
   with_nights(() => {
     expect run_command("diff tue.tree mon.tree -o c").exit_code == 0
     check_all_or_nothing("diff mon.tree tue.tree -o c", reads: ["show c"])
+  })
+}
+
+fn succeed(commands: [Text]) {
+  for command in commands { expect run_command(command).exit_code == 0 }
+}
+
+fn misfit(name: Str) -> CommandResult { refused(1, "{name} was made from different settings") }
+
+test "apply restores a night, and won't apply it twice" with scenarios {
+  with_nights(() => {
+    succeed(["diff mon.tree tue.tree -o tue.changes"])
+    expect run_command("apply mon.tree tue.changes -o again.tree")
+      == CommandResult { stdout: tuesday_summary }
+    expect run_command("apply mon.tree tue.changes tue.changes -o again.tree")
+      == misfit("tue.changes")
+    expect read_file_bytes("again.tree") == read_file_bytes("tue.tree")
+    expect run_command("unpack again.tree").stdout
+      == "[db-1]\nos=linux\nport=5432\nssl=1.1\ntls=on\n"
+        + "[db-2]\nmotd=\nos=linux\nport=5432\nssl=1.1\ntls=on\n[spare]\n"
+        + "[web-1]\nmotd=\nos=linux\nssl=1.1\ntls=on\n[web-2]\nos=linux\nssl=1.1\n"
+        + "[web-3]\nos=linux\nssl=1.1\n[web-9]\nos=linux\n"
+  })
+}
+
+test "apply saves and prints just what pack does, after each of any nights" (
+  first: List<(Row, Turn)>,
+  second: List<(Row, Turn)>,
+) with scenarios {
+  ((a, b), (c, d)) = (two_nights(first), two_nights(second))
+  with_tool(() => {
+    var chain = ""
+    for at, night in [a, b, c, d] {
+      packed = run_command("pack - -o {at}.tree", input: "{night}[spare]\n")
+      if at == 0 { continue }
+      succeed(["diff {at - 1}.tree {at}.tree -o {at}.changes"])
+      chain.add(" {at}.changes")
+      expect run_command("apply 0.tree{chain} -o again") == packed and packed.exit_code == 0
+      expect read_file_bytes("again") == read_file_bytes("{at}.tree")
+    }
+  })
+}
+
+test "the first change file that doesn't fit is named, even if its own machines do" with scenarios {
+  with_tool(() => {
+    for at, night in ["[a]\n[b]\n[c]\n", "[a]\nx=\n[b]\n[c]\n", "[a]\nx=\n[b]\nx=\n[c]\n"] {
+      expect run_command("pack - -o t{at}", input: night).exit_code == 0
+    }
+
+    succeed(["diff t0 t1 -o c1", "diff t1 t2 -o c2", "diff t1 t1 -o quiet"])
+    before = read_file_bytes("fleet.tree")
+    for (files, name) in [
+      ("t0 c2", "c2"),
+      ("t0 ./c2 c1", "./c2"),
+      ("t0 quiet", "quiet"),
+      ("t0 c1 c2 quiet c1", "quiet"),
+      ("t2 c2", "c2"),
+    ] {
+      expect run_command("apply {files} -o fleet.tree") == misfit(name)
+      expect run_command("apply {files} -o new") == misfit(name)
+    }
+
+    expect read_file_bytes("fleet.tree") == before and read_file_bytes("new") is none
+    succeed(["apply t0 c1 quiet quiet c2 -o new"])
+    expect read_file_bytes("new") == read_file_bytes("t2")
+  })
+}
+
+test "a change file that's cut short or damaged at any byte is named" with scenarios {
+  with_nights(() => {
+    succeed(["diff mon.tree mon.tree -o quiet", "diff mon.tree tue.tree -o good"])
+    good = read_file_bytes("good") else []
+    for at in 0..good.size {
+      problem = if at < 8 {
+        "it isn't a change file"
+      } else {
+        "the change file is damaged or cut short"
+      }
+
+      for bad in [copy good[..at], concat([good[..at], [~good[at]], good[at + 1..]])] {
+        write_file("bad", bad)
+        expect run_command("show bad") == refused(1, "bad: {problem}")
+        expect run_command("apply mon.tree quiet bad -o new") == refused(1, "bad: {problem}")
+      }
+    }
+
+    expect read_file_bytes("new") is none
+  })
+}
+
+test "apply takes an archive and then change files, and saves over none of them" with scenarios {
+  with_nights(() => {
+    succeed(["diff mon.tree mon.tree -o quiet", "diff mon.tree tue.tree -o c"])
+    for (arguments, expected) in [
+      ("c c -o new", refused(1, "c: it isn't an archive")),
+      ("mon.tree tue.tree -o new", refused(1, "tue.tree: it isn't a change file")),
+      ("mon.tree c x -o new", refused(2, "\"x\": no such file or folder")),
+      ("mon.tree c -o ./mon.tree", refused(2, "the output would replace mon.tree")),
+      ("mon.tree quiet c -o c", refused(2, "the output would replace c")),
+    ] {
+      expect run_command("apply {arguments}") == expected
+    }
+
+    expect run_command("apply mon.tree -o new").exit_code == 2
+    expect run_command("apply mon.tree c").exit_code == 2
+    expect read_file_bytes("new") is none
+    succeed(["apply mon.tree quiet c -o new"])
+  })
+}
+
+test "apply refuses to end with no machines, but may start or pass there" with scenarios {
+  saved = each(empty_archives)
+  with_nights(() => {
+    write_file("empty", codec.from_hex(saved) else [])
+    succeed(["diff mon.tree empty -o gone", "diff empty tue.tree -o back"])
+    expect run_command("apply mon.tree gone -o new") == refused(1, "the snapshot has no machines")
+    expect read_file_bytes("new") is none
+    for files in ["empty back", "mon.tree gone back"] {
+      expect run_command("apply {files} -o new") == CommandResult { stdout: tuesday_summary }
+    }
+  })
+}
+
+test "a change file fits the same settings in another release's archive" with scenarios {
+  with_nights(() => {
+    write_file("first", saved_format_1)
+    expect run_command("pack - -o today", input: run_command("unpack first").stdout).exit_code == 0
+    expect run_command("diff first today") == CommandResult {}
+    succeed(["diff first tue.tree -o c1", "diff today tue.tree -o c2"])
+    for files in ["today c1", "first c2"] {
+      expect run_command("apply {files} -o new") == CommandResult { stdout: tuesday_summary }
+    }
+  })
+}
+
+test "whatever fails, apply leaves the old archive or the new one" with scenarios {
+  with_nights(() => {
+    succeed(["diff mon.tree tue.tree -o c", "pack mon.txt -o new"])
+    check_all_or_nothing("apply mon.tree c -o new", reads: ["unpack new"])
+  })
+}
+
+test "a change file may be replaced as it's applied" with scenarios {
+  with_nights(() => {
+    succeed(["diff mon.tree tue.tree -o c"])
+    check_concurrent("apply mon.tree c -o new", "diff mon.tree mon.tree -o c")
   })
 }
