@@ -28,7 +28,14 @@ pub data ChangeFile {
 
 pub ChangeFile is Bytes { is_saved = true }
 
+// The later archive may be thrown away, so the changes are tried out before anyone relies on them.
 pub fn ChangeFile.between(earlier: Listing, later: Listing) -> ChangeFile {
+  var files: List<ChangeFile> = [ChangeFile.unchecked(earlier, later)]
+  if not are_sound(earlier, files) { panic("the changes would restore the wrong settings") }
+  files.remove(0)
+}
+
+fn ChangeFile.unchecked(earlier: Listing, later: Listing) -> ChangeFile {
   comparing.Comparison { text, added } = comparing.compare(earlier, later)
   fleet = reading.read_night(Night.of_some(later, added)) catch _ {
     panic("these machines were in one snapshot before")
