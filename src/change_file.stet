@@ -30,6 +30,10 @@ pub ChangeFile is Bytes { is_saved = true }
 
 // The later archive may be thrown away, so the changes are tried out before anyone relies on them.
 pub fn ChangeFile.between(earlier: Listing, later: Listing) -> ChangeFile {
+  claim result.before == Night.of(earlier).fingerprint()
+    and result.after == Night.of(later).fingerprint()
+  claim any are_sound(_, files) returned is_sound { is_sound and files == [result] }
+
   var files: List<ChangeFile> = [ChangeFile.unchecked(earlier, later)]
   if not are_sound(earlier, files) { panic("the changes would restore the wrong settings") }
   files.remove(0)
@@ -58,12 +62,22 @@ pub fn ChangeFile.encode(self) -> List<u8> {
 
 pub fn ChangeFile.decode(file: [u8]) -> ChangeFile {
   claim never panics
+  claim if succeeds { has_checksum(file) }
 
   if not file.starts_with(magic) { fail Fault.wrong_kind }
   end = file.size - checksum_size
   content = file.slice(magic.size, end) else fail Fault.damaged
   if file.le64(end) != crc.crc64(0, file[..end]) { fail Fault.damaged }
   bytes.try_decode<ChangeFile>(content) else fail Fault.damaged
+}
+
+spec fn has_checksum(file: [u8]) -> Bool {
+  end = file.size - checksum_size
+  end >= 0 and file.le64(end) == crc.crc64(0, file[..end])
+}
+
+pub proof fn reads_back(changes: ChangeFile) {
+  claim ChangeFile.decode(changes.encode()) == changes
 }
 
 // Why some change files can't be applied, with the position of the first that's at fault.
@@ -73,16 +87,46 @@ pub type Refused = made_from_others(Size) | unsound(Size)
 pub fn restore(earlier: Listing, files: [ChangeFile]) -> Fleet {
   require not files.is_empty()
 
-  var settings = Night.of(earlier).fingerprint()
+  claim if succeeds { are_chained(Night.of(earlier).fingerprint(), files) }
+
+  // The fleet is read from machines that have the settings which the last file was made for.
+  claim if succeeds {
+    any reading.read_night(night) returned fleet {
+      identical(fleet, result) and night.fingerprint() == files[files.size - 1].after
+    }
+  }
+
+  check_chain(Night.of(earlier).fingerprint(), files)
+  with_result(earlier, files, night => {
+    if night.fingerprint() != files[files.size - 1].after {
+      fail Refused.unsound(first_unsound(earlier, files))
+    }
+
+    reading.read_night(night)
+  })
+}
+
+// Whether each file was made from the settings that come before it.
+spec fn are_chained(start: Fingerprint, files: [ChangeFile]) -> Bool {
+  every at, file in files {
+    file.before == if at == 0 { start } else { files[at - 1].after }
+  }
+}
+
+fn check_chain(start: Fingerprint, files: [ChangeFile]) {
+  claim succeeds == are_chained(start, files)
+  claim if fails Refused.made_from_others(at) {
+    at < files.size and are_chained(start, files[..at]) and not are_chained(start, files[..at + 1])
+  }
+
+  var settings = start
   for at, file in files {
+    invariant are_chained(start, files[..at])
+      and settings == if at == 0 { start } else { files[at - 1].after }
+
     if file.before != settings { fail Refused.made_from_others(at) }
     settings = file.after
   }
-
-  with_result(earlier, files, night => {
-    if night.fingerprint() != settings { fail Refused.unsound(first_unsound(earlier, files)) }
-    reading.read_night(night)
-  })
 }
 
 fn with_result<T: Owned, E>(

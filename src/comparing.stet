@@ -2,7 +2,7 @@
 import parallel
 import ./changes { lines_of }
 import ./diff_text { name_in, write_block, write_change }
-import ./listing { Listing }
+import ./listing { Listing, are_sorted }
 
 const machines_per_part = 64
 
@@ -30,8 +30,22 @@ pub fn compare(earlier: Listing, later: Listing) -> Comparison {
 }
 
 fn match_names(earlier: [List<u8>], later: [List<u8>]) -> Matching {
+  proved require are_sorted(earlier), are_sorted(later)
+  claim result.covers(earlier, earlier.size, later, later.size)
+
   var matching = Matching {}, i = 0, j = 0
   while i < earlier.size or j < later.size {
+    invariant 0 <= i <= earlier.size
+      and 0 <= j <= later.size
+      and matching.covers(earlier, i, later, j)
+    invariant every a in earlier[..i] {
+      every b in later[j..] { a.less(b) }
+    }
+
+    invariant every b in later[..j] {
+      every a in earlier[i..] { b.less(a) }
+    }
+
     if i < earlier.size and j < later.size and earlier[i] == later[j] {
       matching.pairs.push(Pair { earlier: u32(i), later: u32(j) })
       i += 1
@@ -46,6 +60,39 @@ fn match_names(earlier: [List<u8>], later: [List<u8>]) -> Matching {
   }
 
   matching
+}
+
+// Whether it has the first `i` earlier machines and the first `j` later ones, each once and in the
+// right list.
+spec fn Matching.covers(self, earlier: [List<u8>], i: Int, later: [List<u8>], j: Int) -> Bool {
+  are_missing(@removed, earlier, i, later)
+    and are_missing(@added, later, j, earlier)
+    and (every pair in @pairs {
+      pair.earlier < min(i, earlier.size)
+        and pair.later < min(j, later.size)
+        and earlier[pair.earlier] == later[pair.later]
+    })
+    and (every b in 0..@pairs.size {
+      every a in 0..b { @pairs[a].later < @pairs[b].later }
+    })
+    and every machine in 0..min(j, later.size) {
+      if earlier.has(later[machine]) {
+        any pair in @pairs { pair.later == machine }
+      }
+    }
+}
+
+// Whether these are, in order, just those of the first `count` names that the others lack.
+spec fn are_missing(machines: [u32], names: [List<u8>], count: Int, others: [List<u8>]) -> Bool {
+  (every b in 0..machines.size {
+    every a in 0..b { machines[a] < machines[b] }
+  })
+    and (every machine in machines {
+      machine < min(count, names.size) and not others.has(names[machine])
+    })
+    and every at in 0..min(count, names.size) {
+      others.has(names[at]) or any machine in machines { machine == at }
+    }
 }
 
 fn find_changes(pairs: [Pair], earlier: Listing, later: Listing) -> Holders {

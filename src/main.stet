@@ -214,6 +214,12 @@ fn print_diff(from: Path, to: Path) {
 }
 
 fn save_diff(from: Path, to: Path, out: Path) {
+  claim before io.save(_, bytes, _) {
+    any ChangeFile.between(_, _) returned changes { bytes == changes.encode() }
+  }
+
+  claim if fails { io.save never returned _ } else { io.save(out) returned _ }
+
   refuse_to_replace([from, to], out)
   changes =
     with_listing(from, earlier => with_listing(to, later => ChangeFile.between(earlier, later)))
@@ -222,6 +228,16 @@ fn save_diff(from: Path, to: Path, out: Path) {
 
 fn apply(from: Path, paths: [Path], to: Path) {
   require not paths.is_empty()
+
+  // Nothing is saved unless every change file was read and found whole, and they all fit.
+  claim before io.save(_, bytes, _) {
+    ChangeFile.decode never failed and any change_file.restore(_, files) returned fleet {
+      files.size == paths.size and meaning.restores(bytes, fleet)
+    }
+  }
+
+  claim if fails { io.save never returned _ } else { io.save(to) returned _ }
+  claim before tasks.Exit.quit(code) { code == 0 and io.save(to) returned _ }
 
   refuse_to_replace([from] + paths, to)
   fleet = with_listing(from, earlier => {
