@@ -723,3 +723,15 @@ test "a change file may be replaced as it's applied" with scenarios {
     check_concurrent("apply mon.tree c -o new", "diff mon.tree mon.tree -o c")
   })
 }
+
+// The first release that had change files wrote this, so never make it again.
+const saved_changes: [u8] = embed "saved/tuesday.changes"
+
+test "a saved change file still shows and applies" with scenarios {
+  with_nights(() => {
+    write_file("saved", saved_changes)
+    expect run_command("show saved") == CommandResult { stdout: monday_to_tuesday }
+    succeed(["apply mon.tree saved -o new"])
+    expect read_file_bytes("new") == read_file_bytes("tue.tree")
+  })
+}

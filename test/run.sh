@@ -150,3 +150,43 @@ umask 022
 "$PROGRAM" pack secret -o /dev/stdout > printed
 expect_mode 644 printed
 cmp printed archive
+
+# diff and apply save as pack does. A new file is private, and one that's replaced keeps its mode.
+umask 000
+expect_exit 0 "$PROGRAM" pack raw -o raw.tree
+expect_exit 0 "$PROGRAM" diff piped raw.tree -o changes
+expect_exit 0 "$PROGRAM" apply piped changes -o restored
+cmp restored raw.tree
+expect_mode 600 changes
+expect_mode 600 restored
+chmod 640 changes restored
+expect_exit 0 "$PROGRAM" diff archive piped -o changes
+expect_exit 0 "$PROGRAM" apply archive changes -o restored
+expect_mode 640 changes
+expect_mode 640 restored
+
+"$PROGRAM" diff archive piped -o /dev/stdout | cmp - changes
+"$PROGRAM" apply archive changes -o /dev/stdout | cmp - piped
+
+# However a file that they read is reached, they don't replace it.
+for input in archive changes; do
+  cp "$input" kept
+  ln -sf "$input" soft
+  ln -f "$input" hard
+  for name in "$input" soft hard "here/$input"; do
+    expect_exit 2 "$PROGRAM" apply archive changes -o "$name"
+    expect_text err "would replace $input"
+    expect_exit 2 "$PROGRAM" diff piped /dev/stdin -o "$name" < "$input"
+    expect_text err 'would replace /dev/stdin'
+    cmp "$input" kept
+  done
+done
+
+expect_exit 2 "$PROGRAM" diff archive piped -o missing/changes
+expect_exit 2 "$PROGRAM" apply archive changes -o missing/restored
+expect_exit 2 "$PROGRAM" show .
+
+# A diff has its names and values byte for byte.
+printf '[\377]\n\376=\377\n' | expect_exit 0 "$PROGRAM" pack - -o other.tree
+expect_exit 0 "$PROGRAM" diff raw.tree other.tree
+printf 'changed 1\n- \376=\000\r\n+ \376=\377\n[\377]\n' | cmp - out
