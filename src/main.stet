@@ -55,13 +55,18 @@ claim never uses files except [
 
 // Stores the settings of many machines as a tree of shared defaults.
 type Command =
-  | pack(snapshot: cli.FileOrDash, PackOptions)  // compress a snapshot, or standard input for -
-  | get(archive: cli.File, machine: Text)        // print one machine's settings
-  | unpack(archive: cli.File)                    // print every machine's settings
-  | tree(archive: cli.File)                      // print the groups and their overrides
+  // compress a snapshot, or standard input for -
+  | pack(snapshot: cli.FileOrDash, PackOptions)
+  // print one machine's settings
+  | get(archive: cli.File, machine: Text)
+  // print every machine's settings
+  | unpack(archive: cli.File)
+  // print the groups and their overrides
+  | tree(archive: cli.File)
   // print how two archives' settings differ
   | diff(earlier: cli.File, later: cli.File, DiffOptions)
-  | show(changes: cli.File)  // print a change file as diff would have
+  // print a change file as diff would have
+  | show(changes: cli.File)
   // apply change files to an archive, in order
   | apply(archive: cli.File, changes: Files, PackOptions)
 
@@ -86,7 +91,8 @@ type Refusal =
   | no_machines
   | unknown_machine(Text)
 
-// A file that's damaged or of the wrong kind.
+// A file that's damaged or of the wrong kind. Its name is as it was typed, which a Path doesn't
+// keep.
 type BadFile { name: Text, problem: Text }
 
 fn pack(from: Path?, to: Path) {
@@ -185,35 +191,35 @@ fn print_tree(path: Path) {
   io.with_stdout(add => outline.write(archive, leaves, add))
 }
 
-fn with_listing<T: Owned, E>(path: Path, use: fn(Listing) -> T fails E) -> T {
+fn with_listing<T: Owned, E>(file: cli.File, use: fn(Listing) -> T fails E) -> T {
   {
-    bytes = read_archive(path)
+    bytes = read_archive(file.path())
     archive = Archive.open(bytes)
     use(Listing.of(archive))
   } catch blockfile.Damage(damage) {
-    fail BadFile { name: path.display(), problem: damage.message }
+    fail BadFile { name: file.text(), problem: damage.message }
   }
 }
 
-fn read_changes(path: Path) -> ChangeFile {
-  ChangeFile.decode(io.read(path)) catch change_file.Fault(fault) {
-    fail BadFile { name: path.display(), problem: fault.message }
+fn read_changes(file: cli.File) -> ChangeFile {
+  ChangeFile.decode(io.read(file.path())) catch change_file.Fault(fault) {
+    fail BadFile { name: file.text(), problem: fault.message }
   }
 }
 
-fn refuse_to_replace(inputs: [Path], out: Path) {
+fn refuse_to_replace(inputs: [cli.File], out: Path) {
   for input in inputs {
-    if io.is_same_file(input, out) { fail Refusal.would_replace(input.display()) }
+    if io.is_same_file(input.path(), out) { fail Refusal.would_replace(input.text()) }
   }
 }
 
-fn print_diff(from: Path, to: Path) {
+fn print_diff(from: cli.File, to: cli.File) {
   comparison =
     with_listing(from, earlier => with_listing(to, later => comparing.compare(earlier, later)))
   io.write_stdout(comparison.text)
 }
 
-fn save_diff(from: Path, to: Path, out: Path) {
+fn save_diff(from: cli.File, to: cli.File, out: Path) {
   claim before io.save(_, bytes, _) {
     any ChangeFile.between(_, _) returned changes { bytes == changes.encode() }
   }
@@ -226,27 +232,27 @@ fn save_diff(from: Path, to: Path, out: Path) {
   io.save(out, changes.encode())
 }
 
-fn apply(from: Path, paths: [Path], to: Path) {
-  require not paths.is_empty()
+fn apply(from: cli.File, changes: [cli.File], to: Path) {
+  require not changes.is_empty()
 
   // Nothing is saved unless every change file was read and found whole, and they all fit.
   claim before io.save(_, bytes, _) {
     ChangeFile.decode never failed and any change_file.restore(_, files) returned fleet {
-      files.size == paths.size and meaning.restores(bytes, fleet)
+      files.size == changes.size and meaning.restores(bytes, fleet)
     }
   }
 
   claim if fails { io.save never returned _ } else { io.save(to) returned _ }
   claim before tasks.Exit.quit(code) { code == 0 and io.save(to) returned _ }
 
-  refuse_to_replace([from] + paths, to)
+  refuse_to_replace([from] + changes, to)
   fleet = with_listing(from, earlier => {
-    change_file.restore(earlier, paths.map(path => read_changes(path)))
+    change_file.restore(earlier, changes.map(read_changes))
   }) catch change_file.Refused(refused) {
     match refused {
-      :made_from_others(at) => fail Refusal.misfit(paths[at].display())
+      :made_from_others(at) => fail Refusal.misfit(changes[at].text())
       :unsound(at) => fail BadFile {
-        name: paths[at].display(),
+        name: changes[at].text(),
         problem: change_file.Fault.damaged.message,
       }
     }
@@ -270,11 +276,10 @@ fn run() {
     :get(file, machine) => get(file.path(), machine)
     :unpack(file) => unpack(file.path())
     :tree(file) => print_tree(file.path())
-    :diff(from, to, DiffOptions { out: none }) => print_diff(from.path(), to.path())
-    :diff(from, to, DiffOptions { out: some(out) }) => save_diff(from.path(), to.path(), out.path())
-    :show(file) => io.write_stdout(read_changes(file.path()).text)
-    :apply(file, changes, options) =>
-      apply(file.path(), changes.map(each => each.path()), options.out.path())
+    :diff(from, to, DiffOptions { out: none }) => print_diff(from, to)
+    :diff(from, to, DiffOptions { out: some(out) }) => save_diff(from, to, out.path())
+    :show(file) => io.write_stdout(read_changes(file).text)
+    :apply(file, changes, options) => apply(file, changes, options.out.path())
   }
 }
 

@@ -629,6 +629,7 @@ test "the first change file that doesn't fit is named, even if its own machines 
     for (files, name) in [
       ("t0 c2", "c2"),
       ("t0 ./c2 c1", "./c2"),
+      ("t0 ././c2", "././c2"),
       ("t0 quiet", "quiet"),
       ("t0 c1 c2 quiet c1", "quiet"),
       ("t2 c2", "c2"),

@@ -113,7 +113,7 @@ fn changed_text(machine: [u8], text: [u8], latest: [Change]) -> List<u8> {
 
 pub fn Night.fingerprint(self) -> Fingerprint {
   parts =
-    parallel.filled_by(@part_count(), number => { @part(number).map(text => sha256.sha256(text)) })
+    parallel.filled_by(@part_count(), number => @part(number).map(text => sha256.sha256(text)))
 
   var total = [u64(0); 4]
   for digest in parts.flatten() {
