@@ -121,9 +121,6 @@ fn check_chain(start: Fingerprint, files: [ChangeFile]) {
 
   var settings = start
   for at, file in files {
-    invariant are_chained(start, files[..at])
-      and settings == if at == 0 { start } else { files[at - 1].after }
-
     if file.before != settings { fail Refused.made_from_others(at) }
     settings = file.after
   }

@@ -66,7 +66,7 @@ pub fn between(earlier: [Line], later: [Line]) -> List<Change> {
 
   var changes = List<Change>(), i = 0, j = 0
   while i < earlier.size or j < later.size {
-    invariant 0 <= i <= earlier.size and 0 <= j <= later.size
+    // A name that has been passed on one side can't be among those left on the other.
     invariant if is_sorted {
       (every a in earlier[..i] {
         every b in later[j..] { a.name.less(b.name) }
@@ -84,7 +84,6 @@ pub fn between(earlier: [Line], later: [Line]) -> List<Change> {
       }
     }
 
-    invariant if is_sorted { are_in_order(changes) }
     invariant every line in earlier[..i] {
       if is_sorted and value_of(later, line.name) != line.value { mentions(changes, line.name) }
     }

@@ -38,6 +38,8 @@ fn match_names(earlier: [List<u8>], later: [List<u8>]) -> Matching {
     invariant 0 <= i <= earlier.size
       and 0 <= j <= later.size
       and matching.covers(earlier, i, later, j)
+
+    // A name that has been passed on one side can't be among those left on the other.
     invariant every a in earlier[..i] {
       every b in later[j..] { a.less(b) }
     }

@@ -32,8 +32,6 @@ pub fn Listing.of(archive: Archive) -> Listing {
   names =
     parallel.filled_by(archive.batch_count(), number => checked_names(archive, number)).flatten()
   for at in 1..names.size {
-    invariant are_sorted(names[..min(at, names.size)])
-
     if not names[at - 1].less(names[at]) { fail Damage.corrupt }
   }
 

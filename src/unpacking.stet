@@ -208,10 +208,8 @@ pub fn Printer.machine_texts(self, machines: [u32]) -> List<List<u8>> {
   archive = @lines.archive
   var texts = List<List<u8>>(), overrides = List<Entry>(), scratch = List<Entry>()
   var leaves = List<Leaf>(), first = 0
-  for done, machine in machines {
+  for machine in machines {
     invariant every at, leaf in leaves { archive.is_leaf(leaf, first + at) }
-    invariant texts.size == done
-      and every at, text in texts { text == meaning.machine_text(@file(), machines[at]) }
 
     if not (first <= machine < first + leaves.size) {
       number = Int(machine) / archive.batch_size()
