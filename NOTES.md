@@ -49,7 +49,8 @@ None.
   mistakes it has. That misses a writer that's paused or inside one long write, and standard input
   that's a pipe, is partly read or is open for writing.
 - With `-o /dev/stdout`, `pack` and `apply` print the archive, and no summary.
-- If `pack` or `apply` has saved the archive and can't print its summary, it warns, and exits with 0.
+- If `pack` or `apply` has saved the archive and can't print its summary, it warns, and exits
+  with 0.
 - If a command finds a mistake in what it's about to save, it exits with 101, and saves nothing.
 - `unpack` and `tree` check the whole archive before they print anything.
 - If the reader of their output stops early, `get`, `unpack`, `diff` and `show` exit with 2, and
@@ -59,5 +60,5 @@ None.
 - `apply` reads all its files before it tries any change file. So one that's damaged or can't be
   read is reported ahead of an earlier one that doesn't fit.
 - Only `apply`'s last result needs a machine. OLD, or a night on the way, may have none.
-- `diff` and `apply` take an archive as damaged if its names are out of order, or if it has a name or
-  a value that no snapshot could have, even if its checksums are right.
+- `diff` and `apply` take an archive as damaged if its names are out of order, or if it has a name
+  or a value that no snapshot could have, even if its checksums are right.

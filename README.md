@@ -1,6 +1,7 @@
 # fleettree
 Compresses the settings of a fleet of machines. It clusters similar machines into a tree, puts each
-value as high in that tree as pays, and stores each machine as a leaf with a few overrides.
+value as high in that tree as pays, and stores each machine as a leaf with a few overrides. It also
+shows what changed between two archives, and can keep a night as just its changes.
 
 ## Using it
 Build it with `stet release -o out/fleettree`. A snapshot has a `[machine]` line for each machine,
@@ -47,8 +48,62 @@ A setting's name ends at the first `=`. Nothing is trimmed, there are no comment
 any byte but a line feed may be in a value. `motd=` is empty, which isn't the same as having no such
 line. Machines and settings come back sorted by name.
 
-It exits with 1 for a mistake in a snapshot or a damaged archive, with 2 for a wrong command line or
-a file that can't be read or written, and with 3 if `get` finds no such machine.
+It exits with 1 for a mistake in a snapshot, a file that's damaged or of the wrong kind, or a change
+file that doesn't fit. It exits with 2 for a wrong command line or a file that can't be read or
+written, and with 3 if `get` finds no such machine.
+
+### Seeing what changed
+`fleettree diff OLD NEW` prints how two archives' settings differ, whatever their trees or formats.
+It exits with 0 either way, and prints nothing if they're the same.
+
+    removed 1
+    [old-1]
+    added 1
+    [web-3]
+    changed 2
+    - ssl=1.0
+    + ssl=1.1
+    + tls=on
+    [db-1]
+    [web-1]
+
+A `-` line has a setting's old value and a `+` line its new one, and an absent side has no line.
+Changes that happened on exactly the same machines share a block. Blocks with more machines come
+first, and a tie goes to the earlier name where their machines first differ.
+
+### The nightly routine
+Keep the first night's archive, the latest one, and a change file for each night between. To start:
+
+    mkdir changes
+    collect > fleet.txt && fleettree pack fleet.txt -o first.tree && cp -p first.tree latest.tree
+
+Then each night:
+
+    night=changes/$(date -u +%FT%H%M%S)
+    collect > fleet.txt &&
+      fleettree pack fleet.txt -o tonight.tree &&
+      fleettree diff latest.tree tonight.tree -o "$night" &&
+      mv tonight.tree latest.tree &&
+      fleettree show "$night"
+
+`diff -o` saves a change file even if nothing changed, and `show` prints it as `diff` would have,
+without either archive. The time is in the name so that a second run on one day doesn't replace the
+first one's file.
+
+### Restoring a past night
+Give `apply` the first archive, and every change file up to that night, in order:
+
+    fleettree apply first.tree changes/2027-01-0[1-7]T* -o jan-7.tree
+    fleettree get jan-7.tree web-1
+
+That saves the very archive that `pack` would make of the night's snapshot, and prints its summary.
+
+A change file fits only the machines and settings that it was made from. If you skip or repeat a
+night, `apply` names the first file that doesn't fit, and saves nothing. If the routine was stopped
+just before its `mv`, the next night's file has those changes too, so leave the stopped night's out.
+
+**A lost or damaged change file cuts off every night after it,** up to the next whole archive. So
+keep a whole one now and then, such as each month's first, and apply from there.
 
 ### If the collector dies
 Every line must end with a line feed. `pack` refuses a snapshot that ends inside a line, or that has
@@ -70,6 +125,9 @@ An archive that's replaced keeps its permissions, so it stays shared. That goes 
 earlier release left open to everyone too, until you run `chmod 600` on it. With `-o /dev/stdout`,
 the permissions are up to whatever takes the output. A disk that has no modes, such as FAT, can't
 keep an archive private.
+
+All that goes for what `apply` and `diff -o` save too. A change file has old and new values in plain
+text. Neither command saves over a file that it reads.
 
 ## Size and speed
 slow/nightly.py generates a fleet of 100,000 machines with about 1,000 settings each, and times it.
@@ -94,6 +152,19 @@ million settings each take about a tenth longer than they did then, and half as 
 `unpack` holds up to four batches of 32 machines for each core, so very large machines cost memory.
 With 4 MB of settings each, it takes 1.3 GB.
 
+These are for two nights of slow/nightly.py's fleet:
+
+| | 3,000 machines change | 12 settings are rolled out | All get 12 new values of their own |
+|-|-|-|-|
+| `diff` | 0.5 s, and 140 MB | 1.2 s, and 150 MB | 2.0 s, and 430 MB |
+| `diff -o` | 2.4 s, and 140 MB | 3.2 s, and 150 MB | 4.0 s, and 460 MB |
+| `apply` | 2.0 s, and 180 MB | 2.8 s, and 180 MB | 3.0 s, and 340 MB |
+
+slow/month.sh applies thirty nights to a fleet of the same size, in 2.4 s and 250 MB. Much of the
+time of `diff -o` and `apply` goes to SHA-256, so they're slower on a processor that has no
+instructions for it. `diff` holds 128 machines for each core, so very large machines cost memory
+here too. A change file is the printed text, an archive of the added machines, and under 200 bytes.
+
 `pack` writes format 2, which the first release can't read. Format 1 still opens, but more slowly.
 
 ## How it works
@@ -106,6 +177,11 @@ With 4 MB of settings each, it takes 1.3 GB.
 - src/parsimony.stet places the overrides, and src/family.stet drops the groups that got none.
 - src/layout.stet and src/blockfile.stet describe the file. It's in small blocks with their own
   checksums, and `get` (src/lookup.stet) reads only those that it needs.
+- src/comparing.stet compares two archives a few machines at a time, as the text that `unpack` would
+  print (src/listing.stet).
+- A change file (src/change_file.stet) has a *fingerprint* of the settings before and after, which
+  is a sum of each machine's SHA-256. `apply` replays the diff's text (src/night.stet), and hands
+  the machines to `pack`'s own reader.
 - src/format.stet, src/meaning.stet and src/fitch.stet never run. They say, for the claims, where
   each thing is in an archive, what settings that gives a machine, and what the fewest overrides
   are.
@@ -132,18 +208,30 @@ empty value has a line. This is about format 2, except where format 1 is named.
   a fleet that's a fifth larger adds about one. That the file has this same tree is only tested.
 - **No crash on any bytes.** No file can make the code panic that opens an archive, decodes it,
   looks up a machine or makes `unpack`'s text. The same goes for decoding format 1 and looking up a
-  machine in it. It could still run out of memory. Printing `tree`'s outline and converting format 1
+  machine in it, and for decoding a change file and parsing its text. It could still run out of
+  memory. Printing `tree`'s outline, converting format 1, comparing archives and replaying changes
   are only tested.
 - **`pack`'s exit code.** It only succeeds if it has saved the archive where it was asked to, and it
   never fails after that, even if its summary can't be printed. A save that fails on a failing disk
-  may still have replaced the archive.
-- **No empty archive.** If no machines were read from the snapshot, nothing is saved.
+  may still have replaced the archive. The same goes for `apply`, and for `diff -o`'s change file.
+- **No empty archive.** If no machines were read from the snapshot, or none are left after
+  `apply`'s changes, nothing is saved.
+- **`diff`'s comparisons.** The machines that it takes as removed, added and in both are just those,
+  each once. Given one machine's sorted settings on two nights, the changes that it finds are every
+  difference, once, and nothing else, with absent and empty kept apart. Putting those changes into
+  the earlier settings gives exactly the later ones. Splitting a machine's text into settings,
+  gathering the changes into blocks, and printing and parsing those are only tested.
+- **`apply` saves nothing from a bad change file.** If it saves, each file that it decoded had the
+  right CRC-64, the first had OLD's fingerprint, and each later one had the fingerprint that the one
+  before it ends with. It's only tested that these are the files that were named, that damage
+  changes the checksum, and that different settings have different fingerprints.
 - **Format 1.** The overrides that `get` decodes are sorted, and of those on the path it reads, the
   nearest to the leaf decides each setting. Finding that path and its values is only tested.
 
-### Checked on every `pack`
-If either check fails, `pack` panics and saves nothing. That they pass is only tested.
-- **The archive against what was read.** It's proved that the only file the program saves is an
+### Checked on every `pack` and `apply`
+If either check fails, the command panics and saves nothing. That they pass is only tested. For
+`apply`, the snapshot is the text that its changes lead to.
+- **The archive against what was read.** It's proved that the only file these commands save is an
   archive that passed this check. It's also proved what passing means: the archive has just the
   machines that were read, and gives each just its settings, with absent and empty ones kept apart.
   So what `get` and `unpack` are proved to print is what was read.
@@ -151,17 +239,28 @@ If either check fails, `pack` panics and saves nothing. That they pass is only t
   from both (src/tally.stet). It's an 8-bit sum, so it can miss a slip, such as two bytes that
   change places. Nothing about it, or about reading a snapshot, is proved.
 
+### Checked for every change file
+- **Before it's saved,** `diff -o` applies it to OLD, and panics unless the result has NEW's
+  fingerprint.
+- **When it's applied,** the result has to have the fingerprint that the last file ends with, or
+  `apply` reports damage and saves nothing.
+
 ### Only tested
+- `diff` prints what a plain version of it does, and `show` the same. `apply` saves the same bytes
+  as `pack`. All three are also tried on 100,000 machines.
 - Snapshots are read as a plain reader reads them, mistakes included, however they're divided among
   cores.
 - A snapshot that ends inside a line is refused, wherever it's cut, from a file or a pipe.
 - A snapshot file that changes as it's read is refused, within the limits that NOTES.md gives, and
-  `pack` never replaces the file that it's reading.
-- A new archive is private, even as it's written, and one that's replaced keeps its mode.
+  no command replaces a file that it's reading.
+- A new archive is private, even as it's written, and one that's replaced keeps its mode. So is a
+  change file, which is only tested once it's whole.
 - The tree that's left when the empty groups are gone has the fewest overrides. That's compared with
   a plain method on generated fleets, and for ten settings of a saved archive of 100,000 machines.
 - The clustering finds a hierarchy that was planted, and `get` reads little.
 - A few machines that are far larger than the rest don't make `pack` slow.
 - A flipped bit or a file that's cut short is reported. `get` only notices damage in what it reads.
-- Archives that earlier releases saved, in both formats, still open (src/saved).
-- After a crash, a power cut or a failing disk, the archive is the old one or the new one.
+- Archives that earlier releases saved, in both formats, still open, as does a change file
+  (src/saved).
+- After a crash, a power cut or a failing disk, the archive or change file is the old one or the new
+  one.
