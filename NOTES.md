@@ -19,8 +19,11 @@ None.
 10. Nobody but its owner can read a new archive or change file, even as it's written, until the
     owner shares it.
 11. Applying the changes from OLD to NEW onto OLD gives every machine exactly its settings in NEW.
+    That includes the settings that `diff` was told to ignore.
 12. A change file that's damaged, or made from other settings, never creates or replaces an archive.
-13. `diff` shows every difference, once, and nothing else.
+13. `diff` never prints a change to an ignored setting. It shows every other difference, once, and
+    nothing else.
+14. `show` prints just what the `diff` that saved the change file would have printed.
 
 ## Other rules
 - The order of a machine's settings isn't kept. So a name that one machine lists twice is refused,
@@ -62,3 +65,7 @@ None.
 - Only `apply`'s last result needs a machine. OLD, or a night on the way, may have none.
 - `diff` and `apply` take an archive as damaged if its names are out of order, or if it has a name
   or a value that no snapshot could have, even if its checksums are right.
+- `--ignore` takes the next argument as its NAME, even if that starts with `-`. A NAME that no
+  snapshot could have, such as `[web-1]`, matches nothing, and is only a mistake if it's empty or
+  has a `=`.
+- With `-o /dev/stdout`, `diff` prints the change file, which has the ignored changes too.
