@@ -27,9 +27,20 @@ pub fn write_block(
   edit out: List<u8>,
 ) {
   if machines.is_empty() { return }
-  out.extend("{heading.name} {machines.size}\n")
+  write_heading(heading, machines.size, edit out)
   for change in changes { out.extend(change) }
   for machine in machines { snapshot.write_header(names[machine], edit out) }
+}
+
+// Writes a block that `parse` has read.
+pub fn Block.write(self, edit out: List<u8>) {
+  write_heading(@heading, @machines.size, edit out)
+  for change in @changes { write_change(change, edit out) }
+  for machine in @machines { snapshot.write_header(machine, edit out) }
+}
+
+fn write_heading(heading: Heading, machine_count: Size, edit out: List<u8>) {
+  out.extend("{heading.name} {machine_count}\n")
 }
 
 // Returns none if a line is of no known kind. The headings' counts are only for people to read.

@@ -19,6 +19,16 @@ pub fn read(text: [u8]) -> Listing {
   machines
 }
 
+// Reads a snapshot as if no machine had settings with these names.
+pub fn read_without(text: [u8], names: [Text]) -> Listing {
+  var machines = read(text)
+  for machine in machines.keys() {
+    for name in names { _ = machines[machine].swap_remove(name.bytes) }
+  }
+
+  machines
+}
+
 fn add_line(edit machines: Listing, line: [u8]) {
   if line.is_empty() { return }
   if line[0] == '[' {
