@@ -1,5 +1,8 @@
 // One night's changes, as `diff -o` saves them. The file has the bytes of `magic`, then a
-// ChangeFile in Stet's binary format, and then the little-endian CRC-64 of both.
+// ChangeFile in Stet's binary format, then an Ignored in the same format if `diff` was given any
+// names to ignore, and then the little-endian CRC-64 of all that.
+//
+// The ChangeFile has every change, ignored or not, or the night couldn't be restored from it.
 import bytes { Bytes }
 import crc
 import ./archive { Archive }
@@ -7,6 +10,7 @@ import ./comparing
 import ./compress
 import ./diff_text
 import ./fleet { Fleet }
+import ./ignoring { Ignored }
 import ./listing { Listing }
 import ./night { Fingerprint, Night }
 import ./reading
@@ -22,7 +26,7 @@ pub table Fault | message: Str {
 pub data ChangeFile {
   before: Fingerprint,
   after: Fingerprint,
-  text: List<u8>,   // what `diff` prints
+  text: List<u8>,   // what `diff` prints, if it ignores nothing
   added: List<u8>,  // an archive of the added machines, even if there are none
 }
 
@@ -53,14 +57,15 @@ fn ChangeFile.unchecked(earlier: Listing, later: Listing) -> ChangeFile {
   }
 }
 
-pub fn ChangeFile.encode(self) -> List<u8> {
+pub fn ChangeFile.encode(self, ignored: Ignored = Ignored {}) -> List<u8> {
   var file = copy magic.bytes
   bytes.encode_to(self, edit file)
+  if not ignored.names.is_empty() { bytes.encode_to(ignored, edit file) }
   file.put_le64(crc.crc64(0, file))
   file
 }
 
-pub fn ChangeFile.decode(file: [u8]) -> ChangeFile {
+pub fn ChangeFile.decode(file: [u8]) -> (ChangeFile, Ignored) {
   claim never panics
   claim if succeeds { has_checksum(file) }
 
@@ -68,7 +73,11 @@ pub fn ChangeFile.decode(file: [u8]) -> ChangeFile {
   end = file.size - checksum_size
   content = file.slice(magic.size, end) else fail Fault.damaged
   if file.le64(end) != crc.crc64(0, file[..end]) { fail Fault.damaged }
-  bytes.try_decode<ChangeFile>(content) else fail Fault.damaged
+
+  var at = 0
+  changes = bytes.try_decode_at<ChangeFile>(content, edit at) else fail Fault.damaged
+  if at == content.size { return (changes, Ignored {}) }
+  (changes, bytes.try_decode<Ignored>(content[at..]) else fail Fault.damaged)
 }
 
 spec fn has_checksum(file: [u8]) -> Bool {
@@ -76,8 +85,8 @@ spec fn has_checksum(file: [u8]) -> Bool {
   end >= 0 and file.le64(end) == crc.crc64(0, file[..end])
 }
 
-pub proof fn reads_back(changes: ChangeFile) {
-  claim ChangeFile.decode(changes.encode()) == changes
+pub proof fn reads_back(changes: ChangeFile, ignored: Ignored) {
+  claim ChangeFile.decode(changes.encode(ignored)) == (changes, ignored)
 }
 
 // Why some change files can't be applied, with the position of the first that's at fault.

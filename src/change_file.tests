@@ -10,8 +10,11 @@ fn sample() -> ChangeFile {
   changes_of("[a]\nx=1\n[b]\n", "[a]\nx=2\n[c]\ny=\n[d]\ny=\n")
 }
 
-test "decoding undoes encoding" (changes: ChangeFile) {
-  expect ChangeFile.decode(changes.encode()) == changes
+fn ignoring_x() -> Ignored { Ignored { names: Set.of([copy "x".bytes]) } }
+
+test "decoding undoes encoding" (changes: ChangeFile, ignored: Ignored) {
+  expect ChangeFile.decode(changes.encode()) == (changes, Ignored {})
+  expect ChangeFile.decode(changes.encode(ignored)) == (changes, ignored)
 }
 
 test "it holds little but the text, and the archive that the added machines would have" {
@@ -23,7 +26,7 @@ test "it holds little but the text, and the archive that the added machines woul
 }
 
 test "a flipped bit is reported, wherever it is" {
-  var file = sample().encode()
+  var file = sample().encode(each(Ignored {}, ignoring_x()))
   for bit in 0..8 * file.size {
     file[bit / 8] ^= u8(1) << (bit % 8)
     expected: Fault = if bit / 8 < magic.size { :wrong_kind } else { :damaged }
@@ -33,11 +36,18 @@ test "a flipped bit is reported, wherever it is" {
 }
 
 test "a file of the wrong size is reported" {
-  file = sample().encode()
+  file = sample().encode(each(Ignored {}, ignoring_x()))
   for size in 0..magic.size { expect ChangeFile.decode(file[..size]) fails :wrong_kind }
   for size in magic.size..file.size { expect ChangeFile.decode(file[..size]) fails :damaged }
   expect ChangeFile.decode(file + [0]) fails :damaged
   expect ChangeFile.decode(file + file) fails :damaged
+}
+
+test "only names to ignore may follow the changes, even with the right checksum" {
+  file = sample().encode(each(Ignored {}, ignoring_x()))
+  var forged = file[..file.size - checksum_size] + [0]
+  forged.put_le64(crc.crc64(0, forged))
+  expect ChangeFile.decode(forged) fails :damaged
 }
 
 fn restored(earlier: Str, files: [ChangeFile]) -> List<u8> {

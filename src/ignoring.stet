@@ -1,8 +1,11 @@
 // Leaves some settings out of a diff's text.
+import bytes { Bytes }
 import ./diff_text { Block }
 
 // The names of the settings whose changes aren't shown.
 pub data Ignored { names: Set<List<u8>> = Set() }
+
+pub Ignored is Bytes { is_saved = true }
 
 // Returns the diff as it would be if no machine had these settings, or none if the text can't be
 // parsed. Blocks are formed and ordered by their machines alone, so those that are left stay put.

@@ -11,6 +11,7 @@ import ./comparing
 import ./compress
 import ./fleet { Fleet }
 import ./format
+import ./ignoring { Ignored }
 import ./listing { Listing }
 import ./lookup
 import ./meaning
@@ -25,7 +26,7 @@ import ./unpacking
 claim before io.save(_, bytes, _) {
   (any reading.read_snapshot(_) returned fleet { meaning.restores(bytes, fleet) })
     or (any change_file.restore(_, _) returned fleet { meaning.restores(bytes, fleet) })
-    or any ChangeFile.encode(_) returned file { bytes == file }
+    or any ChangeFile.encode(_, _) returned file { bytes == file }
 }
 
 // A fleet with no machines is never saved.
@@ -201,7 +202,7 @@ fn with_listing<T: Owned, E>(file: cli.File, use: fn(Listing) -> T fails E) -> T
   }
 }
 
-fn read_changes(file: cli.File) -> ChangeFile {
+fn read_changes(file: cli.File) -> (ChangeFile, Ignored) {
   ChangeFile.decode(io.read(file.path())) catch change_file.Fault(fault) {
     fail BadFile { name: file.text(), problem: fault.message }
   }
@@ -232,6 +233,14 @@ fn save_diff(from: cli.File, to: cli.File, out: Path) {
   io.save(out, changes.encode())
 }
 
+fn show(file: cli.File) {
+  (changes, ignored) = read_changes(file)
+  text = ignored.hide_in(changes.text)
+    else fail BadFile { name: file.text(), problem: change_file.Fault.damaged.message }
+
+  io.write_stdout(text)
+}
+
 fn apply(from: cli.File, changes: [cli.File], to: Path) {
   require not changes.is_empty()
 
@@ -247,7 +256,7 @@ fn apply(from: cli.File, changes: [cli.File], to: Path) {
 
   refuse_to_replace([from] + changes, to)
   fleet = with_listing(from, earlier => {
-    change_file.restore(earlier, changes.map(read_changes))
+    change_file.restore(earlier, changes.map(file => read_changes(file).0))
   }) catch change_file.Refused(refused) {
     match refused {
       :made_from_others(at) => fail Refusal.misfit(changes[at].text())
@@ -278,7 +287,7 @@ fn run() {
     :tree(file) => print_tree(file.path())
     :diff(from, to, DiffOptions { out: none }) => print_diff(from, to)
     :diff(from, to, DiffOptions { out: some(out) }) => save_diff(from, to, out.path())
-    :show(file) => io.write_stdout(read_changes(file).text)
+    :show(file) => show(file)
     :apply(file, changes, options) => apply(file, changes, options.out.path())
   }
 }

@@ -736,3 +736,24 @@ test "a saved change file still shows and applies" with scenarios {
     expect read_file_bytes("new") == read_file_bytes("tue.tree")
   })
 }
+
+test "if nothing is ignored, a change file has the bytes that it always had" with scenarios {
+  with_nights(() => {
+    succeed(["diff mon.tree tue.tree -o c"])
+    expect read_file_bytes("c") == saved_changes
+  })
+}
+
+test "show leaves out what a change file ignores, and refuses a forged text" with scenarios {
+  (changes, _) = ChangeFile.decode(saved_changes)
+  ignored = Ignored { names: Set.of(["motd", "ssl", "tz"].map(name => copy name.bytes)) }
+  with_tool(() => {
+    write_file("c", changes.encode(ignored))
+    expect run_command("show c").stdout
+      == "removed 1\n[old-1]\nadded 2\n[spare]\n[web-3]\n"
+        + "changed 3\n+ tls=on\n[db-1]\n[db-2]\n[web-1]\n"
+
+    write_file("c", ChangeFile { ..changes, text: "+ ssl=1.1\n".bytes }.encode(ignored))
+    expect run_command("show c") == refused(1, "c: the change file is damaged or cut short")
+  })
+}
