@@ -1,5 +1,5 @@
 import ./plain
-import ./samples { Row, Turn, setting_names, two_nights }
+import ./samples { Row, Turn, chosen_names, two_nights }
 
 fn diff(earlier: Str, later: Str, names: [Text]) -> Text? {
   ignored = Ignored { names: Set.of(names.map(name => copy name.bytes)) }
@@ -13,8 +13,7 @@ test "it's as if no machine had had those settings" (
   (earlier, later) = two_nights(machines)
 
   // The last two are a machine's name and a value.
-  names = setting_names.filter(name => setting_names.find(name) is some(at) and is_ignored[at])
-    + ["m0", "1"]
+  names = chosen_names(is_ignored) + ["m0", "1"]
   expect diff(earlier, later, names)
     == plain.diff(plain.read_without(earlier, names), plain.read_without(later, names)).utf8_lossy()
 }

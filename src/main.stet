@@ -79,11 +79,21 @@ data PackOptions {
 
 data DiffOptions {
   out: cli.File?,  // save a change file, and print nothing
+  ignore: Names,   // don't show this setting's changes
+}
+
+// A setting's name may start with a dash.
+type Names = List<cli.AnyText>
+  where it.all(name => not name.text().is_empty() and not name.text().has('=')),
+    "a name can't be empty or contain ="
+
+fn DiffOptions.ignored(self) -> Ignored {
+  Ignored { names: Set.of(@ignore.map(name => system.raw_name_bytes(name.text()))) }
 }
 
 Command is cli.Cli
 PackOptions is cli.Cli { out as "-o --out ARCHIVE" }
-DiffOptions is cli.Cli { out as "-o --out CHANGES" }
+DiffOptions is cli.Cli { out as "-o --out CHANGES", ignore as "--ignore NAME" }
 
 type Refusal =
   | would_replace_snapshot
@@ -214,15 +224,15 @@ fn refuse_to_replace(inputs: [cli.File], out: Path) {
   }
 }
 
-fn print_diff(from: cli.File, to: cli.File) {
+fn print_diff(from: cli.File, to: cli.File, ignored: Ignored) {
   comparison =
     with_listing(from, earlier => with_listing(to, later => comparing.compare(earlier, later)))
-  io.write_stdout(comparison.text)
+  io.write_stdout(ignored.hide_in(comparison.text) else panic("a diff's own text can be parsed"))
 }
 
-fn save_diff(from: cli.File, to: cli.File, out: Path) {
+fn save_diff(from: cli.File, to: cli.File, ignored: Ignored, out: Path) {
   claim before io.save(_, bytes, _) {
-    any ChangeFile.between(_, _) returned changes { bytes == changes.encode() }
+    any ChangeFile.between(_, _) returned changes { bytes == changes.encode(ignored) }
   }
 
   claim if fails { io.save never returned _ } else { io.save(out) returned _ }
@@ -230,7 +240,7 @@ fn save_diff(from: cli.File, to: cli.File, out: Path) {
   refuse_to_replace([from, to], out)
   changes =
     with_listing(from, earlier => with_listing(to, later => ChangeFile.between(earlier, later)))
-  io.save(out, changes.encode())
+  io.save(out, changes.encode(ignored))
 }
 
 fn show(file: cli.File) {
@@ -285,8 +295,10 @@ fn run() {
     :get(file, machine) => get(file.path(), machine)
     :unpack(file) => unpack(file.path())
     :tree(file) => print_tree(file.path())
-    :diff(from, to, DiffOptions { out: none }) => print_diff(from, to)
-    :diff(from, to, DiffOptions { out: some(out) }) => save_diff(from, to, out.path())
+    :diff(from, to, options) => match options.out {
+      none => print_diff(from, to, options.ignored())
+      some(out) => save_diff(from, to, options.ignored(), out.path())
+    }
     :show(file) => show(file)
     :apply(file, changes, options) => apply(file, changes, options.out.path())
   }

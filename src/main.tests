@@ -8,6 +8,7 @@ import server/scenarios {
 }
 import sim
 import tasks
+import ./plain
 import ./samples { Row, Turn, machine_name, settings_text, snapshot_text, two_nights, written }
 
 const sample = """
@@ -755,5 +756,124 @@ test "show leaves out what a change file ignores, and refuses a forged text" wit
 
     write_file("c", ChangeFile { ..changes, text: "+ ssl=1.1\n".bytes }.encode(ignored))
     expect run_command("show c") == refused(1, "c: the change file is damaged or cut short")
+  })
+}
+
+const wednesday = "[db-1]\nboot_time=100\nssl=1.0\nuptime=9\n"
+  + "[db-2]\nboot_time=200\nssl=1.0\nuptime=9\n[old-1]\nboot_time=50\n"
+  + "[web-1]\nboot_time=300\nboot_time.source=rtc\nssl=1.0\n[web-2]\nmotd=\nssl=1.0\nuptime=9\n"
+
+const thursday = "[db-1]\nboot_time=900\nssl=1.1\nuptime=1\n"
+  + "[db-2]\nssl=1.0\nuptime=1\n[new-1]\nboot_time=950\n"
+  + "[web-1]\nboot_time=300\nboot_time.source=ntp\nssl=1.1\n"
+  + "[web-2]\nboot_time=\nmotd=boot_time\nssl=1.0\nuptime=1\n"
+
+const friday = "[db-1]\nboot_time=990\nssl=1.1\nuptime=2\n"
+  + "[db-2]\nboot_time=991\nssl=1.0\nuptime=2\n[new-1]\n"
+  + "[web-1]\nboot_time=300\nboot_time.source=ntp\nssl=1.1\n"
+  + "[web-2]\nboot_time=\nmotd=boot_time\nssl=1.0\n"
+
+// Runs a test's commands on a machine that has the archives of those three nights.
+fn with_reboots(scene: fn()) {
+  scenarios.run(main, autostart: false, () => {
+    expect run_command("pack - -o wed.tree", input: wednesday).stdout
+      == "machines   5\nsettings   13\ngroups     1\ndepth      1\noverrides  9\nbytes      252\n"
+    expect run_command("pack - -o thu.tree", input: thursday).stdout
+      == "machines   5\nsettings   13\ngroups     2\ndepth      1\noverrides  10\nbytes      264\n"
+    expect run_command("pack - -o fri.tree", input: friday).stdout
+      == "machines   5\nsettings   12\ngroups     1\ndepth      1\noverrides  11\nbytes      261\n"
+    scene()
+  })
+}
+
+// Checks what diff prints, and that show prints the same from the change file, which is left in c.
+fn expect_diff(arguments: Str, text: Str) {
+  expect run_command("diff {arguments}") == CommandResult { stdout: text }
+  expect run_command("diff -o c {arguments}") == CommandResult {}
+  expect run_command("show c") == CommandResult { stdout: text }
+}
+
+test "diff and show leave out the settings that are ignored" with scenarios {
+  machines = "removed 1\n[old-1]\nadded 1\n[new-1]\n"
+  uptime = "changed 3\n- uptime=9\n+ uptime=1\n[db-1]\n[db-2]\n[web-2]\n"
+  drift = "changed 2\n- ssl=1.0\n+ ssl=1.1\n[db-1]\n[web-1]\n"
+    + "changed 1\n- boot_time.source=rtc\n+ boot_time.source=ntp\n[web-1]\n"
+    + "changed 1\n- motd=\n+ motd=boot_time\n[web-2]\n"
+  with_reboots(() => {
+    expect_diff("wed.tree thu.tree --ignore boot_time", machines + uptime + drift)
+    expect_diff(
+      "--ignore uptime wed.tree thu.tree --ignore boot_time --ignore uptime",
+      machines + drift,
+    )
+    expect_diff("thu.tree fri.tree --ignore boot_time --ignore uptime", "")
+    expect_diff(
+      "thu.tree fri.tree --ignore uptime --ignore boot --ignore 'boot*' --ignore db-1",
+      "changed 1\n- boot_time=900\n+ boot_time=990\n[db-1]\n"
+        + "changed 1\n+ boot_time=991\n[db-2]\nchanged 1\n- boot_time=950\n[new-1]\n",
+    )
+  })
+}
+
+test "a name to ignore may start with a dash, or be one that no snapshot has" with scenarios {
+  with_tool(() => {
+    expect run_command("pack - -o a", input: "[m]\n").exit_code == 0
+    expect run_command("pack - -o b", input: "[m]\n x=\n-o=\nX=\nx=\nx,X=\n").exit_code == 0
+    expect_diff(
+      "a b --ignore -o --ignore ' x' --ignore=x,X --ignore '[m]' --ignore 'x\nX'",
+      "changed 1\n+ X=\n+ x=\n[m]\n",
+    )
+  })
+}
+
+test "a name that's empty or has = is a wrong command line" with scenarios {
+  wrong = each("--ignore ssl=1.0", "--ignore ''", "--ignore=", "--ignore x --ignore =")
+  with_reboots(() => {
+    write_file("kept", "as it was")
+    for out in ["", "-o new", "-o kept"] {
+      expect run_command("diff wed.tree thu.tree {wrong} {out}")
+        == refused(2, "--ignore: a name can't be empty or contain = (see --help)")
+    }
+
+    expect read_file("new") is none and read_file("kept") == "as it was"
+  })
+}
+
+test "only diff has --ignore, and its help says so" with scenarios {
+  with_reboots(() => {
+    expect run_command("diff --help").stdout.contains("--ignore NAME")
+    succeed(["diff wed.tree thu.tree -o c"])
+    expect run_command("show c --ignore ssl").exit_code == 2
+    expect run_command("apply wed.tree c -o new --ignore ssl").exit_code == 2
+  })
+}
+
+test "apply restores the ignored settings too, and they still have to fit" with scenarios {
+  with_reboots(() => {
+    succeed([
+      "diff wed.tree thu.tree --ignore boot_time -o thu",
+      "diff thu.tree fri.tree --ignore boot_time --ignore uptime -o fri",
+      "apply wed.tree thu -o thu.again",
+      "apply wed.tree thu fri -o fri.again",
+    ])
+
+    expect read_file_bytes("thu.again") == read_file_bytes("thu.tree")
+    expect read_file_bytes("fri.again") == read_file_bytes("fri.tree")
+    expect run_command("apply wed.tree thu fri fri -o new") == misfit("fri")
+  })
+}
+
+test "whatever is ignored, diff and show leave out just that, and apply loses nothing" (
+  machines: List<(Row, Turn)>,
+  is_ignored: [Bool; 4],
+) with scenarios {
+  (earlier, later) = two_nights(machines)
+  names = samples.chosen_names(is_ignored)
+  expected = plain.diff(plain.read_without(earlier, names), plain.read_without(later, names))
+  with_tool(() => {
+    expect run_command("pack - -o a", input: "{earlier}[spare]\n").exit_code == 0
+    expect run_command("pack - -o b", input: "{later}[spare]\n").exit_code == 0
+    expect_diff("a b" + names.map(name => " --ignore {name}").join(""), expected.utf8_lossy())
+    succeed(["apply a c -o again"])
+    expect read_file_bytes("again") == read_file_bytes("b")
   })
 }

@@ -25,6 +25,10 @@ pub type Row = [Value; 4]
 
 pub const setting_names: List<Text> = ["a", "a.b", "ab", "z"]
 
+pub fn chosen_names(is_chosen: [Bool; 4]) -> List<Text> {
+  List.filled_by(4, at => at).filter(at => is_chosen[at]).map(at => setting_names[at])
+}
+
 pub fn machine_name(number: Int) -> Text { "m{number.zero_pad(4)}" }
 
 pub fn settings_text(row: Row) -> Text {
