@@ -877,3 +877,18 @@ test "whatever is ignored, diff and show leave out just that, and apply loses no
     expect read_file_bytes("again") == read_file_bytes("b")
   })
 }
+
+// The first release that could ignore settings wrote this, so never make it again.
+const saved_ignoring: [u8] = embed "saved/friday.changes"
+
+test "a saved change file still ignores its settings, and applies" with scenarios {
+  with_reboots(() => {
+    write_file("saved", saved_ignoring)
+    expect run_command("show saved") == CommandResult {
+      stdout: "changed 2\n- uptime=1\n+ uptime=2\n[db-1]\n[db-2]\nchanged 1\n- uptime=1\n[web-2]\n",
+    }
+
+    succeed(["apply thu.tree saved -o new"])
+    expect read_file_bytes("new") == read_file_bytes("fri.tree")
+  })
+}

@@ -12,6 +12,7 @@ from collections import defaultdict, namedtuple
 PROGRAM = os.environ["PROGRAM"]
 SETTINGS, NIGHTS = map(int, sys.argv[1:] or [100, 3])
 MACHINES, CHANGED, REPLACED = 100_000, 3000, 20
+IGNORED = ["key0", "motd", "b.some_option001", "nobody_has_this"]
 rng = random.Random(1)
 
 # A machine has one layer of each level, and the rest of its settings are its own.
@@ -72,7 +73,7 @@ def pack(fleet, archive):
     return summary
 
 
-def expected_diff(old, new):
+def expected_diff(old, new, ignored=()):
     holders, blocks = defaultdict(list), defaultdict(list)
     for name in sorted(name for name in old.keys() & new.keys() if old[name] is not new[name]):
         before, after = dict(old[name].own), dict(new[name].own)
@@ -80,6 +81,9 @@ def expected_diff(old, new):
             if earlier is not later:
                 before.update(earlier.settings)
                 after.update(later.settings)
+        for setting in ignored:
+            before.pop(setting, None)
+            after.pop(setting, None)
         for setting in {setting for setting, _ in before.items() ^ after.items()}:
             holders[setting, before.get(setting), after.get(setting)].append(name)
     for change, names in holders.items():
@@ -120,8 +124,17 @@ def check_night(old, new, night):
     return summary
 
 
-def check_apply(first, last, summary):
-    changes = [f"{night}.changes" for night in range(first + 1, last + 1)]
+def check_ignoring(old, new, night):
+    archives, expected = [f"{night - 1}.tree", f"{night}.tree"], expected_diff(old, new, IGNORED)
+    options = [word for name in IGNORED for word in ("--ignore", name)]
+    assert run("diff", *archives, *options) == expected
+    assert run("diff", *archives, *options, "-o", f"{night}.ignoring") == b""
+    assert run("show", f"{night}.ignoring") == expected
+    assert os.path.getsize(f"{night}.ignoring") <= os.path.getsize(f"{night}.changes") + 100
+
+
+def check_apply(first, last, summary, suffix="changes"):
+    changes = [f"{night}.{suffix}" for night in range(first + 1, last + 1)]
     assert run("apply", f"{first}.tree", *changes, "-o", "again.tree") == summary
     assert filecmp.cmp("again.tree", f"{last}.tree", shallow=False)
 
@@ -132,6 +145,10 @@ for number in range(1, NIGHTS + 1):
     nights.append(ordinary_night(nights[-1], number))
     packed = check_night(*nights[-2:], number)
 check_apply(0, NIGHTS, packed)
+check_ignoring(*nights[-2:], NIGHTS)
 
-packed = check_night(nights[-1], rollout(nights[-1]), NIGHTS + 1)
+nights.append(rollout(nights[-1]))
+packed = check_night(*nights[-2:], NIGHTS + 1)
 check_apply(NIGHTS, NIGHTS + 1, packed)
+check_ignoring(*nights[-2:], NIGHTS + 1)
+check_apply(NIGHTS - 1, NIGHTS + 1, packed, "ignoring")

@@ -190,3 +190,12 @@ expect_exit 2 "$PROGRAM" show .
 printf '[\377]\n\376=\377\n' | expect_exit 0 "$PROGRAM" pack - -o other.tree
 expect_exit 0 "$PROGRAM" diff raw.tree other.tree
 printf 'changed 1\n- \376=\000\r\n+ \376=\377\n[\377]\n' | cmp - out
+
+# So has a name to ignore, even if it isn't text.
+expect_exit 0 "$PROGRAM" diff raw.tree other.tree --ignore "$(printf '\377')"
+printf 'changed 1\n- \376=\000\r\n+ \376=\377\n[\377]\n' | cmp - out
+expect_exit 0 "$PROGRAM" diff raw.tree other.tree --ignore "$(printf '\376')"
+cmp out /dev/null
+expect_exit 0 "$PROGRAM" diff raw.tree other.tree --ignore "$(printf '\376')" -o changes
+expect_exit 0 "$PROGRAM" show changes
+cmp out /dev/null
