@@ -71,6 +71,16 @@ A `-` line has a setting's old value and a `+` line its new one, and an absent s
 Changes that happened on exactly the same machines share a block. Blocks with more machines come
 first, and a tie goes to the earlier name where their machines first differ.
 
+### Ignoring noisy settings
+`fleettree diff OLD NEW --ignore boot_time` compares as if no machine had a setting of that name.
+Repeat the option for each name. A name is matched whole, byte for byte, so that one doesn't cover
+`boot_time.source`. One that's empty or has a `=` is a wrong command line. Removed and added
+machines are still listed.
+
+With `-o`, the change file remembers the names, and `show` leaves them out too. **The ignored
+changes are still in the file,** so that `apply` restores the whole night. Ignoring a setting
+doesn't make the file smaller, or keep a secret out of it.
+
 ### The nightly routine
 Keep the first night's archive, the latest one, and a change file for each night between. To start:
 
@@ -82,7 +92,7 @@ Then each night:
     night=changes/$(date -u +%FT%H%M%S)
     collect > fleet.txt &&
       fleettree pack fleet.txt -o tonight.tree &&
-      fleettree diff latest.tree tonight.tree -o "$night" &&
+      fleettree diff latest.tree tonight.tree --ignore boot_time -o "$night" &&
       mv tonight.tree latest.tree &&
       fleettree show "$night"
 
@@ -165,7 +175,11 @@ time of `diff -o` and `apply` goes to SHA-256, so they're slower on a processor 
 instructions for it. `diff` holds 128 machines for each core, so very large machines cost memory
 here too. A change file is the printed text, an archive of the added machines, and under 200 bytes.
 
+`--ignore` adds next to nothing on an ordinary night, and about 0.1 s to `diff` or `show` if all get
+12 new values of their own. Its change file is the usual one, plus the names.
+
 `pack` writes format 2, which the first release can't read. Format 1 still opens, but more slowly.
+A release from before `--ignore` takes a change file that was made with it as damaged.
 
 ## How it works
 - src/reading.stet and src/scanner.stet read the text on all cores, and src/merging.stet puts the
@@ -178,7 +192,8 @@ here too. A change file is the printed text, an archive of the added machines, a
 - src/layout.stet and src/blockfile.stet describe the file. It's in small blocks with their own
   checksums, and `get` (src/lookup.stet) reads only those that it needs.
 - src/comparing.stet compares two archives a few machines at a time, as the text that `unpack` would
-  print (src/listing.stet).
+  print (src/listing.stet). src/ignoring.stet takes the ignored settings out of the finished diff,
+  for both `diff` and `show`.
 - A change file (src/change_file.stet) has a *fingerprint* of the settings before and after, which
   is a sum of each machine's SHA-256. `apply` replays the diff's text (src/night.stet), and hands
   the machines to `pack`'s own reader.
@@ -221,6 +236,11 @@ empty value has a line. This is about format 2, except where format 1 is named.
   difference, once, and nothing else, with absent and empty kept apart. Putting those changes into
   the earlier settings gives exactly the later ones. Splitting a machine's text into settings,
   gathering the changes into blocks, and printing and parsing those are only tested.
+- **`--ignore`.** Given a diff's blocks, those that are kept have no change to an ignored setting.
+  They have every other change, as often as before and on the same machines, and every removed and
+  added machine, all in the same order. A block with no changes left is dropped. With no names to
+  ignore, the text isn't touched. Reading the names from the command line, parsing and printing the
+  blocks, and that `diff` and `show` print that result are only tested.
 - **`apply` saves nothing from a bad change file.** If it saves, each file that it decoded had the
   right CRC-64, the first had OLD's fingerprint, and each later one had the fingerprint that the one
   before it ends with. It's only tested that these are the files that were named, that damage
@@ -241,13 +261,14 @@ If either check fails, the command panics and saves nothing. That they pass is o
 
 ### Checked for every change file
 - **Before it's saved,** `diff -o` applies it to OLD, and panics unless the result has NEW's
-  fingerprint.
+  fingerprint, which covers ignored settings too.
 - **When it's applied,** the result has to have the fingerprint that the last file ends with, or
   `apply` reports damage and saves nothing.
 
 ### Only tested
-- `diff` prints what a plain version of it does, and `show` the same. `apply` saves the same bytes
-  as `pack`. All three are also tried on 100,000 machines.
+- `diff` prints what a plain version of it does, and `show` the same. With `--ignore`, that's the
+  plain diff of snapshots that lack those settings. `apply` saves the same bytes as `pack`, whatever
+  was ignored. All three are also tried on 100,000 machines.
 - Snapshots are read as a plain reader reads them, mistakes included, however they're divided among
   cores.
 - A snapshot that ends inside a line is refused, wherever it's cut, from a file or a pipe.
@@ -260,7 +281,7 @@ If either check fails, the command panics and saves nothing. That they pass is o
 - The clustering finds a hierarchy that was planted, and `get` reads little.
 - A few machines that are far larger than the rest don't make `pack` slow.
 - A flipped bit or a file that's cut short is reported. `get` only notices damage in what it reads.
-- Archives that earlier releases saved, in both formats, still open, as does a change file
+- Archives that earlier releases saved, in both formats, still open, as do change files
   (src/saved).
 - After a crash, a power cut or a failing disk, the archive or change file is the old one or the new
   one.
