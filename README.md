@@ -202,51 +202,56 @@ A release from before `--ignore` takes a change file that was made with it as da
   are.
 
 ## What's proved, checked and tested
-An archive *gives* a machine its own value of a setting, if it has one, or else the value that's set
-nearest its leaf. If that's a removal, or there's none, the setting is absent and has no line. An
+That every machine gets back its own settings rests on three steps. Reading the snapshot is tested,
+and loosely checked on every run. The archive is checked in full against what was read, before it's
+saved. And `get` and `unpack` are proved to find the settings that the archive holds.
+
+An archive *gives* a machine the value that's set nearest to it in the tree, starting with the
+machine itself. If that's a removal, or there's none, the setting is absent and has no line. An
 empty value has a line. This is about format 2, except where format 1 is named.
 
 ### Proved
-- **`get`** prints just the settings that the archive gives a machine of that name, if it succeeds
-  and the file doesn't change as it's read. In an archive that `pack` saved, it never overlooks a
-  machine. That it doesn't refuse a sound archive is only tested.
-- **`unpack`** makes, for each batch of 32 machines, just their names and the settings that the
-  archive gives them. Writing out each batch once and in order is only tested, and so is that it
-  doesn't refuse a sound archive.
-- **Fewest overrides.** Given a setting's value at each leaf of the chosen binary tree, the
-  overrides that are placed give each leaf that value, and no other placement has fewer, counting
-  one for each value that only one machine has. That covers both versions of the code. Finding the
-  leaves' values is only tested, and so is that dropping the empty groups and writing the file add
-  no overrides.
-- **Groups and depth.** In the tree that's built, every group has an override of its own. No machine
-  of a fleet of up to 100,000 has over 56 groups above it, whichever way the fleet is clustered, and
-  a fleet that's a fifth larger adds about one. That the file has this same tree is only tested.
-- **No crash on any bytes.** No file can make the code panic that opens an archive, decodes it,
-  looks up a machine or makes `unpack`'s text. The same goes for decoding format 1 and looking up a
-  machine in it, and for decoding a change file and parsing its text. It could still run out of
-  memory. Printing `tree`'s outline, converting format 1, comparing archives and replaying changes
-  are only tested.
-- **`pack`'s exit code.** It only succeeds if it has saved the archive where it was asked to, and it
-  never fails after that, even if its summary can't be printed. A save that fails on a failing disk
-  may still have replaced the archive. The same goes for `apply`, and for `diff -o`'s change file.
+For every command, three things are only tested: reading the command line, choosing the exit code
+for a failure, and that sound input isn't refused.
+
+- **`get`** prints just the settings that the archive gives the named machine, if it succeeds and
+  the file doesn't change as it's read. Its search never overlooks a machine in an archive that
+  `pack` saved.
+- **`unpack`** works out just the machines' names and the settings that the archive gives them, 32
+  machines at a time. That it prints each of those batches once, in order, is only tested.
+- **Fewest overrides.** Given the chosen tree and each machine's value of a setting, the overrides
+  give every machine that value, and no fewer could. A value that only one machine has counts as
+  one override. Finding the machines' values is only tested, and so is that dropping the empty
+  groups and writing the file add no overrides.
+- **Groups and depth.** In the tree that's built, every group has an override of its own. In a fleet
+  of up to 100,000, no machine has over 56 groups above it, and a fleet that's a fifth larger adds
+  about one. That the file has this same tree is only tested.
+- **No crash in decoding a file.** Whatever bytes a file has, these steps can't panic: decoding an
+  archive of either format, looking up a machine in it, making `unpack`'s text, and decoding and
+  parsing a change file. They could still run out of memory. The other steps are only tested,
+  including reading a snapshot, printing `tree`'s outline, converting format 1, comparing archives,
+  hiding ignored settings and replaying changes.
+- **Success means saved.** `pack`, `apply` and `diff -o` only succeed if they've saved their file,
+  and never fail after that, even if a summary can't be printed. But a save that fails on a failing
+  disk may still have replaced the file.
 - **No empty archive.** If no machines were read from the snapshot, or none are left after
   `apply`'s changes, nothing is saved.
-- **`diff`'s comparisons.** The machines that it takes as removed, added and in both are just those,
-  each once. Given one machine's sorted settings on two nights, the changes that it finds are every
-  difference, once, and nothing else, with absent and empty kept apart. Putting those changes into
-  the earlier settings gives exactly the later ones. Splitting a machine's text into settings,
-  gathering the changes into blocks, and printing and parsing those are only tested.
-- **`--ignore`.** Given a diff's blocks, those that are kept have no change to an ignored setting.
-  They have every other change, as often as before and on the same machines, and every removed and
-  added machine, all in the same order. A block with no changes left is dropped. With no names to
-  ignore, the text isn't touched. Reading the names from the command line, parsing and printing the
-  blocks, and that `diff` and `show` print that result are only tested.
-- **`apply` saves nothing from a bad change file.** If it saves, each file that it decoded had the
-  right CRC-64, the first had OLD's fingerprint, and each later one had the fingerprint that the one
-  before it ends with. It's only tested that these are the files that were named, that damage
-  changes the checksum, and that different settings have different fingerprints.
-- **Format 1.** The overrides that `get` decodes are sorted, and of those on the path it reads, the
-  nearest to the leaf decides each setting. Finding that path and its values is only tested.
+- **`diff`'s comparisons.** It tells correctly which machines were removed, which were added and
+  which are in both archives, and takes each once. Given one machine's sorted settings on two
+  nights, it finds every difference, once, and nothing else, with absent and empty kept apart.
+  Making those changes to the earlier settings gives exactly the later ones. Splitting a machine's
+  text into settings, gathering the changes into blocks and printing those are only tested.
+- **`--ignore`'s filter.** Given a diff's blocks, it drops just the changes to ignored settings, and
+  any block that this leaves with no changes. Every other change stays, on the same machines, as
+  does every removed and added machine, all in the same order. With no names to ignore, the text
+  isn't touched. Reading the blocks from the diff's text, and that `diff` and `show` print what the
+  filter leaves, are only tested.
+- **`apply` checks its change files before it saves.** Each one that it read had the right checksum.
+  The first was made from settings with the archive's fingerprint, and each later one from the
+  fingerprint that the one before it ends with. It's only tested that these are the files that were
+  named, that damage changes the checksum, and that different settings have different fingerprints.
+- **`get` on format 1.** Of the overrides that it reads on the way from a machine to the root, the
+  nearest decides each setting. Finding that way, and the values themselves, is only tested.
 
 ### Checked on every `pack` and `apply`
 If either check fails, the command panics and saves nothing. That they pass is only tested. For
@@ -254,7 +259,6 @@ If either check fails, the command panics and saves nothing. That they pass is o
 - **The archive against what was read.** It's proved that the only file these commands save is an
   archive that passed this check. It's also proved what passing means: the archive has just the
   machines that were read, and gives each just its settings, with absent and empty ones kept apart.
-  So what `get` and `unpack` are proved to print is what was read.
 - **What was read against the snapshot's bytes.** A checksum of each machine's lines is worked out
   from both (src/tally.stet). It's an 8-bit sum, so it can miss a slip, such as two bytes that
   change places. Nothing about it, or about reading a snapshot, is proved.
@@ -265,6 +269,9 @@ If either check fails, the command panics and saves nothing. That they pass is o
 - **When it's applied,** the result has to have the fingerprint that the last file ends with, or
   `apply` reports damage and saves nothing.
 
+Both checks are about the settings that the changes lead to. Neither looks at the old values that
+`show` prints, and `diff` without `-o` has no such check.
+
 ### Only tested
 - `diff` prints what a plain version of it does, and `show` the same. With `--ignore`, that's the
   plain diff of snapshots that lack those settings. `apply` saves the same bytes as `pack`, whatever
@@ -274,8 +281,8 @@ If either check fails, the command panics and saves nothing. That they pass is o
 - A snapshot that ends inside a line is refused, wherever it's cut, from a file or a pipe.
 - A snapshot file that changes as it's read is refused, within the limits that NOTES.md gives, and
   no command replaces a file that it's reading.
-- A new archive is private, even as it's written, and one that's replaced keeps its mode. So is a
-  change file, which is only tested once it's whole.
+- A new archive or change file is private, and one that's replaced keeps its mode. An archive is
+  also tested to be private as it's written.
 - The tree that's left when the empty groups are gone has the fewest overrides. That's compared with
   a plain method on generated fleets, and for ten settings of a saved archive of 100,000 machines.
 - The clustering finds a hierarchy that was planted, and `get` reads little.
