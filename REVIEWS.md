@@ -1,5 +1,68 @@
 # Reviews
 
+## 2027-01-09, at 197d58c
+**One bug, which costs space.** No settings were lost or wrong. This looked where the review below
+didn't, and that one's six questions are still open.
+
+### Bug: a large fleet's identical machines aren't grouped, if kinds differ in what they lack
+**Input.** 100,000 machines of 40 kinds. Each kind lacks 25 of the same 1,000 settings.
+
+    python3 -c '
+    kinds = ["".join(f"pkg{s}=1\n" for s in range(1000) if s // 25 != k) for k in range(40)]
+    for m in range(100_000): print(f"[m{m}]\n{kinds[m % 40]}", end="")
+    ' | fleettree pack - -o fleet.tree
+
+**The right answer** is about 2,000 overrides: a root that sets 1,000, and a group for each kind
+that removes 25. SPEC.md says that similar machines are clustered, and README.md that a planted
+hierarchy is found. A heuristic may miss the best tree, but this one is a thousand times worse, on
+machines that are exact copies. The first release (d4f8fcc) finds the right one.
+
+**What it did.** It exits with 0, and `tree` shows 92,240 machines that each repeat their kind's 25
+removals. One machine more is enough to bring this on:
+
+| Machines | Overrides | Bytes | First release's overrides | Its bytes |
+|-|-|-|-|-|
+| 83,886 | 2,000 | 417,978 | 2,000 | 402,203 |
+| 83,887 | 1,990,450 | 3,440,606 | 2,000 | 402,206 |
+| 100,000 | 2,310,300 | 4,005,143 | 2,000 | 477,407 |
+
+If a kind has `=0` for its 25 settings, instead of lacking them, there are 2,000. Less tidy fleets
+of 100,000 suffer too, so try these after a fix:
+- Each machine has a host name, one of 6 sites with 50 settings, and one of 300 images that lacks a
+  random 5% of 900 packages: 1,997,046 overrides, against the first release's 177,359.
+- Each has the first n of 2,000 patches, for a random n: 145,761, against 7,478.
+- Machine m has `rack={m // 40}` and the 30 settings of role `m % 8`, and every 5,003rd also has the
+  same 50,000 users: 970,444, against 70,462.
+
+### What I tried
+- **Earlier releases.** 1,405 random fleets of three nights, packed by today's program and by one of
+  three earlier releases, and then mixed in `get`, `unpack`, `diff`, `show` and `apply`, against a
+  plain model. Their sizes were at the edges of blocks and bit widths, and they ran with
+  `STET_CORES` from 1 to 256. `pack`'s summary agreed with `tree`.
+- **How good the tree is.** About twenty fleets of up to 100,000 machines with a known structure,
+  against the first release. That found the bug. Nine were also read and applied from format 1.
+- **Long and large.** Two runs of 365 nights on 100,000 machines, a 4.8 GB archive and a 2.4 GB
+  change file. Each came back exactly, and no `pack` or `apply` that I timed took over 15 s.
+- **Names.** About 40 odd file names in each position, odd ways to write options, and 1,600 odd
+  characters as machines and as ignored names.
+- **Surroundings.** Limits on file size, open files, stack and memory, sockets and non-blocking
+  pipes, odd umasks, and valgrind's processor. Each gave the right answer or an error.
+
+### For the owner to decide
+1. **`apply`'s memory grows with every night, and fast if a setting is noisy.** With one `uptime`
+   that changes on all 100,000 machines, a year took 5.9 GB, and ran out under a 4 GB limit. With
+   12 such settings, 30 nights took 4 GB, where README.md's quiet month takes 250 MB. `--ignore`
+   hides the cause: `show` prints nothing, though each change file is four times the size of a whole
+   archive. Should README.md say when to keep whole archives instead?
+2. **A value can erase lines of a diff on a terminal.** `diff` prints control bytes as they are. A
+   machine that changes `admin`, and sets `motd` to the bytes `ESC[3A ESC[G ESC[J` with no spaces,
+   tells the terminal to wipe both changes. Should they be escaped on a terminal?
+3. **The nightly routine leaves every password readable.** Under umask 022, `collect > fleet.txt`
+   makes a 0644 file, which stays beside the 0600 archives. Should it start with `umask 077`?
+4. **`get` can read nearly the whole archive,** which NOTES.md's rule 5 says it doesn't. With 250
+   kinds of 400 machines, and 1,000 values of 32 bytes for each kind, it read 8.3 of 9.3 MB to print
+   38 KB. That took only 3 ms from the system's cache, so I don't count it as a bug.
+
 ## 2027-01-09, at 10821a6
 **No bug found.**
 
