@@ -1,0 +1,62 @@
+#!/usr/bin/env python3
+# Checks that $PROGRAM finds about as good a tree as the first release did, for fleets of several
+# shapes and sizes.
+import os
+import random
+import subprocess
+
+PROGRAM = os.environ["PROGRAM"]
+
+
+def lines(prefix, numbers, value=1):
+    return "".join(f"{prefix}{number}={value}\n" for number in numbers)
+
+
+def kinds(count, _rng):
+    """Each kind lacks 25 of the same 1,000 settings."""
+    texts = [lines("pkg", (s for s in range(1000) if s // 25 != kind)) for kind in range(40)]
+    return (texts[m % 40] for m in range(count))
+
+
+def images(count, rng):
+    sites = [lines("site", range(50), site) for site in range(6)]
+    texts = [lines("pkg", (s for s in range(900) if rng.random() >= 0.05)) for _ in range(300)]
+    return (f"host=m{m}\n{rng.choice(sites)}{rng.choice(texts)}" for m in range(count))
+
+
+def patches(count, rng):
+    texts = [lines("patch", range(n)) for n in range(2001)]
+    return (rng.choice(texts) for _ in range(count))
+
+
+def users(count, _rng):
+    roles = [lines("role", range(30), role) for role in range(8)]
+    text = lines("user", range(50_000))
+    return (f"rack={m // 40}\n{roles[m % 8]}{'' if m % 5003 else text}" for m in range(count))
+
+
+def overrides(machines):
+    command = [PROGRAM, "pack", "-", "-o", "fleet.tree"]
+    with subprocess.Popen(command, stdin=subprocess.PIPE, stdout=subprocess.PIPE) as pack:
+        for m, text in enumerate(machines):
+            pack.stdin.write(f"[m{m}]\n{text}".encode())
+        summary, _ = pack.communicate()
+    assert pack.returncode == 0
+    return int(dict(map(bytes.split, summary.splitlines()))[b"overrides"])
+
+
+# How many overrides the first release gave each size of fleet.
+FIRST_RELEASE = {
+    kinds: {20_000: 2000, 100_000: 2000},
+    images: {20_000: 97_611, 50_000: 127_409, 100_000: 177_956},
+    patches: {5000: 7366, 20_000: 7462, 100_000: 7469},
+    users: {50_000: 60_452, 100_000: 70_462},
+}
+
+worse = []
+for shape, sizes in FIRST_RELEASE.items():
+    for count, first in sizes.items():
+        found = overrides(shape(count, random.Random(1)))
+        if found > 1.1 * first:
+            worse.append(f"{count} {shape.__name__}: {found} overrides against {first}")
+assert not worse, "\n".join(worse)
