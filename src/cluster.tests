@@ -1,6 +1,8 @@
 import random
 import ./family { Family }
-import ./samples { Row, machine_name, parse, parse_in_turns, snapshot_text }
+import ./samples {
+  Row, machine_name, parse, parse_in_turns, snapshot_text, named_machines, varied_settings,
+}
 import ./shape { Shape }
 
 // Tries a fleet as it is, and then as if it were large.
@@ -121,6 +123,29 @@ test "factors and slabs need no more overrides than plain rounds" {
   in_slabs = Family.of(fleet, Shape.of(choose_merges(fleet, 500, 0)))
   expect in_slabs.override_count()
     <= Family.of(fleet, Shape.of(choose_merges(fleet))).override_count()
+}
+
+fn override_count(fleet: Fleet, merges: [Merge]) -> Int {
+  Family.of(fleet, Shape.of(merges)).override_count()
+}
+
+// The clustering is a heuristic, so the seeds are fixed. Slabs can put two ways of differing in the
+// costlier order, so one fleet has more leeway than all of them together.
+test "however machines differ, a large fleet's tree is about as good as plain rounds make it" {
+  set_time_limit(120s)
+  is_far_too_large = each(true, false)
+  var total = 0, plain_total = 0
+  for seed in 0..30 {
+    fleet = parse(named_machines(varied_settings(seed, 1500)).join(""))
+    most_marks = if is_far_too_large { 0 } else { traits.mark_count(fleet) - 1 }
+    found = override_count(fleet, choose_merges(fleet, 500, most_marks))
+    plain = override_count(fleet, choose_merges(fleet))
+    expect 4 * found <= 5 * plain
+    total += found
+    plain_total += plain
+  }
+
+  expect 20 * total <= 21 * plain_total
 }
 
 fn height(merges: [Merge]) -> Int {

@@ -1,4 +1,4 @@
-import ./samples { machine_name, parse }
+import ./samples { machine_name, named_machines, parse, varied_settings }
 
 test "a pack is one factor, even on a machine that has lost one of its lines" {
   var text = ""
@@ -44,4 +44,12 @@ test "thinning keeps heavy and rare factors, and the weight of the rest" {
   factors.push(Factor { holders: 2, weight: 1 })
   thin_out(edit factors, 1000)
   expect factors.map(factor => factor.weight) == [9] + List.filled(most_marks - 1, 3) + [1]
+}
+
+// What only one machine has can't bring two together, so each of these has a copy.
+test "machines have the same profile just if they have the same settings" (seed: u32, size: u8) {
+  settings = varied_settings(seed, Int(size) + 1).repeat(2)
+  found = traits_of(parse(named_machines(settings).join(""))) else return
+  pairs = Set.of(List.filled_by(settings.size, at => (settings[at], found.profiles[at])))
+  expect Set.of(found.profiles).size == pairs.size and Set.of(settings).size == pairs.size
 }

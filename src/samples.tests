@@ -1,4 +1,5 @@
 // Generated fleets for the tests, and the snapshots that a plain writer makes of them.
+import random
 import ./blockfile
 import ./compress
 import ./deltas
@@ -64,6 +65,43 @@ pub fn two_nights(machines: [(Row, Turn)]) -> (Text, Text) {
   }
 
   (earlier, later)
+}
+
+// The ways in which machines can differ, with some settings whose names start alike.
+type Layer = by_values | by_a_missing_pack | by_missing_lines | by_patches | by_a_rare_pack
+
+// Returns the settings of each kind of machine. A kind that's listed twice is twice as common.
+fn Layer.kinds(self, prefix: Str, edit rng: random.Rng) -> List<Text> {
+  (count, size) = (rng.below(30) + 4, rng.below(6) + 2)
+  match self {
+    :by_values => List.filled_by(count / 2, kind => lines_where(prefix, 3 * size, kind, _ => true))
+    :by_a_missing_pack =>
+      List.filled_by(count, kind => lines_where(prefix, count * size, 1, at => at / size != kind))
+    :by_missing_lines =>
+      List.filled_by(count, _ => lines_where(prefix, 20 * size, 1, _ => rng.below(20) > 0))
+    :by_patches => List.filled_by(4 * count, kind => lines_where(prefix, kind, 1, _ => true))
+    :by_a_rare_pack => List.filled(300, "") + [lines_where(prefix, 200 * size, 1, _ => true)]
+  }
+}
+
+fn lines_where(prefix: Str, count: Int, value: Int, is_there: fn(Int) -> Bool) -> Text {
+  var text = ""
+  for at in 0..count {
+    if is_there(at) { text.add("{prefix}{at}={value}\n") }
+  }
+
+  text
+}
+
+// Returns the settings of machines that differ in two ways, of any sort.
+pub fn varied_settings(seed: Int, count: Int) -> List<Text> {
+  var rng = random.new(u32(seed))
+  layers = ["a", "b"].map(prefix => Layer.all[rng.below(Layer.all.size)].kinds(prefix, edit rng))
+  List.filled_by(count, _ => layers.map(kinds => kinds[rng.below(kinds.size)]).join(""))
+}
+
+pub fn named_machines(settings: [Text]) -> List<Text> {
+  List.filled_by(settings.size, at => "[{machine_name(at)}]\n{settings[at]}")
 }
 
 // The scanner is given a line at a time, so that it numbers each as soon as it can.
