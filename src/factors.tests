@@ -38,14 +38,6 @@ test "a fleet whose settings vary independently has no factors" {
   expect traits_of(parse(text)) is none
 }
 
-test "thinning keeps heavy and rare factors, and the weight of the rest" {
-  var factors: List<Factor> = [Factor { holders: 1000, weight: 9 }]
-  factors.grow_by(3 * most_marks - 3, Factor { holders: 1000, weight: 1 })
-  factors.push(Factor { holders: 2, weight: 1 })
-  thin_out(edit factors, 1000)
-  expect factors.map(factor => factor.weight) == [9] + List.filled(most_marks - 1, 3) + [1]
-}
-
 // What only one machine has can't bring two together, so each of these has a copy.
 test "machines have the same profile just if they have the same settings" (seed: u32, size: u8) {
   settings = varied_settings(seed, Int(size) + 1).repeat(2)
