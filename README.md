@@ -185,9 +185,10 @@ A release from before `--ignore` takes a change file that was made with it as da
 - src/reading.stet and src/scanner.stet read the text on all cores, and src/merging.stet puts the
   results together. A machine's shared lines are a set of bits, and its own values are kept as text.
 - src/cluster.stet chooses the tree. That's a heuristic, so a better tree may exist. It compares
-  machines by their values (src/traits.stet), as the first release did, and finds the same tree. But
-  if a fleet is large and its lines come in packs, such as a role's, it compares them by those
-  (src/factors.stet).
+  machines by their values (src/traits.stet), as the first release did, and finds the same tree. A
+  large fleet takes a shortcut. If many of its machines are identical, those are merged first
+  (src/twins.stet). Otherwise, if its lines come in packs, such as a role's, it's compared by those,
+  and by where each machine strays from them (src/factors.stet).
 - src/parsimony.stet places the overrides, and src/family.stet drops the groups that got none.
 - src/layout.stet and src/blockfile.stet describe the file. It's in small blocks with their own
   checksums, and `get` (src/lookup.stet) reads only those that it needs.
@@ -286,6 +287,8 @@ Both checks are about the settings that the changes lead to. Neither looks at th
 - The tree that's left when the empty groups are gone has the fewest overrides. That's compared with
   a plain method on generated fleets, and for ten settings of a saved archive of 100,000 machines.
 - The clustering finds a hierarchy that was planted, and `get` reads little.
+- Fleets of up to 100,000 whose kinds differ in what they lack, in their patches or in a rare, huge
+  pack get at most a tenth more overrides than the first release gave them, with drift or without.
 - A few machines that are far larger than the rest don't make `pack` slow.
 - A flipped bit or a file that's cut short is reported. `get` only notices damage in what it reads.
 - Archives that earlier releases saved, in both formats, still open, as do change files

@@ -3,15 +3,17 @@
 // Comparing all pairs would be too slow, so each round compares a cluster with just a few others
 // that have its rarest traits. This is a heuristic: a poor choice costs space, and nothing else.
 //
-// A large fleet is described by factors, if it has them (see factors.stet). It's then cut into
-// slabs of similar machines, which have a few rounds each on all cores, until what's left is small.
+// A large fleet of few kinds is first made small, by merging identical machines (see twins.stet).
+// Any other is described by factors, if it has them (see factors.stet). It's then cut into slabs of
+// similar machines, which have a few rounds each on all cores, until what's left is small.
 import parallel
 import ./factors
-import ./fleet { Fleet }
+import ./fleet { Entry, Fleet, each_line }
+import ./known_lines { mix }
 import ./shape { Merge, cluster_height }
 import ./traits { Profile, Traits }
 
-part rounds, slabs, proofs/cluster
+part rounds, slabs, twins, proofs/cluster
 
 // A fleet whose profiles add up to no more than this is quick enough without factors.
 const most_plain_marks = 2 << 20
@@ -65,7 +67,12 @@ pub fn choose_merges(
     every cluster: u32 { cluster_height(result, count, cluster) <= most_depth(count) }
   }
 
-  is_large = fleet.machines.size > most_together and traits.mark_count(fleet) > most_marks
+  marks = traits.mark_count(fleet)
+  is_large = fleet.machines.size > most_together and marks > most_marks
+  if is_large and merge_by_kinds(fleet, most_marks * fleet.machines.size / marks) is some(all) {
+    return all
+  }
+
   packs = if is_large { factors.traits_of(fleet) } else { none }
   has_packs = packs is not none
   Traits { profiles, weights } = (packs else traits.traits_of(fleet))

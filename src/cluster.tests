@@ -5,9 +5,13 @@ import ./samples {
 }
 import ./shape { Shape }
 
-// Tries a fleet as it is, and then as if it were large.
+// Tries a fleet as it is, as if it were large, and as if it were large but of few kinds.
 fn merges_of(fleet: Fleet) -> List<Merge> {
-  if each(false, true) { choose_merges(fleet, 30, 0) } else { choose_merges(fleet) }
+  match each(0, 1, 2) {
+    0 => choose_merges(fleet)
+    1 => choose_merges(fleet, 30, 0)
+    else => merge_by_kinds(fleet, 3 * fleet.machines.size / 4) else choose_merges(fleet)
+  }
 }
 
 fn family_of(text: Str) -> Family {
@@ -118,6 +122,22 @@ test "slabs make one tree, whatever order the fleet was read in" (seed: u32, siz
   expect choose_merges(parse_in_turns(machines.join(""), 3, 5, 40), most_together, 0) == merges
 }
 
+test "machines are of one kind just if they have the same lines, however they were read" (
+  seed: u32,
+  size: u8,
+) {
+  settings = varied_settings(seed, Int(size) + 1).repeat(2)
+  var machines = named_machines(settings), rng = random.new(seed)
+  rng.shuffle(edit machines)
+  kinds = kinds_of(parse_in_turns(machines.join(""), 3, 5, 40))
+  expect kinds == settings.map(text => u32(settings.find(text) else panic("it's one of them")))
+}
+
+test "a machine's own values don't set it apart, but lacking a shared setting does" {
+  expect kinds_of(parse("[a]\nid=1\nx=1\n[b]\nid=2\nx=1\n[c]\nx=2\n[d]\nx=3\n[e]\n"))
+    == [0, 0, 2, 2, 4]
+}
+
 test "factors and slabs need no more overrides than plain rounds" {
   fleet = parse(layered_machines(1, 1500).join(""))
   in_slabs = Family.of(fleet, Shape.of(choose_merges(fleet, 500, 0)))
@@ -133,11 +153,11 @@ fn override_count(fleet: Fleet, merges: [Merge]) -> Int {
 // costlier order, so one fleet has more leeway than all of them together.
 test "however machines differ, a large fleet's tree is about as good as plain rounds make it" {
   set_time_limit(120s)
-  is_far_too_large = each(true, false)
+  share = each(0, 25, 99)  // what percent of its marks a small fleet could have
   var total = 0, plain_total = 0
   for seed in 0..30 {
     fleet = parse(named_machines(varied_settings(seed, 1500)).join(""))
-    most_marks = if is_far_too_large { 0 } else { traits.mark_count(fleet) - 1 }
+    most_marks = traits.mark_count(fleet) * share / 100
     found = override_count(fleet, choose_merges(fleet, 500, most_marks))
     plain = override_count(fleet, choose_merges(fleet))
     expect 4 * found <= 5 * plain

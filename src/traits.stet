@@ -21,6 +21,15 @@ pub inline fn has(profile: [u32], wanted: u32) -> Bool {
 pub data Traits { profiles: List<Profile>, weights: List<u32> }
 
 pub fn traits_of(fleet: Fleet) -> Traits {
+  claim result.profiles.size == fleet.machines.size
+
+  traits_of_some(fleet, List.filled_by(fleet.machines.size, machine => u32(machine)))
+}
+
+// The traits are still those of the whole fleet.
+pub fn traits_of_some(fleet: Fleet, machines: [u32]) -> Traits {
+  claim result.profiles.size == machines.size
+
   ranked = rank_traits(fleet.holders)
   var marks = fleet.dictionary.map(setting => List<u32?>.filled(setting.values.size + 1, none))
   for number, entry in ranked { marks[entry.setting][entry.value] = u32(2 * number) }
@@ -30,9 +39,9 @@ pub fn traits_of(fleet: Fleet) -> Traits {
   var places = List<u32?>.filled(fleet.dictionary.size, none)
   for at, setting in expected { places[setting] = u32(at) }
 
-  found = parallel.map(fleet.machines, machine => {
+  found = parallel.map(machines, machine => {
     var profile = List<u32>(), is_present = List.filled(expected.size, false)
-    for number in machine.bundles {
+    for number in fleet.machines[machine].bundles {
       each_line(fleet.bundles[number].word, fleet.bundles[number].bits, line => {
         entry = fleet.lines[line]
         if entry.value != own and marks[entry.setting][entry.value] is some(mark) {

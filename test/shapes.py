@@ -35,6 +35,22 @@ def users(count, _rng):
     return (f"rack={m // 40}\n{roles[m % 8]}{'' if m % 5003 else text}" for m in range(count))
 
 
+def drifting(shape):
+    """Half of the machines lose or change a setting, so that few are copies of each other."""
+    def drifted(text, rng):
+        if not text or rng.randrange(2):
+            return text
+        start = text.rfind("\n", 0, rng.randrange(len(text))) + 1
+        middle, end = text.index("=", start), text.index("\n", start) + 1
+        return text[:start] + rng.choice(["", f"{text[start:middle]}=x\n"]) + text[end:]
+
+    def machines(count, rng):
+        return (drifted(text, rng) for text in shape(count, rng))
+
+    machines.__name__ = f"drifting {shape.__name__}"
+    return machines
+
+
 def overrides(machines):
     command = [PROGRAM, "pack", "-", "-o", "fleet.tree"]
     with subprocess.Popen(command, stdin=subprocess.PIPE, stdout=subprocess.PIPE) as pack:
@@ -51,6 +67,10 @@ FIRST_RELEASE = {
     images: {20_000: 97_611, 50_000: 127_409, 100_000: 177_956},
     patches: {5000: 7366, 20_000: 7462, 100_000: 7469},
     users: {50_000: 60_452, 100_000: 70_462},
+    drifting(kinds): {100_000: 38_829},
+    drifting(images): {100_000: 293_018},
+    drifting(patches): {20_000: 97_212},
+    drifting(users): {100_000: 117_689},
 }
 
 worse = []
