@@ -892,3 +892,41 @@ test "a saved change file still ignores its settings, and applies" with scenario
     expect read_file_bytes("new") == read_file_bytes("fri.tree")
   })
 }
+
+const saturday = "[a]\nadmin=alice\nmotd=hi\nuptime=1\n[b]\npath=C:\\x1b\nuptime=2\n[c]\nuptime=3\n"
+
+const sunday = "[a]\nadmin=mallory\nmotd=\u{1b}[3A\u{1b}[G\u{1b}[J\nuptime=11\n"
+  + "[b]\npath=café\u{8}\u{9b}2J\nuptime=\n[d]\nuptime=4\n"
+
+fn weekend_summary(bytes: Int) -> CommandResult {
+  counts = "machines   3\nsettings   6\ngroups     0\ndepth      0\noverrides  6\n"
+  CommandResult { stdout: "{counts}bytes      {bytes}\n" }
+}
+
+// Runs a test's commands on a machine that has those two nights, and the changes between them.
+fn with_weekend(scene: fn()) {
+  scenarios.run(main, autostart: false, files: [("sat.txt", saturday), ("sun.txt", sunday)], () => {
+    expect run_command("pack sat.txt -o sat.tree") == weekend_summary(193)
+    expect run_command("pack sun.txt -o sun.tree") == weekend_summary(209)
+    expect run_command("diff sat.tree sun.tree -o on.changes") == CommandResult {}
+    expect run_command("diff sun.tree sat.tree --ignore uptime -o back.changes") == CommandResult {}
+    scene()
+  })
+}
+
+fn weekend_diff(motd: Str, path: Str) -> CommandResult {
+  CommandResult {
+    stdout: "removed 1\n[c]\nadded 1\n[d]\nchanged 1\n- admin=alice\n+ admin=mallory\n"
+      + "- motd=hi\n+ motd={motd}\n- uptime=1\n+ uptime=11\n[a]\n"
+      + "changed 1\n- path=C:\\x1b\n+ path={path}\n- uptime=2\n+ uptime=\n[b]\n",
+  }
+}
+
+test "a machine can't wipe its changes from a terminal, and a pipe gets its bytes" with scenarios {
+  command = each("diff sat.tree sun.tree", "show on.changes")
+  with_weekend(() => {
+    expect run_command(command) == weekend_diff("\u{1b}[3A\u{1b}[G\u{1b}[J", "café\u{8}\u{9b}2J")
+    expect run_command(command, has_terminal: true)
+      == weekend_diff(`\x1b[3A\x1b[G\x1b[J`, `café\x08\xc2\x9b2J`)
+  })
+}
