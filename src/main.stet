@@ -9,6 +9,7 @@ import ./blockfile
 import ./change_file { ChangeFile }
 import ./comparing
 import ./compress
+import ./escaping
 import ./fleet { Fleet }
 import ./format
 import ./ignoring { Ignored }
@@ -37,6 +38,17 @@ claim before io.save(_, _, _) {
 claim before io.save(_, _, _) {
   every change_file.restore(_, _) returned fleet { not fleet.machines.is_empty() }
 }
+
+// Nothing that's printed to a terminal can move its cursor back, or erase anything.
+claim before io.write_stdout(text) {
+  escaping.is_harmless(text) or Terminal.is_terminal(:output) returned false
+}
+
+claim before Stdout.write(text) {
+  escaping.is_harmless(text) or Terminal.is_terminal(:output) returned false
+}
+
+claim never uses Stdout except [io.write_stdout, Stdout.write, Stdout.flush, cli.read, cli.report]
 
 claim never uses files except [
   io.save,
