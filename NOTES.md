@@ -24,6 +24,8 @@ None.
 13. `diff` never prints a change to an ignored setting. It shows every other difference, once, and
     nothing else.
 14. `show` prints just what the `diff` that saved the change file would have printed.
+15. No name or value can move a terminal's cursor back, or erase what's printed there. The one
+    exception is `-o /dev/stdout`, which writes a file's exact bytes.
 
 ## Other rules
 - The order of a machine's settings isn't kept. So a name that one machine lists twice is refused,

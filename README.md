@@ -52,6 +52,18 @@ It exits with 1 for a mistake in a snapshot, a file that's damaged or of the wro
 file that doesn't fit. It exits with 2 for a wrong command line or a file that can't be read or
 written, and with 3 if `get` finds no such machine.
 
+### On a terminal
+A name or a value could hold codes that erase what's on your screen. So if standard output is a
+terminal, `get`, `unpack`, `tree`, `diff` and `show` print these bytes as `\x` and two hex digits, as
+in `+ motd=\x1b[3A\x1b[G\x1b[J`:
+
+- each byte of a control character, which is U+0000 to U+001F except tab, and U+007F to U+009F
+- each byte that isn't part of valid UTF-8
+
+All else stays as it is, including backslashes, so `\x1b` may also be just those four characters.
+**Output to a pipe or a file keeps the exact bytes,** even if it ends up on a terminal, as after
+`| cat` or `| tee`. So does `-o /dev/stdout`, even on a terminal.
+
 ### Seeing what changed
 `fleettree diff OLD NEW` prints how two archives' settings differ, whatever their trees or formats.
 It exits with 0 either way, and prints nothing if they're the same.
@@ -216,8 +228,11 @@ For every command, three things are only tested: reading the command line, choos
 for a failure, and that sound input isn't refused.
 
 - **`get`** prints just the settings that the archive gives the named machine, if it succeeds and
-  the file doesn't change as it's read. Its search never overlooks a machine in an archive that
-  `pack` saved.
+  the file doesn't change as it's read. They're escaped only on a terminal. Its search never
+  overlooks a machine in an archive that `pack` saved.
+- **Terminals.** If standard output is one, all that's printed there is valid UTF-8, with no control
+  characters but tabs and line feeds. That leaves out `-o /dev/stdout`, the help and error messages.
+  Escaping leaves text alone if it has no such bytes. How it spells the rest is only tested.
 - **`unpack`** works out just the machines' names and the settings that the archive gives them, 32
   machines at a time. That it prints each of those batches once, in order, is only tested.
 - **Fewest overrides.** Given the chosen tree and each machine's value of a setting, the overrides

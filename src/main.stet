@@ -118,6 +118,22 @@ type Refusal =
 // keep.
 type BadFile { name: Text, problem: Text }
 
+// A pipe or a file gets the exact bytes. Takes whole lines, so that no character is cut in two.
+fn print(text: [u8]) {
+  if Terminal.is_terminal(:output) {
+    io.write_stdout(escaping.escaped(text))
+  } else {
+    io.write_stdout(text)
+  }
+}
+
+// Whether just this text has been printed, which is escaped only on a terminal.
+spec fn has_printed(text: [u8]) -> Bool {
+  (Terminal.is_terminal(:output) returned false and io.printed() == text)
+    or (Terminal.is_terminal(:output) returned true
+      and any escaping.escaped(given) returned shown { given == text and io.printed() == shown })
+}
+
 fn pack(from: Path?, to: Path) {
   claim before io.save(_, bytes, _) {
     any reading.read_snapshot(_) returned fleet { meaning.restores(bytes, fleet) }
@@ -142,7 +158,7 @@ fn pack_and_quit(fleet: Fleet, to: Path) {
   summary = if io.is_same_file(to, "/dev/stdout") { none } else { some(summarize(fleet, packed)) }
   io.save(to, packed.bytes)
   if summary is some(text) {
-    io.write_stdout(text) catch error {
+    print(text) catch error {
       io.print_error("fleettree: the archive was saved, but its summary was lost: {error}")
     }
   }
@@ -171,7 +187,7 @@ fn get(path: Path, machine: Str) {
         and format.version(contents) != old_archive.version {
       any at in 0..format.layout(contents).machines {
         format.machine_name(contents, at) == system.raw_name_bytes(machine)
-          and io.printed() == meaning.settings_text(contents, at)
+          and has_printed(meaning.settings_text(contents, at))
       }
     }
   }
@@ -184,7 +200,7 @@ fn get(path: Path, machine: Str) {
     lookup.look_up(name, file)
   }
 
-  io.write_stdout(found else fail Refusal.unknown_machine(machine))
+  print(found else fail Refusal.unknown_machine(machine))
 }
 
 // Returns an archive's bytes, in today's format.
@@ -203,7 +219,7 @@ fn unpack(path: Path) {
     :in_order,
     0,
     number => printer.batch_text(number),
-    (edit _, take text) => io.write_stdout(text),
+    (edit _, take text) => print(text),
   )
 }
 
@@ -211,7 +227,10 @@ fn print_tree(path: Path) {
   bytes = read_archive(path)
   archive = Archive.open(bytes)
   leaves = archive.leaves()
-  io.with_stdout(add => outline.write(archive, leaves, add))
+  is_escaped = Terminal.is_terminal(:output)
+  io.with_stdout(add => outline.write(archive, leaves, text => {
+    if is_escaped { add(escaping.escaped(text)) } else { add(text) }
+  }))
 }
 
 fn with_listing<T: Owned, E>(file: cli.File, use: fn(Listing) -> T fails E) -> T {
@@ -239,7 +258,7 @@ fn refuse_to_replace(inputs: [cli.File], out: Path) {
 fn print_diff(from: cli.File, to: cli.File, ignored: Ignored) {
   comparison =
     with_listing(from, earlier => with_listing(to, later => comparing.compare(earlier, later)))
-  io.write_stdout(ignored.hide_in(comparison.text) else panic("a diff's own text can be parsed"))
+  print(ignored.hide_in(comparison.text) else panic("a diff's own text can be parsed"))
 }
 
 fn save_diff(from: cli.File, to: cli.File, ignored: Ignored, out: Path) {
@@ -260,7 +279,7 @@ fn show(file: cli.File) {
   text = ignored.hide_in(changes.text)
     else fail BadFile { name: file.text(), problem: change_file.Fault.damaged.message }
 
-  io.write_stdout(text)
+  print(text)
 }
 
 fn apply(from: cli.File, changes: [cli.File], to: Path) {
