@@ -1,5 +1,6 @@
 #!/usr/bin/env python3
 # Runs README.md's nightly routine just as it's shown, and checks who can read what it leaves.
+import itertools
 import os
 import re
 import stat
@@ -9,21 +10,22 @@ from pathlib import Path
 
 PROGRAM = os.path.abspath(os.environ["PROGRAM"])
 README = (Path(__file__).resolve().parent.parent / "README.md").read_text()
-START, NIGHT, ONE_OFF = (code for code in re.findall(r"(?:^    .*\n)+", README, re.M) if "collect >" in code)
+BLOCKS = re.findall(r"(?:^    .*\n)+", README, re.M)
+START, NIGHT, ONE_OFF = (code for code in BLOCKS if "collect >" in code)
 
 # Another group than our own, if we may give a file one.
 GROUP = 4242 if os.geteuid() == 0 else max(os.getgroups(), key=lambda group: group != os.getegid())
 
-# The collector notes the mode of the file that it's writing to.
+# The collector notes the snapshot's mode as it writes, and each night is named by its password.
 COMMANDS = {
-    "collect": 'ls -lL /dev/fd/3 3>&1 1>>"$MODES"\nprintf "[a]\\npw=%s\\n" "$PASSWORD"\n[ "$PASSWORD" ]',
+    "collect": 'ls -l fleet.txt >> modes; printf "[a]\\npw=%s\\n" "$PASSWORD"; [ "$PASSWORD" ]',
     "date": 'echo "$PASSWORD"',
 }
 
 
 def run(code, mask, password):
     """The collector fails if there's no password."""
-    variables = {"PATH": f"{os.getcwd()}/out:{os.environ['PATH']}", "PASSWORD": password, "MODES": "modes"}
+    variables = {"PATH": f"{os.getcwd()}/out:{os.environ['PATH']}", "PASSWORD": password}
     result = subprocess.run(
         ["sh", "-c", f"umask {mask}\n{code}"], env={**os.environ, **variables}, capture_output=True
     )
@@ -53,3 +55,26 @@ os.chown("latest.tree", -1, GROUP)
 os.chmod("latest.tree", 0o640)
 assert run(NIGHT, "022", "second").endswith(b"- pw=first\n+ pw=second\n[a]\n")
 assert access("latest.tree") == (0o640, GROUP)
+
+# That holds whatever the umask, the sharing and the files that were left, and if a collector dies.
+for mask, mode in itertools.product(["000", "022", "077"], [0o600, 0o640, 0o664]):
+    set_up()
+    for code in [ONE_OFF, START, NIGHT]:
+        Path("fleet.txt").write_text("old")
+        os.chmod("fleet.txt", 0o666)
+        with open("fleet.txt") as opened_earlier:
+            run(code, mask, "first")
+            assert opened_earlier.read() == "old"
+
+    os.chown("latest.tree", -1, GROUP)
+    os.chmod("latest.tree", mode)
+    for password in ["second", "", "third"]:
+        Path("tonight.tree").touch()
+        os.chmod("tonight.tree", 0o666)
+        run(NIGHT, mask, password)
+        assert access("latest.tree") == (mode, GROUP)
+
+    nights = [f"changes/{night}" for night in ["first", "second", "third"]]
+    assert all(access(name)[0] == 0o600 for name in ["first.tree", "fleet.tree", *nights])
+    command = [PROGRAM, "apply", "first.tree", *nights, "-o", "/dev/stdout"]
+    assert subprocess.check_output(command) == Path("latest.tree").read_bytes()
