@@ -97,16 +97,25 @@ doesn't make the file smaller, or keep a secret out of it.
 Keep the first night's archive, the latest one, and a change file for each night between. To start:
 
     mkdir changes
-    collect > fleet.txt && fleettree pack fleet.txt -o first.tree && cp -p first.tree latest.tree
+    install -m 600 /dev/null fleet.txt &&
+      collect > fleet.txt &&
+      fleettree pack fleet.txt -o first.tree &&
+      cp -p first.tree latest.tree
 
 Then each night:
 
     night=changes/$(date -u +%FT%H%M%S)
-    collect > fleet.txt &&
+    install -m 600 /dev/null fleet.txt &&
+      collect > fleet.txt &&
+      cp -p latest.tree tonight.tree &&
       fleettree pack fleet.txt -o tonight.tree &&
       fleettree diff latest.tree tonight.tree --ignore boot_time -o "$night" &&
       mv tonight.tree latest.tree &&
       fleettree show "$night"
+
+The snapshot has every password, so `install` first replaces any old one with an empty file that
+only you can read. `cp -p` gives `tonight.tree` the group and mode of `latest.tree`, which `pack`
+keeps, so an archive that you've shared stays shared.
 
 `diff -o` saves a change file even if nothing changed, and `show` prints it as `diff` would have,
 without either archive. The time is in the name so that a second run on one day doesn't replace the
@@ -135,7 +144,9 @@ no machines, with exit code 1, and saves nothing.
 without the settings and machines that never arrived. So don't pipe a collector into `pack`. Collect
 into a file, and pack only if the collector succeeded:
 
-    collect > fleet.txt && out/fleettree pack fleet.txt -o fleet.tree
+    install -m 600 /dev/null fleet.txt &&
+      collect > fleet.txt &&
+      out/fleettree pack fleet.txt -o fleet.tree
 
 ### Sharing an archive
 Settings hold passwords and keys, and an archive isn't encrypted. So a new one has mode 0600,
@@ -299,6 +310,8 @@ Both checks are about the settings that the changes lead to. Neither looks at th
   no command replaces a file that it's reading.
 - A new archive or change file is private, and one that's replaced keeps its mode. An archive is
   also tested to be private as it's written.
+- The nightly routine, run as it's shown, keeps the snapshot private and `latest.tree` as shared as
+  it was.
 - The tree that's left when the empty groups are gone has the fewest overrides. That's compared with
   a plain method on generated fleets, and for ten settings of a saved archive of 100,000 machines.
 - The clustering finds a hierarchy that was planted, and `get` reads little.
