@@ -1,0 +1,40 @@
+#!/usr/bin/env python3
+# Checks that $PROGRAM's apply needs under 1 GB for many nights in which all 100,000 machines change.
+import filecmp
+import os
+import random
+import shlex
+import subprocess
+
+PROGRAM = os.environ["PROGRAM"]
+MACHINES = 100_000
+rng = random.Random(1)
+
+
+def uptimes(count):
+    def machine(number, _night):
+        lines = "".join(f"uptime{at}={rng.randrange(10**7)}\n" for at in range(count))
+        return f"[m{number}]\nos=linux\nrole={number % 8}\n{lines}"
+
+    return machine
+
+
+def check(machine, nights, operand="{}.changes"):
+    """Three nights take turns, so that only three change files have to be made."""
+    for night in range(3):
+        snapshot = "".join(machine(number, night) for number in range(MACHINES)).encode()
+        command = [PROGRAM, "pack", "-", "-o", f"{night}.tree"]
+        subprocess.run(command, input=snapshot, stdout=subprocess.DEVNULL, check=True)
+    for night in range(3):
+        archives = [f"{night}.tree", f"{(night + 1) % 3}.tree"]
+        subprocess.run([PROGRAM, "diff", *archives, "-o", f"{night}.changes"], check=True)
+
+    operands = " ".join(operand.format(night % 3) for night in range(nights))
+    script = f"exec {shlex.quote(PROGRAM)} apply 0.tree {operands} -o last.tree > /dev/null"
+    _, status, usage = os.wait4(os.spawnlp(os.P_NOWAIT, "bash", "bash", "-c", script), 0)
+    print(f"{nights} nights: {usage.ru_maxrss // 1024} MB")
+    assert status == 0 and filecmp.cmp("last.tree", f"{nights % 3}.tree", shallow=False)
+    assert usage.ru_maxrss * 1024 < 10**9, f"{nights} nights took {usage.ru_maxrss // 1024} MB"
+
+
+check(uptimes(1), 365)
