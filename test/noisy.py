@@ -19,6 +19,15 @@ def uptimes(count):
     return machine
 
 
+def new_names(number, night):
+    """Each machine's settings come and go, in very short lines."""
+    return f"[m{number}]\n" + "".join(f"{night}{at}={number}\n" for at in range(4))
+
+
+def new_machines(number, night):
+    return f"[m{number}-{night}]\nrack={number // 2}\n"
+
+
 def check(machine, nights, operand="{}.changes"):
     """Three nights take turns, so that only three change files have to be made."""
     for night in range(3):
@@ -38,3 +47,6 @@ def check(machine, nights, operand="{}.changes"):
 
 
 check(uptimes(1), 365)
+check(uptimes(12), 30, "<(cat {}.changes)")
+check(new_names, 40)
+check(new_machines, 100)
