@@ -62,8 +62,9 @@ None.
   `tree` with 141.
 - `get` needs an archive in a file, and not a pipe.
 - A machine that's renamed is shown as one that was removed and one that was added.
-- `apply` reads all its files before it tries any change file. So one that's damaged or can't be
-  read is reported ahead of an earlier one that doesn't fit.
+- `apply` reads each change file once, and all of them before it refuses any for what it holds. So
+  one that's damaged or can't be read is reported ahead of an earlier one that doesn't fit. If
+  several were forged to have the right checksums, which is named may depend on their sizes.
 - Only `apply`'s last result needs a machine. OLD, or a night on the way, may have none.
 - `diff` and `apply` take an archive as damaged if its names are out of order, or if it has a name
   or a value that no snapshot could have, even if its checksums are right.

@@ -121,6 +121,10 @@ keeps, so an archive that you've shared stays shared.
 without either archive. The time is in the name so that a second run on one day doesn't replace the
 first one's file.
 
+**A noisy night's change file can be larger than a whole archive.** It spells out every old and new
+value, ignored or not. With one `uptime` that changes on all of 100,000 machines, it takes 5 MB where
+the archive may take 1 MB. For such a fleet, it can be cheaper to keep each night's archive.
+
 ### Restoring a past night
 Give `apply` the first archive, and every change file up to that night, in order:
 
@@ -198,6 +202,11 @@ time of `diff -o` and `apply` goes to SHA-256, so they're slower on a processor 
 instructions for it. `diff` holds 128 machines for each core, so very large machines cost memory
 here too. A change file is the printed text, an archive of the added machines, and under 200 bytes.
 
+`apply` replays about 500 MB's worth of nights at a time, and packs the result before it goes on, so
+more nights need no more memory. If one setting changes on all 100,000 machines every night, a year
+takes 550 MB. With 12 such settings, thirty nights take 720 MB. Those take 10 s and 6 s if each
+machine has 20 other settings, and 28 s and 16 s if it has 1,000.
+
 `--ignore` adds next to nothing on an ordinary night, and about 0.1 s to `diff` or `show` if all get
 12 new values of their own. Its change file is the usual one, plus the names.
 
@@ -219,8 +228,8 @@ A release from before `--ignore` takes a change file that was made with it as da
   print (src/listing.stet). src/ignoring.stet takes the ignored settings out of the finished diff,
   for both `diff` and `show`.
 - A change file (src/change_file.stet) has a *fingerprint* of the settings before and after, which
-  is a sum of each machine's SHA-256. `apply` replays the diff's text (src/night.stet), and hands
-  the machines to `pack`'s own reader.
+  is a sum of each machine's SHA-256. `apply` replays the diff's text (src/night.stet), a batch of files at a
+  time, and hands the machines to `pack`'s own reader.
 - src/format.stet, src/meaning.stet and src/fitch.stet never run. They say, for the claims, where
   each thing is in an archive, what settings that gives a machine, and what the fewest overrides
   are.
@@ -303,6 +312,8 @@ Both checks are about the settings that the changes lead to. Neither looks at th
 - `diff` prints what a plain version of it does, and `show` the same. With `--ignore`, that's the
   plain diff of snapshots that lack those settings. `apply` saves the same bytes as `pack`, whatever
   was ignored. All three are also tried on 100,000 machines.
+- `apply` needs under 1 GB for many nights in which all of 100,000 machines change, from files or
+  pipes. How the nights are cut into batches doesn't change its result.
 - Snapshots are read as a plain reader reads them, mistakes included, however they're divided among
   cores.
 - A snapshot that ends inside a line is refused, wherever it's cut, from a file or a pipe.

@@ -6,7 +6,7 @@ import system
 import tasks
 import ./archive { Archive }
 import ./blockfile
-import ./change_file { ChangeFile }
+import ./change_file { Chain, ChangeFile }
 import ./comparing
 import ./compress
 import ./escaping
@@ -26,7 +26,7 @@ import ./unpacking
 // restores what was read from a snapshot or from change files.
 claim before io.save(_, bytes, _) {
   (any reading.read_snapshot(_) returned fleet { meaning.restores(bytes, fleet) })
-    or (any change_file.restore(_, _) returned fleet { meaning.restores(bytes, fleet) })
+    or (any Chain.restore(_) returned fleet { meaning.restores(bytes, fleet) })
     or any ChangeFile.encode(_, _) returned file { bytes == file }
 }
 
@@ -36,7 +36,7 @@ claim before io.save(_, _, _) {
 }
 
 claim before io.save(_, _, _) {
-  every change_file.restore(_, _) returned fleet { not fleet.machines.is_empty() }
+  every Chain.restore(_) returned fleet { not fleet.machines.is_empty() }
 }
 
 // Nothing that's printed to a terminal can move its cursor back, or erase anything.
@@ -287,9 +287,10 @@ fn apply(from: cli.File, changes: [cli.File], to: Path) {
 
   // Nothing is saved unless every change file was read and found whole, and they all fit.
   claim before io.save(_, bytes, _) {
-    ChangeFile.decode never failed and any change_file.restore(_, files) returned fleet {
-      files.size == changes.size and meaning.restores(bytes, fleet)
-    }
+    ChangeFile.decode never failed
+      and any Chain.restore(chain) returned fleet {
+        chain.links.size == changes.size and meaning.restores(bytes, fleet)
+      }
   }
 
   claim if fails { io.save never returned _ } else { io.save(to) returned _ }
@@ -297,7 +298,9 @@ fn apply(from: cli.File, changes: [cli.File], to: Path) {
 
   refuse_to_replace([from] + changes, to)
   fleet = with_listing(from, earlier => {
-    change_file.restore(earlier, changes.map(file => read_changes(file).0))
+    var chain = Chain.of(earlier)
+    for file in changes { chain.add(read_changes(file).0) }
+    chain.restore()
   }) catch change_file.Refused(refused) {
     match refused {
       :made_from_others(at) => fail Refusal.misfit(changes[at].text())

@@ -930,3 +930,15 @@ test "a machine can't wipe its changes from a terminal, and a pipe gets its byte
       == weekend_diff(`\x1b[3A\x1b[G\x1b[J`, `café\x08\xc2\x9b2J`)
   })
 }
+
+test "apply goes back and forth, and reports a wrong file ahead of an earlier misfit"
+    with scenarios {
+  with_weekend(() => {
+    expect run_command("apply sat.tree on.changes back.changes on.changes back.changes -o again")
+      == weekend_summary(193)
+    expect run_command("apply sat.tree on.changes on.changes sun.txt -o again")
+      == refused(1, "sun.txt: it isn't a change file")
+    expect run_command("diff sat.tree sun.txt") == refused(1, "sun.txt: it isn't an archive")
+    expect read_file_bytes("again") == read_file_bytes("sat.tree")
+  })
+}
