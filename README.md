@@ -329,6 +329,7 @@ Both checks are about the settings that the changes lead to. Neither looks at th
 - Fleets of up to 100,000 whose kinds differ in what they lack, in their patches or in a rare, huge
   pack get at most a tenth more overrides than the first release gave them, with drift or without.
 - A few machines that are far larger than the rest don't make `pack` slow.
+- A file or a pipe of the wrong kind is refused by its first eight bytes, whatever its size.
 - A flipped bit or a file that's cut short is reported. `get` only notices damage in what it reads.
 - Archives that earlier releases saved, in both formats, still open, as do change files
   (src/saved).

@@ -15,7 +15,7 @@ import crc
 import io
 import ./format
 
-const magic = "fleetree"
+pub const magic = "fleetree"
 const latest_version = 2
 const checksum_size = 4
 const offset_size = 8

@@ -15,7 +15,7 @@ import ./listing { Listing }
 import ./night { Fingerprint, Night }
 import ./reading
 
-const magic = "fleetdif"
+pub const magic = "fleetdif"
 const checksum_size = 8
 
 pub table Fault | message: Str {

@@ -52,16 +52,17 @@ claim never uses Stdout except [io.write_stdout, Stdout.write, Stdout.flush, cli
 
 claim never uses files except [
   io.save,
-  io.read,
   io.is_same_file,
   io.reader,
   io.stdin,
   io.open_stdin,
   io.Reader.fill,
+  io.Reader.read_all,
   io.open,
   io.File.fail_if_changed,
   io.File.reader,
   io.File.size,
+  io.File.read_all,
   io.File.read_at,
   io.File.read_exact,
 ]
@@ -203,9 +204,21 @@ fn get(path: Path, machine: Str) {
   print(found else fail Refusal.unknown_machine(machine))
 }
 
+// Returns a whole file or pipe, if it starts with `magic`. Of any other it returns just the start,
+// which is enough to refuse it by.
+fn read_if_marked(path: Path, magic: [u8]) -> List<u8> {
+  file = io.open(path)
+  var input = file.reader()
+  _ = input.fill(magic.size)
+  if not input.buffered().starts_with(magic) { return input.buffered() }
+
+  // Only `File.read_all` starts again if a file changes as it's read.
+  if input.size() is none { input.read_all() } else { file.read_all() }
+}
+
 // Returns an archive's bytes, in today's format.
 fn read_archive(path: Path) -> List<u8> {
-  bytes = io.read(path)
+  bytes = read_if_marked(path, blockfile.magic)
   is_old = blockfile.Header.parse(bytes, bytes.size).version == old_archive.version
   if is_old { old_archive.upgrade(bytes) } else { bytes }
 }
@@ -244,7 +257,7 @@ fn with_listing<T: Owned, E>(file: cli.File, use: fn(Listing) -> T fails E) -> T
 }
 
 fn read_changes(file: cli.File) -> (ChangeFile, Ignored) {
-  ChangeFile.decode(io.read(file.path())) catch change_file.Fault(fault) {
+  ChangeFile.decode(read_if_marked(file.path(), change_file.magic)) catch change_file.Fault(fault) {
     fail BadFile { name: file.text(), problem: fault.message }
   }
 }
