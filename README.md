@@ -54,8 +54,8 @@ written, and with 3 if `get` finds no such machine.
 
 ### On a terminal
 A name or a value could hold codes that erase what's on your screen. So if standard output is a
-terminal, `get`, `unpack`, `tree`, `diff` and `show` print these bytes as `\x` and two hex digits, as
-in `+ motd=\x1b[3A\x1b[G\x1b[J`:
+terminal, `get`, `unpack`, `tree`, `diff` and `show` print these bytes as `\x` and two hex digits,
+as in `+ motd=\x1b[3A\x1b[G\x1b[J`:
 
 - each byte of a control character, which is U+0000 to U+001F except tab, and U+007F to U+009F
 - each byte that isn't part of valid UTF-8
@@ -122,8 +122,8 @@ without either archive. The time is in the name so that a second run on one day 
 first one's file.
 
 **A noisy night's change file can be larger than a whole archive.** It spells out every old and new
-value, ignored or not. With one `uptime` that changes on all of 100,000 machines, it takes 5 MB where
-the archive may take 1 MB. For such a fleet, it can be cheaper to keep each night's archive.
+value, ignored or not. With one `uptime` that changes on all of 100,000 machines, it takes 5 MB,
+where the archive may take 1 MB. For such a fleet, it can be cheaper to keep each night's archive.
 
 ### Restoring a past night
 Give `apply` the first archive, and every change file up to that night, in order:
@@ -228,8 +228,8 @@ A release from before `--ignore` takes a change file that was made with it as da
   print (src/listing.stet). src/ignoring.stet takes the ignored settings out of the finished diff,
   for both `diff` and `show`.
 - A change file (src/change_file.stet) has a *fingerprint* of the settings before and after, which
-  is a sum of each machine's SHA-256. `apply` replays the diff's text (src/night.stet), a batch of files at a
-  time, and hands the machines to `pack`'s own reader.
+  is a sum of each machine's SHA-256. `apply` replays the diff's text (src/night.stet), a batch of
+  files at a time, and hands the machines to `pack`'s own reader.
 - src/format.stet, src/meaning.stet and src/fitch.stet never run. They say, for the claims, where
   each thing is in an archive, what settings that gives a machine, and what the fewest overrides
   are.

@@ -239,14 +239,8 @@ fn with_result<T: Owned, E>(
 
 // Whether the files lead to the settings that the last was made for.
 fn are_sound(earlier: Listing, files: [ChangeFile]) -> Bool {
-  with_result(
-    earlier,
-    files,
-    0,
-    night => night.fingerprint() == files[files.size - 1].after,
-  ) catch _ {
-    false
-  }
+  wanted = files[files.size - 1].after
+  with_result(earlier, files, 0, night => night.fingerprint() == wanted) catch _ { false }
 }
 
 // Takes files that aren't sound together. This is slow, but with the right checksums that only

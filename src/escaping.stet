@@ -19,6 +19,7 @@ pub fn escaped(text: [u8]) -> List<u8> {
   var out = List<u8>(), at = 0
   out.reserve(text.size)
   while at < text.size {
+    // Only whole characters are added, so the text is harmless at every step.
     invariant is_harmless(out)
     invariant if is_harmless(text) { out == text[..at] and is_utf8(text[at..]) }
 

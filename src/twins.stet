@@ -50,12 +50,12 @@ fn merge_by_kinds(fleet: Fleet, most_left: Int) -> List<Merge>? {
   var merges = List<Merge>()
   while twins.size > most_left {
     invariant twins.size + merges.size == count and (count == 0 or twins.size > 0)
-    invariant every twin in twins { twin.number < count + merges.size }
+
+    // Each round adds a level, and leaves few enough clusters to need one less.
     invariant is_shallow(merges, count, most_depth(count) - most_depth(twins.size))
 
     (next, added) = pair_off(twins, kinds.size + merges.size)
     if least_progress * added.size < twins.size { return none }
-    proof levels_add_up(merges, added, count, most_depth(count) - most_depth(twins.size), 1)
     proof fewer_are_no_deeper(next.size, 5 * twins.size / 6)
     merges.append(added)
     twins = next
@@ -63,11 +63,7 @@ fn merge_by_kinds(fleet: Fleet, most_left: Int) -> List<Merge>? {
 
   Traits { profiles, weights } = traits.traits_of_some(fleet, twins.map(twin => twin.kind))
   var clusters = List<Cluster>()
-  for at, profile in take profiles {
-    invariant clusters.size == at and are_below(clusters, count + merges.size)
-
-    clusters.push(Cluster { number: twins[at].number, profile })
-  }
+  for at, profile in take profiles { clusters.push(Cluster { number: twins[at].number, profile }) }
 
   last = merge_all(clusters, weights, kinds.size + merges.size)
   proof levels_add_up(

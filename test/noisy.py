@@ -1,5 +1,5 @@
 #!/usr/bin/env python3
-# Checks that $PROGRAM's apply needs under 1 GB for many nights in which all 100,000 machines change.
+# Checks that $PROGRAM's apply needs under 1 GB for many nights in which 100,000 machines change.
 import filecmp
 import os
 import random

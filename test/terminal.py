@@ -13,7 +13,8 @@ rng = random.Random(1)
 # Single bytes, characters at the edges of the rules, and sequences that UTF-8 doesn't allow.
 PIECES = [bytes([byte]) for byte in range(1, 256) if byte not in b"\n=["]
 PIECES += [chr(c).encode() for c in [*range(0x80, 0xA2), 0xE9, 0x202E, 0xFFFD, 0x1F600, 0x10FFFF]]
-PIECES += [b"\xc0\x9b", b"\xe0\x80\x9b", b"\xed\xa0\x80", b"\xf4\x90\x80\x80", b"\xe2\x82", b"\\x1b"]
+PIECES += [b"\xc0\x9b", b"\xe0\x80\x9b", b"\xed\xa0\x80", b"\xf4\x90\x80\x80", b"\xe2\x82"]
+PIECES += [b"\\x1b"]
 
 
 def escaped(output):
@@ -59,7 +60,11 @@ def snapshot(machines, settings):
     )
 
 
-machines, settings = ([piece + word() + b"%d" % at for at, piece in enumerate(PIECES)] for _ in "ab")
+def all_names():
+    return [piece + word() + b"%d" % at for at, piece in enumerate(PIECES)]
+
+
+machines, settings = all_names(), all_names()
 assert piped("pack", "-", "-o", "old", snapshot=snapshot(machines[:-9], settings[20:30]))
 assert piped("pack", "-", "-o", "new", snapshot=snapshot(machines[9:], settings[25:]))
 piped("diff", "old", "new", "-o", "changes")
