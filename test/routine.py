@@ -14,7 +14,7 @@ BLOCKS = re.findall(r"(?:^    .*\n)+", README, re.M)
 START, NIGHT, ONE_OFF = (code for code in BLOCKS if "collect >" in code)
 
 # Another group than our own, if we may give a file one.
-GROUP = 4242 if os.geteuid() == 0 else max(os.getgroups(), key=lambda group: group != os.getegid())
+GROUP = 4242 if os.geteuid() == 0 else max({*os.getgroups()} - {os.getegid()}, default=os.getegid())
 
 # The collector notes the snapshot's mode as it writes, and each night is named by its password.
 COMMANDS = {
