@@ -8,30 +8,33 @@ None.
 2. A setting that's absent never comes back as empty, nor an empty one as absent.
 3. For the tree that was chosen, no setting could be stored with fewer overrides.
 4. Every group has an override of its own.
-5. Restoring one machine takes a short walk from the root, and not the whole archive.
+5. Restoring one machine takes a short walk from the root, and reads only the blocks that the walk
+   and the machine's values are in. In a small archive whose kinds share few values, that can be
+   most of the file.
 6. A damaged archive or change file is reported. It never restores wrong settings, or crashes the
    program.
-7. A command that fails leaves the file that it would replace, and those that it reads, as they
-   were. The one exception is a disk that fails on the last sync: the command exits with 2, and the
-   whole new file may be in place.
+7. A command that fails creates no archive or change file, and leaves the file that it would
+   replace, and those that it reads, as they were. It must fail on a snapshot that ends inside a
+   line or has no machines, and on a change file that's damaged or made from other settings. The one
+   failure that may leave the whole new file in place is a disk's on the last sync, which exits
+   with 2.
 8. An archive that an earlier release wrote still opens, even if it has no machines.
-9. A snapshot that ends inside a line, or has no machines, never creates or replaces an archive.
-10. Nobody but its owner can read a new archive or change file, even as it's written, until the
-    owner shares it.
-11. Applying the changes from OLD to NEW onto OLD gives every machine exactly its settings in NEW.
-    That includes the settings that `diff` was told to ignore.
-12. A change file that's damaged, or made from other settings, never creates or replaces an archive.
-13. `diff` never prints a change to an ignored setting. It shows every other difference, once, and
-    nothing else.
-14. `show` prints just what the `diff` that saved the change file would have printed.
-15. No name or value can move a terminal's cursor back, or erase what's printed there. The one
-    exception is `-o /dev/stdout`, which writes a file's exact bytes.
+9. Nobody but its owner can read a new archive or change file, even as it's written, until the owner
+   shares it.
+10. Applying the changes from OLD to NEW onto OLD gives every machine exactly its settings in NEW,
+    including those that `diff` was told to ignore.
+11. `diff` shows every difference, once, and nothing else, but never a change to an ignored setting.
+    `show` prints just what the `diff` that saved the change file would have printed.
+12. In the text that a command prints, no name or value can move a terminal's cursor back, or erase
+    what's there.
+13. `-o /dev/stdout` writes a file, and not text. It gets just the archive's or the change file's
+    exact bytes, even on a terminal: there's no summary, nothing is escaped, and the ignored changes
+    are there too.
 
 ## Other rules
 - The order of a machine's settings isn't kept. So a name that one machine lists twice is refused,
   since only the order could say which value counts.
-- The snapshot has no escapes. A value that has several lines has to be escaped by whatever takes
-  the snapshot.
+- A value that has several lines has to be escaped by whatever takes the snapshot.
 - A value that only one machine has needs no dictionary number. It's stored with that machine, and
   still counts as an override.
 - The tree may differ between releases.
@@ -49,11 +52,10 @@ None.
   since their numbers are 32 bits wide. The second is reported at the snapshot's last line.
 - If a snapshot has several mistakes, the first is the one that's reported. A last line that has no
   line feed is reported as cut short, whatever else is wrong with it.
-- `pack` replaces an existing file, unless that's the snapshot, named or on standard input.
+- `pack` won't save over its snapshot even if that's on standard input.
 - A snapshot file whose size or time changes as it's read is refused, with exit code 2, whatever
   mistakes it has. That misses a writer that's paused or inside one long write, and standard input
   that's a pipe, is partly read or is open for writing.
-- With `-o /dev/stdout`, `pack` and `apply` print the archive, and no summary.
 - If `pack` or `apply` has saved the archive and can't print its summary, it warns, and exits
   with 0.
 - If a command finds a mistake in what it's about to save, it exits with 101, and saves nothing.
@@ -69,6 +71,4 @@ None.
 - `diff` and `apply` take an archive as damaged if its names are out of order, or if it has a name
   or a value that no snapshot could have, even if its checksums are right.
 - `--ignore` takes the next argument as its NAME, even if that starts with `-`. A NAME that no
-  snapshot could have, such as `[web-1]`, matches nothing, and is only a mistake if it's empty or
-  has a `=`.
-- With `-o /dev/stdout`, `diff` prints the change file, which has the ignored changes too.
+  snapshot could have, such as `[web-1]`, matches nothing.
