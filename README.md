@@ -228,8 +228,8 @@ A release from before `--ignore` takes a change file that was made with it as da
   print (src/listing.stet). src/ignoring.stet takes the ignored settings out of the finished diff,
   for both `diff` and `show`.
 - A change file (src/change_file.stet) has a *fingerprint* of the settings before and after, which
-  is a sum of each machine's SHA-256. `apply` replays the diff's text (src/night.stet), a batch of
-  files at a time, and hands the machines to `pack`'s own reader.
+  is a sum of each machine's SHA-256. `apply` replays the diff's text (src/replay.stet), a batch of
+  files at a time (src/chain.stet), and hands the machines to `pack`'s own reader.
 - src/format.stet, src/meaning.stet and src/fitch.stet never run. They say, for the claims, where
   each thing is in an archive, what settings that gives a machine, and what the fewest overrides
   are.

@@ -6,7 +6,8 @@ import system
 import tasks
 import ./archive { Archive }
 import ./blockfile
-import ./change_file { Chain, ChangeFile }
+import ./chain { Chain, Refused }
+import ./change_file { ChangeFile }
 import ./comparing
 import ./compress
 import ./escaping
@@ -19,6 +20,7 @@ import ./meaning
 import ./old_archive
 import ./outline
 import ./reading
+import ./replay
 import ./snapshot
 import ./unpacking
 
@@ -276,14 +278,14 @@ fn print_diff(from: cli.File, to: cli.File, ignored: Ignored) {
 
 fn save_diff(from: cli.File, to: cli.File, ignored: Ignored, out: Path) {
   claim before io.save(_, bytes, _) {
-    any ChangeFile.between(_, _) returned changes { bytes == changes.encode(ignored) }
+    any replay.changes_between(_, _) returned changes { bytes == changes.encode(ignored) }
   }
 
   claim if fails { io.save never returned _ } else { io.save(out) returned _ }
 
   refuse_to_replace([from, to], out)
   changes =
-    with_listing(from, earlier => with_listing(to, later => ChangeFile.between(earlier, later)))
+    with_listing(from, earlier => with_listing(to, later => replay.changes_between(earlier, later)))
   io.save(out, changes.encode(ignored))
 }
 
@@ -314,7 +316,7 @@ fn apply(from: cli.File, changes: [cli.File], to: Path) {
     var chain = Chain.of(earlier)
     for file in changes { chain.add(read_changes(file).0) }
     chain.restore()
-  }) catch change_file.Refused(refused) {
+  }) catch Refused(refused) {
     match refused {
       :made_from_others(at) => fail Refusal.misfit(changes[at].text())
       :unsound(at) => fail BadFile {

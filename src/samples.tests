@@ -1,13 +1,17 @@
 // Generated fleets for the tests, and the snapshots that a plain writer makes of them.
 import random
+import ./archive { Archive }
 import ./blockfile
+import ./change_file { ChangeFile }
 import ./compress
 import ./deltas
 import ./family { Family, Node, overlay_into, resolve }
 import ./fleet { Entry, Fleet, Setting, absent, each_line, own }
 import ./known_lines { Hasher, slack }
+import ./listing { Listing }
 import ./merging
 import ./own_values { OwnValue }
+import ./replay
 import ./scanner { LineNumbers, Piece, Scanner, Tables }
 import ./shape { Merge, Shape }
 import ./snapshot
@@ -230,6 +234,12 @@ pub fn family_from(fleet: Fleet, picks: [u8]) -> Family {
 pub fn archive_of(text: Str, picks: [u8]) -> List<u8> {
   fleet = parse(text)
   compress.encode(fleet, family_from(fleet, picks))
+}
+
+pub fn changes_of(earlier: Str, later: Str) -> ChangeFile {
+  files = [archive_of(earlier, []), archive_of(later, [])]
+  archives = files.map(file => Archive.open(file))
+  replay.changes_between(Listing.of(archives[0]), Listing.of(archives[1]))
 }
 
 pub fn as_deltas(records: [List<u8>]) -> List<u8> {
