@@ -1,5 +1,8 @@
 // Reads a snapshot from a file, standard input or a night's parts. A large file is read in parts
 // too, on all cores.
+//
+// The three sources differ only in where their bytes come from, and in that a file can change as
+// it's read. Each hands its bytes to `Worker.scan`.
 import cores
 import io
 import ./fleet { Fleet }
@@ -61,153 +64,87 @@ fn scan_unchanged(file: io.File, part_size: Size, hasher: Hasher) -> Scan {
   })
 }
 
+// A stream can only be read in order, so it's all one part, for one core.
 fn scan_stream(take reader: io.Reader, hasher: Hasher) -> Scan {
-  var input = reader, scanner = Scanner.new(0, hasher), numbers = LineNumbers.new()
-  var buffer = List<u8>(), bytes_read = Tally.new()
-  pieces = scan_all(
-    edit scanner,
-    edit buffer,
+  var input = reader, worker = Worker.new(0, hasher), numbers = LineNumbers.new()
+  pieces = worker.scan(
     lines => numbers.number(lines),
     (edit room) => {
       size = min(input.fill(1), room.size)
       room[..size].copy_from(input.buffered()[..size])
-      bytes_read.add(room[..size])
       input.skip(size)
       size
     },
   )
 
-  scanned = Scanned { pieces, tables: [scanner.into_tables()], numbered: numbers.all(), hasher }
-  Scan { scanned, total: bytes_read.total() }
-}
-
-// What the cores share as they read a file.
-type Progress { next_part: Size = 0, part_count: Size, numbers: LineNumbers = LineNumbers.new() }
-
-fn Progress.take_part(edit self) -> Size? {
-  if @next_part >= @part_count { return none }
-  @next_part += 1
-  @next_part - 1
-}
-
-// Parts are taken in order, so all those before a problem have already been taken.
-fn Progress.stop(edit self) { @part_count = 0 }
-
-fn Progress.number(edit self, lines: [List<u8>]) -> List<u32> { @numbers.number(lines) }
-
-fn Progress.numbered(self) -> List<List<u8>> { @numbers.all() }
-
-locked port Reading = Progress { take_part, stop, number, numbered }
-
-// What one core read, with the part that each piece came from, and the size and tally of it all.
-data Share { pieces: List<(Size, Piece)>, tables: Tables, size: Int, total: u64 }
-
-fn scan_file(file: io.File, part_size: Size, hasher: Hasher) -> Scan {
-  require part_size > 0
-
-  size = file.size()
-  part_count = size.ceil_div(part_size)
-  with Reading = Progress { part_count } {
-    scanners = List.filled_by(min(cores.count(), part_count), number => number)
-    shares =
-      cores.map(scanners, number => scan_share(Source { file, size }, part_size, number, hasher))
-
-    size_read = shares.sum(share => share.size)
-    scan = gather(shares, Reading.numbered(), hasher)
-
-    // The parts miss each other or overlap if the file changes as their headers are found.
-    has_reached_end = scan.scanned.pieces.all(piece => piece.problem is none | some(:cut_short))
-    if has_reached_end and size_read != size { fail file.error(:busy) }
-    scan
-  }
-}
-
-fn gather(take shares: List<Share>, take numbered: List<List<u8>>, hasher: Hasher) -> Scan {
-  var all = List<(Size, Piece)>(), tables = List<Tables>(), pieces = List<Piece>(), total = u64(0)
-  for share in take shares {
-    total +%= share.total
-    all.append(take share.pieces)
-    tables.push(take share.tables)
-  }
-
-  all.sort_by_int(((part, _)) => part)
-  for (_, piece) in take all { pieces.push(piece) }
-  Scan { scanned: Scanned { pieces, tables, numbered, hasher }, total }
+  worker.keep(0, pieces)
+  gather([worker.into_share()], numbers.all(), hasher)
 }
 
 fn scan_night(night: Night, hasher: Hasher) -> Scan {
   with Reading = Progress { part_count: night.part_count() } {
-    scanners = List.filled_by(min(cores.count(), night.part_count()), number => number)
-    shares = cores.map(scanners, number => scan_night_share(night, number, hasher))
-    gather(shares, Reading.numbered(), hasher)
+    scan_parts(hasher, (edit worker, part) => {
+      texts = night.part(part)
+      var chunks = texts.flat_map(text => text.chunks(read_bytes).list()).reversed()
+      worker.scan(
+        lines => Reading.number(lines),
+        (edit room) => {
+          chunk = chunks.pop() else return 0
+          room[..chunk.size].copy_from(chunk)
+          chunk.size
+        },
+      )
+    })
   }
 }
 
-fn scan_night_share(night: Night, number: Size, hasher: Hasher) -> Share {
-  var scanner = Scanner.new(number, hasher), buffer = List<u8>(), pieces = List<(Size, Piece)>()
-  var size_read = 0, bytes_read = Tally.new()
-  while Reading.take_part() is some(part) {
-    texts = night.part(part)
-    var chunks = texts.flat_map(text => text.chunks(read_bytes).list()).reversed()
-    scanned = scan_all(
-      edit scanner,
-      edit buffer,
-      lines => Reading.number(lines),
-      (edit room) => {
-        chunk = chunks.pop() else return 0
-        room[..chunk.size].copy_from(chunk)
-        bytes_read.add(chunk)
-        size_read += chunk.size
-        chunk.size
-      },
-    )
+// How many of a file's bytes its parts have had between them.
+type ByteCount { total: Int = 0 }
 
-    for piece in take scanned {
-      if piece.problem is not none { Reading.stop() }
-      pieces.push((part, piece))
-    }
+fn ByteCount.add(edit self, size: Int) { @total += size }
+
+fn ByteCount.sum(self) -> Int { @total }
+
+locked port Covered = ByteCount { add, sum }
+
+fn scan_file(file: io.File, part_size: Size, hasher: Hasher) -> Scan {
+  require part_size > 0
+
+  source = Source { file, size: file.size(), part_size }
+  with Reading = Progress { part_count: source.size.ceil_div(part_size) }, Covered = ByteCount {} {
+    scan = scan_parts(hasher, (edit worker, part) => source.scan_part(edit worker, part))
+
+    // The parts miss each other or overlap if the file changes as their headers are found.
+    has_reached_end = scan.scanned.pieces.all(piece => piece.problem is none | some(:cut_short))
+    if has_reached_end and Covered.sum() != source.size { fail file.error(:busy) }
+    scan
   }
-
-  Share { pieces, tables: scanner.into_tables(), size: size_read, total: bytes_read.total() }
-}
-
-// A part has the machines whose headers start in it.
-fn scan_share(source: Source, part_size: Size, number: Size, hasher: Hasher) -> Share {
-  var scanner = Scanner.new(number, hasher), buffer = List<u8>(), pieces = List<(Size, Piece)>()
-  var size_read = 0, total = u64(0)
-  while Reading.take_part() is some(part) {
-    (from, to) = (part * part_size, min((part + 1) * part_size, source.size))
-    var at = if part == 0 { 0 } else { source.find_header(from, to) else continue }
-    end = source.find_header(to, source.size) else source.size
-    var bytes_read = Tally.new()
-    scanned = scan_all(
-      edit scanner,
-      edit buffer,
-      lines => Reading.number(lines),
-      (edit room) => {
-        size = min(room.size, end - at)
-        source.read(at, edit room[..size])
-        bytes_read.add(room[..size])
-        size_read += size
-        at += size
-        size
-      },
-    )
-
-    total +%= bytes_read.total()
-    for piece in take scanned {
-      // There was a line feed before the header at which the part ends.
-      if piece.problem == :cut_short and end < source.size { fail source.file.error(:busy) }
-      if piece.problem is not none { Reading.stop() }
-      pieces.push((part, piece))
-    }
-  }
-
-  Share { pieces, tables: scanner.into_tables(), size: size_read, total }
 }
 
 // A file, as far as the size that it had at first.
-data Source { file: read io.File, size: Size }
+data Source { file: read io.File, size: Size, part_size: Size }
+
+// A part has the machines whose headers start in it.
+fn Source.scan_part(self, edit worker: Worker, part: Size) -> List<Piece> {
+  (from, to) = (part * @part_size, min((part + 1) * @part_size, @size))
+  start = if part == 0 { 0 } else { @find_header(from, to) else return [] }
+  end = @find_header(to, @size) else @size
+  var at = start
+  pieces = worker.scan(
+    lines => Reading.number(lines),
+    (edit room) => {
+      size = min(room.size, end - at)
+      @read(at, edit room[..size])
+      at += size
+      size
+    },
+  )
+
+  // There was a line feed before the header at which the part ends.
+  if end < @size and pieces.any(piece => piece.problem == :cut_short) { fail @file.error(:busy) }
+  Covered.add(at - start)
+  pieces
+}
 
 fn Source.read(self, at: Size, edit into: [u8]) {
   if into.size > 0 and @file.read_at(at, edit into) < into.size { fail @file.error(:busy) }
@@ -225,6 +162,99 @@ fn Source.find_header(self, from: Size, to: Size) -> Size? {
   }
 
   none
+}
+
+// What the cores share as they read parts.
+type Progress { next_part: Size = 0, part_count: Size, numbers: LineNumbers = LineNumbers.new() }
+
+fn Progress.worker_count(self) -> Size { min(cores.count(), @part_count) }
+
+fn Progress.take_part(edit self) -> Size? {
+  if @next_part >= @part_count { return none }
+  @next_part += 1
+  @next_part - 1
+}
+
+// Parts are taken in order, so all those before a problem have already been taken.
+fn Progress.stop(edit self) { @part_count = 0 }
+
+fn Progress.number(edit self, lines: [List<u8>]) -> List<u32> { @numbers.number(lines) }
+
+fn Progress.numbered(self) -> List<List<u8>> { @numbers.all() }
+
+locked port Reading = Progress { worker_count, take_part, stop, number, numbered }
+
+// Shares the parts of `Reading` among the cores, until they're all scanned or one has a problem.
+fn scan_parts<E: Copy>(
+  hasher: Hasher,
+  scan_part: concurrent fn(edit Worker, Size) -> List<Piece> fails E,
+) -> Scan {
+  shares = cores.map(List.filled_by(Reading.worker_count(), number => number), number => {
+    var worker = Worker.new(number, hasher)
+    while Reading.take_part() is some(part) {
+      pieces = scan_part(edit worker, part)
+      if pieces.any(piece => piece.problem is not none) { Reading.stop() }
+      worker.keep(part, pieces)
+    }
+
+    worker.into_share()
+  })
+
+  gather(shares, Reading.numbered(), hasher)
+}
+
+// What one core read, with the part that each piece came from, and the tally of it all.
+data Share { pieces: List<(Size, Piece)>, tables: Tables, total: u64 }
+
+fn gather(take shares: List<Share>, take numbered: List<List<u8>>, hasher: Hasher) -> Scan {
+  var all = List<(Size, Piece)>(), tables = List<Tables>(), pieces = List<Piece>(), total = u64(0)
+  for share in take shares {
+    total +%= share.total
+    all.append(take share.pieces)
+    tables.push(take share.tables)
+  }
+
+  all.sort_by_int(((part, _)) => part)
+  for (_, piece) in take all { pieces.push(piece) }
+  Scan { scanned: Scanned { pieces, tables, numbered, hasher }, total }
+}
+
+// One core's scanner and buffer, and its share so far.
+type Worker {
+  scanner: Scanner,
+  buffer: List<u8> = [],
+  pieces: List<(Size, Piece)> = [],
+  total: u64 = 0,
+}
+
+fn Worker.new(number: Size, hasher: Hasher) -> Worker {
+  Worker { scanner: Scanner.new(number, hasher) }
+}
+
+// Scans one part, as `scan_all` does. The tally checks that too, so it's taken outside it.
+inline fn Worker.scan<E>(
+  edit self,
+  number: fn([List<u8>]) -> List<u32>,
+  fill: fn(edit [u8]) -> Size fails E,
+) -> List<Piece> {
+  var bytes_read = Tally.new()
+  pieces = scan_all(edit @scanner, edit @buffer, number, (edit room) => {
+    size = fill(edit room)
+    bytes_read.add(room[..size])
+    size
+  })
+
+  @total +%= bytes_read.total()
+  pieces
+}
+
+fn Worker.keep(edit self, part: Size, take pieces: List<Piece>) {
+  for piece in take pieces { @pieces.push((part, piece)) }
+}
+
+fn Worker.into_share(take self) -> Share {
+  Worker { scanner, pieces, total, .. } = take self
+  Share { pieces, tables: scanner.into_tables(), total }
 }
 
 // Scans whole machines, until there's a problem or `fill` returns 0. `fill` puts more bytes at the

@@ -49,10 +49,9 @@ test "a line may be longer than what's read at once" {
 test "a file that gets shorter as it's read is refused" {
   io.save("snapshot", "[a]\nx=1\n")
   file = io.open("snapshot")
-  with Reading = Progress { part_count: 1 } {
-    expect scan_share(Source { file, size: 9 }, 9, 0, Hasher.new(1)) fails io.Error {
-      reason: :busy,
-      ..,
-    }
+  source = Source { file, size: 9, part_size: 9 }
+  var worker = Worker.new(0, Hasher.new(1))
+  with Reading = Progress { part_count: 1 }, Covered = ByteCount {} {
+    expect source.scan_part(edit worker, 0) fails io.Error { reason: :busy, .. }
   }
 }
