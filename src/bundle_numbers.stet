@@ -1,6 +1,6 @@
 // Gives each different bundle a number, since most machines are made of the same few thousand.
 import ./fleet { Bundle }
-import ./known_lines { mix }
+import ./hashing { golden_step, mix }
 
 // Merging usually adds a few bundles to a machine, so its list has room for this many more.
 const spare = 4
@@ -18,7 +18,7 @@ pub type BundleNumbers {
 pub fn BundleNumbers.new(key: u64) -> BundleNumbers { BundleNumbers { key } }
 
 inline fn BundleNumbers.home(self, bundle: Bundle) -> Size {
-  hash = mix(bundle.bits ^ @key, (u64(bundle.word) << 32) ^ 0x9e37_79b9_7f4a_7c15)
+  hash = mix(bundle.bits ^ @key, (u64(bundle.word) << 32) ^ golden_step)
   Int(hash >> 24) & (@slots.size - 1)
 }
 

@@ -9,7 +9,7 @@
 import parallel
 import ./factors
 import ./fleet { Entry, Fleet, each_line }
-import ./known_lines { mix }
+import ./hashing { mix, scramble }
 import ./shape { Merge, cluster_height }
 import ./traits { Profile, Traits }
 

@@ -8,7 +8,7 @@
 import parallel
 import sorted/numbers
 import ./fleet { Bundle, Fleet, each_line }
-import ./known_lines { mix }
+import ./hashing { scramble }
 import ./marks { Marks }
 import ./quirks { Quirks }
 import ./traits { Profile, Traits }
@@ -28,7 +28,7 @@ const most_voters = 3
 data Sample { hash: u32 = 0, count: u32 = 0 }
 
 inline fn Sample.add(edit self, machine: Int) {
-  @hash = u32.wrap(mix((u64(@hash) << 32) | u64(machine + 1), 0x9e37_79b9_7f4a_7c15))
+  @hash = u32.wrap(scramble((u64(@hash) << 32) | u64(machine + 1)))
   @count += 1
 }
 
@@ -110,7 +110,7 @@ fn find_factors(fleet: Fleet, quirks: Quirks, lines: [u32]) -> List<Factor> {
     for band, its_samples in bands {
       key = (u64(band) << 32) | u64(its_samples[line].hash)
       if its_samples[line].count >= least_holders_sampled { keys.push(key) }
-      all_bands = mix(all_bands ^ key, 0x9e37_79b9_7f4a_7c15)
+      all_bands = scramble(all_bands ^ key)
     }
 
     if keys.is_empty() { keys.push(all_bands) }

@@ -3,6 +3,7 @@
 // The functions read a fixed number of bytes, so that they needn't branch on a line's size. So
 // their text has to go on for `slack` bytes after the line's end.
 import masks
+import ./hashing { golden_step, mix, scramble }
 
 pub const slack = 64
 
@@ -24,14 +25,12 @@ pub data Hasher { keys: [u64; 6] }
 pub fn Hasher.new(seed: u64) -> Hasher {
   var keys = [u64(0); 6], state = seed
   for edit key in keys {
-    state +%= 0x9e37_79b9_7f4a_7c15
+    state +%= golden_step
     key = mix(state, state ^ 0xe703_7ed1_a0b4_28db)
   }
 
   Hasher { keys }
 }
-
-pub inline fn mix(a: u64, b: u64) -> u64 { (a *% b) ^ a.mul_high(b) }
 
 // Returns the hash of the text's first `size` bytes.
 pub inline fn Hasher.hash(self, text: [u8], size: Size) -> u32 {
@@ -55,7 +54,7 @@ inline fn Hasher.step(self, state: u64, bytes: [u8], size: Size) -> u64 {
     sum +%= mix(first ^ @keys[2 * pair], second ^ @keys[2 * pair + 1])
   }
 
-  mix(sum, 0x9e37_79b9_7f4a_7c15)
+  scramble(sum)
 }
 
 // A line that has a number. Its text is at `start`, which is 0 in a slot that's free.

@@ -4,6 +4,7 @@
 // This is only a cache. A phrase is never used unless the snapshot has exactly its text.
 import masks
 import ./fleet { Bundle }
+import ./hashing { golden_step }
 import ./known_lines { Known, slack }
 
 // It starts again when it has this many bytes or phrases.
@@ -140,9 +141,7 @@ pub inline fn Phrases.first_guess(self) -> u32 { @guesses[guess_slot(@history)] 
 
 pub inline fn Phrases.second_guess(self) -> u32 { @guesses[guess_slot(@history & 0xffff)] }
 
-inline fn guess_slot(context: u64) -> Size {
-  Int((context *% 0x9e37_79b9_7f4a_7c15) >> (64 - guess_bits))
-}
+inline fn guess_slot(context: u64) -> Size { Int((context *% golden_step) >> (64 - guess_bits)) }
 
 inline fn extended(history: u64, phrase: u32) -> u64 { (history <<% 16) | u64(u16.wrap(phrase)) }
 

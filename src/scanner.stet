@@ -6,7 +6,8 @@
 // out whether another machine has it.
 import ./bundle_numbers { BundleNumbers }
 import ./fleet { Bundle, Machine }
-import ./known_lines { Hasher, Known, KnownLines, Sightings, line_size, mix, slack }
+import ./hashing { scramble }
+import ./known_lines { Hasher, Known, KnownLines, Sightings, line_size, slack }
 import ./marks { Marks }
 import ./own_values
 import ./phrases { Phrases, each_bundle, no_phrase }
@@ -113,7 +114,7 @@ simd fn Scanner.scan_lines(edit self, text: [u8]) {
       @known.prefetch(hash)
       (sizes[count], hashes[count]) = (size, hash)
       count += 1
-      stretch_hash = mix(stretch_hash ^ u64(hash), 0x9e37_79b9_7f4a_7c15)
+      stretch_hash = scramble(stretch_hash ^ u64(hash))
       ahead = ahead[size..]
       is_end = hash < stretch_end_hashes or count == longest_stretch
       if is_end or ahead.size <= slack or ahead[0] == '[' or rest[0] == '[' { break }

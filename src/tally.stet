@@ -14,6 +14,10 @@ import ./own_values
 const block_size = 512
 const job_count = 16
 
+// An odd number that spreads a weight over all 64 bits. It's the same as `hashing.golden_step`, but
+// the scanner uses that module, so the tally mustn't.
+const spreading_factor: u64 = 0x9e37_79b9_7f4a_7c15
+
 // A line feed weighs nothing, since empty lines don't count.
 inline fn weight(bytes: [u8]) -> u8 {
   var total = u8(0)
@@ -47,7 +51,7 @@ inline fn weigh_blocks(bytes: [u8]) -> (u8, Size) {
 
 // The hash of 0 is 0, so whatever empty lines come before the first machine add nothing.
 fn hash(machine_weight: u8) -> u64 {
-  spread = u64(machine_weight) *% 0x9e37_79b9_7f4a_7c15
+  spread = u64(machine_weight) *% spreading_factor
   (spread ^ (spread >> 32)) *% 0xd6e8_feb8_6659_fd93
 }
 

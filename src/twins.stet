@@ -28,7 +28,7 @@ fn kinds_of(fleet: Fleet) -> List<u32> {
 
 // It's mixed twice, or different sets of lines would often have the same sum.
 inline fn hash_of(entry: Entry) -> u64 {
-  once = mix((u64(entry.setting) << 32) | u64(entry.value), 0x9e37_79b9_7f4a_7c15)
+  once = scramble((u64(entry.setting) << 32) | u64(entry.value))
   mix(once, 0xbf58_476d_1ce4_e5b9)
 }
 
