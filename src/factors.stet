@@ -7,7 +7,7 @@
 // mistake here costs space and nothing else.
 import parallel
 import sorted/numbers
-import ./fleet { Bundle, Fleet, each_line }
+import ./fleet { Fleet, add_line, bundles_of, each_line }
 import ./hashing { scramble }
 import ./marks { Marks }
 import ./quirks { Quirks }
@@ -161,7 +161,7 @@ simd fn samples(fleet: Fleet, quirks: Quirks, band: Int) -> List<Sample> {
       each_line(bundle.word, bundle.bits & ~finished[bundle.word], line => {
         edit sample = found[line]
         sample.add(at)
-        finished[bundle.word] |= u64(Int(sample.count == holders_sampled)) << (line % 64)
+        if sample.count == holders_sampled { add_line(edit finished, line) }
       })
     })
   }
@@ -169,18 +169,12 @@ simd fn samples(fleet: Fleet, quirks: Quirks, band: Int) -> List<Sample> {
   found
 }
 
-fn bundles_of(lines: [u32]) -> List<Bundle> {
-  lines.sorted()
-    .chunks_by(line => line / 64)
-    .map(run => Bundle { word: run[0] / 64, bits: run.sum(line => Bundle.of_line(line).bits) })
-}
-
 fn describe(fleet: Fleet, quirks: Quirks, factors: [Factor]) -> List<Description> {
   var factor_of = List.filled(fleet.lines.size, u32(0)), voters = fleet.empty_set()
   for number, factor in factors {
     for line in factor.voters() {
       factor_of[line] = u32(number)
-      voters[line / 64] |= u64(1) << (line % 64)
+      add_line(edit voters, line)
     }
   }
 

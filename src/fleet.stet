@@ -29,9 +29,27 @@ pub fn Bundle.of_line(line: u32) -> Bundle {
   Bundle { word: line / 64, bits: u64(1) << (line % 64) }
 }
 
+// Returns a bundle for each word that these lines are in, in order.
+pub fn bundles_of(take lines: List<u32>) -> List<Bundle> {
+  lines.sort()
+  var bundles = List<Bundle>()
+  for line in lines {
+    bit = Bundle.of_line(line)
+    if edit bundles.last() is some(bundle) and bundle.word == bit.word {
+      bundle.bits |= bit.bits
+    } else {
+      bundles.push(bit)
+    }
+  }
+
+  bundles
+}
+
 pub spec fn Bundle.has(self, line: Size) -> Bool {
   line / 64 == @word and has_bit(@bits, line % 64)
 }
+
+pub inline fn add_line(edit set: [u64], line: Size) { set[line / 64] |= u64(1) << (line % 64) }
 
 // Visits the lines of one word of a set.
 pub inline fn each_line(word: u32, bits: u64, visit: fn(Size)) {

@@ -3,7 +3,7 @@
 //
 // This is only a cache. A phrase is never used unless the snapshot has exactly its text.
 import masks
-import ./fleet { Bundle }
+import ./fleet { Bundle, bundles_of }
 import ./hashing { golden_step }
 import ./known_lines { Known, slack }
 
@@ -120,20 +120,6 @@ pub fn Phrases.offer(edit self, hash: u64, text: [u8], lines: [Known]) -> u32 {
   @slots[at] = Slot { tag, phrase }
   @count += 1
   phrase
-}
-
-fn bundles_of(numbers: [u32]) -> List<Bundle> {
-  var bundles = List<Bundle>()
-  for number in numbers {
-    bit = Bundle.of_line(number)
-    if edit bundles.first_where(bundle => bundle.word == bit.word) is some(bundle) {
-      bundle.bits |= bit.bits
-    } else {
-      bundles.push(bit)
-    }
-  }
-
-  bundles
 }
 
 // The next phrase is guessed first from the last four, and then from just the last.

@@ -21,7 +21,7 @@ test "a stretch is kept the second time, and matches only its own text" {
 
   phrase = try phrases.matching(number, padded("{text}d=1\n"))
   expect listed(phrase.lines) == [Bundle { word: 0, bits: 0b110 }, Bundle { word: 1, bits: 0b10 }]
-  expect listed(phrase.settings) == [Bundle { word: 1, bits: 1 }, Bundle { word: 0, bits: 0b11 }]
+  expect listed(phrase.settings) == [Bundle { word: 0, bits: 0b11 }, Bundle { word: 1, bits: 1 }]
 
   // The padding has the line feed that's missing here.
   expect phrases.matching(number, padded(text[..text.size - 1])) is none

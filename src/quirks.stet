@@ -2,7 +2,7 @@
 //
 // A default is a value that over three quarters of the machines have. Its line is a quirk of those
 // that lack the setting altogether. Any other shared value's line is a quirk of those that have it.
-import ./fleet { Bundle, Entry, Fleet, absent, each_line, own }
+import ./fleet { Bundle, Entry, Fleet, absent, add_line, each_line, own }
 
 // `values` has the lines of the other shared values. `rivals` has the lines that a machine can have
 // in place of a default, which may stand for own values.
@@ -20,8 +20,6 @@ fn is_shared(entry: Entry) -> Bool { absent < entry.value < own }
 fn is_default(entry: Entry, fleet: Fleet) -> Bool {
   is_shared(entry) and 4 * fleet.holders[entry.setting][entry.value] > 3 * fleet.machines.size
 }
-
-inline fn add_line(edit set: [u64], line: Size) { set[line / 64] |= u64(1) << (line % 64) }
 
 pub fn Quirks.of(fleet: Fleet) -> Quirks {
   var quirks = Quirks {
