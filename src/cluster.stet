@@ -3,9 +3,11 @@
 // Comparing all pairs would be too slow, so each round compares a cluster with just a few others
 // that have its rarest traits. This is a heuristic: a poor choice costs space, and nothing else.
 //
-// A large fleet of few kinds is first made small, by merging identical machines (see twins.stet).
-// Any other is described by factors, if it has them (see factors.stet). It's then cut into slabs of
-// similar machines, which have a few rounds each on all cores, until what's left is small.
+// There are three routes, which all end in those plain rounds:
+// - A large fleet of few kinds is first made small, by merging identical machines (see twins.stet).
+// - Any other large fleet is described by factors, if it has them (see factors.stet). It's cut into
+//   slabs of similar machines, which have a few rounds each on all cores, until few are left.
+// - The rest start with each machine apart.
 import parallel
 import ./factors
 import ./fleet { Entry, Fleet, each_line }
@@ -55,6 +57,9 @@ pub proof fn a_data_center_is_shallow(count: Int) {
   fewer_are_no_deeper(count, 100_000)
 }
 
+// How far one of the three routes has got: its merges, and the clusters that those leave.
+data Start { merges: List<Merge> = [], clusters: List<Cluster>, weights: List<u32> }
+
 // Returns merges that end with all the machines in one cluster.
 pub fn choose_merges(
   fleet: Fleet,
@@ -69,15 +74,24 @@ pub fn choose_merges(
 
   marks = traits.mark_count(fleet)
   is_large = fleet.machines.size > most_together and marks > most_marks
-  if is_large and merge_by_kinds(fleet, most_marks * fleet.machines.size / marks) is some(all) {
-    return all
+  shortcut = if is_large {
+    // Plain rounds can afford this many clusters, if each has an average machine's marks.
+    affordable_clusters = most_marks * fleet.machines.size / marks
+    start_by_twins(fleet, affordable_clusters) else start_by_factors(fleet, most_together)
+  } else {
+    none
   }
 
-  packs = if is_large { factors.traits_of(fleet) } else { none }
-  has_packs = packs is not none
-  Traits { profiles, weights } = (packs else traits.traits_of(fleet))
-  prove profiles.size == count
-  var clusters = List<Cluster>(), merges = List<Merge>()
+  finish(shortcut else start_apart(traits.traits_of(fleet)), fleet.machines.size)
+}
+
+// Makes each machine a cluster of its own.
+fn start_apart(take described: Traits) -> Start {
+  spec count = (old described).profiles.size
+  claim result.is_sound(count) and result.is_shallow(count) and result.merges.is_empty()
+
+  Traits { profiles, weights } = take described
+  var clusters = List<Cluster>()
   clusters.reserve_exact(profiles.size)
   for machine, profile in take profiles {
     invariant clusters.size == machine and are_below(clusters, count)
@@ -85,21 +99,49 @@ pub fn choose_merges(
     clusters.push(Cluster { number: u32(machine), profile })
   }
 
-  spec is_busy = most_together >= 2 * least_busy_slab
-  while has_packs and clusters.size > most_together {
-    invariant clusters.size + merges.size == count and (count == 0 or clusters.size > 0)
-    invariant if is_busy {
-      is_shallow(merges, count, most_depth(count) - most_depth(clusters.size))
-    }
+  Start { clusters, weights }
+}
 
-    added = merge_in_slabs(edit clusters, weights, fleet.machines.size + merges.size, most_together)
-    merges.append(added)
+// Merges in slabs until this many clusters are left. Returns none if the fleet has no factors.
+fn start_by_factors(fleet: Fleet, most_together: Size) -> Start? {
+  spec count = fleet.machines.size
+  spec is_busy = most_together >= 2 * least_busy_slab
+  claim if result is some(start) {
+    start.is_sound(count) and if is_busy { start.is_shallow(count) }
   }
 
-  spec before = clusters.size
-  last = merge_all(clusters, weights, fleet.machines.size + merges.size)
-  prove if is_busy { is_shallow(merges + last, count, most_depth(count)) } by {
-    levels_add_up(merges, last, count, most_depth(count) - most_depth(before), most_depth(before))
+  var start = start_apart(try factors.traits_of(fleet))
+  while start.clusters.size > most_together {
+    invariant start.is_sound(count) and if is_busy { start.is_shallow(count) }
+
+    first_number = fleet.machines.size + start.merges.size
+    spec before = most_depth(start.clusters.size)
+    added = merge_in_slabs(edit start.clusters, start.weights, first_number, most_together)
+    spec left = most_depth(start.clusters.size)
+    prove if is_busy {
+      is_shallow(start.merges + added, count, most_depth(count) - left)
+    } by {
+      levels_add_up(start.merges, added, count, most_depth(count) - before, before - left)
+    }
+
+    start.merges.append(added)
+  }
+
+  start
+}
+
+// Gives plain rounds to what a route has left of this many machines, and returns all the merges.
+fn finish(take start: Start, count: Size) -> List<Merge> {
+  proved require start.is_sound(count)
+  claim result.size == max(count - 1, 0)
+  claim if (old start).is_shallow(count) { is_shallow(result, count, most_depth(count)) }
+
+  spec was_shallow = start.is_shallow(count)
+  Start { merges, clusters, weights } = take start
+  spec left = most_depth(clusters.size)
+  last = merge_all(clusters, weights, count + merges.size)
+  prove if was_shallow { is_shallow(merges + last, count, most_depth(count)) } by {
+    levels_add_up(merges, last, count, most_depth(count) - left, left)
   }
 
   merges + last

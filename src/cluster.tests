@@ -10,7 +10,10 @@ fn merges_of(fleet: Fleet) -> List<Merge> {
   match each(0, 1, 2) {
     0 => choose_merges(fleet)
     1 => choose_merges(fleet, 30, 0)
-    else => merge_by_kinds(fleet, 3 * fleet.machines.size / 4) else choose_merges(fleet)
+    else => {
+      start = start_by_twins(fleet, 3 * fleet.machines.size / 4) else return choose_merges(fleet)
+      finish(start, fleet.machines.size)
+    }
   }
 }
 

@@ -41,6 +41,8 @@ data Description { factors: List<u32> = [], strays: List<u32> = [] }
 
 // Returns none if the profiles would be nearly as long as the machines' lists of shared lines.
 pub fn traits_of(fleet: Fleet) -> Traits? {
+  claim if result is some(found) { found.profiles.size == fleet.machines.size }
+
   quirks = Quirks.of(fleet)
   lines = lines_by_holders(fleet, quirks)
   var factors = find_factors(fleet, quirks, lines)

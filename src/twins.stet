@@ -32,16 +32,13 @@ inline fn hash_of(entry: Entry) -> u64 {
   mix(once, 0xbf58_476d_1ce4_e5b9)
 }
 
-// Pairs off twins until this many clusters are left, and gives those plain rounds. Returns none if
-// there aren't enough twins.
+// Pairs off twins until this many clusters are left. Returns none if there aren't enough twins.
 //
 // It mustn't go on until the twins are used up. Every round has to make progress, and theirs lets
 // the rarer kinds wait for the right partners.
-fn merge_by_kinds(fleet: Fleet, most_left: Int) -> List<Merge>? {
+fn start_by_twins(fleet: Fleet, most_left: Int) -> Start? {
   spec count = fleet.machines.size
-  claim if result is some(all) {
-    all.size == max(count - 1, 0) and is_shallow(all, count, most_depth(count))
-  }
+  claim if result is some(start) { start.is_sound(count) and start.is_shallow(count) }
 
   kinds = kinds_of(fleet)
   var twins =
@@ -65,15 +62,7 @@ fn merge_by_kinds(fleet: Fleet, most_left: Int) -> List<Merge>? {
   var clusters = List<Cluster>()
   for at, profile in take profiles { clusters.push(Cluster { number: twins[at].number, profile }) }
 
-  last = merge_all(clusters, weights, kinds.size + merges.size)
-  proof levels_add_up(
-    merges,
-    last,
-    count,
-    most_depth(count) - most_depth(twins.size),
-    most_depth(twins.size),
-  )
-  merges + last
+  Start { merges, clusters, weights }
 }
 
 // Merges neighbors of the same kind. Returns the clusters that are left, and the merges. New

@@ -43,6 +43,18 @@ spec fn are_below(clusters: [Cluster], limit: Int) -> Bool {
   every cluster in clusters { cluster.number < limit }
 }
 
+// Whether this many machines could have come to these clusters, by these merges.
+spec fn Start.is_sound(self, count: Int) -> Bool {
+  @clusters.size + @merges.size == count
+    and (count == 0 or @clusters.size > 0)
+    and are_below(@clusters, count + @merges.size)
+}
+
+// Whether it has left enough levels for the clusters that are still to be merged.
+spec fn Start.is_shallow(self, count: Int) -> Bool {
+  is_shallow(@merges, count, most_depth(count) - most_depth(@clusters.size))
+}
+
 // How many clusters there were before the merges.
 spec fn Merged.given(self) -> Int { @clusters.size + @merges.size }
 
