@@ -14,7 +14,7 @@ import ./escaping
 import ./fleet { Fleet }
 import ./format
 import ./ignoring { Ignored }
-import ./listing { Listing }
+import ./inputs { BadFile, Input, WouldReplace, read_archive, refuse_to_replace }
 import ./lookup
 import ./meaning
 import ./old_archive
@@ -110,16 +110,7 @@ Command is cli.Cli
 PackOptions is cli.Cli { out as "-o --out ARCHIVE" }
 DiffOptions is cli.Cli { out as "-o --out CHANGES", ignore as "--ignore NAME" }
 
-type Refusal =
-  | would_replace_snapshot
-  | would_replace(Text)
-  | misfit(Text)
-  | no_machines
-  | unknown_machine(Text)
-
-// A file that's damaged or of the wrong kind. Its name is as it was typed, which a Path doesn't
-// keep.
-type BadFile { name: Text, problem: Text }
+type Refusal = misfit(Text) | no_machines | unknown_machine(Text)
 
 // A pipe or a file gets the exact bytes. Takes whole lines, so that no character is cut in two.
 fn print(text: [u8]) {
@@ -147,8 +138,8 @@ fn pack(from: Path?, to: Path) {
   claim before tasks.Exit.quit(code) { code == 0 and io.save(to) returned _ }
   claim never uses Stdout except [io.write_stdout]
 
-  if io.is_same_file(from else "/dev/stdin", to) { fail Refusal.would_replace_snapshot }
-
+  input = Input { path: from else "/dev/stdin", name: "the snapshot" }
+  refuse_to_replace([input], to, called: "the archive")
   pack_and_quit(reading.read_snapshot(from), to)
 }
 
@@ -206,25 +197,6 @@ fn get(path: Path, machine: Str) {
   print(found else fail Refusal.unknown_machine(machine))
 }
 
-// Returns a whole file or pipe, if it starts with `magic`. Of any other it returns just the start,
-// which is enough to refuse it by.
-fn read_if_marked(path: Path, magic: [u8]) -> List<u8> {
-  file = io.open(path)
-  var input = file.reader()
-  _ = input.fill(magic.size)
-  if not input.buffered().starts_with(magic) { return input.buffered() }
-
-  // Only `File.read_all` starts again if a file changes as it's read.
-  if input.size() is none { input.read_all() } else { file.read_all() }
-}
-
-// Returns an archive's bytes, in today's format.
-fn read_archive(path: Path) -> List<u8> {
-  bytes = read_if_marked(path, blockfile.magic)
-  is_old = blockfile.Header.parse(bytes, bytes.size).version == old_archive.version
-  if is_old { old_archive.upgrade(bytes) } else { bytes }
-}
-
 fn unpack(path: Path) {
   bytes = read_archive(path)
   archive = Archive.open(bytes)
@@ -248,35 +220,13 @@ fn print_tree(path: Path) {
   }))
 }
 
-fn with_listing<T: Owned, E>(file: cli.File, use: fn(Listing) -> T fails E) -> T {
-  {
-    bytes = read_archive(file.path())
-    archive = Archive.open(bytes)
-    use(Listing.of(archive))
-  } catch blockfile.Damage(damage) {
-    fail BadFile { name: file.text(), problem: damage.message }
-  }
-}
-
-fn read_changes(file: cli.File) -> (ChangeFile, Ignored) {
-  ChangeFile.decode(read_if_marked(file.path(), change_file.magic)) catch change_file.Fault(fault) {
-    fail BadFile { name: file.text(), problem: fault.message }
-  }
-}
-
-fn refuse_to_replace(inputs: [cli.File], out: Path) {
-  for input in inputs {
-    if io.is_same_file(input.path(), out) { fail Refusal.would_replace(input.text()) }
-  }
-}
-
-fn print_diff(from: cli.File, to: cli.File, ignored: Ignored) {
+fn print_diff(from: Input, to: Input, ignored: Ignored) {
   comparison =
-    with_listing(from, earlier => with_listing(to, later => comparing.compare(earlier, later)))
+    from.with_listing(earlier => to.with_listing(later => comparing.compare(earlier, later)))
   print(ignored.hide_in(comparison.text) else panic("a diff's own text can be parsed"))
 }
 
-fn save_diff(from: cli.File, to: cli.File, ignored: Ignored, out: Path) {
+fn save_diff(from: Input, to: Input, ignored: Ignored, out: Path) {
   claim before io.save(_, bytes, _) {
     any replay.changes_between(_, _) returned changes { bytes == changes.encode(ignored) }
   }
@@ -285,24 +235,22 @@ fn save_diff(from: cli.File, to: cli.File, ignored: Ignored, out: Path) {
 
   refuse_to_replace([from, to], out)
   changes =
-    with_listing(from, earlier => with_listing(to, later => replay.changes_between(earlier, later)))
+    from.with_listing(earlier => to.with_listing(later => replay.changes_between(earlier, later)))
   io.save(out, changes.encode(ignored))
 }
 
-fn show(file: cli.File) {
-  (changes, ignored) = read_changes(file)
-  text = ignored.hide_in(changes.text)
-    else fail BadFile { name: file.text(), problem: change_file.Fault.damaged.message }
-
-  print(text)
+fn show(file: Input) {
+  (changes, ignored) = file.read_changes()
+  print(ignored.hide_in(changes.text) else fail file.bad_changes(:damaged))
 }
 
-fn apply(from: cli.File, changes: [cli.File], to: Path) {
+fn apply(from: Input, changes: [Input], to: Path) {
   require not changes.is_empty()
 
   // Nothing is saved unless every change file was read and found whole, and they all fit.
   claim before io.save(_, bytes, _) {
-    ChangeFile.decode never failed
+    Input.read_changes never failed
+      and ChangeFile.decode never failed
       and any Chain.restore(chain) returned fleet {
         chain.links.size == changes.size and meaning.restores(bytes, fleet)
       }
@@ -312,17 +260,14 @@ fn apply(from: cli.File, changes: [cli.File], to: Path) {
   claim before tasks.Exit.quit(code) { code == 0 and io.save(to) returned _ }
 
   refuse_to_replace([from] + changes, to)
-  fleet = with_listing(from, earlier => {
+  fleet = from.with_listing(earlier => {
     var chain = Chain.of(earlier)
-    for file in changes { chain.add(read_changes(file).0) }
+    for file in changes { chain.add(file.read_changes().0) }
     chain.restore()
   }) catch Refused(refused) {
     match refused {
-      :made_from_others(at) => fail Refusal.misfit(changes[at].text())
-      :unsound(at) => fail BadFile {
-        name: changes[at].text(),
-        problem: change_file.Fault.damaged.message,
-      }
+      :made_from_others(at) => fail Refusal.misfit(changes[at].name)
+      :unsound(at) => fail changes[at].bad_changes(:damaged)
     }
   }
 
@@ -345,11 +290,12 @@ fn run() {
     :unpack(file) => unpack(file.path())
     :tree(file) => print_tree(file.path())
     :diff(from, to, options) => match options.out {
-      none => print_diff(from, to, options.ignored())
-      some(out) => save_diff(from, to, options.ignored(), out.path())
+      none => print_diff(Input.of(from), Input.of(to), options.ignored())
+      some(out) => save_diff(Input.of(from), Input.of(to), options.ignored(), out.path())
     }
-    :show(file) => show(file)
-    :apply(file, changes, options) => apply(file, changes, options.out.path())
+    :show(file) => show(Input.of(file))
+    :apply(file, changes, options) =>
+      apply(Input.of(file), changes.map(Input.of), options.out.path())
   }
 }
 
@@ -370,8 +316,7 @@ fn main() -> u8 {
         report(1, "line {invalid.line_number}: {invalid.problem.message}")
       blockfile.Damage(damage) => report(1, damage.message)
       BadFile(file) => report(1, "{file.name}: {file.problem}")
-      Refusal(:would_replace_snapshot) => report(2, "the archive would replace the snapshot")
-      Refusal(:would_replace(name)) => report(2, "the output would replace {name}")
+      WouldReplace(clash) => report(2, "{clash.output} would replace {clash.input}")
       Refusal(:misfit(name)) => report(1, "{name} was made from different settings")
       Refusal(:no_machines) => report(1, "the snapshot has no machines")
       Refusal(:unknown_machine(name)) => report(3, "there's no machine named {name}")
