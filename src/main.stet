@@ -19,6 +19,7 @@ import ./lookup
 import ./meaning
 import ./old_archive
 import ./outline
+import ./printing { has_printed, print, print_buffered }
 import ./reading
 import ./replay
 import ./snapshot
@@ -112,22 +113,6 @@ DiffOptions is cli.Cli { out as "-o --out CHANGES", ignore as "--ignore NAME" }
 
 type Refusal = misfit(Text) | no_machines | unknown_machine(Text)
 
-// A pipe or a file gets the exact bytes. Takes whole lines, so that no character is cut in two.
-fn print(text: [u8]) {
-  if Terminal.is_terminal(:output) {
-    io.write_stdout(escaping.escaped(text))
-  } else {
-    io.write_stdout(text)
-  }
-}
-
-// Whether just this text has been printed, which is escaped only on a terminal.
-spec fn has_printed(text: [u8]) -> Bool {
-  (Terminal.is_terminal(:output) returned false and io.printed() == text)
-    or (Terminal.is_terminal(:output) returned true
-      and any escaping.escaped(given) returned shown { given == text and io.printed() == shown })
-}
-
 fn pack(from: Path?, to: Path) {
   claim before io.save(_, bytes, _) {
     any reading.read_snapshot(_) returned fleet { meaning.restores(bytes, fleet) }
@@ -214,10 +199,7 @@ fn print_tree(path: Path) {
   bytes = read_archive(path)
   archive = Archive.open(bytes)
   leaves = archive.leaves()
-  is_escaped = Terminal.is_terminal(:output)
-  io.with_stdout(add => outline.write(archive, leaves, text => {
-    if is_escaped { add(escaping.escaped(text)) } else { add(text) }
-  }))
+  print_buffered(add => outline.write(archive, leaves, add))
 }
 
 fn print_diff(from: Input, to: Input, ignored: Ignored) {
