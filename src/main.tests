@@ -11,6 +11,7 @@ import tasks
 import ./plain
 import ./samples { Row, Turn, machine_name, settings_text, snapshot_text, two_nights, written }
 
+// Its groups are the whole fleet, the web servers and the databases.
 const sample = """
   [web-1]
   os=linux
@@ -30,33 +31,118 @@ const sample = """
 
   """
 
-// Runs a test's commands on a machine that has the sample, and its archive.
-fn with_tool(scene: fn()) {
-  scenarios.run(main, autostart: false, files: [("fleet.txt", sample)], () => {
-    expect run_command("pack fleet.txt -o fleet.tree").exit_code == 0
+const monday = "[db-1]\nos=linux\nport=5432\nssl=1.0\n"
+  + "[db-2]\nos=linux\nport=5432\nssl=1.0\n[old-1]\nos=bsd\n"
+  + "[web-1]\nmotd=hello\nos=linux\nssl=1.0\ntz=UTC\n"
+  + "[web-2]\nmotd=\nos=linux\nssl=0.9\ntz=UTC\n[web-9]\nos=linux\n"
+
+const tuesday = "[web-9]\nos=linux\n[web-3]\nos=linux\nssl=1.1\n"
+  + "[web-2]\nssl=1.1\nos=linux\n[web-1]\ntls=on\nmotd=\nos=linux\nssl=1.1\n"
+  + "[spare]\n[db-2]\nmotd=\nos=linux\nport=5432\nssl=1.1\ntls=on\n"
+  + "[db-1]\nos=linux\nport=5432\nssl=1.1\ntls=on\n"
+
+const monday_to_tuesday = "removed 1\n[old-1]\nadded 2\n[spare]\n[web-3]\n"
+  + "changed 3\n- ssl=1.0\n+ ssl=1.1\n+ tls=on\n[db-1]\n[db-2]\n[web-1]\n"
+  + "changed 2\n- tz=UTC\n[web-1]\n[web-2]\nchanged 1\n+ motd=\n[db-2]\n"
+  + "changed 1\n- motd=hello\n+ motd=\n[web-1]\n"
+  + "changed 1\n- motd=\n- ssl=0.9\n+ ssl=1.1\n[web-2]\n"
+
+const wednesday = "[db-1]\nboot_time=100\nssl=1.0\nuptime=9\n"
+  + "[db-2]\nboot_time=200\nssl=1.0\nuptime=9\n[old-1]\nboot_time=50\n"
+  + "[web-1]\nboot_time=300\nboot_time.source=rtc\nssl=1.0\n[web-2]\nmotd=\nssl=1.0\nuptime=9\n"
+
+const thursday = "[db-1]\nboot_time=900\nssl=1.1\nuptime=1\n"
+  + "[db-2]\nssl=1.0\nuptime=1\n[new-1]\nboot_time=950\n"
+  + "[web-1]\nboot_time=300\nboot_time.source=ntp\nssl=1.1\n"
+  + "[web-2]\nboot_time=\nmotd=boot_time\nssl=1.0\nuptime=1\n"
+
+const friday = "[db-1]\nboot_time=990\nssl=1.1\nuptime=2\n"
+  + "[db-2]\nboot_time=991\nssl=1.0\nuptime=2\n[new-1]\n"
+  + "[web-1]\nboot_time=300\nboot_time.source=ntp\nssl=1.1\n"
+  + "[web-2]\nboot_time=\nmotd=boot_time\nssl=1.0\n"
+
+const saturday = "[a]\nadmin=alice\nmotd=hi\nuptime=1\n[b]\npath=C:\\x1b\nuptime=2\n[c]\nuptime=3\n"
+
+const sunday = "[a]\nadmin=mallory\nmotd=\u{1b}[3A\u{1b}[G\u{1b}[J\nuptime=11\n"
+  + "[b]\npath=café\u{8}\u{9b}2J\nuptime=\n[d]\nuptime=4\n"
+
+const with_spare = "[db-1]\nport=5432\n\n[db-2]\nport=5432\n[spare]\n"
+
+// Those snapshots, with the counts in `pack`'s summary of each: its machines, settings, groups,
+// depth, overrides and bytes.
+table Snapshot | text: Str  | counts: [Int; 6] {
+  fleet        | sample     | [4, 11, 3, 2, 5, 212]
+  spare        | with_spare | [3, 2, 1, 1, 1, 163]
+  mon          | monday     | [6, 16, 3, 2, 9, 254]
+  tue          | tuesday    | [7, 18, 3, 3, 7, 233]
+  wed          | wednesday  | [5, 13, 1, 1, 9, 252]
+  thu          | thursday   | [5, 13, 2, 1, 10, 264]
+  fri          | friday     | [5, 12, 1, 1, 11, 261]
+  sat          | saturday   | [3, 6, 0, 0, 6, 193]
+  sun          | sunday     | [3, 6, 0, 0, 6, 209]
+}
+
+fn summary_of(snapshot: Snapshot) -> CommandResult {
+  [machines, settings, groups, depth, overrides, bytes] = snapshot.counts
+  CommandResult {
+    stdout: "machines   {machines}\nsettings   {settings}\ngroups     {groups}\n"
+      + "depth      {depth}\noverrides  {overrides}\nbytes      {bytes}\n",
+  }
+}
+
+// Runs a test's commands on a machine that has these snapshots and their archives, as in mon.txt
+// and mon.tree.
+fn with_archives(snapshots: [Snapshot], scene: fn()) {
+  scenarios.run(main, autostart: false, () => {
+    for snapshot in snapshots {
+      write_file("./{snapshot.name}.txt", snapshot.text)
+      expect run_command("pack {snapshot.name}.txt -o {snapshot.name}.tree") == summary_of(snapshot)
+    }
+
     scene()
   })
+}
+
+fn succeed(commands: [Text]) {
+  for command in commands { expect run_command(command).exit_code == 0 }
 }
 
 fn refused(exit_code: Int, message: Str) -> CommandResult {
   CommandResult { exit_code, stderr: "fleettree: {message}\n" }
 }
 
-test "pack says what it made" with scenarios {
-  with_tool(() => {
-    result = run_command("pack - -o other.tree", input: sample)
-    size = read_file_bytes("other.tree")?.size else 0
+const empty_archives: List<Text> = [
+  "666c6565747265650100000023a95f5801000000000000003e00000000000000cc64120c34000000"
+    + "000000003e0000000000000001040000000022867b43",
+  "666c65657472656502000000c74b674801000000000000003c00000000000000e230469434000000"
+    + "000000003c00000000000000000000008ab2288c",
+]
 
-    // The groups are the whole fleet, the web servers and the databases.
-    counts = "machines   4\nsettings   11\ngroups     3\ndepth      2\noverrides  5\n"
-    expect result == CommandResult { stdout: "{counts}bytes      {size}\n" }
+// The archives in saved/ were written by earlier releases, so never make them again. Each has more
+// than one block of each section, since the other tests' writers share the sizes of blocks with the
+// reader.
+const saved_format_1: [u8] = embed "saved/format-1.tree"
+const saved_format_2: [u8] = embed "saved/format-2.tree"
+
+// The first release that had change files wrote this, so never make it again.
+const saved_changes: [u8] = embed "saved/tuesday.changes"
+
+// The first release that could ignore settings wrote this, so never make it again.
+const saved_ignoring: [u8] = embed "saved/friday.changes"
+
+test "pack says what it made" with scenarios {
+  snapshot = each(Snapshot.all)
+  with_archives([], () => {
+    result = run_command("pack - -o a", input: snapshot.text)
+    expect result == summary_of(snapshot)
+    expect result.stdout.ends_with(" {read_file_bytes("a")?.size else 0}\n")
   })
 }
 
 test "every machine gets back exactly its own settings" (first: Row, rest: List<Row>)
     with scenarios {
   rows = [first] + rest
-  with_tool(() => {
+  with_archives([:fleet], () => {
     expect run_command("pack - -o a", input: snapshot_text(rows)).exit_code == 0
     expect run_command("unpack a") == CommandResult { stdout: snapshot_text(rows) }
     for at, row in rows {
@@ -66,14 +152,14 @@ test "every machine gets back exactly its own settings" (first: Row, rest: List<
 }
 
 test "an empty setting is printed, and an absent one isn't" with scenarios {
-  with_tool(() => {
+  with_archives([:fleet], () => {
     expect run_command("get fleet.tree web-1").stdout == "motd=\nos=linux\nrole=web\n"
     expect run_command("get fleet.tree web-2").stdout == "os=linux\nrole=web\n"
   })
 }
 
 test "tree shows where each setting is set or removed" with scenarios {
-  with_tool(() => {
+  with_archives([:fleet], () => {
     snapshot = "{sample}[db-3]\nos=linux\nrole=db\nport=5432\n[db-4]\nrole=db\nport=5432\n"
     expect run_command("pack - -o a", input: snapshot).exit_code == 0
     expect run_command("tree a").stdout == """
@@ -102,7 +188,7 @@ test "an archive from the first release still opens" with scenarios {
     + "000000009900000000000000010404050304006d6f746401026f730104706f727400726f6c650102"
     + "0001000101000201000302010001056c696e7578010435343332010264620103776562010464622d"
     + "310c3201057765622d31103201012c0102f50301015d00020400270003207272e5"
-  with_tool(() => {
+  with_archives([:fleet], () => {
     write_file("old.tree", codec.from_hex(saved) else [])
     for (command, rest) in [("unpack", ""), ("tree", ""), ("get", " web-1"), ("get", " db-2")] {
       result = run_command("{command} old.tree{rest}")
@@ -111,16 +197,9 @@ test "an archive from the first release still opens" with scenarios {
   })
 }
 
-const empty_archives: List<Text> = [
-  "666c6565747265650100000023a95f5801000000000000003e00000000000000cc64120c34000000"
-    + "000000003e0000000000000001040000000022867b43",
-  "666c65657472656502000000c74b674801000000000000003c00000000000000e230469434000000"
-    + "000000003c00000000000000000000008ab2288c",
-]
-
 test "an archive with no machines, which earlier releases could save, still opens" with scenarios {
   saved = each(empty_archives)
-  with_tool(() => {
+  with_archives([:fleet], () => {
     write_file("empty.tree", codec.from_hex(saved) else [])
     expect run_command("unpack empty.tree") == CommandResult {}
     expect run_command("tree empty.tree") == CommandResult {}
@@ -130,13 +209,13 @@ test "an archive with no machines, which earlier releases could save, still open
 
 test "a machine that isn't there exits with 3" with scenarios {
   name = each("a", "db-", "db-11", "web-3")
-  with_tool(() => {
+  with_archives([:fleet], () => {
     expect run_command("get fleet.tree {name}") == refused(3, "there's no machine named {name}")
   })
 }
 
 test "get takes options and unusual operands like any other command" with scenarios {
-  with_tool(() => {
+  with_archives([:fleet], () => {
     expect run_command("pack - -o a", input: "[-b]\nx=1\n").exit_code == 0
     expect run_command("get a -- -b") == CommandResult { stdout: "x=1\n" }
     expect run_command("get a -b").exit_code == 2
@@ -155,7 +234,7 @@ test "the snapshot's order doesn't change the archive" (first: Row, rest: List<R
   }
 
   rng.shuffle(edit machines)
-  with_tool(() => {
+  with_archives([:fleet], () => {
     expect run_command("pack - -o a", input: snapshot_text(rows)).exit_code == 0
     expect run_command("pack - -o b", input: machines.join("")).exit_code == 0
     expect read_file_bytes("a") == read_file_bytes("b")
@@ -163,7 +242,7 @@ test "the snapshot's order doesn't change the archive" (first: Row, rest: List<R
 }
 
 test "a pack that's refused changes nothing" with scenarios {
-  with_tool(() => {
+  with_archives([:fleet], () => {
     before = read_file_bytes("fleet.tree")
     expect run_command("pack - -o fleet.tree", input: "[a]\nx\n")
       == refused(1, "line 2: expected NAME=VALUE or [MACHINE]")
@@ -179,10 +258,8 @@ fn cut_short(line_number: Int) -> CommandResult {
 }
 
 test "a dead collector's snapshot doesn't replace the archive" with scenarios {
-  with_tool(() => {
-    write_file("fleet.txt", "[db-1]\nport=5432\n\n[db-2]\nport=5432\n[spare]\n")
-    expect run_command("pack fleet.txt -o fleet.tree").stdout
-      == "machines   3\nsettings   2\ngroups     1\ndepth      1\noverrides  1\nbytes      163\n"
+  with_archives([:fleet, :spare], () => {
+    expect run_command("pack spare.txt -o fleet.tree") == summary_of(:spare)
     expect run_command("pack - -o fleet.tree", input: "[db-1]\nport=54") == cut_short(2)
     expect run_command("unpack fleet.tree")
       == CommandResult { stdout: "[db-1]\nport=5432\n[db-2]\nport=5432\n[spare]\n" }
@@ -190,7 +267,7 @@ test "a dead collector's snapshot doesn't replace the archive" with scenarios {
 }
 
 test "being cut short outranks a mistake on the last line, but not an earlier one" with scenarios {
-  with_tool(() => {
+  with_archives([:fleet], () => {
     for (text, expected) in [
       ("[a]\nmotd=hello\n\n[b]", cut_short(4)),
       ("[web-1]\nos=linux\nos=bsd", cut_short(3)),
@@ -218,7 +295,7 @@ test "wherever a snapshot is cut, it's saved only if all its lines are whole" (
   whole = snapshot_text([first] + rows)
   arrived = whole[..Int(cut) % whole.size + 1]
   from = each("-", "arrived.txt")
-  with_tool(() => {
+  with_archives([:fleet], () => {
     write_file("arrived.txt", arrived)
     before = read_file_bytes("fleet.tree")
     result = run_command("pack {from} -o fleet.tree", input: arrived)
@@ -233,7 +310,7 @@ test "wherever a snapshot is cut, it's saved only if all its lines are whole" (
 
 test "a snapshot with no machines doesn't create or replace an archive" with scenarios {
   (text, from) = (each("", "\n", "\n\n"), each("-", "s.txt"))
-  with_tool(() => {
+  with_archives([:fleet], () => {
     write_file("s.txt", text)
     before = read_file_bytes("fleet.tree")
     for archive in ["fleet.tree", "s.tree"] {
@@ -253,7 +330,7 @@ fn modes_in(folder: Path) -> List<(Text, Int?)> {
 
 test "nobody else can read a new archive, even as it's written" with scenarios {
   from = each("-", "fleet.txt")
-  with_tool(() => {
+  with_archives([:fleet], () => {
     main_host().edit_disk(disk => { disk.default_umask = 0 })
     io.make_folders("out")
     var has_seen_unfinished = false
@@ -284,7 +361,7 @@ test "nobody else can read a new archive, even as it's written" with scenarios {
 }
 
 test "whatever fails, the archive is the old one or the new one" with scenarios {
-  with_tool(() => {
+  with_archives([:fleet], () => {
     check_all_or_nothing("pack - -o fleet.tree", input: "[a]\nx=1\n", reads: ["unpack fleet.tree"])
   })
 }
@@ -292,7 +369,7 @@ test "whatever fails, the archive is the old one or the new one" with scenarios 
 test "a pack that fails leaves the new archive only if the last sync failed" with scenarios {
   // A save syncs the new file, renames it, and then syncs the folder.
   good_syncs = each(0, 1)
-  with_tool(() => {
+  with_archives([:fleet], () => {
     before = run_command("unpack fleet.tree").stdout
     set_disk_fault(:error_after(good_syncs))
     result = run_command("pack - -o fleet.tree", input: "[a]\nx=1\n")
@@ -306,7 +383,7 @@ test "a pack that fails leaves the new archive only if the last sync failed" wit
 test "a snapshot that's rewritten as it's read isn't saved half old and half new" with scenarios {
   padding = "\n".repeat(100_000)
   operation = each(1..=12)
-  with_tool(() => {
+  with_archives([:fleet], () => {
     write_file("busy.txt", "[a]\nuser=old\n{padding}password=old\n")
     _ = tasks.sleep(1s)
     (result, _) = sim.pause_at_file_operation(
@@ -414,14 +491,14 @@ table Concurrent | arguments: Str {
 
 test "two commands at once act as if one ran after the other" with scenarios {
   (first, second) = (each(Concurrent.all), each(Concurrent.all))
-  with_tool(() => {
+  with_archives([:fleet], () => {
     write_file("small.txt", "[web-1]\nos=bsd\n")
     check_concurrent(first.arguments, second.arguments)
   })
 }
 
 test "a damaged archive prints no settings" with scenarios {
-  with_tool(() => {
+  with_archives([:fleet], () => {
     var bytes = read_file_bytes("fleet.tree") else []
     write_file("short", bytes[..bytes.size - 1])
     bytes[bytes.size - 9] ^= 1
@@ -437,12 +514,6 @@ test "a damaged archive prints no settings" with scenarios {
     }
   })
 }
-
-// The archives in saved/ were written by earlier releases, so never make them again. Each has more
-// than one block of each section, since the other tests' writers share the sizes of blocks with the
-// reader.
-const saved_format_1: [u8] = embed "saved/format-1.tree"
-const saved_format_2: [u8] = embed "saved/format-2.tree"
 
 // The settings of a machine in those archives. The first machine has some extra ones.
 fn saved_settings(at: Int, extra_count: Int) -> Text {
@@ -460,7 +531,7 @@ fn saved_settings(at: Int, extra_count: Int) -> Text {
 fn expect_saved_fleet(saved: [u8], machine_count: Int, extra_count: Int) {
   machines =
     List.filled_by(machine_count, at => "[{machine_name(at)}]\n{saved_settings(at, extra_count)}")
-  with_tool(() => {
+  with_archives([:fleet], () => {
     write_file("saved", saved)
     expect run_command("unpack saved") == CommandResult { stdout: machines.join("") }
     for at in [0, 7, 81, machine_count - 1] {
@@ -479,42 +550,13 @@ test "a saved archive of format 2, with many blocks, still opens" with scenarios
   expect_saved_fleet(saved_format_2, 2100, 4100)
 }
 
-const monday = "[db-1]\nos=linux\nport=5432\nssl=1.0\n"
-  + "[db-2]\nos=linux\nport=5432\nssl=1.0\n[old-1]\nos=bsd\n"
-  + "[web-1]\nmotd=hello\nos=linux\nssl=1.0\ntz=UTC\n"
-  + "[web-2]\nmotd=\nos=linux\nssl=0.9\ntz=UTC\n[web-9]\nos=linux\n"
-
-const tuesday = "[web-9]\nos=linux\n[web-3]\nos=linux\nssl=1.1\n"
-  + "[web-2]\nssl=1.1\nos=linux\n[web-1]\ntls=on\nmotd=\nos=linux\nssl=1.1\n"
-  + "[spare]\n[db-2]\nmotd=\nos=linux\nport=5432\nssl=1.1\ntls=on\n"
-  + "[db-1]\nos=linux\nport=5432\nssl=1.1\ntls=on\n"
-
-const monday_to_tuesday = "removed 1\n[old-1]\nadded 2\n[spare]\n[web-3]\n"
-  + "changed 3\n- ssl=1.0\n+ ssl=1.1\n+ tls=on\n[db-1]\n[db-2]\n[web-1]\n"
-  + "changed 2\n- tz=UTC\n[web-1]\n[web-2]\nchanged 1\n+ motd=\n[db-2]\n"
-  + "changed 1\n- motd=hello\n+ motd=\n[web-1]\n"
-  + "changed 1\n- motd=\n- ssl=0.9\n+ ssl=1.1\n[web-2]\n"
-
-const tuesday_summary =
-  "machines   7\nsettings   18\ngroups     3\ndepth      3\noverrides  7\nbytes      233\n"
-
-// Runs a test's commands on a machine that has the archives of those two nights.
-fn with_nights(scene: fn()) {
-  scenarios.run(main, autostart: false, files: [("mon.txt", monday), ("tue.txt", tuesday)], () => {
-    expect run_command("pack mon.txt -o mon.tree").stdout
-      == "machines   6\nsettings   16\ngroups     3\ndepth      2\noverrides  9\nbytes      254\n"
-    expect run_command("pack tue.txt -o tue.tree").stdout == tuesday_summary
-    scene()
-  })
-}
-
 test "diff prints what changed, in either direction" with scenarios {
   backward = "removed 2\n[spare]\n[web-3]\nadded 1\n[old-1]\n"
     + "changed 3\n- ssl=1.1\n+ ssl=1.0\n- tls=on\n[db-1]\n[db-2]\n[web-1]\n"
     + "changed 2\n+ tz=UTC\n[web-1]\n[web-2]\nchanged 1\n- motd=\n[db-2]\n"
     + "changed 1\n- motd=\n+ motd=hello\n[web-1]\n"
     + "changed 1\n+ motd=\n- ssl=1.1\n+ ssl=0.9\n[web-2]\n"
-  with_nights(() => {
+  with_archives([:mon, :tue], () => {
     expect run_command("diff mon.tree tue.tree") == CommandResult { stdout: monday_to_tuesday }
     expect run_command("diff tue.tree mon.tree") == CommandResult { stdout: backward }
     expect run_command("diff mon.tree mon.tree") == CommandResult {}
@@ -522,7 +564,7 @@ test "diff prints what changed, in either direction" with scenarios {
 }
 
 test "diff names an archive that's damaged, of the wrong kind or missing" with scenarios {
-  with_nights(() => {
+  with_archives([:mon, :tue], () => {
     var bytes = read_file_bytes("tue.tree") else []
     write_file("short", bytes[..bytes.size - 1])
     bytes[bytes.size - 9] ^= 1
@@ -543,7 +585,7 @@ test "diff names an archive that's damaged, of the wrong kind or missing" with s
 }
 
 test "show prints what diff would have, without either archive" with scenarios {
-  with_nights(() => {
+  with_archives([:mon, :tue], () => {
     expect run_command("diff mon.tree tue.tree -o tue.changes") == CommandResult {}
     expect run_command("diff tue.tree tue.tree -o quiet.changes") == CommandResult {}
     io.remove("mon.tree")
@@ -554,7 +596,7 @@ test "show prints what diff would have, without either archive" with scenarios {
 }
 
 test "archives and change files aren't taken for each other" with scenarios {
-  with_nights(() => {
+  with_archives([:mon, :tue], () => {
     expect run_command("diff mon.tree tue.tree -o c").exit_code == 0
     expect run_command("show mon.tree") == refused(1, "mon.tree: it isn't a change file")
     expect run_command("diff mon.tree c") == refused(1, "c: it isn't an archive")
@@ -564,7 +606,7 @@ test "archives and change files aren't taken for each other" with scenarios {
 
 test "diff doesn't save over either archive" with scenarios {
   archive = each("mon.tree", "tue.tree")
-  with_nights(() => {
+  with_archives([:mon, :tue], () => {
     before = read_file_bytes(archive)
     expect run_command("diff mon.tree tue.tree -o ./{archive}")
       == refused(2, "the output would replace {archive}")
@@ -573,23 +615,18 @@ test "diff doesn't save over either archive" with scenarios {
 }
 
 test "whatever fails, the change file is the old one or the new one" with scenarios {
-  with_nights(() => {
+  with_archives([:mon, :tue], () => {
     expect run_command("diff tue.tree mon.tree -o c").exit_code == 0
     check_all_or_nothing("diff mon.tree tue.tree -o c", reads: ["show c"])
   })
 }
 
-fn succeed(commands: [Text]) {
-  for command in commands { expect run_command(command).exit_code == 0 }
-}
-
 fn misfit(name: Str) -> CommandResult { refused(1, "{name} was made from different settings") }
 
 test "apply restores a night, and won't apply it twice" with scenarios {
-  with_nights(() => {
+  with_archives([:mon, :tue], () => {
     succeed(["diff mon.tree tue.tree -o tue.changes"])
-    expect run_command("apply mon.tree tue.changes -o again.tree")
-      == CommandResult { stdout: tuesday_summary }
+    expect run_command("apply mon.tree tue.changes -o again.tree") == summary_of(:tue)
     expect run_command("apply mon.tree tue.changes tue.changes -o again.tree")
       == misfit("tue.changes")
     expect read_file_bytes("again.tree") == read_file_bytes("tue.tree")
@@ -606,7 +643,7 @@ test "apply saves and prints just what pack does, after each of any nights" (
   second: List<(Row, Turn)>,
 ) with scenarios {
   ((a, b), (c, d)) = (two_nights(first), two_nights(second))
-  with_tool(() => {
+  with_archives([:fleet], () => {
     var chain = ""
     for at, night in [a, b, c, d] {
       packed = run_command("pack - -o {at}.tree", input: "{night}[spare]\n")
@@ -620,7 +657,7 @@ test "apply saves and prints just what pack does, after each of any nights" (
 }
 
 test "the first change file that doesn't fit is named, even if its own machines do" with scenarios {
-  with_tool(() => {
+  with_archives([:fleet], () => {
     for at, night in ["[a]\n[b]\n[c]\n", "[a]\nx=\n[b]\n[c]\n", "[a]\nx=\n[b]\nx=\n[c]\n"] {
       expect run_command("pack - -o t{at}", input: night).exit_code == 0
     }
@@ -646,7 +683,7 @@ test "the first change file that doesn't fit is named, even if its own machines 
 }
 
 test "a change file that's cut short or damaged at any byte is named" with scenarios {
-  with_nights(() => {
+  with_archives([:mon, :tue], () => {
     succeed(["diff mon.tree mon.tree -o quiet", "diff mon.tree tue.tree -o good"])
     good = read_file_bytes("good") else []
     for at in 0..good.size {
@@ -668,7 +705,7 @@ test "a change file that's cut short or damaged at any byte is named" with scena
 }
 
 test "apply takes an archive and then change files, and saves over none of them" with scenarios {
-  with_nights(() => {
+  with_archives([:mon, :tue], () => {
     succeed(["diff mon.tree mon.tree -o quiet", "diff mon.tree tue.tree -o c"])
     for (arguments, expected) in [
       ("c c -o new", refused(1, "c: it isn't an archive")),
@@ -689,48 +726,45 @@ test "apply takes an archive and then change files, and saves over none of them"
 
 test "apply refuses to end with no machines, but may start or pass there" with scenarios {
   saved = each(empty_archives)
-  with_nights(() => {
+  with_archives([:mon, :tue], () => {
     write_file("empty", codec.from_hex(saved) else [])
     succeed(["diff mon.tree empty -o gone", "diff empty tue.tree -o back"])
     expect run_command("apply mon.tree gone -o new") == refused(1, "the snapshot has no machines")
     expect read_file_bytes("new") is none
     for files in ["empty back", "mon.tree gone back"] {
-      expect run_command("apply {files} -o new") == CommandResult { stdout: tuesday_summary }
+      expect run_command("apply {files} -o new") == summary_of(:tue)
     }
   })
 }
 
 test "a change file fits the same settings in another release's archive" with scenarios {
-  with_nights(() => {
+  with_archives([:mon, :tue], () => {
     write_file("first", saved_format_1)
     expect run_command("pack - -o today", input: run_command("unpack first").stdout).exit_code == 0
     expect run_command("diff first today") == CommandResult {}
     succeed(["diff first tue.tree -o c1", "diff today tue.tree -o c2"])
     for files in ["today c1", "first c2"] {
-      expect run_command("apply {files} -o new") == CommandResult { stdout: tuesday_summary }
+      expect run_command("apply {files} -o new") == summary_of(:tue)
     }
   })
 }
 
 test "whatever fails, apply leaves the old archive or the new one" with scenarios {
-  with_nights(() => {
+  with_archives([:mon, :tue], () => {
     succeed(["diff mon.tree tue.tree -o c", "pack mon.txt -o new"])
     check_all_or_nothing("apply mon.tree c -o new", reads: ["unpack new"])
   })
 }
 
 test "a change file may be replaced as it's applied" with scenarios {
-  with_nights(() => {
+  with_archives([:mon, :tue], () => {
     succeed(["diff mon.tree tue.tree -o c"])
     check_concurrent("apply mon.tree c -o new", "diff mon.tree mon.tree -o c")
   })
 }
 
-// The first release that had change files wrote this, so never make it again.
-const saved_changes: [u8] = embed "saved/tuesday.changes"
-
 test "a saved change file still shows and applies" with scenarios {
-  with_nights(() => {
+  with_archives([:mon, :tue], () => {
     write_file("saved", saved_changes)
     expect run_command("show saved") == CommandResult { stdout: monday_to_tuesday }
     succeed(["apply mon.tree saved -o new"])
@@ -739,7 +773,7 @@ test "a saved change file still shows and applies" with scenarios {
 }
 
 test "if nothing is ignored, a change file has the bytes that it always had" with scenarios {
-  with_nights(() => {
+  with_archives([:mon, :tue], () => {
     succeed(["diff mon.tree tue.tree -o c"])
     expect read_file_bytes("c") == saved_changes
   })
@@ -748,7 +782,7 @@ test "if nothing is ignored, a change file has the bytes that it always had" wit
 test "show leaves out what a change file ignores, and refuses a forged text" with scenarios {
   (changes, _) = ChangeFile.decode(saved_changes)
   ignored = Ignored { names: Set.of(["motd", "ssl", "tz"].map(name => copy name.bytes)) }
-  with_tool(() => {
+  with_archives([:fleet], () => {
     write_file("c", changes.encode(ignored))
     expect run_command("show c").stdout
       == "removed 1\n[old-1]\nadded 2\n[spare]\n[web-3]\n"
@@ -756,33 +790,6 @@ test "show leaves out what a change file ignores, and refuses a forged text" wit
 
     write_file("c", ChangeFile { ..changes, text: "+ ssl=1.1\n".bytes }.encode(ignored))
     expect run_command("show c") == refused(1, "c: the change file is damaged or cut short")
-  })
-}
-
-const wednesday = "[db-1]\nboot_time=100\nssl=1.0\nuptime=9\n"
-  + "[db-2]\nboot_time=200\nssl=1.0\nuptime=9\n[old-1]\nboot_time=50\n"
-  + "[web-1]\nboot_time=300\nboot_time.source=rtc\nssl=1.0\n[web-2]\nmotd=\nssl=1.0\nuptime=9\n"
-
-const thursday = "[db-1]\nboot_time=900\nssl=1.1\nuptime=1\n"
-  + "[db-2]\nssl=1.0\nuptime=1\n[new-1]\nboot_time=950\n"
-  + "[web-1]\nboot_time=300\nboot_time.source=ntp\nssl=1.1\n"
-  + "[web-2]\nboot_time=\nmotd=boot_time\nssl=1.0\nuptime=1\n"
-
-const friday = "[db-1]\nboot_time=990\nssl=1.1\nuptime=2\n"
-  + "[db-2]\nboot_time=991\nssl=1.0\nuptime=2\n[new-1]\n"
-  + "[web-1]\nboot_time=300\nboot_time.source=ntp\nssl=1.1\n"
-  + "[web-2]\nboot_time=\nmotd=boot_time\nssl=1.0\n"
-
-// Runs a test's commands on a machine that has the archives of those three nights.
-fn with_reboots(scene: fn()) {
-  scenarios.run(main, autostart: false, () => {
-    expect run_command("pack - -o wed.tree", input: wednesday).stdout
-      == "machines   5\nsettings   13\ngroups     1\ndepth      1\noverrides  9\nbytes      252\n"
-    expect run_command("pack - -o thu.tree", input: thursday).stdout
-      == "machines   5\nsettings   13\ngroups     2\ndepth      1\noverrides  10\nbytes      264\n"
-    expect run_command("pack - -o fri.tree", input: friday).stdout
-      == "machines   5\nsettings   12\ngroups     1\ndepth      1\noverrides  11\nbytes      261\n"
-    scene()
   })
 }
 
@@ -799,7 +806,7 @@ test "diff and show leave out the settings that are ignored" with scenarios {
   drift = "changed 2\n- ssl=1.0\n+ ssl=1.1\n[db-1]\n[web-1]\n"
     + "changed 1\n- boot_time.source=rtc\n+ boot_time.source=ntp\n[web-1]\n"
     + "changed 1\n- motd=\n+ motd=boot_time\n[web-2]\n"
-  with_reboots(() => {
+  with_archives([:wed, :thu, :fri], () => {
     expect_diff("wed.tree thu.tree --ignore boot_time", machines + uptime + drift)
     expect_diff(
       "--ignore uptime wed.tree thu.tree --ignore boot_time --ignore uptime",
@@ -815,7 +822,7 @@ test "diff and show leave out the settings that are ignored" with scenarios {
 }
 
 test "a name to ignore may start with a dash, or be one that no snapshot has" with scenarios {
-  with_tool(() => {
+  with_archives([:fleet], () => {
     expect run_command("pack - -o a", input: "[m]\n").exit_code == 0
     expect run_command("pack - -o b", input: "[m]\n x=\n-o=\nX=\nx=\nx,X=\n").exit_code == 0
     expect_diff(
@@ -827,7 +834,7 @@ test "a name to ignore may start with a dash, or be one that no snapshot has" wi
 
 test "a name that's empty or has = is a wrong command line" with scenarios {
   wrong = each("--ignore ssl=1.0", "--ignore ''", "--ignore=", "--ignore x --ignore =")
-  with_reboots(() => {
+  with_archives([:wed, :thu, :fri], () => {
     write_file("kept", "as it was")
     for out in ["", "-o new", "-o kept"] {
       expect run_command("diff wed.tree thu.tree {wrong} {out}")
@@ -839,7 +846,7 @@ test "a name that's empty or has = is a wrong command line" with scenarios {
 }
 
 test "only diff has --ignore, and its help says so" with scenarios {
-  with_reboots(() => {
+  with_archives([:wed, :thu, :fri], () => {
     expect run_command("diff --help").stdout.contains("--ignore NAME")
     succeed(["diff wed.tree thu.tree -o c"])
     expect run_command("show c --ignore ssl").exit_code == 2
@@ -848,7 +855,7 @@ test "only diff has --ignore, and its help says so" with scenarios {
 }
 
 test "apply restores the ignored settings too, and they still have to fit" with scenarios {
-  with_reboots(() => {
+  with_archives([:wed, :thu, :fri], () => {
     succeed([
       "diff wed.tree thu.tree --ignore boot_time -o thu",
       "diff thu.tree fri.tree --ignore boot_time --ignore uptime -o fri",
@@ -869,7 +876,7 @@ test "whatever is ignored, diff and show leave out just that, and apply loses no
   (earlier, later) = two_nights(machines)
   names = samples.chosen_names(is_ignored)
   expected = plain.diff(plain.read_without(earlier, names), plain.read_without(later, names))
-  with_tool(() => {
+  with_archives([:fleet], () => {
     expect run_command("pack - -o a", input: "{earlier}[spare]\n").exit_code == 0
     expect run_command("pack - -o b", input: "{later}[spare]\n").exit_code == 0
     expect_diff("a b" + names.map(name => " --ignore {name}").join(""), expected.utf8_lossy())
@@ -878,11 +885,8 @@ test "whatever is ignored, diff and show leave out just that, and apply loses no
   })
 }
 
-// The first release that could ignore settings wrote this, so never make it again.
-const saved_ignoring: [u8] = embed "saved/friday.changes"
-
 test "a saved change file still ignores its settings, and applies" with scenarios {
-  with_reboots(() => {
+  with_archives([:wed, :thu, :fri], () => {
     write_file("saved", saved_ignoring)
     expect run_command("show saved") == CommandResult {
       stdout: "changed 2\n- uptime=1\n+ uptime=2\n[db-1]\n[db-2]\nchanged 1\n- uptime=1\n[web-2]\n",
@@ -890,27 +894,6 @@ test "a saved change file still ignores its settings, and applies" with scenario
 
     succeed(["apply thu.tree saved -o new"])
     expect read_file_bytes("new") == read_file_bytes("fri.tree")
-  })
-}
-
-const saturday = "[a]\nadmin=alice\nmotd=hi\nuptime=1\n[b]\npath=C:\\x1b\nuptime=2\n[c]\nuptime=3\n"
-
-const sunday = "[a]\nadmin=mallory\nmotd=\u{1b}[3A\u{1b}[G\u{1b}[J\nuptime=11\n"
-  + "[b]\npath=café\u{8}\u{9b}2J\nuptime=\n[d]\nuptime=4\n"
-
-fn weekend_summary(bytes: Int) -> CommandResult {
-  counts = "machines   3\nsettings   6\ngroups     0\ndepth      0\noverrides  6\n"
-  CommandResult { stdout: "{counts}bytes      {bytes}\n" }
-}
-
-// Runs a test's commands on a machine that has those two nights, and the changes between them.
-fn with_weekend(scene: fn()) {
-  scenarios.run(main, autostart: false, files: [("sat.txt", saturday), ("sun.txt", sunday)], () => {
-    expect run_command("pack sat.txt -o sat.tree") == weekend_summary(193)
-    expect run_command("pack sun.txt -o sun.tree") == weekend_summary(209)
-    expect run_command("diff sat.tree sun.tree -o on.changes") == CommandResult {}
-    expect run_command("diff sun.tree sat.tree --ignore uptime -o back.changes") == CommandResult {}
-    scene()
   })
 }
 
@@ -924,7 +907,8 @@ fn weekend_diff(motd: Str, path: Str) -> CommandResult {
 
 test "a machine can't wipe its changes from a terminal, and a pipe gets its bytes" with scenarios {
   command = each("diff sat.tree sun.tree", "show on.changes")
-  with_weekend(() => {
+  with_archives([:sat, :sun], () => {
+    expect run_command("diff sat.tree sun.tree -o on.changes") == CommandResult {}
     expect run_command(command) == weekend_diff("\u{1b}[3A\u{1b}[G\u{1b}[J", "café\u{8}\u{9b}2J")
     expect run_command(command, has_terminal: true)
       == weekend_diff(`\x1b[3A\x1b[G\x1b[J`, `café\x08\xc2\x9b2J`)
@@ -933,9 +917,11 @@ test "a machine can't wipe its changes from a terminal, and a pipe gets its byte
 
 test "apply goes back and forth, and reports a wrong file ahead of an earlier misfit"
     with scenarios {
-  with_weekend(() => {
+  with_archives([:sat, :sun], () => {
+    expect run_command("diff sat.tree sun.tree -o on.changes") == CommandResult {}
+    expect run_command("diff sun.tree sat.tree --ignore uptime -o back.changes") == CommandResult {}
     expect run_command("apply sat.tree on.changes back.changes on.changes back.changes -o again")
-      == weekend_summary(193)
+      == summary_of(:sat)
     expect run_command("apply sat.tree on.changes on.changes sun.txt -o again")
       == refused(1, "sun.txt: it isn't a change file")
     expect run_command("diff sat.tree sun.txt") == refused(1, "sun.txt: it isn't an archive")
