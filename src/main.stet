@@ -25,7 +25,7 @@ import ./replay
 import ./snapshot
 import ./unpacking
 
-part commands/pack
+part commands/pack, commands/restore
 
 // Files are only ever changed by one atomic save. That's of a change file, or of an archive that
 // restores what was read from a snapshot or from change files.
@@ -114,50 +114,6 @@ PackOptions is cli.Cli { out as "-o --out ARCHIVE" }
 DiffOptions is cli.Cli { out as "-o --out CHANGES", ignore as "--ignore NAME" }
 
 type Refusal = misfit(Text) | no_machines | unknown_machine(Text)
-
-fn get(path: Path, machine: Str) {
-  // It prints just the settings that an archive of today's format gives a machine of this name.
-  claim every contents: List<u8> {
-    if succeeds
-        and io.holds(path.display(), contents)
-        and format.version(contents) != old_archive.version {
-      any at in 0..format.layout(contents).machines {
-        format.machine_name(contents, at) == system.raw_name_bytes(machine)
-          and has_printed(meaning.settings_text(contents, at))
-      }
-    }
-  }
-
-  file = blockfile.Reader.open(path)
-  name = system.raw_name_bytes(machine)
-  found = if file.header.version == old_archive.version {
-    old_archive.look_up(name, file)
-  } else {
-    lookup.look_up(name, file)
-  }
-
-  print(found else fail Refusal.unknown_machine(machine))
-}
-
-fn unpack(path: Path) {
-  bytes = read_archive(path)
-  archive = Archive.open(bytes)
-  printer = unpacking.Printer.of(archive)
-  _ = cores.fold(
-    List.filled_by(printer.batch_count(), number => number),
-    :in_order,
-    0,
-    number => printer.batch_text(number),
-    (edit _, take text) => print(text),
-  )
-}
-
-fn print_tree(path: Path) {
-  bytes = read_archive(path)
-  archive = Archive.open(bytes)
-  leaves = archive.leaves()
-  print_buffered(add => outline.write(archive, leaves, add))
-}
 
 fn print_diff(from: Input, to: Input, ignored: Ignored) {
   comparison =
