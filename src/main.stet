@@ -1,4 +1,4 @@
-// The command line: each command's files, output and exit code.
+// The command line, each failure's exit code, and the claims that cover every command.
 import cli
 import cores
 import io

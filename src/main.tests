@@ -1,6 +1,7 @@
-// These tests run the real main on a simulated machine.
+// Runs the real main on a simulated machine. This file has what the tests in commands/ share, and
+// the tests that span several commands.
 import server/scenarios {
-  CommandResult, check_concurrent, read_file_bytes, run_command, write_file,
+  CommandResult, check_concurrent, read_file, read_file_bytes, run_command, write_file,
 }
 
 // Its groups are the whole fleet, the web servers and the databases.
@@ -60,11 +61,17 @@ const sunday = "[a]\nadmin=mallory\nmotd=\u{1b}[3A\u{1b}[G\u{1b}[J\nuptime=11\n"
 
 const with_spare = "[db-1]\nport=5432\n\n[db-2]\nport=5432\n[spare]\n"
 
+const unsorted = "[web-2]\nrole=web\nopts.x=\nos=linux\nopts=a=1\n"
+  + "[web-1]\nos=linux\nrole=web\nopts=a=1\n\n[db-1]\nos=linux\nrole=db\nport=5432\n"
+  + "[db-2]\nos=linux\nrole=db\nport=5432\n[db-3]\nos=linux\nrole=db\nport=5432\n"
+  + "[-db]\nrole=db\nport=5432\n"
+
 // Those snapshots, with the counts in `pack`'s summary of each: its machines, settings, groups,
 // depth, overrides and bytes.
 table Snapshot | text: Str  | counts: [Int; 6] {
   fleet        | sample     | [4, 11, 3, 2, 5, 212]
   spare        | with_spare | [3, 2, 1, 1, 1, 163]
+  mixed        | unsorted   | [6, 18, 3, 2, 7, 233]
   mon          | monday     | [6, 16, 3, 2, 9, 254]
   tue          | tuesday    | [7, 18, 3, 3, 7, 233]
   wed          | wednesday  | [5, 13, 1, 1, 9, 252]
@@ -127,6 +134,44 @@ table Concurrent | arguments: Str {
   pack_again     | "pack fleet.txt -o fleet.tree"
   unpack         | "unpack fleet.tree"
   get            | "get fleet.tree web-1"
+}
+
+test "a fleet is packed, outlasts three refusals, and is read back" with scenarios {
+  with_archives([:mixed], () => {
+    archive = read_file_bytes("mixed.tree")
+    expect run_command("pack mixed.txt -o ./mixed.txt")
+      == refused(2, "the archive would replace the snapshot")
+    expect run_command("pack - -o mixed.tree", input: "[a]\nx=1\n[b]\nx=1\n\nx=1\n[b]\n")
+      == refused(1, "line 6: this machine already has a setting with this name")
+    expect run_command("diff mixed.tree mixed.tree -o ./mixed.tree")
+      == refused(2, "the output would replace mixed.tree")
+    expect read_file("mixed.txt") == unsorted and read_file_bytes("mixed.tree") == archive
+
+    outline = """
+      group 1
+        + os=linux
+        group 2
+          + port=5432
+          + role=db
+          [-db]
+            - os
+          [db-1]
+          [db-2]
+          [db-3]
+        group 3
+          + opts=a=1
+          + role=web
+          [web-1]
+          [web-2]
+            + opts.x=
+
+      """
+    expect run_command("tree mixed.tree") == CommandResult { stdout: outline }
+    expect run_command("get mixed.tree web-2")
+      == CommandResult { stdout: "opts=a=1\nopts.x=\nos=linux\nrole=web\n" }
+    expect run_command("get mixed.tree -- -db") == CommandResult { stdout: "port=5432\nrole=db\n" }
+    expect run_command("get mixed.tree web") == refused(3, "there's no machine named web")
+  })
 }
 
 test "two commands at once act as if one ran after the other" with scenarios {

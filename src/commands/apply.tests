@@ -118,6 +118,18 @@ test "a change file that's cut short or damaged at any byte is named" with scena
   })
 }
 
+test "a forged change file is named, even with the right checksum" with scenarios {
+  (changes, _) = ChangeFile.decode(saved_changes)
+  text = each("?\n", "")  // It can't be replayed, or it gives the wrong settings.
+  with_archives([:mon], () => {
+    succeed(["diff mon.tree mon.tree -o quiet"])
+    write_file("forged", ChangeFile { ..changes, text: text.bytes }.encode())
+    expect run_command("apply mon.tree quiet forged -o new")
+      == refused(1, "forged: the change file is damaged or cut short")
+    expect read_file_bytes("new") is none
+  })
+}
+
 test "apply takes an archive and then change files, and saves over none of them" with scenarios {
   with_archives([:mon, :tue], () => {
     succeed(["diff mon.tree mon.tree -o quiet", "diff mon.tree tue.tree -o c"])

@@ -6,7 +6,7 @@ import server/scenarios {
   CommandResult, check_all_or_nothing, main_host, read_file, read_file_bytes, run_command,
   set_disk_fault, write_file,
 }
-import /src/samples { Row, machine_name, settings_text, snapshot_text, written }
+import /src/samples { Row, machine_name, settings_text, snapshot_text }
 
 fn cut_short(line_number: Int) -> CommandResult {
   refused(1, "line {line_number}: the snapshot is cut short: its last line has no line feed")

@@ -2,7 +2,7 @@ import codec
 import server/scenarios { CommandResult, read_file_bytes, run_command, write_file }
 import /src/samples { machine_name }
 
-// The settings of a machine in those archives. The first machine has some extra ones.
+// The settings of a machine in the saved archives. The first machine has some extra ones.
 fn saved_settings(at: Int, extra_count: Int) -> Text {
   var text = ""
   if at % 9 == 0 { text.add("host=host-{at}.example\n") }
