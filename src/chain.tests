@@ -1,17 +1,17 @@
 import ./plain
-import ./samples { Row, Turn, archive_of, changes_of, two_nights, written }
+import ./samples { Row, Turn, archive_of, changes_of, two_nights, with_listing, written }
 
 fn restored(earlier: Str, files: [ChangeFile], most_bytes: Int = most_batch_bytes) -> List<u8> {
-  file = archive_of(earlier, [])
-  archive = Archive.open(file)
-  listing = Listing.of(archive)
-  var chain = Chain.of(listing, most_bytes)
-  for changes in files {
-    chain.add(changes)
-    expect chain.batch.size == 1 or chain.batch.sum(kept => replay.bytes_needed(kept)) <= most_bytes
-  }
+  with_listing(earlier, listing => {
+    var chain = Chain.of(listing, most_bytes)
+    for changes in files {
+      chain.add(changes)
+      expect chain.batch.size == 1
+        or chain.batch.sum(kept => replay.bytes_needed(kept)) <= most_bytes
+    }
 
-  written(chain.restore())
+    written(chain.restore())
+  })
 }
 
 test "a forged file is refused, even with the right checksum" {

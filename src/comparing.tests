@@ -1,11 +1,10 @@
-import ./archive { Archive }
 import ./plain
-import ./samples { Row, Turn, archive_of, two_nights }
+import ./samples { Row, Turn, two_nights, with_listing }
 
 fn diff(earlier: Str, later: Str, picks: [u8] = []) -> Text {
-  files = [archive_of(earlier, picks), archive_of(later, picks.reversed())]
-  archives = files.map(file => Archive.open(file))
-  compare(Listing.of(archives[0]), Listing.of(archives[1])).text.utf8_lossy()
+  with_listing(earlier, picks, from => {
+    with_listing(later, picks.reversed(), to => compare(from, to).text.utf8_lossy())
+  })
 }
 
 test "any two nights differ as the plain model says" (machines: List<(Row, Turn)>, picks: [u8]) {

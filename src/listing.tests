@@ -1,8 +1,7 @@
-import ./compress
 import ./encoding
 import ./family { Family, Node }
 import ./fleet { Machine, Setting }
-import ./samples { Row, family_from, machine_name, parse, settings_text, snapshot_text }
+import ./samples { Row, machine_name, settings_text, snapshot_text, with_listing, with_listings }
 
 test "any machines are listed, in any order, whatever the tree" (
   rows: List<Row>,
@@ -11,15 +10,12 @@ test "any machines are listed, in any order, whatever the tree" (
 ) {
   // There are enough to fill several batches.
   all = rows.repeat(4)
-  fleet = parse(snapshot_text(all))
-  file = compress.encode(fleet, family_from(fleet, picks))
-  archive = Archive.open(file)
-  listing = Listing.of(archive)
-  expect listing.names == List.filled_by(all.size, at => copy machine_name(at).bytes)
-
   machines = wanted.filter(at => at < all.size).map(at => u32(at))
-  expect listing.texts(machines)
-    == machines.map(at => concat(["[{machine_name(at)}]\n", settings_text(all[at])]))
+  with_listing(snapshot_text(all), picks, listing => {
+    expect listing.names == List.filled_by(all.size, at => copy machine_name(at).bytes)
+    expect listing.texts(machines)
+      == machines.map(at => concat(["[{machine_name(at)}]\n", settings_text(all[at])]))
+  })
 }
 
 // Lists an archive in which each setting has a shared value, and each machine one of its own.
@@ -31,8 +27,7 @@ fn list(machines: [Text], settings: [Text], shared: Str = "1", own: Str = "2") {
     _ => true,
   )
 
-  archive = Archive.open(file)
-  _ = Listing.of(archive)
+  with_listings([file], _ => {})
 }
 
 test "an archive that no snapshot could make is refused, even with the right checksums" {

@@ -34,22 +34,22 @@ test "bytes that aren't text are kept" {
 
 // Expects the same settings and counts as the plain reader finds, or the same mistake.
 fn expect_plain_result(text: [u8], scanner_count: Int, lines_per_scan: Int, lines_per_turn: Int) {
-  listing = plain.read(text) catch invalid {
+  machines = plain.read(text) catch invalid {
     expect parse_in_turns(text, scanner_count, lines_per_scan, lines_per_turn) fails invalid
     return
   }
 
   fleet = parse_in_turns(text, scanner_count, lines_per_scan, lines_per_turn)
-  expect written(fleet) == plain.sorted_text(listing)
-  expect fleet.line_count() == listing.values().sum(settings => settings.size)
+  expect written(fleet) == plain.sorted_text(machines)
+  expect fleet.line_count() == machines.values().sum(settings => settings.size)
 
-  counts = plain.holders(listing)
+  counts = plain.holders(machines)
   expect fleet.dictionary.map(setting => setting.name) == counts.keys().sorted()
   for at, setting in fleet.dictionary {
     values = counts[setting.name]
     expect setting.values == values.filter((_, count) => count > 1).keys().sorted()
     expect fleet.holders[at]
-      == [listing.size - values.values().sum()] + setting.values.map(value => values[value])
+      == [machines.size - values.values().sum()] + setting.values.map(value => values[value])
   }
 }
 

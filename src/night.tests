@@ -1,15 +1,33 @@
-import ./archive { Archive }
 import ./comparing
 import ./compress
 import ./plain
 import ./reading
-import ./samples { Row, Turn, archive_of, parse, snapshot_text, two_nights, written }
+import ./samples {
+  Row, Turn, archive_of, parse, snapshot_text, two_nights, with_listing, with_listings, written,
+}
 
 fn fingerprint_of(text: Str, picks: [u8] = []) -> Fingerprint {
-  file = archive_of(text, picks)
-  archive = Archive.open(file)
-  listing = Listing.of(archive)
-  Night.of(listing).fingerprint()
+  with_listing(text, picks, listing => Night.of(listing).fingerprint())
+}
+
+// Returns the sorted snapshot that the first night becomes, by way of the diff to each of the rest.
+fn replayed(nights: [Text]) -> List<u8> {
+  with_listings(nights.map(text => archive_of(text, [])), listings => {
+    diffs = List.filled_by(nights.size - 1, at => comparing.compare(listings[at], listings[at + 1]))
+    added_files = List.filled_by(diffs.size, at => {
+      archive_of(listings[at + 1].texts(diffs[at].added).flatten().utf8_lossy(), [])
+    })
+
+    with_listings(added_files, added => {
+      var night = Night.of(listings[0])
+      for at, diff in diffs {
+        expect night.advance(diff_text.parse(diff.text) else panic("diff wrote it"), added[at])
+        expect night.fingerprint() == Night.of(listings[at + 1]).fingerprint()
+      }
+
+      written(reading.read_night(night))
+    })
+  })
 }
 
 test "a fingerprint is what saved change files expect" {
@@ -46,40 +64,15 @@ test "a fingerprint notices small changes" {
 test "some of an archive's machines pack as their snapshot does" (rows: List<Row>, step: u8) {
   all = rows.repeat(6)
   machines = List.filled_by(all.size, at => u32(at)).filter(at => at % (step % 3 + 1) == 0)
-  file = archive_of(snapshot_text(all), [])
-  archive = Archive.open(file)
-  listing = Listing.of(archive)
-  expect compress.pack(reading.read_night(Night.of_some(listing, machines)))
-    == compress.pack(parse(listing.texts(machines).flatten()))
+  with_listing(snapshot_text(all), listing => {
+    expect compress.pack(reading.read_night(Night.of_some(listing, machines)))
+      == compress.pack(parse(listing.texts(machines).flatten()))
+  })
 }
 
 test "a machine may be longer than what's scanned at once" {
   text = "[a]\nx={"1".repeat(200_000)}\ny=\n[b]\ny=\n"
-  file = archive_of(text, [])
-  archive = Archive.open(file)
-  listing = Listing.of(archive)
-  expect written(reading.read_night(Night.of(listing))) == text.bytes
-}
-
-// Returns the sorted snapshot that the first night becomes, by way of the diff to each of the rest.
-fn replayed(nights: [Text]) -> List<u8> {
-  files = nights.map(text => archive_of(text, []))
-  archives = files.map(file => Archive.open(file))
-  listings = archives.map(archive => Listing.of(archive))
-  diffs = List.filled_by(nights.size - 1, at => comparing.compare(listings[at], listings[at + 1]))
-  added_files = List.filled_by(diffs.size, at => {
-    archive_of(listings[at + 1].texts(diffs[at].added).flatten().utf8_lossy(), [])
-  })
-
-  added_archives = added_files.map(file => Archive.open(file))
-  added = added_archives.map(archive => Listing.of(archive))
-  var night = Night.of(listings[0])
-  for at, diff in diffs {
-    expect night.advance(diff_text.parse(diff.text) else panic("diff wrote it"), added[at])
-    expect night.fingerprint() == Night.of(listings[at + 1]).fingerprint()
-  }
-
-  written(reading.read_night(night))
+  expect with_listing(text, listing => written(reading.read_night(Night.of(listing)))) == text.bytes
 }
 
 test "any run of nights is replayed exactly" (pairs: List<List<(Row, Turn)>>) {

@@ -2,10 +2,10 @@
 import ./snapshot { Invalid, Problem }
 
 // Each machine's values by name.
-pub type Listing = Map<List<u8>, Map<List<u8>, List<u8>>>
+pub type Machines = Map<List<u8>, Map<List<u8>, List<u8>>>
 
-pub fn read(text: [u8]) -> Listing {
-  var machines: Listing = Map()
+pub fn read(text: [u8]) -> Machines {
+  var machines: Machines = Map()
   var lines = text.split('\n').list()
   unfinished = lines.remove(lines.size - 1)
   for at, line in lines {
@@ -20,7 +20,7 @@ pub fn read(text: [u8]) -> Listing {
 }
 
 // Reads a snapshot as if no machine had settings with these names.
-pub fn read_without(text: [u8], names: [Text]) -> Listing {
+pub fn read_without(text: [u8], names: [Text]) -> Machines {
   var machines = read(text)
   for machine in machines.keys() {
     for name in names { _ = machines[machine].swap_remove(name.bytes) }
@@ -29,7 +29,7 @@ pub fn read_without(text: [u8], names: [Text]) -> Listing {
   machines
 }
 
-fn add_line(edit machines: Listing, line: [u8]) {
+fn add_line(edit machines: Machines, line: [u8]) {
   if line.is_empty() { return }
   if line[0] == '[' {
     if line.size <= 2 or not line.ends_with("]") or line.has('=') { fail Problem.bad_header }
@@ -47,7 +47,7 @@ fn add_line(edit machines: Listing, line: [u8]) {
   settings[copy name] = copy value
 }
 
-pub fn sorted_text(machines: Listing) -> List<u8> {
+pub fn sorted_text(machines: Machines) -> List<u8> {
   var text = List<u8>()
   for machine in machines.keys().sorted() {
     text.extend(concat(["[", machine, "]\n"]))
@@ -60,7 +60,7 @@ pub fn sorted_text(machines: Listing) -> List<u8> {
 }
 
 // Returns how many machines have each value of each setting.
-pub fn holders(machines: Listing) -> Map<List<u8>, Map<List<u8>, Int>> {
+pub fn holders(machines: Machines) -> Map<List<u8>, Map<List<u8>, Int>> {
   var counts = Map<List<u8>, Map<List<u8>, Int>>()
   for _, settings in machines {
     for name, value in settings { counts.get_or_insert(name, Map()).increment(value) }
@@ -69,8 +69,8 @@ pub fn holders(machines: Listing) -> Map<List<u8>, Map<List<u8>, Int>> {
   counts
 }
 
-// What `diff` prints, worked out from the ticket's words.
-pub fn diff(earlier: Listing, later: Listing) -> List<u8> {
+// What `diff` prints, as README.md describes it.
+pub fn diff(earlier: Machines, later: Machines) -> List<u8> {
   var text = List<u8>()
   for (word, from, other) in [("removed", earlier, later), ("added", later, earlier)] {
     only = from.keys().filter(machine => not other.has(machine)).sorted()

@@ -8,12 +8,12 @@ with Fs, Disk, FileInfo, FileControl = FakeDisk.new()
 fn expect_plain_result(text: [u8], part_size: Size) {
   io.save("snapshot", text)
   scanned = scan_file(io.open("snapshot"), part_size, Hasher.new(1))
-  listing = plain.read(text) catch invalid {
+  machines = plain.read(text) catch invalid {
     expect checked_fleet(scanned) fails invalid
     return
   }
 
-  expect written(checked_fleet(scanned)) == plain.sorted_text(listing)
+  expect written(checked_fleet(scanned)) == plain.sorted_text(machines)
 }
 
 test "a part may end anywhere, and so may the snapshot" {

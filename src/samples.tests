@@ -236,10 +236,19 @@ pub fn archive_of(text: Str, picks: [u8]) -> List<u8> {
   compress.encode(fleet, family_from(fleet, picks))
 }
 
-pub fn changes_of(earlier: Str, later: Str) -> ChangeFile {
-  files = [archive_of(earlier, []), archive_of(later, [])]
+// Opens some archives, and passes on their listings.
+pub fn with_listings<T: Owned, E>(files: [List<u8>], use: fn([Listing]) -> T fails E) -> T {
   archives = files.map(file => Archive.open(file))
-  replay.changes_between(Listing.of(archives[0]), Listing.of(archives[1]))
+  use(archives.map(archive => Listing.of(archive)))
+}
+
+// Passes on the listing of a snapshot's archive, with whatever tree the picks choose.
+pub fn with_listing<T: Owned, E>(text: Str, picks: [u8] = [], use: fn(Listing) -> T fails E) -> T {
+  with_listings([archive_of(text, picks)], listings => use(listings[0]))
+}
+
+pub fn changes_of(earlier: Str, later: Str) -> ChangeFile {
+  with_listing(earlier, from => with_listing(later, to => replay.changes_between(from, to)))
 }
 
 pub fn as_deltas(records: [List<u8>]) -> List<u8> {
