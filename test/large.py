@@ -7,12 +7,11 @@ import filecmp
 import hashlib
 import os
 import random
-import shutil
-import subprocess
 import time
 from collections import Counter, defaultdict, namedtuple
 
-PROGRAM = os.environ["PROGRAM"]
+from tool import counts_in, pack, run
+
 RACKS, SLOTS = 2500, 40
 Node = namedtuple("Node", "parent is_group overrides")
 rng = random.Random(1)
@@ -80,21 +79,13 @@ def write_snapshot(out):
     return digests, planted
 
 
-def run(*arguments):
-    return subprocess.run([PROGRAM, *arguments], capture_output=True, timeout=120)
-
-
 def check_pack():
     with open("fleet.txt", "wb") as out:
         digests, planted = write_snapshot(out)
-    command = [PROGRAM, "pack", "-", "-o", "fleet.tree"]
-    with subprocess.Popen(command, stdin=subprocess.PIPE, stdout=subprocess.PIPE) as pack:
-        with open("fleet.txt", "rb") as snapshot:
-            shutil.copyfileobj(snapshot, pack.stdin)
-        pack.stdin.close()
-        counts = {key.decode(): int(count) for key, count in map(bytes.split, pack.stdout)}
+    with open("fleet.txt") as snapshot:
+        counts = counts_in(pack(iter(lambda: snapshot.read(1 << 20), ""), "fleet.tree"))
     print(counts, "planted:", planted)
-    assert pack.returncode == 0 and counts["machines"] == RACKS * SLOTS
+    assert counts["machines"] == RACKS * SLOTS
     assert counts["overrides"] <= planted * 1.02
     assert counts["depth"] <= 56
     assert counts["bytes"] < 4_000_000
@@ -103,15 +94,15 @@ def check_pack():
 
 def check_parts():
     """A file is read in parts on all cores, with the same result as a pipe gives."""
-    assert run("pack", "fleet.txt", "-o", "parts.tree").returncode == 0
+    run("pack", "fleet.txt", "-o", "parts.tree")
     assert filecmp.cmp("fleet.tree", "parts.tree", shallow=False)
 
     with open("fleet.txt", "r+b") as snapshot:
         line_count = sum(block.count(b"\n") for block in iter(lambda: snapshot.read(1 << 20), b""))
         snapshot.truncate(snapshot.tell() - 1)
-    refused = run("pack", "fleet.txt", "-o", "parts.tree")
+    refused = run("pack", "fleet.txt", "-o", "parts.tree", exit_code=1)
     message = b"the snapshot is cut short: its last line has no line feed"
-    assert (refused.returncode, refused.stdout) == (1, b"")
+    assert refused.stdout == b""
     assert refused.stderr == b"fleettree: line %d: %s\n" % (line_count, message)
     assert filecmp.cmp("fleet.tree", "parts.tree", shallow=False)
 
@@ -121,14 +112,14 @@ def check_parts():
         line_number = start.count(b"\n") + 1
         snapshot.seek(len(start))
         snapshot.write(b"mistake\n")
-    refused = run("pack", "fleet.txt", "-o", "parts.tree")
+    refused = run("pack", "fleet.txt", "-o", "parts.tree", exit_code=1)
     assert refused.stderr == b"fleettree: line %d: expected NAME=VALUE or [MACHINE]\n" % line_number
     os.remove("fleet.txt")
 
 
 def check_unpack(digests):
     result = run("unpack", "fleet.tree")
-    assert result.returncode == 0 and result.stdout.startswith(b"[")
+    assert result.stdout.startswith(b"[")
     restored = []
     for machine in result.stdout[1:].split(b"["):
         name, settings = machine.split(b"]\n")
@@ -186,8 +177,7 @@ def check_get(digests):
     names = rng.sample(list(digests), 100)
     start = time.monotonic()
     for name in names:
-        result = run("get", "fleet.tree", name)
-        assert result.returncode == 0 and digest(result.stdout) == digests[name]
+        assert digest(run("get", "fleet.tree", name).stdout) == digests[name]
     print(f"get takes {(time.monotonic() - start) * 1000 / len(names):.1f} ms")
 
     # The last tenth of the archive has only leaves. With that wiped, the machines whose leaves were
@@ -198,8 +188,7 @@ def check_get(digests):
         archive.write(bytes(size // 10))
     first, last = min(names), max(names)
     assert digest(run("get", "fleet.tree", first).stdout) == digests[first]
-    refused = run("get", "fleet.tree", last)
-    assert (refused.returncode, refused.stdout) == (1, b"")
+    assert run("get", "fleet.tree", last, exit_code=1).stdout == b""
 
 
 expected = check_pack()

@@ -1,9 +1,9 @@
 #!/usr/bin/env python3
 # Checks that $PROGRAM packs a fleet with a few huge machines about as quickly as an even one.
 import os
-import subprocess
 
-PROGRAM = os.environ["PROGRAM"]
+from tool import pack
+
 MACHINES = 100_000
 
 
@@ -13,9 +13,9 @@ def peer(at):
 
 def pack_seconds(machines):
     """Returns the processor's time, which depends little on what else is running."""
-    snapshot = "".join(f"[{name}]\n{lines}" for name, lines in machines.items()).encode()
+    snapshot = "".join(f"[{name}]\n{lines}" for name, lines in machines.items())
     before = os.times().children_user
-    subprocess.run([PROGRAM, "pack", "-", "-o", "fleet.tree"], input=snapshot, check=True)
+    pack([snapshot], "fleet.tree")
     return os.times().children_user - before
 
 

@@ -4,12 +4,12 @@
 import filecmp
 import os
 import random
-import subprocess
 import sys
 import time
 from collections import defaultdict, namedtuple
 
-PROGRAM = os.environ["PROGRAM"]
+from tool import pack, run
+
 SETTINGS, NIGHTS = map(int, sys.argv[1:] or [100, 3])
 MACHINES, CHANGED, REPLACED = 100_000, 3000, 20
 IGNORED = ["key0", "motd", "b.some_option001", "nobody_has_this"]
@@ -62,15 +62,9 @@ def rollout(fleet):
     return {name: Machine(layers, rolled(own)) for name, (layers, own) in fleet.items()}
 
 
-def pack(fleet, archive):
-    command = [PROGRAM, "pack", "-", "-o", archive]
-    with subprocess.Popen(command, stdin=subprocess.PIPE, stdout=subprocess.PIPE) as process:
-        for name, (layers, own) in fleet.items():
-            shared = "".join(layer.text for layer in layers)
-            process.stdin.write(f"[{name}]\n{shared}{text_of(own)}".encode())
-        summary, _ = process.communicate()
-    assert process.returncode == 0
-    return summary
+def snapshot(fleet):
+    for name, (layers, own) in fleet.items():
+        yield f"[{name}]\n{''.join(layer.text for layer in layers)}{text_of(own)}"
 
 
 def expected_diff(old, new, ignored=()):
@@ -101,24 +95,24 @@ def expected_diff(old, new, ignored=()):
     return "".join(f"{line}\n" for line in lines).encode()
 
 
-def run(*arguments):
+def timed(*arguments):
     start = time.monotonic()
-    result = subprocess.run([PROGRAM, *arguments], stdout=subprocess.PIPE, check=True, timeout=120)
+    result = run(*arguments)
     print(f"{arguments[0]} {arguments[-1]}: {time.monotonic() - start:.1f} s")
     return result.stdout
 
 
 def check_night(old, new, night):
     """Returns the summary of the new night's archive."""
-    summary = pack(new, f"{night}.tree")
+    summary = pack(snapshot(new), f"{night}.tree")
     archives, expected = [f"{night - 1}.tree", f"{night}.tree"], expected_diff(old, new)
-    assert run("diff", *archives) == expected
-    assert run("diff", *archives, "-o", f"{night}.changes") == b""
-    assert run("show", f"{night}.changes") == expected
+    assert timed("diff", *archives) == expected
+    assert timed("diff", *archives, "-o", f"{night}.changes") == b""
+    assert timed("show", f"{night}.changes") == expected
 
     room = len(expected) + 200
     if added := {name: new[name] for name in new.keys() - old.keys()}:
-        pack(added, "added.tree")
+        pack(snapshot(added), "added.tree")
         room += os.path.getsize("added.tree")
     assert os.path.getsize(f"{night}.changes") <= room
     return summary
@@ -127,20 +121,20 @@ def check_night(old, new, night):
 def check_ignoring(old, new, night):
     archives, expected = [f"{night - 1}.tree", f"{night}.tree"], expected_diff(old, new, IGNORED)
     options = [word for name in IGNORED for word in ("--ignore", name)]
-    assert run("diff", *archives, *options) == expected
-    assert run("diff", *archives, *options, "-o", f"{night}.ignoring") == b""
-    assert run("show", f"{night}.ignoring") == expected
+    assert timed("diff", *archives, *options) == expected
+    assert timed("diff", *archives, *options, "-o", f"{night}.ignoring") == b""
+    assert timed("show", f"{night}.ignoring") == expected
     assert os.path.getsize(f"{night}.ignoring") <= os.path.getsize(f"{night}.changes") + 100
 
 
 def check_apply(first, last, summary, suffix="changes"):
     changes = [f"{night}.{suffix}" for night in range(first + 1, last + 1)]
-    assert run("apply", f"{first}.tree", *changes, "-o", "again.tree") == summary
+    assert timed("apply", f"{first}.tree", *changes, "-o", "again.tree") == summary
     assert filecmp.cmp("again.tree", f"{last}.tree", shallow=False)
 
 
 nights = [{f"m{number}.example.net": new_machine() for number in range(MACHINES)}]
-pack(nights[0], "0.tree")
+pack(snapshot(nights[0]), "0.tree")
 for number in range(1, NIGHTS + 1):
     nights.append(ordinary_night(nights[-1], number))
     packed = check_night(*nights[-2:], number)

@@ -1,12 +1,12 @@
 #!/usr/bin/env python3
 # Checks that $PROGRAM's apply needs under 1 GB for many nights in which 100,000 machines change.
 import filecmp
-import os
 import random
 import shlex
 import subprocess
 
-PROGRAM = os.environ["PROGRAM"]
+from tool import PROGRAM, pack, peak_bytes, run
+
 MACHINES = 100_000
 rng = random.Random(1)
 
@@ -31,19 +31,17 @@ def new_machines(number, night):
 def check(machine, nights, operand="{}.changes"):
     """Three nights take turns, so that only three change files have to be made."""
     for night in range(3):
-        snapshot = "".join(machine(number, night) for number in range(MACHINES)).encode()
-        command = [PROGRAM, "pack", "-", "-o", f"{night}.tree"]
-        subprocess.run(command, input=snapshot, stdout=subprocess.DEVNULL, check=True)
+        pack((machine(number, night) for number in range(MACHINES)), f"{night}.tree")
     for night in range(3):
-        archives = [f"{night}.tree", f"{(night + 1) % 3}.tree"]
-        subprocess.run([PROGRAM, "diff", *archives, "-o", f"{night}.changes"], check=True)
+        run("diff", f"{night}.tree", f"{(night + 1) % 3}.tree", "-o", f"{night}.changes")
 
+    # An operand may be a pipe, which takes bash to make.
     operands = " ".join(operand.format(night % 3) for night in range(nights))
     script = f"exec {shlex.quote(PROGRAM)} apply 0.tree {operands} -o last.tree > /dev/null"
-    _, status, usage = os.wait4(os.spawnlp(os.P_NOWAIT, "bash", "bash", "-c", script), 0)
-    print(f"{nights} nights: {usage.ru_maxrss // 1024} MB")
-    assert status == 0 and filecmp.cmp("last.tree", f"{nights % 3}.tree", shallow=False)
-    assert usage.ru_maxrss * 1024 < 10**9, f"{nights} nights took {usage.ru_maxrss // 1024} MB"
+    peak = peak_bytes(subprocess.Popen(["bash", "-c", script]))
+    print(f"{nights} nights: {peak >> 20} MB")
+    assert filecmp.cmp("last.tree", f"{nights % 3}.tree", shallow=False)
+    assert peak < 10**9, f"{nights} nights took {peak >> 20} MB"
 
 
 check(uptimes(1), 365)

@@ -8,7 +8,8 @@ import subprocess
 import tempfile
 from pathlib import Path
 
-PROGRAM = os.path.abspath(os.environ["PROGRAM"])
+from tool import PROGRAM, run
+
 README = (Path(__file__).resolve().parent.parent / "README.md").read_text()
 BLOCKS = re.findall(r"(?:^    .*\n)+", README, re.M)
 START, NIGHT, ONE_OFF = (code for code in BLOCKS if "collect >" in code)
@@ -23,7 +24,7 @@ COMMANDS = {
 }
 
 
-def run(code, mask, password):
+def run_routine(code, mask, password):
     """The collector fails if there's no password."""
     variables = {"PATH": f"{os.getcwd()}/out:{os.environ['PATH']}", "PASSWORD": password}
     result = subprocess.run(
@@ -50,10 +51,10 @@ def set_up():
 
 HOME = os.getcwd()
 set_up()
-run(START, "022", "first")
+run_routine(START, "022", "first")
 os.chown("latest.tree", -1, GROUP)
 os.chmod("latest.tree", 0o640)
-assert run(NIGHT, "022", "second").endswith(b"- pw=first\n+ pw=second\n[a]\n")
+assert run_routine(NIGHT, "022", "second").endswith(b"- pw=first\n+ pw=second\n[a]\n")
 assert access("latest.tree") == (0o640, GROUP)
 
 # That holds whatever the umask, the sharing and the files that were left, and if a collector dies.
@@ -63,7 +64,7 @@ for mask, mode in itertools.product(["000", "022", "077"], [0o600, 0o640, 0o664]
         Path("fleet.txt").write_text("old")
         os.chmod("fleet.txt", 0o666)
         with open("fleet.txt") as opened_earlier:
-            run(code, mask, "first")
+            run_routine(code, mask, "first")
             assert opened_earlier.read() == "old"
 
     os.chown("latest.tree", -1, GROUP)
@@ -71,10 +72,10 @@ for mask, mode in itertools.product(["000", "022", "077"], [0o600, 0o640, 0o664]
     for password in ["second", "", "third"]:
         Path("tonight.tree").touch()
         os.chmod("tonight.tree", 0o666)
-        run(NIGHT, mask, password)
+        run_routine(NIGHT, mask, password)
         assert access("latest.tree") == (mode, GROUP)
 
     nights = [f"changes/{night}" for night in ["first", "second", "third"]]
     assert all(access(name)[0] == 0o600 for name in ["first.tree", "fleet.tree", *nights])
-    command = [PROGRAM, "apply", "first.tree", *nights, "-o", "/dev/stdout"]
-    assert subprocess.check_output(command) == Path("latest.tree").read_bytes()
+    restored = run("apply", "first.tree", *nights, "-o", "/dev/stdout").stdout
+    assert restored == Path("latest.tree").read_bytes()

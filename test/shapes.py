@@ -1,11 +1,9 @@
 #!/usr/bin/env python3
 # Checks that $PROGRAM finds about as good a tree as the first release did, for fleets of several
 # shapes and sizes.
-import os
 import random
-import subprocess
 
-PROGRAM = os.environ["PROGRAM"]
+from tool import counts_in, pack
 
 
 def lines(prefix, numbers, value=1):
@@ -52,13 +50,8 @@ def drifting(shape):
 
 
 def overrides(machines):
-    command = [PROGRAM, "pack", "-", "-o", "fleet.tree"]
-    with subprocess.Popen(command, stdin=subprocess.PIPE, stdout=subprocess.PIPE) as pack:
-        for m, text in enumerate(machines):
-            pack.stdin.write(f"[m{m}]\n{text}".encode())
-        summary, _ = pack.communicate()
-    assert pack.returncode == 0
-    return int(dict(map(bytes.split, summary.splitlines()))[b"overrides"])
+    snapshot = (f"[m{m}]\n{text}" for m, text in enumerate(machines))
+    return counts_in(pack(snapshot, "fleet.tree"))["overrides"]
 
 
 # How many overrides the first release gave each size of fleet.

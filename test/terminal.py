@@ -4,10 +4,10 @@ import os
 import pty
 import random
 import re
-import subprocess
 import tty
 
-PROGRAM = os.environ["PROGRAM"]
+from tool import run, start
+
 rng = random.Random(1)
 
 # Single bytes, characters at the edges of the rules, and sequences that UTF-8 doesn't allow.
@@ -25,15 +25,11 @@ def escaped(output):
     return re.sub("[\0-\x08\x0b-\x1f\x7f-\x9f\udc80-\udcff]", hex_bytes, text).encode()
 
 
-def piped(*arguments, snapshot=b""):
-    return subprocess.run([PROGRAM, *arguments], input=snapshot, capture_output=True).stdout
-
-
 def on_terminal(*arguments, exit_code=0):
     """Returns what the command wrote to standard output and standard error."""
     ours, its = pty.openpty()
     tty.setraw(its)
-    with subprocess.Popen([PROGRAM, *arguments], stdout=its, stderr=its) as process:
+    with start(*arguments, stdout=its, stderr=its) as process:
         os.close(its)
         output = b""
         try:
@@ -65,9 +61,9 @@ def all_names():
 
 
 machines, settings = all_names(), all_names()
-assert piped("pack", "-", "-o", "old", snapshot=snapshot(machines[:-9], settings[20:30]))
-assert piped("pack", "-", "-o", "new", snapshot=snapshot(machines[9:], settings[25:]))
-piped("diff", "old", "new", "-o", "changes")
+assert run("pack", "-", "-o", "old", given=snapshot(machines[:-9], settings[20:30])).stdout
+assert run("pack", "-", "-o", "new", given=snapshot(machines[9:], settings[25:])).stdout
+run("diff", "old", "new", "-o", "changes")
 
 for command in [
     ["diff", "old", "new"],
@@ -78,7 +74,7 @@ for command in [
     ["unpack", "new"],
     ["tree", "new"],
 ]:
-    exact = piped(*command)
+    exact = run(*command).stdout
     assert exact != escaped(exact) == on_terminal(*command), command
 
 # A message doesn't pass on a name's bytes either.
@@ -87,4 +83,5 @@ assert message == escaped(message)
 
 # What's saved to /dev/stdout is a file, and isn't for reading.
 for command in [["diff", "old", "new"], ["apply", "old", "changes"]]:
-    assert on_terminal(*command, "-o", "/dev/stdout") == piped(*command, "-o", "/dev/stdout") != b""
+    saving = [*command, "-o", "/dev/stdout"]
+    assert on_terminal(*saving) == run(*saving).stdout != b""
