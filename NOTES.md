@@ -8,9 +8,8 @@ None.
 2. A setting that's absent never comes back as empty, nor an empty one as absent.
 3. For the tree that was chosen, no setting could be stored with fewer overrides.
 4. Every group has an override of its own.
-5. Restoring one machine takes a short walk from the root, and reads only the blocks that the walk
-   and the machine's values are in. In a small archive whose kinds share few values, that can be
-   most of the file.
+5. Restoring one machine takes a short walk from the root, and reads only the blocks that it needs.
+   In a small archive whose kinds share few values, that can be most of the file.
 6. A damaged archive or change file is reported. It never restores wrong settings, or crashes the
    program.
 7. A command that fails creates no archive or change file, and leaves the file that it would
@@ -35,8 +34,7 @@ None.
 - The order of a machine's settings isn't kept. So a name that one machine lists twice is refused,
   since only the order could say which value counts.
 - A value that has several lines has to be escaped by whatever takes the snapshot.
-- A value that only one machine has needs no dictionary number. It's stored with that machine, and
-  still counts as an override.
+- A value that only one machine has needs no dictionary number. It's stored with that machine.
 - The tree may differ between releases.
 - Above the root, every setting is absent. So the root's defaults count as overrides, and a root
   that has none is removed like any other group, which leaves several trees side by side.

@@ -1,69 +1,143 @@
 # fleettree
-Compresses the settings of a fleet of machines. It clusters similar machines into a tree, puts each
-value as high in that tree as pays, and stores each machine as a leaf with a few overrides. It also
-shows what changed between two archives, and can keep a night as just its changes.
+fleettree stores the settings of a fleet of machines in one small archive, and gives any machine's
+settings back exactly. It groups similar machines into a tree, keeps each shared value as high in
+that tree as pays, and stores each machine as a few overrides. It can also show what changed between
+two archives, and keep a night as just its changes.
 
-## Using it
-Build it with `stet release -o out/fleettree`. A snapshot has a `[machine]` line for each machine,
-and then its `name=value` lines:
+## Packing a fleet, and getting a machine back
+Build the program with `stet release -o out/fleettree`. It reads a *snapshot*, which has a
+`[machine]` line for each machine, followed by that machine's `name=value` lines. These commands
+write a small snapshot, pack it, and get one machine back:
 
-    cat > fleet.txt <<END
-    [web-1]
-    os=linux
-    role=web
-    motd=
-    [web-2]
-    os=linux
-    role=web
-    [db-1]
-    os=linux
-    role=db
-    port=5432
-    [db-2]
-    os=linux
-    role=db
-    port=5432
-    END
-    out/fleettree pack fleet.txt -o fleet.tree    # or - for standard input
-    out/fleettree get fleet.tree web-1            # one machine's settings
-    out/fleettree unpack fleet.tree               # the whole snapshot
-    out/fleettree tree fleet.tree                 # the groups and their overrides
+```sh
+cat > fleet.txt <<END
+[web-1]
+os=linux
+role=web
+motd=
+[web-2]
+os=linux
+role=web
+[db-1]
+os=linux
+role=db
+port=5432
+[db-2]
+os=linux
+role=db
+port=5432
+END
+out/fleettree pack fleet.txt -o fleet.tree
+out/fleettree get fleet.tree web-1
+```
 
-The last prints this, in which `+` sets a value. A removed setting would be shown as `- name`.
+`pack` prints a summary of six lines, and `get` prints the machine's three settings:
 
-    group 1
-      + os=linux
-      group 2
-        + port=5432
-        + role=db
-        [db-1]
-        [db-2]
-      group 3
-        + role=web
-        [web-1]
-          + motd=
-        [web-2]
+```
+machines   4
+settings   11
+groups     3
+depth      2
+overrides  5
+bytes      212
+motd=
+os=linux
+role=web
+```
 
-A setting's name ends at the first `=`. Nothing is trimmed, there are no comments or escapes, and
-any byte but a line feed may be in a value. `motd=` is empty, which isn't the same as having no such
-line. Machines and settings come back sorted by name.
+`out/fleettree unpack fleet.tree` prints the whole snapshot. `out/fleettree tree fleet.tree` prints
+the groups and their overrides, where `+ name=value` sets a value and `- name` removes one.
 
-It exits with 1 for a mistake in a snapshot, a file that's damaged or of the wrong kind, or a change
-file that doesn't fit. It exits with 2 for a wrong command line or a file that can't be read or
-written, and with 3 if `get` finds no such machine.
+A setting's name ends at the first `=`. Nothing is trimmed, there are no comments or escapes, and a
+value may have any byte but a line feed. `motd=` is empty, which isn't the same as being absent.
+Machines and settings come back sorted by name. Before you pack a real fleet, read
+[Keeping snapshots and archives safe](#keeping-snapshots-and-archives-safe).
 
-### On a terminal
-A name or a value could hold codes that erase what's on your screen. So if standard output is a
-terminal, `get`, `unpack`, `tree`, `diff` and `show` print these bytes as `\x` and two hex digits,
-as in `+ motd=\x1b[3A\x1b[G\x1b[J`:
+The exit code is 1 for a mistake in a snapshot, a file that's damaged or of the wrong kind, or a
+change file that doesn't fit. It's 2 for a wrong command line or a file that can't be read or
+written, and 3 if `get` finds no such machine.
 
-- each byte of a control character, which is U+0000 to U+001F except tab, and U+007F to U+009F
-- each byte that isn't part of valid UTF-8
+## What's proved, and what's only tested
+Three steps get a machine its own settings back. Reading the snapshot is tested, and loosely checked
+on every run. The archive is checked in full against what was read, before it's saved. Finally,
+`get` and `unpack` are proved to find the settings that the archive holds.
 
-All else stays as it is, including backslashes, so `\x1b` may also be just those four characters.
-**Output to a pipe or a file keeps the exact bytes,** even if it ends up on a terminal, as after
-`| cat` or `| tee`. So does `-o /dev/stdout`, even on a terminal.
+An archive *gives* a machine the value that's set nearest to it in the tree, starting with the
+machine itself. If that's a removal, or there's none, the setting is absent. All of this is about
+today's archives, except where the older format 1 is named.
 
+### Proved
+- **`get` prints just the settings that the archive gives the named machine,** if it succeeds and
+  the file doesn't change as it's read. They're escaped only on a terminal. Its search never
+  overlooks a machine in an archive that `pack` saved. In format 1, it's only proved that the
+  nearest of the overrides that it reads decides each setting.
+- **`unpack` works out just the machines' names and the settings that the archive gives them,** 32
+  machines at a time. That it prints each of those batches once, in order, is only tested.
+- **The overrides are the fewest possible for the chosen tree,** and give each machine its value. A
+  value that only one machine has counts as one override. Finding the machines' values is only
+  tested, and so is that dropping the empty groups and writing the file add no overrides.
+- **Every group has an override of its own, and the tree is shallow.** In a fleet of up to 100,000,
+  no machine has over 56 groups above it, and a fleet that's a fifth larger adds about one. That the
+  file has this same tree is only tested.
+- **`pack`, `apply` and `diff -o` only succeed if they've saved their file,** and never fail after
+  that. But a save that fails on a failing disk may still have replaced the file. An archive with no
+  machines is never saved.
+- **No file can crash the steps that decode it,** though they could run out of memory. Those are
+  decoding an archive of either format, looking up a machine, making `unpack`'s text, and decoding
+  and parsing a change file. The rest are only tested, including reading a snapshot, printing
+  `tree`'s outline, converting format 1, comparing archives, hiding ignored settings and replaying
+  changes.
+- **A terminal gets only valid UTF-8, with no control characters but tabs and line feeds.** That
+  leaves out `-o /dev/stdout`, the help and error messages. Escaping leaves such text alone, and how
+  it spells the rest is only tested.
+- **`diff` tells correctly which machines were removed, added or kept,** and takes each once. Given
+  one machine's sorted settings on two nights, it finds every difference, once, and nothing else,
+  with absent and empty kept apart. Making those changes gives exactly the later settings. Splitting
+  a machine's text into settings, gathering the changes into blocks and printing those are only
+  tested.
+- **`--ignore` drops just the changes to ignored settings,** and any block that this leaves with no
+  changes. All else stays, in order, and with no names to ignore the text isn't touched. Reading the
+  blocks from a diff's text, and printing what's left of them, are only tested.
+- **`apply` checks its change files before it saves.** Each one that it read had the right checksum.
+  The first was made from the archive's *fingerprint*, a hash of all its settings, and each later
+  one from the fingerprint that the one before it ends with. It's only tested that these are the
+  files that were named, that damage changes the checksum, and that different settings have
+  different fingerprints.
+
+### Checked on every run
+If one of these checks fails, the command saves nothing. That they pass is only tested.
+- **`pack` and `apply` check the archive against what they read.** It's proved that they only save
+  an archive that passed, and that such an archive has just the machines that were read and gives
+  each just its settings, with absent and empty ones kept apart.
+- **They also check what they read against the snapshot's bytes,** which for `apply` is the text
+  that its changes lead to. This uses an 8-bit sum for each machine, so it can miss a slip, such as
+  two bytes that change places. Nothing about it is proved.
+- **`diff -o` tries out its change file,** which has to lead to the later archive's fingerprint.
+  `apply` reports damage unless its result has the fingerprint that its last file ends with. Neither
+  check looks at the old values that `show` prints, and `diff` without `-o` has no such check.
+
+### Only tested
+- Each command reads its command line, chooses the right exit code, and accepts sound input.
+- A snapshot is read as a plain reader reads it, mistakes included, on any number of cores. One that
+  ends inside a line is refused. So is one that changes as it's read, within NOTES.md's limits.
+- `diff` and `show` print what a plain model does, with or without `--ignore`, and `apply` saves the
+  same bytes as `pack`. All three are also tried on 100,000 machines, where `apply` needs under 1 GB
+  for many nights.
+- The saved tree has the fewest overrides, by a plain count on generated fleets and on ten settings
+  of 100,000 machines. The clustering finds a planted hierarchy, and stays within a tenth of known
+  good counts on four shapes of large fleet. A few huge machines don't make `pack` slow.
+- `get` reads little of a large archive, and only notices damage in what it reads. Otherwise, a
+  flipped bit or a file that's cut short is reported. A file of the wrong kind is refused by its
+  first eight bytes.
+- No command replaces a file that it reads. After a crash, a power cut or a failing disk, the saved
+  file is the old one or the new one.
+- A new file is private, and one that's replaced keeps its mode. An archive is private even as it's
+  written.
+- Archives and change files from earlier releases still open.
+- The example above runs as it's shown. So does the nightly routine, which keeps the snapshot
+  private and `latest.tree` as shared as it was.
+
+## Keeping a fleet's history
 ### Seeing what changed
 `fleettree diff OLD NEW` prints how two archives' settings differ, whatever their trees or formats.
 It exits with 0 either way, and prints nothing if they're the same.
@@ -83,18 +157,20 @@ A `-` line has a setting's old value and a `+` line its new one, and an absent s
 Changes that happened on exactly the same machines share a block. Blocks with more machines come
 first, and a tie goes to the earlier name where their machines first differ.
 
-### Ignoring noisy settings
-`fleettree diff OLD NEW --ignore boot_time` compares as if no machine had a setting of that name.
-Repeat the option for each name. A name is matched whole, byte for byte, so that one doesn't cover
-`boot_time.source`. One that's empty or has a `=` is a wrong command line. Removed and added
-machines are still listed.
+With `-o FILE`, `diff` saves a *change file* instead, even if nothing changed. `fleettree show FILE`
+prints that as `diff` would have, without either archive.
 
-With `-o`, the change file remembers the names, and `show` leaves them out too. **The ignored
-changes are still in the file,** so that `apply` restores the whole night. Ignoring a setting
-doesn't make the file smaller, or keep a secret out of it.
+`--ignore boot_time` compares as if no machine had a setting of that name. Repeat the option for
+each name. A name is matched whole, byte for byte, so that one doesn't cover `boot_time.source`. One
+that's empty or has a `=` is a wrong command line. Removed and added machines are still listed.
+
+A change file remembers the ignored names, and `show` leaves them out too. **The ignored changes are
+still in the file,** so that `apply` restores the whole night. Ignoring a setting doesn't make the
+file smaller, or keep a secret out of it.
 
 ### The nightly routine
-Keep the first night's archive, the latest one, and a change file for each night between. To start:
+Keep the first night's archive, the latest one, and a change file for each night between. Here
+`collect` is your own command that prints a snapshot, and `fleettree` is on your PATH. To start:
 
     mkdir changes
     install -m 600 /dev/null fleet.txt &&
@@ -114,12 +190,13 @@ Then each night:
       fleettree show "$night"
 
 The snapshot has every password, so `install` first replaces any old one with an empty file that
-only you can read. `cp -p` gives `tonight.tree` the group and mode of `latest.tree`, which `pack`
-keeps, so an archive that you've shared stays shared.
+only you can read. `cp -p` gives `tonight.tree` the group and mode of `latest.tree`, so an archive
+that you've shared stays shared. The time is in the name so that a second run on one day doesn't
+replace the first one's file.
 
-`diff -o` saves a change file even if nothing changed, and `show` prints it as `diff` would have,
-without either archive. The time is in the name so that a second run on one day doesn't replace the
-first one's file.
+**The routine needs a `latest.tree` that its owner can write.** At mode 440, `pack` stops with exit
+code 2, and the `tonight.tree` that's left stops later nights until it's removed. To recover, run
+`chmod u+w latest.tree` and `rm -f tonight.tree`.
 
 **A noisy night's change file can be larger than a whole archive.** It spells out every old and new
 value, ignored or not. With one `uptime` that changes on all of 100,000 machines, it takes 5 MB,
@@ -140,198 +217,85 @@ just before its `mv`, the next night's file has those changes too, so leave the 
 **A lost or damaged change file cuts off every night after it,** up to the next whole archive. So
 keep a whole one now and then, such as each month's first, and apply from there.
 
+## Keeping snapshots and archives safe
 ### If the collector dies
 Every line must end with a line feed. `pack` refuses a snapshot that ends inside a line, or that has
 no machines, with exit code 1, and saves nothing.
 
 **A snapshot that's cut just after a line feed can't be told from a whole one.** `pack` saves it,
-without the settings and machines that never arrived. So don't pipe a collector into `pack`. Collect
-into a file, and pack only if the collector succeeded:
+without the settings and machines that never arrived. So although `pack -` reads standard input,
+don't pipe a collector into it. Collect into a file, and pack only if the collector succeeded:
 
     install -m 600 /dev/null fleet.txt &&
       collect > fleet.txt &&
       out/fleettree pack fleet.txt -o fleet.tree
 
 ### Sharing an archive
-Settings hold passwords and keys, and an archive isn't encrypted. So a new one has mode 0600,
-however open the umask is. To let a group read it:
+Settings hold passwords and keys, and **neither an archive nor a change file is encrypted.** A
+change file has old and new values in plain text. So a new file has mode 0600, however open the
+umask is. To let a group read one, run `chgrp ops fleet.tree && chmod 640 fleet.tree`.
 
-    chgrp ops fleet.tree && chmod 640 fleet.tree
+A command replaces an existing file, unless that's one that it reads. The file keeps its
+permissions, so it stays shared. That goes for one that an earlier release left open to everyone
+too, until you run `chmod 600` on it. With `-o /dev/stdout`, the permissions are up to whatever
+takes the output. A disk that has no modes, such as FAT, can't keep a file private.
 
-An archive that's replaced keeps its permissions, so it stays shared. That goes for one that an
-earlier release left open to everyone too, until you run `chmod 600` on it. With `-o /dev/stdout`,
-the permissions are up to whatever takes the output. A disk that has no modes, such as FAT, can't
-keep an archive private.
+### On a terminal
+A name or a value could hold codes that erase what's on your screen. So if standard output is a
+terminal, `get`, `unpack`, `tree`, `diff` and `show` print some bytes as `\x` and two hex digits, as
+in `+ motd=\x1b[3A`. Those are the bytes of control characters (U+0000 to U+001F except tab, and
+U+007F to U+009F), and any that aren't part of valid UTF-8.
 
-All that goes for what `apply` and `diff -o` save too. A change file has old and new values in plain
-text. Neither command saves over a file that it reads.
+All else stays as it is, including backslashes, so `\x1b` may also be just those four characters.
+**Output to a pipe or a file keeps the exact bytes,** even if it ends up on a terminal, as after
+`| cat` or `| tee`. So does `-o /dev/stdout`, even on a terminal.
 
-## Size and speed
-slow/nightly.py generates a fleet of 100,000 machines with about 1,000 settings each, and times it.
-These are on four cores, with the files in the system's cache:
+## Speed and limits
+slow/nightly.py makes a 2.6 GB snapshot of 100,000 machines with about 1,000 settings each, which
+packs into 26 MB. These times are for that fleet, on four cores, with the files in the system's
+cache. In the last three rows, the low figures are for a night when 3,000 machines change, and the
+high ones for a night when each machine gets 12 new values.
 
-| | Now | First release |
+| Command | Time | Memory |
 |-|-|-|
-| Snapshot | 2.6 GB | |
-| Archive | 26 MB, with 2.8 million overrides | 36 MB, with 6.2 million |
-| `pack` | 0.9 s, and 150 MB of memory | 6.3 s, and 1,660 MB |
-| `unpack`, to /dev/null | 0.15 s, and 64 MB | 1.05 s, and 270 MB |
-| `unpack`, to a pipe | 1.2 s | 2.4 s |
-| `get` | 0.72 ms, and 2.6 MB | 5.7 ms, and 5.2 MB |
+| `pack` | 0.9 s | 150 MB |
+| `get` | 0.72 ms | 2.6 MB |
+| `unpack` | 0.15 s to /dev/null, or 1.2 s to a pipe | 64 MB |
+| `diff` | 0.5 to 2.0 s | 140 to 430 MB |
+| `diff -o` | 2.4 to 4.0 s | 140 to 460 MB |
+| `apply` | 2.0 to 3.0 s | 180 to 340 MB |
 
-Most of a `get` is starting the process. `pack` takes about twice as long if each machine lists its
-settings in a different order, and nearly three times as long from a pipe, which one core reads.
+- **`get` can read most of a small archive whose kinds of machine share few values.** With 250 kinds
+  of 1,000 values each, it read 8.3 of 9.3 MB, in 3 ms.
+- **The shortcut that groups large fleets can miss a better tree.** 5,000 kinds crossed with 8 roles
+  get 1.5 times the overrides that the first release found. That costs space, and nothing else.
+- `pack` takes about twice as long if each machine lists its settings in a different order, and
+  nearly three times as long from a pipe.
+- Very large machines cost memory, since `unpack` and `diff` hold up to 128 for each core. With 4 MB
+  of settings each, `unpack` takes 1.3 GB.
+- `diff -o` and `apply` are slower on a processor that has no instructions for SHA-256.
+- `apply` replays about 500 MB's worth of nights at a time, so more nights need no more memory.
+  Thirty quiet nights take 2.4 s and 250 MB (slow/month.sh). A year in which one setting changes on
+  every machine every night takes 28 s and 550 MB, and thirty nights with 12 such take 720 MB.
+- The first release can't read today's archives, which are format 2. Its own format 1 still opens,
+  but more slowly. A release from before `--ignore` takes a change file that was made with that
+  option as damaged.
 
-Ten million values that nobody shares take 1.7 s and 420 MB to pack. Millions of values that a few
-machines share take about as long as they did in the first release. A few machines with half a
-million settings each take about a tenth longer than they did then, and half as much memory again.
-
-`unpack` holds up to four batches of 32 machines for each core, so very large machines cost memory.
-With 4 MB of settings each, it takes 1.3 GB.
-
-These are for two nights of slow/nightly.py's fleet:
-
-| | 3,000 machines change | 12 settings are rolled out | All get 12 new values of their own |
-|-|-|-|-|
-| `diff` | 0.5 s, and 140 MB | 1.2 s, and 150 MB | 2.0 s, and 430 MB |
-| `diff -o` | 2.4 s, and 140 MB | 3.2 s, and 150 MB | 4.0 s, and 460 MB |
-| `apply` | 2.0 s, and 180 MB | 2.8 s, and 180 MB | 3.0 s, and 340 MB |
-
-slow/month.sh applies thirty nights to a fleet of the same size, in 2.4 s and 250 MB. Much of the
-time of `diff -o` and `apply` goes to SHA-256, so they're slower on a processor that has no
-instructions for it. `diff` holds 128 machines for each core, so very large machines cost memory
-here too. A change file is the printed text, an archive of the added machines, and under 200 bytes.
-
-`apply` replays about 500 MB's worth of nights at a time, and packs the result before it goes on, so
-more nights need no more memory. If one setting changes on all 100,000 machines every night, a year
-takes 550 MB. With 12 such settings, thirty nights take 720 MB. Those take 10 s and 6 s if each
-machine has 20 other settings, and 28 s and 16 s if it has 1,000.
-
-`--ignore` adds next to nothing on an ordinary night, and about 0.1 s to `diff` or `show` if all get
-12 new values of their own. Its change file is the usual one, plus the names.
-
-`pack` writes format 2, which the first release can't read. Format 1 still opens, but more slowly.
-A release from before `--ignore` takes a change file that was made with it as damaged.
-
-## How it works
-- src/reading.stet and src/scanner.stet read the text on all cores, and src/merging.stet puts the
-  results together. A machine's shared lines are a set of bits, and its own values are kept as text.
-- src/cluster.stet chooses the tree. That's a heuristic, so a better tree may exist. It compares
-  machines by their values (src/traits.stet), as the first release did, and finds the same tree. A
-  large fleet takes a shortcut. If many of its machines are identical, those are merged first
-  (src/twins.stet). Otherwise, if its lines come in packs, such as a role's, it's compared by those,
-  and by where each machine strays from them (src/factors.stet).
-- src/parsimony.stet places the overrides, and src/family.stet drops the groups that got none.
-- src/layout.stet and src/blockfile.stet describe the file. It's in small blocks with their own
+## Where things are
+- src/main.stet reads the command line, and src/commands has the commands and their tests. They open
+  archives and change files with src/inputs.stet, and print with src/printing.stet. The scripts in
+  test/ try the built program.
+- src/reading.stet and src/scanner.stet read a snapshot on all cores, src/merging.stet puts the
+  results together, and src/tally.stet checks them.
+- src/cluster.stet chooses the tree, which is a heuristic. src/parsimony.stet places the overrides,
+  and src/family.stet drops the groups that got none.
+- src/layout.stet and src/blockfile.stet describe the archive. It's in small blocks with their own
   checksums, and `get` (src/lookup.stet) reads only those that it needs.
-- src/comparing.stet compares two archives a few machines at a time, as the text that `unpack` would
-  print (src/listing.stet). src/ignoring.stet takes the ignored settings out of the finished diff,
-  for both `diff` and `show`.
-- A change file (src/change_file.stet) has a *fingerprint* of the settings before and after, which
-  is a sum of each machine's SHA-256. `apply` replays the diff's text (src/replay.stet), a batch of
-  files at a time (src/chain.stet), and hands the machines to `pack`'s own reader.
+- src/comparing.stet compares two archives, and src/ignoring.stet takes the ignored settings out of
+  the finished diff.
+- src/change_file.stet is a change file's format, which holds the diff's text, an archive of the
+  added machines and two fingerprints. src/replay.stet makes and replays such files, and
+  src/chain.stet cuts a run of them into batches and says which is at fault.
 - src/format.stet, src/meaning.stet and src/fitch.stet never run. They say, for the claims, where
   each thing is in an archive, what settings that gives a machine, and what the fewest overrides
   are.
-
-## What's proved, checked and tested
-That every machine gets back its own settings rests on three steps. Reading the snapshot is tested,
-and loosely checked on every run. The archive is checked in full against what was read, before it's
-saved. And `get` and `unpack` are proved to find the settings that the archive holds.
-
-An archive *gives* a machine the value that's set nearest to it in the tree, starting with the
-machine itself. If that's a removal, or there's none, the setting is absent and has no line. An
-empty value has a line. This is about format 2, except where format 1 is named.
-
-### Proved
-For every command, three things are only tested: reading the command line, choosing the exit code
-for a failure, and that sound input isn't refused.
-
-- **`get`** prints just the settings that the archive gives the named machine, if it succeeds and
-  the file doesn't change as it's read. They're escaped only on a terminal. Its search never
-  overlooks a machine in an archive that `pack` saved.
-- **Terminals.** If standard output is one, all that's printed there is valid UTF-8, with no control
-  characters but tabs and line feeds. That leaves out `-o /dev/stdout`, the help and error messages.
-  Escaping leaves text alone if it has no such bytes. How it spells the rest is only tested.
-- **`unpack`** works out just the machines' names and the settings that the archive gives them, 32
-  machines at a time. That it prints each of those batches once, in order, is only tested.
-- **Fewest overrides.** Given the chosen tree and each machine's value of a setting, the overrides
-  give every machine that value, and no fewer could. A value that only one machine has counts as
-  one override. Finding the machines' values is only tested, and so is that dropping the empty
-  groups and writing the file add no overrides.
-- **Groups and depth.** In the tree that's built, every group has an override of its own. In a fleet
-  of up to 100,000, no machine has over 56 groups above it, and a fleet that's a fifth larger adds
-  about one. That the file has this same tree is only tested.
-- **No crash in decoding a file.** Whatever bytes a file has, these steps can't panic: decoding an
-  archive of either format, looking up a machine in it, making `unpack`'s text, and decoding and
-  parsing a change file. They could still run out of memory. The other steps are only tested,
-  including reading a snapshot, printing `tree`'s outline, converting format 1, comparing archives,
-  hiding ignored settings and replaying changes.
-- **Success means saved.** `pack`, `apply` and `diff -o` only succeed if they've saved their file,
-  and never fail after that, even if a summary can't be printed. But a save that fails on a failing
-  disk may still have replaced the file.
-- **No empty archive.** If no machines were read from the snapshot, or none are left after
-  `apply`'s changes, nothing is saved.
-- **`diff`'s comparisons.** It tells correctly which machines were removed, which were added and
-  which are in both archives, and takes each once. Given one machine's sorted settings on two
-  nights, it finds every difference, once, and nothing else, with absent and empty kept apart.
-  Making those changes to the earlier settings gives exactly the later ones. Splitting a machine's
-  text into settings, gathering the changes into blocks and printing those are only tested.
-- **`--ignore`'s filter.** Given a diff's blocks, it drops just the changes to ignored settings, and
-  any block that this leaves with no changes. Every other change stays, on the same machines, as
-  does every removed and added machine, all in the same order. With no names to ignore, the text
-  isn't touched. Reading the blocks from the diff's text, and that `diff` and `show` print what the
-  filter leaves, are only tested.
-- **`apply` checks its change files before it saves.** Each one that it read had the right checksum.
-  The first was made from settings with the archive's fingerprint, and each later one from the
-  fingerprint that the one before it ends with. It's only tested that these are the files that were
-  named, that damage changes the checksum, and that different settings have different fingerprints.
-- **`get` on format 1.** Of the overrides that it reads on the way from a machine to the root, the
-  nearest decides each setting. Finding that way, and the values themselves, is only tested.
-
-### Checked on every `pack` and `apply`
-If either check fails, the command panics and saves nothing. That they pass is only tested. For
-`apply`, the snapshot is the text that its changes lead to.
-- **The archive against what was read.** It's proved that the only file these commands save is an
-  archive that passed this check. It's also proved what passing means: the archive has just the
-  machines that were read, and gives each just its settings, with absent and empty ones kept apart.
-- **What was read against the snapshot's bytes.** A checksum of each machine's lines is worked out
-  from both (src/tally.stet). It's an 8-bit sum, so it can miss a slip, such as two bytes that
-  change places. Nothing about it, or about reading a snapshot, is proved.
-
-### Checked for every change file
-- **Before it's saved,** `diff -o` applies it to OLD, and panics unless the result has NEW's
-  fingerprint, which covers ignored settings too.
-- **When it's applied,** the result has to have the fingerprint that the last file ends with, or
-  `apply` reports damage and saves nothing.
-
-Both checks are about the settings that the changes lead to. Neither looks at the old values that
-`show` prints, and `diff` without `-o` has no such check.
-
-### Only tested
-- `diff` prints what a plain version of it does, and `show` the same. With `--ignore`, that's the
-  plain diff of snapshots that lack those settings. `apply` saves the same bytes as `pack`, whatever
-  was ignored. All three are also tried on 100,000 machines.
-- `apply` needs under 1 GB for many nights in which all of 100,000 machines change, from files or
-  pipes. How the nights are cut into batches doesn't change its result.
-- Snapshots are read as a plain reader reads them, mistakes included, however they're divided among
-  cores.
-- A snapshot that ends inside a line is refused, wherever it's cut, from a file or a pipe.
-- A snapshot file that changes as it's read is refused, within the limits that NOTES.md gives, and
-  no command replaces a file that it's reading.
-- A new archive or change file is private, and one that's replaced keeps its mode. An archive is
-  also tested to be private as it's written.
-- The nightly routine, run as it's shown, keeps the snapshot private and `latest.tree` as shared as
-  it was.
-- The tree that's left when the empty groups are gone has the fewest overrides. That's compared with
-  a plain method on generated fleets, and for ten settings of a saved archive of 100,000 machines.
-- The clustering finds a hierarchy that was planted, and `get` reads little.
-- Fleets of up to 100,000 whose kinds differ in what they lack, in their patches or in a rare, huge
-  pack get at most a tenth more overrides than the first release gave them, with drift or without.
-- A few machines that are far larger than the rest don't make `pack` slow.
-- A file or a pipe of the wrong kind is refused by its first eight bytes, whatever its size.
-- A flipped bit or a file that's cut short is reported. `get` only notices damage in what it reads.
-- Archives that earlier releases saved, in both formats, still open, as do change files
-  (src/saved).
-- After a crash, a power cut or a failing disk, the archive or change file is the old one or the new
-  one.

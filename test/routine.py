@@ -8,9 +8,8 @@ import subprocess
 import tempfile
 from pathlib import Path
 
-from tool import PROGRAM, run
+from tool import PROGRAM, README, run
 
-README = (Path(__file__).resolve().parent.parent / "README.md").read_text()
 BLOCKS = re.findall(r"(?:^    .*\n)+", README, re.M)
 START, NIGHT, ONE_OFF = (code for code in BLOCKS if "collect >" in code)
 

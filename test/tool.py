@@ -1,9 +1,11 @@
-"""How the scripts here run $PROGRAM. This has no #! line, so it isn't run as a test itself."""
+"""What the scripts here share. This has no #! line, so it isn't run as a test itself."""
 import os
 import subprocess
+from pathlib import Path
 from subprocess import PIPE
 
 PROGRAM = os.path.abspath(os.environ["PROGRAM"])
+README = (Path(__file__).resolve().parent.parent / "README.md").read_text()
 
 
 def run(*arguments, given=b"", exit_code=0):
