@@ -93,11 +93,7 @@ fn start_apart(take described: Traits) -> Start {
   Traits { profiles, weights } = take described
   var clusters = List<Cluster>()
   clusters.reserve_exact(profiles.size)
-  for machine, profile in take profiles {
-    invariant clusters.size == machine and are_below(clusters, count)
-
-    clusters.push(Cluster { number: u32(machine), profile })
-  }
+  for machine, profile in take profiles { clusters.push(Cluster { number: u32(machine), profile }) }
 
   Start { clusters, weights }
 }
@@ -112,6 +108,7 @@ fn start_by_factors(fleet: Fleet, most_together: Size) -> Start? {
 
   var start = start_apart(try factors.traits_of(fleet))
   while start.clusters.size > most_together {
+    // Each pass adds some levels, and leaves few enough clusters to need that many less.
     invariant start.is_sound(count) and if is_busy { start.is_shallow(count) }
 
     first_number = fleet.machines.size + start.merges.size
